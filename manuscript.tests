@@ -12,6 +12,15 @@ fn numbers_of(counted: Counts) -> Numbers {
 
 fn numbers(text: Str) -> Numbers { numbers_of(count(text)) }
 
+// What's reported for a manuscript that has unclosed markup.
+fn refusal(text: Str) -> (Markup, Int, Numbers)? {
+  _ = count(text) catch unclosed {
+    return (unclosed.markup, unclosed.line, numbers_of(unclosed.before))
+  }
+
+  none
+}
+
 test "words are separated by white space" {
   expect numbers("") == (0, 0, 0, 0)
   expect numbers(" \n\t\n") == (0, 0, 0, 0)
@@ -35,4 +44,39 @@ test "a word with emphasis in its middle is counted once" {
 test "emphasized words are counted, and markers aren't" {
   expect numbers("a *very good* book") == (4, 0, 16, 13)
   expect numbers("one\n\n* * *\n\ntwo") == (2, 0, 6, 6)
+}
+
+test "tags are ignored" {
+  expect numbers(`<p class="first">one <i>tw</i>o</p>`) == (2, 0, 7, 6)
+  expect numbers(
+    each(`a <img alt="1 > 0 < 2"> b`, "a <br\n/> b", "a <?x?> b", "a <!x> b", "a <!-> b")
+  ) == (2, 0, 3, 2)
+}
+
+test "a < that can't open a tag is printed" {
+  expect numbers("1 < 2 > 0 <3 <") == (7, 0, 14, 8)
+  expect numbers("<<i>a</i>") == (1, 0, 2, 2)
+}
+
+test "comments are ignored" {
+  expect numbers(
+    each("a <!-- x --> b", "a <!----> b", "a <!-- <i> - -> -- > \" ---> b", "a <!-- x\n\ny --> b")
+  ) == (2, 0, 3, 2)
+  expect numbers("mid<!-- x -->word") == (1, 0, 7, 7)
+}
+
+test "an unclosed tag is reported with its line and the counts before it" {
+  rest =
+    each("<i", "<i four\nfive", "<!-", `<a href="x>four`, "<i four <b>five</b>", "<i four\n\n5 > 4")
+  expect refusal("one\ntwo three {rest}") == (Markup.tag, 2, (3, 0, 13, 11))
+}
+
+test "an unclosed comment is reported with its line and the counts before it" {
+  rest = each("<!--", "<!-->", "<!-- three\n\n<i>four</i> --")
+  expect refusal("one <!-- a\r\nb -->\r\ntwo {rest}") == (Markup.comment, 3, (2, 0, 7, 6))
+}
+
+test "unclosed markup has an offset in bytes, and a message" {
+  expect count("é\n<i") fails Unclosed { offset: 3, .. }
+  _ = count("é\n<i") catch unclosed { expect "{unclosed}" == "line 2: unclosed tag" }
 }

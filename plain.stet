@@ -1,14 +1,13 @@
 // Counts a manuscript by giving the state machine every character.
 
-import ./counts { Counts }
-import ./machine { Machine }
+import ./machine { Machine, Tally }
 import ./symbols { symbol_at }
 
-pub fn scan(text: [u8]) -> Counts {
+pub fn scan(text: [u8]) -> Tally {
   var machine = Machine {}
   for at in 0..text.size {
-    if symbol_at(text, at) is some(symbol) { machine.step(symbol) }
+    if symbol_at(text, at) is some(symbol) { machine.step(symbol, at) }
   }
 
-  machine.counts
+  machine.finish()
 }
