@@ -3,7 +3,7 @@
 import ./counts { Counts }
 
 // The kinds of markup that have to be closed.
-pub type Markup = tag | comment
+pub type Markup = tag | comment | link_target
 
 // Lines are numbered from 1, and an offset counts bytes from 0.
 pub data Place { line: Int, offset: Size }
@@ -17,7 +17,11 @@ pub type Gap = nothing | space | paragraph
 
 pub type Mode =
   | text
-  | angle  // After a <, which may open a tag
+  | angle    // After a <, which may open a tag
+  | bracket  // After a ] that ends a link's text if a ( comes next
+  | backslash
+  | command      // In the name of an escape sequence such as \newpage
+  | target(Int)  // In a link's target, with this many of its own parentheses open
   | tag(TagPart)
   | comment(Dashes)
   | stopped(Opening)  // This markup can no longer be closed, so the rest isn't counted
@@ -35,9 +39,12 @@ pub data Machine {
   // Whether the line has had only spaces so far.
   is_line_blank: Bool = true,
 
-  // Where the latest tag or comment was opened.
+  // Where the latest tag, comment or link target was opened.
   opened: Place = Place { line: 1, offset: 0 },
   gap: Gap = :paragraph,
+
+  // How many square brackets are open in this paragraph.
+  brackets: Int = 0,
   counts: Counts = Counts {},
 }
 
@@ -45,7 +52,7 @@ pub data Machine {
 pub fn Machine.step(edit self, symbol: u8, offset: Size) {
   if @mode is :stopped(_) { return }
 
-  if not @read_markup(symbol) {
+  if not @read_markup(symbol, offset) {
     @settle()
     @read_text(symbol, offset)
   }
@@ -66,21 +73,46 @@ fn Machine.unclosed(self) -> Opening? {
     :stopped(opening) => opening
     :tag(_) => Opening { markup: :tag, place: @opened }
     :comment(_) => Opening { markup: :comment, place: @opened }
-    :text | :angle => none
+    :target(_) => Opening { markup: :link_target, place: @opened }
+    :text | :angle | :bracket | :backslash | :command => none
   }
 }
 
 // Returns true if the symbol continues the markup that's being read, and false if it's text.
-fn Machine.read_markup(edit self, symbol: u8) -> Bool {
+fn Machine.read_markup(edit self, symbol: u8, offset: Size) -> Bool {
   match @mode {
     :angle if symbol == '!' => @mode = :tag(:bang)
-    :angle if symbol is 'a'..='z' | 'A'..='Z' | '/' | '?' => @mode = :tag(:unquoted)
+    :angle if symbol.is_letter() or symbol is '/' | '?' => @mode = :tag(:unquoted)
+    :backslash | :command if symbol.is_letter() => @mode = :command
+    :backslash if symbol is not ' ' | '\n' => {
+      @print()
+      @mode = :text
+    }
+    :bracket if symbol == '(' => {
+      @add_characters(-1)  // The link's [ isn't printed after all.
+      @open(:target(0), offset)
+    }
+    :target(depth) => @mode = @mode_in_target(depth, symbol)
     :tag(part) => @mode = @mode_in_tag(part, symbol)
     :comment(dashes) => @mode = mode_in_comment(dashes, symbol)
     else => return false
   }
 
   true
+}
+
+fn Machine.open(edit self, mode: Mode, offset: Size) {
+  @mode = mode
+  @opened = Place { line: @line, offset }
+}
+
+fn Machine.mode_in_target(self, depth: Int, symbol: u8) -> Mode {
+  match symbol {
+    '\n' if @is_line_blank => :stopped(Opening { markup: :link_target, place: @opened })
+    '(' => :target(depth + 1)
+    ')' => if depth > 0 { :target(depth - 1) } else { :text }
+    else => :target(depth)
+  }
 }
 
 // A tag is given up at the next < or blank line. Otherwise one that lacked its > would silently
@@ -109,8 +141,9 @@ table mode_in_comment(dashes: Dashes, symbol: u8) -> Mode {
 // Prints the marks that were held back in case they began some markup, now that they haven't.
 fn Machine.settle(edit self) {
   match @mode {
-    :angle => @print()
-    :text | :tag(_) | :comment(_) | :stopped(_) => return
+    :angle | :bracket => @print()
+    :backslash | :command => {}
+    :text | :target(_) | :tag(_) | :comment(_) | :stopped(_) => return
   }
 
   @mode = :text
@@ -118,21 +151,38 @@ fn Machine.settle(edit self) {
 
 fn Machine.read_text(edit self, symbol: u8, offset: Size) {
   match symbol {
-    '\n' if @is_line_blank => @gap = :paragraph
+    '\n' if @is_line_blank => @end_paragraph()
     '\n' | ' ' => if @gap is :nothing { @gap = :space }
     '*' | '_' => {}
-    '<' => {
-      @mode = :angle
-      @opened = Place { line: @line, offset }
+    '<' => @open(:angle, offset)
+    '\\' => @mode = :backslash
+    '[' => {
+      // This may begin a link whose text prints nothing, so it doesn't begin a word.
+      @add_characters(1)
+      @brackets += 1
+    }
+    ']' if @brackets > 0 => {
+      @brackets -= 1
+      @mode = :bracket
     }
     else => @print()
   }
 }
 
+fn Machine.end_paragraph(edit self) {
+  @gap = :paragraph
+  @brackets = 0
+}
+
 // Counts a printed character. A space is only counted once a word follows it in its paragraph.
 fn Machine.print(edit self) {
   @counts.body_words += Int(@gap is not :nothing)
-  @counts.characters_with_spaces += 1 + Int(@gap is :space)
-  @counts.characters_without_spaces += 1
+  @counts.characters_with_spaces += Int(@gap is :space)
+  @add_characters(1)
   @gap = :nothing
+}
+
+fn Machine.add_characters(edit self, count: Int) {
+  @counts.characters_with_spaces += count
+  @counts.characters_without_spaces += count
 }

@@ -22,7 +22,7 @@ pub data Unclosed {
 }
 
 Unclosed is Shown {
-  fn text(self) -> Text { "line {@line}: unclosed {@markup.name}" }
+  fn text(self) -> Text { "line {@line}: unclosed {@markup.name.replace("_", " ")}" }
 }
 
 pub fn count(manuscript: Str) -> Counts fails Unclosed {
