@@ -3,7 +3,7 @@
 import ./counts { Counts }
 
 // The kinds of markup that have to be closed.
-pub type Markup = tag | comment | link_target
+pub type Markup = tag | comment | link_target | footnote
 
 // Lines are numbered from 1, and an offset counts bytes from 0.
 pub data Place { line: Int, offset: Size }
@@ -15,10 +15,17 @@ pub data Tally { counts: Counts, unclosed: Opening? }
 // What has come since the last printed character.
 pub type Gap = nothing | space | paragraph
 
+// How a paragraph or a footnote stands. `brackets` is how many square brackets are open in it.
+pub data Flow { gap: Gap = :paragraph, brackets: Int = 0 }
+
+// An open footnote keeps the body's flow, which carries on after it as if it weren't there.
+pub data Footnote { opened: Place, body: Flow }
+
 pub type Mode =
   | text
   | angle    // After a <, which may open a tag
   | bracket  // After a ] that ends a link's text if a ( comes next
+  | caret    // After a ^, which may open a footnote
   | backslash
   | command      // In the name of an escape sequence such as \newpage
   | target(Int)  // In a link's target, with this many of its own parentheses open
@@ -39,12 +46,10 @@ pub data Machine {
   // Whether the line has had only spaces so far.
   is_line_blank: Bool = true,
 
-  // Where the latest tag, comment or link target was opened.
+  // Where the latest markup was opened.
   opened: Place = Place { line: 1, offset: 0 },
-  gap: Gap = :paragraph,
-
-  // How many square brackets are open in this paragraph.
-  brackets: Int = 0,
+  flow: Flow = Flow {},
+  footnote: Footnote? = none,
   counts: Counts = Counts {},
 }
 
@@ -74,7 +79,8 @@ fn Machine.unclosed(self) -> Opening? {
     :tag(_) => Opening { markup: :tag, place: @opened }
     :comment(_) => Opening { markup: :comment, place: @opened }
     :target(_) => Opening { markup: :link_target, place: @opened }
-    :text | :angle | :bracket | :backslash | :command => none
+    :text | :angle | :bracket | :caret | :backslash | :command =>
+      @footnote.map(footnote => Opening { markup: :footnote, place: footnote.opened })
   }
 }
 
@@ -89,8 +95,13 @@ fn Machine.read_markup(edit self, symbol: u8, offset: Size) -> Bool {
       @mode = :text
     }
     :bracket if symbol == '(' => {
-      @add_characters(-1)  // The link's [ isn't printed after all.
+      @add(characters: -1)  // The link's [ isn't printed after all.
       @open(:target(0), offset)
+    }
+    :caret if symbol == '[' => {
+      @footnote = Footnote { opened: @opened, body: @flow }
+      @flow = Flow {}
+      @mode = :text
     }
     :target(depth) => @mode = @mode_in_target(depth, symbol)
     :tag(part) => @mode = @mode_in_tag(part, symbol)
@@ -141,7 +152,7 @@ table mode_in_comment(dashes: Dashes, symbol: u8) -> Mode {
 // Prints the marks that were held back in case they began some markup, now that they haven't.
 fn Machine.settle(edit self) {
   match @mode {
-    :angle | :bracket => @print()
+    :angle | :bracket | :caret => @print()
     :backslash | :command => {}
     :text | :target(_) | :tag(_) | :comment(_) | :stopped(_) => return
   }
@@ -152,37 +163,50 @@ fn Machine.settle(edit self) {
 fn Machine.read_text(edit self, symbol: u8, offset: Size) {
   match symbol {
     '\n' if @is_line_blank => @end_paragraph()
-    '\n' | ' ' => if @gap is :nothing { @gap = :space }
+    '\n' | ' ' => if @flow.gap is :nothing { @flow.gap = :space }
     '*' | '_' => {}
     '<' => @open(:angle, offset)
+    '^' if @footnote is none => @open(:caret, offset)
     '\\' => @mode = :backslash
     '[' => {
       // This may begin a link whose text prints nothing, so it doesn't begin a word.
-      @add_characters(1)
-      @brackets += 1
+      @add(characters: 1)
+      @flow.brackets += 1
     }
-    ']' if @brackets > 0 => {
-      @brackets -= 1
+    ']' if @flow.brackets > 0 => {
+      @flow.brackets -= 1
       @mode = :bracket
+    }
+    ']' if @footnote is some(footnote) => {
+      @flow = footnote.body
+      @footnote = none
     }
     else => @print()
   }
 }
 
+// A footnote has to close in its paragraph, or one that lacked its ] would take in the whole book.
 fn Machine.end_paragraph(edit self) {
-  @gap = :paragraph
-  @brackets = 0
+  if @footnote is some(footnote) {
+    @mode = :stopped(Opening { markup: :footnote, place: footnote.opened })
+  } else {
+    @flow = Flow {}
+  }
 }
 
 // Counts a printed character. A space is only counted once a word follows it in its paragraph.
 fn Machine.print(edit self) {
-  @counts.body_words += Int(@gap is not :nothing)
-  @counts.characters_with_spaces += Int(@gap is :space)
-  @add_characters(1)
-  @gap = :nothing
+  @add(words: Int(@flow.gap is not :nothing), spaces: Int(@flow.gap is :space), characters: 1)
+  @flow.gap = :nothing
 }
 
-fn Machine.add_characters(edit self, count: Int) {
-  @counts.characters_with_spaces += count
-  @counts.characters_without_spaces += count
+// Adds to the footnotes' count or to the body's, whichever is being read.
+fn Machine.add(edit self, words: Int = 0, spaces: Int = 0, characters: Int = 0) {
+  if @footnote is not none {
+    @counts.footnote_words += words
+  } else {
+    @counts.body_words += words
+    @counts.characters_with_spaces += characters + spaces
+    @counts.characters_without_spaces += characters
+  }
 }

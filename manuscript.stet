@@ -17,7 +17,8 @@ pub data Unclosed {
   line: Int,
   offset: Size,
 
-  // The counts of the text before it.
+  // The counts of the text before it. If it's a footnote, they also have that footnote's words, up
+  // to the end of its paragraph.
   before: Counts,
 }
 
