@@ -7,3 +7,12 @@ pub data Counts {
   characters_with_spaces: Int = 0,
   characters_without_spaces: Int = 0,
 }
+
+pub fn Counts.plus(self, other: Counts) -> Counts {
+  Counts {
+    body_words: @body_words + other.body_words,
+    footnote_words: @footnote_words + other.footnote_words,
+    characters_with_spaces: @characters_with_spaces + other.characters_with_spaces,
+    characters_without_spaces: @characters_without_spaces + other.characters_without_spaces,
+  }
+}

@@ -9,8 +9,11 @@ pub type Markup = tag | comment | link_target | footnote
 pub data Place { line: Int, offset: Size }
 pub data Opening { markup: Markup, place: Place }
 
+// A chapter, or the text before the first one, which has no heading.
+pub data Section { heading: Place? = none, counts: Counts = Counts {} }
+
 // What a scan of a whole manuscript finds.
-pub data Tally { counts: Counts, unclosed: Opening? }
+pub data Tally { sections: List<Section>, unclosed: Opening? }
 
 // What has come since the last printed character.
 pub type Gap = nothing | space | paragraph
@@ -23,9 +26,10 @@ pub data Footnote { opened: Place, body: Flow }
 
 pub type Mode =
   | text
-  | angle    // After a <, which may open a tag
-  | bracket  // After a ] that ends a link's text if a ( comes next
-  | caret    // After a ^, which may open a footnote
+  | angle        // After a <, which may open a tag
+  | bracket      // After a ] that ends a link's text if a ( comes next
+  | caret        // After a ^, which may open a footnote
+  | hashes(Int)  // After this many # at the start of a line, which may begin a heading
   | backslash
   | command      // In the name of an escape sequence such as \newpage
   | target(Int)  // In a link's target, with this many of its own parentheses open
@@ -50,7 +54,11 @@ pub data Machine {
   opened: Place = Place { line: 1, offset: 0 },
   flow: Flow = Flow {},
   footnote: Footnote? = none,
-  counts: Counts = Counts {},
+  is_in_heading: Bool = false,
+
+  // The section that's being read, and those before it.
+  section: Section = Section {},
+  finished: List<Section> = [],
 }
 
 // Reads one of the symbols that symbols.stet makes, which was found at this offset.
@@ -69,7 +77,9 @@ pub fn Machine.step(edit self, symbol: u8, offset: Size) {
 // Ends the manuscript.
 pub fn Machine.finish(take self) -> Tally {
   @settle()
-  Tally { counts: @counts, unclosed: @unclosed() }
+  unclosed = @unclosed()
+  @finished.push(@section)
+  Tally { sections: @finished, unclosed }
 }
 
 // The markup that would be unclosed if the manuscript ended here.
@@ -79,7 +89,7 @@ fn Machine.unclosed(self) -> Opening? {
     :tag(_) => Opening { markup: :tag, place: @opened }
     :comment(_) => Opening { markup: :comment, place: @opened }
     :target(_) => Opening { markup: :link_target, place: @opened }
-    :text | :angle | :bracket | :caret | :backslash | :command =>
+    :text | :angle | :bracket | :caret | :hashes(_) | :backslash | :command =>
       @footnote.map(footnote => Opening { markup: :footnote, place: footnote.opened })
   }
 }
@@ -103,6 +113,8 @@ fn Machine.read_markup(edit self, symbol: u8, offset: Size) -> Bool {
       @flow = Flow {}
       @mode = :text
     }
+    :hashes(level) if symbol == '#' => @mode = :hashes(level + 1)
+    :hashes(level) if symbol == ' ' => @begin_heading(level)
     :target(depth) => @mode = @mode_in_target(depth, symbol)
     :tag(part) => @mode = @mode_in_tag(part, symbol)
     :comment(dashes) => @mode = mode_in_comment(dashes, symbol)
@@ -115,6 +127,18 @@ fn Machine.read_markup(edit self, symbol: u8, offset: Size) -> Bool {
 fn Machine.open(edit self, mode: Mode, offset: Size) {
   @mode = mode
   @opened = Place { line: @line, offset }
+}
+
+// A heading is a paragraph of its own, and one with a single # begins a chapter.
+fn Machine.begin_heading(edit self, level: Int) {
+  @mode = :text
+  @end_paragraph()
+  if @mode is :stopped(_) { return }
+
+  @is_in_heading = true
+  if level == 1 {
+    @finished.push(replace(edit @section, Section { heading: @opened }))
+  }
 }
 
 fn Machine.mode_in_target(self, depth: Int, symbol: u8) -> Mode {
@@ -153,6 +177,10 @@ table mode_in_comment(dashes: Dashes, symbol: u8) -> Mode {
 fn Machine.settle(edit self) {
   match @mode {
     :angle | :bracket | :caret => @print()
+    :hashes(count) => {
+      @print()
+      @add(characters: count - 1)
+    }
     :backslash | :command => {}
     :text | :target(_) | :tag(_) | :comment(_) | :stopped(_) => return
   }
@@ -162,11 +190,12 @@ fn Machine.settle(edit self) {
 
 fn Machine.read_text(edit self, symbol: u8, offset: Size) {
   match symbol {
-    '\n' if @is_line_blank => @end_paragraph()
+    '\n' if @is_line_blank or (@is_in_heading and @footnote is none) => @end_paragraph()
     '\n' | ' ' => if @flow.gap is :nothing { @flow.gap = :space }
     '*' | '_' => {}
     '<' => @open(:angle, offset)
     '^' if @footnote is none => @open(:caret, offset)
+    '#' if @is_line_blank => @open(:hashes(1), offset)
     '\\' => @mode = :backslash
     '[' => {
       // This may begin a link whose text prints nothing, so it doesn't begin a word.
@@ -191,6 +220,7 @@ fn Machine.end_paragraph(edit self) {
     @mode = :stopped(Opening { markup: :footnote, place: footnote.opened })
   } else {
     @flow = Flow {}
+    @is_in_heading = false
   }
 }
 
@@ -202,11 +232,12 @@ fn Machine.print(edit self) {
 
 // Adds to the footnotes' count or to the body's, whichever is being read.
 fn Machine.add(edit self, words: Int = 0, spaces: Int = 0, characters: Int = 0) {
+  edit counts = @section.counts
   if @footnote is not none {
-    @counts.footnote_words += words
+    counts.footnote_words += words
   } else {
-    @counts.body_words += words
-    @counts.characters_with_spaces += characters + spaces
-    @counts.characters_without_spaces += characters
+    counts.body_words += words
+    counts.characters_with_spaces += characters + spaces
+    counts.characters_without_spaces += characters
   }
 }

@@ -1,38 +1,80 @@
-// Counts the words and characters that a marked-up manuscript prints.
+// Counts the words and characters that each chapter of a marked-up manuscript prints.
+//
+//     report = manuscript.count("# One\n\nCall me *Ish*mael.^[Not his name.]")
+//     expect report.total.body_words == 4 and report.total.footnote_words == 3
+//
+// README.md defines the markup.
 
 pub module
 
+import unicode
 import ./counts
-import ./machine
+import ./machine { Section }
 import ./plain
 
 pub type Counts = counts.Counts
 pub type Markup = machine.Markup
 
+pub data Chapter {
+  // The rest of the heading's line, with any markup left in. Text that comes before the first
+  // heading is a chapter with no title.
+  title: Text?,
+
+  // The line that it starts on. Lines are numbered from 1.
+  line: Int,
+  counts: Counts,
+}
+
+pub data Report { chapters: List<Chapter>, total: Counts }
+
 // Markup that was opened and never closed.
 pub data Unclosed {
   markup: Markup,
 
-  // Where it was opened. Lines are numbered from 1, and the offset counts bytes from 0.
+  // Where it was opened. The offset counts bytes from 0.
   line: Int,
   offset: Size,
 
   // The counts of the text before it. If it's a footnote, they also have that footnote's words, up
   // to the end of its paragraph.
-  before: Counts,
+  before: Report,
 }
 
 Unclosed is Shown {
   fn text(self) -> Text { "line {@line}: unclosed {@markup.name.replace("_", " ")}" }
 }
 
-pub fn count(manuscript: Str) -> Counts fails Unclosed {
+// Counts each chapter of a manuscript. If some markup isn't closed, it fails with the counts so
+// far.
+pub fn count(manuscript: Str) -> Report fails Unclosed {
   tally = plain.scan(manuscript)
-  opening = tally.unclosed else return tally.counts
+  report = report_on(manuscript, tally.sections)
+  opening = tally.unclosed else return report
   fail Unclosed {
     markup: opening.markup,
     line: opening.place.line,
     offset: opening.place.offset,
-    before: tally.counts,
+    before: report,
   }
+}
+
+fn report_on(manuscript: Str, sections: [Section]) -> Report {
+  var chapters = List<Chapter>(), total = Counts {}
+  for section in sections {
+    if section.heading is none and section.counts == (Counts {}) { continue }
+
+    title = section.heading.map(heading => title_at(manuscript, heading.offset))
+    chapters.push(Chapter { title, line: section.heading?.line else 1, counts: section.counts })
+    total = total.plus(section.counts)
+  }
+
+  Report { chapters, total }
+}
+
+const line_endings = ascii_set("\r\n")
+
+// The title of the chapter whose # is at this offset.
+fn title_at(manuscript: Str, offset: Size) -> Text {
+  rest = manuscript[offset + 1..]
+  unicode.trim(rest[..rest.find_in_or_end(line_endings)])
 }

@@ -10,12 +10,12 @@ fn numbers_of(counted: Counts) -> Numbers {
   )
 }
 
-fn numbers(text: Str) -> Numbers { numbers_of(count(text)) }
+fn numbers(text: Str) -> Numbers { numbers_of(count(text).total) }
 
 // What's reported for a manuscript that has unclosed markup.
 fn refusal(text: Str) -> (Markup, Int, Numbers)? {
   _ = count(text) catch unclosed {
-    return (unclosed.markup, unclosed.line, numbers_of(unclosed.before))
+    return (unclosed.markup, unclosed.line, numbers_of(unclosed.before.total))
   }
 
   none
@@ -137,4 +137,48 @@ test "an unclosed footnote is reported, and counted to the end of its paragraph"
 
 test "an unclosed tag in a footnote is reported before the footnote is" {
   expect refusal("one^[two\nthree <i four] five") == (Markup.tag, 2, (1, 2, 3, 3))
+}
+
+// Each chapter's title, line and numbers.
+fn outline(report: Report) -> List<(Text, Int, Numbers)> {
+  report.chapters.map(
+    chapter => (chapter.title else "(none)", chapter.line, numbers_of(chapter.counts))
+  )
+}
+
+test "each chapter is counted by itself, with its heading" {
+  line_end = each("\n", "\r\n", "\r")
+  report = count("# One\na b^[c]\n## Part\nd\n\n  #\u{a0}*Two* \ne".replace("\n", line_end))
+  expect outline(report) == [("One", 1, (5, 1, 11, 10)), ("*Two*", 6, (2, 0, 4, 4))]
+  expect numbers_of(report.total) == (7, 1, 15, 14)
+}
+
+test "text before the first heading is a chapter only if it prints something" {
+  expect outline(count("For Ann\n# A")) == [("(none)", 1, (2, 0, 7, 6)), ("A", 2, (1, 0, 1, 1))]
+  expect outline(count("<!-- draft -->\n# A")) == [("A", 2, (1, 0, 1, 1))]
+  expect outline(count("\u{feff}# A\n# ")) == [("A", 1, (1, 0, 1, 1)), ("", 2, (0, 0, 0, 0))]
+  expect count("").chapters.is_empty()
+}
+
+test "a # that doesn't begin a heading is printed" {
+  expect outline(count("a # b\n#1\n###\r\n\\# c\n#")) == [("(none)", 1, (8, 0, 18, 11))]
+}
+
+test "a heading in a comment isn't a chapter" {
+  expect outline(count("# A\n<!--\n# B\n-->\nb")) == [("A", 1, (2, 0, 2, 2))]
+}
+
+test "a heading's footnote can run on to the next line" {
+  expect numbers("# A^[b\nc] d\ne") == (3, 2, 4, 3)
+}
+
+test "a heading ends a footnote that's still open" {
+  expect refusal("a^[b\n# C]") == (Markup.footnote, 1, (1, 1, 1, 1))
+}
+
+test "the chapters before unclosed markup are kept" {
+  expect count("# A\n# B\nb <!--\n# C") fails Unclosed { line: 3, .. }
+  _ = count("# A\n# B\nb <!--\n# C") catch unclosed {
+    expect unclosed.before == count("# A\n# B\nb ")
+  }
 }
