@@ -1,0 +1,121 @@
+// Writes random manuscripts together with what a publisher would print for them, and counts the
+// printed text with none of the package's code.
+
+import manuscript { Chapter, Counts, Markup, Report }
+import sim
+
+// A piece of a manuscript, and what it puts on the page and in the footnotes.
+data Piece { source: Text = "", page: Text = "", notes: Text = "" }
+
+fn Piece.append(edit self, other: Piece) {
+  @source += other.source
+  @page += other.page
+  @notes += other.notes
+}
+
+fn pick(choices: [Str]) -> Text { sim.one_of(choices) }
+
+fn any_prose() -> Piece {
+  var piece = Piece {}
+  for _ in 0..Sim.below(sim.one_of([3, 40])) {
+    word = pick(["a", "whale", "No.#1", "“café”", "—", "😀", "it's", "(so)", "5>4", "£9", "語"])
+    space = if Sim.below(8) > 0 { " " } else { pick(["", "  ", "\t", "\u{a0}", "\u{2009}"]) }
+    piece.append(Piece { source: word + space, page: word + if space == "" { "" } else { " " } })
+  }
+
+  piece
+}
+
+fn any_pieces(depth: Int, is_in_footnote: Bool) -> Piece {
+  var pieces = Piece {}
+  for _ in 0..Sim.below(2 + 3 * depth) {
+    pieces.append(any_prose())
+    pieces.append(any_markup(depth, is_in_footnote))
+  }
+
+  pieces
+}
+
+fn any_markup(depth: Int, is_in_footnote: Bool) -> Piece {
+  match Sim.below(if depth == 0 { 4 } else { 8 }) {
+    0 => Piece { source: pick(["<i>", "</i>", "<a b=\">\"\nc>", "<!-- a\n\n# <b -->", `\par_`]) }
+    1 => {
+      mark = pick(["*", "_", "<", "[", "]", "^", "#", "\\"])
+      Piece { source: "\\{mark}", page: mark }
+    }
+    2 => Piece { source: pick(["a\nb", "a\r\nb", "a \n b", "a\\\nb"]), page: "a b" }
+    3 => Piece { source: "x^2 < 3", page: "x^2 < 3" }
+    4 => {
+      marker = pick(["*", "**", "_"])
+      inner = any_pieces(depth - 1, is_in_footnote)
+      Piece { ..inner, source: marker + inner.source + marker }
+    }
+    5 => {
+      inner = any_pieces(depth - 1, is_in_footnote)
+      Piece { ..inner, source: "[{inner.source}]({pick(["", "a_(b)", "x \"a ] <\""])})" }
+    }
+    6 if not is_in_footnote => {
+      inner = any_pieces(depth - 1, true)
+      Piece { source: "^[{inner.source}]", notes: "{inner.page} " }
+    }
+    else => {
+      inner = any_pieces(depth - 1, is_in_footnote)
+      Piece { ..inner, source: "[a{inner.source}].", page: "[a{inner.page}]." }
+    }
+  }
+}
+
+// The page has a line for each paragraph.
+fn counts_of(piece: Piece) -> Counts {
+  paragraphs = piece.page.lines().map(line => line.words().list().join(" "))
+  Counts {
+    body_words: piece.page.words().count(),
+    footnote_words: piece.notes.words().count(),
+    characters_with_spaces: paragraphs.sum(paragraph => paragraph.char_count()),
+    characters_without_spaces: piece.page.chars.filter(c => not c.is_space()).size,
+  }
+}
+
+fn last_line(source: Str) -> Int { source.count("\n") + 1 }
+
+// A manuscript that ends in the middle of a paragraph, and its report.
+fn any_book(chapter_count: Int) -> (Text, Report) {
+  var book = Piece {}, chapters = List<Chapter>()
+  for number in 0..chapter_count {
+    if number > 0 { book.append(Piece { source: "\n", page: "\n" }) }
+    title = "Part {number}"
+    var chapter = Piece { source: "# {title}\n", page: "{title}\n" }
+    for _ in 0..Sim.below(3) {
+      chapter.append(any_pieces(2, false))
+      chapter.append(Piece { source: pick(["\n\n", "\r\n \r\n"]), page: "\n" })
+    }
+
+    if Sim.below(2) == 0 {
+      chapter.append(Piece { source: "## Later\n", page: "Later\n" })
+    }
+
+    chapter.append(any_pieces(2, false))
+    chapters.push(Chapter { title, line: last_line(book.source), counts: counts_of(chapter) })
+    book.append(chapter)
+  }
+
+  (book.source, Report { chapters, total: counts_of(book) })
+}
+
+test "the counts are those of the printed text" (size: u8) {
+  (source, expected) = any_book(size % 4)
+  trace(source)
+  expect manuscript.count(source) == expected
+}
+
+test "an unclosed tag or comment has the counts of the printed text before it" (size: u8) {
+  (source, expected) = any_book(size % 4)
+  (opener, markup) = sim.one_of([("<i ", Markup.tag), ("<!--", Markup.comment)])
+  broken = source + opener + any_prose().source.replace(">", "") + "\n\n# More\n<b>words</b>"
+  trace(broken)
+  expect manuscript.count(broken) fails _
+  _ = manuscript.count(broken) catch unclosed {
+    expect (unclosed.markup, unclosed.line) == (markup, last_line(source))
+    expect unclosed.offset == source.size and unclosed.before == expected
+  }
+}
