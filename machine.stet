@@ -231,7 +231,7 @@ fn Machine.print(edit self) {
 }
 
 // Adds to the footnotes' count or to the body's, whichever is being read.
-fn Machine.add(edit self, words: Int = 0, spaces: Int = 0, characters: Int = 0) {
+pub fn Machine.add(edit self, words: Int = 0, spaces: Int = 0, characters: Int = 0) {
   edit counts = @section.counts
   if @footnote is not none {
     counts.footnote_words += words

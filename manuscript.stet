@@ -9,8 +9,8 @@ pub module
 
 import unicode
 import ./counts
+import ./fast
 import ./machine { Section }
-import ./plain
 
 pub type Counts = counts.Counts
 pub type Markup = machine.Markup
@@ -47,7 +47,7 @@ Unclosed is Shown {
 // Counts each chapter of a manuscript. If some markup isn't closed, it fails with the counts so
 // far.
 pub fn count(manuscript: Str) -> Report fails Unclosed {
-  tally = plain.scan(manuscript)
+  tally = fast.scan(manuscript)
   report = report_on(manuscript, tally.sections)
   opening = tally.unclosed else return report
   fail Unclosed {

@@ -1,0 +1,55 @@
+// Times the two scanners on manuscripts of 3 MB, which is about the size of War and Peace.
+
+import random
+import extra/timing
+import ../fast
+import ../plain
+
+const book_size = 3_000_000
+
+const english: List<Text> = [
+  "the", "of", "a", "whale", "and", "harbour,", "“Never,”", "it’s", "morning.",
+]
+
+const russian: List<Text> = ["и", "не", "князь", "сказал", "«Нет»,", "—", "утром."]
+const markup: List<Text> = ["*so*", "<i>so</i>", "[so](https://example.com/)", "so^[See above.]"]
+
+// The words come in a random order, so that the processor can't learn where the markup is.
+fn book(words: [Text], words_per_line: Int, words_per_markup: Int) -> Text {
+  var text = "", rng = random.new(1)
+  while text.size < book_size {
+    if rng.below(40) == 0 { text.add("# Chapter\n\n") }
+    for index in 1..20 + rng.below(120) {
+      choices = if rng.below(words_per_markup) == 0 { markup[..] } else { words }
+      text.add(choices[rng.below(choices.size)])
+      text.add(if index % words_per_line == 0 { "\n" } else { " " })
+    }
+
+    text.add("end.\n\n")
+  }
+
+  text
+}
+
+fn main() {
+  books = [
+    ("a line for each paragraph", book(english, 1000, 200)),
+    ("wrapped lines", book(english, 12, 200)),
+    ("wrapped lines with CR LF", book(english, 12, 200).replace("\n", "\r\n")),
+    ("Russian", book(russian, 1000, 200)),
+    ("markup in every word", book(english, 1000, 1)),
+    ("all in a comment", "<!--{book(english, 1000, 200)}-->"),
+    ("nothing but markers", "a" + "*".repeat(book_size)),
+  ]
+
+  for (name, text) in books {
+    if fast.scan(text) != plain.scan(text) { panic("the scanners disagree") }
+    inputs = timing.inputs_with_size([text], "B", each => each.size)
+    report = timing.run(timing.Options { rounds: 20 }, (edit bench) => {
+      bench.time("plain", inputs, each => plain.scan(each))
+      bench.time("fast", inputs, each => fast.scan(each))
+    })
+
+    Console.print("{name}\n{report.comparison_text("plain")}")
+  }
+}
