@@ -2,7 +2,7 @@
 
 import ./machine { Machine, Tally }
 import ./plain
-import ./runs { Run, run_at }
+import ./runs { Ending, Run, may_be_markup, run_at }
 import ./symbols { symbol_at }
 
 pub simd fn scan(text: [u8]) -> Tally {
@@ -10,8 +10,9 @@ pub simd fn scan(text: [u8]) -> Tally {
 
   var machine = Machine {}, at: Size = 0
   while at < text.size {
-    if is_in_prose(machine) {
-      run = run_at(text, at, machine.flow.gap is :space)
+    // Looking at one byte first saves measuring an empty run.
+    if prose_ending(machine) is some(before) and not may_be_markup(text[at]) {
+      run = run_at(text, at, before)
       count_run(edit machine, run)
       at = run.end
     }
@@ -23,13 +24,22 @@ pub simd fn scan(text: [u8]) -> Tally {
   machine.finish()
 }
 
-// Whether the machine is in text, and past the start of both its line and its paragraph.
-inline fn is_in_prose(machine: Machine) -> Bool {
-  machine.mode is :text and not machine.is_line_blank and machine.flow.gap is not :paragraph
+// How the prose so far ends, or none unless the machine is in the middle of a paragraph's text.
+inline fn prose_ending(machine: Machine) -> Ending? {
+  if machine.mode is not :text or machine.is_in_heading { return none }
+
+  match (machine.flow.gap, machine.is_line_blank) {
+    (:nothing, false) => :word
+    (:space, false) => :space
+    (:space, true) => :line_break
+    else => none
+  }
 }
 
 // Within a paragraph, one space is printed before each new word.
 inline fn count_run(edit machine: Machine, run: Run) {
   machine.add(words: run.words, spaces: run.words, characters: run.characters)
-  machine.flow.gap = if run.ends_in_space { :space } else { :nothing }
+  machine.line += run.line_breaks
+  machine.flow.gap = if run.ending is :word { :nothing } else { :space }
+  machine.is_line_blank = run.ending is :line_break
 }

@@ -36,7 +36,7 @@ const pieces: List<Text> = [
   "\u{feff}",
 ]
 
-const prose = "The “whale” rose, and  we rowed on. ".repeat(6)
+const prose = "The “whale” rose,\nand  we rowed\r\non. ".repeat(6)
 
 fn expect_agreement(text: [u8]) { expect scan(text) == plain.scan(text) }
 

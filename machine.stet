@@ -62,7 +62,7 @@ pub data Machine {
 }
 
 // Reads one of the symbols that symbols.stet makes, which was found at this offset.
-pub fn Machine.step(edit self, symbol: u8, offset: Size) {
+pub inline fn Machine.step(edit self, symbol: u8, offset: Size) {
   if @mode is :stopped(_) { return }
 
   if not @read_markup(symbol, offset) {
@@ -95,7 +95,7 @@ fn Machine.unclosed(self) -> Opening? {
 }
 
 // Returns true if the symbol continues the markup that's being read, and false if it's text.
-fn Machine.read_markup(edit self, symbol: u8, offset: Size) -> Bool {
+inline fn Machine.read_markup(edit self, symbol: u8, offset: Size) -> Bool {
   match @mode {
     :angle if symbol == '!' => @mode = :tag(:bang)
     :angle if symbol.is_letter() or symbol is '/' | '?' => @mode = :tag(:unquoted)

@@ -3,7 +3,7 @@
 // Returns the symbol for the character that starts at an offset. That's '\n' for any line ending,
 // ' ' for any other white space, and otherwise the character's first byte. Returns none inside a
 // character, for the CR of a CR LF, and for a byte-order mark.
-pub fn symbol_at(text: [u8], at: Size) -> u8? {
+pub inline fn symbol_at(text: [u8], at: Size) -> u8? {
   require at < text.size
 
   match text[at] {
