@@ -5,6 +5,9 @@ import ./plain
 import ./runs { Ending, Run, may_be_markup, run_at }
 import ./symbols { symbol_at }
 
+// The only characters that can change the machine while it's in hidden text.
+const hidden_marks = ascii_set("\r\n<>\"()-")
+
 pub simd fn scan(text: [u8]) -> Tally {
   tested claim same as plain.scan
 
@@ -15,6 +18,9 @@ pub simd fn scan(text: [u8]) -> Tally {
       run = run_at(text, at, before)
       count_run(edit machine, run)
       at = run.end
+    } else if is_in_hidden_text(machine) {
+      at += text[at..].find_in_or_end(hidden_marks)
+      if at == text.size { break }
     }
 
     if symbol_at(text, at) is some(symbol) { machine.step(symbol, at) }
@@ -42,4 +48,10 @@ inline fn count_run(edit machine: Machine, run: Run) {
   machine.line += run.line_breaks
   machine.flow.gap = if run.ending is :word { :nothing } else { :space }
   machine.is_line_blank = run.ending is :line_break
+}
+
+// Whether the machine is in the middle of a line of a comment, a tag or a link's target.
+inline fn is_in_hidden_text(machine: Machine) -> Bool {
+  machine.mode is :comment(:zero) | :tag(:unquoted | :quoted) | :target(_)
+    and not machine.is_line_blank
 }

@@ -41,7 +41,7 @@ const prose = "The “whale” rose,\nand  we rowed\r\non. ".repeat(6)
 fn expect_agreement(text: [u8]) { expect scan(text) == plain.scan(text) }
 
 test "the scanners agree on each piece at every place in a block" {
-  for before in ["", "a^[", "# ", "<!--"] {
+  for before in ["", "a^[", "# ", "<!--", "<a ", "<a \"", "[a]("] {
     for piece in pieces {
       for size in 0..140 {
         expect_agreement(concat([before, prose.bytes[..size], piece, prose]))
