@@ -16,3 +16,10 @@ pub fn Counts.plus(self, other: Counts) -> Counts {
     characters_without_spaces: @characters_without_spaces + other.characters_without_spaces,
   }
 }
+
+// No count is negative, each word has a character, and there are no more spaces than words.
+pub spec fn Counts.is_sensible(self) -> Bool {
+  0 <= @footnote_words
+    and 0 <= @body_words <= @characters_without_spaces
+    and 0 <= @characters_with_spaces - @characters_without_spaces <= @body_words
+}

@@ -1,5 +1,7 @@
 // The state machine that defines the markup. It reads one symbol at a time, and never looks ahead.
 
+part proofs/machine
+
 import ./counts { Counts }
 
 // The kinds of markup that have to be closed.
@@ -63,6 +65,8 @@ pub data Machine {
 
 // Reads one of the symbols that symbols.stet makes, which was found at this offset.
 pub inline fn Machine.step(edit self, symbol: u8, offset: Size) {
+  claim if (old self).is_sound(offset) { @is_sound(offset + 1) }
+
   if @mode is :stopped(_) { return }
 
   if not @read_markup(symbol, offset) {

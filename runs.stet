@@ -1,5 +1,7 @@
 // Measures runs of ordinary prose, 64 bytes at a time.
 
+part proofs/runs
+
 import masks
 
 // What a stretch of prose ends with.
@@ -17,14 +19,26 @@ pub data Run {
 // A block of 64 bytes, and the two after it that may belong to its last character.
 const bytes_needed = 66
 
+// Masks with a bit for each byte of a block. A run ends before the first of the stops.
+data Block { spaces: u64, breaks: u64, printed: u64, word_starts: u64, stops: u64 }
+
 // Returns the run that starts at an offset, given how the prose before it ended. The run may be
 // empty, and always ends before the text does.
 pub inline fn run_at(text: [u8], start: Size, before: Ending) -> Run {
+  proved require start < text.size
+  claim result.measures(text, start, before)
+  claim never panics
+  claim terminates
+
   var run = Run { end: start, ending: before }
   while run.end + bytes_needed <= text.size {
-    block = run_in_block(text, run.end, run.ending)
-    is_whole = block.end == run.end + 64
-    run = run.followed_by(block)
+    invariant run.measures(text, start, before)
+    decreases text.size - run.end
+
+    next = run_in_block(text, run.end, run.ending)
+    proof runs_join(text, start, before, run, next)
+    is_whole = next.end == run.end + 64
+    run = run.followed_by(next)
     if not is_whole { break }
   }
 
@@ -40,9 +54,20 @@ inline fn Run.followed_by(self, next: Run) -> Run {
   }
 }
 
-// Each mask has a bit for each byte of the block.
 inline fn run_in_block(text: [u8], at: Size, before: Ending) -> Run {
-  require at + bytes_needed <= text.size
+  proved require at + bytes_needed <= text.size
+  claim result.measures(text, at, before) and result.end <= at + 64
+
+  block = block_at(text, at, before)
+
+  // This is a branch so that the next block's address doesn't wait for this one's masks.
+  if block.stops == 0 { return block.run(text, at, before, 64) }
+  block.run(text, at, before, masks.first_set_bit(block.stops))
+}
+
+inline fn block_at(text: [u8], at: Size, before: Ending) -> Block {
+  proved require at + bytes_needed <= text.size
+  claim result.describes(text, at, before)
 
   breaks = masks.bitmask_x64(k => text[at + k] == '\n')
   spaces = masks.bitmask_x64(k => text[at + k] == ' ') | breaks
@@ -52,44 +77,52 @@ inline fn run_in_block(text: [u8], at: Size, before: Ending) -> Run {
     k => may_be_markup(text[at + k])
       | may_be_unprinted(text[at + k], text[at + k + 1], text[at + k + 2])
   )
-  after_space = (spaces <<% 1) | u64(before is not :word)
-  after_break = (breaks <<% 1) | u64(before is :line_break)
+  after_space = shifted_in(spaces, before is not :word)
+  after_break = shifted_in(breaks, before is :line_break)
 
   // A line that starts with a space or a # may be blank or a heading. A silent byte after a space
   // would hide the start of the next word.
   stops = (marks & ~(breaks | silent)) | (after_break & (spaces | hashes)) | (after_space & silent)
   printed = ~(spaces | silent)
+  Block { spaces, breaks, printed, word_starts: printed & after_space, stops }
+}
 
-  // This is a branch so that the next block's address doesn't wait for this one's masks.
-  if stops == 0 {
-    return Run {
-      end: at + 64,
-      ending: ending_at(spaces, breaks, 63),
-      words: (printed & after_space).count_ones(),
-      characters: printed.count_ones(),
-      line_breaks: breaks.count_ones(),
-    }
-  }
+// The run of a block's first bytes, none of which is a stop.
+inline fn Block.run(self, text: [u8], at: Size, before: Ending, size: Int) -> Run {
+  proved require at + bytes_needed <= text.size, @describes(text, at, before)
+  proved require 0 <= size <= 64, every k in 0..size { not has_bit(@stops, k) }
+  claim result.measures(text, at, before) and result.end == at + size
 
-  size = masks.first_set_bit(stops)
-  kept = (u64(1) << size) - 1
+  proof block_counts(self, text, at, before, size)
   Run {
     end: at + size,
-    ending: ending_at(after_space, after_break, size),
-    words: (printed & after_space & kept).count_ones(),
-    characters: (printed & kept).count_ones(),
-    line_breaks: (breaks & kept).count_ones(),
+    ending: if size == 0 { before } else { @ending_at(size - 1) },
+    words: count_low_ones(@word_starts, size),
+    characters: count_low_ones(@printed, size),
+    line_breaks: count_low_ones(@breaks, size),
   }
 }
 
-inline fn ending_at(spaces: u64, breaks: u64, lane: masks.Lane64) -> Ending {
-  if (breaks >> lane) & 1 == 1 {
-    :line_break
-  } else if (spaces >> lane) & 1 == 1 {
-    :space
-  } else {
-    :word
+inline fn Block.ending_at(self, lane: masks.Lane64) -> Ending {
+  if (@breaks >> lane) & 1 == 1 { return :line_break }
+  if (@spaces >> lane) & 1 == 1 { :space } else { :word }
+}
+
+// Moves each bit to the next byte's place, and gives the first byte a new one.
+inline fn shifted_in(mask: u64, first: Bool) -> u64 {
+  claim every k in 0..64 {
+    has_bit(result, k) == if k == 0 { first } else { has_bit(mask, k - 1) }
   }
+
+  (mask <<% 1) | u64(first)
+}
+
+inline fn count_low_ones(mask: u64, size: Int) -> Int {
+  proved require 0 <= size <= 64
+  claim result == ones_below(mask, size)
+
+  proof count_ones_counts_bits(mask, size)
+  (if size == 64 { mask } else { mask & ((u64(1) << size) - 1) }).count_ones()
 }
 
 // These tests use & and | so that they have no branches, and become vector instructions.
