@@ -23,3 +23,5 @@ pub spec fn Counts.is_sensible(self) -> Bool {
     and 0 <= @body_words <= @characters_without_spaces
     and 0 <= @characters_with_spaces - @characters_without_spaces <= @body_words
 }
+
+pub spec fn Counts.words(self) -> Int { @body_words + @footnote_words }

@@ -65,7 +65,34 @@ pub data Machine {
 
 // Reads one of the symbols that symbols.stet makes, which was found at this offset.
 pub inline fn Machine.step(edit self, symbol: u8, offset: Size) {
-  claim if (old self).is_sound(offset) { @is_sound(offset + 1) }
+  spec was = old self
+  spec counted = old @section.counts
+  claim if was.is_sound(offset) { @is_sound(offset + 1) }
+
+  // In text, a letter is counted as a word just when it starts one, and leaves the machine in it.
+  claim if was.mode is :text and symbol.is_letter() {
+    @is_in_word() and @section.counts.words() == counted.words() + Int(was.flow.gap is not :nothing)
+  }
+
+  // An emphasis marker in a word changes nothing, so the word carries on after it.
+  claim if was.is_in_word() and symbol is '*' | '_' { self == was }
+
+  // Nothing in a footnote changes the body's counts, and only a ] can end it.
+  claim if was.is_sound(offset) and was.footnote is not none {
+    @section.counts == (Counts { ..counted, footnote_words: @section.counts.footnote_words })
+      and @finished == was.finished
+      and (symbol == ']' or @footnote == was.footnote)
+  }
+
+  // Nothing outside a footnote adds a footnote word.
+  claim if was.is_sound(offset) and was.footnote is none {
+    @section.counts.footnote_words <= counted.footnote_words
+  }
+
+  // Nothing in a tag, a comment or a link's target is counted.
+  claim if was.mode is :tag(_) | :comment(_) | :target(_) {
+    @section == was.section and @finished == was.finished
+  }
 
   if @mode is :stopped(_) { return }
 
@@ -76,6 +103,10 @@ pub inline fn Machine.step(edit self, symbol: u8, offset: Size) {
 
   if symbol == '\n' { @line += 1 }
   if symbol != ' ' { @is_line_blank = symbol == '\n' }
+}
+
+pub spec fn Machine.is_in_word(self) -> Bool {
+  @mode is :text and @flow.gap is :nothing and not @is_line_blank
 }
 
 // Ends the manuscript.
