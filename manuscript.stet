@@ -41,7 +41,14 @@ pub data Unclosed {
 }
 
 Unclosed is Shown {
-  fn text(self) -> Text { "line {@line}: unclosed {@markup.name.replace("_", " ")}" }
+  fn text(self) -> LogLine {
+    match @markup {
+      :tag => "line {@line}: unclosed tag"
+      :comment => "line {@line}: unclosed comment"
+      :link_target => "line {@line}: unclosed link target"
+      :footnote => "line {@line}: unclosed footnote"
+    }
+  }
 }
 
 // Counts each chapter of a manuscript. If some markup isn't closed, it fails with the counts so
