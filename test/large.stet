@@ -1,0 +1,39 @@
+// Counts manuscripts that are far longer than a book, and ones that are nothing but markup.
+
+import manuscript { Counts }
+
+fn check(name: Str, text: Str, chapters: Int, total: Counts) {
+  report = manuscript.count(text)
+  if report.chapters.size != chapters or report.total != total {
+    panic("{name}: {report.chapters.size} chapters, and {report.total}")
+  }
+}
+
+fn counts(words: Int, footnote_words: Int, spaces: Int, characters: Int) -> Counts {
+  Counts {
+    body_words: words,
+    footnote_words,
+    characters_with_spaces: characters + spaces,
+    characters_without_spaces: characters,
+  }
+}
+
+fn main() {
+  // 82 words of 404 characters in all, and a footnote of 3.
+  paragraph = "“It’s late,” said the\r\nold purser, and sighed. ".repeat(10)
+    + "Un*believ*able,^[See page 9.] <!-- cut? -->[truthfully…](x)\n\n"
+  chapter = "# One\n" + paragraph.repeat(100)
+  check(
+    "60 MB of prose",
+    chapter.repeat(1000),
+    1000,
+    counts(8_201_000, 300_000, 8_100_000, 40_403_000),
+  )
+
+  n = 1_000_000
+  check("tiny chapters", "# a\n".repeat(n), n, counts(n, 0, 0, n))
+  check("nested links", "[".repeat(n) + "a" + "](b)".repeat(n), 1, counts(1, 0, 0, 1))
+  check("brackets in a footnote", "^[" + "[".repeat(n) + "]".repeat(n + 1), 1, counts(0, 1, 0, 0))
+  check("a word of markers", "a*".repeat(n), 1, counts(1, 0, 0, n))
+  check("a long comment", "<!--" + "- <a> ".repeat(n) + "-->", 0, counts(0, 0, 0, 0))
+}
