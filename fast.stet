@@ -4,7 +4,6 @@ part proofs/fast
 
 import ./machine { Machine, Tally }
 import ./plain
-import ./runs
 import ./runs { Ending, Run, may_be_markup, run_at }
 import ./symbols { symbol_at }
 
@@ -34,8 +33,10 @@ pub simd fn scan(text: [u8]) -> Tally {
       if at == text.size { break }
     }
 
+    // Whatever was skipped, the two machines agree here, and then both read the same byte.
     prove machine == plain.scan.after(at).machine
     read_byte(edit machine, text, at)
+    prove machine == plain.scan.after(at + 1).machine
     at += 1
   }
 

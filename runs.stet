@@ -32,6 +32,7 @@ pub inline fn run_at(text: [u8], start: Size, before: Ending) -> Run {
 
   var run = Run { end: start, ending: before }
   while run.end + bytes_needed <= text.size {
+    // The blocks so far add up to one run from the start.
     invariant run.measures(text, start, before)
     decreases text.size - run.end
 
@@ -93,7 +94,6 @@ inline fn Block.run(self, text: [u8], at: Size, before: Ending, size: Int) -> Ru
   proved require 0 <= size <= 64, every k in 0..size { not has_bit(@stops, k) }
   claim result.measures(text, at, before) and result.end == at + size
 
-  proof block_counts(self, text, at, before, size)
   Run {
     end: at + size,
     ending: if size == 0 { before } else { @ending_at(size - 1) },

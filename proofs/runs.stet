@@ -76,23 +76,6 @@ proof fn runs_join(text: [u8], start: Int, before: Ending, first: Run, second: R
   claim first.words + second.words == words_up_to(text, start, before, second.end)
   claim first.characters + second.characters == characters_up_to(text, start, second.end)
   claim first.line_breaks + second.line_breaks == line_breaks_up_to(text, start, second.end)
-
-  prove every i in first.end..second.end + 1 {
-    ending_up_to(text, start, before, i) == ending_up_to(text, first.end, first.ending, i)
-  }
-
-  prove every i in first.end..second.end + 1 {
-    words_up_to(text, start, before, i)
-      == first.words + words_up_to(text, first.end, first.ending, i)
-  }
-
-  prove every i in first.end..second.end + 1 {
-    characters_up_to(text, start, i) == first.characters + characters_up_to(text, first.end, i)
-  }
-
-  prove every i in first.end..second.end + 1 {
-    line_breaks_up_to(text, start, i) == first.line_breaks + line_breaks_up_to(text, first.end, i)
-  }
 }
 
 spec fn Block.describes(self, text: [u8], at: Int, before: Ending) -> Bool {
@@ -106,15 +89,6 @@ spec fn Block.describes(self, text: [u8], at: Int, before: Ending) -> Bool {
     and (every k in 0..64 {
       has_bit(@stops, k) or is_ordinary(text, at + k, ending_up_to(text, at, before, at + k))
     })
-}
-
-proof fn block_counts(block: Block, text: [u8], at: Int, before: Ending, size: Int) {
-  require block.describes(text, at, before), 0 <= size <= 64
-  claim ones_below(block.word_starts, size) == words_up_to(text, at, before, at + size)
-  claim ones_below(block.printed, size) == characters_up_to(text, at, at + size)
-  claim ones_below(block.breaks, size) == line_breaks_up_to(text, at, at + size)
-
-  if size > 0 { block_counts(block, text, at, before, size - 1) }
 }
 
 spec fn ones_below(mask: u64, size: Int) -> Int {
