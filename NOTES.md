@@ -17,3 +17,25 @@
 4. Tags, comments and link targets are never counted, and the text in emphasis and links always is.
 5. If I leave a tag or a comment open, I'm told its line, and I get the counts of the text before it.
 6. No manuscript crashes or hangs my editor.
+
+## Other rules
+- A hyphen or a dash doesn't split a word, and punctuation that stands alone is a word. Text in a
+  script that has no spaces is one word for each run.
+- Markup doesn't split a word either, so `one<br>two` and `un^[note]done` each have one body word.
+- White space is Unicode's, which includes the no-break space. A line ends with LF, CR LF or CR.
+- A byte-order mark isn't a character, wherever it is.
+- Emphasis markers needn't be paired, so `* * *` counts as nothing and `snake_case` as 9 characters.
+- An entity such as `&amp;` is ordinary text, and `<https://example.com>` is a tag.
+- A `[` that isn't a link's counts as a character, but never as a word by itself, and the space after
+  such a lone `[` isn't counted.
+- A link's target may hold parentheses in pairs. A backslash means nothing in a target, a tag or a
+  comment.
+- A backslash before white space or at the end of the manuscript is ignored.
+- Footnotes don't nest. Inside one, `^[` and its `]` are printed.
+- A heading may be indented, needs a space after its `#`, and ends with its line. It's a paragraph of
+  its own, so a footnote that's still open at a heading is unclosed.
+- A chapter's title is the rest of its heading's line, trimmed, with any markup left in.
+- The text before the first heading is listed only if it has something to count, so an empty
+  manuscript has no chapters.
+- Only the first unclosed markup is reported. If a tag, a comment or a target is unclosed inside a
+  footnote, that's what is reported, and not the footnote.
