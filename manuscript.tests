@@ -182,3 +182,9 @@ test "the chapters before unclosed markup are kept" {
     expect unclosed.before == count("# A\n# B\nb ")
   }
 }
+
+test "the message says which markup is unclosed" {
+  (text, name) = each(("<!--", "comment"), ("[a](", "link target"), ("^[", "footnote"))
+  expect count(text) fails _
+  _ = count(text) catch unclosed { expect "{unclosed}" == "line 1: unclosed {name}" }
+}
