@@ -1,0 +1,117 @@
+// Writes manuscripts like those that an editor counts at every save. The words come in a random
+// order, so that the processor can't guess where the markup is.
+
+import random
+
+// About the size of War and Peace, in bytes.
+pub const book_size = 3_000_000
+
+const chapter_size = book_size / 100
+const line_width = 72
+
+const words: List<Text> = [
+  "the", "of", "and", "a", "to", "in", "was", "she", "that", "with", "which", "whale", "before",
+  "harbour,", "morning.", "nothing", "towards", "remember", "afternoon", "lighthouse", "window",
+  "answered", "little", "people", "captain", "again;", "through", "water", "would", "never",
+  "I", "he", "it", "at", "had", "not", "his",
+]
+
+const wide_words: List<Text> = [
+  "it’s", "don’t", "Mara’s", "late—or", "1914–18", "café", "naïve", "Zoë", "déjà", "well…",
+]
+
+type Author { rng: random.Rng, words_per_markup: Int, is_scholar: Bool }
+
+// A novel with a line for each paragraph. Half of them are dialogue.
+pub fn novel(size: Size = book_size) -> Text {
+  var author = Author { rng: random.new(1), words_per_markup: 100, is_scholar: false }
+  author.book(size)
+}
+
+// The same novel, with its lines wrapped and ended by CR LF.
+pub fn wrapped_novel(size: Size = book_size) -> Text {
+  var text = ""
+  for line in novel(size).lines() {
+    var width = 0
+    for word in line.words() {
+      if width + 1 + word.size > line_width {
+        text.add("\r\n")
+        width = 0
+      } else if width > 0 {
+        text.add(" ")
+        width += 1
+      }
+
+      text.add(word)
+      width += word.size
+    }
+
+    text.add("\r\n")
+  }
+
+  text
+}
+
+// A book with four times the novel's markup, and some 4,000 long footnotes in 3 MB.
+pub fn scholarly_book(size: Size = book_size) -> Text {
+  var author = Author { rng: random.new(2), words_per_markup: 25, is_scholar: true }
+  author.book(size)
+}
+
+fn Author.book(edit self, size: Size) -> Text {
+  var text = "", chapters = 0
+  text.reserve(size + chapter_size)
+  while text.size < size {
+    if text.size >= chapters * chapter_size {
+      chapters += 1
+      text.add("# Chapter {chapters}\n\n")
+    }
+
+    is_dialogue = not @is_scholar and @rng.below(2) == 0
+    text.add(if is_dialogue { "“{@prose(3, 20)}”" } else { @prose(30, 160) })
+    text.add("\n\n")
+  }
+
+  text
+}
+
+fn Author.prose(edit self, fewest: Int, most: Int) -> Text {
+  count = fewest + @rng.below(most - fewest + 1)
+  List.filled_by(count, _ => if @wants_markup() { @markup() } else { @word() }).join(" ")
+}
+
+fn Author.footnote(edit self) -> Text {
+  count = if @is_scholar { 10 + @rng.below(51) } else { 3 + @rng.below(13) }
+  List.filled_by(count, _ => if @wants_markup() { @footnote_markup() } else { @word() }).join(" ")
+}
+
+fn Author.wants_markup(edit self) -> Bool { @rng.below(@words_per_markup) == 0 }
+
+fn Author.word(edit self) -> Text {
+  if @rng.below(30) == 0 { return wide_words[@rng.below(wide_words.size)] }
+  words[@rng.below(words.size)]
+}
+
+fn Author.footnote_markup(edit self) -> Text {
+  word = @word()
+  if @rng.below(3) == 0 { @link(word) } else { "*{word}*" }
+}
+
+fn Author.markup(edit self) -> Text {
+  word = @word()
+  if @rng.below(100) < (if @is_scholar { 29 } else { 5 }) { return "{word}^[{@footnote()}]" }
+
+  match @rng.below(20) {
+    0 | 1 => "<span class=\"name\">{word}</span>"
+    2 => "{word} <!-- Check this against the {@word()} draft. -->"
+    3 | 4 => @link(word)
+    5 => if @rng.below(2) == 0 { "\\*{word}" } else { "\\noindent {word}" }
+    6 | 7 => "**{word}**"
+    8..=11 => "_{word} {@word()}_"
+    else => "*{word}*"
+  }
+}
+
+fn Author.link(edit self, word: Str) -> Text {
+  "[{word} {@word()}](https://example.com/notes/{@rng.below(10_000)})"
+}
