@@ -1,48 +1,15 @@
+import ./bench/books
 import ./plain
+import ./tests/jumble { closed_markup, openers, pieces, prose }
 
-const pieces: List<Text> = [
-  " ",
-  "  ",
-  "\t",
-  "\n",
-  "\r",
-  "\r\n",
-  "\n\n",
-  "\n# ",
-  "\n#",
-  "\na",
-  "*",
-  "_",
-  "\\",
-  "^",
-  "^[",
-  "[",
-  "]",
-  "](",
-  ")",
-  "<",
-  "<i",
-  ">",
-  "\"",
-  "<!--",
-  "-",
-  "-->",
-  "é",
-  "“",
-  "😀",
-  "\u{a0}",
-  "\u{2003}",
-  "\u{3000}",
-  "\u{feff}",
-]
-
-const prose = "The “whale” rose,\nand  we rowed\r\non. ".repeat(6)
+const any_pieces = pieces + openers + closed_markup
 
 fn expect_agreement(text: [u8]) { expect scan(text) == plain.scan(text) }
 
 test "the scanners agree on each piece at every place in a block" {
+  set_time_limit(120s)
   for before in ["", "a^[", "# ", "<!--", "<a ", "<a \"", "[a]("] {
-    for piece in pieces {
+    for piece in any_pieces {
       for size in 0..140 {
         expect_agreement(concat([before, prose.bytes[..size], piece, prose]))
       }
@@ -53,9 +20,18 @@ test "the scanners agree on each piece at every place in a block" {
 test "the scanners agree on a jumble of prose and markup" (choices: List<(u8, u8)>) {
   var text = List<u8>()
   for (piece, size) in choices {
-    text.extend(pieces[piece % pieces.size])
+    text.extend(any_pieces[piece % any_pieces.size])
     if size >= 128 { text.extend(prose.bytes[..size - 128]) }
   }
 
   expect_agreement(text + prose.bytes)
+}
+
+test "the scanners agree on a long jumble whose markup is mostly closed" (seed: u64) {
+  expect_agreement(jumble.manuscript(seed, 10_000))
+}
+
+test "the scanners agree on the books that are timed" {
+  size = 100_000
+  expect_agreement(each(books.novel(size), books.wrapped_novel(size), books.scholarly_book(size)))
 }

@@ -1,4 +1,5 @@
-// Times the two scanners on manuscripts of 3 MB, which is about the size of War and Peace.
+// Times the two scanners on ordinary, unusual and tiny manuscripts. The long ones have 3 MB, which
+// is about the size of War and Peace.
 
 import random
 import extra/timing
@@ -12,6 +13,19 @@ const english: List<Text> = [
 ]
 
 const russian: List<Text> = ["и", "не", "князь", "сказал", "«Нет»,", "—", "утром."]
+
+const french: List<Text> = [
+  "le",
+  "été",
+  "«\u{a0}Non\u{a0}»,",
+  "dit-il",
+  "à",
+  "matin\u{a0}!",
+  "de",
+  "la",
+]
+
+const japanese: List<Text> = ["わたしは", "先生と、", "「そうです」", "呼んでいた。", "カメラを"]
 const markup: List<Text> = ["*so*", "<i>so</i>", "[so](https://example.com/)", "so^[See above.]"]
 
 // The words come in a random order, so that the processor can't learn where the markup is.
@@ -37,9 +51,18 @@ fn main() {
     ("wrapped lines", book(english, 12, 200)),
     ("wrapped lines with CR LF", book(english, 12, 200).replace("\n", "\r\n")),
     ("Russian", book(russian, 1000, 200)),
+    ("French, with no-break spaces", book(french, 1000, 200)),
+    ("Japanese", book(japanese, 1000, 200)),
+    ("no blank lines", book(english, 1000, 200).replace("\n\n", "\n")),
+    ("lines that end with CR", book(english, 12, 200).replace("\n", "\r")),
     ("markup in every word", book(english, 1000, 1)),
     ("all in a comment", "<!--{book(english, 1000, 200)}-->"),
     ("nothing but markers", "a" + "*".repeat(book_size)),
+    ("nothing but headings", "# A\nB\n".repeat(book_size / 6)),
+    ("nothing but odd tags", "Some words <!x> ".repeat(book_size / 16)),
+    ("a sentence", "Call me *Ish*mael.^[Not his name.]"),
+    ("a paragraph", book(english, 1000, 200).first_bytes(300)),
+    ("a page", book(english, 1000, 200).first_bytes(2000)),
   ]
 
   for (name, text) in books {
