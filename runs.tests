@@ -1,8 +1,13 @@
+import ./window { bytes_needed }
+
 // A scanner that never skipped anything would still have the right counts.
 test "ordinary prose is one run, whatever its alphabet and however it's wrapped" {
-  line = each("“It’s late—go…” he said.", "«Нет», — сказал он.", "そう です、 はい 😀。")
-  prose = (line + each(" ", "\n", "\r\n")).repeat(20)
-  run = run_at(prose + "*" + " ".repeat(bytes_needed), 0, :space)
-  expect run.end == prose.size and run.words == 80 and run.line_breaks == prose.count("\n")
-  expect run.characters == (line.char_count() - 3) * 20
+  line = each("“It’s *late*—go…” he said.", "«Нет», —\u{a0}_сказал_ он.", "そう *です*、 はい 😀。")
+  prose = (line + each(" ", "\n", "\r\n", "\n\n\t")).repeat(20)
+  text = prose + "<!x>" + " ".repeat(bytes_needed)
+  var machine = Machine {}, window = Window {}
+  window.move_to(text, 0, 1, true)
+  expect count_run(edit machine, text, window, 0) == prose.size
+  expect machine.section.counts.body_words == 80 and machine.line == prose.count("\n") + 1
+  expect machine.section.counts.characters_without_spaces == (line.char_count() - 5) * 20
 }

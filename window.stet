@@ -1,0 +1,165 @@
+// Sorts 4 KB of a manuscript into sets of bytes, such as the printed ones and the white space.
+
+import masks
+import ./bits { Bits, Boundary, block_count, block_size }
+
+// A block, and the two bytes after it that may belong to its last character.
+pub const bytes_needed = block_size + 2
+
+// Each character is in these sets by its first byte. An emphasis marker is in none of them.
+pub data Window {
+  start: Size = 0,
+  size: Boundary = 0,
+
+  // The number of the line that it starts in.
+  first_line: Int = 1,
+  printed: Bits = bits.empty,
+
+  // White space, the line endings among it, and those of them that end a blank line.
+  spaces: Bits = bits.empty,
+  breaks: Bits = bits.empty,
+  paragraph_ends: Bits = bits.empty,
+
+  // The characters other than emphasis markers that may be markup.
+  marks: Bits = bits.empty,
+}
+
+pub inline fn Window.end(self) -> Int { @start + @size }
+
+// Moves the window to an offset, given the line there and whether it's been blank so far.
+pub simd fn Window.move_to(edit self, text: [u8], start: Size, line: Int, is_line_blank: Bool) {
+  require start + bytes_needed <= text.size
+
+  blocks = min((text.size - start - 2) / block_size, block_count)
+  (@start, @size, @first_line) = (start, blocks * block_size, line)
+  bytes = text[start..@end() + 2]
+
+  var flags = Flags {}
+  for block in 0..blocks { flags.read(bytes, block) }
+
+  // What makes a line no longer blank.
+  var ink = bits.empty, doubts = bits.empty
+  for k in 0..block_count {
+    @printed[k] = flags.printed[k]
+    @spaces[k] = flags.space[k]
+    @breaks[k] = flags.line_feeds(k)
+    @marks[k] = flags.major[k] & flags.minor[k]
+    ink[k] = flags.printed[k] | (flags.major[k] & ~flags.space[k])
+    doubts[k] = flags.doubts(k)
+  }
+
+  var doubtful_blocks = bits.occupied_blocks(doubts)
+  while doubtful_blocks != 0 {
+    block = masks.first_set_bit(doubtful_blocks)
+    ink[block] &= ~@correct(bytes[block * block_size..][..bytes_needed], block)
+    doubtful_blocks = masks.clear_first_set_bit(doubtful_blocks)
+  }
+
+  // A line is blank if the ending before it isn't followed by ink.
+  var is_inked = not is_line_blank
+  inked_ends = bits.first_after(ink, @breaks, edit is_inked)
+  for k in 0..block_count { @paragraph_ends[k] = @breaks[k] & ~inked_ends[k] }
+}
+
+// Finds what one byte can't show: a CR that ends a line by itself, a space beyond ASCII, and a
+// byte-order mark. Returns the last two, which had been taken for printed characters.
+inline fn Window.correct(edit self, bytes: [u8], block: masks.Lane64) -> u64 {
+  require bytes.size == bytes_needed
+
+  spaces = masks.bitmask_x64(k => is_wide_space(bytes[k], bytes[k + 1], bytes[k + 2]))
+  order_marks =
+    masks.bitmask_x64(k => (bytes[k] == 0xef) & (bytes[k + 1] == 0xbb) & (bytes[k + 2] == 0xbf))
+  @breaks[block] |= masks.bitmask_x64(k => (bytes[k] == '\r') & (bytes[k + 1] != '\n'))
+  @spaces[block] |= spaces
+  @printed[block] &= ~(spaces | order_marks)
+  spaces | order_marks
+}
+
+// This uses & and | so that it has no branches, and becomes vector instructions.
+inline fn is_wide_space(first: u8, second: u8, third: u8) -> Bool {
+  is_typographic = (third -% 0x80 <= 0x0a) | (third | 1 == 0xa9) | (third == 0xaf)
+  ((first == 0xc2) & ((second == 0x85) | (second == 0xa0)))
+    | ((first == 0xe1) & (second == 0x9a) & (third == 0x80))
+    | ((first == 0xe2) & (second == 0x80) & is_typographic)
+    | ((first == 0xe2) & (second == 0x81) & (third == 0x9f))
+    | ((first == 0xe3) & (second == 0x80) & (third == 0x80))
+}
+
+// Each kind of byte has its own mix of four flags, since every flag costs an instruction and a
+// store for each block. The other two tell apart kinds that are alike in the first two.
+const printed_flag: u8 = 0x80
+const space_flag: u8 = 0x20
+const major_flag: u8 = 0x08
+const minor_flag: u8 = 0x02
+
+table flags_of(byte: u8) -> u8 {
+  '\n'                        => space_flag + major_flag
+  '\r'                        => space_flag + minor_flag
+  ' ' or '\t' or 0x0b or 0x0c => space_flag
+  '*' or '_'                  => major_flag
+  '#' or '<' or '['..='^'     => major_flag + minor_flag
+
+  // These may be inside a space or a byte-order mark, as its third byte.
+  0x80..=0x8a or 0x9f or 0xa8 or 0xa9 or 0xaf or 0xbf => 0
+
+  // These can't be, which clears curly quotes, dashes and ellipses of doubt.
+  0x80..=0xbf                 => minor_flag
+
+  // These may begin a space of two bytes, and a space or a byte-order mark of three.
+  0xc2                        => printed_flag + major_flag
+  0xe1..=0xe3 or 0xef         => printed_flag + minor_flag
+  else                        => printed_flag
+}
+
+// One instruction can look up a table of 64 bytes. So each entry has the flags of an ASCII byte,
+// and one place lower, those of the byte that differs from it in its top bit.
+fn flag_table(first: u8) -> [u8; 64] {
+  var entries = [u8(0); 64]
+  for k in 0..64 {
+    entries[k] = flags_of(first + u8(k)) | (flags_of(first + u8(k) + 0x80) >> 1)
+  }
+
+  entries
+}
+
+const low_flags = flag_table(0x00)
+const high_flags = flag_table(0x40)
+
+// The bytes that have each flag. There's an empty block at the end, for looking ahead.
+type Flags {
+  printed: [u64; block_count + 1] = [0; block_count + 1],
+  space: [u64; block_count + 1] = [0; block_count + 1],
+  major: [u64; block_count + 1] = [0; block_count + 1],
+  minor: [u64; block_count + 1] = [0; block_count + 1],
+}
+
+inline fn Flags.read(edit self, bytes: [u8], block: masks.Lane64) {
+  require (block + 1) * block_size <= bytes.size
+
+  var row = [u8(0); block_size]
+  for k in 0..block_size {
+    byte = bytes[block * block_size + k]
+    entry = if byte & 0x40 != 0 { high_flags[Int(byte & 63)] } else { low_flags[Int(byte & 63)] }
+    row[k] = if i8.wrap(byte) < 0 { entry +% entry } else { entry }
+  }
+
+  @printed[block] = masks.bitmask_x64(k => i8.wrap(row[k]) < 0)
+  @space[block] = masks.bitmask_x64(k => row[k] & space_flag != 0)
+  @major[block] = masks.bitmask_x64(k => row[k] & major_flag != 0)
+  @minor[block] = masks.bitmask_x64(k => row[k] & minor_flag != 0)
+}
+
+inline fn Flags.line_feeds(self, block: Int) -> u64 { @space[block] & @major[block] }
+
+// The bytes that can't be the third of a space or a byte-order mark, though they're in a character.
+inline fn Flags.safe_thirds(self, block: Int) -> u64 {
+  @minor[block] & ~(@printed[block] | @space[block] | @major[block])
+}
+
+// The bytes that may not be what their flags say.
+inline fn Flags.doubts(self, block: masks.Lane64) -> u64 {
+  before_line_feed = (@line_feeds(block) >> 1) | (@line_feeds(block + 1) <<% 63)
+  before_safe_third = (@safe_thirds(block) >> 2) | (@safe_thirds(block + 1) <<% 62)
+  (@space[block] & @minor[block] & ~before_line_feed)
+    | (@printed[block] & (@major[block] | (@minor[block] & ~before_safe_third)))
+}

@@ -1,0 +1,25 @@
+import ./symbols { symbol_at }
+
+fn has(set: Bits, at: Int) -> Bool { (set[at / block_size] >> (at % block_size)) & 1 == 1 }
+
+// Each character is in a block of its own, so that no other can bring it under doubt.
+test "every character of up to three bytes is in the sets that its symbol belongs to" {
+  set_time_limit(120s)
+  var window = Window {}
+  for first in 0..0x1_0000 by block_count {
+    var text = List<u8>()
+    for code in first..first + block_count {
+      text.extend("{Char.of(u32(code)) else 'a'}".pad_end(block_size, 'a').bytes[..block_size])
+    }
+
+    window.move_to(concat([text, "aa"]), 0, 1, true)
+    for at in 0..text.size by block_size {
+      symbol = symbol_at(text, at)
+      expect has(window.breaks, at) == (symbol is some('\n'))
+      expect has(window.spaces, at) == (symbol is some(' ' | '\n'))
+      expect has(window.marks, at) == (symbol is some('#' | '<' | '[' | '\\' | ']' | '^'))
+      expect has(window.printed, at)
+        == not (symbol is none | some(' ' | '\n' | '*' | '_') or has(window.marks, at))
+    }
+  }
+}
