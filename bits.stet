@@ -25,6 +25,27 @@ inline fn bits_from(at: Offset) -> u64 { all_ones <<% (at % block_size) }
 
 inline fn has_block(blocks: u64, block: masks.Lane64) -> Bool { (blocks >> block) & 1 != 0 }
 
+pub inline fn has(bits: Bits, at: Offset) -> Bool {
+  (bits[at / block_size] >> (at % block_size)) & 1 != 0
+}
+
+pub inline fn add(edit bits: Bits, at: Offset) {
+  bits[at / block_size] |= u64(1) << (at % block_size)
+}
+
+// Returns the first offset in the set from `start` on, or the end of the window if there's none.
+pub inline fn next(bits: Bits, occupied: u64, start: Offset) -> Boundary {
+  block = start / block_size
+  here = bits[block] & bits_from(start)
+  later = masks.first_set_bit(occupied & ((all_ones - 1) <<% block))
+  in_later = later * block_size + masks.first_set_bit(bits[later % block_count])
+  if here != 0 {
+    block * block_size + masks.first_set_bit(here)
+  } else {
+    min(in_later, window_size)
+  }
+}
+
 // Returns a bit for each block that has any bit set.
 pub inline fn occupied_blocks(bits: Bits) -> u64 { masks.bitmask_x64(k => bits[k] != 0) }
 
@@ -79,6 +100,11 @@ pub fn Ranges.new() -> Ranges { Ranges {} }
 pub inline fn Ranges.toggle(edit self, at: Offset) {
   @blocks[at / block_size] ^= bits_from(at)
   @inverted_blocks ^= (all_ones - 1) <<% (at / block_size)
+}
+
+pub inline fn Ranges.add(edit self, start: Offset, end: Offset) {
+  @toggle(start)
+  @toggle(end)
 }
 
 pub inline fn Ranges.block(self, k: masks.Lane64) -> u64 {

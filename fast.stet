@@ -20,7 +20,7 @@ pub fn scan(text: [u8]) -> Tally {
       }
 
       if at < window.end() {
-        at = window.start + count_run(edit machine, text, window, at - window.start)
+        at = window.start + count_run(edit machine, text, edit window, at - window.start)
         if at == window.end() { continue }
       }
     } else if is_in_hidden_text(machine) {

@@ -1,4 +1,5 @@
 import ./bench/books
+import ./bits { window_size }
 import ./plain
 import ./tests/jumble { closed_markup, openers, pieces, prose }
 
@@ -34,4 +35,15 @@ test "the scanners agree on a long jumble whose markup is mostly closed" (seed: 
 test "the scanners agree on the books that are timed" {
   size = 100_000
   expect_agreement(each(books.novel(size), books.wrapped_novel(size), books.scholarly_book(size)))
+}
+
+test "the scanners agree on each piece at every place near the end of a window" {
+  set_time_limit(120s)
+  filler = prose.repeat(20).bytes
+  for piece in any_pieces {
+    for size in window_size - piece.size - 2..window_size + 2 {
+      expect_agreement(concat([filler[..size], piece, prose]))
+      expect_agreement(concat(["[^[", filler[3..size], piece, "]](a)", prose]))
+    }
+  }
 }

@@ -1,9 +1,9 @@
-// Counts a run of prose all at once, from the sets of its window.
+// Counts a run of prose and its markup all at once, from the sets of its window.
 
-import masks
-import ./bits { Boundary, Offset, Ranges, block_count, block_size, window_size }
-import ./machine { Flow, Machine }
-import ./symbols { symbol_at }
+import ./bits { Boundary, Offset, block_count }
+import ./machine { Flow, Footnote, Gap, Machine, Place }
+import ./markup { Layout }
+import ./symbols { is_line_blank_at }
 import ./window { Window }
 
 // Counts the run that starts at an offset of the window, and returns where it ends. That's at the
@@ -11,55 +11,81 @@ import ./window { Window }
 pub simd fn count_run(
   edit machine: Machine,
   text: [u8],
-  window: Window,
+  edit window: Window,
   start: Offset,
 ) -> Boundary {
   require machine.mode is :text, not machine.is_in_heading
 
-  end = run_end(window, start, machine.footnote is not none or machine.flow.brackets > 0)
+  var layout = Layout {}
+  run = markup.follow(text[window.start..], edit window, edit layout, start, machine)
+  end = run.end
   if end == start { return end }
 
-  var hidden = Ranges.new()
-  hidden.toggle(0)
-  hidden.toggle(start)
-  if end < window_size { hidden.toggle(end) }
+  body_gap = count_body(edit machine, window, layout, run.printed_brackets)
+  has_footnotes = machine.footnote is not none or run.footnote_offset is not none
+  footnote_gap = if has_footnotes { count_footnotes(edit machine, window, layout) } else { :space }
+  if run.is_in_footnote {
+    opened = if run.footnote_offset is some(offset) {
+      Place { line: window.line_at(offset), offset: window.start + offset }
+    } else {
+      machine.footnote?.opened else panic("a footnote is open that never was opened")
+    }
 
-  var printed = bits.empty, spaces = bits.empty, paragraph_ends = bits.empty
-  for k in 0..block_count {
-    printed[k] = window.printed[k] & ~hidden.block(k)
-    spaces[k] = window.spaces[k] & ~hidden.block(k)
-    paragraph_ends[k] = window.paragraph_ends[k] & ~hidden.block(k)
+    machine.footnote = Footnote {
+      opened,
+      body: Flow { gap: body_gap, brackets: run.body_brackets },
+    }
+
+    machine.flow = Flow { gap: footnote_gap, brackets: run.brackets }
+  } else {
+    machine.footnote = none
+    machine.flow = Flow { gap: body_gap, brackets: run.brackets }
   }
 
-  var is_in_gap = machine.flow.gap is not :nothing, is_in_break = machine.flow.gap is :paragraph
-  words = bits.count(bits.first_after(spaces, printed, edit is_in_gap))
-  paragraphs = bits.count(bits.first_after(paragraph_ends, printed, edit is_in_break))
-
-  // A space is printed before each word but a paragraph's first.
-  machine.add(words, spaces: words - paragraphs, characters: bits.count(printed))
-  machine.flow.gap = if is_in_break { :paragraph } else if is_in_gap { :space } else { :nothing }
-  machine.line = window.first_line + bits.count_before(window.breaks, end)
-  machine.is_line_blank =
-    is_line_blank_at(text, window.start + start, window.start + end, machine.is_line_blank)
+  machine.line = window.line_at(end)
+  machine.is_line_blank = is_line_blank_at(text[window.start..], start, end, machine.is_line_blank)
   end
 }
 
-// The end of a paragraph matters to the machine if a footnote or a bracket is open.
-inline fn run_end(window: Window, start: Offset, is_open: Bool) -> Boundary {
-  for block in start / block_size..block_count {
-    var stops = window.marks[block] | (if is_open { window.paragraph_ends[block] } else { 0 })
-    if block == start / block_size { stops &= u64.max_value() <<% (start % block_size) }
-    if stops != 0 { return block * block_size + masks.first_set_bit(stops) }
+inline fn count_body(
+  edit machine: Machine,
+  window: Window,
+  layout: Layout,
+  printed_brackets: Int,
+) -> Gap {
+  var printed = bits.empty, spaces = bits.empty, paragraph_ends = bits.empty
+  for k in 0..block_count {
+    body = ~(layout.hidden.block(k) | layout.footnotes.block(k))
+    printed[k] = window.printed[k] & body
+    spaces[k] = window.spaces[k] & body
+    paragraph_ends[k] = window.paragraph_ends[k] & body
   }
 
-  window.size
+  gap = machine.footnote?.body.gap else machine.flow.gap
+  var is_in_gap = gap is not :nothing, is_in_break = gap is :paragraph
+  words = bits.count(bits.first_after(spaces, printed, edit is_in_gap))
+  paragraphs = bits.count(bits.first_after(paragraph_ends, printed, edit is_in_break))
+  characters = bits.count(printed) + printed_brackets
+
+  // A space is printed before each word but a paragraph's first.
+  edit counts = machine.section.counts
+  counts.body_words += words
+  counts.characters_with_spaces += characters + words - paragraphs
+  counts.characters_without_spaces += characters
+  if is_in_break { :paragraph } else if is_in_gap { :space } else { :nothing }
 }
 
-// Whether the line has had only spaces before `end`, given whether it had before `start`.
-fn is_line_blank_at(text: [u8], start: Size, end: Size, was_blank: Bool) -> Bool {
-  for at in reverse start..end {
-    if symbol_at(text, at) is some(symbol) and symbol != ' ' { return symbol == '\n' }
+// The body between two footnotes parts their words as a space would.
+inline fn count_footnotes(edit machine: Machine, window: Window, layout: Layout) -> Gap {
+  var printed = bits.empty, spaces = bits.empty
+  for k in 0..block_count {
+    printed[k] = window.printed[k] & layout.footnotes.block(k) & ~layout.hidden.block(k)
+    spaces[k] = (window.spaces[k] | ~layout.footnotes.block(k)) & ~layout.hidden.block(k)
   }
 
-  was_blank
+  var is_in_gap = machine.flow.gap is not :nothing
+  machine.section.counts.footnote_words += bits.count(
+    bits.first_after(spaces, printed, edit is_in_gap)
+  )
+  if is_in_gap { :space } else { :nothing }
 }

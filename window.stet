@@ -1,7 +1,7 @@
 // Sorts 4 KB of a manuscript into sets of bytes, such as the printed ones and the white space.
 
 import masks
-import ./bits { Bits, Boundary, block_count, block_size }
+import ./bits { Bits, Boundary, Offset, block_count, block_size, window_size }
 
 // A block, and the two bytes after it that may belong to its last character.
 pub const bytes_needed = block_size + 2
@@ -20,8 +20,12 @@ pub data Window {
   breaks: Bits = bits.empty,
   paragraph_ends: Bits = bits.empty,
 
-  // The characters other than emphasis markers that may be markup.
-  marks: Bits = bits.empty,
+  blocks_with_paragraph_ends: u64 = 0,
+
+  // The offsets of the characters other than emphasis markers that may be markup, and then the
+  // window's size. Those before `next_mark` have been read.
+  marks: [u16; window_size + 4] = [0; window_size + 4],
+  next_mark: Size = 0,
 }
 
 pub inline fn Window.end(self) -> Int { @start + @size }
@@ -38,12 +42,12 @@ pub simd fn Window.move_to(edit self, text: [u8], start: Size, line: Int, is_lin
   for block in 0..blocks { flags.read(bytes, block) }
 
   // What makes a line no longer blank.
-  var ink = bits.empty, doubts = bits.empty
+  var ink = bits.empty, marks = bits.empty, doubts = bits.empty
   for k in 0..block_count {
     @printed[k] = flags.printed[k]
     @spaces[k] = flags.space[k]
     @breaks[k] = flags.line_feeds(k)
-    @marks[k] = flags.major[k] & flags.minor[k]
+    marks[k] = flags.major[k] & flags.minor[k]
     ink[k] = flags.printed[k] | (flags.major[k] & ~flags.space[k])
     doubts[k] = flags.doubts(k)
   }
@@ -59,6 +63,41 @@ pub simd fn Window.move_to(edit self, text: [u8], start: Size, line: Int, is_lin
   var is_inked = not is_line_blank
   inked_ends = bits.first_after(ink, @breaks, edit is_inked)
   for k in 0..block_count { @paragraph_ends[k] = @breaks[k] & ~inked_ends[k] }
+  @blocks_with_paragraph_ends = bits.occupied_blocks(@paragraph_ends)
+  @list_marks(marks)
+}
+
+pub inline fn Window.line_at(self, at: Boundary) -> Int {
+  @first_line + bits.count_before(@breaks, at)
+}
+
+// The offset of the next line ending that ends a paragraph, or else the window's size.
+pub inline fn Window.paragraph_end(self, start: Offset) -> Boundary {
+  min(bits.next(@paragraph_ends, @blocks_with_paragraph_ends, start), @size)
+}
+
+// Writes three offsets at a time whether or not there are so many, which saves a branch that the
+// processor couldn't predict.
+inline fn Window.list_marks(edit self, marks: Bits) {
+  var blocks = bits.occupied_blocks(marks), count = 0
+  while blocks != 0 {
+    block = masks.first_set_bit(blocks)
+    blocks = masks.clear_first_set_bit(blocks)
+    var left = marks[block], slot = count
+    count += left.count_ones()
+    loop {
+      for k in 0..3 {
+        @marks[slot + k] = u16(block * block_size + masks.first_set_bit(left))
+        left = masks.clear_first_set_bit(left)
+      }
+
+      slot += 3
+      if left == 0 { break }
+    }
+  }
+
+  @marks[count] = u16(@size)
+  @next_mark = 0
 }
 
 // Finds what one byte can't show: a CR that ends a line by itself, a space beyond ASCII, and a

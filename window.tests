@@ -1,6 +1,5 @@
+import ./bits { has }
 import ./symbols { symbol_at }
-
-fn has(set: Bits, at: Int) -> Bool { (set[at / block_size] >> (at % block_size)) & 1 == 1 }
 
 // Each character is in a block of its own, so that no other can bring it under doubt.
 test "every character of up to three bytes is in the sets that its symbol belongs to" {
@@ -15,11 +14,13 @@ test "every character of up to three bytes is in the sets that its symbol belong
     window.move_to(concat([text, "aa"]), 0, 1, true)
     for at in 0..text.size by block_size {
       symbol = symbol_at(text, at)
+      is_mark = window.marks[window.next_mark] == at
+      window.next_mark += Int(is_mark)
       expect has(window.breaks, at) == (symbol is some('\n'))
       expect has(window.spaces, at) == (symbol is some(' ' | '\n'))
-      expect has(window.marks, at) == (symbol is some('#' | '<' | '[' | '\\' | ']' | '^'))
+      expect is_mark == (symbol is some('#' | '<' | '[' | '\\' | ']' | '^'))
       expect has(window.printed, at)
-        == not (symbol is none | some(' ' | '\n' | '*' | '_') or has(window.marks, at))
+        == not (symbol is none | some(' ' | '\n' | '*' | '_') or is_mark)
     }
   }
 }

@@ -6,15 +6,17 @@ import ./books
 const saves = 1000
 
 fn time_saves(name: Str, text: Str) {
-  var words = 0, footnote_words = 0
-  start = Clock.monotonic()
+  var words = 0, footnote_words = 0, times = List<Int>()
   for _ in 0..saves {
+    start = Clock.monotonic()
     total = manuscript.count(text).total
+    times.push((Clock.monotonic() - start).micros())
     words += total.body_words
     footnote_words += total.footnote_words
   }
 
-  Log.line("{(Clock.monotonic() - start).micros() / saves} us a count")
+  times.sort()
+  Log.line("us a count: mean {times.sum() / saves}, median {times[saves / 2]}, best {times[0]}")
   Console.print("{name}: {words / saves} words, and {footnote_words / saves} in footnotes")
 }
 
