@@ -1,10 +1,19 @@
 // Counts a manuscript by skipping runs of prose, and giving the state machine what's between them.
+// A long one is read in parts, on several cores.
 
+import parallel
 import ./machine { Machine, Tally }
+import ./parts { Cut }
 import ./plain
 import ./runs { count_run }
 import ./symbols { symbol_at }
 import ./window { Window, bytes_needed }
+
+// A part takes some 20 us to read, which is long enough to be worth handing to another core.
+const part_size = 192_000
+
+// How far to look for the end of a paragraph to cut at.
+const cut_reach = 4000
 
 // The only characters that can change the machine while it's in hidden text.
 const hidden_marks = ascii_set("\r\n<>\"()-")
@@ -12,11 +21,49 @@ const hidden_marks = ascii_set("\r\n<>\"()-")
 pub fn scan(text: [u8]) -> Tally {
   tested claim same as plain.scan
 
-  var machine = Machine {}, window = Window {}, at: Size = 0
-  while at < text.size {
+  scan_in_parts(text, text.size.ceil_div(part_size))
+}
+
+pub fn scan_in_parts(text: [u8], count: Int) -> Tally {
+  var machine = Machine {}
+  if count <= 1 {
+    read(edit machine, text, 0, text.size)
+    return machine.finish()
+  }
+
+  readings = parallel.filled_by(count, part => {
+    (cut, end) = (cut_before(text, part, count), cut_before(text, part + 1, count).offset)
+    var guess = cut.guess()
+    read(edit guess, text, cut.offset, end)
+    (cut, end, guess)
+  })
+
+  for (cut, end, guess) in take readings {
+    if cut.fits(machine) {
+      parts.join(edit machine, guess)
+    } else {
+      read(edit machine, text, cut.offset, end)
+    }
+  }
+
+  machine.finish()
+}
+
+fn cut_before(text: [u8], part: Int, count: Int) -> Cut {
+  if part == 0 { return Cut { offset: 0, gap: :paragraph } }
+  if part == count { return Cut { offset: text.size, gap: :paragraph } }
+
+  share = text.size / count
+  parts.cut_between(text, part * share, part * share + min(share, cut_reach))
+}
+
+// Has the machine read the text between two offsets.
+fn read(edit machine: Machine, text: [u8], start: Size, end: Size) {
+  var window = Window {}, at = start
+  while at < end and machine.mode is not :stopped(_) {
     if machine.mode is :text and not machine.is_in_heading {
       if at >= window.end() and at + bytes_needed <= text.size {
-        window.move_to(text, at, machine.line, machine.is_line_blank)
+        window.move_to(text, at, end, machine.line, machine.is_line_blank)
       }
 
       if at < window.end() {
@@ -24,15 +71,13 @@ pub fn scan(text: [u8]) -> Tally {
         if at == window.end() { continue }
       }
     } else if is_in_hidden_text(machine) {
-      at += text[at..].find_in_or_end(hidden_marks)
-      if at == text.size { break }
+      at += text[at..end].find_in_or_end(hidden_marks)
+      if at == end { break }
     }
 
     if symbol_at(text, at) is some(symbol) { machine.step(symbol, at) }
     at += 1
   }
-
-  machine.finish()
 }
 
 // Whether the machine is in the middle of a line of a comment, a tag or a link's target.

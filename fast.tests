@@ -47,3 +47,15 @@ test "the scanners agree on each piece at every place near the end of a window" 
     }
   }
 }
+
+test "the counts are the same in any number of parts" (seed: u64, count: u8) {
+  text = jumble.manuscript(seed, 3000)
+  expect scan_in_parts(text, count) == plain.scan(text)
+}
+
+test "the counts are the same when markup is open at a cut" {
+  opener = each("", "# ", "[", "^[", "<a ", "<a \"", "<!--", "[a](")
+  lines = each("a\n", "a\n\n", "a\r", "a ", "# a\n").repeat(100)
+  text = "# One\n\n{opener}{lines}{each("", "](b)]\"-->)\n# Two\n^[c")}"
+  expect scan_in_parts(text, each(2, 3, 50, 1000)) == plain.scan(text)
+}

@@ -6,7 +6,7 @@ test "ordinary prose is one run, whatever its alphabet and however it's wrapped"
   prose = (line + each(" ", "\n", "\r\n", "\n\n\t")).repeat(20)
   text = prose + "<!x>" + " ".repeat(bytes_needed)
   var machine = Machine {}, window = Window {}
-  window.move_to(text, 0, 1, true)
+  window.move_to(text, 0, text.size, 1, true)
   expect count_run(edit machine, text, edit window, 0) == prose.size
   expect machine.section.counts.body_words == 80 and machine.line == prose.count("\n") + 1
   expect machine.section.counts.characters_without_spaces == (line.char_count() - 5) * 20
@@ -23,6 +23,6 @@ test "the usual markup doesn't end a run" {
   )
   text = "{markup}\n\n{markup} <!x>" + " ".repeat(2 * bytes_needed)
   var machine = Machine {}, window = Window {}
-  window.move_to(text, 0, 1, true)
+  window.move_to(text, 0, text.size, 1, true)
   expect count_run(edit machine, text, edit window, 0) == text.find_bytes("<!x>")
 }

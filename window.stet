@@ -30,13 +30,22 @@ pub data Window {
 
 pub inline fn Window.end(self) -> Int { @start + @size }
 
-// Moves the window to an offset, given the line there and whether it's been blank so far.
-pub simd fn Window.move_to(edit self, text: [u8], start: Size, line: Int, is_line_blank: Bool) {
-  require start + bytes_needed <= text.size
+// Moves the window to as much of `start..end` as it can hold, given the line at the start and
+// whether that's been blank so far.
+pub simd fn Window.move_to(
+  edit self,
+  text: [u8],
+  start: Size,
+  end: Size,
+  line: Int,
+  is_line_blank: Bool,
+) {
+  require start < end, start + bytes_needed <= text.size
 
-  blocks = min((text.size - start - 2) / block_size, block_count)
-  (@start, @size, @first_line) = (start, blocks * block_size, line)
-  bytes = text[start..@end() + 2]
+  size = min(min(end - start, window_size), (text.size - start - 2).round_down(block_size))
+  blocks = size.ceil_div(block_size)
+  (@start, @size, @first_line) = (start, size, line)
+  bytes = text[start..][..blocks * block_size + 2]
 
   var flags = Flags {}
   for block in 0..blocks { flags.read(bytes, block) }

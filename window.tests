@@ -11,7 +11,7 @@ test "every character of up to three bytes is in the sets that its symbol belong
       text.extend("{Char.of(u32(code)) else 'a'}".pad_end(block_size, 'a').bytes[..block_size])
     }
 
-    window.move_to(concat([text, "aa"]), 0, 1, true)
+    window.move_to(concat([text, "aa"]), 0, text.size, 1, true)
     for at in 0..text.size by block_size {
       symbol = symbol_at(text, at)
       is_mark = window.marks[window.next_mark] == at

@@ -1,4 +1,5 @@
-// Compares the scanners as they're built, since other tests run vector code a lane at a time.
+// Compares the scanners as they're built, since other tests run vector code a lane at a time, and
+// parts one after another.
 
 import ../bench/books
 import ../fast
@@ -6,7 +7,10 @@ import ../plain
 import ../tests/jumble
 
 fn check(name: Str, text: [u8]) {
-  if fast.scan(text) != plain.scan(text) { panic("the scanners disagree on {name}") }
+  expected = plain.scan(text)
+  if fast.scan(text) != expected or fast.scan_in_parts(text, 2 + text.size % 30) != expected {
+    panic("the scanners disagree on {name}")
+  }
 }
 
 fn main() {

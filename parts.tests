@@ -1,0 +1,14 @@
+// A cut that never fit would still give the right counts, but on one core.
+test "a cut is after a blank line if there's one, and otherwise after a line" {
+  expect cut_between("a\nb\n\nc\n", 0, 7) == Cut { offset: 5, gap: :paragraph }
+  expect cut_between("a\r\n \r\nb", 0, 7) == Cut { offset: 6, gap: :paragraph }
+  expect cut_between("a\nb\nc\n", 1, 6) == Cut { offset: 2, gap: :space }
+}
+
+test "a cut fits ordinary prose" {
+  text = each("a [b](c)^[d]\n\ne", "a\nb")
+  cut = cut_between(text, 0, text.size)
+  var machine = Machine {}
+  for at in 0..cut.offset { machine.step(text[at], at) }
+  expect cut.fits(machine)
+}
