@@ -2,7 +2,7 @@ import random
 
 // Sparse sets leave whole blocks empty, which a borrow has to cross.
 test "first_after agrees with a walk over the bits" (seed: u64, was_led: Bool, sparseness: u8) {
-  var rng = random.new(seed), leaders = empty, followers = empty, expected = empty
+  var rng = random.new(seed), leaders = of(_ => 0), followers = of(_ => 0), expected = of(_ => 0)
   var is_led = was_led
   for at in 0..window_size {
     (block, bit) = (at / block_size, u64(1) << (at % block_size))

@@ -8,7 +8,7 @@ import ./symbols { is_line_blank_at, symbol_at }
 import ./window { Window }
 
 // The parts of a window that aren't the body of a run. All that's outside the run is hidden.
-pub data Layout { hidden: Ranges = Ranges.new(), footnotes: Ranges = Ranges.new() }
+pub data Layout { hidden: Ranges = Ranges {}, footnotes: Ranges = Ranges {} }
 
 // How the markup stands in a run.
 pub data Run {

@@ -1,6 +1,6 @@
 // Counts a run of prose and its markup all at once, from the sets of its window.
 
-import ./bits { Boundary, Offset, block_count }
+import ./bits { Boundary, Offset }
 import ./machine { Flow, Footnote, Gap, Machine, Place }
 import ./markup { Layout }
 import ./symbols { is_line_blank_at }
@@ -53,19 +53,18 @@ inline fn count_body(
   layout: Layout,
   printed_brackets: Int,
 ) -> Gap {
-  var printed = bits.empty, spaces = bits.empty, paragraph_ends = bits.empty
-  for k in 0..block_count {
-    body = ~(layout.hidden.block(k) | layout.footnotes.block(k))
-    printed[k] = window.printed[k] & body
-    spaces[k] = window.spaces[k] & body
-    paragraph_ends[k] = window.paragraph_ends[k] & body
-  }
+  body = bits.of(k => ~(layout.hidden.block(k) | layout.footnotes.block(k)))
+  printed = bits.of(k => window.printed[k] & body[k])
+  spaces = bits.of(k => window.spaces[k] & body[k])
+  paragraph_ends = bits.of(k => window.paragraph_ends[k] & body[k])
 
   gap = machine.footnote?.body.gap else machine.flow.gap
   var is_in_gap = gap is not :nothing, is_in_break = gap is :paragraph
-  words = bits.count(bits.first_after(spaces, printed, edit is_in_gap))
-  paragraphs = bits.count(bits.first_after(paragraph_ends, printed, edit is_in_break))
-  characters = bits.count(printed) + printed_brackets
+  word_starts = bits.first_after(spaces, printed, edit is_in_gap)
+  words = bits.count(k => word_starts[k])
+  paragraph_starts = bits.first_after(paragraph_ends, printed, edit is_in_break)
+  paragraphs = bits.count(k => paragraph_starts[k])
+  characters = bits.count(k => printed[k]) + printed_brackets
 
   // A space is printed before each word but a paragraph's first.
   edit counts = machine.section.counts
@@ -77,15 +76,10 @@ inline fn count_body(
 
 // The body between two footnotes parts their words as a space would.
 inline fn count_footnotes(edit machine: Machine, window: Window, layout: Layout) -> Gap {
-  var printed = bits.empty, spaces = bits.empty
-  for k in 0..block_count {
-    printed[k] = window.printed[k] & layout.footnotes.block(k) & ~layout.hidden.block(k)
-    spaces[k] = (window.spaces[k] | ~layout.footnotes.block(k)) & ~layout.hidden.block(k)
-  }
-
+  printed = bits.of(k => window.printed[k] & layout.footnotes.block(k) & ~layout.hidden.block(k))
+  spaces = bits.of(k => (window.spaces[k] | ~layout.footnotes.block(k)) & ~layout.hidden.block(k))
   var is_in_gap = machine.flow.gap is not :nothing
-  machine.section.counts.footnote_words += bits.count(
-    bits.first_after(spaces, printed, edit is_in_gap)
-  )
+  word_starts = bits.first_after(spaces, printed, edit is_in_gap)
+  machine.section.counts.footnote_words += bits.count(k => word_starts[k])
   if is_in_gap { :space } else { :nothing }
 }

@@ -1,31 +1,31 @@
 // Sorts 4 KB of a manuscript into sets of bytes, such as the printed ones and the white space.
 
 import masks
-import ./bits { Bits, Boundary, Offset, block_count, block_size, window_size }
+import ./bits { Bits, Block, Boundary, Offset, block_count, block_size, window_size }
 
 // A block, and the two bytes after it that may belong to its last character.
 pub const bytes_needed = block_size + 2
 
 // Each character is in these sets by its first byte. An emphasis marker is in none of them.
 pub data Window {
+  flags: Flags = Flags {},
+  printed: Bits = [0; block_count],
+
+  // White space, the line endings among it, and those of them that end a blank line.
+  spaces: Bits = [0; block_count],
+  breaks: Bits = [0; block_count],
+  paragraph_ends: Bits = [0; block_count],
+  blocks_with_paragraph_ends: u64 = 0,
   start: Size = 0,
   size: Boundary = 0,
 
   // The number of the line that it starts in.
   first_line: Int = 1,
-  printed: Bits = bits.empty,
-
-  // White space, the line endings among it, and those of them that end a blank line.
-  spaces: Bits = bits.empty,
-  breaks: Bits = bits.empty,
-  paragraph_ends: Bits = bits.empty,
-
-  blocks_with_paragraph_ends: u64 = 0,
 
   // The offsets of the characters other than emphasis markers that may be markup, and then the
   // window's size. Those before `next_mark` have been read.
-  marks: [u16; window_size + 4] = [0; window_size + 4],
   next_mark: Size = 0,
+  marks: [u16; window_size + 4] = [0; window_size + 4],
 }
 
 pub inline fn Window.end(self) -> Int { @start + @size }
@@ -47,33 +47,26 @@ pub simd fn Window.move_to(
   (@start, @size, @first_line) = (start, size, line)
   bytes = text[start..][..blocks * block_size + 2]
 
-  var flags = Flags {}
-  for block in 0..blocks { flags.read(bytes, block) }
+  for block in 0..blocks { @flags.read(bytes, block) }
+  for block in blocks..block_count { @flags.clear(block) }
+  @printed = bits.of(k => @flags.printed[k])
+  @spaces = bits.of(k => @flags.space[k])
+  @breaks = bits.of(k => @flags.line_feeds(k))
 
-  // What makes a line no longer blank.
-  var ink = bits.empty, marks = bits.empty, doubts = bits.empty
-  for k in 0..block_count {
-    @printed[k] = flags.printed[k]
-    @spaces[k] = flags.space[k]
-    @breaks[k] = flags.line_feeds(k)
-    marks[k] = flags.major[k] & flags.minor[k]
-    ink[k] = flags.printed[k] | (flags.major[k] & ~flags.space[k])
-    doubts[k] = flags.doubts(k)
-  }
-
-  var doubtful_blocks = bits.occupied_blocks(doubts)
+  var doubtful_blocks = bits.blocks_where(k => @flags.doubts(k) != 0)
   while doubtful_blocks != 0 {
     block = masks.first_set_bit(doubtful_blocks)
-    ink[block] &= ~@correct(bytes[block * block_size..][..bytes_needed], block)
+    @correct(bytes[block * block_size..][..bytes_needed], block)
     doubtful_blocks = masks.clear_first_set_bit(doubtful_blocks)
   }
 
-  // A line is blank if the ending before it isn't followed by ink.
+  // Anything but white space is ink, and a line with none is blank.
+  ink = bits.of(k => @printed[k] | (@flags.major[k] & ~@spaces[k]))
   var is_inked = not is_line_blank
   inked_ends = bits.first_after(ink, @breaks, edit is_inked)
-  for k in 0..block_count { @paragraph_ends[k] = @breaks[k] & ~inked_ends[k] }
-  @blocks_with_paragraph_ends = bits.occupied_blocks(@paragraph_ends)
-  @list_marks(marks)
+  @paragraph_ends = bits.of(k => @breaks[k] & ~inked_ends[k])
+  @blocks_with_paragraph_ends = bits.blocks_where(k => @paragraph_ends[k] != 0)
+  @list_marks()
 }
 
 pub inline fn Window.line_at(self, at: Boundary) -> Int {
@@ -87,12 +80,12 @@ pub inline fn Window.paragraph_end(self, start: Offset) -> Boundary {
 
 // Writes three offsets at a time whether or not there are so many, which saves a branch that the
 // processor couldn't predict.
-inline fn Window.list_marks(edit self, marks: Bits) {
-  var blocks = bits.occupied_blocks(marks), count = 0
+inline fn Window.list_marks(edit self) {
+  var blocks = bits.blocks_where(k => @flags.marks(k) != 0), count = 0
   while blocks != 0 {
     block = masks.first_set_bit(blocks)
     blocks = masks.clear_first_set_bit(blocks)
-    var left = marks[block], slot = count
+    var left = @flags.marks(block), slot = count
     count += left.count_ones()
     loop {
       for k in 0..3 {
@@ -111,7 +104,7 @@ inline fn Window.list_marks(edit self, marks: Bits) {
 
 // Finds what one byte can't show: a CR that ends a line by itself, a space beyond ASCII, and a
 // byte-order mark. Returns the last two, which had been taken for printed characters.
-inline fn Window.correct(edit self, bytes: [u8], block: masks.Lane64) -> u64 {
+inline fn Window.correct(edit self, bytes: [u8], block: Block) {
   require bytes.size == bytes_needed
 
   spaces = masks.bitmask_x64(k => is_wide_space(bytes[k], bytes[k + 1], bytes[k + 2]))
@@ -120,7 +113,6 @@ inline fn Window.correct(edit self, bytes: [u8], block: masks.Lane64) -> u64 {
   @breaks[block] |= masks.bitmask_x64(k => (bytes[k] == '\r') & (bytes[k + 1] != '\n'))
   @spaces[block] |= spaces
   @printed[block] &= ~(spaces | order_marks)
-  spaces | order_marks
 }
 
 // This uses & and | so that it has no branches, and becomes vector instructions.
@@ -174,14 +166,14 @@ const low_flags = flag_table(0x00)
 const high_flags = flag_table(0x40)
 
 // The bytes that have each flag. There's an empty block at the end, for looking ahead.
-type Flags {
-  printed: [u64; block_count + 1] = [0; block_count + 1],
-  space: [u64; block_count + 1] = [0; block_count + 1],
-  major: [u64; block_count + 1] = [0; block_count + 1],
-  minor: [u64; block_count + 1] = [0; block_count + 1],
+pub data Flags {
+  printed: [u64; block_count + 8] = [0; block_count + 8],
+  space: [u64; block_count + 8] = [0; block_count + 8],
+  major: [u64; block_count + 8] = [0; block_count + 8],
+  minor: [u64; block_count + 8] = [0; block_count + 8],
 }
 
-inline fn Flags.read(edit self, bytes: [u8], block: masks.Lane64) {
+inline fn Flags.read(edit self, bytes: [u8], block: Block) {
   require (block + 1) * block_size <= bytes.size
 
   var row = [u8(0); block_size]
@@ -197,6 +189,11 @@ inline fn Flags.read(edit self, bytes: [u8], block: masks.Lane64) {
   @minor[block] = masks.bitmask_x64(k => row[k] & minor_flag != 0)
 }
 
+inline fn Flags.clear(edit self, block: Block) {
+  (@printed[block], @space[block], @major[block], @minor[block]) = (0, 0, 0, 0)
+}
+
+inline fn Flags.marks(self, block: Block) -> u64 { @major[block] & @minor[block] }
 inline fn Flags.line_feeds(self, block: Int) -> u64 { @space[block] & @major[block] }
 
 // The bytes that can't be the third of a space or a byte-order mark, though they're in a character.
@@ -205,7 +202,7 @@ inline fn Flags.safe_thirds(self, block: Int) -> u64 {
 }
 
 // The bytes that may not be what their flags say.
-inline fn Flags.doubts(self, block: masks.Lane64) -> u64 {
+inline fn Flags.doubts(self, block: Block) -> u64 {
   before_line_feed = (@line_feeds(block) >> 1) | (@line_feeds(block + 1) <<% 63)
   before_safe_third = (@safe_thirds(block) >> 2) | (@safe_thirds(block + 1) <<% 62)
   (@space[block] & @minor[block] & ~before_line_feed)
