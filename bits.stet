@@ -66,11 +66,15 @@ inline fn bits_from(at: Offset) -> u64 { all_ones <<% (at % block_size) }
 
 inline fn blocks_after(at: Offset) -> u64 { (all_ones - 1) <<% (at / block_size) }
 
-pub inline fn has(bits: Bits, at: Offset) -> Bool {
+pub inline fn has(bits: [u64], at: Offset) -> Bool {
+  require bits.size >= block_count
+
   (bits[at / block_size] >> (at % block_size)) & 1 != 0
 }
 
-pub inline fn add(edit bits: Bits, at: Offset) {
+pub inline fn add(edit bits: [u64], at: Offset) {
+  require bits.size >= block_count
+
   bits[at / block_size] |= u64(1) << (at % block_size)
 }
 
@@ -121,11 +125,6 @@ pub data Ranges { blocks: Bits = [0; block_count], inverted_blocks: u64 = 0 }
 pub inline fn Ranges.toggle(edit self, at: Offset) {
   @blocks[at / block_size] ^= bits_from(at)
   @inverted_blocks ^= blocks_after(at)
-}
-
-pub inline fn Ranges.add(edit self, start: Offset, end: Offset) {
-  @toggle(start)
-  @toggle(end)
 }
 
 pub inline fn Ranges.block(self, k: Block) -> u64 {

@@ -9,8 +9,8 @@ import ./runs { count_run }
 import ./symbols { symbol_at }
 import ./window { Window, bytes_needed }
 
-// A part takes some 20 us to read, which is long enough to be worth handing to another core.
-const part_size = 192_000
+// A part takes some 10 us to read, which is long enough to be worth handing to another core.
+const part_size = 96_000
 
 // How far to look for the end of a paragraph to cut at.
 const cut_reach = 4000

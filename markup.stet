@@ -1,14 +1,15 @@
 // Follows the markup in a run, by jumping from one mark to the next. It handles the usual forms,
 // and ends the run before any other, so that the machine decides what's odd or unclosed.
 
+import hint
 import masks
 import ./bits { Boundary, Offset, Ranges, block_size, window_size }
 import ./machine { Machine }
 import ./symbols { is_line_blank_at, symbol_at }
 import ./window { Window }
 
-// The parts of a window that aren't the body of a run. All that's outside the run is hidden.
-pub data Layout { hidden: Ranges = Ranges {}, footnotes: Ranges = Ranges {} }
+// The text of a run that counts toward the body, and that counts toward the footnotes.
+pub data Layout { body: Ranges = Ranges {}, footnotes: Ranges = Ranges {} }
 
 // How the markup stands in a run.
 pub data Run {
@@ -30,13 +31,14 @@ pub data Run {
 
 // Follows the run that starts at an offset of the window, where `bytes` starts. The marks that
 // turn out to be text are added to the window's printed characters.
-pub inline fn follow(
+pub simd fn follow(
   bytes: [u8],
   edit window: Window,
   edit layout: Layout,
   start: Offset,
   machine: Machine,
 ) -> Run {
+  hint.no_inline()  // Its loop needs all the registers that it can get.
   var run = Run {
     end: window.size,
     is_in_footnote: machine.footnote is not none,
@@ -45,8 +47,7 @@ pub inline fn follow(
   }
 
   if run.is_in_footnote or run.brackets > 0 { run.end = window.paragraph_end(start) }
-  if run.is_in_footnote { layout.footnotes.toggle(0) }
-  layout.hidden.add(0, start)
+  layout.toggle(start, run.is_in_footnote)
 
   var next = window.next_mark, from: Int = start
   loop {
@@ -63,11 +64,11 @@ pub inline fn follow(
       break
     }
 
-    next += 1 + Int(window.marks[next + 1] < from)
+    next += 1
   }
 
   window.next_mark = next
-  if run.end < window_size { layout.hidden.toggle(run.end) }
+  if run.end < window_size { layout.toggle(run.end, run.is_in_footnote) }
   run
 }
 
@@ -81,12 +82,13 @@ inline fn Run.read_mark(
 ) -> Int? {
   (mark, follower) = (bytes[at], bytes[at + 1])
   if mark == '^' and follower == '[' and not @is_in_footnote {
-    layout.footnotes.toggle(at + 1)
+    layout.switch(at)
+    bits.add(edit window.flags.spaces, at)  // This parts its first word from the last footnote's.
     (@is_in_footnote, @footnote_offset, @body_brackets, @brackets) = (true, at, @brackets, 0)
     @end = window.paragraph_end(at)
     at + 2
   } else if mark == ']' and @brackets == 0 and @is_in_footnote {
-    layout.footnotes.toggle(at)
+    layout.switch(at)
     @is_in_footnote = false
     @set_brackets(@body_brackets, window)
     at + 1
@@ -96,22 +98,22 @@ inline fn Run.read_mark(
     @end = window.paragraph_end(at)
     at + 1
   } else if mark == ']' and @brackets > 0 and follower == '(' {
-    after = try layout.hide(at, target_end(bytes, at + 2, @end), @end)
+    after = try @hide(edit layout, at, target_end(bytes, at + 2, @end), @end)
     @printed_brackets -= Int(not @is_in_footnote)
     @set_brackets(@brackets - 1, window)
     after
   } else if mark == '<' and (follower.is_letter() or follower is '/' | '?') {
     limit = window.paragraph_end(at)
-    layout.hide(at, tag_end(bytes, at + 2, limit), limit)
+    @hide(edit layout, at, tag_end(bytes, at + 2, limit), limit)
   } else if mark == '<' and follower == '!' {
     limit = window.paragraph_end(at)
-    layout.hide(at, comment_end(bytes, at, limit), limit)
+    @hide(edit layout, at, comment_end(bytes, at, limit), limit)
   } else if is_unseen(bytes, at + 1) {
     none
   } else if mark == '\\' {
-    read_escape(bytes, edit window, edit layout, at)
+    @read_escape(bytes, edit window, edit layout, at)
   } else {
-    bits.add(edit window.printed, at)
+    bits.add(edit window.flags.printed, at)
     if mark == ']' and @brackets > 0 { @set_brackets(@brackets - 1, window) }
     at + 1
   }
@@ -125,22 +127,41 @@ inline fn Run.set_brackets(edit self, brackets: Int, window: Window) {
 
 // Hides the text from `first` to `last` and returns the offset after it, if that's before the
 // limit.
-inline fn Layout.hide(edit self, first: Offset, last: Int, limit: Boundary) -> Int? {
+inline fn Run.hide(self, edit layout: Layout, first: Offset, last: Int, limit: Boundary) -> Int? {
   if last + 1 >= limit { return none }
-  @hidden.add(first, last + 1)
+  layout.toggle(first, @is_in_footnote)
+  layout.toggle(last + 1, @is_in_footnote)
   last + 1
 }
 
-inline fn read_escape(bytes: [u8], edit window: Window, edit layout: Layout, at: Offset) -> Int? {
-  if bits.has(window.spaces, at + 1) { return at + 1 }
+// Starts or stops counting text, toward the footnotes or the body.
+inline fn Layout.toggle(edit self, at: Offset, is_in_footnote: Bool) {
+  edit ranges = if is_in_footnote { @footnotes } else { @body }
+  ranges.toggle(at)
+}
+
+// Goes from the body to a footnote, or back.
+inline fn Layout.switch(edit self, at: Offset) {
+  @body.toggle(at)
+  @footnotes.toggle(at)
+}
+
+inline fn Run.read_escape(
+  self,
+  bytes: [u8],
+  edit window: Window,
+  edit layout: Layout,
+  at: Offset,
+) -> Int? {
+  if bits.has(window.flags.spaces, at + 1) { return at + 1 }
   if not bytes[at + 1].is_letter() {
-    bits.add(edit window.printed, at + 1)
+    bits.add(edit window.flags.printed, at + 1)
     return at + 2
   }
 
   var last = at + 1
   while last + 1 < window.size and bytes[last + 1].is_letter() { last += 1 }
-  if is_unseen(bytes, last + 1) { none } else { layout.hide(at, last, window.size) }
+  if is_unseen(bytes, last + 1) { none } else { @hide(edit layout, at, last, window.size) }
 }
 
 // Whether the machine looks past this byte, as it does a byte-order mark, to see what follows a

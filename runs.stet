@@ -53,9 +53,9 @@ inline fn count_body(
   layout: Layout,
   printed_brackets: Int,
 ) -> Gap {
-  body = bits.of(k => ~(layout.hidden.block(k) | layout.footnotes.block(k)))
-  printed = bits.of(k => window.printed[k] & body[k])
-  spaces = bits.of(k => window.spaces[k] & body[k])
+  body = bits.of(k => layout.body.block(k))
+  printed = bits.of(k => window.flags.printed[k] & body[k])
+  spaces = bits.of(k => window.flags.spaces[k] & body[k])
   paragraph_ends = bits.of(k => window.paragraph_ends[k] & body[k])
 
   gap = machine.footnote?.body.gap else machine.flow.gap
@@ -74,10 +74,9 @@ inline fn count_body(
   if is_in_break { :paragraph } else if is_in_gap { :space } else { :nothing }
 }
 
-// The body between two footnotes parts their words as a space would.
 inline fn count_footnotes(edit machine: Machine, window: Window, layout: Layout) -> Gap {
-  printed = bits.of(k => window.printed[k] & layout.footnotes.block(k) & ~layout.hidden.block(k))
-  spaces = bits.of(k => (window.spaces[k] | ~layout.footnotes.block(k)) & ~layout.hidden.block(k))
+  printed = bits.of(k => window.flags.printed[k] & layout.footnotes.block(k))
+  spaces = bits.of(k => window.flags.spaces[k] & layout.footnotes.block(k))
   var is_in_gap = machine.flow.gap is not :nothing
   word_starts = bits.first_after(spaces, printed, edit is_in_gap)
   machine.section.counts.footnote_words += bits.count(k => word_starts[k])

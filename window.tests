@@ -17,9 +17,9 @@ test "every character of up to three bytes is in the sets that its symbol belong
       is_mark = window.marks[window.next_mark] == at
       window.next_mark += Int(is_mark)
       expect has(window.breaks, at) == (symbol is some('\n'))
-      expect has(window.spaces, at) == (symbol is some(' ' | '\n'))
+      expect has(window.flags.spaces, at) == (symbol is some(' ' | '\n'))
       expect is_mark == (symbol is some('#' | '<' | '[' | '\\' | ']' | '^'))
-      expect has(window.printed, at)
+      expect has(window.flags.printed, at)
         == not (symbol is none | some(' ' | '\n' | '*' | '_') or is_mark)
     }
   }
