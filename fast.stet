@@ -15,6 +15,11 @@ const part_size = 96_000
 // How far to look for the end of a paragraph to cut at.
 const cut_reach = 4000
 
+// A run of any length costs about as much as the machine takes for this many bytes. After a shorter
+// one, the machine reads on by itself for a while.
+const short_run = 24
+const stretch_after_short_run = 256
+
 // The only characters that can change the machine while it's in hidden text.
 const hidden_marks = ascii_set("\r\n<>\"()-")
 
@@ -61,22 +66,34 @@ fn cut_before(text: [u8], part: Int, count: Int) -> Cut {
 fn read(edit machine: Machine, text: [u8], start: Size, end: Size) {
   var window = Window {}, at = start
   while at < end and machine.mode is not :stopped(_) {
+    // How many bytes the machine is to read, after whatever is skipped.
+    var steps = 1
     if machine.mode is :text and not machine.is_in_heading {
       if at >= window.end() and at + bytes_needed <= text.size {
         window.move_to(text, at, end, machine.line, machine.is_line_blank)
       }
 
       if at < window.end() {
+        run_start = at
         at = window.start + count_run(edit machine, text, edit window, at - window.start)
         if at == window.end() { continue }
+        if 0 < at - run_start < short_run { steps = stretch_after_short_run }
+      } else {
+        steps = end - at  // What's left is too short for a block.
       }
     } else if is_in_hidden_text(machine) {
       at += text[at..end].find_in_or_end(hidden_marks)
-      if at == end { break }
     }
 
+    stop = min(at + steps, end)
+    step_through(edit machine, text, at, stop)
+    at = stop
+  }
+}
+
+fn step_through(edit machine: Machine, text: [u8], start: Size, end: Size) {
+  for at in start..end {
     if symbol_at(text, at) is some(symbol) { machine.step(symbol, at) }
-    at += 1
   }
 }
 

@@ -55,7 +55,7 @@ test "the counts are the same in any number of parts" (seed: u64, count: u8) {
 
 test "the counts are the same when markup is open at a cut" {
   opener = each("", "# ", "[", "^[", "<a ", "<a \"", "<!--", "[a](")
-  lines = each("a\n", "a\n\n", "a\r", "a ", "# a\n").repeat(100)
+  lines = each("a\n", "a\n\n", "a\r", "a\r\n", "a ", "# a\n").repeat(100)
   text = "# One\n\n{opener}{lines}{each("", "](b)]\"-->)\n# Two\n^[c")}"
   expect scan_in_parts(text, each(2, 3, 50, 1000)) == plain.scan(text)
 }

@@ -11,6 +11,7 @@ import unicode
 import ./counts
 import ./fast
 import ./machine { Section }
+import ./symbols { line_endings }
 
 pub type Counts = counts.Counts
 pub type Markup = machine.Markup
@@ -77,8 +78,6 @@ fn report_on(manuscript: Str, sections: [Section]) -> Report {
 
   Report { chapters, total }
 }
-
-const line_endings = ascii_set("\r\n")
 
 // The title of the chapter whose # is at this offset.
 fn title_at(manuscript: Str, offset: Size) -> Text {

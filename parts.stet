@@ -2,20 +2,24 @@
 // Each part is read from a guess at how the machine stands there, which is checked at the join.
 
 import ./machine { Flow, Gap, Machine, Opening, Place }
-import ./symbols { is_line_blank_at }
+import ./symbols { is_line_blank_at, line_endings }
 
 // Where a part starts. The guess is that it's at the start of a line, with no markup open.
 pub data Cut { offset: Size, gap: Gap }
 
 // Looks for a cut between two offsets. One after a blank line is the best, since only a comment can
-// be open there. If there's no line feed at all, the guess will most likely be found wrong.
+// be open there. If there's no line ending at all, the guess will most likely be found wrong.
 pub fn cut_between(text: [u8], start: Size, end: Size) -> Cut {
   var cut: Cut? = none, at = start
-  while text[at..end].find('\n') is some(line_size) {
-    is_blank = cut is not none and is_line_blank_at(text, at, at + line_size, true)
+  while text[at..end].find_in(line_endings) is some(line_size) {
+    line_start = at
     at += line_size + 1
-    if is_blank { return Cut { offset: at, gap: :paragraph } }
-    cut = cut else Cut { offset: at, gap: :space }
+    if text[at - 1] == '\r' and at < end and text[at] == '\n' { at += 1 }
+    if cut is none {
+      cut = Cut { offset: at, gap: :space }
+    } else if is_line_blank_at(text, line_start, line_start + line_size, true) {
+      return Cut { offset: at, gap: :paragraph }
+    }
   }
 
   cut else Cut { offset: start, gap: :space }

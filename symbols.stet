@@ -1,5 +1,7 @@
 // Turns UTF-8 into the symbols that the state machine reads, one for each character.
 
+pub const line_endings = ascii_set("\r\n")
+
 // Returns the symbol for the character that starts at an offset. That's '\n' for any line ending,
 // ' ' for any other white space, and otherwise the character's first byte. Returns none inside a
 // character, for the CR of a CR LF, and for a byte-order mark.
