@@ -59,3 +59,9 @@ test "the counts are the same when markup is open at a cut" {
   text = "# One\n\n{opener}{lines}{each("", "](b)]\"-->)\n# Two\n^[c")}"
   expect scan_in_parts(text, each(2, 3, 50, 1000)) == plain.scan(text)
 }
+
+test "the scanners agree on a manuscript that's long enough to be read in parts" {
+  long = each(prose.repeat(500), "word ".repeat(20_000)).first_bytes(part_size)
+  (opener, closer) = each(("<!--", "-->"), ("", "\n\n<i\n\n"), ("", "\n\n^[a"))
+  expect_agreement("# One\n{opener}{long}{closer}")
+}

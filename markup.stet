@@ -1,7 +1,6 @@
 // Follows the markup in a run, by jumping from one mark to the next. It handles the usual forms,
 // and ends the run before any other, so that the machine decides what's odd or unclosed.
 
-import hint
 import masks
 import ./bits { Boundary, Offset, Ranges, block_size, window_size }
 import ./machine { Machine }
@@ -13,8 +12,7 @@ pub data Layout { body: Ranges = Ranges {}, footnotes: Ranges = Ranges {} }
 
 // How the markup stands in a run.
 pub data Run {
-  // While a footnote or a bracket is open, this is its paragraph's end, which the machine must
-  // read.
+  // While a footnote or a bracket is open, the run can't go past the end of its paragraph.
   end: Boundary,
   is_in_footnote: Bool,
 
@@ -38,7 +36,6 @@ pub simd fn follow(
   start: Offset,
   machine: Machine,
 ) -> Run {
-  hint.no_inline()  // Its loop needs all the registers that it can get.
   var run = Run {
     end: window.size,
     is_in_footnote: machine.footnote is not none,
@@ -55,10 +52,10 @@ pub simd fn follow(
     at = Int(window.marks[next])
     if at >= run.end { break }
 
-    // A mark's meaning depends on what follows it, which has to be in the window too.
-    is_left = at + 2 >= window.size
+    // The machine reads a heading, and a mark whose meaning may depend on the next window.
+    is_for_machine = at + 2 >= window.size
       or (bytes[at] == '#' and is_line_blank_at(bytes, start, at, machine.is_line_blank))
-    after = if is_left { none } else { run.read_mark(bytes, edit window, edit layout, at) }
+    after = if is_for_machine { none } else { run.read_mark(bytes, edit window, edit layout, at) }
     from = after else {
       run.end = at
       break
@@ -125,8 +122,7 @@ inline fn Run.set_brackets(edit self, brackets: Int, window: Window) {
   @end = if @is_in_footnote | (brackets > 0) { @end } else { window.size }
 }
 
-// Hides the text from `first` to `last` and returns the offset after it, if that's before the
-// limit.
+// Hides the text from `first` to `last`, and returns the offset after it, unless that's too far.
 inline fn Run.hide(self, edit layout: Layout, first: Offset, last: Int, limit: Boundary) -> Int? {
   if last + 1 >= limit { return none }
   layout.toggle(first, @is_in_footnote)
@@ -164,8 +160,7 @@ inline fn Run.read_escape(
   if is_unseen(bytes, last + 1) { none } else { @hide(edit layout, at, last, window.size) }
 }
 
-// Whether the machine looks past this byte, as it does a byte-order mark, to see what follows a
-// mark.
+// Whether the machine looks past this byte for what follows a mark, as it does a byte-order mark.
 inline fn is_unseen(bytes: [u8], at: Size) -> Bool {
   bytes[at] >= 0x80 and symbol_at(bytes, at) is none
 }

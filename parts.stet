@@ -10,6 +10,8 @@ pub data Cut { offset: Size, gap: Gap }
 // Looks for a cut between two offsets. One after a blank line is the best, since only a comment can
 // be open there. If there's no line ending at all, the guess will most likely be found wrong.
 pub fn cut_between(text: [u8], start: Size, end: Size) -> Cut {
+  require start <= end <= text.size
+
   var cut: Cut? = none, at = start
   while text[at..end].find_in(line_endings) is some(line_size) {
     line_start = at

@@ -32,6 +32,8 @@ fn wide_symbol(first: u8, second: u8?, third: u8?) -> u8? {
 
 // Whether the line has had only spaces before `end`, given whether it had before `start`.
 pub fn is_line_blank_at(text: [u8], start: Size, end: Size, was_blank: Bool) -> Bool {
+  require end <= text.size
+
   for at in reverse start..end {
     if symbol_at(text, at) is some(symbol) and symbol != ' ' { return symbol == '\n' }
   }
