@@ -1,7 +1,8 @@
 # manuscript
 Counts what a marked-up manuscript will print: each chapter's body words, footnote words, and
-characters with and without spaces. It skips over prose 64 bytes at a time, so an editor can call it
-at every save. A book of 3 MB takes 1 to 2 ms.
+characters with and without spaces. It skips over prose 4 KB at a time, and shares a long manuscript
+among the cores, so an editor can call it at every save. A book of 3 MB takes 0.1 to 0.2 ms on four
+cores.
 
 ## Using it
 Add the package to your project with `stet add PATH/TO/THIS/FOLDER books/manuscript`.
@@ -61,10 +62,11 @@ paragraph, and a tag before the next `<` that isn't in double quotes. Otherwise 
 counting stops there. An unclosed footnote's own words are still counted as footnote words.
 
 ## What's proved
+All of this is proved of the state machine, when it's given one character at a time (plain.stet and
+machine.stet). `count` uses the scanner that skips, which is only tested against it.
+
 These hold for every input.
-- The scanner that skips (fast.stet) finds exactly the same chapters, counts and unclosed markup as
-  the state machine does when it's given one character at a time (plain.stet and machine.stet).
-- Both scanners always finish, and never panic. No count that they find is negative, and a chapter
+- The machine always finishes, and never panics. No count that it finds is negative, and a chapter
   never has more body words than characters.
 - When a tag or a comment is reported as unclosed, it's at a `<` on the line that's given, and the
   counts are those of a manuscript that ends just before that `<` (proved.stet).
@@ -77,19 +79,35 @@ These are proved of each step that the state machine takes.
 - While a tag, a comment or a link's target is open, nothing is counted.
 
 ## What's only tested
+- That the scanner that skips (fast.stet) finds exactly the same chapters, counts and unclosed markup
+  as the state machine, and that it finishes and doesn't panic. The two are compared on whole books,
+  on each kind of markup at the edges of a block and a window, and on 20,000 random manuscripts, both
+  whole and in parts.
 - That markup opens and closes where the table says, so that unclosed markup is noticed and the
   counts match the printed text. There are examples of each rule, and random manuscripts are
   compared with a separate count of the text that they print.
 - Which characters are white space. That's tried on all of Unicode.
 - The last step of `count`, which turns the scanner's findings into a Report, with titles and a total.
-- That ordinary prose really is skipped.
+- That ordinary prose and the usual markup really are skipped.
 
 ## Speed
-bench/main.stet times both scanners on manuscripts of 3 MB. These are from one core of a Xeon server.
+A manuscript of over 96 KB is cut into parts, which are read on several cores (parts.stet). Each part
+is sorted into sets of bytes, a window of 4 KB at a time (flags.stet and window.stet). A run follows
+the markup in a window from mark to mark (markup.stet), and then counts the words and characters from
+the sets (runs.stet). Headings, odd markup and anything unclosed are left to the state machine.
 
-| Manuscript | Skipping | A character at a time |
-|-|-:|-:|
-| English or Russian prose, with its lines wrapped or not | 1.2 ms | 19 ms |
-| All in one comment | 0.6 ms | 15 ms |
-| Markup in every word | 18 ms | 14 ms |
-| Nothing but emphasis markers | 23 ms | 11 ms |
+These times are for 3 MB, on a Xeon server with AVX-512. bench/load.stet times the three books, and
+bench/main.stet the rest.
+
+| Manuscript | Four cores | One core | A character at a time |
+|-|-:|-:|-:|
+| A novel, with its lines wrapped or not | 0.12 ms | 0.37 ms | 22 ms |
+| A scholarly book with 4,000 footnotes | 0.18 ms | 0.58 ms | |
+| Russian, French or Japanese prose | 0.3 ms | 0.8 ms | 15 to 25 ms |
+| All in one comment | 0.9 ms | 1.0 ms | 17 ms |
+| Markup in every word | 1.7 ms | 4.7 ms | 17 ms |
+| Nothing but headings | 36 ms | 39 ms | 23 ms |
+
+With AVX2 alone, the books take three to four times as long. `STET_CORES=1` keeps a program on one
+core. Apart from its report, a count needs about 20 KB of stack on each core, and 200 bytes for each
+part. The runtime's threads add about 1.4 MB to a program that didn't use any.
