@@ -109,5 +109,5 @@ bench/main.stet the rest.
 | Nothing but headings | 36 ms | 39 ms | 23 ms |
 
 With AVX2 alone, the books take three to four times as long. `STET_CORES=1` keeps a program on one
-core. Apart from its report, a count needs about 20 KB of stack on each core, and 200 bytes for each
-part. The runtime's threads add about 1.4 MB to a program that didn't use any.
+core. Apart from its report, a count needs about 20 KB of stack on each core, and a few hundred bytes
+for each part. The runtime's threads add about 1.4 MB to a program that didn't use any.

@@ -36,6 +36,8 @@ pub simd fn follow(
   start: Offset,
   machine: Machine,
 ) -> Run {
+  require start < window.size < bytes.size
+
   var run = Run {
     end: window.size,
     is_in_footnote: machine.footnote is not none,

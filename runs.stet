@@ -15,6 +15,7 @@ pub simd fn count_run(
   start: Offset,
 ) -> Boundary {
   require machine.mode is :text, not machine.is_in_heading
+  require start < window.size, window.end() < text.size
 
   var layout = Layout {}
   run = markup.follow(text[window.start..], edit window, edit layout, start, machine)
