@@ -3,6 +3,8 @@
 part proofs/machine
 
 import ./counts { Counts }
+import ./model { Note, Outcome, Phase, Spot, State, Stretch, Sums }
+import ./symbols { Lines }
 
 // The kinds of markup that have to be closed.
 pub type Markup = tag | comment | link_target | footnote
@@ -67,7 +69,13 @@ pub data Machine {
 pub inline fn Machine.step(edit self, symbol: u8, offset: Size) {
   spec was = old self
   spec counted = old @section.counts
-  claim if was.is_sound(offset) { @is_sound(offset + 1) }
+  proved require was.is_sound(offset), offset < 1 << 48
+  claim @state() == was.state().read(symbol, offset)
+  claim @is_sound(offset + 1) and @state().weight() <= was.state().weight() + 1 by {
+    model.reading_is_sound(was.state(), symbol, offset)
+  }
+
+  claim never panics
 
   // In text, a letter is counted as a word just when it starts one, and leaves the machine in it.
   claim if was.mode is :text and symbol.is_letter() {
@@ -78,16 +86,14 @@ pub inline fn Machine.step(edit self, symbol: u8, offset: Size) {
   claim if was.is_in_word() and symbol is '*' | '_' { self == was }
 
   // Nothing in a footnote changes the body's counts, and only a ] can end it.
-  claim if was.is_sound(offset) and was.footnote is not none {
+  claim if was.footnote is not none {
     @section.counts == (Counts { ..counted, footnote_words: @section.counts.footnote_words })
       and @finished == was.finished
       and (symbol == ']' or @footnote == was.footnote)
   }
 
   // Nothing outside a footnote adds a footnote word.
-  claim if was.is_sound(offset) and was.footnote is none {
-    @section.counts.footnote_words <= counted.footnote_words
-  }
+  claim if was.footnote is none { @section.counts.footnote_words <= counted.footnote_words }
 
   // Nothing in a tag, a comment or a link's target is counted.
   claim if was.mode is :tag(_) | :comment(_) | :target(_) {
@@ -111,6 +117,10 @@ pub spec fn Machine.is_in_word(self) -> Bool {
 
 // Ends the manuscript.
 pub fn Machine.finish(take self) -> Tally {
+  proved require @is_sound(1 << 48)
+  claim result.outcome() == (old self).state().finish()
+  claim never panics
+
   @settle()
   unclosed = @unclosed()
   @finished.push(@section)

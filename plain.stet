@@ -1,9 +1,11 @@
 // Counts a manuscript by giving the state machine every character.
 
 import ./machine { Machine, Tally }
+import ./model { outcome_of }
 import ./symbols { symbol_at }
 
 pub fn scan(text: [u8]) -> Tally {
+  claim result.outcome() == outcome_of(text)
   claim every section in result.sections { section.counts.is_sensible() }
   claim never panics
   claim terminates
@@ -11,6 +13,7 @@ pub fn scan(text: [u8]) -> Tally {
   var machine = Machine {}
   for at in 0..text.size {
     invariant machine.is_sound(at)
+    invariant machine.state().outcome(text, at, 0) == outcome_of(text)
 
     if symbol_at(text, at) is some(symbol) { machine.step(symbol, at) }
   }

@@ -1,5 +1,7 @@
 // Turns UTF-8 into the symbols that the state machine reads, one for each character.
 
+part proofs/symbols
+
 pub const line_endings = ascii_set("\r\n")
 
 // Returns the symbol for the character that starts at an offset. That's '\n' for any line ending,
@@ -7,6 +9,7 @@ pub const line_endings = ascii_set("\r\n")
 // character, for the CR of a CR LF, and for a byte-order mark.
 pub inline fn symbol_at(text: [u8], at: Size) -> u8? {
   require at < text.size
+  claim result == symbol_in(text, at)
 
   match text[at] {
     '\r' => if text.get(at + 1) is some('\n') { none } else { some('\n') }

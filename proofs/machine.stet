@@ -1,35 +1,80 @@
-// Says what's always true of the state machine, which is why none of its sums can overflow.
+// Gives the model's state for a machine.
 
 part of machine
 
+pub spec fn Place.spot(self) -> Spot { Spot { line: @line, offset: @offset } }
+
+pub spec fn Section.stretch(self) -> Stretch {
+  Stretch {
+    heading: if @heading is some(heading) { heading.spot() } else { none },
+    sums: sums_of(@counts),
+  }
+}
+
+pub spec fn sums_of(counts: Counts) -> Sums {
+  Sums {
+    words: counts.body_words,
+    footnote_words: counts.footnote_words,
+    spaces: counts.characters_with_spaces - counts.characters_without_spaces,
+    characters: counts.characters_without_spaces,
+  }
+}
+
+pub spec fn stretches(sections: [Section]) -> List<Stretch> {
+  sections.map(section => section.stretch())
+}
+
+pub spec fn Tally.outcome(self) -> Outcome {
+  Outcome {
+    sections: stretches(@sections),
+    unclosed: if @unclosed is some(opening) {
+      (opening.markup, opening.place.spot())
+    } else {
+      none
+    },
+  }
+}
+
+pub spec fn Machine.phase(self) -> Phase {
+  match @mode {
+    :text => :text
+    :angle => :angle(@opened.spot())
+    :bracket => :bracket
+    :caret => :caret(@opened.spot())
+    :hashes(count) => :hashes(@opened.spot(), count)
+    :backslash => :backslash
+    :command => :command
+    :target(depth) => :target(@opened.spot(), depth)
+    :tag(part) => :tag(@opened.spot(), part)
+    :comment(dashes) => :comment(@opened.spot(), dashes)
+    :stopped(opening) => :stopped(opening.markup, opening.place.spot())
+  }
+}
+
+pub spec fn Machine.note(self) -> Note? {
+  footnote = @footnote else return none
+  Note {
+    opened: footnote.opened.spot(),
+    is_in_word: @flow.gap is :nothing,
+    brackets: @flow.brackets,
+  }
+}
+
+pub spec fn Machine.state(self) -> State {
+  body = if @footnote is some(footnote) { footnote.body } else { @flow }
+  State {
+    phase: @phase(),
+    lines: Lines { number: @line, is_blank: @is_line_blank },
+    gap: body.gap,
+    brackets: body.brackets,
+    note: @note(),
+    is_in_heading: @is_in_heading,
+    section: @section.stretch(),
+    finished: stretches(@finished),
+  }
+}
+
 // Whether the machine's numbers are possible after this many bytes.
 pub spec fn Machine.is_sound(self, size: Int) -> Bool {
-  counts = @section.counts
-
-  // The marks that have been read and may yet be printed.
-  held = match @mode {
-    :hashes(count) => count
-    :angle | :bracket | :caret => 1
-    else => 0
-  }
-
-  // The body's open brackets, which have been counted and may yet turn out to be links.
-  links = if @footnote is some(footnote) {
-    footnote.body.brackets
-  } else {
-    @flow.brackets + Int(@mode is :bracket)
-  }
-
-  1 <= @line <= size + 1
-    and 0 <= @flow.brackets <= size
-    and 0 <= links
-    and (if @mode is :hashes(count) { count >= 1 })
-    and (if @mode is :target(depth) { 0 <= depth <= size })
-    and (if @mode is :caret { @footnote is none })
-    and 0 <= counts.footnote_words <= size - held
-    and 0 <= counts.body_words <= counts.characters_without_spaces - links
-    and counts.characters_without_spaces <= size - held
-    and 0 <= counts.characters_with_spaces - counts.characters_without_spaces <= counts.body_words
-    and 2 * @finished.size <= size - held
-    and every section in @finished { section.counts.is_sensible() }
+  @state().is_sound() and @state().weight() <= size and 1 <= @opened.line <= @line
 }

@@ -1,0 +1,216 @@
+// What the state machine does, in terms that suit a proof. Nothing here is compiled.
+//
+// Both scanners are proved to find this model's outcome. Its numbers have no limits, and it keeps
+// only what can still matter, so two machines that differ in something stale have the same state.
+
+part proofs/model
+
+import ./machine { Dashes, Gap, Markup, TagPart }
+import ./symbols { Lines, symbol_in }
+
+// These stand for a Place, a Counts, a Section and a Tally.
+pub spec data Spot { line: Int, offset: Int }
+pub spec data Sums { words: Int = 0, footnote_words: Int = 0, spaces: Int = 0, characters: Int = 0 }
+pub spec data Stretch { heading: Spot? = none, sums: Sums = Sums {} }
+pub spec data Outcome { sections: List<Stretch>, unclosed: (Markup, Spot)? }
+
+// A Mode, with the place where its markup opened.
+pub spec type Phase =
+  | text
+  | angle(Spot)
+  | bracket
+  | caret(Spot)
+  | hashes(Spot, Int)
+  | backslash
+  | command
+  | target(Spot, Int)
+  | tag(Spot, TagPart)
+  | comment(Spot, Dashes)
+  | stopped(Markup, Spot)
+
+pub spec data Note { opened: Spot, is_in_word: Bool = false, brackets: Int = 0 }
+
+// The gap and the brackets are always the body's.
+pub spec data State {
+  phase: Phase = :text,
+  lines: Lines = Lines {},
+  gap: Gap = :paragraph,
+  brackets: Int = 0,
+  note: Note? = none,
+  is_in_heading: Bool = false,
+  section: Stretch = Stretch {},
+  finished: List<Stretch> = [],
+}
+
+pub spec fn outcome_of(text: [u8]) -> Outcome { State {}.outcome(text, 0, 0) }
+
+// What's found in the end, if this state reads on from `at`. The text starts at the offset `origin`
+// of its manuscript.
+pub spec fn State.outcome(self, text: [u8], at: Int, origin: Int) -> Outcome {
+  decreases text.size - at
+
+  if at >= text.size { return @finish() }
+  @read(symbol_in(text, at), origin + at).outcome(text, at + 1, origin)
+}
+
+pub spec fn State.finish(self) -> Outcome {
+  Outcome { sections: @finished + [@settled().section], unclosed: @unclosed() }
+}
+
+pub spec fn State.unclosed(self) -> (Markup, Spot)? {
+  match @phase {
+    :stopped(markup, opened) => (markup, opened)
+    :tag(opened, _) => (Markup.tag, opened)
+    :comment(opened, _) => (Markup.comment, opened)
+    :target(opened, _) => (Markup.link_target, opened)
+    else => if @note is some(note) { (Markup.footnote, note.opened) } else { none }
+  }
+}
+
+// The state after one more byte, which has this symbol.
+pub spec fn State.read(self, symbol: u8?, offset: Int) -> State {
+  opaque
+
+  seen = symbol else return self
+  if @phase is :stopped(_, _) { return self }
+
+  here = Spot { line: @lines.number, offset }
+  next = if @continues(seen) { @in_markup(seen, here) } else { @settled().in_text(seen, here) }
+  State { ..next, lines: @lines.past(seen) }
+}
+
+// Whether a symbol belongs to the markup that's being read.
+pub spec fn State.continues(self, symbol: u8) -> Bool {
+  match @phase {
+    :text => false
+    :angle(_) => symbol.is_letter() or symbol is '!' | '/' | '?'
+    :bracket => symbol == '('
+    :caret(_) => symbol == '['
+    :hashes(_, _) => symbol is '#' | ' '
+    :backslash => symbol is not ' ' | '\n'
+    :command => symbol.is_letter()
+    :target(_, _) | :tag(_, _) | :comment(_, _) | :stopped(_, _) => true
+  }
+}
+
+pub spec fn State.in_markup(self, symbol: u8, here: Spot) -> State {
+  match @phase {
+    :angle(opened) => @in_phase(:tag(opened, if symbol == '!' { :bang } else { :unquoted }))
+    :bracket => @with_characters(-1).in_phase(:target(here, 0))
+    :caret(opened) => State { ..self, phase: :text, note: Note { opened } }
+    :hashes(opened, level) if symbol == '#' => @in_phase(:hashes(opened, level + 1))
+    :hashes(opened, level) => @in_phase(:text).in_heading(opened, level)
+    :backslash | :command if symbol.is_letter() => @in_phase(:command)
+    :backslash => @printed().in_phase(:text)
+    :target(opened, depth) => @in_phase(in_target(opened, depth, symbol, @lines.is_blank))
+    :tag(opened, part) => @in_phase(in_tag(opened, part, symbol, @lines.is_blank))
+    :comment(opened, dashes) => @in_phase(in_comment(opened, dashes, symbol))
+    :text | :command | :stopped(_, _) => self
+  }
+}
+
+spec fn in_target(opened: Spot, depth: Int, symbol: u8, is_line_blank: Bool) -> Phase {
+  if symbol == '\n' and is_line_blank { return :stopped(:link_target, opened) }
+  if symbol == ')' and depth <= 0 { return :text }
+  :target(opened, depth + Int(symbol == '(') - Int(symbol == ')'))
+}
+
+spec fn in_tag(opened: Spot, part: TagPart, symbol: u8, is_line_blank: Bool) -> Phase {
+  if symbol == '\n' and is_line_blank { return :stopped(:tag, opened) }
+  if (part is :quoted) != (symbol == '"') { return :tag(opened, :quoted) }
+  if symbol == '<' { return :stopped(:tag, opened) }
+  if symbol == '>' { return :text }
+  if symbol == '-' and part is :bang { return :tag(opened, :bang_dash) }
+  if symbol == '-' and part is :bang_dash { return :comment(opened, :zero) }
+  :tag(opened, :unquoted)
+}
+
+spec fn in_comment(opened: Spot, dashes: Dashes, symbol: u8) -> Phase {
+  if symbol == '>' and dashes is :two { return :text }
+  :comment(opened, if symbol != '-' { :zero } else if dashes is :zero { :one } else { :two })
+}
+
+spec fn State.in_heading(self, opened: Spot, level: Int) -> State {
+  if @note is not none { return @past_paragraph() }
+
+  heading = State { ..@past_paragraph(), is_in_heading: true }
+  if level != 1 { return heading }
+  State { ..heading, section: Stretch { heading: opened }, finished: @finished + [@section] }
+}
+
+pub spec fn State.in_text(self, symbol: u8, here: Spot) -> State {
+  match symbol {
+    '\n' if @lines.is_blank or (@is_in_heading and @note is none) => @past_paragraph()
+    '\n' | ' ' => @spaced()
+    '*' | '_' => self
+    '<' => @in_phase(:angle(here))
+    '^' if @note is none => @in_phase(:caret(here))
+    '#' if @lines.is_blank => @in_phase(:hashes(here, 1))
+    '\\' => @in_phase(:backslash)
+    '[' => @with_characters(1).with_brackets(1)
+    ']' if @open_brackets() > 0 => @with_brackets(-1).in_phase(:bracket)
+    ']' if @note is not none => State { ..self, note: none }
+    else => @printed()
+  }
+}
+
+// The state once the marks that were held back have turned out not to begin any markup.
+pub spec fn State.settled(self) -> State {
+  match @phase {
+    :angle(_) | :bracket | :caret(_) => @printed().in_phase(:text)
+    :hashes(_, count) => @printed().with_characters(count - 1).in_phase(:text)
+    :backslash | :command => @in_phase(:text)
+    else => self
+  }
+}
+
+pub spec fn State.in_phase(self, phase: Phase) -> State { State { ..self, phase } }
+
+pub spec fn State.past_paragraph(self) -> State {
+  if @note is some(note) { return @in_phase(:stopped(:footnote, note.opened)) }
+  State { ..self, gap: :paragraph, brackets: 0, is_in_heading: false }
+}
+
+pub spec fn State.spaced(self) -> State {
+  if @note is some(note) {
+    return State { ..self, note: Note { ..note, is_in_word: false } }
+  }
+
+  State { ..self, gap: if @gap is :nothing { :space } else { @gap } }
+}
+
+pub spec fn State.printed(self) -> State {
+  if @note is some(note) {
+    added = Sums { footnote_words: Int(not note.is_in_word) }
+    return State { ..@with_more(added), note: Note { ..note, is_in_word: true } }
+  }
+
+  added = Sums { words: Int(@gap is not :nothing), spaces: Int(@gap is :space), characters: 1 }
+  State { ..@with_more(added), gap: :nothing }
+}
+
+pub spec fn State.with_characters(self, more: Int) -> State {
+  @with_more(Sums { characters: if @note is none { more } else { 0 } })
+}
+
+pub spec fn State.with_more(self, added: Sums) -> State {
+  State { ..self, section: Stretch { heading: @section.heading, sums: @section.sums.plus(added) } }
+}
+
+pub spec fn State.open_brackets(self) -> Int {
+  if @note is some(note) { note.brackets } else { @brackets }
+}
+
+pub spec fn State.with_brackets(self, more: Int) -> State {
+  note = @note else return State { ..self, brackets: @brackets + more }
+  State { ..self, note: Note { ..note, brackets: note.brackets + more } }
+}
+
+pub spec fn Sums.plus(self, other: Sums) -> Sums {
+  Sums {
+    words: @words + other.words,
+    footnote_words: @footnote_words + other.footnote_words,
+    spaces: @spaces + other.spaces,
+    characters: @characters + other.characters,
+  }
+}

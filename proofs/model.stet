@@ -1,0 +1,60 @@
+// Says what's always true of a state, which is why none of a machine's sums can overflow.
+
+part of model
+
+pub spec fn Sums.is_sensible(self) -> Bool {
+  0 <= @footnote_words and 0 <= @spaces <= @words <= @characters
+}
+
+pub spec fn Spot.is_by(self, line: Int) -> Bool { 1 <= @line <= line }
+
+pub spec fn Stretch.is_sound(self, line: Int) -> Bool {
+  @sums.is_sensible() and (if @heading is some(heading) { heading.is_by(line) })
+}
+
+pub spec fn State.is_sound(self) -> Bool {
+  // The body's open brackets have been counted, and may yet turn out to be links'.
+  links = @brackets + Int(@phase is :bracket and @note is none)
+  line = @lines.number
+  1 <= line
+    and 0 <= @brackets
+    and @section.sums.words + links <= @section.sums.characters
+    and (match @phase {
+      :hashes(opened, count) => opened.is_by(line) and count >= 1
+      :target(opened, depth) => opened.is_by(line) and depth >= 0
+      :caret(opened) => opened.is_by(line) and @note is none
+      :angle(opened) | :tag(opened, _) | :comment(opened, _) | :stopped(_, opened) =>
+        opened.is_by(line)
+      :text | :bracket | :backslash | :command => true
+    })
+    and (if @note is some(note) { note.opened.is_by(line) and 0 <= note.brackets })
+    and @section.is_sound(line)
+    and every section in @finished { section.is_sound(line) }
+}
+
+// A state can't have read fewer bytes than this.
+pub spec fn State.weight(self) -> Int {
+  held = match @phase {
+    :hashes(_, count) | :target(_, count) => count
+    :angle(_) | :bracket | :caret(_) => 1
+    else => 0
+  }
+
+  note_brackets = if @note is some(note) { note.brackets } else { 0 }
+  sums = @section.sums
+  @lines.number
+    - 1
+    + held
+    + note_brackets
+    + sums.characters
+    + sums.footnote_words
+    + 2 * @finished.size
+}
+
+pub proof fn reading_is_sound(state: State, symbol: u8?, offset: Int) {
+  require state.is_sound()
+  claim state.read(symbol, offset).is_sound()
+  claim state.read(symbol, offset).weight() <= state.weight() + 1
+
+  unfold state.read(symbol, offset)
+}
