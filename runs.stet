@@ -62,10 +62,10 @@ inline fn count_body(
   gap = machine.footnote?.body.gap else machine.flow.gap
   var is_in_gap = gap is not :nothing, is_in_break = gap is :paragraph
   word_starts = bits.first_after(spaces, printed, edit is_in_gap)
-  words = bits.count(k => word_starts[k])
+  words = bits.count(word_starts)
   paragraph_starts = bits.first_after(paragraph_ends, printed, edit is_in_break)
-  paragraphs = bits.count(k => paragraph_starts[k])
-  characters = bits.count(k => printed[k]) + printed_brackets
+  paragraphs = bits.count(paragraph_starts)
+  characters = bits.count(printed) + printed_brackets
 
   // A space is printed before each word but a paragraph's first.
   edit counts = machine.section.counts
@@ -80,6 +80,6 @@ inline fn count_footnotes(edit machine: Machine, window: Window, layout: Layout)
   spaces = bits.of(k => window.flags.spaces[k] & layout.footnotes.block(k))
   var is_in_gap = machine.flow.gap is not :nothing
   word_starts = bits.first_after(spaces, printed, edit is_in_gap)
-  machine.section.counts.footnote_words += bits.count(k => word_starts[k])
+  machine.section.counts.footnote_words += bits.count(word_starts)
   if is_in_gap { :space } else { :nothing }
 }
