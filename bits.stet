@@ -140,7 +140,7 @@ pub inline fn add(edit bits: [u64], at: Offset) {
 // Returns the first offset in the set from `start` on, or the end of the window if there's none.
 // `occupied` has a bit for each block that isn't empty.
 pub inline fn next(bits: Bits, occupied: u64, start: Offset) -> Boundary {
-  proved require every k in 0..block_count { has_bit(occupied, k) == (bits[k] != 0) }
+  proved require are_occupied(bits, occupied)
   claim start <= result and (result == window_size or holds(bits, result))
   claim every at in start..result { not holds(bits, at) }
   claim never panics

@@ -1,7 +1,10 @@
 // Sorts the bytes of a text into kinds, 64 at a time, by looking each one up in a table.
 
+part proofs/flags
+
 import masks
-import ./bits { Block, block_count, block_size }
+import ./bits { Block, block_count, block_size, holds }
+import ./symbols { byte_in, is_order_mark, is_other_space, symbol_in }
 
 // There are only four flags, since each costs an instruction and a store for every block. The first
 // two say how a byte is counted, and the others tell apart the kinds that are counted alike.
@@ -43,6 +46,14 @@ fn flag_table(first: u8) -> [u8; 64] {
 const low_flags = flag_table(0x00)
 const high_flags = flag_table(0x40)
 
+// Returns a byte's flags, with other bits between them.
+inline fn look_up(byte: u8) -> u8 {
+  claim result & 0xaa == flags_of(byte)
+
+  entry = if byte & 0x40 != 0 { high_flags[Int(byte & 63)] } else { low_flags[Int(byte & 63)] }
+  if i8.wrap(byte) < 0 { entry +% entry } else { entry }
+}
+
 // The bytes of a window that have each flag. Each set ends with a row of empty blocks, which allows
 // for looking ahead and keeps the next set aligned.
 pub data Flags {
@@ -54,12 +65,19 @@ pub data Flags {
 
 pub inline fn Flags.read(edit self, bytes: [u8], block: Block) {
   require (block + 1) * block_size <= bytes.size
+  claim every at in block * block_size..(block + 1) * block_size {
+    @are_at(at, flags_of(bytes[at]))
+  }
+
+  claim every other in 0..block_count + 1 {
+    other == block or @block(other) == (old self).block(other)
+  }
 
   var row = [u8(0); block_size]
   for k in 0..block_size {
-    byte = bytes[block * block_size + k]
-    entry = if byte & 0x40 != 0 { high_flags[Int(byte & 63)] } else { low_flags[Int(byte & 63)] }
-    row[k] = if i8.wrap(byte) < 0 { entry +% entry } else { entry }
+    invariant every i in 0..k { row[i] & 0xaa == flags_of(bytes[block * block_size + i]) }
+
+    row[k] = look_up(bytes[block * block_size + k])
   }
 
   @printed[block] = masks.bitmask_x64(k => i8.wrap(row[k]) < 0)
@@ -82,6 +100,10 @@ inline fn Flags.safe_thirds(self, block: Int) -> u64 {
 
 // The bytes that may not be what their flags say.
 pub inline fn Flags.doubts(self, block: Block) -> u64 {
+  claim every bit in 0..64 {
+    has_bit(result, bit) == @is_doubtful(block * block_size + bit)
+  }
+
   before_line_feed = (@line_feeds(block) >> 1) | (@line_feeds(block + 1) <<% 63)
   before_safe_third = (@safe_thirds(block) >> 2) | (@safe_thirds(block + 1) <<% 62)
   (@spaces[block] & @minor[block] & ~before_line_feed)

@@ -1,11 +1,16 @@
 // Sorts 4 KB of a manuscript into sets of bytes, such as the printed ones and the white space.
 
+part proofs/window
+
 import masks
-import ./bits { Bits, Block, Boundary, Offset, block_count, block_size, window_size }
-import ./flags { Flags }
+import ./bits { Bits, Block, Boundary, Offset, block_count, block_size, holds, window_size }
+import ./flags { Flags, flags_at, is_break, is_ink, is_mark, is_printed, is_spacing }
+import ./symbols { Lines, byte_in, is_order_mark, is_other_space }
 
 // A block, and the two bytes after it that may belong to its last character.
 pub const bytes_needed = block_size + 2
+
+type BlockCount = Int where 0 <= it <= block_count
 
 // A character is in a set by its first byte. The sets come first so that they're aligned.
 pub data Window {
@@ -18,8 +23,9 @@ pub data Window {
   start: Size = 0,
   size: Boundary = 0,
 
-  // The number of the line that it starts in.
+  // The number of the line that it starts in, and whether that had been blank until then.
   first_line: Int = 1,
+  was_blank: Bool = true,
 
   // The offsets of the characters other than emphasis markers that may be markup, and then the
   // window's size. Those before `next_mark` have been read.
@@ -40,30 +46,120 @@ pub simd fn Window.move_to(
   is_line_blank: Bool,
 ) {
   require start < end, start + bytes_needed <= text.size
+  proved require @flags.are_padded()
+  claim @start == start and start < @end() <= end
+  claim @first_line == line and @was_blank == is_line_blank
+  claim @is_ready(text[start..], 0)
+  claim never panics
+  claim terminates
 
   size = min(min(end - start, window_size), (text.size - start - 2).round_down(block_size))
   blocks = size.ceil_div(block_size)
-  (@start, @size, @first_line) = (start, size, line)
-  bytes = text[start..][..blocks * block_size + 2]
+  bytes = text[start..]
+  (@start, @size, @first_line, @was_blank) = (start, size, line, is_line_blank)
+  read_blocks(edit @flags, bytes, blocks)
+  @find_breaks_and_spaces(bytes, blocks)
+  @find_paragraph_ends(proof_only(bytes), blocks)
+  @list_marks(proof_only(bytes), blocks)
+}
 
-  for block in 0..blocks { @flags.read(bytes, block) }
-  for block in blocks..block_count { @flags.clear(block) }
-  @breaks = bits.of(k => @flags.line_feeds(k))
+inline fn read_blocks(edit flags: Flags, bytes: [u8], blocks: BlockCount) {
+  require blocks * block_size <= bytes.size
+  claim every at in 0..window_size { flags.are_at(at, flags_at(bytes, blocks * block_size, at)) }
+  claim flags.block(block_count) == (old flags).block(block_count)
+  claim never panics
 
-  var doubtful_blocks = bits.blocks_where(k => @flags.doubts(k) != 0)
-  while doubtful_blocks != 0 {
-    block = masks.first_set_bit(doubtful_blocks)
-    @correct(bytes[block * block_size..][..bytes_needed], block)
-    doubtful_blocks = masks.clear_first_set_bit(doubtful_blocks)
+  for block in 0..blocks {
+    invariant every at in 0..block * block_size {
+      flags.are_at(at, flags_at(bytes, blocks * block_size, at))
+    }
+
+    invariant flags.block(block_count) == (old flags).block(block_count)
+
+    flags.read(bytes, block)
   }
 
-  // Anything but white space is ink, and a line with none is blank.
+  for block in blocks..block_count {
+    invariant every at in 0..block * block_size {
+      flags.are_at(at, flags_at(bytes, blocks * block_size, at))
+    }
+
+    invariant flags.block(block_count) == (old flags).block(block_count)
+
+    flags.clear(block)
+  }
+}
+
+// Takes a second look at each block that has a doubtful byte.
+inline fn Window.find_breaks_and_spaces(edit self, bytes: [u8], blocks: BlockCount) {
+  spec size = blocks * block_size
+  require blocks * block_size + 2 <= bytes.size
+  proved require @flags.are_padded()
+  proved require every at in 0..window_size { @flags.are_at(at, flags_at(bytes, size, at)) }
+  claim every at in 0..window_size { @is_right_at(bytes, size, at) }
+  claim @flags.are_padded() and has_marks_and_ink(@flags.major, @flags.minor, bytes, size)
+  claim never panics
+  claim terminates
+
+  @breaks = bits.of(k => @flags.line_feeds(k))
+  var doubtful_blocks = bits.blocks_where(k => @flags.doubts(k) != 0)
+  prove every at in 0..window_size { holds(@breaks, at) == @flags.is_line_feed(at) }
+  prove every at in 0..size { @flags.are_nearly_right(bytes, at) } by {
+    flags.flags_are_nearly_right(@flags, bytes, at)
+  }
+
+  prove has_marks_and_ink(@flags.major, @flags.minor, bytes, size)
+  prove every at in 0..size {
+    if flags.needs_correcting(bytes, at) { has_bit(doubtful_blocks, at / block_size) }
+  } by {
+    flags.the_rest_are_doubted(@flags, bytes, at)
+    prove has_bit(@flags.doubts(at / block_size), at % block_size)
+  }
+
+  prove every k in blocks..block_count { not has_bit(doubtful_blocks, k) } by {
+    prove every bit in 0..64 { not has_bit(@flags.doubts(k), bit) }
+  }
+
+  while doubtful_blocks != 0 {
+    invariant every k in blocks..block_count { not has_bit(doubtful_blocks, k) }
+    invariant every at in 0..window_size {
+      if has_bit(doubtful_blocks, at / block_size) {
+        @is_nearly_right_at(bytes, at)
+      } else {
+        @is_right_at(bytes, size, at)
+      }
+    }
+
+    invariant @flags.are_padded()
+    decreases doubtful_blocks
+
+    @correct(bytes, masks.first_set_bit(doubtful_blocks))
+    doubtful_blocks = masks.clear_first_set_bit(doubtful_blocks)
+  }
+}
+
+// Anything but white space is ink, and a line with none is blank.
+inline fn Window.find_paragraph_ends(edit self, bytes: ProofOnly<List<u8>>, blocks: BlockCount) {
+  spec size = blocks * block_size
+  proved require every at in 0..window_size { @is_right_at(bytes, size, at) }
+  proved require has_marks_and_ink(@flags.major, @flags.minor, bytes, size)
+  claim has_lines(@breaks, @paragraph_ends, bytes, @first_lines(), size)
+  claim bits.are_occupied(@paragraph_ends, @blocks_with_paragraph_ends)
+
+  claim never panics
+
   ink = bits.of(k => @flags.printed[k] | (@flags.major[k] & ~@flags.spaces[k]))
-  var is_inked = not is_line_blank
+  prove every at in 0..window_size { holds(ink, at) == (at < size and is_ink(bytes, at)) }
+  var is_inked = not @was_blank
   inked_ends = bits.first_after(ink, @breaks, edit is_inked)
   @paragraph_ends = bits.of(k => @breaks[k] & ~inked_ends[k])
+  prove every at in 0..size {
+    holds(@paragraph_ends, at) == ends_paragraph(bytes, @first_lines(), at)
+  } by {
+    blank_lines_have_no_ink(ink, @breaks, bytes, @first_lines(), at)
+  }
+
   @blocks_with_paragraph_ends = bits.blocks_where(k => @paragraph_ends[k] != 0)
-  @list_marks()
 }
 
 pub inline fn Window.line_at(self, at: Boundary) -> Int {
@@ -72,38 +168,137 @@ pub inline fn Window.line_at(self, at: Boundary) -> Int {
 
 // The offset of the next line ending that ends a paragraph, or else the window's size.
 pub inline fn Window.paragraph_end(self, start: Offset) -> Boundary {
+  proved require bits.are_occupied(@paragraph_ends, @blocks_with_paragraph_ends)
+  claim min(start, @size) <= result <= @size and (result == @size or holds(@paragraph_ends, result))
+  claim every at in start..result { not holds(@paragraph_ends, at) }
+
   min(bits.next(@paragraph_ends, @blocks_with_paragraph_ends, start), @size)
 }
 
-// Writes three offsets at a time whether or not there are so many, which saves a branch that the
-// processor couldn't predict.
-inline fn Window.list_marks(edit self) {
-  var blocks = bits.blocks_where(k => @flags.marks(k) != 0), count = 0
-  while blocks != 0 {
-    block = masks.first_set_bit(blocks)
-    blocks = masks.clear_first_set_bit(blocks)
-    var left = @flags.marks(block), slot = count
-    count += left.count_ones()
-    loop {
-      for k in 0..3 {
-        @marks[slot + k] = u16(block * block_size + masks.first_set_bit(left))
-        left = masks.clear_first_set_bit(left)
-      }
+inline fn Window.list_marks(edit self, bytes: ProofOnly<List<u8>>, blocks: BlockCount) {
+  spec size = blocks * block_size
+  proved require has_marks_and_ink(@flags.major, @flags.minor, bytes, size), @size <= size
+  claim has_marks(@marks, bytes, @size) and @next_mark == 0
+  claim never panics
+  claim terminates
 
-      slot += 3
-      if left == 0 { break }
-    }
+  var marked_blocks = bits.blocks_where(k => @flags.marks(k) != 0), count = 0
+  prove every at in 0..window_size {
+    has_bit(@flags.marks(at / block_size), at % block_size)
+      == (at < size and is_mark(byte_in(bytes, at)))
   }
 
+  prove every k in blocks..block_count { not has_bit(marked_blocks, k) } by {
+    prove every bit in 0..64 {
+      not (holds(@flags.major, k * block_size + bit) and holds(@flags.minor, k * block_size + bit))
+    }
+
+    prove every bit in 0..64 { not has_bit(@flags.marks(k), bit) }
+  }
+
+  spec var done = 0
+  while marked_blocks != 0 {
+    invariant 0 <= done <= blocks and count == marks_before(bytes, done * block_size)
+    invariant every k in 0..block_count {
+      has_bit(marked_blocks, k) == (done <= k < blocks and @flags.marks(k) != 0)
+    }
+
+    invariant every i in 0..count { is_nth_mark(bytes, i, @marks[i]) }
+    decreases marked_blocks
+
+    block = masks.first_set_bit(marked_blocks)
+    marked_blocks = masks.clear_first_set_bit(marked_blocks)
+    prove every at in done * block_size..block * block_size { not is_mark(byte_in(bytes, at)) }
+    proof marks_add_up(bytes, done * block_size, block * block_size)
+    count = list_block(edit @marks, count, block, @flags.marks(block), bytes)
+    spec done = block + 1
+  }
+
+  prove every at in done * block_size..size { not is_mark(byte_in(bytes, at)) }
+  proof marks_add_up(bytes, done * block_size, size)
+  proof marks_add_up(bytes, @size, size)
   @marks[count] = u16(@size)
   @next_mark = 0
+  spec after_last = Int(@marks[marks_before(bytes, @size)])
+  proof if after_last < @size { marks_add_up(bytes, after_last + 1, @size) }
+}
+
+// Adds a block's marks to the `count` that are listed, and returns how many there now are. It
+// writes three offsets at a time whether or not there are so many, which saves a branch that the
+// processor couldn't predict.
+inline fn list_block(
+  edit list: [u16; window_size + 4],
+  count: Size,
+  block: Block,
+  marks: u64,
+  bytes: ProofOnly<List<u8>>,
+) -> Size {
+  spec start = block * block_size
+  proved require every bit in 0..64 { has_bit(marks, bit) == is_mark(byte_in(bytes, start + bit)) }
+  proved require count == marks_before(bytes, start),
+    every i in 0..count { is_nth_mark(bytes, i, list[i]) }
+  claim result == marks_before(bytes, start + block_size)
+  claim every i in 0..result { is_nth_mark(bytes, i, list[i]) }
+  claim never panics
+  claim terminates
+
+  var left = marks, slot = count
+  spec var from = 0
+  loop {
+    invariant 0 <= from <= 64 and slot == marks_before(bytes, start + from)
+    invariant every bit in 0..64 { has_bit(left, bit) == (bit >= from and has_bit(marks, bit)) }
+    invariant every i in 0..slot { is_nth_mark(bytes, i, list[i]) }
+    decreases left
+
+    spec was_left = left
+    for k in 0..3 {
+      spec listed = marks_before(bytes, start + from)
+
+      invariant 0 <= from <= 64 and listed <= slot + k and (left == 0 or listed == slot + k)
+      invariant every bit in 0..64 { has_bit(left, bit) == (bit >= from and has_bit(marks, bit)) }
+      invariant every i in 0..listed { is_nth_mark(bytes, i, list[i]) }
+      invariant left <= was_left and (k == 0 or left == 0 or left < was_left)
+
+      next = masks.first_set_bit(left)
+      prove every at in start + from..start + next { not is_mark(byte_in(bytes, at)) } by {
+        prove not has_bit(left, at - start)
+      }
+
+      proof marks_add_up(bytes, start + from, start + next)
+      list[slot + k] = u16(block * block_size + next)
+      spec from = if left == 0 { from } else { next + 1 }
+      left = masks.clear_first_set_bit(left)
+    }
+
+    slot += 3
+    if left == 0 { break }
+  }
+
+  prove every at in start + from..start + block_size { not is_mark(byte_in(bytes, at)) } by {
+    prove not has_bit(left, at - start)
+  }
+
+  proof marks_add_up(bytes, start + from, start + block_size)
+  prove every bit in 0..65 {
+    marks_before(bytes, start + bit) == count + count_ones(marks, bit)
+  }
+
+  prove marks_before(bytes, start + 64) == count + count_ones(marks, 64)
+  count + marks.count_ones()
 }
 
 // Finds what one byte can't show: a CR that ends a line by itself, a space beyond ASCII, and a
 // byte-order mark.
-inline fn Window.correct(edit self, bytes: [u8], block: Block) {
-  require bytes.size == bytes_needed
+inline fn Window.correct(edit self, text: [u8], block: Block) {
+  spec start = block * block_size
+  require block * block_size + bytes_needed <= text.size
+  proved require every at in start..start + block_size { @is_nearly_right_at(text, at) }
+  claim every at in start..start + block_size { @is_right_at(text, window_size, at) }
+  claim every k in 0..block_count + 1 { k == block or @flags.block(k) == (old @flags).block(k) }
+  claim every k in 0..block_count { k == block or @breaks[k] == (old @breaks)[k] }
+  claim never panics
 
+  bytes = text[block * block_size..][..bytes_needed]
   spaces = masks.bitmask_x64(k => is_wide_space(bytes[k], bytes[k + 1], bytes[k + 2]))
   order_marks =
     masks.bitmask_x64(k => (bytes[k] == 0xef) & (bytes[k + 1] == 0xbb) & (bytes[k + 2] == 0xbf))
@@ -114,6 +309,8 @@ inline fn Window.correct(edit self, bytes: [u8], block: Block) {
 
 // This uses & and | so that it has no branches, and becomes vector instructions.
 inline fn is_wide_space(first: u8, second: u8, third: u8) -> Bool {
+  claim result == is_other_space(first, second, third)
+
   is_typographic = (third -% 0x80 <= 0x0a) | (third | 1 == 0xa9) | (third == 0xaf)
   ((first == 0xc2) & ((second == 0x85) | (second == 0xa0)))
     | ((first == 0xe1) & (second == 0x9a) & (third == 0x80))

@@ -41,3 +41,10 @@ pub spec fn Lines.past(self, symbol: u8?) -> Lines {
   if symbol is none | some(' ') { return self }
   Lines { number: @number + Int(symbol is some('\n')), is_blank: symbol is some('\n') }
 }
+
+pub spec fn Lines.after(self, text: [u8], start: Int, end: Int) -> Lines {
+  claim @number <= result.number <= @number + max(end - start, 0)
+  decreases end - start
+
+  if end <= start { self } else { @after(text, start, end - 1).past(symbol_in(text, end - 1)) }
+}
