@@ -58,3 +58,22 @@ pub proof fn reading_is_sound(state: State, symbol: u8?, offset: Int) {
 
   unfold state.read(symbol, offset)
 }
+
+pub proof fn stopping_is_final(state: State, text: [u8], at: Int, origin: Int) {
+  require state.phase is :stopped(_, _)
+  claim state.outcome(text, at, origin) == state.finish()
+  decreases text.size - at
+
+  if at < text.size { stopping_is_final(state, text, at + 1, origin) }
+}
+
+// How much of a comment's closing --> comes just before `end`, if the comment's text is from
+// `start`.
+pub spec fn dashes_before(text: [u8], start: Int, end: Int) -> Dashes {
+  decreases end - start
+
+  if end <= start { return :zero }
+  earlier = dashes_before(text, start, end - 1)
+  symbol = symbol_in(text, end - 1) else return earlier
+  if symbol != '-' { :zero } else if earlier is :zero { :one } else { :two }
+}

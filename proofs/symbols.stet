@@ -5,6 +5,18 @@ part of symbols
 // What symbol_at returns, for a text of any size.
 pub spec fn symbol_in(text: [u8], at: Int) -> u8? {
   opaque
+  spec byte = byte_in(text, at)
+  claim if not (0 <= at < text.size) {
+    result is none
+  } else if byte == '\r' {
+    if byte_in(text, at + 1) == '\n' { result is none } else { result is some('\n') }
+  } else if byte is '\t' | 0x0b | 0x0c {
+    result is some(' ')
+  } else if byte < 0xc0 {
+    if byte < 0x80 { result == some(byte) } else { result is none }
+  } else {
+    result is none | some(' ') or result == some(byte)
+  }
 
   if not (0 <= at < text.size) { return none }
   (first, second, third) = (text[at], byte_in(text, at + 1), byte_in(text, at + 2))

@@ -1,0 +1,367 @@
+// Says what the model makes of prose, and of each usual piece of markup when it's taken whole.
+// There are no sets of bits here, only the text.
+
+import ../flags { is_mark, is_printed, is_spacing }
+import ../model { Note, Spot, State }
+import ../symbols { Lines, byte_in, symbol_in }
+import ../window { ends_paragraph }
+
+// The text from the start of a window on, its offset in the manuscript, and the line that it's in.
+pub spec data Page { bytes: List<u8>, origin: Int, first: Lines }
+
+pub spec fn Page.lines(self, at: Int) -> Lines { @first.after(@bytes, 0, at) }
+
+pub spec fn Page.spot(self, at: Int) -> Spot {
+  Spot { line: @lines(at).number, offset: @origin + at }
+}
+
+pub spec fn Page.has_no_paragraph_end(self, start: Int, end: Int) -> Bool {
+  every at in start..end { not ends_paragraph(@bytes, @first, at) }
+}
+
+// Whether one state at `start` can be replaced by another at `end`. The second needn't be the one
+// that the model comes to, as long as the outcome is the same. For example, a run prints the first
+// < of `<<` at once, where the machine waits to see the second.
+pub spec fn Page.leads(self, earlier: State, start: Int, later: State, end: Int) -> Bool {
+  later.outcome(@bytes, end, @origin) == earlier.outcome(@bytes, start, @origin)
+    and later.is_sound()
+    and later.weight() <= earlier.weight() + end - start
+}
+
+// Whether a run could be in this state at an offset.
+pub spec fn Page.is_in_run(self, state: State, at: Int) -> Bool {
+  0 <= at
+    and state.is_sound()
+    and state.phase is :text
+    and not state.is_in_heading
+    and state.lines == @lines(at)
+}
+
+// The same state, in the line that an offset is in.
+pub spec fn Page.moved(self, state: State, at: Int) -> State {
+  State { ..state, lines: @lines(at) }
+}
+
+pub spec fn Page.next(self, state: State, at: Int) -> State {
+  state.read(symbol_in(@bytes, at), @origin + at)
+}
+
+proof fn byte_is_read(page: Page, state: State, at: Int) {
+  require state.is_sound(), 0 <= at < page.bytes.size
+  claim page.leads(state, at, page.next(state, at), at + 1)
+
+  model.reading_is_sound(state, symbol_in(page.bytes, at), page.origin + at)
+}
+
+pub spec fn Page.past_prose(self, state: State, at: Int) -> State {
+  counted = if ends_paragraph(@bytes, @first, at) {
+    state.past_paragraph()
+  } else if is_spacing(@bytes, at) {
+    state.spaced()
+  } else if is_printed(@bytes, at) {
+    state.printed()
+  } else {
+    state
+  }
+
+  @moved(counted, at + 1)
+}
+
+// A run takes the CR of a CR LF for a space, which makes no difference once the LF is read.
+pub proof fn prose_is_read(page: Page, state: State, at: Int) {
+  require page.is_in_run(state, at), at < page.bytes.size, not is_mark(page.bytes[at])
+  claim page.leads(state, at, page.past_prose(state, at), at + 1)
+
+  byte_is_read(page, state, at)
+  unfold state.read(symbol_in(page.bytes, at), page.origin + at)
+  if page.bytes[at] == '\r' and byte_in(page.bytes, at + 1) == '\n' {
+    prove page.past_prose(state, at) == state.spaced()
+    space_before_break(page, state, at + 1)
+  } else {
+    prove page.past_prose(state, at) == page.next(state, at)
+  }
+}
+
+proof fn space_before_break(page: Page, state: State, at: Int) {
+  require state.phase is :text, symbol_in(page.bytes, at) is some('\n')
+  claim state.spaced().outcome(page.bytes, at, page.origin)
+    == state.outcome(page.bytes, at, page.origin)
+
+  unfold state.read(symbol_in(page.bytes, at), page.origin + at)
+  unfold state.spaced().read(symbol_in(page.bytes, at), page.origin + at)
+  if state.note is not none and state.lines.is_blank {
+    model.stopping_is_final(page.next(state, at), page.bytes, at + 1, page.origin)
+    model.stopping_is_final(page.next(state.spaced(), at), page.bytes, at + 1, page.origin)
+  } else {
+    prove page.next(state.spaced(), at) == page.next(state, at)
+  }
+}
+
+// What a run takes at once when it comes to a mark.
+pub spec type Piece =
+  | footnote_start
+  | footnote_end
+  | left_bracket
+  | right_bracket  // One that's printed, and closes a left one
+  | target         // A link's ], and its target
+  | tag
+  | comment
+  | lone_backslash  // Before white space
+  | escaped_mark
+  | command
+  | printed_mark
+
+pub spec fn piece_at(bytes: [u8], at: Int, is_in_footnote: Bool, brackets: Int) -> Piece {
+  follower = byte_in(bytes, at + 1)
+  match byte_in(bytes, at) {
+    '^' if follower == '[' and not is_in_footnote => :footnote_start
+    '[' => :left_bracket
+    ']' if brackets > 0 => if follower == '(' { :target } else { :right_bracket }
+    ']' if is_in_footnote => :footnote_end
+    '<' if follower.is_letter() or follower is '/' | '?' => :tag
+    '<' if follower == '!' => :comment
+    '\\' if is_spacing(bytes, at + 1) => :lone_backslash
+    '\\' => if follower.is_letter() { :command } else { :escaped_mark }
+    else => :printed_mark
+  }
+}
+
+// Whether the piece that starts at an offset is of the usual form, and ends just before `after`.
+pub spec fn Page.has_piece(self, piece: Piece, at: Int, after: Int) -> Bool {
+  at < after < @bytes.size and match piece {
+    :footnote_start => after == at + 2
+    :footnote_end | :left_bracket => after == at + 1
+    :right_bracket | :lone_backslash | :printed_mark => after == at + 1 and is_seen(@bytes, after)
+    :escaped_mark => after == at + 2 and is_seen(@bytes, at + 1)
+    :target => closes_target(@bytes, at + 2, after - 1) and @has_no_paragraph_end(at, after)
+    :tag => closes_tag(@bytes, at + 2, after - 1) and @has_no_paragraph_end(at, after)
+    :comment => closes_comment(@bytes, at, after - 1)
+    :command => at + 1 < after
+      and are_letters(@bytes, at + 1, after)
+      and not byte_in(@bytes, after).is_letter()
+      and is_seen(@bytes, after)
+  }
+}
+
+// Whether this byte is what the machine takes to follow a mark, or else is the CR of a CR LF.
+pub spec fn is_seen(bytes: [u8], at: Int) -> Bool {
+  byte_in(bytes, at) < 0x80 or symbol_in(bytes, at) is not none
+}
+
+pub spec fn are_letters(bytes: [u8], start: Int, end: Int) -> Bool {
+  every at in start..end { byte_in(bytes, at).is_letter() }
+}
+
+pub spec fn has_neither(bytes: [u8], start: Int, end: Int, one: u8, other: u8) -> Bool {
+  every at in start..end { byte_in(bytes, at) != one and byte_in(bytes, at) != other }
+}
+
+pub spec fn quotes_in(bytes: [u8], start: Int, end: Int) -> Int {
+  claim 0 <= result <= max(end - start, 0)
+  decreases end - start
+
+  if end <= start {
+    0
+  } else {
+    quotes_in(bytes, start, end - 1) + Int(byte_in(bytes, end - 1) == '"')
+  }
+}
+
+pub spec fn closes_target(bytes: [u8], start: Int, close: Int) -> Bool {
+  start <= close and byte_in(bytes, close) == ')' and has_neither(bytes, start, close, '(', ')')
+}
+
+pub spec fn closes_tag(bytes: [u8], start: Int, close: Int) -> Bool {
+  start <= close
+    and byte_in(bytes, close) == '>'
+    and has_neither(bytes, start, close, '<', '>')
+    and quotes_in(bytes, start, close) % 2 == 0
+}
+
+pub spec fn opens_comment(bytes: [u8], at: Int) -> Bool {
+  byte_in(bytes, at) == '<'
+    and byte_in(bytes, at + 1) == '!'
+    and byte_in(bytes, at + 2) == '-'
+    and byte_in(bytes, at + 3) == '-'
+}
+
+pub spec fn closes_comment(bytes: [u8], opener: Int, close: Int) -> Bool {
+  opens_comment(bytes, opener)
+    and opener + 6 <= close
+    and has_neither(bytes, opener + 4, close, '>', '>')
+    and byte_in(bytes, close - 2) == '-'
+    and byte_in(bytes, close - 1) == '-'
+    and byte_in(bytes, close) == '>'
+}
+
+pub spec fn Page.past_piece(self, state: State, piece: Piece, at: Int, after: Int) -> State {
+  counted = match piece {
+    :footnote_start => State { ..state, note: Note { opened: @spot(at) } }
+    :footnote_end => State { ..state, note: none }
+    :left_bracket => state.with_characters(1).with_brackets(1)
+    :right_bracket => state.with_brackets(-1).printed()
+    :target => state.with_characters(-1).with_brackets(-1)
+    :tag | :comment | :lone_backslash | :command => state
+    :escaped_mark | :printed_mark => state.printed()
+  }
+
+  @moved(counted, after)
+}
+
+pub proof fn piece_is_read(page: Page, state: State, piece: Piece, at: Int, after: Int) {
+  require page.is_in_run(state, at), page.has_piece(piece, at, after)
+  require piece == piece_at(page.bytes, at, state.note is not none, state.open_brackets())
+  require is_mark(page.bytes[at]), not (page.bytes[at] == '#' and state.lines.is_blank)
+  claim page.leads(state, at, page.past_piece(state, piece, at, after), after)
+
+  first = page.next(state, at)
+  second = page.next(first, at + 1)
+  last = page.past_piece(state, piece, at, after)
+  byte_is_read(page, state, at)
+  byte_is_read(page, first, at + 1)
+  prove first == page.moved(state.in_text(page.bytes[at], page.spot(at)), at + 1)
+  if piece is :footnote_start | :escaped_mark {
+    prove second == last
+  } else if piece is :footnote_end | :left_bracket {
+    prove first == last
+  } else if piece is :right_bracket | :lone_backslash | :printed_mark {
+    prove first.settled() == last
+    mark_is_settled(page, first, after)
+  } else if piece is :target {
+    prove second == page.moved(last.in_phase(:target(page.spot(at + 1), 0)), at + 2)
+    target_is_skipped(page, second, page.spot(at + 1), at + 2, after - 1)
+    byte_is_read(page, page.moved(second, after - 1), after - 1)
+    prove page.next(page.moved(second, after - 1), after - 1) == last
+  } else if piece is :tag {
+    prove second == page.moved(state.in_phase(:tag(page.spot(at), :unquoted)), at + 2)
+    tag_is_skipped(page, second, page.spot(at), at + 2, after - 1)
+    byte_is_read(page, page.moved(second, after - 1), after - 1)
+    prove page.next(page.moved(second, after - 1), after - 1) == last
+  } else if piece is :comment {
+    comment_is_read(page, state, at, after - 1)
+  } else {
+    prove second == page.moved(state.in_phase(:command), at + 2)
+    command_is_skipped(page, second, at + 2, after)
+    mark_is_settled(page, page.moved(second, after), after)
+  }
+}
+
+// A mark that's held back can be settled at once, if what follows doesn't carry it on.
+proof fn mark_is_settled(page: Page, state: State, at: Int) {
+  require state.is_sound(), 0 <= at < page.bytes.size, is_seen(page.bytes, at)
+  require state.phase is :text | :angle(_) | :bracket | :caret(_) | :backslash | :command
+  require not state.continues(symbol_in(page.bytes, at) else '\n')
+  claim page.leads(state, at, state.settled(), at)
+
+  if symbol_in(page.bytes, at) is none {
+    prove page.next(state, at) == state and page.next(state.settled(), at) == state.settled()
+    prove page.next(state.settled(), at + 1) == page.next(state, at + 1)
+    unfold state.outcome(page.bytes, at, page.origin) 2
+    unfold state.settled().outcome(page.bytes, at, page.origin) 2
+  } else {
+    prove page.next(state.settled(), at) == page.next(state, at)
+  }
+}
+
+proof fn target_is_skipped(page: Page, state: State, opened: Spot, start: Int, end: Int) {
+  require state.is_sound(), state.phase == :target(opened, 0), state.lines == page.lines(start)
+  require 0 <= start <= end <= page.bytes.size, page.has_no_paragraph_end(start, end)
+  require has_neither(page.bytes, start, end, '(', ')')
+  claim page.leads(state, start, page.moved(state, end), end)
+  decreases end - start
+
+  if start < end {
+    target_is_skipped(page, state, opened, start, end - 1)
+    byte_is_read(page, page.moved(state, end - 1), end - 1)
+    prove page.next(page.moved(state, end - 1), end - 1) == page.moved(state, end)
+  }
+}
+
+spec fn Page.in_tag(self, state: State, opened: Spot, start: Int, at: Int) -> State {
+  is_quoted = quotes_in(@bytes, start, at) % 2 == 1
+  @moved(state.in_phase(:tag(opened, if is_quoted { :quoted } else { :unquoted })), at)
+}
+
+proof fn tag_is_skipped(page: Page, state: State, opened: Spot, start: Int, end: Int) {
+  require state.is_sound(), state.phase == :tag(opened, :unquoted), state.lines == page.lines(start)
+  require 0 <= start <= end <= page.bytes.size, page.has_no_paragraph_end(start, end)
+  require has_neither(page.bytes, start, end, '<', '>')
+  claim page.leads(state, start, page.in_tag(state, opened, start, end), end)
+  decreases end - start
+
+  if start < end {
+    tag_is_skipped(page, state, opened, start, end - 1)
+    byte_is_read(page, page.in_tag(state, opened, start, end - 1), end - 1)
+    prove page.next(page.in_tag(state, opened, start, end - 1), end - 1)
+      == page.in_tag(state, opened, start, end)
+  }
+}
+
+// Returns the state in a comment after its first few bytes, none of which is a >.
+spec fn Page.in_comment(self, state: State, opened: Spot, start: Int, at: Int) -> State {
+  @moved(state.in_phase(:comment(opened, model.dashes_before(@bytes, start, at))), at)
+}
+
+proof fn comment_is_skipped(page: Page, state: State, opened: Spot, start: Int, end: Int) {
+  require state.is_sound(), state.phase == :comment(opened, :zero), state.lines == page.lines(start)
+  require 0 <= start <= end <= page.bytes.size, has_neither(page.bytes, start, end, '>', '>')
+  claim page.leads(state, start, page.in_comment(state, opened, start, end), end)
+  decreases end - start
+
+  if start < end {
+    comment_is_skipped(page, state, opened, start, end - 1)
+    byte_is_read(page, page.in_comment(state, opened, start, end - 1), end - 1)
+    prove page.next(page.in_comment(state, opened, start, end - 1), end - 1)
+      == page.in_comment(state, opened, start, end)
+  }
+}
+
+proof fn comment_is_read(page: Page, state: State, at: Int, close: Int) {
+  require page.is_in_run(state, at), closes_comment(page.bytes, at, close)
+  claim page.leads(state, at, page.moved(state, close + 1), close + 1)
+
+  opened = page.spot(at)
+  angle = page.moved(state.in_phase(:angle(opened)), at + 1)
+  bang = page.moved(state.in_phase(:tag(opened, :bang)), at + 2)
+  dash = page.moved(state.in_phase(:tag(opened, :bang_dash)), at + 3)
+  inside = page.moved(state.in_phase(:comment(opened, :zero)), at + 4)
+  last = page.in_comment(inside, opened, at + 4, close)
+  prove page.leads(state, at, angle, at + 1) by {
+    byte_is_read(page, state, at)
+    prove page.next(state, at) == angle
+  }
+
+  prove page.leads(angle, at + 1, bang, at + 2) by {
+    byte_is_read(page, angle, at + 1)
+    prove page.next(angle, at + 1) == bang
+  }
+
+  prove page.leads(bang, at + 2, dash, at + 3) by {
+    byte_is_read(page, bang, at + 2)
+    prove page.next(bang, at + 2) == dash
+  }
+
+  prove page.leads(dash, at + 3, inside, at + 4) by {
+    byte_is_read(page, dash, at + 3)
+    prove page.next(dash, at + 3) == inside
+  }
+
+  comment_is_skipped(page, inside, opened, at + 4, close)
+  prove model.dashes_before(page.bytes, at + 4, close - 1) is not :zero
+  prove model.dashes_before(page.bytes, at + 4, close) is :two
+  byte_is_read(page, last, close)
+  prove page.next(last, close) == page.moved(state, close + 1)
+}
+
+proof fn command_is_skipped(page: Page, state: State, start: Int, end: Int) {
+  require state.is_sound(), state.phase is :command, state.lines == page.lines(start)
+  require 0 <= start <= end <= page.bytes.size, are_letters(page.bytes, start, end)
+  claim page.leads(state, start, page.moved(state, end), end)
+  decreases end - start
+
+  if start < end {
+    command_is_skipped(page, state, start, end - 1)
+    byte_is_read(page, page.moved(state, end - 1), end - 1)
+    prove page.next(page.moved(state, end - 1), end - 1) == page.moved(state, end)
+  }
+}
