@@ -1,11 +1,17 @@
 // Follows the markup in a run, by jumping from one mark to the next. It handles the usual forms,
 // and ends the run before any other, so that the machine decides what's odd or unclosed.
 
+part proofs/markup
+
 import masks
-import ./bits { Boundary, Offset, Ranges, block_size, window_size }
-import ./machine { Machine }
-import ./symbols { is_line_blank_at, symbol_at }
-import ./window { Window }
+import ./bits { Boundary, Offset, Ranges, block_size, holds, window_size }
+import ./flags { is_mark }
+import ./machine { Gap, Machine }
+import ./model { Note, State, Sums }
+import ./proofs/pieces { Page, Piece, has_neither, piece_at, quotes_in }
+import ./proofs/totals { Kind, Sets, Totals }
+import ./symbols { byte_in, is_line_blank_at, symbol_at }
+import ./window as windows { Window, ends_paragraph, has_characters, marks_before }
 
 // The text of a run that counts toward the body, and that counts toward the footnotes.
 pub data Layout { body: Ranges = Ranges {}, footnotes: Ranges = Ranges {} }
@@ -37,6 +43,14 @@ pub simd fn follow(
   machine: Machine,
 ) -> Run {
   require start < window.size < bytes.size
+  spec setting = setting_of(old window, bytes, start, machine)
+  proved require window.is_ready(bytes, start) and layout.is_closed_from(0)
+  proved require setting.page.is_in_run(setting.first, start), setting.first.weight() <= 1 << 48
+  claim start <= result.end <= window.size and window.is_ready(bytes, result.end)
+  claim layout.is_closed_from(result.end)
+  claim setting.is_counted(result, sets_of(window), layout, result.end)
+  claim never panics
+  claim terminates
 
   var run = Run {
     end: window.size,
@@ -49,10 +63,23 @@ pub simd fn follow(
   layout.toggle(start, run.is_in_footnote)
 
   var next = window.next_mark, from: Int = start
+  proof run_starts(setting, run, sets_of(window), layout)
   loop {
-    while window.marks[next] < from { next += 1 }
+    invariant setting.has_sets(sets_of(window), from) and window.flags.are_padded()
+    invariant layout.is_open_from(from, run.is_in_footnote)
+    invariant run.may_go_on(window.paragraph_ends, from, window.size)
+    invariant setting.is_counted(run, sets_of(window), layout, from)
+    invariant next <= marks_before(bytes, from)
+    decreases window.size - from
+
+    next = window.first_mark_from(next, from, proof_only(bytes))
     at = Int(window.marks[next])
+    proof prose_is_counted(setting, run, sets_of(window), layout, from, min(at, run.end))
+    proof windows.marks_add_up(bytes, from, min(at, run.end))
     if at >= run.end { break }
+
+    spec was = Progress { run, sets: sets_of(window), layout }
+    proof symbols.blank_since(setting.page.first, bytes, start, at)
 
     // The machine reads a heading, and a mark whose meaning may depend on the next window.
     is_for_machine = at + 2 >= window.size
@@ -60,14 +87,19 @@ pub simd fn follow(
     after = if is_for_machine { none } else { run.read_mark(bytes, edit window, edit layout, at) }
     from = after else {
       run.end = at
+      prove setting.is_counted(run, sets_of(window), layout, at)
       break
     }
 
+    proof piece_is_counted(setting, was, Progress { run, sets: sets_of(window), layout }, at, from)
+    proof windows.marks_add_up(bytes, at + 1, from)
     next += 1
   }
 
   window.next_mark = next
+  spec open_layout = layout
   if run.end < window_size { layout.toggle(run.end, run.is_in_footnote) }
+  proof run_ends(setting, run, sets_of(window), open_layout, layout, run.end)
   run
 }
 
@@ -79,6 +111,36 @@ inline fn Run.read_mark(
   edit layout: Layout,
   at: Offset,
 ) -> Int? {
+  spec was = old self
+  spec page = page_of(old window, bytes)
+  spec piece = piece_at(bytes, at, was.is_in_footnote, was.brackets)
+  proved require at + 2 < window.size, window.size + 2 <= bytes.size, at < @end, is_mark(bytes[at])
+  proved require has_characters(window.flags.printed, window.flags.spaces, bytes, at, window.size)
+  proved require windows.has_lines(
+    window.breaks, window.paragraph_ends, bytes, page.first, window.size,
+  )
+  proved require bits.are_occupied(window.paragraph_ends, window.blocks_with_paragraph_ends)
+  proved require layout.is_open_from(at, @is_in_footnote),
+    @may_go_on(window.paragraph_ends, at, window.size)
+  proved require 0 <= @brackets <= 1 << 49, -window_size <= @printed_brackets <= window_size
+  claim if result is none {
+    self == was and sets_of(window) == sets_of(old window) and layout == old layout
+  }
+
+  claim if result is some(after) { page.has_piece(piece, at, after) }
+  claim if result is some(after) {
+    @has_passed(was, piece, at) and @may_go_on(window.paragraph_ends, after, window.size)
+  }
+
+  claim if result is some(after) { layout.has_passed(old layout, piece, at, after) }
+  claim if result is some(after) {
+    have_passed(sets_of(window), sets_of(old window), piece, at, after)
+  }
+
+  claim window.flags.are_padded() == (old window.flags).are_padded()
+  claim never panics
+  claim terminates
+
   (mark, follower) = (bytes[at], bytes[at + 1])
   if mark == '^' and follower == '[' and not @is_in_footnote {
     layout.switch(at)
@@ -151,6 +213,8 @@ inline fn Run.read_escape(
   edit layout: Layout,
   at: Offset,
 ) -> Int? {
+  proved require at + 2 < window.size
+
   if bits.has(window.flags.spaces, at + 1) { return at + 1 }
   if not bytes[at + 1].is_letter() {
     bits.add(edit window.flags.printed, at + 1)
@@ -158,7 +222,12 @@ inline fn Run.read_escape(
   }
 
   var last = at + 1
-  while last + 1 < window.size and bytes[last + 1].is_letter() { last += 1 }
+  while last + 1 < window.size and bytes[last + 1].is_letter() {
+    invariant at < last < window.size and pieces.are_letters(bytes, at + 1, last + 1)
+
+    last += 1
+  }
+
   if is_unseen(bytes, last + 1) { none } else { @hide(edit layout, at, last, window.size) }
 }
 
@@ -171,8 +240,15 @@ inline fn is_unseen(bytes: [u8], at: Size) -> Bool {
 // the usual form, or doesn't close before the limit, they return the limit or more.
 
 inline fn target_end(bytes: [u8], start: Size, limit: Boundary) -> Int {
+  claim 0 <= result <= bytes.size + window_size
+    and (result >= limit or pieces.closes_target(bytes, start, result))
+  claim never panics
+  claim terminates
+
   var at = start
   while at < limit and at + block_size <= bytes.size {
+    invariant start <= at and has_neither(bytes, start, at, '(', ')')
+
     found = masks.bitmask_x64(k => bytes[at + k] | 1 == ')')  // Either parenthesis
     if found != 0 {
       close = at + masks.first_set_bit(found)
@@ -186,11 +262,22 @@ inline fn target_end(bytes: [u8], start: Size, limit: Boundary) -> Int {
 }
 
 inline fn tag_end(bytes: [u8], start: Size, limit: Boundary) -> Int {
+  claim 0 <= result <= bytes.size + window_size
+    and (result >= limit or pieces.closes_tag(bytes, start, result))
+  claim never panics
+  claim terminates
+
   var at = start, quotes = 0
   while at < limit and at + block_size <= bytes.size {
+    invariant start <= at and has_neither(bytes, start, at, '<', '>')
+    invariant quotes == quotes_in(bytes, start, at)
+
     found = masks.bitmask_x64(k => bytes[at + k] | 2 == '>')  // Either angle bracket
     before = (found -% 1) & ~found
-    quotes += (masks.bitmask_x64(k => bytes[at + k] == '"') & before).count_ones()
+    quotes_before = masks.bitmask_x64(k => bytes[at + k] == '"') & before
+    prove every k in 0..64 { has_bit(before, k) == (k < masks.first_set_bit(found)) }
+    proof quotes_are_counted(bytes, start, at, quotes_before, masks.first_set_bit(found))
+    quotes += quotes_before.count_ones()
     if found != 0 {
       close = at + masks.first_set_bit(found)
       return if (bytes[close] == '>') & (quotes % 2 == 0) { close } else { limit }
@@ -203,10 +290,18 @@ inline fn tag_end(bytes: [u8], start: Size, limit: Boundary) -> Int {
 }
 
 inline fn comment_end(bytes: [u8], opener: Size, limit: Boundary) -> Int {
+  require opener <= bytes.size
+  claim 0 <= result <= bytes.size + window_size
+    and (result >= limit or pieces.closes_comment(bytes, opener, result))
+  claim never panics
+  claim terminates
+
   if not bytes[opener..].starts_with("<!--") { return limit }
 
   var at = opener + 4
   while at < limit and at + block_size <= bytes.size {
+    invariant opener + 4 <= at and has_neither(bytes, opener + 4, at, '>', '>')
+
     found = masks.bitmask_x64(k => bytes[at + k] == '>')
     if found != 0 {
       close = at + masks.first_set_bit(found)

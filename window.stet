@@ -175,6 +175,36 @@ pub inline fn Window.paragraph_end(self, start: Offset) -> Boundary {
   min(bits.next(@paragraph_ends, @blocks_with_paragraph_ends, start), @size)
 }
 
+// Returns the index of the first mark from an offset on, given one that isn't past it.
+pub inline fn Window.first_mark_from(
+  self,
+  index: Size,
+  from: Int,
+  bytes: ProofOnly<List<u8>>,
+) -> Size {
+  proved require has_marks(@marks, bytes, @size),
+    0 <= from <= @size,
+    index <= marks_before(bytes, from)
+  claim result == marks_before(bytes, from) and result < @marks.size and from <= @marks[result]
+  claim every at in from..min(Int(@marks[result]), @size) { not is_mark(byte_in(bytes, at)) }
+  claim if @marks[result] < @size { is_nth_mark(bytes, result, @marks[result]) }
+  claim never panics
+  claim terminates
+
+  var next = index
+  proof mark_is_in_order(@marks, bytes, @size, next, from)
+  while @marks[next] < from {
+    invariant next <= marks_before(bytes, from)
+    invariant (@marks[next] < from) == (next < marks_before(bytes, from))
+
+    next += 1
+    proof mark_is_in_order(@marks, bytes, @size, next, from)
+  }
+
+  proof mark_is_in_order(@marks, bytes, @size, next, from)
+  next
+}
+
 inline fn Window.list_marks(edit self, bytes: ProofOnly<List<u8>>, blocks: BlockCount) {
   spec size = blocks * block_size
   proved require has_marks_and_ink(@flags.major, @flags.minor, bytes, size), @size <= size

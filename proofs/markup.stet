@@ -1,0 +1,273 @@
+// Gives the model's state for each offset of a run, and says that reading on keeps it right.
+
+part of markup
+
+pub spec fn page_of(window: Window, bytes: [u8]) -> Page {
+  Page { bytes, origin: window.start, first: window.first_lines() }
+}
+
+pub spec fn sets_of(window: Window) -> Sets {
+  Sets {
+    printed: window.flags.printed,
+    spaces: window.flags.spaces,
+    paragraph_ends: window.paragraph_ends,
+  }
+}
+
+// What stays the same through a run: its text, where it starts and ends at the latest, and the
+// machine that it starts from.
+pub spec data Setting { page: Page, start: Int, size: Int, first: State, first_gap: Gap }
+
+pub spec fn setting_of(window: Window, bytes: [u8], start: Int, machine: Machine) -> Setting {
+  Setting {
+    page: page_of(window, bytes),
+    start,
+    size: window.size,
+    first: machine.state(),
+    first_gap: machine.flow.gap,
+  }
+}
+
+// The state that the machine would be given if the run ended at an offset.
+pub spec fn Setting.state_at(self, run: Run, sets: Sets, layout: Layout, at: Int) -> State {
+  @state_from(
+    run,
+    sets.totals(layout.body, @first.gap, at),
+    sets.totals(layout.footnotes, @first_gap, at),
+    at,
+  )
+}
+
+pub spec fn Setting.state_from(self, run: Run, body: Totals, notes: Totals, at: Int) -> State {
+  opened = if run.footnote_offset is some(offset) {
+    @page.spot(offset)
+  } else {
+    @first.note?.opened else @page.spot(0)
+  }
+
+  note = Note { opened, is_in_word: notes.gap is :nothing, brackets: run.brackets }
+  added = Sums {
+    words: body.words,
+    footnote_words: notes.words,
+    spaces: body.spaces,
+    characters: body.characters + run.printed_brackets,
+  }
+
+  State {
+    ..@first.with_more(added),
+    lines: @page.lines(at),
+    gap: body.gap,
+    brackets: if run.is_in_footnote { run.body_brackets } else { run.brackets },
+    note: if run.is_in_footnote { note } else { none },
+  }
+}
+
+// Whether a run has counted all that comes before an offset.
+pub spec fn Setting.is_counted(self, run: Run, sets: Sets, layout: Layout, at: Int) -> Bool {
+  has_had_no_footnote = @first.note is none and run.footnote_offset is none
+  @page.leads(@first, @start, @state_at(run, sets, layout, at), at)
+    and (if has_had_no_footnote {
+      not run.is_in_footnote and sets.totals(layout.footnotes, @first_gap, at).words == 0
+    })
+    and (if run.footnote_offset is some(offset) { offset < at })
+    and -at <= run.printed_brackets <= at
+}
+
+// Whether the rest of the window counts toward the footnotes, or else toward the body.
+spec fn Layout.is_open_from(self, from: Int, is_in_footnote: Bool) -> Bool {
+  every at in from..window_size {
+    @footnotes.holds(at) == is_in_footnote and @body.holds(at) != is_in_footnote
+  }
+}
+
+pub spec fn Layout.is_closed_from(self, from: Int) -> Bool {
+  every at in from..window_size { not @footnotes.holds(at) and not @body.holds(at) }
+}
+
+spec fn Run.may_go_on(self, paragraph_ends: [u64], from: Int, size: Int) -> Bool {
+  from <= @end <= size
+    and (@end == size or holds(paragraph_ends, @end))
+    and (if @is_in_footnote or @brackets > 0 {
+      every at in from..@end { not holds(paragraph_ends, at) }
+    })
+}
+
+// Whether the sets are those of the text, apart from what a run has changed before `from`.
+pub spec fn Setting.has_sets(self, sets: Sets, from: Int) -> Bool {
+  0 <= @start <= from <= @size <= window_size
+    and @size + 2 <= @page.bytes.size
+    and @page.is_in_run(@first, @start)
+    and has_characters(sets.printed, sets.spaces, @page.bytes, from, @size)
+    and every at in 0..@size {
+      holds(sets.paragraph_ends, at) == ends_paragraph(@page.bytes, @page.first, at)
+    }
+}
+
+proof fn run_starts(setting: Setting, run: Run, sets: Sets, layout: Layout) {
+  spec start = setting.start
+
+  require setting.has_sets(sets, start),
+    every at in 0..start { not layout.body.holds(at) and not layout.footnotes.holds(at) }
+  require run.footnote_offset is none,
+    run.printed_brackets == 0,
+    run.brackets == setting.first.open_brackets()
+  require run.is_in_footnote == (setting.first.note is not none)
+  require if setting.first.note is some(note) {
+    run.body_brackets == setting.first.brackets
+      and note.is_in_word == (setting.first_gap is :nothing)
+  }
+
+  claim setting.is_counted(run, sets, layout, start)
+
+  totals.skipping_adds_nothing(sets, layout.body, sets, layout.body, setting.first.gap, 0, start)
+  totals.skipping_adds_nothing(
+    sets,
+    layout.footnotes,
+    sets,
+    layout.footnotes,
+    setting.first_gap,
+    0,
+    start,
+  )
+  prove setting.state_at(run, sets, layout, start) == setting.first
+}
+
+proof fn prose_is_counted(
+  setting: Setting,
+  run: Run,
+  sets: Sets,
+  layout: Layout,
+  from: Int,
+  end: Int,
+) {
+  require setting.has_sets(sets, from), layout.is_open_from(from, run.is_in_footnote)
+  require run.may_go_on(sets.paragraph_ends, from, setting.size), from <= end <= run.end
+  require every at in from..end { not is_mark(byte_in(setting.page.bytes, at)) }
+  require setting.is_counted(run, sets, layout, from)
+  claim setting.is_counted(run, sets, layout, end)
+  decreases end - from
+
+  if from < end {
+    prose_is_counted(setting, run, sets, layout, from, end - 1)
+    earlier = setting.state_at(run, sets, layout, end - 1)
+    pieces.prose_is_read(setting.page, earlier, end - 1)
+    prove setting.state_at(run, sets, layout, end) == setting.page.past_prose(earlier, end - 1)
+  }
+}
+
+// Whether a run has changed as it should for a piece of markup.
+spec fn Run.has_passed(self, was: Run, piece: Piece, at: Int) -> Bool {
+  opened = Int(piece is :left_bracket)
+  brackets = match piece {
+    :footnote_start => 0
+    :footnote_end => was.body_brackets
+    else => was.brackets + opened - Int(piece is :right_bracket | :target)
+  }
+
+  @brackets == brackets
+    and @is_in_footnote == (was.is_in_footnote != (piece is :footnote_start | :footnote_end))
+    and @printed_brackets
+      == was.printed_brackets
+        + (if was.is_in_footnote { 0 } else { opened - Int(piece is :target) })
+    and if piece is :footnote_start {
+      @body_brackets == was.brackets and @footnote_offset is some(offset) and offset == at
+    } else {
+      @body_brackets == was.body_brackets and @footnote_offset == was.footnote_offset
+    }
+}
+
+spec fn is_hidden(piece: Piece) -> Bool { piece is :target | :tag | :comment | :command }
+spec fn is_printed(piece: Piece) -> Bool { piece is :right_bracket | :escaped_mark | :printed_mark }
+
+spec fn Layout.has_passed(self, was: Layout, piece: Piece, at: Int, after: Int) -> Bool {
+  every k in 0..window_size {
+    if k >= at and piece is :footnote_start | :footnote_end {
+      @body.holds(k) != was.body.holds(k) and @footnotes.holds(k) != was.footnotes.holds(k)
+    } else if at <= k < after and is_hidden(piece) {
+      not @body.holds(k) and not @footnotes.holds(k)
+    } else {
+      @body.holds(k) == was.body.holds(k) and @footnotes.holds(k) == was.footnotes.holds(k)
+    }
+  }
+}
+
+spec fn have_passed(sets: Sets, was: Sets, piece: Piece, at: Int, after: Int) -> Bool {
+  sets.paragraph_ends == was.paragraph_ends and every k in 0..window_size {
+    holds(sets.printed, k) == (holds(was.printed, k) or (k == after - 1 and is_printed(piece)))
+      and holds(sets.spaces, k) == (holds(was.spaces, k) or (k == at and piece is :footnote_start))
+  }
+}
+
+// The three things that a run changes as it reads.
+spec data Progress { run: Run, sets: Sets, layout: Layout }
+
+proof fn piece_is_counted(setting: Setting, was: Progress, now: Progress, at: Int, after: Int) {
+  spec bytes = setting.page.bytes
+  spec piece = piece_at(bytes, at, was.run.is_in_footnote, was.run.brackets)
+
+  require setting.has_sets(was.sets, at), was.layout.is_open_from(at, was.run.is_in_footnote)
+  require setting.is_counted(was.run, was.sets, was.layout, at)
+  require setting.page.has_piece(piece, at, after), after <= setting.size
+  require is_mark(bytes[at]), not (bytes[at] == '#' and setting.page.lines(at).is_blank)
+  require now.run.has_passed(was.run, piece, at),
+    now.layout.has_passed(was.layout, piece, at, after)
+  require have_passed(now.sets, was.sets, piece, at, after)
+
+  claim setting.has_sets(now.sets, after) and now.layout.is_open_from(after, now.run.is_in_footnote)
+  claim setting.is_counted(now.run, now.sets, now.layout, after)
+
+  one = if piece is :escaped_mark { at + 1 } else { at }
+  kind: Kind = if is_printed(piece) {
+    :printed
+  } else if piece is :footnote_start {
+    :space
+  } else {
+    :skipped
+  }
+
+  prove now.sets.kind(now.layout.body, one) == if now.run.is_in_footnote { :skipped } else { kind }
+  prove now.sets.kind(now.layout.footnotes, one)
+    == if now.run.is_in_footnote { kind } else { :skipped }
+  totals.one_byte_is_added(
+    was.sets, was.layout.body, now.sets, now.layout.body, setting.first.gap, at, one, after,
+  )
+  totals.one_byte_is_added(
+    was.sets, was.layout.footnotes, now.sets, now.layout.footnotes, setting.first_gap, at, one,
+    after,
+  )
+  earlier = setting.state_at(was.run, was.sets, was.layout, at)
+  pieces.piece_is_read(setting.page, earlier, piece, at, after)
+  prove setting.state_at(now.run, now.sets, now.layout, after)
+      == setting.page.past_piece(earlier, piece, at, after) by {
+    cases piece
+  }
+}
+
+proof fn run_ends(setting: Setting, run: Run, sets: Sets, was: Layout, layout: Layout, end: Int) {
+  require 0 <= end, setting.is_counted(run, sets, was, end)
+  require every at in 0..end {
+    layout.body.holds(at) == was.body.holds(at)
+      and layout.footnotes.holds(at) == was.footnotes.holds(at)
+  }
+
+  claim setting.is_counted(run, sets, layout, end)
+
+  totals.skipping_adds_nothing(sets, was.body, sets, layout.body, setting.first.gap, end, end)
+  totals.skipping_adds_nothing(
+    sets, was.footnotes, sets, layout.footnotes, setting.first_gap, end, end,
+  )
+}
+
+proof fn quotes_are_counted(bytes: [u8], start: Int, at: Int, quotes: u64, size: Int) {
+  require start <= at, 0 <= size <= 64
+  require every k in 0..64 {
+    has_bit(quotes, k) == (k < size and byte_in(bytes, at + k) == '"')
+  }
+
+  claim quotes_in(bytes, start, at + size) == quotes_in(bytes, start, at) + count_ones(quotes, 64)
+
+  prove every k in 0..65 {
+    quotes_in(bytes, start, at + min(k, size))
+      == quotes_in(bytes, start, at) + count_ones(quotes, k)
+  }
+}
