@@ -187,10 +187,7 @@ pub inline fn count_before(bits: Bits, end: Boundary) -> Int {
 pub inline fn first_after(leaders: Bits, followers: Bits, edit is_led: Bool) -> Bits {
   spec was_led = old is_led
   proved require are_apart(leaders, followers)
-  claim every at in 0..window_size {
-    holds(result, at) == (holds(followers, at) and is_led_at(leaders, followers, was_led, at))
-  }
-
+  claim are_firsts(result, leaders, followers, was_led)
   claim is_led == is_led_at(leaders, followers, was_led, window_size)
   claim never panics
 

@@ -1,8 +1,13 @@
 // Counts a run of prose and its markup all at once, from the sets of its window.
 
-import ./bits { Boundary, Offset }
-import ./machine { Flow, Footnote, Gap, Machine, Place }
-import ./markup { Layout }
+part proofs/runs
+
+import ./bits { Boundary, Offset, window_size }
+import ./counts { Counts }
+import ./machine { Flow, Footnote, Gap, Machine, Place, sums_of }
+import ./markup { Layout, Run, Setting, page_of, sets_of, setting_of }
+import ./model { Sums }
+import ./proofs/totals { Sets }
 import ./symbols { is_line_blank_at }
 import ./window { Window }
 
@@ -16,18 +21,29 @@ pub simd fn count_run(
 ) -> Boundary {
   require machine.mode is :text, not machine.is_in_heading
   require start < window.size, window.end() < text.size
+  spec bytes = text[old window.start..]
+  spec page = page_of(old window, bytes)
+  proved require window.is_ready(bytes, start) and machine.is_sound(window.start + start)
+  proved require machine.state().lines == page.lines(start)
+  claim start <= result <= window.size and window.is_ready(bytes, result)
+  claim page.leads((old machine).state(), start, machine.state(), result)
+  claim machine.state().lines == page.lines(result) and machine.is_sound(window.start + result)
+  claim never panics
+  claim terminates
 
   var layout = Layout {}
   run = markup.follow(text[window.start..], edit window, edit layout, start, machine)
   end = run.end
   if end == start { return end }
 
+  spec setting = setting_of(window, bytes, start, machine)
+  proof run_is_totaled(setting, run, sets_of(window), layout)
   body_gap = count_body(edit machine, window, layout, run.printed_brackets)
   has_footnotes = machine.footnote is not none or run.footnote_offset is not none
   footnote_gap = if has_footnotes { count_footnotes(edit machine, window, layout) } else { :space }
   if run.is_in_footnote {
     opened = if run.footnote_offset is some(offset) {
-      Place { line: window.line_at(offset), offset: window.start + offset }
+      Place { line: window.line_at(offset, proof_only(bytes)), offset: window.start + offset }
     } else {
       machine.footnote?.opened else panic("a footnote is open that never was opened")
     }
@@ -43,8 +59,10 @@ pub simd fn count_run(
     machine.flow = Flow { gap: body_gap, brackets: run.brackets }
   }
 
-  machine.line = window.line_at(end)
+  machine.line = window.line_at(end, proof_only(bytes))
+  proof symbols.blank_since(page.first, bytes, start, end)
   machine.is_line_blank = is_line_blank_at(text[window.start..], start, end, machine.is_line_blank)
+  prove machine.state() == setting.state_at(run, sets_of(window), layout, end)
   end
 }
 
@@ -54,6 +72,21 @@ inline fn count_body(
   layout: Layout,
   printed_brackets: Int,
 ) -> Gap {
+  spec sets = sets_of(window)
+  spec found = sets.totals(layout.body, (old machine).state().gap, window_size)
+  spec added = Sums {
+    words: found.words,
+    spaces: found.spaces,
+    characters: found.characters + printed_brackets,
+  }
+
+  proved require sets.are_apart(layout.body),
+    has_room(machine.section.counts),
+    -window_size <= printed_brackets <= window_size
+  claim result == found.gap
+    and sums_of(machine.section.counts) == sums_of(old machine.section.counts).plus(added)
+  claim never panics
+
   body = bits.of(k => layout.body.block(k))
   printed = bits.of(k => window.flags.printed[k] & body[k])
   spaces = bits.of(k => window.flags.spaces[k] & body[k])
@@ -67,6 +100,11 @@ inline fn count_body(
   paragraphs = bits.count(paragraph_starts)
   characters = bits.count(printed) + printed_brackets
 
+  proof totals.words_are_counted(sets, layout.body, gap, printed, spaces, word_starts, window_size)
+  proof totals.paragraphs_are_counted(
+    sets, layout.body, gap, printed, paragraph_ends, paragraph_starts, window_size,
+  )
+
   // A space is printed before each word but a paragraph's first.
   edit counts = machine.section.counts
   counts.body_words += words
@@ -76,10 +114,21 @@ inline fn count_body(
 }
 
 inline fn count_footnotes(edit machine: Machine, window: Window, layout: Layout) -> Gap {
+  spec sets = sets_of(window)
+  spec found = sets.totals(layout.footnotes, old machine.flow.gap, window_size)
+  proved require sets.are_apart(layout.footnotes), machine.section.counts.footnote_words <= 1 << 48
+  claim (result is :nothing) == (found.gap is :nothing)
+  claim sums_of(machine.section.counts)
+    == sums_of(old machine.section.counts).plus(Sums { footnote_words: found.words })
+  claim never panics
+
   printed = bits.of(k => window.flags.printed[k] & layout.footnotes.block(k))
   spaces = bits.of(k => window.flags.spaces[k] & layout.footnotes.block(k))
   var is_in_gap = machine.flow.gap is not :nothing
   word_starts = bits.first_after(spaces, printed, edit is_in_gap)
+  proof totals.words_are_counted(
+    sets, layout.footnotes, machine.flow.gap, printed, spaces, word_starts, window_size,
+  )
   machine.section.counts.footnote_words += bits.count(word_starts)
   if is_in_gap { :space } else { :nothing }
 }

@@ -162,7 +162,11 @@ inline fn Window.find_paragraph_ends(edit self, bytes: ProofOnly<List<u8>>, bloc
   @blocks_with_paragraph_ends = bits.blocks_where(k => @paragraph_ends[k] != 0)
 }
 
-pub inline fn Window.line_at(self, at: Boundary) -> Int {
+pub inline fn Window.line_at(self, at: Boundary, bytes: ProofOnly<List<u8>>) -> Int {
+  proved require at <= @size, has_lines(@breaks, @paragraph_ends, bytes, @first_lines(), @size)
+  claim result == @lines_at(bytes, at).number
+
+  proof breaks_are_counted(@breaks, bytes, @first_lines(), at)
   @first_line + bits.count_before(@breaks, at)
 }
 

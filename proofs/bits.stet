@@ -26,6 +26,12 @@ pub spec fn is_led_at(leaders: [u64], followers: [u64], was_led: Bool, end: Int)
     or (not holds(followers, end - 1) and is_led_at(leaders, followers, was_led, end - 1))
 }
 
+pub spec fn are_firsts(firsts: [u64], leaders: [u64], followers: [u64], was_led: Bool) -> Bool {
+  every at in 0..window_size {
+    holds(firsts, at) == (holds(followers, at) and is_led_at(leaders, followers, was_led, at))
+  }
+}
+
 pub spec fn are_occupied(bits: Bits, blocks: u64) -> Bool {
   every k in 0..block_count { has_bit(blocks, k) == (bits[k] != 0) }
 }

@@ -1,6 +1,6 @@
 // Says what a window's sets count up to, when they're read an offset at a time.
 
-import ../bits { Ranges, holds }
+import ../bits { Ranges, holds, is_led_at, size_before, window_size }
 import ../machine { Gap }
 
 pub spec data Sets { printed: List<u64>, spaces: List<u64>, paragraph_ends: List<u64> }
@@ -77,4 +77,72 @@ pub proof fn one_byte_is_added(
 
   skipping_adds_nothing(was, had, sets, ranges, gap, start, one)
   skipping_adds_nothing(sets, ranges, sets, ranges, gap, one + 1, end)
+}
+
+// Whether each offset in the ranges is of one kind at most, but that a paragraph's end is a space.
+pub spec fn Sets.are_apart(self, ranges: Ranges) -> Bool {
+  every at in 0..window_size {
+    if ranges.holds(at) {
+      not (holds(@printed, at) and holds(@spaces, at))
+        and (holds(@spaces, at) or not holds(@paragraph_ends, at))
+    }
+  }
+}
+
+pub spec fn is_within(part: [u64], whole: [u64], ranges: Ranges) -> Bool {
+  every at in 0..window_size { holds(part, at) == (holds(whole, at) and ranges.holds(at)) }
+}
+
+// A word starts at each printed character that's the first since a space.
+pub proof fn words_are_counted(
+  sets: Sets,
+  ranges: Ranges,
+  gap: Gap,
+  printed: [u64],
+  spaces: [u64],
+  starts: [u64],
+  end: Int,
+) {
+  spec was_in_gap = gap is not :nothing
+  spec totals = sets.totals(ranges, gap, end)
+
+  require 0 <= end <= window_size, sets.are_apart(ranges)
+  require is_within(printed, sets.printed, ranges), is_within(spaces, sets.spaces, ranges)
+  require bits.are_firsts(starts, spaces, printed, was_in_gap)
+
+  claim totals.characters == size_before(printed, end) and totals.words == size_before(starts, end)
+  claim (totals.gap is not :nothing) == is_led_at(spaces, printed, was_in_gap, end)
+
+  decreases end
+
+  if end > 0 {
+    words_are_counted(sets, ranges, gap, printed, spaces, starts, end - 1)
+  }
+}
+
+// Each word either starts a paragraph, or has a space before it.
+pub proof fn paragraphs_are_counted(
+  sets: Sets,
+  ranges: Ranges,
+  gap: Gap,
+  printed: [u64],
+  ends: [u64],
+  starts: [u64],
+  end: Int,
+) {
+  spec was_in_break = gap is :paragraph
+  spec totals = sets.totals(ranges, gap, end)
+
+  require 0 <= end <= window_size, sets.are_apart(ranges)
+  require is_within(printed, sets.printed, ranges), is_within(ends, sets.paragraph_ends, ranges)
+  require bits.are_firsts(starts, ends, printed, was_in_break)
+
+  claim totals.words - totals.spaces == size_before(starts, end)
+  claim (totals.gap is :paragraph) == is_led_at(ends, printed, was_in_break, end)
+
+  decreases end
+
+  if end > 0 {
+    paragraphs_are_counted(sets, ranges, gap, printed, ends, starts, end - 1)
+  }
 }
