@@ -1,8 +1,11 @@
 // Cuts a manuscript into parts that can be read at the same time, and joins what's found in them.
 // Each part is read from a guess at how the machine stands there, which is checked at the join.
 
-import ./machine { Flow, Gap, Machine, Opening, Place }
-import ./symbols { is_line_blank_at, line_endings }
+part proofs/parts
+
+import ./machine { Flow, Gap, Machine, stretches, sums_of }
+import ./model { Note, Outcome, Phase, Spot, State, Stretch }
+import ./symbols { Lines, is_line_blank_at, line_endings, symbol_in }
 
 // Where a part starts. The guess is that it's at the start of a line, with no markup open.
 pub data Cut { offset: Size, gap: Gap }
@@ -11,9 +14,15 @@ pub data Cut { offset: Size, gap: Gap }
 // be open there. If there's no line ending at all, the guess will most likely be found wrong.
 pub fn cut_between(text: [u8], start: Size, end: Size) -> Cut {
   require start <= end <= text.size
+  claim start <= result.offset <= end
+  claim never panics
+  claim terminates
 
   var cut: Cut? = none, at = start
   while text[at..end].find_in(line_endings) is some(line_size) {
+    invariant start <= at <= end and (if cut is some(found) { start <= found.offset <= end })
+    decreases end - at
+
     line_start = at
     at += line_size + 1
     if text[at - 1] == '\r' and at < end and text[at] == '\n' { at += 1 }
@@ -41,12 +50,26 @@ pub fn Cut.fits(self, machine: Machine) -> Bool {
 
 // Adds what was found from a cut on to a machine that fits the cut.
 pub fn join(edit machine: Machine, take later: Machine) {
+  proved require machine.is_sound(1 << 48),
+    later.is_sound(1 << 48),
+    machine.state().weight() + later.state().weight() <= 1 << 48
+  claim machine.state() == joined((old machine).state(), (old later).state())
+  claim 1 <= machine.opened.line <= machine.line
+  claim never panics
+
   renumber_lines(edit later, machine.line - 1)
+
+  spec moved = later
+  prove if not later.finished.is_empty() {
+    (old later).state().finished[0].sums == sums_of(later.finished[0].counts)
+  }
 
   // The later part's first section is the rest of the one that the machine was reading.
   edit first = if later.finished.is_empty() { later.section } else { later.finished[0] }
   first.heading = machine.section.heading
   first.counts = machine.section.counts.plus(first.counts)
+  prove stretches(machine.finished + later.finished)
+    == appended(machine.state(), stretches(moved.finished))
   var finished = replace(edit machine.finished, [])
   finished.append(replace(edit later.finished, []))
   machine = later
@@ -54,12 +77,24 @@ pub fn join(edit machine: Machine, take later: Machine) {
 }
 
 fn renumber_lines(edit machine: Machine, lines_before: Int) {
+  proved require machine.is_sound(1 << 48), 0 <= lines_before <= 1 << 48
+  claim machine.state() == renumbered_state((old machine).state(), lines_before)
+  claim machine.opened.line == old machine.opened.line + lines_before
+  claim never panics
+
+  spec was = machine.finished
   machine.line += lines_before
   machine.opened.line += lines_before
   if edit machine.mode is :stopped(opening) { opening.place.line += lines_before }
   if edit machine.footnote is some(footnote) { footnote.opened.line += lines_before }
   if edit machine.section.heading is some(heading) { heading.line += lines_before }
-  for edit section in machine.finished {
+  for at, edit section in machine.finished {
+    invariant every i in 0..at {
+      machine.finished[i].stretch() == renumbered_section(was[i].stretch(), lines_before)
+    }
+
+    invariant every i in at..was.size { machine.finished[i] == was[i] }
+
     if edit section.heading is some(heading) { heading.line += lines_before }
   }
 }

@@ -32,6 +32,14 @@ pub spec fn State.is_sound(self) -> Bool {
     and every section in @finished { section.is_sound(line) }
 }
 
+pub spec fn Stretch.weight(self) -> Int { max(@sums.characters + @sums.footnote_words, 0) }
+
+pub spec fn weight_of(sections: [Stretch]) -> Int {
+  claim 0 <= result and every section in sections { section.weight() <= result }
+
+  sections.sum(section => section.weight())
+}
+
 // A state can't have read fewer bytes than this.
 pub spec fn State.weight(self) -> Int {
   held = match @phase {
@@ -41,13 +49,12 @@ pub spec fn State.weight(self) -> Int {
   }
 
   note_brackets = if @note is some(note) { note.brackets } else { 0 }
-  sums = @section.sums
   @lines.number
     - 1
     + held
     + note_brackets
-    + sums.characters
-    + sums.footnote_words
+    + @section.weight()
+    + weight_of(@finished)
     + 2 * @finished.size
 }
 
@@ -76,4 +83,20 @@ pub spec fn dashes_before(text: [u8], start: Int, end: Int) -> Dashes {
   earlier = dashes_before(text, start, end - 1)
   symbol = symbol_in(text, end - 1) else return earlier
   if symbol != '-' { :zero } else if earlier is :zero { :one } else { :two }
+}
+
+// Whether this state at `start` can be replaced by a later one at `end`. That needn't be the one
+// that the model comes to, as long as the outcome is the same. For example, a run prints the first
+// < of `<<` at once, where the machine waits to see the second.
+pub spec fn State.leads_to(
+  self,
+  later: State,
+  text: [u8],
+  start: Int,
+  end: Int,
+  origin: Int,
+) -> Bool {
+  later.outcome(text, end, origin) == @outcome(text, start, origin)
+    and later.is_sound()
+    and later.weight() <= @weight() + end - start
 }

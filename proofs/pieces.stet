@@ -19,13 +19,8 @@ pub spec fn Page.has_no_paragraph_end(self, start: Int, end: Int) -> Bool {
   every at in start..end { not ends_paragraph(@bytes, @first, at) }
 }
 
-// Whether one state at `start` can be replaced by another at `end`. The second needn't be the one
-// that the model comes to, as long as the outcome is the same. For example, a run prints the first
-// < of `<<` at once, where the machine waits to see the second.
 pub spec fn Page.leads(self, earlier: State, start: Int, later: State, end: Int) -> Bool {
-  later.outcome(@bytes, end, @origin) == earlier.outcome(@bytes, start, @origin)
-    and later.is_sound()
-    and later.weight() <= earlier.weight() + end - start
+  earlier.leads_to(later, @bytes, start, end, @origin)
 }
 
 // Whether a run could be in this state at an offset.

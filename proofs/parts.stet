@@ -1,0 +1,132 @@
+// Says that reading on from a join is the same as joining what's read on from a guess.
+
+part of parts
+
+spec fn renumbered(spot: Spot, lines_before: Int) -> Spot {
+  Spot { line: spot.line + lines_before, offset: spot.offset }
+}
+
+spec fn renumbered_phase(phase: Phase, lines_before: Int) -> Phase {
+  match phase {
+    :angle(opened) => :angle(renumbered(opened, lines_before))
+    :caret(opened) => :caret(renumbered(opened, lines_before))
+    :hashes(opened, count) => :hashes(renumbered(opened, lines_before), count)
+    :target(opened, depth) => :target(renumbered(opened, lines_before), depth)
+    :tag(opened, part) => :tag(renumbered(opened, lines_before), part)
+    :comment(opened, dashes) => :comment(renumbered(opened, lines_before), dashes)
+    :stopped(markup, opened) => :stopped(markup, renumbered(opened, lines_before))
+    :text | :bracket | :backslash | :command => phase
+  }
+}
+
+spec fn renumbered_section(section: Stretch, lines_before: Int) -> Stretch {
+  heading = section.heading else return section
+  Stretch { heading: renumbered(heading, lines_before), sums: section.sums }
+}
+
+// The state with all of its lines moved down.
+spec fn renumbered_state(state: State, lines_before: Int) -> State {
+  State {
+    ..state,
+    phase: renumbered_phase(state.phase, lines_before),
+    lines: Lines { ..state.lines, number: state.lines.number + lines_before },
+    note: if state.note is some(note) {
+      Note { ..note, opened: renumbered(note.opened, lines_before) }
+    } else {
+      none
+    },
+    section: renumbered_section(state.section, lines_before),
+    finished: state.finished.map(section => renumbered_section(section, lines_before)),
+  }
+}
+
+spec fn merged(earlier: Stretch, later: Stretch) -> Stretch {
+  Stretch { heading: earlier.heading, sums: earlier.sums.plus(later.sums) }
+}
+
+// A later part's sections, after those that came before it.
+spec fn appended(earlier: State, sections: [Stretch]) -> List<Stretch> {
+  if sections.size == 0 { return earlier.finished }
+  earlier.finished + sections.with_item_at(0, merged(earlier.section, sections[0]))
+}
+
+spec fn appended_state(earlier: State, later: State) -> State {
+  State {
+    ..later,
+    section: if later.finished.size == 0 {
+      merged(earlier.section, later.section)
+    } else {
+      later.section
+    },
+    finished: appended(earlier, later.finished),
+  }
+}
+
+pub spec fn joined(earlier: State, later: State) -> State {
+  appended_state(earlier, renumbered_state(later, earlier.lines.number - 1))
+}
+
+spec fn joined_outcome(earlier: State, later: Outcome) -> Outcome {
+  lines_before = earlier.lines.number - 1
+  Outcome {
+    sections: appended(
+      earlier,
+      later.sections.map(section => renumbered_section(section, lines_before)),
+    ),
+    unclosed: if later.unclosed is some((markup, opened)) {
+      (markup, renumbered(opened, lines_before))
+    } else {
+      none
+    },
+  }
+}
+
+proof fn renumbering_can_wait(state: State, lines_before: Int, symbol: u8?, offset: Int) {
+  claim renumbered_state(state, lines_before).read(symbol, offset)
+    == renumbered_state(state.read(symbol, offset), lines_before)
+
+  unfold state.read(symbol, offset)
+  unfold renumbered_state(state, lines_before).read(symbol, offset)
+}
+
+proof fn appending_can_wait(earlier: State, later: State, symbol: u8?, offset: Int) {
+  claim appended_state(earlier, later).read(symbol, offset)
+    == appended_state(earlier, later.read(symbol, offset))
+
+  unfold later.read(symbol, offset)
+  unfold appended_state(earlier, later).read(symbol, offset)
+}
+
+proof fn joining_can_wait(earlier: State, later: State, text: [u8], at: Int) {
+  claim joined(earlier, later).outcome(text, at, 0)
+    == joined_outcome(earlier, later.outcome(text, at, 0))
+  decreases text.size - at
+
+  if at < text.size {
+    symbol = symbol_in(text, at)
+    renumbering_can_wait(later, earlier.lines.number - 1, symbol, at)
+    appending_can_wait(earlier, renumbered_state(later, earlier.lines.number - 1), symbol, at)
+    joining_can_wait(earlier, later.read(symbol, at), text, at + 1)
+  } else {
+    prove joined(earlier, later).finish() == joined_outcome(earlier, later.finish())
+  }
+}
+
+proof fn joining_is_sound(earlier: State, later: State) {
+  require earlier.is_sound(), later.is_sound(), earlier.phase is :text, earlier.note is none
+  claim joined(earlier, later).is_sound()
+  claim joined(earlier, later).weight() <= earlier.weight() + later.weight()
+}
+
+// If a guess fits, and has read on to `end`, then so has the join.
+pub proof fn join_reads_on(cut: Cut, machine: Machine, later: State, text: [u8], end: Int) {
+  require cut.fits(machine), machine.state().is_sound()
+  require cut.guess().state().leads_to(later, text, cut.offset, end, 0)
+  claim machine.state().leads_to(joined(machine.state(), later), text, cut.offset, end, 0)
+
+  prove joined(machine.state(), cut.guess().state()) == machine.state()
+
+  joining_can_wait(machine.state(), cut.guess().state(), text, cut.offset)
+  joining_can_wait(machine.state(), later, text, end)
+  joining_is_sound(machine.state(), later)
+}
