@@ -1,13 +1,16 @@
 // Counts a manuscript by skipping runs of prose, and giving the state machine what's between them.
 // A long one is read in parts, on several cores.
 
+part proofs/fast
+
 import parallel
-import ./machine { Machine, Tally }
+import ./machine as machines { Machine, Tally }
+import ./model { State, outcome_of }
 import ./parts { Cut }
 import ./plain
 import ./runs { count_run }
 import ./symbols { symbol_at }
-import ./window { Window, bytes_needed }
+import ./window as windows { Window, bytes_needed }
 
 // A part takes some 10 us to read, which is long enough to be worth handing to another core.
 const part_size = 96_000
@@ -24,27 +27,35 @@ const stretch_after_short_run = 256
 const hidden_marks = ascii_set("\r\n<>\"()-")
 
 pub fn scan(text: [u8]) -> Tally {
-  tested claim same as plain.scan
+  claim same as plain.scan
+  claim result.outcome() == outcome_of(text)
+  claim never panics
+  claim terminates
 
-  scan_in_parts(text, text.size.ceil_div(part_size))
+  tally = scan_in_parts(text, text.size.ceil_div(part_size))
+  proof machines.outcome_decides(tally, plain.scan(text))
+  tally
 }
 
 pub fn scan_in_parts(text: [u8], count: Int) -> Tally {
+  claim result.outcome() == outcome_of(text)
+  claim never panics
+  claim terminates
+
   var machine = Machine {}
   if count <= 1 {
     read(edit machine, text, 0, text.size)
     return machine.finish()
   }
 
-  readings = parallel.filled_by(count, part => {
-    (cut, end) = (cut_before(text, part, count), cut_before(text, part + 1, count).offset)
-    var guess = cut.guess()
-    read(edit guess, text, cut.offset, end)
-    (cut, end, guess)
-  })
+  readings = parallel.filled_by(count, part => read_part(text, part, count))
+  for part, (cut, end, guess) in take readings {
+    spec at = cut_before(text, part, count).offset
 
-  for (cut, end, guess) in take readings {
+    invariant machine.is_sound(at) and machine.state().outcome(text, at, 0) == outcome_of(text)
+
     if cut.fits(machine) {
+      proof parts.join_reads_on(cut, machine, guess.state(), text, end)
       parts.join(edit machine, guess)
     } else {
       read(edit machine, text, cut.offset, end)
@@ -54,7 +65,35 @@ pub fn scan_in_parts(text: [u8], count: Int) -> Tally {
   machine.finish()
 }
 
+// Returns where a part starts and ends, and the machine that has read it from a guess.
+fn read_part(text: [u8], part: Int, count: Int) -> (Cut, Size, Machine) {
+  require 0 <= part < count
+  claim result.0 == cut_before(text, part, count)
+    and result.1 == cut_before(text, part + 1, count).offset
+  claim result.0.offset <= result.1 <= text.size and result.2.is_sound(result.1 - result.0.offset)
+  claim result.0.guess().state().leads_to(result.2.state(), text, result.0.offset, result.1, 0)
+  claim never panics
+  claim terminates
+
+  (cut, end) = (cut_before(text, part, count), cut_before(text, part + 1, count).offset)
+  var guess = cut.guess()
+  read(edit guess, text, cut.offset, end)
+  (cut, end, guess)
+}
+
 fn cut_before(text: [u8], part: Int, count: Int) -> Cut {
+  require 0 <= part <= count, 0 < count
+  claim part * (text.size / count) <= result.offset <= text.size
+  claim if part < count {
+    result.offset <= (part + 1) * (text.size / count)
+  } else {
+    result.offset == text.size
+  }
+
+  claim if part == 0 { result.offset == 0 }
+  claim never panics
+  claim terminates
+
   if part == 0 { return Cut { offset: 0, gap: :paragraph } }
   if part == count { return Cut { offset: text.size, gap: :paragraph } }
 
@@ -64,8 +103,19 @@ fn cut_before(text: [u8], part: Int, count: Int) -> Cut {
 
 // Has the machine read the text between two offsets.
 fn read(edit machine: Machine, text: [u8], start: Size, end: Size) {
+  spec first = (old machine).state()
+  proved require start <= end <= text.size, machine.is_sound(start)
+  claim first.leads_to(machine.state(), text, start, end, 0) and machine.is_sound(end)
+  claim never panics
+  claim terminates
+
   var window = Window {}, at = start
   while at < end and machine.mode is not :stopped(_) {
+    invariant start <= at <= end and window.end() <= end and machine.is_sound(at)
+    invariant first.leads_to(machine.state(), text, start, at, 0)
+    invariant keeps_up(window, machine.state(), text, at)
+    decreases end - at
+
     // How many bytes the machine is to read, after whatever is skipped.
     var steps = 1
     if machine.mode is :text and not machine.is_in_heading {
@@ -75,24 +125,45 @@ fn read(edit machine: Machine, text: [u8], start: Size, end: Size) {
 
       if at < window.end() {
         run_start = at
+        proof model.earlier_text_is_unseen(machine.state(), text, window.start, at - window.start)
         at = window.start + count_run(edit machine, text, edit window, at - window.start)
+        proof model.earlier_text_is_unseen(machine.state(), text, window.start, at - window.start)
         if at == window.end() { continue }
         if 0 < at - run_start < short_run { steps = stretch_after_short_run }
       } else {
         steps = end - at  // What's left is too short for a block.
       }
     } else if is_in_hidden_text(machine) {
-      at += text[at..end].find_in_or_end(hidden_marks)
+      mark = at + text[at..end].find_in_or_end(hidden_marks)
+      proof hidden_text_is_skipped(machine, text, at, mark)
+      proof window_keeps_up(window, machine.state(), machine.state(), text, at, mark)
+      at = mark
     }
 
     stop = min(at + steps, end)
+    spec earlier = machine.state()
     step_through(edit machine, text, at, stop)
+    proof window_keeps_up(window, earlier, machine.state(), text, at, stop)
     at = stop
+  }
+
+  proof if at < end {
+    model.stopping_is_final(machine.state(), text, at, 0)
+    model.stopping_is_final(machine.state(), text, end, 0)
   }
 }
 
 fn step_through(edit machine: Machine, text: [u8], start: Size, end: Size) {
+  spec first = (old machine).state()
+  proved require start <= end <= text.size, machine.is_sound(start)
+  claim first.leads_to(machine.state(), text, start, end, 0) and machine.is_sound(end)
+  claim has_followed(first, machine.state(), text, start, end)
+  claim never panics
+
   for at in start..end {
+    invariant first.leads_to(machine.state(), text, start, at, 0) and machine.is_sound(at)
+    invariant has_followed(first, machine.state(), text, start, at)
+
     if symbol_at(text, at) is some(symbol) { machine.step(symbol, at) }
   }
 }

@@ -78,3 +78,14 @@ pub spec fn Machine.state(self) -> State {
 pub spec fn Machine.is_sound(self, size: Int) -> Bool {
   @state().is_sound() and @state().weight() <= size and 1 <= @opened.line <= @line
 }
+
+// An outcome leaves out nothing of a tally.
+pub proof fn outcome_decides(tally: Tally, other: Tally) {
+  require tally.outcome() == other.outcome()
+  claim tally == other
+
+  prove tally.sections.size == other.sections.size
+  prove every i in 0..tally.sections.size { tally.sections[i] == other.sections[i] } by {
+    prove stretches(tally.sections)[i] == stretches(other.sections)[i]
+  }
+}

@@ -100,3 +100,19 @@ pub spec fn State.leads_to(
     and later.is_sound()
     and later.weight() <= @weight() + end - start
 }
+
+pub proof fn earlier_text_is_unseen(state: State, text: [u8], origin: Int, at: Int) {
+  require 0 <= origin <= text.size, 0 <= at
+  claim state.outcome(text[origin..], at, origin) == state.outcome(text, origin + at, 0)
+  decreases text.size - origin - at
+
+  if origin + at < text.size {
+    symbols.symbol_is_the_same(text, origin, at)
+    earlier_text_is_unseen(
+      state.read(symbol_in(text, origin + at), origin + at),
+      text,
+      origin,
+      at + 1,
+    )
+  }
+}

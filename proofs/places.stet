@@ -1,0 +1,118 @@
+// Follows the model through a manuscript from its start, and says that the places it keeps are
+// right.
+
+import ../model { Outcome, Spot, State, Stretch, outcome_of }
+import ../symbols { byte_in, symbol_in }
+
+// The state after the first `at` bytes.
+pub spec fn state_at(text: [u8], at: Int) -> State {
+  if at <= 0 { State {} } else { state_at(text, at - 1).read(symbol_in(text, at - 1), at - 1) }
+}
+
+// A line ends with LF, CR LF or CR.
+pub spec fn line_at(text: [u8], offset: Int) -> Int {
+  require 0 <= offset <= text.size
+
+  if offset == 0 { return 1 }
+  is_line_end = text[offset - 1] == '\n'
+    or (text[offset - 1] == '\r' and (offset == text.size or text[offset] != '\n'))
+  line_at(text, offset - 1) + Int(is_line_end)
+}
+
+// Whether a place has this mark, and the right line.
+pub spec fn is_at(text: [u8], place: Spot, mark: u8) -> Bool {
+  0 <= place.offset < text.size
+    and text[place.offset] == mark
+    and place.line == line_at(text, place.offset)
+}
+
+pub proof fn reads_on(text: [u8], at: Int) {
+  require 0 <= at <= text.size
+
+  spec state = state_at(text, at)
+  claim state.outcome(text, at, 0) == outcome_of(text) and state.is_sound() and state.weight() <= at
+  claim state.phase is :stopped(_, _) or state.lines.number == line_at(text, at)
+
+  decreases at
+
+  if at > 0 {
+    reads_on(text, at - 1)
+    model.reading_is_sound(state_at(text, at - 1), symbol_in(text, at - 1), at - 1)
+  }
+}
+
+// Cutting a text off between two characters doesn't change how anything before the cut is read.
+pub proof fn later_text_is_unseen(text: [u8], before: [u8], at: Int) {
+  require 0 <= at <= before.size, is_cut_after(text, before)
+  claim state_at(before, at) == state_at(text, at)
+  decreases at
+
+  if at > 0 {
+    later_text_is_unseen(text, before, at - 1)
+    prove symbol_in(before, at - 1) == symbol_in(text, at - 1) by {
+      unfold symbol_in(before, at - 1)
+      unfold symbol_in(text, at - 1)
+    }
+  }
+}
+
+pub spec fn is_cut_after(text: [u8], before: [u8]) -> Bool {
+  next = byte_in(text, before.size)
+  before.is_prefix_of(text)
+    and next is not 0x80..=0xbf
+    and not (next == '\n' and byte_in(before, before.size - 1) == '\r')
+}
+
+// The < that a state is reading on from, if it may be a tag's or a comment's.
+spec fn open_angle(state: State) -> Spot? {
+  match state.phase {
+    :angle(opened) | :tag(opened, _) | :comment(opened, _) | :stopped(:tag | :comment, opened) =>
+      opened
+    else => none
+  }
+}
+
+proof fn counts_wait_for_the_close(text: [u8], at: Int) {
+  require 0 <= at <= text.size
+
+  spec state = state_at(text, at)
+  claim if open_angle(state) is some(opened) {
+    is_at(text, opened, '<')
+      and state.finished + [state.section] == state_at(text, opened.offset).finish().sections
+  }
+
+  decreases at
+
+  if at > 0 {
+    counts_wait_for_the_close(text, at - 1)
+    reads_on(text, at - 1)
+    angle_opens_or_stays(state_at(text, at - 1), symbol_in(text, at - 1), at - 1)
+  }
+}
+
+proof fn angle_opens_or_stays(state: State, symbol: u8?, at: Int) {
+  spec next = state.read(symbol, at)
+  claim if open_angle(next) is some(opened) {
+    (open_angle(state) == opened
+        and next.finished == state.finished
+        and next.section == state.section)
+      or (symbol is some('<')
+        and state.phase is not :stopped(_, _)
+        and opened == (Spot { line: state.lines.number, offset: at })
+        and next.finished == state.finished
+        and next.section == state.settled().section)
+  }
+
+  unfold state.read(symbol, at)
+}
+
+pub proof fn unclosed_has_the_sections_before_it(text: [u8], opened: Spot) {
+  require outcome_of(text).unclosed is some((:tag | :comment, place)) and place == opened
+  claim is_at(text, opened, '<')
+    and outcome_of(text).sections == outcome_of(text[..opened.offset]).sections
+
+  reads_on(text, text.size)
+  counts_wait_for_the_close(text, text.size)
+  later_text_is_unseen(text, text[..opened.offset], opened.offset)
+  reads_on(text[..opened.offset], opened.offset)
+}
