@@ -10,7 +10,10 @@ pub module
 import unicode
 import ./counts
 import ./fast
-import ./machine { Section }
+import ./machine { Opening, Place, Section, stretches }
+import ./model
+import ./plain
+import ./proofs/places { has_headings, line_at }
 import ./symbols { line_endings }
 
 pub type Counts = counts.Counts
@@ -55,7 +58,31 @@ Unclosed is Shown {
 // Counts each chapter of a manuscript. If some markup isn't closed, it fails with the counts so
 // far.
 pub fn count(manuscript: Str) -> Report fails Unclosed {
+  spec found = plain.scan(manuscript)
+
+  // It reports what the state machine finds, a character at a time.
+  claim fails == (found.unclosed is not none)
+  claim if succeeds { result.is_on(manuscript, found.sections) }
+  claim if fails unclosed {
+    found.unclosed == (Opening {
+      markup: unclosed.markup,
+      place: Place { line: unclosed.line, offset: unclosed.offset },
+    }) and unclosed.before.is_on(manuscript, found.sections)
+  }
+
+  // Unclosed markup is reported where it opens, with the line that it's really on.
+  claim if fails unclosed {
+    unclosed.offset < manuscript.size
+      and manuscript[unclosed.offset] == places.opening_mark(unclosed.markup)
+      and unclosed.line == line_at(manuscript, unclosed.offset)
+  }
+
+  claim never panics
+  claim terminates
+
   tally = fast.scan(manuscript)
+  proof places.outcome_is_sound(manuscript)
+  proof machine.outcome_decides(tally, found)
   report = report_on(manuscript, tally.sections)
   opening = tally.unclosed else return report
   fail Unclosed {
@@ -66,9 +93,58 @@ pub fn count(manuscript: Str) -> Report fails Unclosed {
   }
 }
 
+// Whether a report has a chapter for each section, in order, and their total. Only the text before
+// the first heading is left out, and just when it has nothing to count.
+spec fn Report.is_on(self, manuscript: Str, sections: [Section]) -> Bool {
+  left_out = Int(sections.size > 0 and sections[0].counts == (Counts {}))
+  @chapters.size == sections.size - left_out
+    and (every i, chapter in @chapters { chapter.is_for(manuscript, sections[i + left_out]) })
+    and @total.body_words == @chapters.sum(chapter => chapter.counts.body_words)
+    and @total.footnote_words == @chapters.sum(chapter => chapter.counts.footnote_words)
+    and @total.characters_with_spaces
+      == @chapters.sum(chapter => chapter.counts.characters_with_spaces)
+    and @total.characters_without_spaces
+      == @chapters.sum(chapter => chapter.counts.characters_without_spaces)
+}
+
+// A chapter starts on the line of its #, and its title is the rest of that line, trimmed.
+spec fn Chapter.is_for(self, manuscript: Str, section: Section) -> Bool {
+  heading = section.heading else return @counts == section.counts and @title is none and @line == 1
+  @counts == section.counts
+    and heading.offset < manuscript.size
+    and manuscript[heading.offset] == '#'
+    and @line == line_at(manuscript, heading.offset)
+    and @title is some(title)
+    and title
+      == unicode.trim(manuscript[heading.offset + 1..line_end(manuscript, heading.offset + 1)])
+}
+
+spec fn line_end(text: [u8], at: Int) -> Int {
+  require 0 <= at <= text.size
+  claim at <= result <= text.size and (result == text.size or text[result] is '\r' | '\n')
+  claim every i in at..result { text[i] is not '\r' | '\n' }
+  decreases text.size - at
+
+  if at == text.size or text[at] is '\r' | '\n' { at } else { line_end(text, at + 1) }
+}
+
 fn report_on(manuscript: Str, sections: [Section]) -> Report {
+  proved require has_headings(manuscript, stretches(sections), manuscript.size)
+  proved require every section in stretches(sections) { section.sums.is_sensible() }
+  proved require model.weight_of(stretches(sections)) <= manuscript.size
+  claim result.is_on(manuscript, sections)
+  claim never panics
+  claim terminates
+
   var chapters = List<Chapter>(), total = Counts {}
-  for section in sections {
+  for at, section in sections {
+    invariant (Report { chapters, total }).is_on(manuscript, sections[..at])
+    invariant total.is_sensible()
+    invariant total.characters_without_spaces + total.footnote_words
+      <= model.weight_of(stretches(sections)[..at])
+
+    prove stretches(sections)[at] == section.stretch()
+    prove model.weight_of(stretches(sections)[..at + 1]) <= manuscript.size
     if section.heading is none and section.counts == (Counts {}) { continue }
 
     title = section.heading.map(heading => title_at(manuscript, heading.offset))
@@ -81,6 +157,11 @@ fn report_on(manuscript: Str, sections: [Section]) -> Report {
 
 // The title of the chapter whose # is at this offset.
 fn title_at(manuscript: Str, offset: Size) -> Text {
+  proved require offset < manuscript.size, manuscript[offset] == '#'
+  claim result == unicode.trim(manuscript[offset + 1..line_end(manuscript, offset + 1)])
+  claim never panics
+  claim terminates
+
   rest = manuscript[offset + 1..]
   unicode.trim(rest[..rest.find_in_or_end(line_endings)])
 }

@@ -1,6 +1,7 @@
 // Follows the model through a manuscript from its start, and says that the places it keeps are
 // right.
 
+import ../machine { Markup }
 import ../model { Outcome, Spot, State, Stretch, outcome_of }
 import ../symbols { byte_in, symbol_in }
 
@@ -115,4 +116,66 @@ pub proof fn unclosed_has_the_sections_before_it(text: [u8], opened: Spot) {
   counts_wait_for_the_close(text, text.size)
   later_text_is_unseen(text, text[..opened.offset], opened.offset)
   reads_on(text[..opened.offset], opened.offset)
+}
+
+// Whether the first section has no heading, and the rest have a # each, in order and before `end`.
+pub spec fn has_headings(text: [u8], sections: [Stretch], end: Int) -> Bool {
+  sections.size > 0 and sections[0].heading is none and every i in 1..sections.size {
+    sections[i].heading is some(heading)
+      and is_at(text, heading, '#')
+      and (sections[i - 1].heading?.offset else -1) < heading.offset < end
+  }
+}
+
+spec fn has_right_places(text: [u8], state: State, at: Int) -> Bool {
+  (match state.phase {
+    :hashes(opened, _) =>
+      is_at(text, opened, '#') and (state.section.heading?.offset else -1) < opened.offset < at
+    :caret(opened) | :stopped(:footnote, opened) => is_at(text, opened, '^')
+    :target(opened, _) | :stopped(:link_target, opened) => is_at(text, opened, '(')
+    :angle(opened) | :tag(opened, _) | :comment(opened, _) | :stopped(_, opened) =>
+      is_at(text, opened, '<')
+    :text | :bracket | :backslash | :command => true
+  })
+    and (if state.note is some(note) { is_at(text, note.opened, '^') })
+    and has_headings(text, state.finished + [state.section], at)
+}
+
+proof fn places_are_right(text: [u8], at: Int) {
+  require 0 <= at <= text.size
+  claim has_right_places(text, state_at(text, at), at)
+  decreases at
+
+  if at > 0 {
+    places_are_right(text, at - 1)
+    reads_on(text, at - 1)
+    places_stay_right(text, state_at(text, at - 1), at - 1)
+  }
+}
+
+proof fn places_stay_right(text: [u8], state: State, at: Int) {
+  require 0 <= at < text.size, has_right_places(text, state, at)
+  require state.phase is :stopped(_, _) or state.lines.number == line_at(text, at)
+  claim has_right_places(text, state.read(symbol_in(text, at), at), at + 1)
+
+  unfold state.read(symbol_in(text, at), at)
+}
+
+pub spec fn opening_mark(markup: Markup) -> u8 {
+  match markup {
+    :tag | :comment => '<'
+    :link_target => '('
+    :footnote => '^'
+  }
+}
+
+pub proof fn outcome_is_sound(text: [u8]) {
+  spec found = outcome_of(text)
+  claim has_headings(text, found.sections, text.size)
+  claim if found.unclosed is some((markup, opened)) { is_at(text, opened, opening_mark(markup)) }
+  claim every section in found.sections { section.sums.is_sensible() }
+  claim model.weight_of(found.sections) <= text.size
+
+  reads_on(text, text.size)
+  places_are_right(text, text.size)
 }
