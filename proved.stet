@@ -1,18 +1,72 @@
-// What's proved about unclosed tags and comments, for a whole manuscript. Nothing here is compiled.
+// The rules that `count` keeps, for every manuscript. Nothing here is compiled.
+//
+// terms.stet defines the terms that they use, from the text alone.
 
-import ./fast
-import ./machine { Opening }
-import ./proofs/places { line_at }
+part proofs/reports
 
-// A tag or a comment that's reported is at a <, on the line that's given, and the counts are those
-// of a manuscript that ends just before it.
-pub proof fn unclosed_has_its_line_and_the_counts_before_it(text: [u8], opening: Opening) {
-  require fast.scan(text).unclosed == opening, opening.markup is :tag | :comment
-  claim opening.place.offset < text.size and text[opening.place.offset] == '<'
-  claim opening.place.line == line_at(text, opening.place.offset)
-  claim fast.scan(text).sections == fast.scan(text[..opening.place.offset]).sections
+import ./manuscript { Chapter, Report, Unclosed, count }
+import ./machine { sums_of }
+import ./model { Spot, Stretch, Sums, outcome_of }
+import ./plain
+import ./proofs/hidden
+import ./proofs/places
+import ./proofs/pieces { opens_comment }
+import ./terms { ends_comment, ends_tag, gives_tag_up, is_in_text, opens_tag }
 
-  places.unclosed_has_the_sections_before_it(text, opening.place.spot())
-  shorter = fast.scan(text[..opening.place.offset])
-  machine.outcome_decides(fast.scan(text), machine.Tally { ..shorter, unclosed: opening })
+// The counts that a caller gets, whether or not some markup is unclosed.
+pub fn report_of(text: Str) -> Report {
+  claim has_sums(result, outcome_of(text).sections)
+
+  report = count(text) catch unclosed { unclosed.before }
+  proof places.outcome_is_sound(text)
+  prove outcome_of(text).sections == machine.stretches(plain.scan(text).sections)
+  spec sections = outcome_of(text).sections
+  proof chapters_add_up(
+    report.chapters,
+    sections,
+    sections.size - report.chapters.size,
+    report.chapters.size,
+  )
+  report
+}
+
+pub spec fn have_same_counts(report: Report, other: Report) -> Bool {
+  report.total == other.total
+    and report.chapters.size == other.chapters.size
+    and every i in 0..report.chapters.size { report.chapters[i].counts == other.chapters[i].counts }
+}
+
+// A tag is reported if the manuscript ends, or the tag is given up, before it has a > to end it.
+pub proof fn an_unclosed_tag_is_noticed(text: Str, opener: Size, brackets: Size, end: Size) {
+  require opener < end <= text.size, is_in_text(text[..opener], brackets), opens_tag(text, opener)
+  require every at in opener + 1..end { not ends_tag(text, opener, at) }
+  require end == text.size or gives_tag_up(text, opener, end)
+  claim count(text) fails unclosed and unclosed.markup is :tag and unclosed.offset == opener
+
+  hidden.tag_is_unclosed(text, opener, brackets, end)
+}
+
+// A comment is reported if there's no --> after it.
+pub proof fn an_unclosed_comment_is_noticed(text: Str, opener: Size, brackets: Size) {
+  require opener < text.size, is_in_text(text[..opener], brackets), opens_comment(text, opener)
+  require every at in opener + 4..text.size { not ends_comment(text, opener, at) }
+  claim count(text) fails unclosed and unclosed.markup is :comment and unclosed.offset == opener
+
+  hidden.comment_is_unclosed(text, opener, brackets)
+}
+
+// A tag or a comment that's reported comes with the counts of a manuscript that ends just before
+// it. `count` itself claims that the offset is of a <, and that the line is that offset's.
+pub proof fn unclosed_has_the_counts_before_it(text: Str, unclosed: Unclosed, before: Str) {
+  require count(text) fails failure and failure == unclosed, unclosed.markup is :tag | :comment
+  require before.size == unclosed.offset, before.is_prefix_of(text)
+  claim have_same_counts(unclosed.before, report_of(before))
+
+  places.unclosed_has_the_sections_before_it(text, Spot {
+    line: unclosed.line,
+    offset: unclosed.offset,
+  })
+
+  prove text[..unclosed.offset] == before
+  prove unclosed.before == report_of(text)
 }

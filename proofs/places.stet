@@ -3,7 +3,7 @@
 
 import ../machine { Markup }
 import ../model { Outcome, Spot, State, Stretch, outcome_of }
-import ../symbols { byte_in, symbol_in }
+import ../symbols { Lines, byte_in, symbol_in }
 
 // The state after the first `at` bytes.
 pub spec fn state_at(text: [u8], at: Int) -> State {
@@ -33,6 +33,7 @@ pub proof fn reads_on(text: [u8], at: Int) {
   spec state = state_at(text, at)
   claim state.outcome(text, at, 0) == outcome_of(text) and state.is_sound() and state.weight() <= at
   claim state.phase is :stopped(_, _) or state.lines.number == line_at(text, at)
+  claim state.phase is :stopped(_, _) or state.lines == Lines {}.after(text, 0, at)
 
   decreases at
 

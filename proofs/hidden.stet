@@ -1,0 +1,180 @@
+// Follows the model through a tag or a comment, from what the text says of it.
+
+import ../machine { Dashes }
+import ../model { Spot, State, outcome_of }
+import ../symbols { Lines, byte_in, symbol_in }
+import ../terms {
+  dashes_in_a_row, ends_comment, ends_tag, gives_tag_up, is_closed, is_in_text, last_symbol,
+  opens_tag,
+}
+import ./pieces { opens_comment, quotes_in }
+import ./places { is_cut_after, later_text_is_unseen, reads_on, state_at }
+
+pub spec fn is_hidden(state: State) -> Bool {
+  state.phase is :target(_, _) | :tag(_, _) | :comment(_, _) | :stopped(_, _)
+}
+
+// Whether a < or a ^ would be taken for the start of some markup.
+pub spec fn can_open(state: State) -> Bool {
+  not is_hidden(state) and state.phase is not :backslash
+}
+
+// A phase that's waiting on a mark comes just after that mark.
+pub spec fn fits_last_symbol(state: State, last: u8) -> Bool {
+  match state.phase {
+    :angle(_) => last == '<'
+    :bracket => last == ']'
+    :caret(_) => last == '^'
+    :hashes(_, _) => last == '#'
+    :backslash => last == '\\'
+    :tag(_, :bang) => last == '!'
+    :tag(_, :bang_dash) | :comment(_, :one | :two) => last == '-'
+    else => true
+  }
+}
+
+pub proof fn phase_fits_the_text(text: [u8], at: Int) {
+  require 0 <= at
+  claim fits_last_symbol(state_at(text, at), last_symbol(text, at))
+
+  if at > 0 {
+    phase_fits_the_text(text, at - 1)
+    unfold state_at(text, at - 1).read(symbol_in(text, at - 1), at - 1)
+  }
+}
+
+proof fn brackets_close_nothing_hidden(text: [u8], start: Int, end: Int) {
+  require 0 <= start <= end <= text.size, every at in start..end { text[at] == ']' }
+  claim if is_hidden(state_at(text, start)) { is_hidden(state_at(text, end)) }
+  decreases end - start
+
+  if start < end {
+    brackets_close_nothing_hidden(text, start, end - 1)
+    unfold state_at(text, end - 1).read(symbol_in(text, end - 1), end - 1)
+  }
+}
+
+pub proof fn markup_can_open(text: [u8], before: [u8], brackets: Int) {
+  require is_cut_after(text, before), is_in_text(before, brackets)
+  claim can_open(state_at(text, before.size))
+  claim if brackets == 0 { state_at(text, before.size).note is none }
+
+  closed = before + repeated_byte(']', brackets)
+  later_text_is_unseen(text, before, before.size)
+  later_text_is_unseen(closed, before, before.size)
+  brackets_close_nothing_hidden(closed, before.size, closed.size)
+  reads_on(closed, closed.size)
+  phase_fits_the_text(before, before.size)
+}
+
+// The state at `at`, if nothing has changed since `opener` but the phase and the line.
+pub spec fn waiting(text: [u8], opener: Int, phase: model.Phase, at: Int) -> State {
+  State { ..state_at(text, opener).settled(), phase, lines: Lines {}.after(text, 0, at) }
+}
+
+pub spec fn spot_of(text: [u8], offset: Int) -> Spot {
+  Spot { line: Lines {}.after(text, 0, offset).number, offset }
+}
+
+proof fn angle_opens(text: [u8], opener: Int) {
+  require 0 <= opener < text.size, text[opener] == '<', can_open(state_at(text, opener))
+  claim state_at(text, opener + 1)
+    == waiting(text, opener, :angle(spot_of(text, opener)), opener + 1)
+
+  reads_on(text, opener)
+  unfold state_at(text, opener).read(symbol_in(text, opener), opener)
+}
+
+pub proof fn tag_is_followed(text: [u8], opener: Int, end: Int) {
+  spec opened = spot_of(text, opener)
+  spec part = if quotes_in(text, opener, end) % 2 == 1 {
+    machine.TagPart.quoted
+  } else if end == opener + 2 and text[opener + 1] == '!' {
+    :bang
+  } else {
+    :unquoted
+  }
+
+  require 0 <= opener,
+    opener + 2 <= end <= text.size,
+    opens_tag(text, opener),
+    can_open(state_at(text, opener))
+  require every at in opener + 1..end { not ends_tag(text, opener, at) }
+
+  claim state_at(text, end) == waiting(text, opener, :tag(opened, part), end)
+    or (state_at(text, end).phase == :stopped(:tag, opened)
+      and any at in opener + 1..end { gives_tag_up(text, opener, at) })
+
+  decreases end - opener
+
+  unfold state_at(text, end - 1).read(symbol_in(text, end - 1), end - 1)
+  if end == opener + 2 {
+    angle_opens(text, opener)
+    prove quotes_in(text, opener, opener + 1) == 0
+  } else {
+    tag_is_followed(text, opener, end - 1)
+    prove not ends_tag(text, opener, end - 1)
+    if not gives_tag_up(text, opener, end - 1) and state_at(text, end - 1).phase is :tag(_, _) {
+      prove state_at(text, end) == waiting(text, opener, :tag(opened, part), end)
+    }
+  }
+}
+
+pub proof fn tag_is_unclosed(text: [u8], opener: Int, brackets: Int, end: Int) {
+  require 0 <= opener < end <= text.size,
+    is_in_text(text[..opener], brackets),
+    opens_tag(text, opener)
+  require every at in opener + 1..end { not ends_tag(text, opener, at) }
+  require end == text.size or gives_tag_up(text, opener, end)
+  claim outcome_of(text).unclosed is some((:tag, opened)) and opened.offset == opener
+
+  markup_can_open(text, text[..opener], brackets)
+  tag_is_followed(text, opener, end)
+  if end == text.size {
+    reads_on(text, end)
+  } else {
+    prove state_at(text, end + 1).phase == :stopped(:tag, spot_of(text, opener)) by {
+      unfold state_at(text, end).read(symbol_in(text, end), end)
+    }
+
+    reads_on(text, end + 1)
+    model.stopping_is_final(state_at(text, end + 1), text, end + 1, 0)
+  }
+}
+
+pub proof fn comment_is_followed(text: [u8], opener: Int, end: Int) {
+  spec opened = spot_of(text, opener)
+  spec count = dashes_in_a_row(text, opener + 4, end)
+  spec dashes = if count == 0 { Dashes.zero } else if count == 1 { :one } else { :two }
+
+  require 0 <= opener,
+    opener + 4 <= end <= text.size,
+    opens_comment(text, opener),
+    can_open(state_at(text, opener))
+  require every at in opener + 4..end { not ends_comment(text, opener, at) }
+
+  claim state_at(text, end) == waiting(text, opener, :comment(opened, dashes), end)
+
+  decreases end - opener
+
+  if end == opener + 4 {
+    angle_opens(text, opener)
+    prove state_at(text, opener + 2) == waiting(text, opener, :tag(opened, :bang), opener + 2)
+    prove state_at(text, opener + 3) == waiting(text, opener, :tag(opened, :bang_dash), opener + 3)
+  } else {
+    comment_is_followed(text, opener, end - 1)
+    prove not ends_comment(text, opener, end - 1)
+  }
+
+  unfold state_at(text, end - 1).read(symbol_in(text, end - 1), end - 1)
+}
+
+pub proof fn comment_is_unclosed(text: [u8], opener: Int, brackets: Int) {
+  require 0 <= opener < text.size, is_in_text(text[..opener], brackets), opens_comment(text, opener)
+  require every at in opener + 4..text.size { not ends_comment(text, opener, at) }
+  claim outcome_of(text).unclosed is some((:comment, opened)) and opened.offset == opener
+
+  markup_can_open(text, text[..opener], brackets)
+  comment_is_followed(text, opener, text.size)
+  reads_on(text, text.size)
+}

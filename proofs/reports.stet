@@ -1,0 +1,40 @@
+// Says how a report's counts follow from the model's outcome.
+
+part of proved
+
+spec fn total_of(sections: [Stretch]) -> Sums {
+  Sums {
+    words: sections.sum(section => section.sums.words),
+    footnote_words: sections.sum(section => section.sums.footnote_words),
+    spaces: sections.sum(section => section.sums.spaces),
+    characters: sections.sum(section => section.sums.characters),
+  }
+}
+
+spec fn has_sums(report: Report, sections: [Stretch]) -> Bool {
+  left_out = sections.size - report.chapters.size
+  sections.size > 0
+    and left_out == Int(sections[0].sums == (Sums {}))
+    and (every i, chapter in report.chapters {
+      sums_of(chapter.counts) == sections[i + left_out].sums
+    })
+    and sums_of(report.total) == total_of(sections)
+}
+
+proof fn chapters_add_up(chapters: [Chapter], sections: [Stretch], left_out: Int, size: Int) {
+  require 0 <= size <= chapters.size, sections.size == chapters.size + left_out
+  require left_out == 0 or (left_out == 1 and sections[0].sums == (Sums {}))
+  require every i, chapter in chapters { sums_of(chapter.counts) == sections[i + left_out].sums }
+
+  spec total = total_of(sections[..size + left_out])
+  claim chapters[..size].sum(chapter => chapter.counts.body_words) == total.words
+  claim chapters[..size].sum(chapter => chapter.counts.footnote_words) == total.footnote_words
+  claim chapters[..size].sum(chapter => chapter.counts.characters_with_spaces)
+    == total.characters + total.spaces
+  claim chapters[..size].sum(chapter => chapter.counts.characters_without_spaces)
+    == total.characters
+
+  decreases size
+
+  if size > 0 { chapters_add_up(chapters, sections, left_out, size - 1) }
+}

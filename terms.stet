@@ -1,0 +1,61 @@
+// The terms that proved.stet's rules use. Nothing here is compiled.
+//
+// Apart from `is_closed`, they're about the text alone, and owe nothing to the state machine. They
+// go by symbols, so they look past a byte-order mark.
+
+import ./model { outcome_of }
+import ./proofs/pieces { quotes_in }
+import ./symbols { Lines, byte_in, symbol_in }
+
+// Whether `count` would find nothing unclosed in these bytes.
+pub spec fn is_closed(text: [u8]) -> Bool { outcome_of(text).unclosed is none }
+
+// Whether markup could open at the end of this text. It isn't in a tag, a comment or a target, or
+// after a backslash. It may be in a footnote, which this many ] would close.
+pub spec fn is_in_text(before: [u8], brackets: Int) -> Bool {
+  0 <= brackets
+    and is_closed(before + repeated_byte(']', brackets))
+    and last_symbol(before, before.size) != '\\'
+}
+
+// The symbol of the last character before `end`. A text starts as if after a line ending.
+pub spec fn last_symbol(text: [u8], end: Int) -> u8 {
+  if end <= 0 { '\n' } else { symbol_in(text, end - 1) else last_symbol(text, end - 1) }
+}
+
+pub spec fn is_line_blank(text: [u8], end: Int) -> Bool { Lines {}.after(text, 0, end).is_blank }
+
+pub spec fn ends_blank_line(text: [u8], at: Int) -> Bool {
+  symbol_in(text, at) is some('\n') and is_line_blank(text, at)
+}
+
+// This leaves out a tag that starts with <! and no letter.
+pub spec fn opens_tag(text: [u8], at: Int) -> Bool {
+  second = byte_in(text, at + 1)
+  byte_in(text, at) == '<'
+    and (second.is_letter()
+      or second is '/' | '?'
+      or (second == '!' and byte_in(text, at + 2).is_letter()))
+}
+
+pub spec fn ends_tag(text: [u8], opener: Int, at: Int) -> Bool {
+  byte_in(text, at) == '>' and quotes_in(text, opener, at) % 2 == 0
+}
+
+pub spec fn gives_tag_up(text: [u8], opener: Int, at: Int) -> Bool {
+  ends_blank_line(text, at) or (byte_in(text, at) == '<' and quotes_in(text, opener, at) % 2 == 0)
+}
+
+// Whether this is the > of a --> whose dashes aren't the opener's.
+pub spec fn ends_comment(text: [u8], opener: Int, at: Int) -> Bool {
+  byte_in(text, at) == '>' and dashes_in_a_row(text, opener + 4, at) >= 2
+}
+
+pub spec fn dashes_in_a_row(text: [u8], start: Int, end: Int) -> Int {
+  claim result >= 0
+  decreases end - start
+
+  if end <= start { return 0 }
+  symbol = symbol_in(text, end - 1) else return dashes_in_a_row(text, start, end - 1)
+  if symbol == '-' { dashes_in_a_row(text, start, end - 1) + 1 } else { 0 }
+}
