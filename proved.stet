@@ -8,10 +8,15 @@ import ./manuscript { Chapter, Report, Unclosed, count }
 import ./machine { sums_of }
 import ./model { Spot, Stretch, Sums, outcome_of }
 import ./plain
+import ./proofs/alike { Extra, differ_by }
+import ./proofs/prose
 import ./proofs/hidden
 import ./proofs/places
 import ./proofs/pieces { opens_comment }
-import ./terms { ends_comment, ends_tag, gives_tag_up, is_in_text, opens_tag }
+import ./terms {
+  characters_in, ends_in_word, has_no_marks, words_in, ends_comment, ends_tag, gives_tag_up,
+  is_in_text, opens_tag,
+}
 
 // The counts that a caller gets, whether or not some markup is unclosed.
 pub fn report_of(text: Str) -> Report {
@@ -34,6 +39,40 @@ pub spec fn have_same_counts(report: Report, other: Report) -> Bool {
   report.total == other.total
     and report.chapters.size == other.chapters.size
     and every i in 0..report.chapters.size { report.chapters[i].counts == other.chapters[i].counts }
+}
+
+// In a manuscript whose only markup is emphasis, each run of characters between white space is one
+// word, whatever markers are in it, and the markers aren't characters.
+pub proof fn each_word_is_counted_once(text: Str) {
+  require has_no_marks(text, 0, text.size)
+
+  spec total = count(text).total
+  claim total.body_words == words_in(text, 0, text.size) and total.footnote_words == 0
+  claim total.characters_without_spaces == characters_in(text, 0, text.size)
+
+  prose.prose_is_followed(text, text.size)
+  places.reads_on(text, text.size)
+  prove count(text) == report_of(text)
+}
+
+// In any manuscript, an emphasis marker that comes after part of a word changes no count.
+pub proof fn emphasis_does_not_split_a_word(
+  marked: Str,
+  unmarked: Str,
+  before: Str,
+  marker: u8,
+  after: Str,
+) {
+  require marked == before + [marker] + after, unmarked == before + after
+  require ends_in_word(before), marker is '*' | '_'
+  claim have_same_counts(report_of(marked), report_of(unmarked))
+  claim (count(marked) succeeds) == (count(unmarked) succeeds)
+
+  prose.marker_changes_nothing(before, marker, after)
+  totals_differ(outcome_of(marked).sections, outcome_of(unmarked).sections, Extra {
+    section: 0,
+    words: 0,
+  })
 }
 
 // A tag is reported if the manuscript ends, or the tag is given up, before it has a > to end it.

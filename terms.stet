@@ -3,6 +3,7 @@
 // Apart from `is_closed`, they're about the text alone, and owe nothing to the state machine. They
 // go by symbols, so they look past a byte-order mark.
 
+import ./flags { is_mark }
 import ./model { outcome_of }
 import ./proofs/pieces { quotes_in }
 import ./symbols { Lines, byte_in, symbol_in }
@@ -58,4 +59,51 @@ pub spec fn dashes_in_a_row(text: [u8], start: Int, end: Int) -> Int {
   if end <= start { return 0 }
   symbol = symbol_in(text, end - 1) else return dashes_in_a_row(text, start, end - 1)
   if symbol == '-' { dashes_in_a_row(text, start, end - 1) + 1 } else { 0 }
+}
+
+// Whether a text ends with a letter, a digit or a character beyond ASCII that isn't a space, and
+// not with an escape sequence such as \newpage.
+pub spec fn ends_in_word(before: [u8]) -> Bool {
+  last = last_symbol(before, before.size)
+  (last.is_letter() or last.is_digit() or last >= 0x80) and not is_in_command(before, before.size)
+}
+
+// Whether a backslash and one or more ASCII letters come just before `end`.
+pub spec fn is_in_command(text: [u8], end: Int) -> Bool {
+  if end <= 0 { return false }
+  symbol = symbol_in(text, end - 1) else return is_in_command(text, end - 1)
+  symbol.is_letter() and (last_symbol(text, end - 1) == '\\' or is_in_command(text, end - 1))
+}
+
+// Whether a stretch of text has no markup but emphasis: none of # < [ \ ] and ^.
+pub spec fn has_no_marks(text: [u8], start: Int, end: Int) -> Bool {
+  every at in start..end { not is_mark(byte_in(text, at)) }
+}
+
+// Whether a stretch of such text has a character at its end that isn't a space, ignoring emphasis
+// markers.
+pub spec fn is_in_word(text: [u8], start: Int, end: Int) -> Bool {
+  decreases end - start
+
+  if end <= start { return false }
+  match symbol_in(text, end - 1) {
+    none | some('*' | '_') => is_in_word(text, start, end - 1)
+    some(symbol) => symbol is not ' ' | '\n'
+  }
+}
+
+pub spec fn words_in(text: [u8], start: Int, end: Int) -> Int {
+  decreases end - start
+
+  if end <= start { return 0 }
+  words_in(text, start, end - 1)
+    + Int(is_in_word(text, start, end) and not is_in_word(text, start, end - 1))
+}
+
+pub spec fn characters_in(text: [u8], start: Int, end: Int) -> Int {
+  decreases end - start
+
+  if end <= start { return 0 }
+  characters_in(text, start, end - 1)
+    + Int(symbol_in(text, end - 1) is not none | some(' ' | '\n' | '*' | '_'))
 }

@@ -38,3 +38,14 @@ proof fn chapters_add_up(chapters: [Chapter], sections: [Stretch], left_out: Int
 
   if size > 0 { chapters_add_up(chapters, sections, left_out, size - 1) }
 }
+
+proof fn totals_differ(sections: [Stretch], others: [Stretch], extra: Extra) {
+  require differ_by(sections, others, extra), 0 <= extra.section
+  claim total_of(sections) == total_of(others)
+    .plus(Sums { footnote_words: if extra.section < sections.size { extra.words } else { 0 } })
+  decreases sections.size
+
+  if sections.size > 0 {
+    totals_differ(sections[..sections.size - 1], others[..others.size - 1], extra)
+  }
+}

@@ -1,0 +1,103 @@
+// Compares two manuscripts that end with the same text.
+
+import ../model { Note, Outcome, Phase, Spot, State, Stretch, Sums, outcome_of }
+import ../symbols { Lines, symbol_in }
+import ./places { reads_on, state_at }
+
+// A state without its lines, its places and its sums, which are all that it never acts on.
+pub spec fn bare(state: State) -> State {
+  nowhere = Spot { line: 0, offset: 0 }
+  phase: Phase = match state.phase {
+    :angle(_) => :angle(nowhere)
+    :caret(_) => :caret(nowhere)
+    :hashes(_, count) => :hashes(nowhere, count)
+    :target(_, depth) => :target(nowhere, depth)
+    :tag(_, part) => :tag(nowhere, part)
+    :comment(_, dashes) => :comment(nowhere, dashes)
+    :stopped(markup, _) => :stopped(markup, nowhere)
+    :text | :bracket | :backslash | :command => state.phase
+  }
+
+  State {
+    ..state,
+    phase,
+    lines: Lines { is_blank: state.lines.is_blank },
+    note: if state.note is some(note) { Note { ..note, opened: nowhere } } else { none },
+    section: Stretch {},
+    finished: [],
+  }
+}
+
+// Some more footnote words, and the index of the section that has them.
+pub spec data Extra { section: Int, words: Int }
+
+pub spec fn Extra.in_section(self, index: Int) -> Sums {
+  Sums { footnote_words: if index == @section { @words } else { 0 } }
+}
+
+// Whether two lists of sections have the same sums, but that the first has the extra words.
+pub spec fn differ_by(sections: [Stretch], others: [Stretch], extra: Extra) -> Bool {
+  sections.size == others.size
+    and every i in 0..sections.size { sections[i].sums == others[i].sums.plus(extra.in_section(i)) }
+}
+
+pub spec fn are_alike(state: State, other: State, extra: Extra) -> Bool {
+  bare(state) == bare(other)
+    and 0 <= extra.section <= state.finished.size
+    and differ_by(state.finished, other.finished, extra)
+    and state.section.sums == other.section.sums.plus(extra.in_section(state.finished.size))
+}
+
+pub spec fn end_alike(outcome: Outcome, other: Outcome, extra: Extra) -> Bool {
+  0 <= extra.section < outcome.sections.size
+    and differ_by(outcome.sections, other.sections, extra)
+    and (outcome.unclosed is none) == (other.unclosed is none)
+}
+
+proof fn states_stay_alike(
+  state: State,
+  other: State,
+  extra: Extra,
+  symbol: u8?,
+  at: Int,
+  other_at: Int,
+) {
+  require are_alike(state, other, extra)
+  claim are_alike(state.read(symbol, at), other.read(symbol, other_at), extra)
+
+  unfold state.read(symbol, at)
+  unfold other.read(symbol, other_at)
+}
+
+proof fn the_rest_is_alike(text: [u8], at: Int, other: [u8], other_at: Int, extra: Extra) {
+  require 0 <= at <= text.size, 0 <= other_at <= other.size, text[at..] == other[other_at..]
+  require are_alike(state_at(text, at), state_at(other, other_at), extra)
+  claim are_alike(state_at(text, text.size), state_at(other, other.size), extra)
+  decreases text.size - at
+
+  if at < text.size {
+    symbols.symbol_is_the_same(text, at, 0)
+    symbols.symbol_is_the_same(other, other_at, 0)
+    states_stay_alike(
+      state_at(text, at),
+      state_at(other, other_at),
+      extra,
+      symbol_in(text, at),
+      at,
+      other_at,
+    )
+    prove text[at + 1..] == other[other_at + 1..]
+    the_rest_is_alike(text, at + 1, other, other_at + 1, extra)
+  }
+}
+
+// If two manuscripts are in like states where the text that they share starts, they end alike.
+pub proof fn outcomes_are_alike(text: [u8], at: Int, other: [u8], other_at: Int, extra: Extra) {
+  require 0 <= at <= text.size, 0 <= other_at <= other.size, text[at..] == other[other_at..]
+  require are_alike(state_at(text, at), state_at(other, other_at), extra)
+  claim end_alike(outcome_of(text), outcome_of(other), extra)
+
+  the_rest_is_alike(text, at, other, other_at, extra)
+  reads_on(text, text.size)
+  reads_on(other, other.size)
+}

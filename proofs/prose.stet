@@ -1,0 +1,64 @@
+// Follows the model through words and emphasis, from what the text says of them.
+
+import ../flags { is_mark }
+import ../model { State, Stretch, Sums, outcome_of }
+import ../symbols { Lines, byte_in, symbol_in }
+import ../terms {
+  characters_in, ends_in_word, has_no_marks, is_in_command, is_in_word, is_line_blank, last_symbol,
+  words_in,
+}
+import ./alike { Extra, end_alike }
+import ./hidden
+import ./places { is_cut_after, later_text_is_unseen, reads_on, state_at }
+
+pub proof fn command_fits_the_text(text: [u8], at: Int) {
+  require 0 <= at
+  claim if state_at(text, at).phase is :command { is_in_command(text, at) }
+  claim if is_line_blank(text, at) { last_symbol(text, at) is ' ' | '\n' }
+
+  if at > 0 {
+    command_fits_the_text(text, at - 1)
+    hidden.phase_fits_the_text(text, at - 1)
+    unfold state_at(text, at - 1).read(symbol_in(text, at - 1), at - 1)
+  }
+}
+
+pub proof fn marker_changes_nothing(before: [u8], marker: u8, after: [u8]) {
+  spec marked = before + [marker] + after
+
+  require ends_in_word(before), marker is '*' | '_', byte_in(after, 0) is not 0x80..=0xbf
+
+  claim end_alike(outcome_of(marked), outcome_of(before + after), Extra { section: 0, words: 0 })
+
+  state = state_at(before, before.size)
+  reads_on(before, before.size)
+  hidden.phase_fits_the_text(before, before.size)
+  command_fits_the_text(before, before.size)
+  later_text_is_unseen(marked, before, before.size)
+  later_text_is_unseen(before + after, before, before.size)
+  prove state.read(marker, before.size) == state by { unfold state.read(marker, before.size) }
+  prove state_at(marked, before.size + 1) == state
+  alike.outcomes_are_alike(marked, before.size + 1, before + after, before.size, Extra {
+    section: 0,
+    words: 0,
+  })
+}
+
+pub proof fn prose_is_followed(text: [u8], end: Int) {
+  spec state = state_at(text, end)
+  spec sums = state.section.sums
+
+  require 0 <= end <= text.size, has_no_marks(text, 0, end)
+
+  claim state.phase is :text and state.note is none and state.finished.size == 0
+  claim (state.gap is :nothing) == is_in_word(text, 0, end)
+  claim sums.words == words_in(text, 0, end)
+    and sums.characters == characters_in(text, 0, end)
+    and sums.footnote_words == 0
+
+  if end > 0 {
+    prose_is_followed(text, end - 1)
+    prove not is_mark(byte_in(text, end - 1))
+    unfold state_at(text, end - 1).read(symbol_in(text, end - 1), end - 1)
+  }
+}
