@@ -4,18 +4,19 @@
 
 part proofs/reports
 
-import ./manuscript { Chapter, Report, Unclosed, count }
+import ./manuscript { Chapter, Counts, Report, Unclosed, count }
 import ./machine { sums_of }
 import ./model { Spot, Stretch, Sums, outcome_of }
 import ./plain
 import ./proofs/alike { Extra, differ_by }
 import ./proofs/prose
+import ./proofs/footnotes
 import ./proofs/hidden
 import ./proofs/places
 import ./proofs/pieces { opens_comment }
 import ./terms {
-  characters_in, ends_in_word, has_no_marks, words_in, ends_comment, ends_tag, gives_tag_up,
-  is_in_text, opens_tag,
+  ends_blank_line, is_footnote, characters_in, ends_in_word, has_no_marks, words_in, ends_comment,
+  ends_tag, gives_tag_up, is_in_text, opens_tag,
 }
 
 // The counts that a caller gets, whether or not some markup is unclosed.
@@ -41,12 +42,18 @@ pub spec fn have_same_counts(report: Report, other: Report) -> Bool {
     and every i in 0..report.chapters.size { report.chapters[i].counts == other.chapters[i].counts }
 }
 
+pub spec fn has_more_footnote_words(counts: Counts, other: Counts, words: Int) -> Bool {
+  counts.footnote_words == other.footnote_words + words
+    and counts == Counts { ..other, footnote_words: counts.footnote_words }
+}
+
 // In a manuscript whose only markup is emphasis, each run of characters between white space is one
 // word, whatever markers are in it, and the markers aren't characters.
 pub proof fn each_word_is_counted_once(text: Str) {
   require has_no_marks(text, 0, text.size)
 
   spec total = count(text).total
+  claim count(text) succeeds
   claim total.body_words == words_in(text, 0, text.size) and total.footnote_words == 0
   claim total.characters_without_spaces == characters_in(text, 0, text.size)
 
@@ -73,6 +80,53 @@ pub proof fn emphasis_does_not_split_a_word(
     section: 0,
     words: 0,
   })
+}
+
+// Whatever is written in a footnote, it changes nothing in the total but the footnote words.
+pub proof fn a_footnote_adds_nothing_to_the_body(
+  text: Str,
+  emptied: Str,
+  before: Str,
+  note: Str,
+  after: Str,
+) {
+  require text == before + "^[" + note + "]" + after, emptied == before + "^[]" + after
+  require is_footnote(before, note)
+
+  spec words = report_of(text).total.footnote_words - report_of(emptied).total.footnote_words
+  claim words >= 0
+    and has_more_footnote_words(report_of(text).total, report_of(emptied).total, words)
+
+  footnotes.any_footnote_keeps_the_body(before, note, after)
+  extra = footnotes.extra_in(text, before.size, text.size - after.size - 1)
+  totals_differ(outcome_of(text).sections, outcome_of(emptied).sections, extra)
+}
+
+// A footnote of one paragraph, whose only markup is emphasis, adds exactly its words.
+pub proof fn a_footnote_adds_its_words(
+  text: Str,
+  emptied: Str,
+  before: Str,
+  note: Str,
+  after: Str,
+) {
+  spec start = before.size + 2
+  spec end = start + note.size
+
+  require text == before + "^[" + note + "]" + after, emptied == before + "^[]" + after
+  require is_in_text(before, 0), has_no_marks(text, start, end)
+  require every at in start..end { not ends_blank_line(text, at) }
+
+  claim is_footnote(before, note)
+  claim has_more_footnote_words(
+    report_of(text).total,
+    report_of(emptied).total,
+    words_in(text, start, end),
+  )
+
+  footnotes.prose_footnote_has_its_words(before, note, after)
+  extra = footnotes.extra_in(text, before.size, end)
+  totals_differ(outcome_of(text).sections, outcome_of(emptied).sections, extra)
 }
 
 // A tag is reported if the manuscript ends, or the tag is given up, before it has a > to end it.

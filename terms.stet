@@ -1,7 +1,7 @@
 // The terms that proved.stet's rules use. Nothing here is compiled.
 //
-// Apart from `is_closed`, they're about the text alone, and owe nothing to the state machine. They
-// go by symbols, so they look past a byte-order mark.
+// Apart from those that ask what `count` would find unclosed, they're about the text alone, and owe
+// nothing to the state machine. They go by symbols, so they look past a byte-order mark.
 
 import ./flags { is_mark }
 import ./model { outcome_of }
@@ -17,6 +17,14 @@ pub spec fn is_in_text(before: [u8], brackets: Int) -> Bool {
   0 <= brackets
     and is_closed(before + repeated_byte(']', brackets))
     and last_symbol(before, before.size) != '\\'
+}
+
+// Whether a footnote that opens after `before` stays open through this note, whatever markup is in
+// it, and is then closed by a ].
+pub spec fn is_footnote(before: [u8], note: [u8]) -> Bool {
+  outcome_of(before + "^[" + note).unclosed is some((:footnote, opened))
+    and opened.offset == before.size
+    and is_closed(before + "^[" + note + "]")
 }
 
 // The symbol of the last character before `end`. A text starts as if after a line ending.

@@ -1,0 +1,197 @@
+// Follows the model through a footnote.
+
+import ../flags { is_mark }
+import ../model { State, Sums, outcome_of }
+import ../symbols { byte_in, symbol_in }
+import ../terms { ends_blank_line, has_no_marks, is_footnote, is_in_text, is_in_word, words_in }
+import ./alike { Extra, end_alike }
+import ./hidden { can_open }
+import ./places { later_text_is_unseen, reads_on, state_at }
+
+spec fn words_since(state: State, earlier: State) -> Int {
+  state.section.sums.footnote_words - earlier.section.sums.footnote_words
+}
+
+// Whether the body stands as it did earlier, so that only footnote words have been added.
+spec fn keeps_body(state: State, earlier: State) -> Bool {
+  state.gap == earlier.gap
+    and state.brackets == earlier.brackets
+    and state.is_in_heading == earlier.is_in_heading
+    and state.finished == earlier.finished
+    and words_since(state, earlier) >= 0
+    and state.section.sums
+      == earlier.section.sums.plus(Sums { footnote_words: words_since(state, earlier) })
+}
+
+proof fn body_waits_for_the_close(text: [u8], at: Int) {
+  require 0 <= at <= text.size
+
+  spec state = state_at(text, at)
+  claim if state.phase is :caret(opened) {
+    0 <= opened.offset < at and state == state_at(text, opened.offset + 1)
+  }
+
+  claim if state.note is some(note) {
+    caret = state_at(text, note.opened.offset + 1)
+    caret.phase is :caret(_) and caret.note is none and keeps_body(state, caret)
+  }
+
+  decreases at
+
+  if at > 0 {
+    body_waits_for_the_close(text, at - 1)
+    reads_on(text, at - 1)
+    footnote_opens_or_stays(state_at(text, at - 1), symbol_in(text, at - 1), at - 1)
+  }
+}
+
+proof fn footnote_opens_or_stays(state: State, symbol: u8?, at: Int) {
+  require state.is_sound()
+
+  spec next = state.read(symbol, at)
+  claim if next.phase is :caret(opened) { next == state or opened.offset == at }
+  claim if next.note is some(note) {
+    keeps_body(next, state)
+      and if state.note is some(earlier) {
+        earlier.opened == note.opened
+      } else {
+        state.phase == :caret(note.opened)
+      }
+  }
+
+  unfold state.read(symbol, at)
+}
+
+// The words of the footnote that opens at `opener` and closes at `close`.
+pub spec fn extra_in(text: [u8], opener: Int, close: Int) -> Extra {
+  caret = state_at(text, opener + 1)
+  Extra { section: caret.finished.size, words: words_since(state_at(text, close + 1), caret) }
+}
+
+proof fn footnote_is_like_an_empty_one(before: [u8], note: [u8], after: [u8]) {
+  spec text = before + "^[" + note + "]" + after
+  spec close = before.size + 2 + note.size
+  spec caret = state_at(text, before.size + 1)
+  spec closed = state_at(text, close + 1)
+
+  require caret.phase is :caret(_), caret.note is none, keeps_body(closed, caret)
+  require closed.phase is :text, closed.note is none, not closed.lines.is_blank
+
+  claim end_alike(
+    outcome_of(text),
+    outcome_of(before + "^[]" + after),
+    extra_in(text, before.size, close),
+  )
+
+  emptied = before + "^[]" + after
+  later_text_is_unseen(text, before + "^", before.size + 1)
+  later_text_is_unseen(emptied, before + "^", before.size + 1)
+  empty_footnote_is_read(emptied, before.size)
+  prove text[close + 1..] == emptied[before.size + 3..]
+  alike.outcomes_are_alike(
+    text,
+    close + 1,
+    emptied,
+    before.size + 3,
+    extra_in(text, before.size, close),
+  )
+}
+
+pub proof fn empty_footnote_is_read(text: [u8], opener: Int) {
+  spec caret = state_at(text, opener + 1)
+
+  require 0 <= opener, byte_in(text, opener + 1) == '[', byte_in(text, opener + 2) == ']'
+  require caret.phase is :caret(_), caret.note is none
+
+  claim state_at(text, opener + 3) == State { ..caret, phase: :text, lines: caret.lines.past(']') }
+
+  unfold caret.read(symbol_in(text, opener + 1), opener + 1)
+  unfold state_at(text, opener + 2).read(symbol_in(text, opener + 2), opener + 2)
+}
+
+pub proof fn any_footnote_keeps_the_body(before: [u8], note: [u8], after: [u8]) {
+  spec text = before + "^[" + note + "]" + after
+  spec close = before.size + 2 + note.size
+  spec extra = extra_in(text, before.size, close)
+
+  require is_footnote(before, note), byte_in(after, 0) is not 0x80..=0xbf
+
+  claim extra.words >= 0 and end_alike(outcome_of(text), outcome_of(before + "^[]" + after), extra)
+
+  open = before + "^[" + note
+  later_text_is_unseen(text, open, close)
+  later_text_is_unseen(text, open + "]", close + 1)
+  reads_on(open, close)
+  reads_on(open + "]", close + 1)
+  body_waits_for_the_close(text, close)
+  prove symbol_in(text, close) is some(']')
+  unfold state_at(text, close).read(symbol_in(text, close), close)
+  prove state_at(text, close).note is some(last) and last.opened.offset == before.size
+  footnote_is_like_an_empty_one(before, note, after)
+}
+
+pub proof fn caret_opens(text: [u8], opener: Int) {
+  spec state = state_at(text, opener)
+  spec caret = state_at(text, opener + 1)
+
+  require 0 <= opener, byte_in(text, opener) == '^', can_open(state), state.note is none
+
+  claim caret.phase is :caret(opened) and opened.offset == opener
+  claim caret == State { ..state.settled(), phase: caret.phase, lines: state.lines.past('^') }
+
+  unfold state.read(symbol_in(text, opener), opener)
+}
+
+proof fn prose_footnote_is_followed(text: [u8], opener: Int, end: Int) {
+  spec caret = state_at(text, opener + 1)
+  spec state = state_at(text, end)
+
+  require 0 <= opener, opener + 2 <= end <= text.size, text[opener + 1] == '['
+  require caret.phase is :caret(opened) and opened.offset == opener, caret.note is none
+  require has_no_marks(text, opener + 2, end)
+  require every at in opener + 2..end { not ends_blank_line(text, at) }
+
+  claim state.phase is :text
+    and keeps_body(state, caret)
+    and words_since(state, caret) == words_in(text, opener + 2, end)
+  claim state.note is some(note)
+    and note.opened.offset == opener
+    and note.brackets == 0
+    and note.is_in_word == is_in_word(text, opener + 2, end)
+
+  decreases end - opener
+
+  if end > opener + 2 {
+    prose_footnote_is_followed(text, opener, end - 1)
+    reads_on(text, end - 1)
+    prove not is_mark(byte_in(text, end - 1)) and not ends_blank_line(text, end - 1)
+  }
+
+  unfold state_at(text, end - 1).read(symbol_in(text, end - 1), end - 1)
+}
+
+pub proof fn prose_footnote_has_its_words(before: [u8], note: [u8], after: [u8]) {
+  spec text = before + "^[" + note + "]" + after
+  spec close = before.size + 2 + note.size
+  spec extra = extra_in(text, before.size, close)
+
+  require is_in_text(before, 0), has_no_marks(text, before.size + 2, close)
+  require every at in before.size + 2..close { not ends_blank_line(text, at) }
+
+  claim is_footnote(before, note)
+  claim extra.words == words_in(text, before.size + 2, close)
+  claim end_alike(outcome_of(text), outcome_of(before + "^[]" + after), extra)
+
+  hidden.markup_can_open(text, before, 0)
+  caret_opens(text, before.size)
+  prose_footnote_is_followed(text, before.size, close)
+  prove symbol_in(text, close) is some(']')
+  unfold state_at(text, close).read(symbol_in(text, close), close)
+  footnote_is_like_an_empty_one(before, note, after)
+  open = before + "^[" + note
+  later_text_is_unseen(text, open, close)
+  reads_on(open, close)
+  later_text_is_unseen(open + "]", open, close)
+  reads_on(open + "]", close + 1)
+  prove symbol_in(open + "]", close) is some(']')
+}
