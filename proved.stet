@@ -10,13 +10,14 @@ import ./model { Spot, Stretch, Sums, outcome_of }
 import ./plain
 import ./proofs/alike { Extra, differ_by }
 import ./proofs/prose
+import ./proofs/closed
 import ./proofs/footnotes
 import ./proofs/hidden
 import ./proofs/places
 import ./proofs/pieces { opens_comment }
 import ./terms {
-  ends_blank_line, is_footnote, characters_in, ends_in_word, has_no_marks, words_in, ends_comment,
-  ends_tag, gives_tag_up, is_in_text, opens_tag,
+  ends_in_prose, is_closed_comment, is_closed_tag, ends_blank_line, is_footnote, characters_in,
+  ends_in_word, has_no_marks, words_in, ends_comment, ends_tag, gives_tag_up, is_in_text, opens_tag,
 }
 
 // The counts that a caller gets, whether or not some markup is unclosed.
@@ -127,6 +128,34 @@ pub proof fn a_footnote_adds_its_words(
   footnotes.prose_footnote_has_its_words(before, note, after)
   extra = footnotes.extra_in(text, before.size, end)
   totals_differ(outcome_of(text).sections, outcome_of(emptied).sections, extra)
+}
+
+// After some prose, a closed tag, a closed comment or an empty footnote changes no count, and isn't
+// reported as unclosed.
+pub proof fn closed_markup_counts_for_nothing(
+  text: Str,
+  without: Str,
+  before: Str,
+  markup: Str,
+  after: Str,
+  brackets: Size,
+) {
+  spec close = before.size + markup.size - 1
+
+  require text == before + markup + after, without == before + after
+  require is_in_text(before, brackets), ends_in_prose(before)
+  require is_closed_tag(text, before.size, close)
+    or is_closed_comment(text, before.size, close)
+    or (markup == "^[]" and brackets == 0)
+
+  claim have_same_counts(report_of(text), report_of(without))
+  claim (count(text) succeeds) == (count(without) succeeds)
+
+  closed.markup_changes_nothing(before, markup, after, brackets)
+  totals_differ(outcome_of(text).sections, outcome_of(without).sections, Extra {
+    section: 0,
+    words: 0,
+  })
 }
 
 // A tag is reported if the manuscript ends, or the tag is given up, before it has a > to end it.

@@ -5,7 +5,7 @@
 
 import ./flags { is_mark }
 import ./model { outcome_of }
-import ./proofs/pieces { quotes_in }
+import ./proofs/pieces { opens_comment, quotes_in }
 import ./symbols { Lines, byte_in, symbol_in }
 
 // Whether `count` would find nothing unclosed in these bytes.
@@ -114,4 +114,29 @@ pub spec fn characters_in(text: [u8], start: Int, end: Int) -> Int {
   if end <= start { return 0 }
   characters_in(text, start, end - 1)
     + Int(symbol_in(text, end - 1) is not none | some(' ' | '\n' | '*' | '_'))
+}
+
+// Whether a text ends partway through a line that isn't blank, and not with a mark or an escape
+// sequence, whose meaning would depend on what came next.
+pub spec fn ends_in_prose(before: [u8]) -> Bool {
+  last = last_symbol(before, before.size)
+  last != '\n'
+    and not is_line_blank(before, before.size)
+    and not is_mark(last)
+    and not is_in_command(before, before.size)
+}
+
+pub spec fn is_closed_tag(text: [u8], opener: Int, close: Int) -> Bool {
+  opener < close
+    and opens_tag(text, opener)
+    and ends_tag(text, opener, close)
+    and every at in opener + 1..close {
+      not ends_tag(text, opener, at) and not gives_tag_up(text, opener, at)
+    }
+}
+
+pub spec fn is_closed_comment(text: [u8], opener: Int, close: Int) -> Bool {
+  opens_comment(text, opener)
+    and ends_comment(text, opener, close)
+    and every at in opener + 4..close { not ends_comment(text, opener, at) }
 }
