@@ -192,3 +192,18 @@ pub proof fn unclosed_has_the_counts_before_it(text: Str, unclosed: Unclosed, be
   prove text[..unclosed.offset] == before
   prove unclosed.before == report_of(text)
 }
+
+// The rules above would be empty if no manuscript met their conditions. Any prose is text that
+// markup can open after, and here's an example of each of the others.
+pub proof fn the_conditions_can_be_met(before: Str) {
+  require has_no_marks(before, 0, before.size)
+  claim is_in_text(before, 0)
+  claim ends_in_word("un") and ends_in_prose("a, ")
+  claim is_closed_tag("a<i>", 1, 3) and is_closed_comment("<!---->", 0, 6)
+  claim gives_tag_up("<i\n\n", 0, 3) and gives_tag_up("<i<", 0, 2)
+
+  prose.prose_is_followed(before, before.size)
+  places.reads_on(before, before.size)
+  prove before + repeated_byte(']', 0) == before
+  prove every at in 0..before.size + 1 { terms.last_symbol(before, at) != '\\' }
+}
