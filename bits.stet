@@ -31,13 +31,7 @@ pub inline fn of(block: fn(Block) -> u64) -> Bits {
 
   var bits = [u64(0); block_count]
   for row in 0..rows {
-    invariant every k in 0..row * lanes { bits[k] == block(k) }
-
-    for lane in 0..lanes {
-      invariant every k in 0..row * lanes + lane { bits[k] == block(k) }
-
-      bits[row * lanes + lane] = block(row * lanes + lane)
-    }
+    for lane in 0..lanes { bits[row * lanes + lane] = block(row * lanes + lane) }
   }
 
   bits
@@ -83,12 +77,6 @@ pub inline fn blocks_where(passes: fn(Block) -> Bool) -> u64 {
     }
 
     for lane in 0..lanes {
-      invariant every i in 0..lanes {
-        every k in 0..block_count {
-          has_bit(found[i], k) == (k % lanes == i and k < row * lanes + lane and passes(k))
-        }
-      }
-
       block = row * lanes + lane
       found[lane] = if passes(block) { found[lane] | (u64(1) << block) } else { found[lane] }
     }

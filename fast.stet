@@ -33,6 +33,8 @@ pub fn scan(text: [u8]) -> Tally {
   claim terminates
 
   tally = scan_in_parts(text, text.size.ceil_div(part_size))
+
+  // Both scanners find the model's outcome, and only one tally has that outcome.
   proof machines.outcome_decides(tally, plain.scan(text))
   tally
 }
@@ -147,10 +149,7 @@ fn read(edit machine: Machine, text: [u8], start: Size, end: Size) {
     at = stop
   }
 
-  proof if at < end {
-    model.stopping_is_final(machine.state(), text, at, 0)
-    model.stopping_is_final(machine.state(), text, end, 0)
-  }
+  proof if at < end { model.stopping_is_final(machine.state(), text, at, 0) }
 }
 
 fn step_through(edit machine: Machine, text: [u8], start: Size, end: Size) {
@@ -162,7 +161,6 @@ fn step_through(edit machine: Machine, text: [u8], start: Size, end: Size) {
 
   for at in start..end {
     invariant first.leads_to(machine.state(), text, start, at, 0) and machine.is_sound(at)
-    invariant has_followed(first, machine.state(), text, start, at)
 
     if symbol_at(text, at) is some(symbol) { machine.step(symbol, at) }
   }

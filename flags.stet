@@ -12,6 +12,7 @@ const printed_flag: u8 = 0x80
 const space_flag: u8 = 0x20
 const major_flag: u8 = 0x08
 const minor_flag: u8 = 0x02
+const all_flags = printed_flag | space_flag | major_flag | minor_flag
 
 table flags_of(byte: u8) -> u8 {
   '\n'                        => space_flag + major_flag
@@ -48,7 +49,7 @@ const high_flags = flag_table(0x40)
 
 // Returns a byte's flags, with other bits between them.
 inline fn look_up(byte: u8) -> u8 {
-  claim result & 0xaa == flags_of(byte)
+  claim result & all_flags == flags_of(byte)
 
   entry = if byte & 0x40 != 0 { high_flags[Int(byte & 63)] } else { low_flags[Int(byte & 63)] }
   if i8.wrap(byte) < 0 { entry +% entry } else { entry }
@@ -75,7 +76,9 @@ pub inline fn Flags.read(edit self, bytes: [u8], block: Block) {
 
   var row = [u8(0); block_size]
   for k in 0..block_size {
-    invariant every i in 0..k { row[i] & 0xaa == flags_of(bytes[block * block_size + i]) }
+    invariant every i in 0..k {
+      row[i] & all_flags == flags_of(bytes[block * block_size + i])
+    }
 
     row[k] = look_up(bytes[block * block_size + k])
   }

@@ -3,7 +3,7 @@
 part proofs/machine
 
 import ./counts { Counts }
-import ./model { Note, Outcome, Phase, Spot, State, Stretch, Sums }
+import ./model { Note, Outcome, Phase, Spot, State, Stretch, Sums, max_size }
 import ./symbols { Lines }
 
 // The kinds of markup that have to be closed.
@@ -69,7 +69,7 @@ pub data Machine {
 pub inline fn Machine.step(edit self, symbol: u8, offset: Size) {
   spec was = old self
   spec counted = old @section.counts
-  proved require was.is_sound(offset), offset < 1 << 48
+  proved require was.is_sound(offset), offset < max_size
   claim @state() == was.state().read(symbol, offset)
   claim @is_sound(offset + 1) and @state().weight() <= was.state().weight() + 1 by {
     model.reading_is_sound(was.state(), symbol, offset)
@@ -117,7 +117,7 @@ pub spec fn Machine.is_in_word(self) -> Bool {
 
 // Ends the manuscript.
 pub fn Machine.finish(take self) -> Tally {
-  proved require @is_sound(1 << 48)
+  proved require @is_sound(max_size)
   claim result.outcome() == (old self).state().finish()
   claim never panics
 

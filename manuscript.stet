@@ -82,7 +82,6 @@ pub fn count(manuscript: Str) -> Report fails Unclosed {
 
   tally = fast.scan(manuscript)
   proof places.outcome_is_sound(manuscript)
-  proof machine.outcome_decides(tally, found)
   report = report_on(manuscript, tally.sections)
   opening = tally.unclosed else return report
   fail Unclosed {

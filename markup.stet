@@ -7,7 +7,7 @@ import masks
 import ./bits { Boundary, Offset, Ranges, block_size, holds, window_size }
 import ./flags { is_mark }
 import ./machine { Gap, Machine }
-import ./model { Note, State, Sums }
+import ./model { Note, State, Sums, max_size }
 import ./proofs/pieces { Page, Piece, has_neither, piece_at, quotes_in }
 import ./proofs/totals { Kind, Sets, Totals }
 import ./symbols { byte_in, is_line_blank_at, symbol_at }
@@ -45,7 +45,7 @@ pub simd fn follow(
   require start < window.size < bytes.size
   spec setting = setting_of(old window, bytes, start, machine)
   proved require window.is_ready(bytes, start) and layout.is_closed_from(0)
-  proved require setting.page.is_in_run(setting.first, start), setting.first.weight() <= 1 << 48
+  proved require setting.page.is_in_run(setting.first, start), setting.first.weight() <= max_size
   claim start <= result.end <= window.size and window.is_ready(bytes, result.end)
   claim layout.is_closed_from(result.end)
   claim setting.is_counted(result, sets_of(window), layout, result.end)
@@ -65,11 +65,13 @@ pub simd fn follow(
   var next = window.next_mark, from: Int = start
   proof run_starts(setting, run, sets_of(window), layout)
   loop {
-    invariant setting.has_sets(sets_of(window), from) and window.flags.are_padded()
+    // All that comes before `from` is counted, and the run hasn't touched what comes after it.
+    invariant setting.has_sets(sets_of(window), from)
+
+    // The rest of the window is in the body, or in the footnote that's open.
     invariant layout.is_open_from(from, run.is_in_footnote)
     invariant run.may_go_on(window.paragraph_ends, from, window.size)
     invariant setting.is_counted(run, sets_of(window), layout, from)
-    invariant next <= marks_before(bytes, from)
     decreases window.size - from
 
     next = window.first_mark_from(next, from, proof_only(bytes))
@@ -87,7 +89,6 @@ pub simd fn follow(
     after = if is_for_machine { none } else { run.read_mark(bytes, edit window, edit layout, at) }
     from = after else {
       run.end = at
-      prove setting.is_counted(run, sets_of(window), layout, at)
       break
     }
 
@@ -122,7 +123,8 @@ inline fn Run.read_mark(
   proved require bits.are_occupied(window.paragraph_ends, window.blocks_with_paragraph_ends)
   proved require layout.is_open_from(at, @is_in_footnote),
     @may_go_on(window.paragraph_ends, at, window.size)
-  proved require 0 <= @brackets <= 1 << 49, -window_size <= @printed_brackets <= window_size
+  proved require 0 <= @brackets <= max_size + window_size,
+    -window_size <= @printed_brackets <= window_size
   claim if result is none {
     self == was and sets_of(window) == sets_of(old window) and layout == old layout
   }

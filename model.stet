@@ -8,6 +8,9 @@ part proofs/model
 import ./machine { Dashes, Gap, Markup, TagPart }
 import ./symbols { Lines, symbol_in }
 
+// The most bytes that a text can have.
+pub const max_size = 1 << 48
+
 // These stand for a Place, a Counts, a Section and a Tally.
 pub spec data Spot { line: Int, offset: Int }
 pub spec data Sums { words: Int = 0, footnote_words: Int = 0, spaces: Int = 0, characters: Int = 0 }

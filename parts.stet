@@ -4,7 +4,7 @@
 part proofs/parts
 
 import ./machine { Flow, Gap, Machine, stretches, sums_of }
-import ./model { Note, Outcome, Phase, Spot, State, Stretch }
+import ./model { Note, Outcome, Phase, Spot, State, Stretch, max_size }
 import ./symbols { Lines, is_line_blank_at, line_endings, symbol_in }
 
 // Where a part starts. The guess is that it's at the start of a line, with no markup open.
@@ -50,9 +50,9 @@ pub fn Cut.fits(self, machine: Machine) -> Bool {
 
 // Adds what was found from a cut on to a machine that fits the cut.
 pub fn join(edit machine: Machine, take later: Machine) {
-  proved require machine.is_sound(1 << 48),
-    later.is_sound(1 << 48),
-    machine.state().weight() + later.state().weight() <= 1 << 48
+  proved require machine.is_sound(max_size),
+    later.is_sound(max_size),
+    machine.state().weight() + later.state().weight() <= max_size
   claim machine.state() == joined((old machine).state(), (old later).state())
   claim 1 <= machine.opened.line <= machine.line
   claim never panics
@@ -77,24 +77,17 @@ pub fn join(edit machine: Machine, take later: Machine) {
 }
 
 fn renumber_lines(edit machine: Machine, lines_before: Int) {
-  proved require machine.is_sound(1 << 48), 0 <= lines_before <= 1 << 48
+  proved require machine.is_sound(max_size), 0 <= lines_before <= max_size
   claim machine.state() == renumbered_state((old machine).state(), lines_before)
   claim machine.opened.line == old machine.opened.line + lines_before
   claim never panics
 
-  spec was = machine.finished
   machine.line += lines_before
   machine.opened.line += lines_before
   if edit machine.mode is :stopped(opening) { opening.place.line += lines_before }
   if edit machine.footnote is some(footnote) { footnote.opened.line += lines_before }
   if edit machine.section.heading is some(heading) { heading.line += lines_before }
-  for at, edit section in machine.finished {
-    invariant every i in 0..at {
-      machine.finished[i].stretch() == renumbered_section(was[i].stretch(), lines_before)
-    }
-
-    invariant every i in at..was.size { machine.finished[i] == was[i] }
-
+  for edit section in machine.finished {
     if edit section.heading is some(heading) { heading.line += lines_before }
   }
 }

@@ -1,23 +1,23 @@
 // The rules that `count` keeps, for every manuscript. Nothing here is compiled.
 //
-// terms.stet defines the terms that they use, from the text alone.
+// terms.stet defines the terms that they use.
 
 part proofs/reports
 
-import ./manuscript { Chapter, Counts, Report, Unclosed, count }
 import ./machine { sums_of }
+import ./manuscript { Chapter, Counts, Report, Unclosed, count }
 import ./model { Spot, Stretch, Sums, outcome_of }
 import ./plain
 import ./proofs/alike { Extra, differ_by }
-import ./proofs/prose
 import ./proofs/closed
 import ./proofs/footnotes
 import ./proofs/hidden
-import ./proofs/places
 import ./proofs/pieces { opens_comment }
+import ./proofs/places
+import ./proofs/prose
 import ./terms {
-  ends_in_prose, is_closed_comment, is_closed_tag, ends_blank_line, is_footnote, characters_in,
-  ends_in_word, has_no_marks, words_in, ends_comment, ends_tag, gives_tag_up, is_in_text, opens_tag,
+  characters_in, ends_blank_line, ends_comment, ends_in_prose, ends_in_word, ends_tag, gives_tag_up,
+  has_no_marks, is_closed_comment, is_closed_tag, is_footnote, is_in_text, opens_tag, words_in,
 }
 
 // The counts that a caller gets, whether or not some markup is unclosed.
@@ -25,7 +25,6 @@ pub fn report_of(text: Str) -> Report {
   claim has_sums(result, outcome_of(text).sections)
 
   report = count(text) catch unclosed { unclosed.before }
-  proof places.outcome_is_sound(text)
   prove outcome_of(text).sections == machine.stretches(plain.scan(text).sections)
   spec sections = outcome_of(text).sections
   proof chapters_add_up(
@@ -63,7 +62,8 @@ pub proof fn each_word_is_counted_once(text: Str) {
   prove count(text) == report_of(text)
 }
 
-// In any manuscript, an emphasis marker that comes after part of a word changes no count.
+// In any manuscript, an emphasis marker changes no count if it comes after a letter, a digit or a
+// character beyond ASCII, other than at the end of an escape sequence.
 pub proof fn emphasis_does_not_split_a_word(
   marked: Str,
   unmarked: Str,
@@ -77,10 +77,7 @@ pub proof fn emphasis_does_not_split_a_word(
   claim (count(marked) succeeds) == (count(unmarked) succeeds)
 
   prose.marker_changes_nothing(before, marker, after)
-  totals_differ(outcome_of(marked).sections, outcome_of(unmarked).sections, Extra {
-    section: 0,
-    words: 0,
-  })
+  totals_differ(outcome_of(marked).sections, outcome_of(unmarked).sections, Extra {})
 }
 
 // Whatever is written in a footnote, it changes nothing in the total but the footnote words.
@@ -152,10 +149,7 @@ pub proof fn closed_markup_counts_for_nothing(
   claim (count(text) succeeds) == (count(without) succeeds)
 
   closed.markup_changes_nothing(before, markup, after, brackets)
-  totals_differ(outcome_of(text).sections, outcome_of(without).sections, Extra {
-    section: 0,
-    words: 0,
-  })
+  totals_differ(outcome_of(text).sections, outcome_of(without).sections, Extra {})
 }
 
 // A tag is reported if the manuscript ends, or the tag is given up, before it has a > to end it.
@@ -189,7 +183,6 @@ pub proof fn unclosed_has_the_counts_before_it(text: Str, unclosed: Unclosed, be
     offset: unclosed.offset,
   })
 
-  prove text[..unclosed.offset] == before
   prove unclosed.before == report_of(text)
 }
 
@@ -204,6 +197,5 @@ pub proof fn the_conditions_can_be_met(before: Str) {
 
   prose.prose_is_followed(before, before.size)
   places.reads_on(before, before.size)
-  prove before + repeated_byte(']', 0) == before
   prove every at in 0..before.size + 1 { terms.last_symbol(before, at) != '\\' }
 }

@@ -6,7 +6,7 @@ import ./bits { Boundary, Offset, window_size }
 import ./counts { Counts }
 import ./machine { Flow, Footnote, Gap, Machine, Place, sums_of }
 import ./markup { Layout, Run, Setting, page_of, sets_of, setting_of }
-import ./model { Sums }
+import ./model { Sums, max_size }
 import ./proofs/totals { Sets }
 import ./symbols { is_line_blank_at }
 import ./window { Window }
@@ -116,7 +116,7 @@ inline fn count_body(
 inline fn count_footnotes(edit machine: Machine, window: Window, layout: Layout) -> Gap {
   spec sets = sets_of(window)
   spec found = sets.totals(layout.footnotes, old machine.flow.gap, window_size)
-  proved require sets.are_apart(layout.footnotes), machine.section.counts.footnote_words <= 1 << 48
+  proved require sets.are_apart(layout.footnotes), machine.section.counts.footnote_words <= max_size
   claim (result is :nothing) == (found.gap is :nothing)
   claim sums_of(machine.section.counts)
     == sums_of(old machine.section.counts).plus(Sums { footnote_words: found.words })

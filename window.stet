@@ -79,15 +79,7 @@ inline fn read_blocks(edit flags: Flags, bytes: [u8], blocks: BlockCount) {
     flags.read(bytes, block)
   }
 
-  for block in blocks..block_count {
-    invariant every at in 0..block * block_size {
-      flags.are_at(at, flags_at(bytes, blocks * block_size, at))
-    }
-
-    invariant flags.block(block_count) == (old flags).block(block_count)
-
-    flags.clear(block)
-  }
+  for block in blocks..block_count { flags.clear(block) }
 }
 
 // Takes a second look at each block that has a doubtful byte.
@@ -103,17 +95,14 @@ inline fn Window.find_breaks_and_spaces(edit self, bytes: [u8], blocks: BlockCou
 
   @breaks = bits.of(k => @flags.line_feeds(k))
   var doubtful_blocks = bits.blocks_where(k => @flags.doubts(k) != 0)
-  prove every at in 0..window_size { holds(@breaks, at) == @flags.is_line_feed(at) }
   prove every at in 0..size { @flags.are_nearly_right(bytes, at) } by {
     flags.flags_are_nearly_right(@flags, bytes, at)
   }
 
-  prove has_marks_and_ink(@flags.major, @flags.minor, bytes, size)
   prove every at in 0..size {
     if flags.needs_correcting(bytes, at) { has_bit(doubtful_blocks, at / block_size) }
   } by {
     flags.the_rest_are_doubted(@flags, bytes, at)
-    prove has_bit(@flags.doubts(at / block_size), at % block_size)
   }
 
   prove every k in blocks..block_count { not has_bit(doubtful_blocks, k) } by {
@@ -130,7 +119,6 @@ inline fn Window.find_breaks_and_spaces(edit self, bytes: [u8], blocks: BlockCou
       }
     }
 
-    invariant @flags.are_padded()
     decreases doubtful_blocks
 
     @correct(bytes, masks.first_set_bit(doubtful_blocks))
@@ -145,7 +133,6 @@ inline fn Window.find_paragraph_ends(edit self, bytes: ProofOnly<List<u8>>, bloc
   proved require has_marks_and_ink(@flags.major, @flags.minor, bytes, size)
   claim has_lines(@breaks, @paragraph_ends, bytes, @first_lines(), size)
   claim bits.are_occupied(@paragraph_ends, @blocks_with_paragraph_ends)
-
   claim never panics
 
   ink = bits.of(k => @flags.printed[k] | (@flags.major[k] & ~@flags.spaces[k]))
@@ -198,14 +185,10 @@ pub inline fn Window.first_mark_from(
   var next = index
   proof mark_is_in_order(@marks, bytes, @size, next, from)
   while @marks[next] < from {
-    invariant next <= marks_before(bytes, from)
-    invariant (@marks[next] < from) == (next < marks_before(bytes, from))
-
     next += 1
     proof mark_is_in_order(@marks, bytes, @size, next, from)
   }
 
-  proof mark_is_in_order(@marks, bytes, @size, next, from)
   next
 }
 
@@ -223,10 +206,6 @@ inline fn Window.list_marks(edit self, bytes: ProofOnly<List<u8>>, blocks: Block
   }
 
   prove every k in blocks..block_count { not has_bit(marked_blocks, k) } by {
-    prove every bit in 0..64 {
-      not (holds(@flags.major, k * block_size + bit) and holds(@flags.minor, k * block_size + bit))
-    }
-
     prove every bit in 0..64 { not has_bit(@flags.marks(k), bit) }
   }
 
@@ -248,7 +227,6 @@ inline fn Window.list_marks(edit self, bytes: ProofOnly<List<u8>>, blocks: Block
     spec done = block + 1
   }
 
-  prove every at in done * block_size..size { not is_mark(byte_in(bytes, at)) }
   proof marks_add_up(bytes, done * block_size, size)
   proof marks_add_up(bytes, @size, size)
   @marks[count] = u16(@size)
@@ -281,7 +259,6 @@ inline fn list_block(
   loop {
     invariant 0 <= from <= 64 and slot == marks_before(bytes, start + from)
     invariant every bit in 0..64 { has_bit(left, bit) == (bit >= from and has_bit(marks, bit)) }
-    invariant every i in 0..slot { is_nth_mark(bytes, i, list[i]) }
     decreases left
 
     spec was_left = left
@@ -294,10 +271,7 @@ inline fn list_block(
       invariant left <= was_left and (k == 0 or left == 0 or left < was_left)
 
       next = masks.first_set_bit(left)
-      prove every at in start + from..start + next { not is_mark(byte_in(bytes, at)) } by {
-        prove not has_bit(left, at - start)
-      }
-
+      prove every at in start + from..start + next { not is_mark(byte_in(bytes, at)) }
       proof marks_add_up(bytes, start + from, start + next)
       list[slot + k] = u16(block * block_size + next)
       spec from = if left == 0 { from } else { next + 1 }
@@ -308,16 +282,12 @@ inline fn list_block(
     if left == 0 { break }
   }
 
-  prove every at in start + from..start + block_size { not is_mark(byte_in(bytes, at)) } by {
-    prove not has_bit(left, at - start)
-  }
-
+  prove every at in start + from..start + block_size { not is_mark(byte_in(bytes, at)) }
   proof marks_add_up(bytes, start + from, start + block_size)
   prove every bit in 0..65 {
     marks_before(bytes, start + bit) == count + count_ones(marks, bit)
   }
 
-  prove marks_before(bytes, start + 64) == count + count_ones(marks, 64)
   count + marks.count_ones()
 }
 

@@ -29,7 +29,7 @@ pub spec fn bare(state: State) -> State {
 }
 
 // Some more footnote words, and the index of the section that has them.
-pub spec data Extra { section: Int, words: Int }
+pub spec data Extra { section: Int = 0, words: Int = 0 }
 
 pub spec fn Extra.in_section(self, index: Int) -> Sums {
   Sums { footnote_words: if index == @section { @words } else { 0 } }
@@ -64,9 +64,6 @@ proof fn states_stay_alike(
 ) {
   require are_alike(state, other, extra)
   claim are_alike(state.read(symbol, at), other.read(symbol, other_at), extra)
-
-  unfold state.read(symbol, at)
-  unfold other.read(symbol, other_at)
 }
 
 proof fn the_rest_is_alike(text: [u8], at: Int, other: [u8], other_at: Int, extra: Extra) {
@@ -76,7 +73,6 @@ proof fn the_rest_is_alike(text: [u8], at: Int, other: [u8], other_at: Int, extr
   decreases text.size - at
 
   if at < text.size {
-    symbols.symbol_is_the_same(text, at, 0)
     symbols.symbol_is_the_same(other, other_at, 0)
     states_stay_alike(
       state_at(text, at),
@@ -86,7 +82,6 @@ proof fn the_rest_is_alike(text: [u8], at: Int, other: [u8], other_at: Int, extr
       at,
       other_at,
     )
-    prove text[at + 1..] == other[other_at + 1..]
     the_rest_is_alike(text, at + 1, other, other_at + 1, extra)
   }
 }

@@ -85,11 +85,8 @@ proof fn block_is_led(leaders: Bits, followers: Bits, was_led: Bool, block: Bloc
 
   prove every bit in 0..64 {
     not (has_bit(leaders[block], bit) and has_bit(followers[block], bit))
-  } by {
-    prove not (holds(leaders, start + bit) and holds(followers, start + bit))
   }
 
-  prove leaders[block] & followers[block] == 0
   prove every bit in 0..64 {
     has_bit(borrowed, bit) == is_led_at(leaders, followers, was_led, start + bit)
   } by {
@@ -118,8 +115,6 @@ proof fn blocks_are_led(
   claim ((ends_led | u64(was_led)) > ends_followed)
     == is_led_at(leaders, followers, was_led, window_size)
 
-  prove every k in 0..64 { not (has_bit(ends_led, k) and has_bit(ends_followed, k)) }
-  prove ends_led & ends_followed == 0
   prove every k in 0..block_count {
     has_bit(borrows(ends_led, ends_followed, was_led), k)
       == is_led_at(leaders, followers, was_led, k * block_size)

@@ -22,7 +22,6 @@ proof fn comment_is_passed(text: [u8], opener: Int, close: Int) {
   claim state_at(text, close + 1) == waiting(text, opener, :text, close + 1)
 
   hidden.comment_is_followed(text, opener, close)
-  unfold state_at(text, close).read(symbol_in(text, close), close)
 }
 
 pub proof fn markup_changes_nothing(before: [u8], markup: [u8], after: [u8], brackets: Int) {
@@ -34,16 +33,14 @@ pub proof fn markup_changes_nothing(before: [u8], markup: [u8], after: [u8], bra
     or is_closed_comment(text, before.size, close)
     or (markup == "^[]" and brackets == 0)
 
-  claim end_alike(outcome_of(text), outcome_of(before + after), Extra { section: 0, words: 0 })
+  claim end_alike(outcome_of(text), outcome_of(before + after), Extra {})
 
-  state = state_at(before, before.size)
   hidden.markup_can_open(text, before, brackets)
   later_text_is_unseen(text, before, before.size)
   later_text_is_unseen(before + after, before, before.size)
   reads_on(before, before.size)
   hidden.phase_fits_the_text(before, before.size)
   prose.command_fits_the_text(before, before.size)
-  prove state.phase is :text and not state.lines.is_blank
   if is_closed_tag(text, before.size, close) {
     tag_is_passed(text, before.size, close)
   } else if is_closed_comment(text, before.size, close) {
@@ -53,11 +50,5 @@ pub proof fn markup_changes_nothing(before: [u8], markup: [u8], after: [u8], bra
     footnotes.empty_footnote_is_read(text, before.size)
   }
 
-  passed = state_at(text, close + 1)
-  prove passed == (State { ..state, lines: passed.lines }) and not passed.lines.is_blank
-  prove text[close + 1..] == (before + after)[before.size..]
-  alike.outcomes_are_alike(text, close + 1, before + after, before.size, Extra {
-    section: 0,
-    words: 0,
-  })
+  alike.outcomes_are_alike(text, close + 1, before + after, before.size, Extra {})
 }

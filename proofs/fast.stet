@@ -50,7 +50,6 @@ proof fn hidden_text_is_skipped(machine: Machine, text: [u8], start: Int, end: I
 
   if start < end {
     hidden_text_is_skipped(machine, text, start, end - 1)
-    prove text[end - 1] is not '\r' | '\n' | '<' | '>' | '"' | '(' | ')' | '-'
     prove state.read(symbols.symbol_in(text, end - 1), end - 1) == state
   }
 }

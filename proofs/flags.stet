@@ -80,8 +80,6 @@ pub spec fn needs_correcting(text: [u8], at: Int) -> Bool {
 pub proof fn flags_are_nearly_right(flags: Flags, text: [u8], at: Int) {
   require 0 <= at < text.size, flags.are_at(at, flags_of(text[at]))
   claim flags.are_nearly_right(text, at)
-
-  unfold symbol_in(text, at)
 }
 
 pub proof fn the_rest_are_doubted(flags: Flags, text: [u8], at: Int) {

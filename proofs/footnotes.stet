@@ -87,7 +87,6 @@ proof fn footnote_is_like_an_empty_one(before: [u8], note: [u8], after: [u8]) {
   later_text_is_unseen(text, before + "^", before.size + 1)
   later_text_is_unseen(emptied, before + "^", before.size + 1)
   empty_footnote_is_read(emptied, before.size)
-  prove text[close + 1..] == emptied[before.size + 3..]
   alike.outcomes_are_alike(
     text,
     close + 1,
@@ -104,9 +103,6 @@ pub proof fn empty_footnote_is_read(text: [u8], opener: Int) {
   require caret.phase is :caret(_), caret.note is none
 
   claim state_at(text, opener + 3) == State { ..caret, phase: :text, lines: caret.lines.past(']') }
-
-  unfold caret.read(symbol_in(text, opener + 1), opener + 1)
-  unfold state_at(text, opener + 2).read(symbol_in(text, opener + 2), opener + 2)
 }
 
 pub proof fn any_footnote_keeps_the_body(before: [u8], note: [u8], after: [u8]) {
@@ -138,8 +134,6 @@ pub proof fn caret_opens(text: [u8], opener: Int) {
 
   claim caret.phase is :caret(opened) and opened.offset == opener
   claim caret == State { ..state.settled(), phase: caret.phase, lines: state.lines.past('^') }
-
-  unfold state.read(symbol_in(text, opener), opener)
 }
 
 proof fn prose_footnote_is_followed(text: [u8], opener: Int, end: Int) {

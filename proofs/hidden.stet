@@ -48,10 +48,7 @@ proof fn brackets_close_nothing_hidden(text: [u8], start: Int, end: Int) {
   claim if is_hidden(state_at(text, start)) { is_hidden(state_at(text, end)) }
   decreases end - start
 
-  if start < end {
-    brackets_close_nothing_hidden(text, start, end - 1)
-    unfold state_at(text, end - 1).read(symbol_in(text, end - 1), end - 1)
-  }
+  if start < end { brackets_close_nothing_hidden(text, start, end - 1) }
 }
 
 pub proof fn markup_can_open(text: [u8], before: [u8], brackets: Int) {
@@ -60,7 +57,6 @@ pub proof fn markup_can_open(text: [u8], before: [u8], brackets: Int) {
   claim if brackets == 0 { state_at(text, before.size).note is none }
 
   closed = before + repeated_byte(']', brackets)
-  later_text_is_unseen(text, before, before.size)
   later_text_is_unseen(closed, before, before.size)
   brackets_close_nothing_hidden(closed, before.size, closed.size)
   reads_on(closed, closed.size)
@@ -82,7 +78,6 @@ proof fn angle_opens(text: [u8], opener: Int) {
     == waiting(text, opener, :angle(spot_of(text, opener)), opener + 1)
 
   reads_on(text, opener)
-  unfold state_at(text, opener).read(symbol_in(text, opener), opener)
 }
 
 pub proof fn tag_is_followed(text: [u8], opener: Int, end: Int) {
@@ -107,17 +102,7 @@ pub proof fn tag_is_followed(text: [u8], opener: Int, end: Int) {
 
   decreases end - opener
 
-  unfold state_at(text, end - 1).read(symbol_in(text, end - 1), end - 1)
-  if end == opener + 2 {
-    angle_opens(text, opener)
-    prove quotes_in(text, opener, opener + 1) == 0
-  } else {
-    tag_is_followed(text, opener, end - 1)
-    prove not ends_tag(text, opener, end - 1)
-    if not gives_tag_up(text, opener, end - 1) and state_at(text, end - 1).phase is :tag(_, _) {
-      prove state_at(text, end) == waiting(text, opener, :tag(opened, part), end)
-    }
-  }
+  if end == opener + 2 { angle_opens(text, opener) } else { tag_is_followed(text, opener, end - 1) }
 }
 
 pub proof fn tag_is_unclosed(text: [u8], opener: Int, brackets: Int, end: Int) {
@@ -133,9 +118,7 @@ pub proof fn tag_is_unclosed(text: [u8], opener: Int, brackets: Int, end: Int) {
   if end == text.size {
     reads_on(text, end)
   } else {
-    prove state_at(text, end + 1).phase == :stopped(:tag, spot_of(text, opener)) by {
-      unfold state_at(text, end).read(symbol_in(text, end), end)
-    }
+    prove state_at(text, end + 1).phase == :stopped(:tag, spot_of(text, opener))
 
     reads_on(text, end + 1)
     model.stopping_is_final(state_at(text, end + 1), text, end + 1, 0)

@@ -83,9 +83,4 @@ pub spec fn Machine.is_sound(self, size: Int) -> Bool {
 pub proof fn outcome_decides(tally: Tally, other: Tally) {
   require tally.outcome() == other.outcome()
   claim tally == other
-
-  prove tally.sections.size == other.sections.size
-  prove every i in 0..tally.sections.size { tally.sections[i] == other.sections[i] } by {
-    prove stretches(tally.sections)[i] == stretches(other.sections)[i]
-  }
 }

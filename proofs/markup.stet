@@ -129,7 +129,6 @@ proof fn run_starts(setting: Setting, run: Run, sets: Sets, layout: Layout) {
     0,
     start,
   )
-  prove setting.state_at(run, sets, layout, start) == setting.first
 }
 
 proof fn prose_is_counted(
@@ -238,9 +237,7 @@ proof fn piece_is_counted(setting: Setting, was: Progress, now: Progress, at: In
   earlier = setting.state_at(was.run, was.sets, was.layout, at)
   pieces.piece_is_read(setting.page, earlier, piece, at, after)
   prove setting.state_at(now.run, now.sets, now.layout, after)
-      == setting.page.past_piece(earlier, piece, at, after) by {
-    cases piece
-  }
+    == setting.page.past_piece(earlier, piece, at, after)
 }
 
 proof fn run_ends(setting: Setting, run: Run, sets: Sets, was: Layout, layout: Layout, end: Int) {
@@ -251,11 +248,6 @@ proof fn run_ends(setting: Setting, run: Run, sets: Sets, was: Layout, layout: L
   }
 
   claim setting.is_counted(run, sets, layout, end)
-
-  totals.skipping_adds_nothing(sets, was.body, sets, layout.body, setting.first.gap, end, end)
-  totals.skipping_adds_nothing(
-    sets, was.footnotes, sets, layout.footnotes, setting.first_gap, end, end,
-  )
 }
 
 proof fn quotes_are_counted(bytes: [u8], start: Int, at: Int, quotes: u64, size: Int) {

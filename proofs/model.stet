@@ -107,7 +107,6 @@ pub proof fn earlier_text_is_unseen(state: State, text: [u8], origin: Int, at: I
   decreases text.size - origin - at
 
   if origin + at < text.size {
-    symbols.symbol_is_the_same(text, origin, at)
     earlier_text_is_unseen(
       state.read(symbol_in(text, origin + at), origin + at),
       text,

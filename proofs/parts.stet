@@ -84,17 +84,11 @@ spec fn joined_outcome(earlier: State, later: Outcome) -> Outcome {
 proof fn renumbering_can_wait(state: State, lines_before: Int, symbol: u8?, offset: Int) {
   claim renumbered_state(state, lines_before).read(symbol, offset)
     == renumbered_state(state.read(symbol, offset), lines_before)
-
-  unfold state.read(symbol, offset)
-  unfold renumbered_state(state, lines_before).read(symbol, offset)
 }
 
 proof fn appending_can_wait(earlier: State, later: State, symbol: u8?, offset: Int) {
   claim appended_state(earlier, later).read(symbol, offset)
     == appended_state(earlier, later.read(symbol, offset))
-
-  unfold later.read(symbol, offset)
-  unfold appended_state(earlier, later).read(symbol, offset)
 }
 
 proof fn joining_can_wait(earlier: State, later: State, text: [u8], at: Int) {
@@ -127,6 +121,5 @@ pub proof fn join_reads_on(cut: Cut, machine: Machine, later: State, text: [u8],
   prove joined(machine.state(), cut.guess().state()) == machine.state()
 
   joining_can_wait(machine.state(), cut.guess().state(), text, cut.offset)
-  joining_can_wait(machine.state(), later, text, end)
   joining_is_sound(machine.state(), later)
 }

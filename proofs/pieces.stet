@@ -68,12 +68,8 @@ pub proof fn prose_is_read(page: Page, state: State, at: Int) {
   claim page.leads(state, at, page.past_prose(state, at), at + 1)
 
   byte_is_read(page, state, at)
-  unfold state.read(symbol_in(page.bytes, at), page.origin + at)
   if page.bytes[at] == '\r' and byte_in(page.bytes, at + 1) == '\n' {
-    prove page.past_prose(state, at) == state.spaced()
     space_before_break(page, state, at + 1)
-  } else {
-    prove page.past_prose(state, at) == page.next(state, at)
   }
 }
 
@@ -82,13 +78,9 @@ proof fn space_before_break(page: Page, state: State, at: Int) {
   claim state.spaced().outcome(page.bytes, at, page.origin)
     == state.outcome(page.bytes, at, page.origin)
 
-  unfold state.read(symbol_in(page.bytes, at), page.origin + at)
   unfold state.spaced().read(symbol_in(page.bytes, at), page.origin + at)
   if state.note is not none and state.lines.is_blank {
     model.stopping_is_final(page.next(state, at), page.bytes, at + 1, page.origin)
-    model.stopping_is_final(page.next(state.spaced(), at), page.bytes, at + 1, page.origin)
-  } else {
-    prove page.next(state.spaced(), at) == page.next(state, at)
   }
 }
 
@@ -218,7 +210,7 @@ pub proof fn piece_is_read(page: Page, state: State, piece: Piece, at: Int, afte
   if piece is :footnote_start | :escaped_mark {
     prove second == last
   } else if piece is :footnote_end | :left_bracket {
-    prove first == last
+    prove first == last  // These are done in one step.
   } else if piece is :right_bracket | :lone_backslash | :printed_mark {
     prove first.settled() == last
     mark_is_settled(page, first, after)
@@ -249,12 +241,7 @@ proof fn mark_is_settled(page: Page, state: State, at: Int) {
   claim page.leads(state, at, state.settled(), at)
 
   if symbol_in(page.bytes, at) is none {
-    prove page.next(state, at) == state and page.next(state.settled(), at) == state.settled()
     prove page.next(state.settled(), at + 1) == page.next(state, at + 1)
-    unfold state.outcome(page.bytes, at, page.origin) 2
-    unfold state.settled().outcome(page.bytes, at, page.origin) 2
-  } else {
-    prove page.next(state.settled(), at) == page.next(state, at)
   }
 }
 
@@ -268,7 +255,6 @@ proof fn target_is_skipped(page: Page, state: State, opened: Spot, start: Int, e
   if start < end {
     target_is_skipped(page, state, opened, start, end - 1)
     byte_is_read(page, page.moved(state, end - 1), end - 1)
-    prove page.next(page.moved(state, end - 1), end - 1) == page.moved(state, end)
   }
 }
 
@@ -292,7 +278,7 @@ proof fn tag_is_skipped(page: Page, state: State, opened: Spot, start: Int, end:
   }
 }
 
-// Returns the state in a comment after its first few bytes, none of which is a >.
+// The state at an offset of a comment that has had no > since `start`.
 spec fn Page.in_comment(self, state: State, opened: Spot, start: Int, at: Int) -> State {
   @moved(state.in_phase(:comment(opened, model.dashes_before(@bytes, start, at))), at)
 }
@@ -306,8 +292,6 @@ proof fn comment_is_skipped(page: Page, state: State, opened: Spot, start: Int, 
   if start < end {
     comment_is_skipped(page, state, opened, start, end - 1)
     byte_is_read(page, page.in_comment(state, opened, start, end - 1), end - 1)
-    prove page.next(page.in_comment(state, opened, start, end - 1), end - 1)
-      == page.in_comment(state, opened, start, end)
   }
 }
 
@@ -321,28 +305,16 @@ proof fn comment_is_read(page: Page, state: State, at: Int, close: Int) {
   dash = page.moved(state.in_phase(:tag(opened, :bang_dash)), at + 3)
   inside = page.moved(state.in_phase(:comment(opened, :zero)), at + 4)
   last = page.in_comment(inside, opened, at + 4, close)
-  prove page.leads(state, at, angle, at + 1) by {
-    byte_is_read(page, state, at)
-    prove page.next(state, at) == angle
-  }
 
-  prove page.leads(angle, at + 1, bang, at + 2) by {
-    byte_is_read(page, angle, at + 1)
-    prove page.next(angle, at + 1) == bang
-  }
-
-  prove page.leads(bang, at + 2, dash, at + 3) by {
-    byte_is_read(page, bang, at + 2)
-    prove page.next(bang, at + 2) == dash
-  }
-
-  prove page.leads(dash, at + 3, inside, at + 4) by {
-    byte_is_read(page, dash, at + 3)
-    prove page.next(dash, at + 3) == inside
-  }
+  // The opener takes the model through these states, a byte at a time.
+  prove page.next(state, at) == angle and page.next(angle, at + 1) == bang
+  prove page.next(bang, at + 2) == dash and page.next(dash, at + 3) == inside
+  byte_is_read(page, state, at)
+  byte_is_read(page, angle, at + 1)
+  byte_is_read(page, bang, at + 2)
+  byte_is_read(page, dash, at + 3)
 
   comment_is_skipped(page, inside, opened, at + 4, close)
-  prove model.dashes_before(page.bytes, at + 4, close - 1) is not :zero
   prove model.dashes_before(page.bytes, at + 4, close) is :two
   byte_is_read(page, last, close)
   prove page.next(last, close) == page.moved(state, close + 1)
@@ -354,9 +326,5 @@ proof fn command_is_skipped(page: Page, state: State, start: Int, end: Int) {
   claim page.leads(state, start, page.moved(state, end), end)
   decreases end - start
 
-  if start < end {
-    command_is_skipped(page, state, start, end - 1)
-    byte_is_read(page, page.moved(state, end - 1), end - 1)
-    prove page.next(page.moved(state, end - 1), end - 1) == page.moved(state, end)
-  }
+  if start < end { command_is_skipped(page, state, start, end - 1) }
 }

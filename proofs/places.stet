@@ -49,13 +49,7 @@ pub proof fn later_text_is_unseen(text: [u8], before: [u8], at: Int) {
   claim state_at(before, at) == state_at(text, at)
   decreases at
 
-  if at > 0 {
-    later_text_is_unseen(text, before, at - 1)
-    prove symbol_in(before, at - 1) == symbol_in(text, at - 1) by {
-      unfold symbol_in(before, at - 1)
-      unfold symbol_in(text, at - 1)
-    }
-  }
+  if at > 0 { later_text_is_unseen(text, before, at - 1) }
 }
 
 pub spec fn is_cut_after(text: [u8], before: [u8]) -> Bool {

@@ -28,7 +28,7 @@ pub proof fn marker_changes_nothing(before: [u8], marker: u8, after: [u8]) {
 
   require ends_in_word(before), marker is '*' | '_', byte_in(after, 0) is not 0x80..=0xbf
 
-  claim end_alike(outcome_of(marked), outcome_of(before + after), Extra { section: 0, words: 0 })
+  claim end_alike(outcome_of(marked), outcome_of(before + after), Extra {})
 
   state = state_at(before, before.size)
   reads_on(before, before.size)
@@ -36,12 +36,8 @@ pub proof fn marker_changes_nothing(before: [u8], marker: u8, after: [u8]) {
   command_fits_the_text(before, before.size)
   later_text_is_unseen(marked, before, before.size)
   later_text_is_unseen(before + after, before, before.size)
-  prove state.read(marker, before.size) == state by { unfold state.read(marker, before.size) }
-  prove state_at(marked, before.size + 1) == state
-  alike.outcomes_are_alike(marked, before.size + 1, before + after, before.size, Extra {
-    section: 0,
-    words: 0,
-  })
+  prove state.read(marker, before.size) == state
+  alike.outcomes_are_alike(marked, before.size + 1, before + after, before.size, Extra {})
 }
 
 pub proof fn prose_is_followed(text: [u8], end: Int) {
@@ -59,6 +55,5 @@ pub proof fn prose_is_followed(text: [u8], end: Int) {
   if end > 0 {
     prose_is_followed(text, end - 1)
     prove not is_mark(byte_in(text, end - 1))
-    unfold state_at(text, end - 1).read(symbol_in(text, end - 1), end - 1)
   }
 }

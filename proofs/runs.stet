@@ -3,7 +3,7 @@
 part of runs
 
 spec fn has_room(counts: Counts) -> Bool {
-  sums_of(counts).is_sensible() and counts.characters_without_spaces <= 1 << 48
+  sums_of(counts).is_sensible() and counts.characters_without_spaces <= max_size
 }
 
 proof fn run_is_totaled(setting: Setting, run: Run, sets: Sets, layout: Layout) {

@@ -77,9 +77,6 @@ pub proof fn blank_since(first: Lines, text: [u8], start: Int, end: Int) {
 pub proof fn symbol_is_the_same(text: [u8], origin: Int, at: Int) {
   require 0 <= origin <= text.size, 0 <= at
   claim symbol_in(text[origin..], at) == symbol_in(text, origin + at)
-
-  unfold symbol_in(text[origin..], at)
-  unfold symbol_in(text, origin + at)
 }
 
 pub proof fn lines_carry_on(first: Lines, text: [u8], origin: Int, start: Int, end: Int) {
@@ -88,8 +85,5 @@ pub proof fn lines_carry_on(first: Lines, text: [u8], origin: Int, start: Int, e
     == first.after(text[origin..], 0, end - origin)
   decreases end - start
 
-  if start < end {
-    lines_carry_on(first, text, origin, start, end - 1)
-    symbol_is_the_same(text, origin, end - 1 - origin)
-  }
+  if start < end { lines_carry_on(first, text, origin, start, end - 1) }
 }

@@ -76,7 +76,6 @@ pub proof fn one_byte_is_added(
   claim sets.totals(ranges, gap, end) == was.totals(had, gap, start).past(sets.kind(ranges, one))
 
   skipping_adds_nothing(was, had, sets, ranges, gap, start, one)
-  skipping_adds_nothing(sets, ranges, sets, ranges, gap, one + 1, end)
 }
 
 // Whether each offset in the ranges is of one kind at most, but that a paragraph's end is a space.

@@ -97,16 +97,6 @@ pub proof fn mark_is_in_order(marks: [u16], bytes: [u8], size: Int, index: Int, 
   }
 
   claim if marks[index] < size { is_nth_mark(bytes, index, marks[index]) }
-
-  marks_add_up(bytes, from, size)
-  at = Int(marks[index])
-  if at < from {
-    marks_add_up(bytes, at + 1, from)
-  } else {
-    marks_add_up(bytes, from, min(at, size))
-  }
-
-  if from <= at { marks_add_up(bytes, from, at) }
 }
 
 // Whether the sets of the first `size` bytes are right, and the rest are empty.
