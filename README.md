@@ -62,33 +62,50 @@ paragraph, and a tag before the next `<` that isn't in double quotes. Otherwise 
 counting stops there. An unclosed footnote's own words are still counted as footnote words.
 
 ## What's proved
-All of this is proved of the state machine, when it's given one character at a time (plain.stet and
-machine.stet). `count` uses the scanner that skips, which is only tested against it.
+These hold for every input, of the code that `count` really runs.
+- The scanner that skips finds exactly the same chapters, counts and unclosed markup as the state
+  machine does a character at a time. That covers its windows, its runs through markup, and its parts
+  and their joins, however many there are (fast.stet).
+- `count` always finishes, and never panics, unless memory runs out. No count is negative, and a
+  chapter never has more body words than characters.
+- `count` reports what the machine finds, and fails just when that's unclosed markup (manuscript.stet).
+  It lists each chapter in order, with the line of its `#`, and the rest of that line as its title.
+  The total is the sum of the chapters. Only the text before the first heading is ever left out, and
+  just when it has nothing to count.
+- Unclosed markup is reported at a `<`, a `(` or a `^`, as its kind says, with the line that this
+  mark is really on.
 
-These hold for every input.
-- The machine always finishes, and never panics. No count that it finds is negative, and a chapter
-  never has more body words than characters.
-- When a tag or a comment is reported as unclosed, it's at a `<` on the line that's given, and the
-  counts are those of a manuscript that ends just before that `<` (proved.stet).
+These are about whole manuscripts too, and each says which (proved.stet, with its terms in terms.stet).
 
-These are proved of each step that the state machine takes.
-- An emphasis marker in the middle of a word changes nothing, and an ASCII letter that continues a
-  word doesn't count it again.
-- While a footnote is open, the body's counts don't change, and only a `]` ends it. Nothing outside
-  a footnote adds a footnote word.
-- While a tag, a comment or a link's target is open, nothing is counted.
+| Rule | What's proved | Where the proof stops |
+|-|-|-|
+| A word with emphasis in it is counted once | In a manuscript whose only markup is emphasis, the body's words are the runs of characters between white space, ignoring the markers. In any other, a marker changes no count if it follows a letter, a digit or a character beyond ASCII | Beside other markup, it leaves out a marker after punctuation, a space or `\newpage` |
+| A footnote's text is only footnote words | Whatever is in a closed footnote, the total is what it would be with an empty one, apart from the footnote words. A note whose only markup is emphasis adds exactly its words | It's about the total, and not each chapter. How many words a note with other markup adds is only tested |
+| Closed markup isn't counted | A closed tag, a closed comment or an empty footnote changes no count, and doesn't make `count` fail | It leaves out one that starts a line, or follows `#`, `<`, `[`, `\`, `]`, `^` or `\newpage` |
+| An unclosed tag or comment is noticed | A comment with no `-->` is reported, at its own `<`. So is a tag that has no `>` outside quotes before a blank line, the next such `<` or the end | It leaves out one that follows a backslash, even an escaped one, and one that follows other unclosed markup, where the first is reported |
+| Its counts are those of the text before it | When a tag or a comment is reported, each chapter's counts and the total are those of a manuscript that ends just before its `<` | The counts that come with an unclosed target or footnote are only tested |
+
+The rules on closed and noticed markup leave out a tag that starts with `<!` and no letter, such as
+`<!->`, and an opener that has a byte-order mark inside it.
+
+These are proved only of each step that the state machine takes (machine.stet).
+- While a link's target is open, nothing is counted.
+- Nothing outside a footnote adds a footnote word.
+
+Both scanners are proved to find the outcome of one model, in model.stet. So a change to the markup
+has to be made in the machine, in the model, and in the runs if it's to a form that they follow. The
+lemmas are in proofs/.
 
 ## What's only tested
-- That the scanner that skips (fast.stet) finds exactly the same chapters, counts and unclosed markup
-  as the state machine, and that it finishes and doesn't panic. The two are compared on whole books,
-  on each kind of markup at the edges of a block and a window, and on 20,000 random manuscripts, both
-  whole and in parts.
-- That markup opens and closes where the table says, so that unclosed markup is noticed and the
-  counts match the printed text. There are examples of each rule, and random manuscripts are
-  compared with a separate count of the text that they print.
-- Which characters are white space. That's tried on all of Unicode.
-- The last step of `count`, which turns the scanner's findings into a Report, with titles and a total.
-- That ordinary prose and the usual markup really are skipped.
+- The rest of the table of markup: where a heading, a link or an escape sequence starts and ends,
+  that an unclosed target or footnote is noticed, and how many spaces are counted. There are examples
+  of each rule, and random manuscripts are compared with a separate count of the text that they print.
+- Which characters are white space, and where a character starts. The proofs take those from
+  symbols.stet, which is tried on all of Unicode.
+- That the built program agrees with its source, since a proof doesn't see vector instructions or
+  threads. The built scanners are compared on whole books and on 20,000 random manuscripts.
+- That ordinary prose and the usual markup really are skipped, and that a cut usually fits. Nothing is
+  proved about time or memory.
 
 ## Speed
 A manuscript of over 96 KB is cut into parts, which are read on several cores (parts.stet). Each part
