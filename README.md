@@ -79,17 +79,17 @@ These are about whole manuscripts too, and each says which (proved.stet, with it
 
 | Rule | What's proved | Where the proof stops |
 |-|-|-|
-| A word with emphasis in it is counted once | In a manuscript whose only markup is emphasis, the body's words are the runs of characters between white space, ignoring the markers. In any other, a marker changes no count if it follows a letter, a digit or a character beyond ASCII | Beside other markup, it leaves out a marker after punctuation, a space or `\newpage` |
-| A footnote's text is only footnote words | Whatever is in a closed footnote, the total is what it would be with an empty one, apart from the footnote words. A note whose only markup is emphasis adds exactly its words | It's about the total, and not each chapter. How many words a note with other markup adds is only tested |
-| Closed markup isn't counted | A closed tag, a closed comment or an empty footnote changes no count, and doesn't make `count` fail | It leaves out one that starts a line, or follows `#`, `<`, `[`, `\`, `]`, `^` or `\newpage` |
-| An unclosed tag or comment is noticed | A comment with no `-->` is reported, at its own `<`. So is a tag that has no `>` outside quotes before a blank line, the next such `<` or the end | It leaves out one that follows a backslash, even an escaped one, and one that follows other unclosed markup, where the first is reported |
+| A word with emphasis in it is counted once | In a manuscript whose only markup is emphasis, the body's words are the runs of characters between white space, ignoring the markers. In any other, a marker changes no count if it follows a letter, a digit or a character beyond ASCII | Beside other markup, it leaves out a marker after ASCII punctuation, after white space, or after a backslash and letters |
+| A footnote's text is only footnote words | Whatever is in a closed footnote, the total is what it would be with an empty one, apart from the footnote words. A note of one paragraph whose only markup is emphasis adds exactly its words | It's about the total, and not each chapter. The exact words are only tested for a note that has other markup, or follows an escaped backslash |
+| Closed markup isn't counted | A closed tag, a closed comment or an empty footnote changes no count, and doesn't make `count` fail | It leaves out one that has only spaces before it on its line, or that follows `#`, `<`, `[`, `\`, `]`, `^`, a backslash and letters, or other unclosed markup |
+| An unclosed tag or comment is noticed | A comment with no `-->` is reported, at its own `<`. So is a tag that has no `>` outside quotes before a blank line, a `<` outside quotes, or the end | It leaves out one that follows a backslash, even an escaped one, and one that follows other unclosed markup, where the first is reported |
 | Its counts are those of the text before it | When a tag or a comment is reported, each chapter's counts and the total are those of a manuscript that ends just before its `<` | The counts that come with an unclosed target or footnote are only tested |
 
 The rules on closed and noticed markup leave out a tag that starts with `<!` and no letter, such as
 `<!->`, and an opener that has a byte-order mark inside it.
 
 These are proved only of each step that the state machine takes (machine.stet).
-- While a link's target is open, nothing is counted.
+- While a tag, a comment or a link's target is open, nothing is counted.
 - Nothing outside a footnote adds a footnote word.
 
 Both scanners are proved to find the outcome of one model, in model.stet. So a change to the markup
