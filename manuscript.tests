@@ -76,6 +76,11 @@ test "an unclosed comment is reported with its line and the counts before it" {
   expect refusal("one <!-- a\r\nb -->\r\ntwo {rest}") == (Markup.comment, 3, (2, 0, 7, 6))
 }
 
+test "an unclosed comment isn't closed by a later comment's -->" {
+  rest = each("<!---->", "<<!-- b -->", "a\n\n# Two\n\nthree <!-- b --> four", "<!-- b --> c -->")
+  expect refusal("one\ntwo <!-- {rest}") == (Markup.comment, 2, (2, 0, 7, 6))
+}
+
 test "unclosed markup has an offset in bytes, and a message" {
   expect count("é\n<i") fails Unclosed { offset: 3, .. }
   _ = count("é\n<i") catch unclosed { expect "{unclosed}" == "line 2: unclosed tag" }
