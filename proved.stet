@@ -16,7 +16,7 @@ import ./proofs/pieces { opens_comment }
 import ./proofs/places
 import ./proofs/prose
 import ./terms {
-  characters_in, ends_blank_line, ends_comment, ends_in_prose, ends_in_word, ends_tag, gives_tag_up,
+  characters_in, ends_blank_line, ends_comment, ends_in_prose, ends_in_word, ends_tag, gives_comment_up, gives_tag_up,
   has_no_marks, is_closed_comment, is_closed_tag, is_footnote, is_in_text, opens_tag, words_in,
 }
 
@@ -162,13 +162,15 @@ pub proof fn an_unclosed_tag_is_noticed(text: Str, opener: Size, brackets: Size,
   hidden.tag_is_unclosed(text, opener, brackets, end)
 }
 
-// A comment is reported if there's no --> after it.
-pub proof fn an_unclosed_comment_is_noticed(text: Str, opener: Size, brackets: Size) {
-  require opener < text.size, is_in_text(text[..opener], brackets), opens_comment(text, opener)
-  require every at in opener + 4..text.size { not ends_comment(text, opener, at) }
+// A comment is reported if the manuscript ends, or another comment opens, before it has a -->.
+pub proof fn an_unclosed_comment_is_noticed(text: Str, opener: Size, brackets: Size, end: Size) {
+  require opener + 4 <= end <= text.size
+  require is_in_text(text[..opener], brackets), opens_comment(text, opener)
+  require every at in opener + 4..end { not ends_comment(text, opener, at) }
+  require end == text.size or gives_comment_up(text, end)
   claim count(text) fails unclosed and unclosed.markup is :comment and unclosed.offset == opener
 
-  hidden.comment_is_unclosed(text, opener, brackets)
+  hidden.comment_is_unclosed(text, opener, brackets, end)
 }
 
 // A tag or a comment that's reported comes with the counts of a manuscript that ends just before
@@ -194,6 +196,7 @@ pub proof fn the_conditions_can_be_met(before: Str) {
   claim ends_in_word("un") and ends_in_prose("a, ")
   claim is_closed_tag("a<i>", 1, 3) and is_closed_comment("<!---->", 0, 6)
   claim gives_tag_up("<i\n\n", 0, 3) and gives_tag_up("<i<", 0, 2)
+  claim gives_comment_up("<!--<!--", 7)
 
   prose.prose_is_followed(before, before.size)
   places.reads_on(before, before.size)

@@ -69,6 +69,22 @@ pub spec fn dashes_in_a_row(text: [u8], start: Int, end: Int) -> Int {
   if symbol == '-' { dashes_in_a_row(text, start, end - 1) + 1 } else { 0 }
 }
 
+// Whether this is the last - of a <!--, so that the next --> belongs to a later comment.
+pub spec fn gives_comment_up(text: [u8], at: Int) -> Bool {
+  byte_in(text, at) == '-' and follows_opener(text, at, 3)
+}
+
+// Whether the first `size` characters of a <!-- come just before `end`.
+pub spec fn follows_opener(text: [u8], end: Int, size: Int) -> Bool {
+  decreases end
+
+  if size <= 0 { return true }
+  if end <= 0 { return false }
+  symbol = symbol_in(text, end - 1) else return follows_opener(text, end - 1, size)
+  mark: u8 = if size == 1 { '<' } else if size == 2 { '!' } else { '-' }
+  symbol == mark and follows_opener(text, end - 1, size - 1)
+}
+
 // Whether a text ends with a letter, a digit or a character beyond ASCII that isn't a space, and
 // not with an escape sequence such as \newpage.
 pub spec fn ends_in_word(before: [u8]) -> Bool {

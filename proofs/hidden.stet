@@ -4,7 +4,7 @@ import ../machine { Dashes }
 import ../model { Spot, State, outcome_of }
 import ../symbols { Lines, byte_in, symbol_in }
 import ../terms {
-  dashes_in_a_row, ends_comment, ends_tag, gives_tag_up, is_closed, is_in_text, last_symbol,
+  dashes_in_a_row, ends_comment, ends_tag, gives_comment_up, gives_tag_up, is_closed, is_in_text, last_symbol,
   opens_tag,
 }
 import ./pieces { opens_comment, quotes_in }
@@ -152,12 +152,14 @@ pub proof fn comment_is_followed(text: [u8], opener: Int, end: Int) {
   unfold state_at(text, end - 1).read(symbol_in(text, end - 1), end - 1)
 }
 
-pub proof fn comment_is_unclosed(text: [u8], opener: Int, brackets: Int) {
-  require 0 <= opener < text.size, is_in_text(text[..opener], brackets), opens_comment(text, opener)
-  require every at in opener + 4..text.size { not ends_comment(text, opener, at) }
+pub proof fn comment_is_unclosed(text: [u8], opener: Int, brackets: Int, end: Int) {
+  require 0 <= opener, opener + 4 <= end <= text.size
+  require is_in_text(text[..opener], brackets), opens_comment(text, opener)
+  require every at in opener + 4..end { not ends_comment(text, opener, at) }
+  require end == text.size or gives_comment_up(text, end)
   claim outcome_of(text).unclosed is some((:comment, opened)) and opened.offset == opener
 
   markup_can_open(text, text[..opener], brackets)
-  comment_is_followed(text, opener, text.size)
-  reads_on(text, text.size)
+  comment_is_followed(text, opener, end)
+  reads_on(text, end)
 }

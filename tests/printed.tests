@@ -111,7 +111,8 @@ test "the counts are those of the printed text" (size: u8) {
 test "an unclosed tag or comment has the counts of the printed text before it" (size: u8) {
   (source, expected) = any_book(size % 4)
   (opener, markup) = sim.one_of([("<i ", Markup.tag), ("<!--", Markup.comment)])
-  broken = source + opener + any_prose().source.replace(">", "") + "\n\n# More\n<b>words</b>"
+  rest = "\n\n# More\n<b>words</b>\n" + any_book(size / 4 % 3).0
+  broken = source + opener + any_prose().source.replace(">", "") + rest
   trace(broken)
   expect manuscript.count(broken) fails _
   _ = manuscript.count(broken) catch unclosed {
