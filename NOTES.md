@@ -8,6 +8,9 @@
   it protects is. A sequence that prints nothing, such as `\newpage`, is ignored altogether.
 - **Do a footnote's characters count?** Its text is "counted only as footnote words", so they don't.
   Both counts of characters are of the body alone.
+- **May a comment hold a `<!--`?** We say no, as HTML does, and report the first comment as unclosed.
+  Otherwise a forgotten `-->` would hide everything up to the next comment, with no warning. So a
+  passage that has a comment in it can't be commented out.
 
 ## Rules that must always hold
 1. Skipping over prose never changes my counts: they're exactly those of reading one character at a

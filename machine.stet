@@ -38,14 +38,14 @@ pub type Mode =
   | command      // In the name of an escape sequence such as \newpage
   | target(Int)  // In a link's target, with this many of its own parentheses open
   | tag(TagPart)
-  | comment(Dashes)
+  | comment(CommentPart)
   | stopped(Opening)  // This markup can no longer be closed, so the rest isn't counted
 
 // A tag that has only had <! or <!- may yet turn out to be a comment.
 pub type TagPart = bang | bang_dash | unquoted | quoted
 
-// How much of a comment's closing --> has just been read.
-pub type Dashes = zero | one | two
+// How much has just been read of a comment's closing -->, or of another comment's <!--.
+pub type CommentPart = inside | dash | two_dashes | angle | bang | bang_dash
 
 pub data Machine {
   mode: Mode = :text,
@@ -162,7 +162,7 @@ inline fn Machine.read_markup(edit self, symbol: u8, offset: Size) -> Bool {
     :hashes(level) if symbol == ' ' => @begin_heading(level)
     :target(depth) => @mode = @mode_in_target(depth, symbol)
     :tag(part) => @mode = @mode_in_tag(part, symbol)
-    :comment(dashes) => @mode = mode_in_comment(dashes, symbol)
+    :comment(part) => @mode = @mode_in_comment(part, symbol)
     else => return false
   }
 
@@ -206,16 +206,24 @@ fn Machine.mode_in_tag(self, part: TagPart, symbol: u8) -> Mode {
     (_, '<') => unclosed
     (_, '>') => :text
     (:bang, '-') => :tag(:bang_dash)
-    (:bang_dash, '-') => :comment(:zero)
+    (:bang_dash, '-') => :comment(:inside)
     else => :tag(:unquoted)
   }
 }
 
-table mode_in_comment(dashes: Dashes, symbol: u8) -> Mode {
-  :zero | '-' => :comment(:one)
-  _     | '-' => :comment(:two)
-  :two  | '>' => :text
-  _     | _   => :comment(:zero)
+// A comment is given up at the next <!--. Otherwise one that lacked its --> would silently hide
+// everything up to the end of the next comment.
+fn Machine.mode_in_comment(self, part: CommentPart, symbol: u8) -> Mode {
+  match (part, symbol) {
+    (_, '<') => :comment(:angle)
+    (:angle, '!') => :comment(:bang)
+    (:bang, '-') => :comment(:bang_dash)
+    (:bang_dash, '-') => :stopped(Opening { markup: :comment, place: @opened })
+    (:dash | :two_dashes, '-') => :comment(:two_dashes)
+    (_, '-') => :comment(:dash)
+    (:two_dashes, '>') => :text
+    else => :comment(:inside)
+  }
 }
 
 // Prints the marks that were held back in case they began some markup, now that they haven't.

@@ -65,6 +65,11 @@ test "comments are ignored" {
   expect numbers("mid<!-- x -->word") == (1, 0, 7, 7)
 }
 
+test "a comment may hold part of an opener" {
+  inner = each("<", "<! ", "<!- ", "<!-x", "<-- ", "<!DOCTYPE x>", "< !-- ", "<!-> ")
+  expect numbers("a <!-- {inner}--> b") == (2, 0, 3, 2)
+}
+
 test "an unclosed tag is reported with its line and the counts before it" {
   rest =
     each("<i", "<i four\nfive", "<!-", `<a href="x>four`, "<i four <b>five</b>", "<i four\n\n5 > 4")

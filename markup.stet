@@ -302,12 +302,12 @@ inline fn comment_end(bytes: [u8], opener: Size, limit: Boundary) -> Int {
 
   var at = opener + 4
   while at < limit and at + block_size <= bytes.size {
-    invariant opener + 4 <= at and has_neither(bytes, opener + 4, at, '>', '>')
+    invariant opener + 4 <= at and has_neither(bytes, opener + 4, at, '<', '>')
 
-    found = masks.bitmask_x64(k => bytes[at + k] == '>')
+    found = masks.bitmask_x64(k => bytes[at + k] | 2 == '>')  // Either angle bracket
     if found != 0 {
       close = at + masks.first_set_bit(found)
-      return if bytes[opener + 4..close].ends_with("--") { close } else { limit }
+      return if bytes[opener + 4..close + 1].ends_with("-->") { close } else { limit }
     }
 
     at += block_size

@@ -5,7 +5,7 @@
 
 part proofs/model
 
-import ./machine { Dashes, Gap, Markup, TagPart }
+import ./machine { CommentPart, Gap, Markup, TagPart }
 import ./symbols { Lines, symbol_in }
 
 // The most bytes that a text can have.
@@ -28,7 +28,7 @@ pub spec type Phase =
   | command
   | target(Spot, Int)
   | tag(Spot, TagPart)
-  | comment(Spot, Dashes)
+  | comment(Spot, CommentPart)
   | stopped(Markup, Spot)
 
 pub spec data Note { opened: Spot, is_in_word: Bool = false, brackets: Int = 0 }
@@ -107,7 +107,7 @@ pub spec fn State.in_markup(self, symbol: u8, here: Spot) -> State {
     :backslash => @printed().in_phase(:text)
     :target(opened, depth) => @in_phase(in_target(opened, depth, symbol, @lines.is_blank))
     :tag(opened, part) => @in_phase(in_tag(opened, part, symbol, @lines.is_blank))
-    :comment(opened, dashes) => @in_phase(in_comment(opened, dashes, symbol))
+    :comment(opened, part) => @in_phase(in_comment(opened, part, symbol))
     :text | :command | :stopped(_, _) => self
   }
 }
@@ -124,13 +124,21 @@ spec fn in_tag(opened: Spot, part: TagPart, symbol: u8, is_line_blank: Bool) -> 
   if symbol == '<' { return :stopped(:tag, opened) }
   if symbol == '>' { return :text }
   if symbol == '-' and part is :bang { return :tag(opened, :bang_dash) }
-  if symbol == '-' and part is :bang_dash { return :comment(opened, :zero) }
+  if symbol == '-' and part is :bang_dash { return :comment(opened, :inside) }
   :tag(opened, :unquoted)
 }
 
-spec fn in_comment(opened: Spot, dashes: Dashes, symbol: u8) -> Phase {
-  if symbol == '>' and dashes is :two { return :text }
-  :comment(opened, if symbol != '-' { :zero } else if dashes is :zero { :one } else { :two })
+spec fn in_comment(opened: Spot, part: CommentPart, symbol: u8) -> Phase {
+  if symbol == '>' and part is :two_dashes { return :text }
+  if symbol == '<' { return :comment(opened, :angle) }
+  if symbol == '!' and part is :angle { return :comment(opened, :bang) }
+  if symbol != '-' { return :comment(opened, :inside) }
+  match part {
+    :inside | :angle => :comment(opened, :dash)
+    :dash | :two_dashes => :comment(opened, :two_dashes)
+    :bang => :comment(opened, :bang_dash)
+    :bang_dash => :stopped(:comment, opened)
+  }
 }
 
 spec fn State.in_heading(self, opened: Spot, level: Int) -> State {

@@ -16,8 +16,9 @@ import ./proofs/pieces { opens_comment }
 import ./proofs/places
 import ./proofs/prose
 import ./terms {
-  characters_in, ends_blank_line, ends_comment, ends_in_prose, ends_in_word, ends_tag, gives_comment_up, gives_tag_up,
-  has_no_marks, is_closed_comment, is_closed_tag, is_footnote, is_in_text, opens_tag, words_in,
+  characters_in, ends_blank_line, ends_comment, ends_in_prose, ends_in_word, ends_tag,
+  gives_comment_up, gives_tag_up, has_no_marks, is_closed_comment, is_closed_tag, is_footnote,
+  is_in_text, opens_tag, words_in,
 }
 
 // The counts that a caller gets, whether or not some markup is unclosed.

@@ -154,5 +154,7 @@ pub spec fn is_closed_tag(text: [u8], opener: Int, close: Int) -> Bool {
 pub spec fn is_closed_comment(text: [u8], opener: Int, close: Int) -> Bool {
   opens_comment(text, opener)
     and ends_comment(text, opener, close)
-    and every at in opener + 4..close { not ends_comment(text, opener, at) }
+    and every at in opener + 4..close {
+      not ends_comment(text, opener, at) and not gives_comment_up(text, at)
+    }
 }

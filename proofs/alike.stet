@@ -13,7 +13,7 @@ pub spec fn bare(state: State) -> State {
     :hashes(_, count) => :hashes(nowhere, count)
     :target(_, depth) => :target(nowhere, depth)
     :tag(_, part) => :tag(nowhere, part)
-    :comment(_, dashes) => :comment(nowhere, dashes)
+    :comment(_, part) => :comment(nowhere, part)
     :stopped(markup, _) => :stopped(markup, nowhere)
     :text | :bracket | :backslash | :command => state.phase
   }

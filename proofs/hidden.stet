@@ -1,11 +1,11 @@
 // Follows the model through a tag or a comment, from what the text says of it.
 
-import ../machine { Dashes }
+import ../machine { CommentPart }
 import ../model { Spot, State, outcome_of }
 import ../symbols { Lines, byte_in, symbol_in }
 import ../terms {
-  dashes_in_a_row, ends_comment, ends_tag, gives_comment_up, gives_tag_up, is_closed, is_in_text, last_symbol,
-  opens_tag,
+  dashes_in_a_row, ends_comment, ends_tag, follows_opener, gives_comment_up, gives_tag_up,
+  is_closed, is_in_text, last_symbol, opens_tag,
 }
 import ./pieces { opens_comment, quotes_in }
 import ./places { is_cut_after, later_text_is_unseen, reads_on, state_at }
@@ -22,13 +22,13 @@ pub spec fn can_open(state: State) -> Bool {
 // A phase that's waiting on a mark comes just after that mark.
 pub spec fn fits_last_symbol(state: State, last: u8) -> Bool {
   match state.phase {
-    :angle(_) => last == '<'
+    :angle(_) | :comment(_, :angle) => last == '<'
     :bracket => last == ']'
     :caret(_) => last == '^'
     :hashes(_, _) => last == '#'
     :backslash => last == '\\'
-    :tag(_, :bang) => last == '!'
-    :tag(_, :bang_dash) | :comment(_, :one | :two) => last == '-'
+    :tag(_, :bang) | :comment(_, :bang) => last == '!'
+    :tag(_, :bang_dash) | :comment(_, :dash | :two_dashes | :bang_dash) => last == '-'
     else => true
   }
 }
@@ -125,10 +125,18 @@ pub proof fn tag_is_unclosed(text: [u8], opener: Int, brackets: Int, end: Int) {
   }
 }
 
+spec fn comment_part_at(text: [u8], opener: Int, at: Int) -> CommentPart {
+  if follows_opener(text, at, 1) { return :angle }
+  if follows_opener(text, at, 2) { return :bang }
+  if follows_opener(text, at, 3) { return :bang_dash }
+  dashes = dashes_in_a_row(text, opener + 4, at)
+  if dashes == 0 { :inside } else if dashes == 1 { :dash } else { :two_dashes }
+}
+
 pub proof fn comment_is_followed(text: [u8], opener: Int, end: Int) {
   spec opened = spot_of(text, opener)
-  spec count = dashes_in_a_row(text, opener + 4, end)
-  spec dashes = if count == 0 { Dashes.zero } else if count == 1 { :one } else { :two }
+  spec part = comment_part_at(text, opener, end)
+  spec dashes = dashes_in_a_row(text, opener + 4, end)
 
   require 0 <= opener,
     opener + 4 <= end <= text.size,
@@ -136,7 +144,12 @@ pub proof fn comment_is_followed(text: [u8], opener: Int, end: Int) {
     can_open(state_at(text, opener))
   require every at in opener + 4..end { not ends_comment(text, opener, at) }
 
-  claim state_at(text, end) == waiting(text, opener, :comment(opened, dashes), end)
+  claim (state_at(text, end) == waiting(text, opener, :comment(opened, part), end)
+      and follows_opener(text, end, 2) == (part is :bang)
+      and follows_opener(text, end, 3) == (part is :bang_dash)
+      and (if part is :angle | :bang | :bang_dash { dashes == Int(part is :bang_dash) }))
+    or (state_at(text, end).phase == :stopped(:comment, opened)
+      and any at in opener + 4..end { gives_comment_up(text, at) })
 
   decreases end - opener
 
@@ -161,5 +174,12 @@ pub proof fn comment_is_unclosed(text: [u8], opener: Int, brackets: Int, end: In
 
   markup_can_open(text, text[..opener], brackets)
   comment_is_followed(text, opener, end)
-  reads_on(text, end)
+  if end == text.size {
+    reads_on(text, end)
+  } else {
+    prove state_at(text, end + 1).phase == :stopped(:comment, spot_of(text, opener))
+
+    reads_on(text, end + 1)
+    model.stopping_is_final(state_at(text, end + 1), text, end + 1, 0)
+  }
 }

@@ -46,7 +46,7 @@ pub spec fn Machine.phase(self) -> Phase {
     :command => :command
     :target(depth) => :target(@opened.spot(), depth)
     :tag(part) => :tag(@opened.spot(), part)
-    :comment(dashes) => :comment(@opened.spot(), dashes)
+    :comment(part) => :comment(@opened.spot(), part)
     :stopped(opening) => :stopped(opening.markup, opening.place.spot())
   }
 }

@@ -75,14 +75,15 @@ pub proof fn stopping_is_final(state: State, text: [u8], at: Int, origin: Int) {
 }
 
 // How much of a comment's closing --> comes just before `end`, if the comment's text is from
-// `start`.
-pub spec fn dashes_before(text: [u8], start: Int, end: Int) -> Dashes {
+// `start` and has no <.
+pub spec fn dashes_before(text: [u8], start: Int, end: Int) -> CommentPart {
+  claim result is :inside | :dash | :two_dashes
   decreases end - start
 
-  if end <= start { return :zero }
+  if end <= start { return :inside }
   earlier = dashes_before(text, start, end - 1)
   symbol = symbol_in(text, end - 1) else return earlier
-  if symbol != '-' { :zero } else if earlier is :zero { :one } else { :two }
+  if symbol != '-' { :inside } else if earlier is :inside { :dash } else { :two_dashes }
 }
 
 // Whether this state at `start` can be replaced by a later one at `end`. That needn't be the one

@@ -13,7 +13,7 @@ spec fn renumbered_phase(phase: Phase, lines_before: Int) -> Phase {
     :hashes(opened, count) => :hashes(renumbered(opened, lines_before), count)
     :target(opened, depth) => :target(renumbered(opened, lines_before), depth)
     :tag(opened, part) => :tag(renumbered(opened, lines_before), part)
-    :comment(opened, dashes) => :comment(renumbered(opened, lines_before), dashes)
+    :comment(opened, part) => :comment(renumbered(opened, lines_before), part)
     :stopped(markup, opened) => :stopped(markup, renumbered(opened, lines_before))
     :text | :bracket | :backslash | :command => phase
   }

@@ -175,7 +175,7 @@ pub spec fn opens_comment(bytes: [u8], at: Int) -> Bool {
 pub spec fn closes_comment(bytes: [u8], opener: Int, close: Int) -> Bool {
   opens_comment(bytes, opener)
     and opener + 6 <= close
-    and has_neither(bytes, opener + 4, close, '>', '>')
+    and has_neither(bytes, opener + 4, close, '<', '>')
     and byte_in(bytes, close - 2) == '-'
     and byte_in(bytes, close - 1) == '-'
     and byte_in(bytes, close) == '>'
@@ -278,14 +278,16 @@ proof fn tag_is_skipped(page: Page, state: State, opened: Spot, start: Int, end:
   }
 }
 
-// The state at an offset of a comment that has had no > since `start`.
+// The state at an offset of a comment that has had no < or > since `start`.
 spec fn Page.in_comment(self, state: State, opened: Spot, start: Int, at: Int) -> State {
   @moved(state.in_phase(:comment(opened, model.dashes_before(@bytes, start, at))), at)
 }
 
 proof fn comment_is_skipped(page: Page, state: State, opened: Spot, start: Int, end: Int) {
-  require state.is_sound(), state.phase == :comment(opened, :zero), state.lines == page.lines(start)
-  require 0 <= start <= end <= page.bytes.size, has_neither(page.bytes, start, end, '>', '>')
+  require state.is_sound(),
+    state.phase == :comment(opened, :inside),
+    state.lines == page.lines(start)
+  require 0 <= start <= end <= page.bytes.size, has_neither(page.bytes, start, end, '<', '>')
   claim page.leads(state, start, page.in_comment(state, opened, start, end), end)
   decreases end - start
 
@@ -303,7 +305,7 @@ proof fn comment_is_read(page: Page, state: State, at: Int, close: Int) {
   angle = page.moved(state.in_phase(:angle(opened)), at + 1)
   bang = page.moved(state.in_phase(:tag(opened, :bang)), at + 2)
   dash = page.moved(state.in_phase(:tag(opened, :bang_dash)), at + 3)
-  inside = page.moved(state.in_phase(:comment(opened, :zero)), at + 4)
+  inside = page.moved(state.in_phase(:comment(opened, :inside)), at + 4)
   last = page.in_comment(inside, opened, at + 4, close)
 
   // The opener takes the model through these states, a byte at a time.
@@ -315,7 +317,7 @@ proof fn comment_is_read(page: Page, state: State, at: Int, close: Int) {
   byte_is_read(page, dash, at + 3)
 
   comment_is_skipped(page, inside, opened, at + 4, close)
-  prove model.dashes_before(page.bytes, at + 4, close) is :two
+  prove model.dashes_before(page.bytes, at + 4, close) is :two_dashes
   byte_is_read(page, last, close)
   prove page.next(last, close) == page.moved(state, close + 1)
 }

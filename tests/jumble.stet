@@ -70,6 +70,7 @@ pub const closed_markup: List<Text> = [
   "<!---->",
   "<!-- a <b> -->",
   "<!-->-->",
+  "<!-- <!- <-->",
   "<!--\n\n# a -->",
   "<!-- \"a\nb\" -->",
   "<!-- -\u{feff}-> a -->",
