@@ -186,6 +186,18 @@ test "a heading ends a footnote that's still open" {
   expect refusal("a^[b\n# C]") == (Markup.footnote, 1, (1, 1, 1, 1))
 }
 
+test "a heading ends a tag or a link's target that's still open" {
+  (opener, markup) =
+    each(("b<i", Markup.tag), (`b<i c="`, Markup.tag), ("[b](", Markup.link_target))
+  heading = each("\n# ", "\r\n  ##\t")
+  expect refusal("a\n{opener}{heading}Two\n\"c\" > 1) \"d > e") == (markup, 2, (2, 0, 3, 2))
+}
+
+test "a tag or a link's target that opens in a heading has to close on that line" {
+  (opener, markup) = each(("b<i", Markup.tag), ("[b](", Markup.link_target))
+  expect refusal("{each("#", "##")} A {opener}\nc > 1) d") == (markup, 1, (2, 0, 3, 2))
+}
+
 test "the chapters before unclosed markup are kept" {
   expect count("# A\n# B\nb <!--\n# C") fails Unclosed { line: 3, .. }
   _ = count("# A\n# B\nb <!--\n# C") catch unclosed {
