@@ -11,14 +11,16 @@ import ./plain
 import ./proofs/alike { Extra, differ_by }
 import ./proofs/closed
 import ./proofs/footnotes
+import ./proofs/headings
 import ./proofs/hidden
 import ./proofs/pieces { opens_comment }
 import ./proofs/places
 import ./proofs/prose
+import ./symbols { symbol_in }
 import ./terms {
   characters_in, ends_blank_line, ends_comment, ends_in_prose, ends_in_word, ends_tag,
   gives_comment_up, gives_tag_up, has_no_marks, is_closed_comment, is_closed_tag, is_footnote,
-  is_in_text, opens_tag, words_in,
+  is_in_comment, is_in_text, is_line_blank, opens_tag, words_in,
 }
 
 // The counts that a caller gets, whether or not some markup is unclosed.
@@ -189,6 +191,21 @@ pub proof fn unclosed_has_the_counts_before_it(text: Str, unclosed: Unclosed, be
   prove unclosed.before == report_of(text)
 }
 
+// No markup but a comment can hide a chapter. Any other line that starts with a # and a space is
+// listed as one, or else `count` fails.
+pub proof fn no_chapter_is_lost(text: Str, at: Size) {
+  require at < text.size, is_line_blank(text, at), not is_in_comment(text[..at])
+  require text[at] == '#', symbol_in(text, at + 1) is some(' ')
+  claim if count(text) succeeds {
+    any chapter in count(text).chapters {
+      chapter.title is not none and chapter.line == places.line_at(text, at)
+    }
+  }
+
+  headings.heading_is_kept(text, at)
+  prove outcome_of(text).sections == machine.stretches(plain.scan(text).sections)
+}
+
 // The rules above would be empty if no manuscript met their conditions. Any prose is text that
 // markup can open after, and here's an example of each of the others.
 pub proof fn the_conditions_can_be_met(before: Str) {
@@ -197,6 +214,7 @@ pub proof fn the_conditions_can_be_met(before: Str) {
   claim ends_in_word("un") and ends_in_prose("a, ")
   claim is_closed_tag("a<i>", 1, 3) and is_closed_comment("<!---->", 0, 6)
   claim gives_tag_up("<i\n\n", 0, 3) and gives_tag_up("<i<", 0, 2)
+  claim gives_tag_up("<i\n# ", 0, 4) and gives_tag_up("# <i\n", 2, 4)
   claim gives_comment_up("<!--<!--", 7)
 
   prose.prose_is_followed(before, before.size)

@@ -1,15 +1,27 @@
 // The terms that proved.stet's rules use. Nothing here is compiled.
 //
-// Apart from those that ask what `count` would find unclosed, they're about the text alone, and owe
-// nothing to the state machine. They go by symbols, so they look past a byte-order mark.
+// Apart from those that ask what `count` would find unclosed or take for a heading, they're about
+// the text alone, and owe nothing to the state machine. They go by symbols, so they look past a
+// byte-order mark.
 
 import ./flags { is_mark }
 import ./model { outcome_of }
 import ./proofs/pieces { opens_comment, quotes_in }
+import ./proofs/places { state_at }
 import ./symbols { Lines, byte_in, symbol_in }
 
 // Whether `count` would find nothing unclosed in these bytes.
 pub spec fn is_closed(text: [u8]) -> Bool { outcome_of(text).unclosed is none }
+
+// Whether `count` would find a comment unclosed in these bytes.
+pub spec fn is_in_comment(before: [u8]) -> Bool {
+  outcome_of(before).unclosed is some((:comment, _))
+}
+
+// Whether `count` takes this offset to be in a heading, and not in one of its footnotes.
+pub spec fn is_in_heading(text: [u8], at: Int) -> Bool {
+  state_at(text, at).is_in_heading and state_at(text, at).note is none
+}
 
 // Whether markup could open at the end of this text. It isn't in a tag, a comment or a target, or
 // after a backslash. It may be in a footnote, which this many ] would close.
@@ -38,6 +50,21 @@ pub spec fn ends_blank_line(text: [u8], at: Int) -> Bool {
   symbol_in(text, at) is some('\n') and is_line_blank(text, at)
 }
 
+// Whether the line has had one or more # before `end`, with only spaces before them.
+pub spec fn follows_hashes(text: [u8], end: Int) -> Bool {
+  if end <= 0 { return false }
+  symbol = symbol_in(text, end - 1) else return follows_hashes(text, end - 1)
+  symbol == '#' and (is_line_blank(text, end - 1) or follows_hashes(text, end - 1))
+}
+
+// Whether this character shows that the paragraph which `opener` is in has ended. It ends a blank
+// line, or is the space that makes its line a heading, or ends the heading that `opener` is in.
+pub spec fn leaves_paragraph(text: [u8], opener: Int, at: Int) -> Bool {
+  ends_blank_line(text, at)
+    or (symbol_in(text, at) is some(' ') and follows_hashes(text, at))
+    or (symbol_in(text, at) is some('\n') and is_in_heading(text, opener))
+}
+
 // This leaves out a tag that starts with <! and no letter.
 pub spec fn opens_tag(text: [u8], at: Int) -> Bool {
   second = byte_in(text, at + 1)
@@ -52,7 +79,8 @@ pub spec fn ends_tag(text: [u8], opener: Int, at: Int) -> Bool {
 }
 
 pub spec fn gives_tag_up(text: [u8], opener: Int, at: Int) -> Bool {
-  ends_blank_line(text, at) or (byte_in(text, at) == '<' and quotes_in(text, opener, at) % 2 == 0)
+  leaves_paragraph(text, opener, at)
+    or (byte_in(text, at) == '<' and quotes_in(text, opener, at) % 2 == 0)
 }
 
 // Whether this is the > of a --> whose dashes aren't the opener's.

@@ -120,3 +120,26 @@ test "an unclosed tag or comment has the counts of the printed text before it" (
     expect unclosed.offset == source.size and unclosed.before == expected
   }
 }
+
+test "a tag or a target is reported at the end of its paragraph, whatever would close it later" (
+  size: u8,
+) {
+  (book, _) = any_book(size % 3)
+  is_in_heading = Sim.below(2) == 0
+  source = book + if is_in_heading { pick(["\n# A ", "\n ## A "]) } else { "" }
+  (opener, closer, markup) = sim.one_of([
+    ("<i ", ">", Markup.tag),
+    (`<a b="`, `">`, Markup.tag),
+    ("[](", ")", Markup.link_target),
+    ("[]((", "))", Markup.link_target),
+  ])
+  line_end = pick(["\n", "\r\n", "\r"])
+  next = if is_in_heading { "" } else { pick([line_end, "# ", " ##\t", "#\u{a0}"]) }
+  broken = source + opener + any_prose().source.replace(">", "") + line_end + next + "a" + closer
+  trace(broken)
+  expect manuscript.count(broken) fails _
+  _ = manuscript.count(broken) catch unclosed {
+    expect (unclosed.markup, unclosed.line) == (markup, last_line(source))
+    expect unclosed.before.total == manuscript.count(source).total
+  }
+}
