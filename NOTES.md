@@ -19,7 +19,8 @@
 3. What I write in a footnote is counted only as footnote words, never as body words.
 4. Tags, comments and link targets are never counted, and the text in emphasis and links always is.
 5. If I leave a tag or a comment open, I'm told its line, and I get the counts of the text before it.
-6. No manuscript crashes or hangs my editor.
+6. No markup that I leave open makes a chapter vanish without my being told.
+7. No manuscript crashes or hangs my editor.
 
 ## Other rules
 - A hyphen or a dash doesn't split a word, and punctuation that stands alone is a word. Text in a
@@ -35,8 +36,7 @@
   comment.
 - A backslash before white space or at the end of the manuscript is ignored.
 - Footnotes don't nest. Inside one, `^[` and its `]` are printed.
-- A heading may be indented, needs a space after its `#`, and ends with its line. It's a paragraph of
-  its own, so a footnote that's still open at a heading is unclosed.
+- A heading may be indented, and needs a space after its `#`.
 - A chapter's title is the rest of its heading's line, trimmed, with any markup left in.
 - The text before the first heading is listed only if it has something to count, so an empty
   manuscript has no chapters.

@@ -60,7 +60,8 @@ The white space between two words of a paragraph counts as one space, even if it
 A comment can be of any length, but has to close before the next `<!--`. A tag, a link's target or a
 footnote has to close within its paragraph, and a tag before the next `<` that isn't in double
 quotes. Otherwise it's unclosed, and counting stops there. An unclosed footnote's own words are still
-counted as footnote words.
+counted as footnote words. A heading is a paragraph of its own, which ends with its line unless a
+comment or a footnote is open there.
 
 ## What's proved
 These hold for every input, of the code that `count` really runs.
@@ -83,8 +84,9 @@ These are about whole manuscripts too, and each says which (proved.stet, with it
 | A word with emphasis in it is counted once | In a manuscript whose only markup is emphasis, the body's words are the runs of characters between white space, ignoring the markers. In any other, a marker changes no count if it follows a letter, a digit or a character beyond ASCII | Beside other markup, it leaves out a marker after ASCII punctuation, after white space, or after a backslash and letters |
 | A footnote's text is only footnote words | Whatever is in a closed footnote, the total is what it would be with an empty one, apart from the footnote words. A note of one paragraph whose only markup is emphasis adds exactly its words | It's about the total, and not each chapter. The exact words are only tested for a note that has other markup, or follows an escaped backslash |
 | Closed markup isn't counted | A closed tag, a closed comment or an empty footnote changes no count, and doesn't make `count` fail | It leaves out one that has only spaces before it on its line, or that follows `#`, `<`, `[`, `\`, `]`, `^`, a backslash and letters, or other unclosed markup |
-| An unclosed tag or comment is noticed | A comment with no `-->` before the next `<!--` or the end is reported, at its own `<`. So is a tag that has no `>` outside quotes before a blank line, a `<` outside quotes, or the end | It leaves out one that follows a backslash, even an escaped one, and one that follows other unclosed markup, where the first is reported |
+| An unclosed tag or comment is noticed | A comment with no `-->` before the next `<!--` or the end is reported, at its own `<`. So is a tag that has no `>` outside quotes before a `<` outside quotes, a blank line, the start or end of a heading, or the end of the manuscript | It leaves out one that follows a backslash, even an escaped one, and one that follows other unclosed markup, where the first is reported |
 | Its counts are those of the text before it | When a tag or a comment is reported, each chapter's counts and the total are those of a manuscript that ends just before its `<` | The counts that come with an unclosed target or footnote are only tested |
+| No chapter is lost without warning | Unless `count` fails, each line outside a comment that starts with `#` and a space is listed as a chapter | That no other line is listed is only tested |
 
 The rules on closed and noticed markup leave out a tag that starts with `<!` and no letter, such as
 `<!->`, and an opener that has a byte-order mark inside it.

@@ -168,6 +168,6 @@ fn step_through(edit machine: Machine, text: [u8], start: Size, end: Size) {
 
 // Whether the machine is in the middle of a line of a comment, a tag or a link's target.
 inline fn is_in_hidden_text(machine: Machine) -> Bool {
-  machine.mode is :comment(:inside) | :tag(:unquoted | :quoted) | :target(_)
+  machine.mode is :comment(:inside) | :tag(:unquoted | :quoted, :other) | :target(_, :other)
     and not machine.is_line_blank
 }

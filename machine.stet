@@ -35,11 +35,14 @@ pub type Mode =
   | caret        // After a ^, which may open a footnote
   | hashes(Int)  // After this many # at the start of a line, which may begin a heading
   | backslash
-  | command      // In the name of an escape sequence such as \newpage
-  | target(Int)  // In a link's target, with this many of its own parentheses open
-  | tag(TagPart)
+  | command            // In the name of an escape sequence such as \newpage
+  | target(Int, Lead)  // In a link's target, with this many of its own parentheses open
+  | tag(TagPart, Lead)
   | comment(CommentPart)
   | stopped(Opening)  // This markup can no longer be closed, so the rest isn't counted
+
+// Whether a line of a tag or a target has had just the # that may begin a heading.
+pub type Lead = hashes | other
 
 // A tag that has only had <! or <!- may yet turn out to be a comment.
 pub type TagPart = bang | bang_dash | unquoted | quoted
@@ -96,7 +99,7 @@ pub inline fn Machine.step(edit self, symbol: u8, offset: Size) {
   claim if was.footnote is none { @section.counts.footnote_words <= counted.footnote_words }
 
   // Nothing in a tag, a comment or a link's target is counted.
-  claim if was.mode is :tag(_) | :comment(_) | :target(_) {
+  claim if was.mode is :tag(_, _) | :comment(_) | :target(_, _) {
     @section == was.section and @finished == was.finished
   }
 
@@ -131,9 +134,9 @@ pub fn Machine.finish(take self) -> Tally {
 fn Machine.unclosed(self) -> Opening? {
   match @mode {
     :stopped(opening) => opening
-    :tag(_) => Opening { markup: :tag, place: @opened }
+    :tag(_, _) => Opening { markup: :tag, place: @opened }
     :comment(_) => Opening { markup: :comment, place: @opened }
-    :target(_) => Opening { markup: :link_target, place: @opened }
+    :target(_, _) => Opening { markup: :link_target, place: @opened }
     :text | :angle | :bracket | :caret | :hashes(_) | :backslash | :command =>
       @footnote.map(footnote => Opening { markup: :footnote, place: footnote.opened })
   }
@@ -142,8 +145,8 @@ fn Machine.unclosed(self) -> Opening? {
 // Returns true if the symbol continues the markup that's being read, and false if it's text.
 inline fn Machine.read_markup(edit self, symbol: u8, offset: Size) -> Bool {
   match @mode {
-    :angle if symbol == '!' => @mode = :tag(:bang)
-    :angle if symbol.is_letter() or symbol is '/' | '?' => @mode = :tag(:unquoted)
+    :angle if symbol == '!' => @mode = :tag(:bang, :other)
+    :angle if symbol.is_letter() or symbol is '/' | '?' => @mode = :tag(:unquoted, :other)
     :backslash | :command if symbol.is_letter() => @mode = :command
     :backslash if symbol is not ' ' | '\n' => {
       @print()
@@ -151,7 +154,7 @@ inline fn Machine.read_markup(edit self, symbol: u8, offset: Size) -> Bool {
     }
     :bracket if symbol == '(' => {
       @add(characters: -1)  // The link's [ isn't printed after all.
-      @open(:target(0), offset)
+      @open(:target(0, :other), offset)
     }
     :caret if symbol == '[' => {
       @footnote = Footnote { opened: @opened, body: @flow }
@@ -160,8 +163,8 @@ inline fn Machine.read_markup(edit self, symbol: u8, offset: Size) -> Bool {
     }
     :hashes(level) if symbol == '#' => @mode = :hashes(level + 1)
     :hashes(level) if symbol == ' ' => @begin_heading(level)
-    :target(depth) => @mode = @mode_in_target(depth, symbol)
-    :tag(part) => @mode = @mode_in_tag(part, symbol)
+    :target(depth, lead) => @mode = @mode_in_target(depth, lead, symbol)
+    :tag(part, lead) => @mode = @mode_in_tag(part, lead, symbol)
     :comment(part) => @mode = @mode_in_comment(part, symbol)
     else => return false
   }
@@ -186,28 +189,43 @@ fn Machine.begin_heading(edit self, level: Int) {
   }
 }
 
-fn Machine.mode_in_target(self, depth: Int, symbol: u8) -> Mode {
+// Whether the line that's being read will end its paragraph, if it has no more in it.
+fn Machine.is_on_last_line(self) -> Bool {
+  @is_line_blank or (@is_in_heading and @footnote is none)
+}
+
+// Whether a symbol in a tag or a target shows that its paragraph is over.
+fn Machine.leaves_paragraph(self, lead: Lead, symbol: u8) -> Bool {
+  (symbol == '\n' and @is_on_last_line()) or (symbol == ' ' and lead is :hashes)
+}
+
+fn Machine.lead_after(self, lead: Lead, symbol: u8) -> Lead {
+  if symbol == '#' and (@is_line_blank or lead is :hashes) { :hashes } else { :other }
+}
+
+fn Machine.mode_in_target(self, depth: Int, lead: Lead, symbol: u8) -> Mode {
   match symbol {
-    '\n' if @is_line_blank => :stopped(Opening { markup: :link_target, place: @opened })
-    '(' => :target(depth + 1)
-    ')' => if depth > 0 { :target(depth - 1) } else { :text }
-    else => :target(depth)
+    _ if @leaves_paragraph(lead, symbol) =>
+      :stopped(Opening { markup: :link_target, place: @opened })
+    '(' => :target(depth + 1, :other)
+    ')' => if depth > 0 { :target(depth - 1, :other) } else { :text }
+    else => :target(depth, @lead_after(lead, symbol))
   }
 }
 
-// A tag is given up at the next < or blank line. Otherwise one that lacked its > would silently
-// hide everything up to the end of the next tag.
-fn Machine.mode_in_tag(self, part: TagPart, symbol: u8) -> Mode {
+// A tag is given up at the next <, or at the end of its paragraph. Otherwise one that lacked its >
+// would silently hide everything up to the end of the next tag.
+fn Machine.mode_in_tag(self, part: TagPart, lead: Lead, symbol: u8) -> Mode {
   unclosed = Mode.stopped(Opening { markup: :tag, place: @opened })
   match (part, symbol) {
-    (_, '\n') if @is_line_blank => unclosed
-    (:quoted, '"') => :tag(:unquoted)
-    (:quoted, _) | (_, '"') => :tag(:quoted)
+    _ if @leaves_paragraph(lead, symbol) => unclosed
+    (:quoted, '"') => :tag(:unquoted, :other)
+    (:quoted, _) | (_, '"') => :tag(:quoted, @lead_after(lead, symbol))
     (_, '<') => unclosed
     (_, '>') => :text
-    (:bang, '-') => :tag(:bang_dash)
+    (:bang, '-') => :tag(:bang_dash, :other)
     (:bang_dash, '-') => :comment(:inside)
-    else => :tag(:unquoted)
+    else => :tag(:unquoted, @lead_after(lead, symbol))
   }
 }
 
@@ -235,7 +253,7 @@ fn Machine.settle(edit self) {
       @add(characters: count - 1)
     }
     :backslash | :command => {}
-    :text | :target(_) | :tag(_) | :comment(_) | :stopped(_) => return
+    :text | :target(_, _) | :tag(_, _) | :comment(_) | :stopped(_) => return
   }
 
   @mode = :text
@@ -243,7 +261,7 @@ fn Machine.settle(edit self) {
 
 fn Machine.read_text(edit self, symbol: u8, offset: Size) {
   match symbol {
-    '\n' if @is_line_blank or (@is_in_heading and @footnote is none) => @end_paragraph()
+    '\n' if @is_on_last_line() => @end_paragraph()
     '\n' | ' ' => if @flow.gap is :nothing { @flow.gap = :space }
     '*' | '_' => {}
     '<' => @open(:angle, offset)

@@ -180,6 +180,7 @@ test "a heading in a comment isn't a chapter" {
 
 test "a heading's footnote can run on to the next line" {
   expect numbers("# A^[b\nc] d\ne") == (3, 2, 4, 3)
+  expect numbers("# A^[b <i\n>[c](\n)] d\ne") == (3, 2, 4, 3)
 }
 
 test "a heading ends a footnote that's still open" {
@@ -191,6 +192,11 @@ test "a heading ends a tag or a link's target that's still open" {
     each(("b<i", Markup.tag), (`b<i c="`, Markup.tag), ("[b](", Markup.link_target))
   heading = each("\n# ", "\r\n  ##\t")
   expect refusal("a\n{opener}{heading}Two\n\"c\" > 1) \"d > e") == (markup, 2, (2, 0, 3, 2))
+}
+
+test "a # that doesn't begin a heading doesn't end a tag or a link's target" {
+  inner = each(" # ", "\n#fff ", "\n##\n", "\n#", "\nx # ", "\n#- # ")
+  expect numbers(each("a <i{inner}>b", "a <i c=\"{inner}\">b", "a [b]({inner})")) == (2, 0, 3, 2)
 }
 
 test "a tag or a link's target that opens in a heading has to close on that line" {

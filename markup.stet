@@ -8,7 +8,7 @@ import ./bits { Boundary, Offset, Ranges, block_size, holds, window_size }
 import ./flags { is_mark }
 import ./machine { Gap, Machine }
 import ./model { Note, State, Sums, max_size }
-import ./proofs/pieces { Page, Piece, has_neither, piece_at, quotes_in }
+import ./proofs/pieces { Page, Piece, has_neither, is_one_line, piece_at, quotes_in }
 import ./proofs/totals { Kind, Sets, Totals }
 import ./symbols { byte_in, is_line_blank_at, symbol_at }
 import ./window as windows { Window, ends_paragraph, has_characters, marks_before }
@@ -166,8 +166,7 @@ inline fn Run.read_mark(
     @set_brackets(@brackets - 1, window)
     after
   } else if mark == '<' and (follower.is_letter() or follower is '/' | '?') {
-    limit = window.paragraph_end(at)
-    @hide(edit layout, at, tag_end(bytes, at + 2, limit), limit)
+    @hide(edit layout, at, tag_end(bytes, at + 2, @end), @end)
   } else if mark == '<' and follower == '!' {
     limit = window.paragraph_end(at)
     @hide(edit layout, at, comment_end(bytes, at, limit), limit)
@@ -239,7 +238,8 @@ inline fn is_unseen(bytes: [u8], at: Size) -> Bool {
 }
 
 // Each of these returns the offset of the byte that closes some hidden text. If the text isn't of
-// the usual form, or doesn't close before the limit, they return the limit or more.
+// the usual form, or doesn't close before the limit, they return the limit or more. A tag or a
+// target of more than one line is left to the machine, since it may run into a heading.
 
 inline fn target_end(bytes: [u8], start: Size, limit: Boundary) -> Int {
   claim 0 <= result <= bytes.size + window_size
@@ -250,8 +250,10 @@ inline fn target_end(bytes: [u8], start: Size, limit: Boundary) -> Int {
   var at = start
   while at < limit and at + block_size <= bytes.size {
     invariant start <= at and has_neither(bytes, start, at, '(', ')')
+    invariant is_one_line(bytes, start, at)
 
-    found = masks.bitmask_x64(k => bytes[at + k] | 1 == ')')  // Either parenthesis
+    // Either parenthesis, or a control character such as a line ending
+    found = masks.bitmask_x64(k => (bytes[at + k] | 1 == ')') | (bytes[at + k] < ' '))
     if found != 0 {
       close = at + masks.first_set_bit(found)
       return if bytes[close] == ')' { close } else { limit }
@@ -272,9 +274,10 @@ inline fn tag_end(bytes: [u8], start: Size, limit: Boundary) -> Int {
   var at = start, quotes = 0
   while at < limit and at + block_size <= bytes.size {
     invariant start <= at and has_neither(bytes, start, at, '<', '>')
-    invariant quotes == quotes_in(bytes, start, at)
+    invariant is_one_line(bytes, start, at) and quotes == quotes_in(bytes, start, at)
 
-    found = masks.bitmask_x64(k => bytes[at + k] | 2 == '>')  // Either angle bracket
+    // Either angle bracket, or a control character such as a line ending
+    found = masks.bitmask_x64(k => (bytes[at + k] | 2 == '>') | (bytes[at + k] < ' '))
     before = (found -% 1) & ~found
     quotes_before = masks.bitmask_x64(k => bytes[at + k] == '"') & before
     prove every k in 0..64 { has_bit(before, k) == (k < masks.first_set_bit(found)) }

@@ -5,7 +5,7 @@
 
 part proofs/model
 
-import ./machine { CommentPart, Gap, Markup, TagPart }
+import ./machine { CommentPart, Gap, Lead, Markup, TagPart }
 import ./symbols { Lines, symbol_in }
 
 // The most bytes that a text can have.
@@ -26,8 +26,8 @@ pub spec type Phase =
   | hashes(Spot, Int)
   | backslash
   | command
-  | target(Spot, Int)
-  | tag(Spot, TagPart)
+  | target(Spot, Int, Lead)
+  | tag(Spot, TagPart, Lead)
   | comment(Spot, CommentPart)
   | stopped(Markup, Spot)
 
@@ -63,9 +63,9 @@ pub spec fn State.finish(self) -> Outcome {
 pub spec fn State.unclosed(self) -> (Markup, Spot)? {
   match @phase {
     :stopped(markup, opened) => (markup, opened)
-    :tag(opened, _) => (Markup.tag, opened)
+    :tag(opened, _, _) => (Markup.tag, opened)
     :comment(opened, _) => (Markup.comment, opened)
-    :target(opened, _) => (Markup.link_target, opened)
+    :target(opened, _, _) => (Markup.link_target, opened)
     else => if @note is some(note) { (Markup.footnote, note.opened) } else { none }
   }
 }
@@ -92,40 +92,51 @@ pub spec fn State.continues(self, symbol: u8) -> Bool {
     :hashes(_, _) => symbol is '#' | ' '
     :backslash => symbol is not ' ' | '\n'
     :command => symbol.is_letter()
-    :target(_, _) | :tag(_, _) | :comment(_, _) | :stopped(_, _) => true
+    :target(_, _, _) | :tag(_, _, _) | :comment(_, _) | :stopped(_, _) => true
   }
 }
 
 pub spec fn State.in_markup(self, symbol: u8, here: Spot) -> State {
   match @phase {
-    :angle(opened) => @in_phase(:tag(opened, if symbol == '!' { :bang } else { :unquoted }))
-    :bracket => @with_characters(-1).in_phase(:target(here, 0))
+    :angle(opened) => @in_phase(:tag(opened, if symbol == '!' { :bang } else { :unquoted }, :other))
+    :bracket => @with_characters(-1).in_phase(:target(here, 0, :other))
     :caret(opened) => State { ..self, phase: :text, note: Note { opened } }
     :hashes(opened, level) if symbol == '#' => @in_phase(:hashes(opened, level + 1))
     :hashes(opened, level) => @in_phase(:text).in_heading(opened, level)
     :backslash | :command if symbol.is_letter() => @in_phase(:command)
     :backslash => @printed().in_phase(:text)
-    :target(opened, depth) => @in_phase(in_target(opened, depth, symbol, @lines.is_blank))
-    :tag(opened, part) => @in_phase(in_tag(opened, part, symbol, @lines.is_blank))
+    :target(opened, depth, lead) =>
+      @in_phase(in_target(opened, depth, symbol, @lead_past(lead, symbol)))
+    :tag(opened, part, lead) => @in_phase(in_tag(opened, part, symbol, @lead_past(lead, symbol)))
     :comment(opened, part) => @in_phase(in_comment(opened, part, symbol))
     :text | :command | :stopped(_, _) => self
   }
 }
 
-spec fn in_target(opened: Spot, depth: Int, symbol: u8, is_line_blank: Bool) -> Phase {
-  if symbol == '\n' and is_line_blank { return :stopped(:link_target, opened) }
-  if symbol == ')' and depth <= 0 { return :text }
-  :target(opened, depth + Int(symbol == '(') - Int(symbol == ')'))
+// The lead of a tag's or a target's line after one more symbol, or none if its paragraph is over.
+spec fn State.lead_past(self, lead: Lead, symbol: u8) -> Lead? {
+  match symbol {
+    '\n' if @lines.is_blank or (@is_in_heading and @note is none) => none
+    ' ' if lead is :hashes => none
+    '#' if @lines.is_blank or lead is :hashes => Lead.hashes
+    else => Lead.other
+  }
 }
 
-spec fn in_tag(opened: Spot, part: TagPart, symbol: u8, is_line_blank: Bool) -> Phase {
-  if symbol == '\n' and is_line_blank { return :stopped(:tag, opened) }
-  if (part is :quoted) != (symbol == '"') { return :tag(opened, :quoted) }
+spec fn in_target(opened: Spot, depth: Int, symbol: u8, next_lead: Lead?) -> Phase {
+  lead = next_lead else return :stopped(:link_target, opened)
+  if symbol == ')' and depth <= 0 { return :text }
+  :target(opened, depth + Int(symbol == '(') - Int(symbol == ')'), lead)
+}
+
+spec fn in_tag(opened: Spot, part: TagPart, symbol: u8, next_lead: Lead?) -> Phase {
+  lead = next_lead else return :stopped(:tag, opened)
+  if (part is :quoted) != (symbol == '"') { return :tag(opened, :quoted, lead) }
   if symbol == '<' { return :stopped(:tag, opened) }
   if symbol == '>' { return :text }
-  if symbol == '-' and part is :bang { return :tag(opened, :bang_dash) }
+  if symbol == '-' and part is :bang { return :tag(opened, :bang_dash, lead) }
   if symbol == '-' and part is :bang_dash { return :comment(opened, :inside) }
-  :tag(opened, :unquoted)
+  :tag(opened, :unquoted, lead)
 }
 
 spec fn in_comment(opened: Spot, part: CommentPart, symbol: u8) -> Phase {

@@ -26,10 +26,12 @@ import ./terms {
 // The counts that a caller gets, whether or not some markup is unclosed.
 pub fn report_of(text: Str) -> Report {
   claim has_sums(result, outcome_of(text).sections)
+  claim has_lines(result, outcome_of(text).sections)
 
   report = count(text) catch unclosed { unclosed.before }
   prove outcome_of(text).sections == machine.stretches(plain.scan(text).sections)
   spec sections = outcome_of(text).sections
+  proof places.outcome_is_sound(text)
   proof chapters_add_up(
     report.chapters,
     sections,
@@ -203,7 +205,11 @@ pub proof fn no_chapter_is_lost(text: Str, at: Size) {
   }
 
   headings.heading_is_kept(text, at)
-  prove outcome_of(text).sections == machine.stretches(plain.scan(text).sections)
+  places.outcome_is_sound(text)
+  if count(text) succeeds {
+    prove count(text) == report_of(text)
+    heading_is_listed(report_of(text), outcome_of(text).sections, places.line_at(text, at))
+  }
 }
 
 // The rules above would be empty if no manuscript met their conditions. Any prose is text that

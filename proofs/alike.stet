@@ -11,8 +11,8 @@ pub spec fn bare(state: State) -> State {
     :angle(_) => :angle(nowhere)
     :caret(_) => :caret(nowhere)
     :hashes(_, count) => :hashes(nowhere, count)
-    :target(_, depth) => :target(nowhere, depth)
-    :tag(_, part) => :tag(nowhere, part)
+    :target(_, depth, lead) => :target(nowhere, depth, lead)
+    :tag(_, part, lead) => :tag(nowhere, part, lead)
     :comment(_, part) => :comment(nowhere, part)
     :stopped(markup, _) => :stopped(markup, nowhere)
     :text | :bracket | :backslash | :command => state.phase

@@ -4,14 +4,14 @@ import ../machine { CommentPart }
 import ../model { Spot, State, outcome_of }
 import ../symbols { Lines, byte_in, symbol_in }
 import ../terms {
-  dashes_in_a_row, ends_comment, ends_tag, follows_opener, gives_comment_up, gives_tag_up,
-  is_closed, is_in_text, last_symbol, opens_tag,
+  dashes_in_a_row, ends_comment, ends_tag, follows_hashes, follows_opener, gives_comment_up,
+  gives_tag_up, is_closed, is_in_text, last_symbol, opens_tag,
 }
 import ./pieces { opens_comment, quotes_in }
 import ./places { is_cut_after, later_text_is_unseen, reads_on, state_at }
 
 pub spec fn is_hidden(state: State) -> Bool {
-  state.phase is :target(_, _) | :tag(_, _) | :comment(_, _) | :stopped(_, _)
+  state.phase is :target(_, _, _) | :tag(_, _, _) | :comment(_, _) | :stopped(_, _)
 }
 
 // Whether a < or a ^ would be taken for the start of some markup.
@@ -25,10 +25,10 @@ pub spec fn fits_last_symbol(state: State, last: u8) -> Bool {
     :angle(_) | :comment(_, :angle) => last == '<'
     :bracket => last == ']'
     :caret(_) => last == '^'
-    :hashes(_, _) => last == '#'
+    :hashes(_, _) | :tag(_, _, :hashes) | :target(_, _, :hashes) => last == '#'
     :backslash => last == '\\'
-    :tag(_, :bang) | :comment(_, :bang) => last == '!'
-    :tag(_, :bang_dash) | :comment(_, :dash | :two_dashes | :bang_dash) => last == '-'
+    :tag(_, :bang, _) | :comment(_, :bang) => last == '!'
+    :tag(_, :bang_dash, _) | :comment(_, :dash | :two_dashes | :bang_dash) => last == '-'
     else => true
   }
 }
@@ -90,13 +90,15 @@ pub proof fn tag_is_followed(text: [u8], opener: Int, end: Int) {
     :unquoted
   }
 
+  spec lead = if follows_hashes(text, end) { machine.Lead.hashes } else { :other }
+
   require 0 <= opener,
     opener + 2 <= end <= text.size,
     opens_tag(text, opener),
     can_open(state_at(text, opener))
   require every at in opener + 1..end { not ends_tag(text, opener, at) }
 
-  claim state_at(text, end) == waiting(text, opener, :tag(opened, part), end)
+  claim state_at(text, end) == waiting(text, opener, :tag(opened, part, lead), end)
     or (state_at(text, end).phase == :stopped(:tag, opened)
       and any at in opener + 1..end { gives_tag_up(text, opener, at) })
 
@@ -155,8 +157,10 @@ pub proof fn comment_is_followed(text: [u8], opener: Int, end: Int) {
 
   if end == opener + 4 {
     angle_opens(text, opener)
-    prove state_at(text, opener + 2) == waiting(text, opener, :tag(opened, :bang), opener + 2)
-    prove state_at(text, opener + 3) == waiting(text, opener, :tag(opened, :bang_dash), opener + 3)
+    prove state_at(text, opener + 2)
+      == waiting(text, opener, :tag(opened, :bang, :other), opener + 2)
+    prove state_at(text, opener + 3)
+      == waiting(text, opener, :tag(opened, :bang_dash, :other), opener + 3)
   } else {
     comment_is_followed(text, opener, end - 1)
     prove not ends_comment(text, opener, end - 1)

@@ -44,8 +44,8 @@ pub spec fn Machine.phase(self) -> Phase {
     :hashes(count) => :hashes(@opened.spot(), count)
     :backslash => :backslash
     :command => :command
-    :target(depth) => :target(@opened.spot(), depth)
-    :tag(part) => :tag(@opened.spot(), part)
+    :target(depth, lead) => :target(@opened.spot(), depth, lead)
+    :tag(part, lead) => :tag(@opened.spot(), part, lead)
     :comment(part) => :comment(@opened.spot(), part)
     :stopped(opening) => :stopped(opening.markup, opening.place.spot())
   }

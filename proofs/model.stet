@@ -21,9 +21,9 @@ pub spec fn State.is_sound(self) -> Bool {
     and @section.sums.words + links <= @section.sums.characters
     and (match @phase {
       :hashes(opened, count) => opened.is_by(line) and count >= 1
-      :target(opened, depth) => opened.is_by(line) and depth >= 0
+      :target(opened, depth, _) => opened.is_by(line) and depth >= 0
       :caret(opened) => opened.is_by(line) and @note is none
-      :angle(opened) | :tag(opened, _) | :comment(opened, _) | :stopped(_, opened) =>
+      :angle(opened) | :tag(opened, _, _) | :comment(opened, _) | :stopped(_, opened) =>
         opened.is_by(line)
       :text | :bracket | :backslash | :command => true
     })
@@ -43,7 +43,7 @@ pub spec fn weight_of(sections: [Stretch]) -> Int {
 // A state can't have read fewer bytes than this.
 pub spec fn State.weight(self) -> Int {
   held = match @phase {
-    :hashes(_, count) | :target(_, count) => count
+    :hashes(_, count) | :target(_, count, _) => count
     :angle(_) | :bracket | :caret(_) => 1
     else => 0
   }

@@ -11,8 +11,8 @@ spec fn renumbered_phase(phase: Phase, lines_before: Int) -> Phase {
     :angle(opened) => :angle(renumbered(opened, lines_before))
     :caret(opened) => :caret(renumbered(opened, lines_before))
     :hashes(opened, count) => :hashes(renumbered(opened, lines_before), count)
-    :target(opened, depth) => :target(renumbered(opened, lines_before), depth)
-    :tag(opened, part) => :tag(renumbered(opened, lines_before), part)
+    :target(opened, depth, lead) => :target(renumbered(opened, lines_before), depth, lead)
+    :tag(opened, part, lead) => :tag(renumbered(opened, lines_before), part, lead)
     :comment(opened, part) => :comment(renumbered(opened, lines_before), part)
     :stopped(markup, opened) => :stopped(markup, renumbered(opened, lines_before))
     :text | :bracket | :backslash | :command => phase

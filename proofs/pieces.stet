@@ -15,10 +15,6 @@ pub spec fn Page.spot(self, at: Int) -> Spot {
   Spot { line: @lines(at).number, offset: @origin + at }
 }
 
-pub spec fn Page.has_no_paragraph_end(self, start: Int, end: Int) -> Bool {
-  every at in start..end { not ends_paragraph(@bytes, @first, at) }
-}
-
 pub spec fn Page.leads(self, earlier: State, start: Int, later: State, end: Int) -> Bool {
   earlier.leads_to(later, @bytes, start, end, @origin)
 }
@@ -120,8 +116,8 @@ pub spec fn Page.has_piece(self, piece: Piece, at: Int, after: Int) -> Bool {
     :footnote_end | :left_bracket => after == at + 1
     :right_bracket | :lone_backslash | :printed_mark => after == at + 1 and is_seen(@bytes, after)
     :escaped_mark => after == at + 2 and is_seen(@bytes, at + 1)
-    :target => closes_target(@bytes, at + 2, after - 1) and @has_no_paragraph_end(at, after)
-    :tag => closes_tag(@bytes, at + 2, after - 1) and @has_no_paragraph_end(at, after)
+    :target => closes_target(@bytes, at + 2, after - 1)
+    :tag => closes_tag(@bytes, at + 2, after - 1)
     :comment => closes_comment(@bytes, at, after - 1)
     :command => at + 1 < after
       and are_letters(@bytes, at + 1, after)
@@ -143,6 +139,10 @@ pub spec fn has_neither(bytes: [u8], start: Int, end: Int, one: u8, other: u8) -
   every at in start..end { byte_in(bytes, at) != one and byte_in(bytes, at) != other }
 }
 
+pub spec fn is_one_line(bytes: [u8], start: Int, end: Int) -> Bool {
+  has_neither(bytes, start, end, '\r', '\n')
+}
+
 pub spec fn quotes_in(bytes: [u8], start: Int, end: Int) -> Int {
   claim 0 <= result <= max(end - start, 0)
   decreases end - start
@@ -155,13 +155,17 @@ pub spec fn quotes_in(bytes: [u8], start: Int, end: Int) -> Int {
 }
 
 pub spec fn closes_target(bytes: [u8], start: Int, close: Int) -> Bool {
-  start <= close and byte_in(bytes, close) == ')' and has_neither(bytes, start, close, '(', ')')
+  start <= close
+    and byte_in(bytes, close) == ')'
+    and has_neither(bytes, start, close, '(', ')')
+    and is_one_line(bytes, start, close)
 }
 
 pub spec fn closes_tag(bytes: [u8], start: Int, close: Int) -> Bool {
   start <= close
     and byte_in(bytes, close) == '>'
     and has_neither(bytes, start, close, '<', '>')
+    and is_one_line(bytes, start, close)
     and quotes_in(bytes, start, close) % 2 == 0
 }
 
@@ -215,12 +219,12 @@ pub proof fn piece_is_read(page: Page, state: State, piece: Piece, at: Int, afte
     prove first.settled() == last
     mark_is_settled(page, first, after)
   } else if piece is :target {
-    prove second == page.moved(last.in_phase(:target(page.spot(at + 1), 0)), at + 2)
+    prove second == page.moved(last.in_phase(:target(page.spot(at + 1), 0, :other)), at + 2)
     target_is_skipped(page, second, page.spot(at + 1), at + 2, after - 1)
     byte_is_read(page, page.moved(second, after - 1), after - 1)
     prove page.next(page.moved(second, after - 1), after - 1) == last
   } else if piece is :tag {
-    prove second == page.moved(state.in_phase(:tag(page.spot(at), :unquoted)), at + 2)
+    prove second == page.moved(state.in_phase(:tag(page.spot(at), :unquoted, :other)), at + 2)
     tag_is_skipped(page, second, page.spot(at), at + 2, after - 1)
     byte_is_read(page, page.moved(second, after - 1), after - 1)
     prove page.next(page.moved(second, after - 1), after - 1) == last
@@ -246,10 +250,14 @@ proof fn mark_is_settled(page: Page, state: State, at: Int) {
 }
 
 proof fn target_is_skipped(page: Page, state: State, opened: Spot, start: Int, end: Int) {
-  require state.is_sound(), state.phase == :target(opened, 0), state.lines == page.lines(start)
-  require 0 <= start <= end <= page.bytes.size, page.has_no_paragraph_end(start, end)
+  require state.is_sound(),
+    state.phase == :target(opened, 0, :other),
+    state.lines == page.lines(start)
+  require 0 <= start <= end <= page.bytes.size,
+    is_one_line(page.bytes, start, end),
+    not state.lines.is_blank
   require has_neither(page.bytes, start, end, '(', ')')
-  claim page.leads(state, start, page.moved(state, end), end)
+  claim page.leads(state, start, page.moved(state, end), end) and not page.lines(end).is_blank
   decreases end - start
 
   if start < end {
@@ -260,14 +268,19 @@ proof fn target_is_skipped(page: Page, state: State, opened: Spot, start: Int, e
 
 spec fn Page.in_tag(self, state: State, opened: Spot, start: Int, at: Int) -> State {
   is_quoted = quotes_in(@bytes, start, at) % 2 == 1
-  @moved(state.in_phase(:tag(opened, if is_quoted { :quoted } else { :unquoted })), at)
+  @moved(state.in_phase(:tag(opened, if is_quoted { :quoted } else { :unquoted }, :other)), at)
 }
 
 proof fn tag_is_skipped(page: Page, state: State, opened: Spot, start: Int, end: Int) {
-  require state.is_sound(), state.phase == :tag(opened, :unquoted), state.lines == page.lines(start)
-  require 0 <= start <= end <= page.bytes.size, page.has_no_paragraph_end(start, end)
+  require state.is_sound(),
+    state.phase == :tag(opened, :unquoted, :other),
+    state.lines == page.lines(start)
+  require 0 <= start <= end <= page.bytes.size,
+    is_one_line(page.bytes, start, end),
+    not state.lines.is_blank
   require has_neither(page.bytes, start, end, '<', '>')
   claim page.leads(state, start, page.in_tag(state, opened, start, end), end)
+    and not page.lines(end).is_blank
   decreases end - start
 
   if start < end {
@@ -303,8 +316,8 @@ proof fn comment_is_read(page: Page, state: State, at: Int, close: Int) {
 
   opened = page.spot(at)
   angle = page.moved(state.in_phase(:angle(opened)), at + 1)
-  bang = page.moved(state.in_phase(:tag(opened, :bang)), at + 2)
-  dash = page.moved(state.in_phase(:tag(opened, :bang_dash)), at + 3)
+  bang = page.moved(state.in_phase(:tag(opened, :bang, :other)), at + 2)
+  dash = page.moved(state.in_phase(:tag(opened, :bang_dash, :other)), at + 3)
   inside = page.moved(state.in_phase(:comment(opened, :inside)), at + 4)
   last = page.in_comment(inside, opened, at + 4, close)
 

@@ -62,7 +62,7 @@ pub spec fn is_cut_after(text: [u8], before: [u8]) -> Bool {
 // The < that a state is reading on from, if it may be a tag's or a comment's.
 spec fn open_angle(state: State) -> Spot? {
   match state.phase {
-    :angle(opened) | :tag(opened, _) | :comment(opened, _) | :stopped(:tag | :comment, opened) =>
+    :angle(opened) | :tag(opened, _, _) | :comment(opened, _) | :stopped(:tag | :comment, opened) =>
       opened
     else => none
   }
@@ -127,8 +127,8 @@ spec fn has_right_places(text: [u8], state: State, at: Int) -> Bool {
     :hashes(opened, _) =>
       is_at(text, opened, '#') and (state.section.heading?.offset else -1) < opened.offset < at
     :caret(opened) | :stopped(:footnote, opened) => is_at(text, opened, '^')
-    :target(opened, _) | :stopped(:link_target, opened) => is_at(text, opened, '(')
-    :angle(opened) | :tag(opened, _) | :comment(opened, _) | :stopped(_, opened) =>
+    :target(opened, _, _) | :stopped(:link_target, opened) => is_at(text, opened, '(')
+    :angle(opened) | :tag(opened, _, _) | :comment(opened, _) | :stopped(_, opened) =>
       is_at(text, opened, '<')
     :text | :bracket | :backslash | :command => true
   })

@@ -21,6 +21,26 @@ spec fn has_sums(report: Report, sections: [Stretch]) -> Bool {
     and sums_of(report.total) == total_of(sections)
 }
 
+// Whether each section that has a heading is a chapter with a title, on that heading's line.
+spec fn has_lines(report: Report, sections: [Stretch]) -> Bool {
+  left_out = sections.size - report.chapters.size
+  0 <= left_out <= 1 and every i, chapter in report.chapters {
+    if sections[i + left_out].heading is some(heading) {
+      chapter.title is not none and chapter.line == heading.line
+    }
+  }
+}
+
+proof fn heading_is_listed(report: Report, sections: [Stretch], line: Int) {
+  require has_lines(report, sections), sections.size > 0, sections[0].heading is none
+  require any section in sections { section.heading is some(heading) and heading.line == line }
+  claim any chapter in report.chapters { chapter.title is not none and chapter.line == line }
+
+  index =
+    sections.find_where(section => section.heading is some(heading) and heading.line == line) else 0
+  prove report.chapters[index - (sections.size - report.chapters.size)].line == line
+}
+
 proof fn chapters_add_up(chapters: [Chapter], sections: [Stretch], left_out: Int, size: Int) {
   require 0 <= size <= chapters.size, sections.size == chapters.size + left_out
   require left_out == 0 or (left_out == 1 and sections[0].sums == (Sums {}))

@@ -54,7 +54,9 @@ pub const pieces: List<Text> = [
 ]
 
 // These are likely to leave some markup unclosed.
-pub const openers: List<Text> = ["^[", "](", "<", "<i", "<!", "<!-", "<!--"]
+pub const openers: List<Text> = [
+  "^[", "](", "<", "<i", "<!", "<!-", "<!--", "<i\n# >", "[a](\r## )",
+]
 
 pub const closed_markup: List<Text> = [
   "<i>",
@@ -63,6 +65,7 @@ pub const closed_markup: List<Text> = [
   "<!x>",
   "<!->",
   "<a b=\"c\"\r\nd>",
+  "<a b=\"c\n#d #e\">",
   "<a b=\">\">",
   "<a b=\"<\">",
   "< ",
