@@ -216,3 +216,20 @@ test "the message says which markup is unclosed" {
   expect count(text) fails _
   _ = count(text) catch unclosed { expect "{unclosed}" == "line 1: unclosed {name}" }
 }
+
+// The rules in proved.stet leave out the cases from here on.
+test "markup opens after an escaped backslash" {
+  expect numbers(each(`a\\<i>b`, `a\\<!-- c -->b`, `a\\*b`)) == (1, 0, 3, 3)
+  expect numbers(`a\\^[c d]b`) == (1, 2, 3, 3)
+  (opener, markup) = each(("<i", Markup.tag), ("<!--", Markup.comment))
+  expect refusal(`a\\` + opener) == (markup, 1, (1, 0, 2, 2))
+}
+
+test "an odd opener is still noticed" {
+  expect refusal("a {each("<!", "<!1 b", "<\u{feff}i b")}") == (Markup.tag, 1, (1, 0, 1, 1))
+  expect refusal("a <!\u{feff}-- b >") == (Markup.comment, 1, (1, 0, 1, 1))
+}
+
+test "emphasis after punctuation or an escape sequence doesn't split a word" {
+  expect numbers(each("<i>a-*b*", "<i>a’*b*", `a-\par*b*`, "[a-](c)*b*")) == (1, 0, 3, 3)
+}
