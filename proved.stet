@@ -29,9 +29,7 @@ pub fn report_of(text: Str) -> Report {
   claim has_lines(result, outcome_of(text).sections)
 
   report = count(text) catch unclosed { unclosed.before }
-  prove outcome_of(text).sections == machine.stretches(plain.scan(text).sections)
   spec sections = outcome_of(text).sections
-  proof places.outcome_is_sound(text)
   proof chapters_add_up(
     report.chapters,
     sections,
@@ -206,10 +204,7 @@ pub proof fn no_chapter_is_lost(text: Str, at: Size) {
 
   headings.heading_is_kept(text, at)
   places.outcome_is_sound(text)
-  if count(text) succeeds {
-    prove count(text) == report_of(text)
-    heading_is_listed(report_of(text), outcome_of(text).sections, places.line_at(text, at))
-  }
+  if count(text) succeeds { prove count(text) == report_of(text) }
 }
 
 // The rules above would be empty if no manuscript met their conditions. Any prose is text that
@@ -225,5 +220,4 @@ pub proof fn the_conditions_can_be_met(before: Str) {
 
   prose.prose_is_followed(before, before.size)
   places.reads_on(before, before.size)
-  prove every at in 0..before.size + 1 { terms.last_symbol(before, at) != '\\' }
 }

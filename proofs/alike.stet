@@ -73,7 +73,6 @@ proof fn the_rest_is_alike(text: [u8], at: Int, other: [u8], other_at: Int, extr
   decreases text.size - at
 
   if at < text.size {
-    symbols.symbol_is_the_same(other, other_at, 0)
     states_stay_alike(
       state_at(text, at),
       state_at(other, other_at),

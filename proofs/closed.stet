@@ -14,7 +14,6 @@ proof fn tag_is_passed(text: [u8], opener: Int, close: Int) {
   claim state_at(text, close + 1) == waiting(text, opener, :text, close + 1)
 
   hidden.tag_is_followed(text, opener, close)
-  unfold state_at(text, close).read(symbol_in(text, close), close)
 }
 
 proof fn comment_is_passed(text: [u8], opener: Int, close: Int) {

@@ -74,7 +74,6 @@ proof fn space_before_break(page: Page, state: State, at: Int) {
   claim state.spaced().outcome(page.bytes, at, page.origin)
     == state.outcome(page.bytes, at, page.origin)
 
-  unfold state.spaced().read(symbol_in(page.bytes, at), page.origin + at)
   if state.note is not none and state.lines.is_blank {
     model.stopping_is_final(page.next(state, at), page.bytes, at + 1, page.origin)
   }

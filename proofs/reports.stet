@@ -31,16 +31,6 @@ spec fn has_lines(report: Report, sections: [Stretch]) -> Bool {
   }
 }
 
-proof fn heading_is_listed(report: Report, sections: [Stretch], line: Int) {
-  require has_lines(report, sections), sections.size > 0, sections[0].heading is none
-  require any section in sections { section.heading is some(heading) and heading.line == line }
-  claim any chapter in report.chapters { chapter.title is not none and chapter.line == line }
-
-  index =
-    sections.find_where(section => section.heading is some(heading) and heading.line == line) else 0
-  prove report.chapters[index - (sections.size - report.chapters.size)].line == line
-}
-
 proof fn chapters_add_up(chapters: [Chapter], sections: [Stretch], left_out: Int, size: Int) {
   require 0 <= size <= chapters.size, sections.size == chapters.size + left_out
   require left_out == 0 or (left_out == 1 and sections[0].sums == (Sums {}))
