@@ -11,6 +11,20 @@
 - **May a comment hold a `<!--`?** We say no, as HTML does, and report the first comment as unclosed.
   Otherwise a forgotten `-->` would hide everything up to the next comment, with no warning. So a
   passage that has a comment in it can't be commented out.
+- **Should these counts be closer to what's printed?** Each follows from the rules as they stand, and
+  comes with no warning. They're listed worst first.
+
+  | Written | Counted today | The alternative |
+  |-|-|-|
+  | `a[^1]`, and later `[^1]: A note` | All as body words | Read this form of footnote too |
+  | `if x<y and y>z` | As `if xz`, since it has a tag | Take only known names for tags |
+  | `(see [map](x and more)` | As `(see map`, since the `)` closes the target | Allow no space in a target, but before a quoted title |
+  | `<img alt='1 > 0'>` | As `0'>`, since only double quotes protect a `>` | Honor single quotes after an `=` |
+  | `<p>one</p><p>two</p>`, `one<br>two` | One word | Let some tags split words |
+  | `he [ . . . ] went` | 6 words, and not 7 | Look ahead to see whether a `[` is a link's |
+  | `2 * 3`, `snake_case`, `C:\Users` | Without the `*`, the `_` or `\Users` | Print a marker that has no pair, and an unknown escape |
+  | `![alt](x.png)`, `&amp;`, `<https://example.com>` | As `!alt`, as 5 characters, and as nothing | Read images, entities and bare links |
+  | `# Title^[note`, with a `]` on the next line | As a footnote that runs on | Report it, as we do a tag or a target |
 
 ## Rules that must always hold
 1. Skipping over prose never changes my counts: they're exactly those of reading one character at a

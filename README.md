@@ -88,6 +88,7 @@ These are about whole manuscripts too, and each says which (proved.stet, with it
 | Its counts are those of the text before it | When a tag or a comment is reported, each chapter's counts and the total are those of a manuscript that ends just before its `<` | The counts that come with an unclosed target or footnote are only tested |
 | No chapter is lost without warning | Unless `count` fails, each line outside a comment that starts with `#` and a space is listed as a chapter | That no other line is listed is only tested |
 
+Text whose "only markup is emphasis" has none of `#`, `<`, `[`, `\`, `]` and `^`, even as printed marks.
 The rules on closed and noticed markup leave out a tag that starts with `<!` and no letter, such as
 `<!->`, and an opener that has a byte-order mark inside it.
 
@@ -100,9 +101,10 @@ has to be made in the machine, in the model, and in the runs if it's to a form t
 lemmas are in proofs/.
 
 ## What's only tested
-- The rest of the table of markup: where a heading, a link or an escape sequence starts and ends,
-  that an unclosed target or footnote is noticed, and how many spaces are counted. There are examples
-  of each rule, and random manuscripts are compared with a separate count of the text that they print.
+- The rest of the table of markup: where a subheading, a link or an escape sequence starts and ends,
+  where a heading ends, which `]` ends a footnote that holds other markup, that an unclosed target or
+  footnote is noticed, and how many spaces are counted. There are examples of each rule, and random
+  manuscripts are compared with a separate count of the text that they print.
 - Which characters are white space, and where a character starts. The proofs take those from
   symbols.stet, which is tried on all of Unicode.
 - That the built program agrees with its source, since a proof doesn't see vector instructions or
@@ -114,7 +116,8 @@ lemmas are in proofs/.
 A manuscript of over 96 KB is cut into parts, which are read on several cores (parts.stet). Each part
 is sorted into sets of bytes, a window of 4 KB at a time (flags.stet and window.stet). A run follows
 the markup in a window from mark to mark (markup.stet), and then counts the words and characters from
-the sets (runs.stet). Headings, odd markup and anything unclosed are left to the state machine.
+the sets (runs.stet). Headings, odd markup, a tag or a target of several lines, and anything unclosed
+are left to the state machine.
 
 These times are for 3 MB, on a Xeon server with AVX-512. bench/load.stet times the three books, and
 bench/main.stet the rest.
