@@ -53,6 +53,60 @@ test "tags are ignored" {
   ) == (2, 0, 3, 2)
 }
 
+test "a spacing tag, such as <br> or <p>, counts as white space" {
+  expect numbers(
+    each(
+      "one<br>two",
+      "one <BR /> two",
+      `<p class="a">one</p><p>two</p>`,
+      "<td>one</td><td>two</td>",
+    )
+  ) == (2, 0, 7, 6)
+}
+
+test "a tag's name runs to the first white space, / or >" {
+  tag = each("<br/>", "</Br>", "<p\r\n>", "<p\ta>", "<p\u{a0}a>", "<p/a>", "<b\u{feff}r>")
+  expect numbers("one{tag}two") == (2, 0, 7, 6)
+}
+
+test "any other tag splits no word" {
+  expect numbers(each("one<b>two</b>", "one<pre>two", "one<br-x>two")) == (1, 0, 6, 6)
+  tag = each(
+    "<h7>",
+    "</>",
+    "<//p>",
+    "</ p>",
+    "<a p>",
+    "<?p>",
+    "<!p>",
+    `<p"">`,
+    "<pé>",
+    "<!--<p>-->",
+  )
+  expect numbers("one{tag}two") == (1, 0, 6, 6)
+}
+
+test "a spacing tag is one space between words, and nothing at either end of a paragraph" {
+  expect numbers(each("a<br><hr>b", "a <br> b", "a<br>\n<br>\nb", "<p>a</p>\n<p>b</p>"))
+    == (2, 0, 3, 2)
+  expect numbers("<p>a</p>\n\n<p>b</p>") == (2, 0, 2, 2)
+}
+
+test "a spacing tag in a footnote parts only the footnote's words" {
+  expect numbers("un^[a<br>b]done") == (1, 2, 6, 6)
+  expect numbers("un^[<p>a</p>]done") == (1, 1, 6, 6)
+}
+
+test "a spacing tag neither ends a heading nor starts one" {
+  expect outline(count("# One<br>Two\na<br><br># b")) == [("One<br>Two", 1, (5, 0, 12, 9))]
+  expect outline(count(each("<br># a", "#<br>a"))) == [("(none)", 1, (2, 0, 3, 2))]
+}
+
+test "a spacing tag that's left open is reported" {
+  expect refusal("one\ntwo{each("<br", "<br three", "<p\n\n>a", "<p<p>")}")
+    == (Markup.tag, 2, (2, 0, 7, 6))
+}
+
 test "a < that can't open a tag is printed" {
   expect numbers("1 < 2 > 0 <3 <") == (7, 0, 14, 8)
   expect numbers("<<i>a</i>") == (1, 0, 2, 2)
