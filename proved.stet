@@ -20,7 +20,7 @@ import ./symbols { symbol_in }
 import ./terms {
   characters_in, ends_blank_line, ends_comment, ends_in_prose, ends_in_word, ends_tag,
   gives_comment_up, gives_tag_up, has_no_marks, is_closed_comment, is_closed_tag, is_footnote,
-  is_in_comment, is_in_text, is_line_blank, opens_tag, words_in,
+  is_in_comment, is_in_text, is_line_blank, is_spacing_tag, opens_tag, words_in,
 }
 
 // The counts that a caller gets, whether or not some markup is unclosed.
@@ -130,8 +130,8 @@ pub proof fn a_footnote_adds_its_words(
   totals_differ(outcome_of(text).sections, outcome_of(emptied).sections, extra)
 }
 
-// After some prose, a closed tag, a closed comment or an empty footnote changes no count, and isn't
-// reported as unclosed.
+// After some prose, a closed tag other than a spacing one, a closed comment or an empty footnote
+// changes no count, and isn't reported as unclosed.
 pub proof fn closed_markup_counts_for_nothing(
   text: Str,
   without: Str,
@@ -144,7 +144,7 @@ pub proof fn closed_markup_counts_for_nothing(
 
   require text == before + markup + after, without == before + after
   require is_in_text(before, brackets), ends_in_prose(before)
-  require is_closed_tag(text, before.size, close)
+  require (is_closed_tag(text, before.size, close) and not is_spacing_tag(text, before.size))
     or is_closed_comment(text, before.size, close)
     or (markup == "^[]" and brackets == 0)
 
@@ -153,6 +153,30 @@ pub proof fn closed_markup_counts_for_nothing(
 
   closed.markup_changes_nothing(before, markup, after, brackets)
   totals_differ(outcome_of(text).sections, outcome_of(without).sections, Extra {})
+}
+
+// Whatever is in a closed tag, it counts as an emphasis marker does, which prints nothing but keeps
+// its line from being blank. A spacing tag counts as a marker and a space, or after some prose as
+// just a space.
+pub proof fn a_closed_tag_only_parts_words(
+  text: Str,
+  replaced: Str,
+  before: Str,
+  tag: Str,
+  stand_in: Str,
+  after: Str,
+  brackets: Size,
+) {
+  require text == before + tag + after, replaced == before + stand_in + after
+  require is_in_text(before, brackets), is_closed_tag(text, before.size, before.size + tag.size - 1)
+  require if is_spacing_tag(text, before.size) {
+    stand_in == "* " or (stand_in == " " and ends_in_prose(before))
+  } else {
+    stand_in == "*"
+  }
+
+  claim have_same_counts(report_of(text), report_of(replaced))
+  claim (count(text) succeeds) == (count(replaced) succeeds)
 }
 
 // A tag is reported if the manuscript ends, or the tag is given up, before it has a > to end it.

@@ -74,6 +74,30 @@ pub spec fn opens_tag(text: [u8], at: Int) -> Bool {
       or (second == '!' and byte_in(text, at + 2).is_letter()))
 }
 
+// A tag's name in lower case. It runs from the < or </ to the first white space, / or >.
+pub spec fn tag_name(text: [u8], opener: Int) -> [u8] {
+  name_from(text, opener + 1 + Int(byte_in(text, opener + 1) == '/'))
+}
+
+pub spec fn name_from(text: [u8], at: Int) -> [u8] {
+  decreases text.size - at
+
+  if at >= text.size { return [] }
+  symbol = symbol_in(text, at) else return name_from(text, at + 1)
+  if symbol is ' ' | '\n' | '/' | '>' { return [] }
+  [symbol.lower_ascii()] + name_from(text, at + 1)
+}
+
+pub spec fn is_spacing_name(name: [u8]) -> Bool {
+  name == "br" or name == "hr" or name == "p" or name == "div" or name == "blockquote"
+    or name == "li" or name == "td" or name == "th"
+    or (name.size == 2 and name[0] == 'h' and name[1] is '1'..='6')
+}
+
+pub spec fn is_spacing_tag(text: [u8], opener: Int) -> Bool {
+  is_spacing_name(tag_name(text, opener))
+}
+
 pub spec fn ends_tag(text: [u8], opener: Int, at: Int) -> Bool {
   byte_in(text, at) == '>' and quotes_in(text, opener, at) % 2 == 0
 }

@@ -26,6 +26,34 @@ fn any_prose() -> Piece {
   piece
 }
 
+const spacing_names: List<Text> = [
+  "br", "hr", "p", "div", "blockquote", "li", "td", "th", "h1", "h2", "h3", "h4", "h5", "h6",
+]
+
+// A spacing tag's name, or one that's a letter away from it, in a mix of cases.
+fn any_name() -> Text {
+  name = sim.one_of(spacing_names)
+  at = 1 + Sim.below(name.size)
+  letter = pick(["", "d", "i", "r", "0", "7", "-", "é"])
+  near = match Sim.below(6) {
+    0 => name[..at] + letter
+    1 => name[..at] + letter + name[at..]
+    2 => pick(["a", "b", "h", "t"]) + name[1..]
+    else => name
+  }
+
+  near.chars.map(c => if Sim.below(3) == 0 { "{c}".upper_ascii() } else { "{c}" }).join("")
+}
+
+fn any_tag() -> Piece {
+  name = any_name()
+  rest = pick(["", "/", " /", "\t", "\u{a0}p", "\r\nbr", ` a="b"`])
+  Piece {
+    source: "<{pick(["", "/"])}{name}{rest}>",
+    page: if spacing_names.has(name.lower_ascii()) { " " } else { "" },
+  }
+}
+
 fn any_pieces(depth: Int, is_in_footnote: Bool) -> Piece {
   var pieces = Piece {}
   for _ in 0..Sim.below(2 + 3 * depth) {
@@ -37,7 +65,7 @@ fn any_pieces(depth: Int, is_in_footnote: Bool) -> Piece {
 }
 
 fn any_markup(depth: Int, is_in_footnote: Bool) -> Piece {
-  match Sim.below(if depth == 0 { 4 } else { 8 }) {
+  match Sim.below(if depth == 0 { 5 } else { 9 }) {
     0 => Piece { source: pick(["<i>", "</i>", "<a b=\">\"\nc>", "<!-- a\n\n# <b -->", `\par_`]) }
     1 => {
       mark = pick(["*", "_", "<", "[", "]", "^", "#", "\\"])
@@ -45,16 +73,17 @@ fn any_markup(depth: Int, is_in_footnote: Bool) -> Piece {
     }
     2 => Piece { source: pick(["a\nb", "a\r\nb", "a \n b", "a\\\nb"]), page: "a b" }
     3 => Piece { source: "x^2 < 3", page: "x^2 < 3" }
-    4 => {
+    4 => any_tag()
+    5 => {
       marker = pick(["*", "**", "_"])
       inner = any_pieces(depth - 1, is_in_footnote)
       Piece { ..inner, source: marker + inner.source + marker }
     }
-    5 => {
+    6 => {
       inner = any_pieces(depth - 1, is_in_footnote)
       Piece { ..inner, source: "[{inner.source}]({pick(["", "a_(b)", "x \"a ] <\""])})" }
     }
-    6 if not is_in_footnote => {
+    7 if not is_in_footnote => {
       inner = any_pieces(depth - 1, true)
       Piece { source: "^[{inner.source}]", notes: "{inner.page} " }
     }
