@@ -20,7 +20,6 @@
   | `if x<y and y>z` | As `if xz`, since it has a tag | Take only known names for tags |
   | `(see [map](x and more)` | As `(see map`, since the `)` closes the target | Allow no space in a target, but before a quoted title |
   | `<img alt='1 > 0'>` | As `0'>`, since only double quotes protect a `>` | Honor single quotes after an `=` |
-  | `<p>one</p><p>two</p>`, `one<br>two` | One word | Let some tags split words |
   | `he [ . . . ] went` | 6 words, and not 7 | Look ahead to see whether a `[` is a link's |
   | `2 * 3`, `snake_case`, `C:\Users` | Without the `*`, the `_` or `\Users` | Print a marker that has no pair, and an unknown escape |
   | `![alt](x.png)`, `&amp;`, `<https://example.com>` | As `!alt`, as 5 characters, and as nothing | Read images, entities and bare links |
@@ -32,14 +31,15 @@
 2. A word with an emphasis marker in its middle is counted once.
 3. What I write in a footnote is counted only as footnote words, never as body words.
 4. Tags, comments and link targets are never counted, and the text in emphasis and links always is.
-5. If I leave a tag or a comment open, I'm told its line, and I get the counts of the text before it.
-6. No markup that I leave open makes a chapter vanish without my being told.
-7. No manuscript crashes or hangs my editor.
+5. A closed tag changes my counts only by parting words, and only if it's a spacing tag such as `<br>`.
+6. If I leave a tag or a comment open, I'm told its line, and I get the counts of the text before it.
+7. No markup that I leave open makes a chapter vanish without my being told.
+8. No manuscript crashes or hangs my editor.
 
 ## Other rules
 - A hyphen or a dash doesn't split a word, and punctuation that stands alone is a word. Text in a
   script that has no spaces is one word for each run.
-- Markup doesn't split a word either, so `one<br>two` and `un^[note]done` each have one body word.
+- A footnote doesn't split a word either, so `un^[note]done` has one body word.
 - White space is Unicode's, which includes the no-break space. A line ends with LF, CR LF or CR.
 - A byte-order mark isn't a character, wherever it is.
 - Emphasis markers needn't be paired, so `* * *` counts as nothing and `snake_case` as 9 characters.

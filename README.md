@@ -50,12 +50,18 @@ It's spelled like Pandoc's Markdown, but this is all of it. Anything else is cou
 | Link | `[text](target)` | The text. Other brackets, as in `[sic]`, are printed |
 | Footnote | `^[text]` | The text's words, as footnote words only |
 | Tag | `<i>`, `</i>`, `<a href="x">` | Nothing. A `<` opens one only before an ASCII letter, `/`, `!` or `?` |
+| Spacing tag | `<br>`, `<BR />`, `</p>`, `<td class="x">` | White space |
 | Comment | `<!-- text -->` | Nothing |
 | Escape sequence | `\*`, `\<`, `\\`, or `\` and any other mark | The mark, and not the backslash |
 | | `\newpage`, or `\` and any other ASCII letters | Nothing |
 
 A word is a run of printed characters between white space, and a character is a Unicode code point.
 The white space between two words of a paragraph counts as one space, even if it's a line break.
+
+A spacing tag is one whose name is `br`, `hr`, `p`, `div`, `blockquote`, `li`, `td`, `th`, or `h1` to
+`h6`, in either case. The name runs from the `<` or `</` to the first white space, `/` or `>`. Such a
+tag parts words, but doesn't end a line, a paragraph or a heading, and a `#` after it doesn't start a
+heading. In a footnote it parts only the footnote's words. No other tag, and no comment, splits a word.
 
 A comment can be of any length, but has to close before the next `<!--`. A tag, a link's target or a
 footnote has to close within its paragraph, and a tag before the next `<` that isn't in double

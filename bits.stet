@@ -125,6 +125,18 @@ pub inline fn add(edit bits: [u64], at: Offset) {
   bits[at / block_size] |= u64(1) << (at % block_size)
 }
 
+// This has no branch, for when the processor couldn't predict one.
+pub inline fn add_if(edit bits: [u64], at: Offset, is_added: Bool) {
+  require bits.size >= block_count
+  claim every k in 0..window_size {
+    holds(bits, k) == ((is_added and k == at) or holds(old bits, k))
+  }
+
+  claim bits[block_count..] == (old bits)[block_count..]
+
+  bits[at / block_size] |= u64(is_added) << (at % block_size)
+}
+
 // Returns the first offset in the set from `start` on, or the end of the window if there's none.
 // `occupied` has a bit for each block that isn't empty.
 pub inline fn next(bits: Bits, occupied: u64, start: Offset) -> Boundary {

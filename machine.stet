@@ -4,6 +4,7 @@ part proofs/machine
 
 import ./counts { Counts }
 import ./model { Note, Outcome, Phase, Spot, State, Stretch, Sums, max_size }
+import ./names { Name }
 import ./symbols { Lines }
 
 // The kinds of markup that have to be closed.
@@ -44,8 +45,9 @@ pub type Mode =
 // Whether a line of a tag or a target has had just the # that may begin a heading.
 pub type Lead = hashes | other
 
-// A tag that has only had <! or <!- may yet turn out to be a comment.
-pub type TagPart = bang | bang_dash | unquoted | quoted
+// A tag that has only had <! or <!- may yet turn out to be a comment. Its name is followed for as
+// long as it may be a spacing tag's.
+pub type TagPart = bang | bang_dash | name(Name) | unquoted | quoted
 
 // How much has just been read of a comment's closing -->, or of another comment's <!--.
 pub type CommentPart = inside | dash | two_dashes | angle | bang | bang_dash
@@ -146,7 +148,8 @@ fn Machine.unclosed(self) -> Opening? {
 inline fn Machine.read_markup(edit self, symbol: u8, offset: Size) -> Bool {
   match @mode {
     :angle if symbol == '!' => @mode = :tag(:bang, :other)
-    :angle if symbol.is_letter() or symbol is '/' | '?' => @mode = :tag(:unquoted, :other)
+    :angle if symbol == '/' => @mode = :tag(:name(:empty), :other)
+    :angle if symbol.is_letter() or symbol == '?' => @mode = :tag(in_name(:empty, symbol), :other)
     :backslash | :command if symbol.is_letter() => @mode = :command
     :backslash if symbol is not ' ' | '\n' => {
       @print()
@@ -164,7 +167,12 @@ inline fn Machine.read_markup(edit self, symbol: u8, offset: Size) -> Bool {
     :hashes(level) if symbol == '#' => @mode = :hashes(level + 1)
     :hashes(level) if symbol == ' ' => @begin_heading(level)
     :target(depth, lead) => @mode = @mode_in_target(depth, lead, symbol)
-    :tag(part, lead) => @mode = @mode_in_tag(part, lead, symbol)
+    :tag(part, lead) => {
+      // A spacing tag's space needn't wait for its >, since nothing is counted after an unclosed
+      // tag.
+      if part is :name(:whole) and names.is_end(symbol) { @space() }
+      @mode = @mode_in_tag(part, lead, symbol)
+    }
     :comment(part) => @mode = @mode_in_comment(part, symbol)
     else => return false
   }
@@ -225,8 +233,13 @@ fn Machine.mode_in_tag(self, part: TagPart, lead: Lead, symbol: u8) -> Mode {
     (_, '>') => :text
     (:bang, '-') => :tag(:bang_dash, :other)
     (:bang_dash, '-') => :comment(:inside)
+    (:name(name), _) => :tag(in_name(name, symbol), @lead_after(lead, symbol))
     else => :tag(:unquoted, @lead_after(lead, symbol))
   }
+}
+
+fn in_name(name: Name, symbol: u8) -> TagPart {
+  if name.after(symbol) is some(longer) { :name(longer) } else { :unquoted }
 }
 
 // A comment is given up at the next <!--. Otherwise one that lacked its --> would silently hide
@@ -262,7 +275,7 @@ fn Machine.settle(edit self) {
 fn Machine.read_text(edit self, symbol: u8, offset: Size) {
   match symbol {
     '\n' if @is_on_last_line() => @end_paragraph()
-    '\n' | ' ' => if @flow.gap is :nothing { @flow.gap = :space }
+    '\n' | ' ' => @space()
     '*' | '_' => {}
     '<' => @open(:angle, offset)
     '^' if @footnote is none => @open(:caret, offset)
@@ -293,6 +306,10 @@ fn Machine.end_paragraph(edit self) {
     @flow = Flow {}
     @is_in_heading = false
   }
+}
+
+fn Machine.space(edit self) {
+  if @flow.gap is :nothing { @flow.gap = :space }
 }
 
 // Counts a printed character. A space is only counted once a word follows it in its paragraph.

@@ -8,6 +8,7 @@ import ./bits { Boundary, Offset, Ranges, block_size, holds, window_size }
 import ./flags { is_mark }
 import ./machine { Gap, Machine }
 import ./model { Note, State, Sums, max_size }
+import ./names
 import ./proofs/pieces { Page, Piece, has_neither, is_one_line, piece_at, quotes_in }
 import ./proofs/totals { Kind, Sets, Totals }
 import ./symbols { byte_in, is_line_blank_at, symbol_at }
@@ -166,7 +167,7 @@ inline fn Run.read_mark(
     @set_brackets(@brackets - 1, window)
     after
   } else if mark == '<' and (follower.is_letter() or follower is '/' | '?') {
-    @hide(edit layout, at, tag_end(bytes, at + 2, @end), @end)
+    @read_tag(bytes, edit window, edit layout, at)
   } else if mark == '<' and follower == '!' {
     limit = window.paragraph_end(at)
     @hide(edit layout, at, comment_end(bytes, at, limit), limit)
@@ -205,6 +206,21 @@ inline fn Layout.toggle(edit self, at: Offset, is_in_footnote: Bool) {
 inline fn Layout.switch(edit self, at: Offset) {
   @body.toggle(at)
   @footnotes.toggle(at)
+}
+
+// All of a tag is hidden but its <, which isn't printed, and is a space if the tag is a spacing
+// one.
+inline fn Run.read_tag(
+  self,
+  bytes: [u8],
+  edit window: Window,
+  edit layout: Layout,
+  at: Offset,
+) -> Int? {
+  is_spacing = try names.is_spacing_at(bytes, at + 1 + Int(bytes[at + 1] == '/'))
+  after = try @hide(edit layout, at + 1, tag_end(bytes, at + 2, @end), @end)
+  bits.add_if(edit window.flags.spaces, at, is_spacing)
+  after
 }
 
 inline fn Run.read_escape(

@@ -6,6 +6,7 @@
 part proofs/model
 
 import ./machine { CommentPart, Gap, Lead, Markup, TagPart }
+import ./names { Name }
 import ./symbols { Lines, symbol_in }
 
 // The most bytes that a text can have.
@@ -98,7 +99,7 @@ pub spec fn State.continues(self, symbol: u8) -> Bool {
 
 pub spec fn State.in_markup(self, symbol: u8, here: Spot) -> State {
   match @phase {
-    :angle(opened) => @in_phase(:tag(opened, if symbol == '!' { :bang } else { :unquoted }, :other))
+    :angle(opened) => @in_phase(:tag(opened, first_part(symbol), :other))
     :bracket => @with_characters(-1).in_phase(:target(here, 0, :other))
     :caret(opened) => State { ..self, phase: :text, note: Note { opened } }
     :hashes(opened, level) if symbol == '#' => @in_phase(:hashes(opened, level + 1))
@@ -107,7 +108,8 @@ pub spec fn State.in_markup(self, symbol: u8, here: Spot) -> State {
     :backslash => @printed().in_phase(:text)
     :target(opened, depth, lead) =>
       @in_phase(in_target(opened, depth, symbol, @lead_past(lead, symbol)))
-    :tag(opened, part, lead) => @in_phase(in_tag(opened, part, symbol, @lead_past(lead, symbol)))
+    :tag(opened, part, lead) => @spaced_if(part is :name(:whole) and names.is_end(symbol))
+      .in_phase(in_tag(opened, part, symbol, @lead_past(lead, symbol)))
     :comment(opened, part) => @in_phase(in_comment(opened, part, symbol))
     :text | :command | :stopped(_, _) => self
   }
@@ -129,6 +131,15 @@ spec fn in_target(opened: Spot, depth: Int, symbol: u8, next_lead: Lead?) -> Pha
   :target(opened, depth + Int(symbol == '(') - Int(symbol == ')'), lead)
 }
 
+pub spec fn first_part(symbol: u8) -> TagPart {
+  if symbol == '!' { return :bang }
+  if symbol == '/' { :name(:empty) } else { name_part(Name.empty.after(symbol)) }
+}
+
+pub spec fn name_part(name: Name?) -> TagPart {
+  if name is some(letters) { :name(letters) } else { :unquoted }
+}
+
 spec fn in_tag(opened: Spot, part: TagPart, symbol: u8, next_lead: Lead?) -> Phase {
   lead = next_lead else return :stopped(:tag, opened)
   if (part is :quoted) != (symbol == '"') { return :tag(opened, :quoted, lead) }
@@ -136,7 +147,7 @@ spec fn in_tag(opened: Spot, part: TagPart, symbol: u8, next_lead: Lead?) -> Pha
   if symbol == '>' { return :text }
   if symbol == '-' and part is :bang { return :tag(opened, :bang_dash, lead) }
   if symbol == '-' and part is :bang_dash { return :comment(opened, :inside) }
-  :tag(opened, :unquoted, lead)
+  :tag(opened, if part is :name(name) { name_part(name.after(symbol)) } else { :unquoted }, lead)
 }
 
 spec fn in_comment(opened: Spot, part: CommentPart, symbol: u8) -> Phase {
@@ -199,6 +210,10 @@ pub spec fn State.spaced(self) -> State {
   }
 
   State { ..self, gap: if @gap is :nothing { :space } else { @gap } }
+}
+
+pub spec fn State.spaced_if(self, is_spaced: Bool) -> State {
+  if is_spaced { @spaced() } else { self }
 }
 
 pub spec fn State.printed(self) -> State {

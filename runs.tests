@@ -16,6 +16,8 @@ test "the usual markup doesn't end a run" {
   markup = each(
     "a^[b [c](d) *e*] f",
     `<a href="b">c</a>`,
+    `<p class="a">b<br/>c</p>`,
+    "<BLOCKQUOTE><b>“a”</b></blockquote>",
     "<!-- a\r\nb -->",
     "[sic]",
     `\* \par`,

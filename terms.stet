@@ -89,8 +89,14 @@ pub spec fn name_from(text: [u8], at: Int) -> [u8] {
 }
 
 pub spec fn is_spacing_name(name: [u8]) -> Bool {
-  name == "br" or name == "hr" or name == "p" or name == "div" or name == "blockquote"
-    or name == "li" or name == "td" or name == "th"
+  name == "br"
+    or name == "hr"
+    or name == "p"
+    or name == "div"
+    or name == "blockquote"
+    or name == "li"
+    or name == "td"
+    or name == "th"
     or (name.size == 2 and name[0] == 'h' and name[1] is '1'..='6')
 }
 

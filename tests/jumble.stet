@@ -61,6 +61,14 @@ pub const openers: List<Text> = [
 pub const closed_markup: List<Text> = [
   "<i>",
   "</i>",
+  "<br>",
+  "</P>",
+  "<hr/>",
+  "<pre>",
+  "<blockquote a>",
+  "<h1\u{a0}a>",
+  "<t\u{feff}d>",
+  "<li\r\n>",
   "<?x?>",
   "<!x>",
   "<!->",
