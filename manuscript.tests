@@ -107,6 +107,30 @@ test "a spacing tag that's left open is reported" {
     == (Markup.tag, 2, (2, 0, 7, 6))
 }
 
+test "single quotes after an = protect what's in them" {
+  expect numbers("See <img alt='1 > 0'> here") == (2, 0, 8, 7)
+  equals = each("=", " = ", "==", "=\t\u{a0}", "=\r\n", "=\u{feff}")
+  value = each("", "1 > 0", "<b>", `"`, `">"`, "b=", "\n>")
+  expect numbers("See <img alt{equals}'{value}'> here") == (2, 0, 8, 7)
+}
+
+test "a double quote in single quotes doesn't leave its tag open" {
+  report = count("A <span title='a 5\" nail'>long nail</span> here.\n\n# Two\n\nMore.")
+  expect outline(report) == [("(none)", 1, (4, 0, 17, 14)), ("Two", 3, (2, 0, 8, 8))]
+}
+
+test "any other single quote in a tag is ordinary" {
+  expect numbers(each("<a title=it's>go</a> on", `<a title="x='y">go</a> on`)) == (2, 0, 5, 4)
+  tag = each("<a'>", "<a 'b>", "<a b='c''>", "<a b='='c'>", `<a b=""'>`, `<a b="="'>`, "<a b=é'>")
+  expect numbers("{tag}go on") == (2, 0, 5, 4)
+}
+
+test "a tag whose single quote is open at the end of its paragraph is reported" {
+  text = "one\ntwo <a href = 'x>three" + each("", "\n\n'>", "\n# Two '>")
+  expect refusal(text) == (Markup.tag, 2, (2, 0, 7, 6))
+  expect count(text) fails Unclosed { offset: 8, .. }
+}
+
 test "a < that can't open a tag is printed" {
   expect numbers("1 < 2 > 0 <3 <") == (7, 0, 14, 8)
   expect numbers("<<i>a</i>") == (1, 0, 2, 2)
