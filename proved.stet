@@ -238,6 +238,8 @@ pub proof fn the_conditions_can_be_met(before: Str) {
   claim is_in_text(before, 0)
   claim ends_in_word("un") and ends_in_prose("a, ")
   claim is_closed_tag("a<i>", 1, 3) and is_closed_comment("<!---->", 0, 6)
+  claim is_closed_tag("<a='>'>", 0, 6) and is_closed_tag("<a'>", 0, 3)
+  claim is_spacing_tag("</Br>", 0) and not is_spacing_tag("<pre>", 0)
   claim gives_tag_up("<i\n\n", 0, 3) and gives_tag_up("<i<", 0, 2)
   claim gives_tag_up("<i\n# ", 0, 4) and gives_tag_up("# <i\n", 2, 4)
   claim gives_comment_up("<!--<!--", 7)

@@ -6,7 +6,7 @@
 
 import ./flags { is_mark }
 import ./model { outcome_of }
-import ./proofs/pieces { opens_comment, quotes_in }
+import ./proofs/pieces { opens_comment }
 import ./proofs/places { state_at }
 import ./symbols { Lines, byte_in, symbol_in }
 
@@ -104,13 +104,34 @@ pub spec fn is_spacing_tag(text: [u8], opener: Int) -> Bool {
   is_spacing_name(tag_name(text, opener))
 }
 
+// Whether an = comes before `end`, with nothing but white space between.
+pub spec fn follows_equals(text: [u8], end: Int) -> Bool {
+  if end <= 0 { return false }
+  symbol = symbol_in(text, end - 1)
+  if symbol is none | some(' ' | '\n') { follows_equals(text, end - 1) } else { symbol is some('=') }
+}
+
+// The quote that has opened a value in a tag, and hasn't come again before `end`. Outside a value,
+// any double quote opens one, and so does a single quote that follows an =.
+pub spec fn open_quote(text: [u8], opener: Int, end: Int) -> u8? {
+  decreases end - opener
+
+  if end <= opener { return none }
+  byte = byte_in(text, end - 1)
+  if open_quote(text, opener, end - 1) is some(quote) {
+    return if byte == quote { none } else { quote }
+  }
+
+  if byte == '"' or (byte == '\'' and follows_equals(text, end - 1)) { byte } else { none }
+}
+
 pub spec fn ends_tag(text: [u8], opener: Int, at: Int) -> Bool {
-  byte_in(text, at) == '>' and quotes_in(text, opener, at) % 2 == 0
+  byte_in(text, at) == '>' and open_quote(text, opener, at) is none
 }
 
 pub spec fn gives_tag_up(text: [u8], opener: Int, at: Int) -> Bool {
   leaves_paragraph(text, opener, at)
-    or (byte_in(text, at) == '<' and quotes_in(text, opener, at) % 2 == 0)
+    or (byte_in(text, at) == '<' and open_quote(text, opener, at) is none)
 }
 
 // Whether this is the > of a --> whose dashes aren't the opener's.

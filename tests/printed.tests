@@ -45,9 +45,21 @@ fn any_name() -> Text {
   near.chars.map(c => if Sim.below(3) == 0 { "{c}".upper_ascii() } else { "{c}" }).join("")
 }
 
+// Its value is in either kind of quotes, with anything else in them, or is bare.
+fn any_attribute() -> Text {
+  equals = pick(["=", "=", " = ", "=\t\u{a0}", "=\n"])
+  quote = pick(["\"", "'", ""])
+  if quote == "" { return " a{equals}{pick(["b", "it's", "é' '"])}" }
+
+  marks =
+    List.filled_by(Sim.below(6), _ => pick(["b c", " ", "<", ">", "=", "'", "\"", "\nd", "-->"]))
+  " a{equals}{quote}{marks.join("").replace(quote, "")}{quote}"
+}
+
 fn any_tag() -> Piece {
   name = any_name()
-  rest = pick(["", "/", " /", "\t", "\u{a0}p", "\r\nbr", ` a="b"`])
+  attributes = List.filled_by(Sim.below(4), _ => any_attribute()).join("")
+  rest = attributes + pick(["", "/", " /", "\t", "\u{a0}p", "\r\nbr"])
   Piece {
     source: "<{pick(["", "/"])}{name}{rest}>",
     page: if spacing_names.has(name.lower_ascii()) { " " } else { "" },
@@ -159,12 +171,15 @@ test "a tag or a target is reported at the end of its paragraph, whatever would 
   (opener, closer, markup) = sim.one_of([
     ("<i ", ">", Markup.tag),
     (`<a b="`, `">`, Markup.tag),
+    ("<a b = '>", "'>", Markup.tag),
     ("[](", ")", Markup.link_target),
     ("[]((", "))", Markup.link_target),
   ])
   line_end = pick(["\n", "\r\n", "\r"])
   next = if is_in_heading { "" } else { pick([line_end, "# ", " ##\t", "#\u{a0}"]) }
-  broken = source + opener + any_prose().source.replace(">", "") + line_end + next + "a" + closer
+  prose = any_prose().source.replace(">", "")
+  inner = if opener.has('\'') { prose.replace("'", "") } else { prose }
+  broken = source + opener + inner + line_end + next + "a" + closer
   trace(broken)
   expect manuscript.count(broken) fails _
   _ = manuscript.count(broken) catch unclosed {
