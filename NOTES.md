@@ -19,7 +19,6 @@
   | `a[^1]`, and later `[^1]: A note` | All as body words | Read this form of footnote too |
   | `if x<y and y>z` | As `if xz`, since it has a tag | Take only known names for tags |
   | `(see [map](x and more)` | As `(see map`, since the `)` closes the target | Allow no space in a target, but before a quoted title |
-  | `<img alt='1 > 0'>` | As `0'>`, since only double quotes protect a `>` | Honor single quotes after an `=` |
   | `he [ . . . ] went` | 6 words, and not 7 | Look ahead to see whether a `[` is a link's |
   | `2 * 3`, `snake_case`, `C:\Users` | Without the `*`, the `_` or `\Users` | Print a marker that has no pair, and an unknown escape |
   | `![alt](x.png)`, `&amp;`, `<https://example.com>` | As `!alt`, as 5 characters, and as nothing | Read images, entities and bare links |

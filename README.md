@@ -63,11 +63,15 @@ A spacing tag is one whose name is `br`, `hr`, `p`, `div`, `blockquote`, `li`, `
 tag parts words, but doesn't end a line, a paragraph or a heading, and a `#` after it doesn't start a
 heading. In a footnote it parts only the footnote's words. No other tag, and no comment, splits a word.
 
+In a tag and outside quotes, a `"` opens a quoted value, and so does a `'` that follows an `=`, with or
+without white space between. The value runs to the next quote of the same kind, and a `<`, a `>` or
+the other quote means nothing in it. Any other `'` is ordinary, as in `<a title=it's>`.
+
 A comment can be of any length, but has to close before the next `<!--`. A tag, a link's target or a
-footnote has to close within its paragraph, and a tag before the next `<` that isn't in double
-quotes. Otherwise it's unclosed, and counting stops there. An unclosed footnote's own words are still
-counted as footnote words. A heading is a paragraph of its own, which ends with its line unless a
-comment or a footnote is open there.
+footnote has to close within its paragraph, and a tag before the next `<` that isn't in quotes.
+Otherwise it's unclosed, and counting stops there. An unclosed footnote's own words are still counted
+as footnote words. A heading is a paragraph of its own, which ends with its line unless a comment or a
+footnote is open there.
 
 ## What's proved
 These hold for every input, of the code that `count` really runs.

@@ -23,8 +23,9 @@ const cut_reach = 4000
 const short_run = 24
 const stretch_after_short_run = 256
 
-// The only characters that can change the machine while it's in hidden text.
-const hidden_marks = ascii_set("\r\n<>\"()-")
+// The only characters that can change the machine while it's in a tag, or in other hidden text.
+const tag_marks = ascii_set("\r\n<>\"'=")
+const hidden_marks = ascii_set("\r\n<>()-")
 
 pub fn scan(text: [u8]) -> Tally {
   claim same as plain.scan
@@ -136,7 +137,7 @@ fn read(edit machine: Machine, text: [u8], start: Size, end: Size) {
         steps = end - at  // What's left is too short for a block.
       }
     } else if is_in_hidden_text(machine) {
-      mark = at + text[at..end].find_in_or_end(hidden_marks)
+      mark = at + next_hidden_mark(machine, text[at..end])
       proof hidden_text_is_skipped(machine, text, at, mark)
       proof window_keeps_up(window, machine.state(), machine.state(), text, at, mark)
       at = mark
@@ -168,6 +169,15 @@ fn step_through(edit machine: Machine, text: [u8], start: Size, end: Size) {
 
 // Whether the machine is in the middle of a line of a comment, a tag or a link's target.
 inline fn is_in_hidden_text(machine: Machine) -> Bool {
-  machine.mode is :comment(:inside) | :tag(:unquoted | :quoted, :other) | :target(_, :other)
-    and not machine.is_line_blank
+  not machine.is_line_blank and match machine.mode {
+    :comment(:inside) | :target(_, :other) => true
+    :tag(part, :other) => part is :unquoted | :double_quoted | :single_quoted
+    else => false
+  }
+}
+
+// Each search is of a constant set, so that it becomes vector instructions.
+inline fn next_hidden_mark(machine: Machine, rest: [u8]) -> Size {
+  if machine.mode is :tag(_, _) { return rest.find_in_or_end(tag_marks) }
+  rest.find_in_or_end(hidden_marks)
 }

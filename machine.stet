@@ -46,8 +46,8 @@ pub type Mode =
 pub type Lead = hashes | other
 
 // A tag that has only had <! or <!- may yet turn out to be a comment. Its name is followed for as
-// long as it may be a spacing tag's.
-pub type TagPart = bang | bang_dash | name(Name) | unquoted | quoted
+// long as it may be a spacing tag's. `equals` is after an = and any white space, outside quotes.
+pub type TagPart = bang | bang_dash | name(Name) | unquoted | equals | double_quoted | single_quoted
 
 // How much has just been read of a comment's closing -->, or of another comment's <!--.
 pub type CommentPart = inside | dash | two_dashes | angle | bang | bang_dash
@@ -227,8 +227,11 @@ fn Machine.mode_in_tag(self, part: TagPart, lead: Lead, symbol: u8) -> Mode {
   unclosed = Mode.stopped(Opening { markup: :tag, place: @opened })
   match (part, symbol) {
     _ if @leaves_paragraph(lead, symbol) => unclosed
-    (:quoted, '"') => :tag(:unquoted, :other)
-    (:quoted, _) | (_, '"') => :tag(:quoted, @lead_after(lead, symbol))
+    (:double_quoted, '"') | (:single_quoted, '\'') => :tag(:unquoted, :other)
+    (:double_quoted | :single_quoted, _) => :tag(part, @lead_after(lead, symbol))
+    (_, '"') => :tag(:double_quoted, :other)
+    (:equals, '\'') => :tag(:single_quoted, :other)
+    (_, '=') | (:equals, ' ' | '\n') => :tag(:equals, :other)
     (_, '<') => unclosed
     (_, '>') => :text
     (:bang, '-') => :tag(:bang_dash, :other)

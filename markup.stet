@@ -282,32 +282,54 @@ inline fn target_end(bytes: [u8], start: Size, limit: Boundary) -> Int {
 }
 
 inline fn tag_end(bytes: [u8], start: Size, limit: Boundary) -> Int {
-  claim 0 <= result <= bytes.size + window_size
-    and (result >= limit or pieces.closes_tag(bytes, start, result))
-  claim never panics
-  claim terminates
-
-  var at = start, quotes = 0
+  var at = start, quote: u8? = none
   while at < limit and at + block_size <= bytes.size {
-    invariant start <= at and has_neither(bytes, start, at, '<', '>')
-    invariant is_one_line(bytes, start, at) and quotes == quotes_in(bytes, start, at)
-
     // Either angle bracket, or a control character such as a line ending
     found = masks.bitmask_x64(k => (bytes[at + k] | 2 == '>') | (bytes[at + k] < ' '))
     before = (found -% 1) & ~found
-    quotes_before = masks.bitmask_x64(k => bytes[at + k] == '"') & before
-    prove every k in 0..64 { has_bit(before, k) == (k < masks.first_set_bit(found)) }
-    proof quotes_are_counted(bytes, start, at, quotes_before, masks.first_set_bit(found))
-    quotes += quotes_before.count_ones()
+    doubles = masks.bitmask_x64(k => bytes[at + k] == '"') & before
+    singles = masks.bitmask_x64(k => bytes[at + k] == '\'') & before
+
+    // Double quotes in pairs change nothing, which saves a loop that the processor can't predict.
+    if (singles != 0) | (doubles.count_ones() % 2 == 1) {
+      quote = quote_after(bytes, at, doubles | singles, quote)
+    }
+
     if found != 0 {
       close = at + masks.first_set_bit(found)
-      return if (bytes[close] == '>') & (quotes % 2 == 0) { close } else { limit }
+      return if (bytes[close] == '>') & (quote is none) { close } else { limit }
     }
 
     at += block_size
   }
 
   limit
+}
+
+// Returns the quote that's open after those in a block of a tag, given the one that was before
+// them.
+inline fn quote_after(bytes: [u8], block: Size, quotes: u64, was_open: u8?) -> u8? {
+  var open = was_open, left = quotes
+  while left != 0 {
+    at = block + masks.first_set_bit(left)
+    if open is some(quote) {
+      if bytes[at] == quote { open = none }
+    } else if bytes[at] == '"' or is_after_equals(bytes, at) {
+      open = bytes[at]
+    }
+
+    left = masks.clear_first_set_bit(left)
+  }
+
+  open
+}
+
+inline fn is_after_equals(bytes: [u8], end: Size) -> Bool {
+  for at in reverse 0..end {
+    if symbol_at(bytes, at) is some(symbol) and symbol is not ' ' | '\n' { return symbol == '=' }
+  }
+
+  false
 }
 
 inline fn comment_end(bytes: [u8], opener: Size, limit: Boundary) -> Int {

@@ -142,12 +142,35 @@ pub spec fn name_part(name: Name?) -> TagPart {
 
 spec fn in_tag(opened: Spot, part: TagPart, symbol: u8, next_lead: Lead?) -> Phase {
   lead = next_lead else return :stopped(:tag, opened)
-  if (part is :quoted) != (symbol == '"') { return :tag(opened, :quoted, lead) }
-  if symbol == '<' { return :stopped(:tag, opened) }
-  if symbol == '>' { return :text }
-  if symbol == '-' and part is :bang { return :tag(opened, :bang_dash, lead) }
+  if symbol == '<' and quote_of(part) is none { return :stopped(:tag, opened) }
+  if symbol == '>' and quote_of(part) is none { return :text }
   if symbol == '-' and part is :bang_dash { return :comment(opened, :inside) }
-  :tag(opened, if part is :name(name) { name_part(name.after(symbol)) } else { :unquoted }, lead)
+  :tag(opened, next_part(part, symbol), lead)
+}
+
+pub spec fn quote_of(part: TagPart) -> u8? {
+  match part {
+    :double_quoted => some('"')
+    :single_quoted => some('\'')
+    else => none
+  }
+}
+
+// The part of a tag that's next, if a symbol leaves it open.
+pub spec fn next_part(part: TagPart, symbol: u8) -> TagPart {
+  if quote_of(part) is some(quote) {
+    return if symbol == quote { :unquoted } else { part }
+  }
+
+  if symbol == '"' { return :double_quoted }
+  if symbol == '=' { return :equals }
+  match part {
+    :equals if symbol == '\'' => :single_quoted
+    :equals if symbol is ' ' | '\n' => :equals
+    :bang if symbol == '-' => :bang_dash
+    :name(name) => name_part(name.after(symbol))
+    else => :unquoted
+  }
 }
 
 spec fn in_comment(opened: Spot, part: CommentPart, symbol: u8) -> Phase {

@@ -18,6 +18,7 @@ test "the usual markup doesn't end a run" {
     `<a href="b">c</a>`,
     `<p class="a">b<br/>c</p>`,
     "<BLOCKQUOTE><b>“a”</b></blockquote>",
+    `<a href='b' title = '5" c' alt="it's" d=it's>e</a>`,
     "<!-- a\r\nb -->",
     "[sic]",
     `\* \par`,

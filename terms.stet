@@ -108,7 +108,11 @@ pub spec fn is_spacing_tag(text: [u8], opener: Int) -> Bool {
 pub spec fn follows_equals(text: [u8], end: Int) -> Bool {
   if end <= 0 { return false }
   symbol = symbol_in(text, end - 1)
-  if symbol is none | some(' ' | '\n') { follows_equals(text, end - 1) } else { symbol is some('=') }
+  if symbol is none | some(' ' | '\n') {
+    follows_equals(text, end - 1)
+  } else {
+    symbol is some('=')
+  }
 }
 
 // The quote that has opened a value in a tag, and hasn't come again before `end`. Outside a value,

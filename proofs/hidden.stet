@@ -83,7 +83,7 @@ proof fn angle_opens(text: [u8], opener: Int) {
 pub proof fn tag_is_followed(text: [u8], opener: Int, end: Int) {
   spec opened = spot_of(text, opener)
   spec part = if quotes_in(text, opener, end) % 2 == 1 {
-    machine.TagPart.quoted
+    machine.TagPart.double_quoted
   } else if end == opener + 2 and text[opener + 1] == '!' {
     :bang
   } else {

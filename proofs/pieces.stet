@@ -267,7 +267,10 @@ proof fn target_is_skipped(page: Page, state: State, opened: Spot, start: Int, e
 
 spec fn Page.in_tag(self, state: State, opened: Spot, start: Int, at: Int) -> State {
   is_quoted = quotes_in(@bytes, start, at) % 2 == 1
-  @moved(state.in_phase(:tag(opened, if is_quoted { :quoted } else { :unquoted }, :other)), at)
+  @moved(
+    state.in_phase(:tag(opened, if is_quoted { :double_quoted } else { :unquoted }, :other)),
+    at,
+  )
 }
 
 proof fn tag_is_skipped(page: Page, state: State, opened: Spot, start: Int, end: Int) {

@@ -16,7 +16,7 @@ fn check(name: Str, text: [u8]) {
 
 // Random bytes from a few that matter, so that each is often beside each of the others.
 fn noise(seed: u64) -> List<u8> {
-  bytes = "abp/ \t\r\n\n*_#<>!-\"[]()^\\\u{a0}\u{2003}“\u{feff}".bytes
+  bytes = "abp/ \t\r\n\n*_#<>!-\"'=[]()^\\\u{a0}\u{2003}“\u{feff}".bytes
   var rng = random.new(seed)
   alphabet = List.filled_by(1 + rng.below(12), _ => bytes[rng.below(bytes.size)])
   List.filled_by(rng.below(10_000), _ => alphabet[rng.below(alphabet.size)])

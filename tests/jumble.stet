@@ -32,6 +32,8 @@ pub const pieces: List<Text> = [
   ")",
   ">",
   "\"",
+  "'",
+  "=",
   "-",
   "-->",
   "é",
@@ -55,7 +57,7 @@ pub const pieces: List<Text> = [
 
 // These are likely to leave some markup unclosed.
 pub const openers: List<Text> = [
-  "^[", "](", "<", "<i", "<!", "<!-", "<!--", "<i\n# >", "[a](\r## )",
+  "^[", "](", "<", "<i", "<!", "<!-", "<!--", "<i\n# >", "<a b='>", "[a](\r## )",
 ]
 
 pub const closed_markup: List<Text> = [
@@ -76,6 +78,11 @@ pub const closed_markup: List<Text> = [
   "<a b=\"c\n#d #e\">",
   "<a b=\">\">",
   "<a b=\"<\">",
+  "<a b='\"' c=\"='\">",
+  "<a b='>'>",
+  "<a b =\u{a0}'<'>",
+  "<a b=\n'c'>",
+  "<a b=c's>",
   "< ",
   "<3",
   "<!---->",

@@ -51,8 +51,9 @@ fn any_attribute() -> Text {
   quote = pick(["\"", "'", ""])
   if quote == "" { return " a{equals}{pick(["b", "it's", "é' '"])}" }
 
-  marks =
-    List.filled_by(Sim.below(6), _ => pick(["b c", " ", "<", ">", "=", "'", "\"", "\nd", "-->"]))
+  marks = List.filled_by(Sim.below(6), _ => pick([
+    "b c", " ", "<", ">", "=", "'", "\"", "\nd", "<!-- -->",
+  ]))
   " a{equals}{quote}{marks.join("").replace(quote, "")}{quote}"
 }
 
