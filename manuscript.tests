@@ -311,3 +311,7 @@ test "an odd opener is still noticed" {
 test "emphasis after punctuation or an escape sequence doesn't split a word" {
   expect numbers(each("<i>a-*b*", "<i>a’*b*", `a-\par*b*`, "[a-](c)*b*")) == (1, 0, 3, 3)
 }
+
+test "an emphasis marker in a tag's name makes it another name" {
+  expect numbers(each("one<b*r>two", "one<p_>two", "one</h_1>two")) == (1, 0, 6, 6)
+}

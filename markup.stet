@@ -9,9 +9,10 @@ import ./flags { is_mark }
 import ./machine { Gap, Machine }
 import ./model { Note, State, Sums, max_size }
 import ./names
-import ./proofs/pieces { Page, Piece, has_neither, is_one_line, piece_at, quotes_in }
+import ./proofs/pieces { Page, Piece, has_neither, is_one_line, piece_at }
 import ./proofs/totals { Kind, Sets, Totals }
 import ./symbols { byte_in, is_line_blank_at, symbol_at }
+import ./terms { follows_equals, open_quote }
 import ./window as windows { Window, ends_paragraph, has_characters, marks_before }
 
 // The text of a run that counts toward the body, and that counts toward the footnotes.
@@ -282,19 +283,33 @@ inline fn target_end(bytes: [u8], start: Size, limit: Boundary) -> Int {
 }
 
 inline fn tag_end(bytes: [u8], start: Size, limit: Boundary) -> Int {
+  claim 0 <= result <= bytes.size + window_size
+    and (result >= limit or pieces.closes_tag(bytes, start, result))
+  claim never panics
+  claim terminates
+
   var at = start, quote: u8? = none
   while at < limit and at + block_size <= bytes.size {
+    invariant start <= at and has_neither(bytes, start, at, '<', '>')
+    invariant is_one_line(bytes, start, at) and quote == open_quote(bytes, start, at)
+
     // Either angle bracket, or a control character such as a line ending
     found = masks.bitmask_x64(k => (bytes[at + k] | 2 == '>') | (bytes[at + k] < ' '))
+    spec size = masks.first_set_bit(found)
     before = (found -% 1) & ~found
+    prove every k in 0..64 { has_bit(before, k) == (k < size) }
     doubles = masks.bitmask_x64(k => bytes[at + k] == '"') & before
     singles = masks.bitmask_x64(k => bytes[at + k] == '\'') & before
 
     // Double quotes in pairs change nothing, which saves a loop that the processor can't predict.
-    if (singles != 0) | (doubles.count_ones() % 2 == 1) {
-      quote = quote_after(bytes, at, doubles | singles, quote)
+    if (singles == 0) & (doubles.count_ones() % 2 == 0) {
+      prove every k in 0..size { not has_bit(singles, k) and byte_in(bytes, at + k) != '\'' }
+      proof double_quotes_pair_up(bytes, start, at, doubles, size, 64)
+    } else {
+      quote = quote_after(bytes, at, doubles | singles, quote, proof_only((start, size)))
     }
 
+    prove quote == open_quote(bytes, start, at + size)
     if found != 0 {
       close = at + masks.first_set_bit(found)
       return if (bytes[close] == '>') & (quote is none) { close } else { limit }
@@ -306,26 +321,65 @@ inline fn tag_end(bytes: [u8], start: Size, limit: Boundary) -> Int {
   limit
 }
 
-// Returns the quote that's open after those in a block of a tag, given the one that was before
-// them.
-inline fn quote_after(bytes: [u8], block: Size, quotes: u64, was_open: u8?) -> u8? {
+// Returns the quote that's open after a block's quotes, given the one that was open before them.
+inline fn quote_after(
+  bytes: [u8],
+  block: Size,
+  quotes: u64,
+  was_open: u8?,
+  extent: ProofOnly<(Int, Int)>,
+) -> u8? {
+  spec start = extent.0
+  spec size = extent.1
+  proved require start <= block, 0 <= size <= 64, block + block_size <= bytes.size
+  proved require every k in 0..64 {
+    has_bit(quotes, k) == (k < size and is_quote(bytes[block + k]))
+  }
+
+  proved require was_open == open_quote(bytes, start, block)
+  claim result == open_quote(bytes, start, block + size)
+  claim never panics
+  claim terminates
+
   var open = was_open, left = quotes
+  spec var from = 0
   while left != 0 {
+    invariant 0 <= from <= size and open == open_quote(bytes, start, block + from)
+    invariant every k in 0..64 { has_bit(left, k) == (k >= from and has_bit(quotes, k)) }
+    decreases left
+
     at = block + masks.first_set_bit(left)
+    prove every k in block + from..at {
+      not has_bit(left, k - block) and not is_quote(byte_in(bytes, k))
+    }
+
+    proof only_quotes_matter(bytes, start, block + from, at)
     if open is some(quote) {
       if bytes[at] == quote { open = none }
     } else if bytes[at] == '"' or is_after_equals(bytes, at) {
       open = bytes[at]
     }
 
+    spec from = at - block + 1
     left = masks.clear_first_set_bit(left)
   }
 
+  prove every k in block + from..block + size {
+    not has_bit(left, k - block) and not is_quote(byte_in(bytes, k))
+  }
+
+  proof only_quotes_matter(bytes, start, block + from, block + size)
   open
 }
 
 inline fn is_after_equals(bytes: [u8], end: Size) -> Bool {
+  require end <= bytes.size
+  claim result == follows_equals(bytes, end)
+  claim never panics
+
   for at in reverse 0..end {
+    invariant follows_equals(bytes, at) == follows_equals(bytes, end)
+
     if symbol_at(bytes, at) is some(symbol) and symbol is not ' ' | '\n' { return symbol == '=' }
   }
 

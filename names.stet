@@ -1,5 +1,10 @@
 // Recognizes the name of a spacing tag, which is one that counts as white space, such as <br>.
 
+part proofs/names
+
+import ./symbols { symbol_in }
+import ./terms { is_spacing_name, name_from }
+
 // The letters that a name has had so far, or `whole` once they're all of a spacing tag's name.
 pub type Name =
   | empty
@@ -52,12 +57,28 @@ table next(name: Name, letter: u8) -> Name? {
 // Whether the name that starts here is a spacing tag's, or none if the machine has to read it. Four
 // bytes settle most names, and take no branch, since the processor can't predict the next tag.
 pub inline fn is_spacing_at(bytes: [u8], start: Size) -> Bool? {
+  spec is_spacing = is_spacing_name(name_from(bytes, start))
+  claim if result is some(answer) { answer == is_spacing }
+  claim never panics
+  claim terminates
+
   if start + 4 > bytes.size { return none }
 
   var code: Code = 0, at = start + 4
-  for k in 0..4 { code = steps.look_up(code, bytes[start + k]) }
+  proof name_starts(bytes, start)
+  for k in 0..4 {
+    invariant is_right(code, bytes, start + k, is_spacing)
+
+    proof code_stays_right(code, bytes, start + k, is_spacing)
+    code = steps.look_up(code, bytes[start + k])
+  }
+
   while code < spacing {
+    invariant 0 <= at <= bytes.size and is_right(code, bytes, at, is_spacing)
+    decreases bytes.size - at
+
     if code == unsure or at == bytes.size { return none }
+    proof code_stays_right(code, bytes, at, is_spacing)
     code = steps.look_up(code, bytes[at])
     at += 1
   }

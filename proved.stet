@@ -20,7 +20,7 @@ import ./symbols { symbol_in }
 import ./terms {
   characters_in, ends_blank_line, ends_comment, ends_in_prose, ends_in_word, ends_tag,
   gives_comment_up, gives_tag_up, has_no_marks, is_closed_comment, is_closed_tag, is_footnote,
-  is_in_comment, is_in_text, is_line_blank, is_spacing_tag, opens_tag, words_in,
+  is_in_comment, is_in_spacing_name, is_in_text, is_line_blank, is_spacing_tag, opens_tag, words_in,
 }
 
 // The counts that a caller gets, whether or not some markup is unclosed.
@@ -66,7 +66,7 @@ pub proof fn each_word_is_counted_once(text: Str) {
 }
 
 // In any manuscript, an emphasis marker changes no count if it comes after a letter, a digit or a
-// character beyond ASCII, other than at the end of an escape sequence.
+// character beyond ASCII, other than at the end of an escape sequence or in a spacing tag's name.
 pub proof fn emphasis_does_not_split_a_word(
   marked: Str,
   unmarked: Str,
@@ -75,7 +75,7 @@ pub proof fn emphasis_does_not_split_a_word(
   after: Str,
 ) {
   require marked == before + [marker] + after, unmarked == before + after
-  require ends_in_word(before), marker is '*' | '_'
+  require ends_in_word(before), not is_in_spacing_name(before), marker is '*' | '_'
   claim have_same_counts(report_of(marked), report_of(unmarked))
   claim (count(marked) succeeds) == (count(unmarked) succeeds)
 
@@ -177,6 +177,9 @@ pub proof fn a_closed_tag_only_parts_words(
 
   claim have_same_counts(report_of(text), report_of(replaced))
   claim (count(text) succeeds) == (count(replaced) succeeds)
+
+  closed.tag_is_like_its_stand_in(before, tag, stand_in, after, brackets)
+  totals_differ(outcome_of(text).sections, outcome_of(replaced).sections, Extra {})
 }
 
 // A tag is reported if the manuscript ends, or the tag is given up, before it has a > to end it.
@@ -236,7 +239,7 @@ pub proof fn no_chapter_is_lost(text: Str, at: Size) {
 pub proof fn the_conditions_can_be_met(before: Str) {
   require has_no_marks(before, 0, before.size)
   claim is_in_text(before, 0)
-  claim ends_in_word("un") and ends_in_prose("a, ")
+  claim ends_in_word("un") and not is_in_spacing_name("un") and ends_in_prose("a, ")
   claim is_closed_tag("a<i>", 1, 3) and is_closed_comment("<!---->", 0, 6)
   claim is_closed_tag("<a='>'>", 0, 6) and is_closed_tag("<a'>", 0, 3)
   claim is_spacing_tag("</Br>", 0) and not is_spacing_tag("<pre>", 0)

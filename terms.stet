@@ -1,8 +1,8 @@
 // The terms that proved.stet's rules use. Nothing here is compiled.
 //
-// Apart from those that ask what `count` would find unclosed or take for a heading, they're about
-// the text alone, and owe nothing to the state machine. They go by symbols, so they look past a
-// byte-order mark.
+// Apart from those that ask what `count` would find unclosed or take for a heading or a name,
+// they're about the text alone, and owe nothing to the state machine. They go by symbols, so they
+// look past a byte-order mark.
 
 import ./flags { is_mark }
 import ./model { outcome_of }
@@ -21,6 +21,11 @@ pub spec fn is_in_comment(before: [u8]) -> Bool {
 // Whether `count` takes this offset to be in a heading, and not in one of its footnotes.
 pub spec fn is_in_heading(text: [u8], at: Int) -> Bool {
   state_at(text, at).is_in_heading and state_at(text, at).note is none
+}
+
+// Whether `count` would be in a tag's name after these bytes, and it may yet be a spacing tag's.
+pub spec fn is_in_spacing_name(before: [u8]) -> Bool {
+  state_at(before, before.size).phase is :tag(_, :name(_), _)
 }
 
 // Whether markup could open at the end of this text. It isn't in a tag, a comment or a target, or
@@ -89,6 +94,8 @@ pub spec fn name_from(text: [u8], at: Int) -> [u8] {
 }
 
 pub spec fn is_spacing_name(name: [u8]) -> Bool {
+  opaque
+
   name == "br"
     or name == "hr"
     or name == "p"
@@ -101,6 +108,8 @@ pub spec fn is_spacing_name(name: [u8]) -> Bool {
 }
 
 pub spec fn is_spacing_tag(text: [u8], opener: Int) -> Bool {
+  opaque
+
   is_spacing_name(tag_name(text, opener))
 }
 
@@ -118,6 +127,7 @@ pub spec fn follows_equals(text: [u8], end: Int) -> Bool {
 // The quote that has opened a value in a tag, and hasn't come again before `end`. Outside a value,
 // any double quote opens one, and so does a single quote that follows an =.
 pub spec fn open_quote(text: [u8], opener: Int, end: Int) -> u8? {
+  claim result is none | some('"' | '\'')
   decreases end - opener
 
   if end <= opener { return none }

@@ -1,19 +1,24 @@
-// Says that a closed tag, a closed comment and an empty footnote leave the model as they found it.
+// Says that closed markup leaves the model as it found it, but for a spacing tag's space.
 
 import ../model { State, outcome_of }
 import ../symbols { Lines, byte_in, symbol_in }
-import ../terms { ends_in_prose, is_closed_comment, is_closed_tag, is_in_text }
+import ../terms { ends_in_prose, is_closed_comment, is_closed_tag, is_in_text, is_spacing_tag }
 import ./alike { Extra, end_alike }
 import ./footnotes
 import ./hidden { can_open, waiting }
 import ./places { later_text_is_unseen, reads_on, state_at }
 import ./prose
+import ./tags
 
 proof fn tag_is_passed(text: [u8], opener: Int, close: Int) {
   require 0 <= opener, can_open(state_at(text, opener)), is_closed_tag(text, opener, close)
-  claim state_at(text, close + 1) == waiting(text, opener, :text, close + 1)
+  claim state_at(text, close + 1)
+    == waiting(text, opener, :text, close + 1).spaced_if(is_spacing_tag(text, opener))
 
   hidden.tag_is_followed(text, opener, close)
+  tags.quotes_fit_the_text(text, opener, close)
+  tags.space_fits_the_text(text, opener, close)
+  unfold state_at(text, close).read(symbol_in(text, close), close)
 }
 
 proof fn comment_is_passed(text: [u8], opener: Int, close: Int) {
@@ -28,7 +33,7 @@ pub proof fn markup_changes_nothing(before: [u8], markup: [u8], after: [u8], bra
   spec close = before.size + markup.size - 1
 
   require is_in_text(before, brackets), ends_in_prose(before), byte_in(after, 0) is not 0x80..=0xbf
-  require is_closed_tag(text, before.size, close)
+  require (is_closed_tag(text, before.size, close) and not is_spacing_tag(text, before.size))
     or is_closed_comment(text, before.size, close)
     or (markup == "^[]" and brackets == 0)
 
@@ -50,4 +55,60 @@ pub proof fn markup_changes_nothing(before: [u8], markup: [u8], after: [u8], bra
   }
 
   alike.outcomes_are_alike(text, close + 1, before + after, before.size, Extra {})
+}
+
+// Whether some text that prints nothing can take a tag's place.
+pub spec fn stands_in(stand_in: [u8], before: [u8], is_spacing: Bool) -> Bool {
+  if not is_spacing { return stand_in == "*" }
+  stand_in == "* " or (stand_in == " " and ends_in_prose(before))
+}
+
+proof fn stand_in_is_passed(
+  before: [u8],
+  stand_in: [u8],
+  after: [u8],
+  brackets: Int,
+  is_spacing: Bool,
+) {
+  spec text = before + stand_in + after
+  spec state = state_at(before, before.size)
+
+  require is_in_text(before, brackets), stands_in(stand_in, before, is_spacing)
+
+  claim state_at(text, before.size + stand_in.size)
+    == State { ..state.settled().spaced_if(is_spacing), lines: state.lines.past('*') }
+
+  hidden.markup_can_open(text, before, brackets)
+  later_text_is_unseen(text, before, before.size)
+  reads_on(before, before.size)
+  hidden.phase_fits_the_text(before, before.size)
+  prove symbol_in(text, before.size) == some(stand_in[0])
+  unfold state_at(text, before.size).read(symbol_in(text, before.size), before.size)
+  if stand_in.size == 2 {
+    prove symbol_in(text, before.size + 1) is some(' ')
+    unfold state_at(text, before.size + 1).read(symbol_in(text, before.size + 1), before.size + 1)
+  }
+}
+
+pub proof fn tag_is_like_its_stand_in(
+  before: [u8],
+  tag: [u8],
+  stand_in: [u8],
+  after: [u8],
+  brackets: Int,
+) {
+  spec text = before + tag + after
+  spec replaced = before + stand_in + after
+  spec close = before.size + tag.size - 1
+
+  require is_in_text(before, brackets), is_closed_tag(text, before.size, close)
+  require stands_in(stand_in, before, is_spacing_tag(text, before.size))
+
+  claim end_alike(outcome_of(text), outcome_of(replaced), Extra {})
+
+  hidden.markup_can_open(text, before, brackets)
+  later_text_is_unseen(text, before, before.size)
+  tag_is_passed(text, before.size, close)
+  stand_in_is_passed(before, stand_in, after, brackets, is_spacing_tag(text, before.size))
+  alike.outcomes_are_alike(text, close + 1, replaced, before.size + stand_in.size, Extra {})
 }

@@ -7,8 +7,9 @@ import ../terms {
   dashes_in_a_row, ends_comment, ends_tag, follows_hashes, follows_opener, gives_comment_up,
   gives_tag_up, is_closed, is_in_text, last_symbol, opens_tag,
 }
-import ./pieces { opens_comment, quotes_in }
+import ./pieces { opens_comment }
 import ./places { is_cut_after, later_text_is_unseen, reads_on, state_at }
+import ./tags { has_spaced, part_at }
 
 pub spec fn is_hidden(state: State) -> Bool {
   state.phase is :target(_, _, _) | :tag(_, _, _) | :comment(_, _) | :stopped(_, _)
@@ -27,6 +28,7 @@ pub spec fn fits_last_symbol(state: State, last: u8) -> Bool {
     :caret(_) => last == '^'
     :hashes(_, _) | :tag(_, _, :hashes) | :target(_, _, :hashes) => last == '#'
     :backslash => last == '\\'
+    :tag(_, :equals, _) => last is '=' | ' ' | '\n'
     :tag(_, :bang, _) | :comment(_, :bang) => last == '!'
     :tag(_, :bang_dash, _) | :comment(_, :dash | :two_dashes | :bang_dash) => last == '-'
     else => true
@@ -82,14 +84,7 @@ proof fn angle_opens(text: [u8], opener: Int) {
 
 pub proof fn tag_is_followed(text: [u8], opener: Int, end: Int) {
   spec opened = spot_of(text, opener)
-  spec part = if quotes_in(text, opener, end) % 2 == 1 {
-    machine.TagPart.double_quoted
-  } else if end == opener + 2 and text[opener + 1] == '!' {
-    :bang
-  } else {
-    :unquoted
-  }
-
+  spec part = part_at(text, opener, end)
   spec lead = if follows_hashes(text, end) { machine.Lead.hashes } else { :other }
 
   require 0 <= opener,
@@ -99,12 +94,22 @@ pub proof fn tag_is_followed(text: [u8], opener: Int, end: Int) {
   require every at in opener + 1..end { not ends_tag(text, opener, at) }
 
   claim state_at(text, end) == waiting(text, opener, :tag(opened, part, lead), end)
+      .spaced_if(has_spaced(text, opener, end))
     or (state_at(text, end).phase == :stopped(:tag, opened)
       and any at in opener + 1..end { gives_tag_up(text, opener, at) })
 
   decreases end - opener
 
-  if end == opener + 2 { angle_opens(text, opener) } else { tag_is_followed(text, opener, end - 1) }
+  if end == opener + 2 {
+    angle_opens(text, opener)
+    tags.space_fits_the_text(text, opener, end)
+  } else {
+    tag_is_followed(text, opener, end - 1)
+    tags.quotes_fit_the_text(text, opener, end - 1)
+    tags.space_fits_the_text(text, opener, end - 1)
+  }
+
+  unfold state_at(text, end - 1).read(symbol_in(text, end - 1), end - 1)
 }
 
 pub proof fn tag_is_unclosed(text: [u8], opener: Int, brackets: Int, end: Int) {
@@ -117,6 +122,7 @@ pub proof fn tag_is_unclosed(text: [u8], opener: Int, brackets: Int, end: Int) {
 
   markup_can_open(text, text[..opener], brackets)
   tag_is_followed(text, opener, end)
+  tags.quotes_fit_the_text(text, opener, end)
   if end == text.size {
     reads_on(text, end)
   } else {

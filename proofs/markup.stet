@@ -175,14 +175,19 @@ spec fn Run.has_passed(self, was: Run, piece: Piece, at: Int) -> Bool {
     }
 }
 
-spec fn is_hidden(piece: Piece) -> Bool { piece is :target | :tag | :comment | :command }
+// Whether an offset is hidden, if it's in the piece that starts at `start`.
+spec fn is_hidden(piece: Piece, start: Int, at: Int) -> Bool {
+  piece is :target | :comment | :command or (piece is :tag | :spacing_tag and at > start)
+}
+
+spec fn is_space(piece: Piece) -> Bool { piece is :footnote_start | :spacing_tag }
 spec fn is_printed(piece: Piece) -> Bool { piece is :right_bracket | :escaped_mark | :printed_mark }
 
 spec fn Layout.has_passed(self, was: Layout, piece: Piece, at: Int, after: Int) -> Bool {
   every k in 0..window_size {
     if k >= at and piece is :footnote_start | :footnote_end {
       @body.holds(k) != was.body.holds(k) and @footnotes.holds(k) != was.footnotes.holds(k)
-    } else if at <= k < after and is_hidden(piece) {
+    } else if at <= k < after and is_hidden(piece, at, k) {
       not @body.holds(k) and not @footnotes.holds(k)
     } else {
       @body.holds(k) == was.body.holds(k) and @footnotes.holds(k) == was.footnotes.holds(k)
@@ -193,7 +198,7 @@ spec fn Layout.has_passed(self, was: Layout, piece: Piece, at: Int, after: Int) 
 spec fn have_passed(sets: Sets, was: Sets, piece: Piece, at: Int, after: Int) -> Bool {
   sets.paragraph_ends == was.paragraph_ends and every k in 0..window_size {
     holds(sets.printed, k) == (holds(was.printed, k) or (k == after - 1 and is_printed(piece)))
-      and holds(sets.spaces, k) == (holds(was.spaces, k) or (k == at and piece is :footnote_start))
+      and holds(sets.spaces, k) == (holds(was.spaces, k) or (k == at and is_space(piece)))
   }
 }
 
@@ -218,7 +223,7 @@ proof fn piece_is_counted(setting: Setting, was: Progress, now: Progress, at: In
   one = if piece is :escaped_mark { at + 1 } else { at }
   kind: Kind = if is_printed(piece) {
     :printed
-  } else if piece is :footnote_start {
+  } else if is_space(piece) {
     :space
   } else {
     :skipped
@@ -250,16 +255,47 @@ proof fn run_ends(setting: Setting, run: Run, sets: Sets, was: Layout, layout: L
   claim setting.is_counted(run, sets, layout, end)
 }
 
-proof fn quotes_are_counted(bytes: [u8], start: Int, at: Int, quotes: u64, size: Int) {
-  require start <= at, 0 <= size <= 64
+// Without a single quote, each double one opens or closes a value, unless it's in a single-quoted
+// one.
+proof fn double_quotes_pair_up(
+  bytes: [u8],
+  start: Int,
+  at: Int,
+  doubles: u64,
+  size: Int,
+  end: Int,
+) {
+  spec was = open_quote(bytes, start, at)
+
+  require start <= at, 0 <= size <= 64, 0 <= end <= 64
   require every k in 0..64 {
-    has_bit(quotes, k) == (k < size and byte_in(bytes, at + k) == '"')
+    has_bit(doubles, k) == (k < size and byte_in(bytes, at + k) == '"')
   }
 
-  claim quotes_in(bytes, start, at + size) == quotes_in(bytes, start, at) + count_ones(quotes, 64)
+  require every k in 0..size { byte_in(bytes, at + k) != '\'' }
 
-  prove every k in 0..65 {
-    quotes_in(bytes, start, at + min(k, size))
-      == quotes_in(bytes, start, at) + count_ones(quotes, k)
+  claim open_quote(bytes, start, at + min(end, size))
+    == if count_ones(doubles, end) % 2 == 0 or was is some('\'') {
+      was
+    } else if was is none {
+      some('"')
+    } else {
+      none
+    }
+
+  decreases end
+
+  if end > 0 {
+    double_quotes_pair_up(bytes, start, at, doubles, size, end - 1)
   }
+}
+
+spec fn is_quote(byte: u8) -> Bool { byte is '"' | '\'' }
+
+proof fn only_quotes_matter(bytes: [u8], start: Int, from: Int, end: Int) {
+  require start <= from <= end, every at in from..end { not is_quote(byte_in(bytes, at)) }
+  claim open_quote(bytes, start, end) == open_quote(bytes, start, from)
+  decreases end - from
+
+  if from < end { only_quotes_matter(bytes, start, from, end - 1) }
 }

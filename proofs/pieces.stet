@@ -2,9 +2,11 @@
 // There are no sets of bits here, only the text.
 
 import ../flags { is_mark, is_printed, is_spacing }
-import ../model { Note, Spot, State }
+import ../model { Note, Phase, Spot, State }
 import ../symbols { Lines, byte_in, symbol_in }
+import ../terms { is_spacing_tag, open_quote, opens_tag }
 import ../window { ends_paragraph }
+import ./tags { has_spaced, part_at }
 
 // The text from the start of a window on, its offset in the manuscript, and the line that it's in.
 pub spec data Page { bytes: List<u8>, origin: Int, first: Lines }
@@ -87,6 +89,7 @@ pub spec type Piece =
   | right_bracket  // One that's printed, and closes a left one
   | target         // A link's ], and its target
   | tag
+  | spacing_tag
   | comment
   | lone_backslash  // Before white space
   | escaped_mark
@@ -100,7 +103,11 @@ pub spec fn piece_at(bytes: [u8], at: Int, is_in_footnote: Bool, brackets: Int) 
     '[' => :left_bracket
     ']' if brackets > 0 => if follower == '(' { :target } else { :right_bracket }
     ']' if is_in_footnote => :footnote_end
-    '<' if follower.is_letter() or follower is '/' | '?' => :tag
+    '<' if follower.is_letter() or follower is '/' | '?' => if is_spacing_tag(bytes, at) {
+      :spacing_tag
+    } else {
+      :tag
+    }
     '<' if follower == '!' => :comment
     '\\' if is_spacing(bytes, at + 1) => :lone_backslash
     '\\' => if follower.is_letter() { :command } else { :escaped_mark }
@@ -116,7 +123,7 @@ pub spec fn Page.has_piece(self, piece: Piece, at: Int, after: Int) -> Bool {
     :right_bracket | :lone_backslash | :printed_mark => after == at + 1 and is_seen(@bytes, after)
     :escaped_mark => after == at + 2 and is_seen(@bytes, at + 1)
     :target => closes_target(@bytes, at + 2, after - 1)
-    :tag => closes_tag(@bytes, at + 2, after - 1)
+    :tag | :spacing_tag => closes_tag(@bytes, at + 2, after - 1)
     :comment => closes_comment(@bytes, at, after - 1)
     :command => at + 1 < after
       and are_letters(@bytes, at + 1, after)
@@ -142,17 +149,6 @@ pub spec fn is_one_line(bytes: [u8], start: Int, end: Int) -> Bool {
   has_neither(bytes, start, end, '\r', '\n')
 }
 
-pub spec fn quotes_in(bytes: [u8], start: Int, end: Int) -> Int {
-  claim 0 <= result <= max(end - start, 0)
-  decreases end - start
-
-  if end <= start {
-    0
-  } else {
-    quotes_in(bytes, start, end - 1) + Int(byte_in(bytes, end - 1) == '"')
-  }
-}
-
 pub spec fn closes_target(bytes: [u8], start: Int, close: Int) -> Bool {
   start <= close
     and byte_in(bytes, close) == ')'
@@ -165,7 +161,7 @@ pub spec fn closes_tag(bytes: [u8], start: Int, close: Int) -> Bool {
     and byte_in(bytes, close) == '>'
     and has_neither(bytes, start, close, '<', '>')
     and is_one_line(bytes, start, close)
-    and quotes_in(bytes, start, close) % 2 == 0
+    and open_quote(bytes, start, close) is none
 }
 
 pub spec fn opens_comment(bytes: [u8], at: Int) -> Bool {
@@ -191,6 +187,7 @@ pub spec fn Page.past_piece(self, state: State, piece: Piece, at: Int, after: In
     :left_bracket => state.with_characters(1).with_brackets(1)
     :right_bracket => state.with_brackets(-1).printed()
     :target => state.with_characters(-1).with_brackets(-1)
+    :spacing_tag => state.spaced()
     :tag | :comment | :lone_backslash | :command => state
     :escaped_mark | :printed_mark => state.printed()
   }
@@ -222,11 +219,8 @@ pub proof fn piece_is_read(page: Page, state: State, piece: Piece, at: Int, afte
     target_is_skipped(page, second, page.spot(at + 1), at + 2, after - 1)
     byte_is_read(page, page.moved(second, after - 1), after - 1)
     prove page.next(page.moved(second, after - 1), after - 1) == last
-  } else if piece is :tag {
-    prove second == page.moved(state.in_phase(:tag(page.spot(at), :unquoted, :other)), at + 2)
-    tag_is_skipped(page, second, page.spot(at), at + 2, after - 1)
-    byte_is_read(page, page.moved(second, after - 1), after - 1)
-    prove page.next(page.moved(second, after - 1), after - 1) == last
+  } else if piece is :tag | :spacing_tag {
+    tag_is_read(page, state, at, after - 1)
   } else if piece is :comment {
     comment_is_read(page, state, at, after - 1)
   } else {
@@ -265,32 +259,49 @@ proof fn target_is_skipped(page: Page, state: State, opened: Spot, start: Int, e
   }
 }
 
-spec fn Page.in_tag(self, state: State, opened: Spot, start: Int, at: Int) -> State {
-  is_quoted = quotes_in(@bytes, start, at) % 2 == 1
-  @moved(
-    state.in_phase(:tag(opened, if is_quoted { :double_quoted } else { :unquoted }, :other)),
-    at,
-  )
+// The state at an offset of a tag of one line, given the one before its <.
+spec fn Page.in_tag(self, state: State, opener: Int, at: Int) -> State {
+  phase: Phase = :tag(@spot(opener), part_at(@bytes, opener, at), :other)
+  @moved(state.spaced_if(has_spaced(@bytes, opener, at)).in_phase(phase), at)
 }
 
-proof fn tag_is_skipped(page: Page, state: State, opened: Spot, start: Int, end: Int) {
-  require state.is_sound(),
-    state.phase == :tag(opened, :unquoted, :other),
-    state.lines == page.lines(start)
-  require 0 <= start <= end <= page.bytes.size,
-    is_one_line(page.bytes, start, end),
-    not state.lines.is_blank
-  require has_neither(page.bytes, start, end, '<', '>')
-  claim page.leads(state, start, page.in_tag(state, opened, start, end), end)
+proof fn tag_is_skipped(page: Page, state: State, opener: Int, end: Int) {
+  require page.is_in_run(state, opener), opens_tag(page.bytes, opener)
+  require opener + 2 <= end <= page.bytes.size, is_one_line(page.bytes, opener + 2, end)
+  require has_neither(page.bytes, opener + 2, end, '<', '>')
+  claim page.leads(state, opener, page.in_tag(state, opener, end), end)
     and not page.lines(end).is_blank
-  decreases end - start
+  decreases end - opener
 
-  if start < end {
-    tag_is_skipped(page, state, opened, start, end - 1)
-    byte_is_read(page, page.in_tag(state, opened, start, end - 1), end - 1)
-    prove page.next(page.in_tag(state, opened, start, end - 1), end - 1)
-      == page.in_tag(state, opened, start, end)
+  if end == opener + 2 {
+    angle = page.moved(state.in_phase(:angle(page.spot(opener))), opener + 1)
+    tags.space_fits_the_text(page.bytes, opener, end)
+    byte_is_read(page, state, opener)
+    byte_is_read(page, angle, opener + 1)
+    prove page.next(state, opener) == angle
+    prove page.next(angle, opener + 1) == page.in_tag(state, opener, end)
+  } else {
+    tag_is_skipped(page, state, opener, end - 1)
+    tags.quotes_fit_the_text(page.bytes, opener, end - 1)
+    tags.space_fits_the_text(page.bytes, opener, end - 1)
+    byte_is_read(page, page.in_tag(state, opener, end - 1), end - 1)
+    prove page.next(page.in_tag(state, opener, end - 1), end - 1) == page.in_tag(state, opener, end)
   }
+}
+
+proof fn tag_is_read(page: Page, state: State, opener: Int, close: Int) {
+  spec last = page.moved(state.spaced_if(is_spacing_tag(page.bytes, opener)), close + 1)
+
+  require page.is_in_run(state, opener), opens_tag(page.bytes, opener)
+  require closes_tag(page.bytes, opener + 2, close)
+
+  claim page.leads(state, opener, last, close + 1)
+
+  tag_is_skipped(page, state, opener, close)
+  tags.quotes_fit_the_text(page.bytes, opener, close)
+  tags.space_fits_the_text(page.bytes, opener, close)
+  byte_is_read(page, page.in_tag(state, opener, close), close)
+  prove page.next(page.in_tag(state, opener, close), close) == last
 }
 
 // The state at an offset of a comment that has had no < or > since `start`.

@@ -4,8 +4,8 @@ import ../flags { is_mark }
 import ../model { State, Stretch, Sums, outcome_of }
 import ../symbols { Lines, byte_in, symbol_in }
 import ../terms {
-  characters_in, ends_in_word, has_no_marks, is_in_command, is_in_word, is_line_blank, last_symbol,
-  words_in,
+  characters_in, ends_in_word, has_no_marks, is_in_command, is_in_spacing_name, is_in_word,
+  is_line_blank, last_symbol, words_in,
 }
 import ./alike { Extra, end_alike }
 import ./hidden
@@ -26,7 +26,8 @@ pub proof fn command_fits_the_text(text: [u8], at: Int) {
 pub proof fn marker_changes_nothing(before: [u8], marker: u8, after: [u8]) {
   spec marked = before + [marker] + after
 
-  require ends_in_word(before), marker is '*' | '_', byte_in(after, 0) is not 0x80..=0xbf
+  require ends_in_word(before), not is_in_spacing_name(before)
+  require marker is '*' | '_', byte_in(after, 0) is not 0x80..=0xbf
 
   claim end_alike(outcome_of(marked), outcome_of(before + after), Extra {})
 
