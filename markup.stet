@@ -349,10 +349,6 @@ inline fn quote_after(
     decreases left
 
     at = block + masks.first_set_bit(left)
-    prove every k in block + from..at {
-      not has_bit(left, k - block) and not is_quote(byte_in(bytes, k))
-    }
-
     proof only_quotes_matter(bytes, start, block + from, at)
     if open is some(quote) {
       if bytes[at] == quote { open = none }
@@ -362,10 +358,6 @@ inline fn quote_after(
 
     spec from = at - block + 1
     left = masks.clear_first_set_bit(left)
-  }
-
-  prove every k in block + from..block + size {
-    not has_bit(left, k - block) and not is_quote(byte_in(bytes, k))
   }
 
   proof only_quotes_matter(bytes, start, block + from, block + size)
@@ -378,8 +370,6 @@ inline fn is_after_equals(bytes: [u8], end: Size) -> Bool {
   claim never panics
 
   for at in reverse 0..end {
-    invariant follows_equals(bytes, at) == follows_equals(bytes, end)
-
     if symbol_at(bytes, at) is some(symbol) and symbol is not ' ' | '\n' { return symbol == '=' }
   }
 

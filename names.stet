@@ -65,8 +65,8 @@ pub inline fn is_spacing_at(bytes: [u8], start: Size) -> Bool? {
   if start + 4 > bytes.size { return none }
 
   var code: Code = 0, at = start + 4
-  proof name_starts(bytes, start)
   for k in 0..4 {
+    // The code stands for the bytes that have been read.
     invariant is_right(code, bytes, start + k, is_spacing)
 
     proof code_stays_right(code, bytes, start + k, is_spacing)
@@ -78,7 +78,6 @@ pub inline fn is_spacing_at(bytes: [u8], start: Size) -> Bool? {
     decreases bytes.size - at
 
     if code == unsure or at == bytes.size { return none }
-    proof code_stays_right(code, bytes, at, is_spacing)
     code = steps.look_up(code, bytes[at])
     at += 1
   }

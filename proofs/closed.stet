@@ -83,11 +83,7 @@ proof fn stand_in_is_passed(
   reads_on(before, before.size)
   hidden.phase_fits_the_text(before, before.size)
   prove symbol_in(text, before.size) == some(stand_in[0])
-  unfold state_at(text, before.size).read(symbol_in(text, before.size), before.size)
-  if stand_in.size == 2 {
-    prove symbol_in(text, before.size + 1) is some(' ')
-    unfold state_at(text, before.size + 1).read(symbol_in(text, before.size + 1), before.size + 1)
-  }
+  if stand_in.size == 2 { prove symbol_in(text, before.size + 1) is some(' ') }
 }
 
 pub proof fn tag_is_like_its_stand_in(

@@ -58,8 +58,6 @@ proof fn footnote_opens_or_stays(state: State, symbol: u8?, at: Int) {
         state.phase == :caret(note.opened)
       }
   }
-
-  unfold state.read(symbol, at)
 }
 
 // The words of the footnote that opens at `opener` and closes at `close`.

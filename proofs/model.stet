@@ -62,8 +62,6 @@ pub proof fn reading_is_sound(state: State, symbol: u8?, offset: Int) {
   require state.is_sound()
   claim state.read(symbol, offset).is_sound()
   claim state.read(symbol, offset).weight() <= state.weight() + 1
-
-  unfold state.read(symbol, offset)
 }
 
 pub proof fn stopping_is_final(state: State, text: [u8], at: Int, origin: Int) {

@@ -277,8 +277,6 @@ proof fn tag_is_skipped(page: Page, state: State, opener: Int, end: Int) {
     angle = page.moved(state.in_phase(:angle(page.spot(opener))), opener + 1)
     tags.space_fits_the_text(page.bytes, opener, end)
     byte_is_read(page, state, opener)
-    byte_is_read(page, angle, opener + 1)
-    prove page.next(state, opener) == angle
     prove page.next(angle, opener + 1) == page.in_tag(state, opener, end)
   } else {
     tag_is_skipped(page, state, opener, end - 1)

@@ -46,8 +46,6 @@ proof fn name_fits_the_text(text: [u8], opener: Int, at: Int) {
 
   if at == opener + 2 {
     names.name_starts(text, opener + 1)
-    names.name_starts(text, opener + 2)
-    names.name_is_followed(:empty, text, opener + 1)
   } else {
     name_fits_the_text(text, opener, at - 1)
     if part_at(text, opener, at - 1) is :name(name) { names.name_is_followed(name, text, at - 1) }
