@@ -125,9 +125,9 @@ lemmas are in proofs/.
 ## Speed
 A manuscript of over 96 KB is cut into parts, which are read on several cores (parts.stet). Each part
 is sorted into sets of bytes, a window of 4 KB at a time (flags.stet and window.stet). A run follows
-the markup in a window from mark to mark (markup.stet), and then counts the words and characters from
-the sets (runs.stet). Headings, odd markup, a tag or a target of several lines, and anything unclosed
-are left to the state machine.
+the markup in a window from mark to mark (markup.stet), looks up each tag's name (names.stet), and then
+counts the words and characters from the sets (runs.stet). Headings, odd markup, a tag or a target of
+several lines, and anything unclosed are left to the state machine.
 
 These times are for 3 MB, on a Xeon server with AVX-512. bench/load.stet times the three books, and
 bench/main.stet the rest.
@@ -138,8 +138,9 @@ bench/main.stet the rest.
 | A scholarly book with 4,000 footnotes | 0.18 ms | 0.58 ms | |
 | Russian, French or Japanese prose | 0.3 ms | 0.8 ms | 15 to 25 ms |
 | All in one comment | 0.9 ms | 1.0 ms | 17 ms |
-| Markup in every word | 1.7 ms | 4.7 ms | 17 ms |
-| Nothing but headings | 36 ms | 39 ms | 23 ms |
+| Markup in every word | 1.8 ms | 5.0 ms | 17 ms |
+| HTML in every word | 3.0 ms | 7.8 ms | 23 ms |
+| Nothing but headings | 38 ms | 43 ms | 20 ms |
 
 With AVX2 alone, the books take three to four times as long. `STET_CORES=1` keeps a program on one
 core. Apart from its report, a count needs about 20 KB of stack on each core, and a few hundred bytes

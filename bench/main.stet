@@ -27,6 +27,7 @@ const french: List<Text> = [
 
 const japanese: List<Text> = ["わたしは", "先生と、", "「そうです」", "呼んでいた。", "カメラを"]
 const markup: List<Text> = ["*so*", "<i>so</i>", "[so](https://example.com/)", "so^[See above.]"]
+const html: List<Text> = ["so<br>", "<td>so</td>", `<p class="a">so</p>`, "<a href='b'>so</a>"]
 
 // The words come in a random order, so that the processor can't learn where the markup is.
 fn book(words: [Text], words_per_line: Int, words_per_markup: Int) -> Text {
@@ -56,6 +57,7 @@ fn main() {
     ("no blank lines", book(english, 1000, 200).replace("\n\n", "\n")),
     ("lines that end with CR", book(english, 12, 200).replace("\n", "\r")),
     ("markup in every word", book(english, 1000, 1)),
+    ("HTML in every word", book(html, 1000, 200)),
     ("all in a comment", "<!--{book(english, 1000, 200)}-->"),
     ("nothing but markers", "a" + "*".repeat(book_size)),
     ("nothing but headings", "# A\nB\n".repeat(book_size / 6)),

@@ -35,5 +35,9 @@ fn main() {
   check("nested links", "[".repeat(n) + "a" + "](b)".repeat(n), 1, counts(1, 0, 0, 1))
   check("brackets in a footnote", "^[" + "[".repeat(n) + "]".repeat(n + 1), 1, counts(0, 1, 0, 0))
   check("a word of markers", "a*".repeat(n), 1, counts(1, 0, 0, n))
+  check("line breaks", "a<br>".repeat(n), 1, counts(n, 0, n - 1, n))
+  check("a long name", "a<p" + "p".repeat(n) + ">b", 1, counts(1, 0, 0, 2))
+  check("many values", "a<p" + " b = '\">'".repeat(n) + ">b", 1, counts(2, 0, 1, 2))
+  check("spaces before a value", "a<i b=" + " ".repeat(n) + "'>'>b", 1, counts(1, 0, 0, 2))
   check("a long comment", "<!--" + "- <a> ".repeat(n) + "-->", 0, counts(0, 0, 0, 0))
 }
