@@ -56,7 +56,8 @@ It's spelled like Pandoc's Markdown, but this is all of it. Anything else is cou
 | | `\newpage`, or `\` and any other ASCII letters | Nothing |
 
 A word is a run of printed characters between white space, and a character is a Unicode code point.
-The white space between two words of a paragraph counts as one space, even if it's a line break.
+The white space between two words of a paragraph counts as one space, even if it's a line break. Both
+counts of characters are of the body alone, and leave out the footnotes.
 
 A spacing tag is one whose name is `br`, `hr`, `p`, `div`, `blockquote`, `li`, `td`, `th`, or `h1` to
 `h6`, in either case. The name runs from the `<` or `</` to the first white space, `/` or `>`. Such a
@@ -72,6 +73,25 @@ footnote has to close within its paragraph, and a tag before the next `<` that i
 Otherwise it's unclosed, and counting stops there. An unclosed footnote's own words are still counted
 as footnote words. A heading is a paragraph of its own, which ends with its line unless a comment or a
 footnote is open there.
+
+### Limits
+A comment can't hold a `<!--`, and is reported as unclosed if it does. To comment out a passage that
+has a comment in it, close your comment before that one, and open another after it.
+
+These are counted differently from what a publisher may print, with no warning.
+
+| Written | How it's counted | Write instead |
+|-|-|-|
+| `a[^1]`, and later `[^1]: A note` | All as body words | `a^[A note]` |
+| `x<y and y>z` | As `xz`, since it has a tag | `x\<y and y>z`, or `x < y` |
+| `(see [map](x and more)` | As `(see map`, since a target may hold spaces, and ends at the next `)` | `(see [map](x) and more)` |
+| `he [ . . . ] went` | As 6 words and not 7, since a lone `[` is no word, and the space after it isn't counted | `he \[ . . . ] went` |
+| `2 * 3`, `snake_case` | Without the `*` or the `_`, since a marker needn't have a pair | `2 \* 3`, `snake\_case` |
+| `C:\Users` | As `C:`, since `\Users` is an escape sequence | `C:\\Users` |
+| `# Title^[note`, with a `]` on a later line | As a footnote that runs on, and the heading with it | The `]` on the heading's line |
+| `![alt](x.png)` | As `!alt` | `<img src="x.png" alt="alt">` |
+| `&amp;` | As 5 characters | `&` |
+| `<https://example.com>` | As nothing, since it's a tag | `https://example.com` |
 
 ## What's proved
 These hold for every input, of the code that `count` really runs.
@@ -91,24 +111,27 @@ These are about whole manuscripts too, and each says which (proved.stet, with it
 
 | Rule | What's proved | Where the proof stops |
 |-|-|-|
-| A word with emphasis in it is counted once | In a manuscript whose only markup is emphasis, the body's words are the runs of characters between white space, ignoring the markers. In any other, a marker changes no count if it follows a letter, a digit or a character beyond ASCII | Beside other markup, it leaves out a marker after ASCII punctuation, after white space, or after a backslash and letters |
+| A word with emphasis in it is counted once | In a manuscript whose only markup is emphasis, the body's words are the runs of characters between white space, ignoring the markers. In any other, a marker changes no count if it follows a letter, a digit or a character beyond ASCII | Beside other markup, it leaves out a marker after ASCII punctuation, after white space, or after a backslash and letters. It also leaves out one in a tag's name while that may be a spacing tag's, since `<b*r>` isn't `<br>` |
 | A footnote's text is only footnote words | Whatever is in a closed footnote, the total is what it would be with an empty one, apart from the footnote words. A note of one paragraph whose only markup is emphasis adds exactly its words | It's about the total, and not each chapter. The exact words are only tested for a note that has other markup, or follows an escaped backslash |
-| Closed markup isn't counted | A closed tag, a closed comment or an empty footnote changes no count, and doesn't make `count` fail | It leaves out one that has only spaces before it on its line, or that follows `#`, `<`, `[`, `\`, `]`, `^`, a backslash and letters, or other unclosed markup |
+| Closed markup isn't counted | A closed tag other than a spacing one, a closed comment or an empty footnote changes no count, and doesn't make `count` fail | It leaves out one that has only spaces before it on its line, or that follows `#`, `<`, `[`, `\`, `]`, `^`, a backslash and letters, or other unclosed markup |
+| A closed tag only parts words | Whatever is in it, a closed spacing tag gives the same counts as a `*` and a space would, and any other closed tag as a `*` would, and neither makes `count` fail. (A `*` prints nothing, but its line isn't blank.) Wherever the row above applies, a spacing tag gives the same counts as a space alone | It leaves out one that follows a backslash, even an escaped one, or other unclosed markup |
 | An unclosed tag or comment is noticed | A comment with no `-->` before the next `<!--` or the end is reported, at its own `<`. So is a tag that has no `>` outside quotes before a `<` outside quotes, a blank line, the start or end of a heading, or the end of the manuscript | It leaves out one that follows a backslash, even an escaped one, and one that follows other unclosed markup, where the first is reported |
 | Its counts are those of the text before it | When a tag or a comment is reported, each chapter's counts and the total are those of a manuscript that ends just before its `<` | The counts that come with an unclosed target or footnote are only tested |
 | No chapter is lost without warning | Unless `count` fails, each line outside a comment that starts with `#` and a space is listed as a chapter | That no other line is listed is only tested |
 
 Text whose "only markup is emphasis" has none of `#`, `<`, `[`, `\`, `]` and `^`, even as printed marks.
-The rules on closed and noticed markup leave out a tag that starts with `<!` and no letter, such as
-`<!->`, and an opener that has a byte-order mark inside it.
+The rules on closed and noticed markup go by the spacing tags' names and both kinds of quotes, as
+they're given above. They leave out a tag that starts with `<!` and no letter, such as `<!->`, and an
+opener that has a byte-order mark inside it.
 
 These are proved only of each step that the state machine takes (machine.stet).
 - While a tag, a comment or a link's target is open, nothing is counted.
 - Nothing outside a footnote adds a footnote word.
 
 Both scanners are proved to find the outcome of one model, in model.stet. So a change to the markup
-has to be made in the machine, in the model, and in the runs if it's to a form that they follow. The
-lemmas are in proofs/.
+has to be made in the machine, in the model, and in the runs if it's to a form that they follow. All
+three take the spacing tags' names from names.stet, which is proved to match the list in terms.stet.
+The lemmas are in proofs/.
 
 ## What's only tested
 - The rest of the table of markup: where a subheading, a link or an escape sequence starts and ends,

@@ -295,9 +295,26 @@ test "the message says which markup is unclosed" {
   _ = count(text) catch unclosed { expect "{unclosed}" == "line 1: unclosed {name}" }
 }
 
+test "each limit in README.md is counted as it says, and so is what to write instead" {
+  (written, counted, instead, printed) = each(
+    ("a[^1]\n\n[^1]: A note", (4, 0, 17, 15), "a^[A note]", (1, 2, 1, 1)),
+    ("x<y and y>z", (1, 0, 2, 2), `x\<y and y>z`, (3, 0, 11, 9)),
+    ("(see [map](x and more)", (2, 0, 8, 7), "(see [map](x) and more)", (4, 0, 18, 15)),
+    ("he [ . . . ] went", (6, 0, 16, 11), `he \[ . . . ] went`, (7, 0, 17, 11)),
+    ("2 * 3 snake_case", (3, 0, 13, 11), `2 \* 3 snake\_case`, (4, 0, 16, 13)),
+    (`C:\Users`, (1, 0, 2, 2), `C:\\Users`, (1, 0, 8, 8)),
+    ("# A^[b\nc] d", (2, 2, 3, 2), "# A^[b]\nc d", (3, 1, 4, 3)),
+    ("![alt](x.png)", (1, 0, 4, 4), `<img src="x.png" alt="alt">`, (0, 0, 0, 0)),
+    ("&amp;", (1, 0, 5, 5), "&", (1, 0, 1, 1)),
+    ("<https://example.com>", (0, 0, 0, 0), "https://example.com", (1, 0, 19, 19)),
+  )
+  expect numbers(written) == counted and numbers(instead) == printed
+}
+
 // The rules in proved.stet leave out the cases from here on.
 test "markup opens after an escaped backslash" {
   expect numbers(each(`a\\<i>b`, `a\\<!-- c -->b`, `a\\*b`)) == (1, 0, 3, 3)
+  expect numbers(`a\\<br>b`) == (2, 0, 4, 3)
   expect numbers(`a\\^[c d]b`) == (1, 2, 3, 3)
   (opener, markup) = each(("<i", Markup.tag), ("<!--", Markup.comment))
   expect refusal(`a\\` + opener) == (markup, 1, (1, 0, 2, 2))
@@ -306,6 +323,10 @@ test "markup opens after an escaped backslash" {
 test "an odd opener is still noticed" {
   expect refusal("a {each("<!", "<!1 b", "<\u{feff}i b")}") == (Markup.tag, 1, (1, 0, 1, 1))
   expect refusal("a <!\u{feff}-- b >") == (Markup.comment, 1, (1, 0, 1, 1))
+}
+
+test "a spacing tag may have a byte-order mark in its opener" {
+  expect numbers(each("a<\u{feff}p>b", "a<\u{feff}/p>b")) == (2, 0, 3, 2)
 }
 
 test "emphasis after punctuation or an escape sequence doesn't split a word" {
