@@ -168,8 +168,7 @@ inline fn Machine.read_markup(edit self, symbol: u8, offset: Size) -> Bool {
     :hashes(level) if symbol == ' ' => @begin_heading(level)
     :target(depth, lead) => @mode = @mode_in_target(depth, lead, symbol)
     :tag(part, lead) => {
-      // A spacing tag's space needn't wait for its >, since nothing is counted after an unclosed
-      // tag.
+      // The space needn't wait for the >, since nothing is counted after an unclosed tag.
       if part is :name(:whole) and names.is_end(symbol) { @space() }
       @mode = @mode_in_tag(part, lead, symbol)
     }

@@ -209,8 +209,7 @@ inline fn Layout.switch(edit self, at: Offset) {
   @footnotes.toggle(at)
 }
 
-// All of a tag is hidden but its <, which isn't printed, and is a space if the tag is a spacing
-// one.
+// All of a tag is hidden but its <. That isn't printed, and a spacing tag's counts as a space.
 inline fn Run.read_tag(
   self,
   bytes: [u8],

@@ -88,10 +88,10 @@ pub inline fn is_spacing_at(bytes: [u8], start: Size) -> Bool? {
 // A Name's position, or one of the three below, which no later byte changes.
 type Code = u8 where it < code_count
 
-const unsure: u8 = 16  // After a byte that may not be its own symbol
-const spacing: u8 = 17
-const other: u8 = 18
-const code_count = 19
+const unsure = u8(Name.all.size)  // After a byte that may not be its own symbol
+const spacing = unsure + 1
+const other = unsure + 2
+const code_count = Int(other) + 1
 
 fn code_after(code: Code, byte: u8) -> Code {
   if code >= unsure { return code }
