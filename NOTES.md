@@ -11,20 +11,32 @@ None.
 4. Nothing written inside a tag, a comment or a link's target is counted, and the text in emphasis and
    links always is.
 5. A closed tag changes my counts only by parting words, and only if it's a spacing tag such as `<br>`.
+   (One in the middle of other markup breaks that up, so `[^a<i>]` isn't a mark.)
 6. If I leave a tag or a comment open, I'm told its line, and I get the counts of the text before it.
 7. No markup that I leave open makes a chapter vanish without my being told.
-8. No manuscript crashes or hangs my editor.
+8. No manuscript crashes or hangs my editor, however many labels it has.
+9. Each labelled note's words are counted exactly once, as footnote words and never as body words.
+   They go to the chapter of the latest mark before the note that has its label, or else to the
+   chapter where the note stands.
+10. Labelled notes don't slow down a book that has none, and a 3 MB book with 4,000 of them takes a few
+    milliseconds at most.
 
 ## Other rules
 - A hyphen or a dash doesn't split a word, and punctuation that stands alone is a word. Text in a
   script that has no spaces is one word for each run.
 - A footnote doesn't split a word either, so `un^[note]done` has one body word.
 - White space is Unicode's, which includes the no-break space. A line ends with LF, CR LF or CR.
-- A byte-order mark isn't a character, wherever it is.
+- A byte-order mark isn't a character, wherever it is, so it's no part of a label or an indent.
 - A link's target may hold parentheses in pairs. A backslash means nothing in a target, a tag or a
   comment.
 - A backslash before white space or at the end of the manuscript is ignored.
 - Footnotes don't nest. Inside one, `^[` and its `]` are printed.
+- `^[^1]` is a `^[…]` footnote, and not a `^` and a mark.
+- A `*` or a `_` in a label is part of it, so `[^a*]` doesn't match `[^a]`.
+- A line that has only a mark isn't blank, and a `#` after a mark doesn't start a heading.
+- Only a tab or four ordinary spaces at the very start of a line carry a note on. Two spaces and a
+  tab don't, and nor do no-break spaces.
+- A bracket that's open at the end of a note's paragraph isn't closed in its next one.
 - A heading may be indented, and needs a space after its `#`.
 - A chapter's title is the rest of its heading's line, trimmed, with any markup left in.
 - The text before the first heading is listed only if it has something to count, so an empty
