@@ -31,10 +31,13 @@ pub data Footnote { opened: Place, body: Flow }
 
 pub type Mode =
   | text
-  | angle        // After a <, which may open a tag
-  | bracket      // After a ] that ends a link's text if a ( comes next
-  | caret        // After a ^, which may open a footnote
-  | hashes(Int)  // After this many # at the start of a line, which may begin a heading
+  | angle         // After a <, which may open a tag
+  | bracket       // After a ] that ends a link's text if a ( comes next
+  | caret         // After a ^, which may open a footnote
+  | square        // After a [, which may begin a mark
+  | square_caret  // After a [^
+  | label(Int)    // In what may be a label, with this many characters to print if it isn't
+  | hashes(Int)   // After this many # at the start of a line, which may begin a heading
   | backslash
   | command            // In the name of an escape sequence such as \newpage
   | target(Int, Lead)  // In a link's target, with this many of its own parentheses open
@@ -139,8 +142,17 @@ fn Machine.unclosed(self) -> Opening? {
     :tag(_, _) => Opening { markup: :tag, place: @opened }
     :comment(_) => Opening { markup: :comment, place: @opened }
     :target(_, _) => Opening { markup: :link_target, place: @opened }
-    :text | :angle | :bracket | :caret | :hashes(_) | :backslash | :command =>
-      @footnote.map(footnote => Opening { markup: :footnote, place: footnote.opened })
+    :text
+      | :angle
+      | :bracket
+      | :caret
+      | :hashes(_)
+      | :backslash
+      | :command
+      | :square
+      | :square_caret
+      | :label(_) =>
+        @footnote.map(footnote => Opening { markup: :footnote, place: footnote.opened })
   }
 }
 
@@ -159,11 +171,15 @@ inline fn Machine.read_markup(edit self, symbol: u8, offset: Size) -> Bool {
       @add(characters: -1)  // The link's [ isn't printed after all.
       @open(:target(0, :other), offset)
     }
-    :caret if symbol == '[' => {
-      @footnote = Footnote { opened: @opened, body: @flow }
-      @flow = Flow {}
-      @mode = :text
+    :caret if symbol == '[' => @begin_footnote()
+    :square if symbol == '^' and @footnote is none => @open(:square_caret, offset)
+    :square_caret if symbol == '[' => {
+      @open_bracket()
+      @begin_footnote()
     }
+    :square_caret if is_in_label(symbol) => @mode = :label(Int(symbol is not '*' | '_'))
+    :label(size) if is_in_label(symbol) => @mode = :label(size + Int(symbol is not '*' | '_'))
+    :label(_) if symbol == ']' => @mode = :text
     :hashes(level) if symbol == '#' => @mode = :hashes(level + 1)
     :hashes(level) if symbol == ' ' => @begin_heading(level)
     :target(depth, lead) => @mode = @mode_in_target(depth, lead, symbol)
@@ -182,6 +198,22 @@ inline fn Machine.read_markup(edit self, symbol: u8, offset: Size) -> Bool {
 fn Machine.open(edit self, mode: Mode, offset: Size) {
   @mode = mode
   @opened = Place { line: @line, offset }
+}
+
+inline fn is_in_label(symbol: u8) -> Bool {
+  symbol is not ' ' | '\n' | '[' | ']' | '^' | '<' | '\\'
+}
+
+// A [ may begin a link whose text prints nothing, so it doesn't begin a word.
+fn Machine.open_bracket(edit self) {
+  @add(characters: 1)
+  @flow.brackets += 1
+}
+
+fn Machine.begin_footnote(edit self) {
+  @footnote = Footnote { opened: @opened, body: @flow }
+  @flow = Flow {}
+  @mode = :text
 }
 
 // A heading is a paragraph of its own, and one with a single # begins a chapter.
@@ -263,6 +295,9 @@ fn Machine.mode_in_comment(self, part: CommentPart, symbol: u8) -> Mode {
 fn Machine.settle(edit self) {
   match @mode {
     :angle | :bracket | :caret => @print()
+    :square => @open_bracket()
+    :square_caret => @print_label(0)
+    :label(size) => @print_label(size)
     :hashes(count) => {
       @print()
       @add(characters: count - 1)
@@ -274,6 +309,13 @@ fn Machine.settle(edit self) {
   @mode = :text
 }
 
+// Prints a [^ and this many more characters.
+fn Machine.print_label(edit self, size: Int) {
+  @open_bracket()
+  @print()
+  @add(characters: size)
+}
+
 fn Machine.read_text(edit self, symbol: u8, offset: Size) {
   match symbol {
     '\n' if @is_on_last_line() => @end_paragraph()
@@ -283,11 +325,7 @@ fn Machine.read_text(edit self, symbol: u8, offset: Size) {
     '^' if @footnote is none => @open(:caret, offset)
     '#' if @is_line_blank => @open(:hashes(1), offset)
     '\\' => @mode = :backslash
-    '[' => {
-      // This may begin a link whose text prints nothing, so it doesn't begin a word.
-      @add(characters: 1)
-      @flow.brackets += 1
-    }
+    '[' => @mode = :square
     ']' if @flow.brackets > 0 => {
       @flow.brackets -= 1
       @mode = :bracket

@@ -227,6 +227,35 @@ test "an unclosed tag in a footnote is reported before the footnote is" {
   expect refusal("one^[two\nthree <i four] five") == (Markup.tag, 2, (1, 2, 3, 3))
 }
 
+test "a mark prints nothing, and splits no word" {
+  expect numbers("un[^{each("1", "a*b_", "é語", "#(:)>", "*", "a\u{feff}")}]done") == (1, 0, 6, 6)
+  expect numbers(each("[sic][^1][^2]", "[sic]\u{feff}[\u{feff}^1]")) == (1, 0, 5, 5)
+  expect numbers(each("a [^1] b", "a\n[^1]\nb", "[a[^1] b](x)", `a \par[^1]b`)) == (2, 0, 3, 2)
+  expect numbers(each("# a[^1]", "## [^1] a", "a[^1]")) == (1, 0, 1, 1)
+  expect numbers(`a\\[^1]`) == (1, 0, 2, 2)
+}
+
+test "what follows a mark is ordinary text" {
+  expect numbers("a[^1](b)") == (1, 0, 4, 4)
+  expect numbers("so[^1]: yes") == (2, 0, 7, 6)
+  expect numbers("[^1]# a") == (2, 0, 3, 2)
+}
+
+test "a [^ with no label and ] after it is counted as any other text" {
+  expect numbers(each("a[^b c]", "a[^b\nc]", "a[^b\u{a0}c]", "a[^b<br>c]")) == (2, 0, 7, 6)
+  expect numbers(each("a[^]", "a[^\u{feff}]", "a[^b", "a[^*b_", "a[^<i>b")) == (1, 0, 4, 4)
+  expect numbers(each("a[^b^]", "a[^b[]", `a[^b\!]`, "a[^b<]", "a[*^b*c]")) == (1, 0, 6, 6)
+  expect numbers("[^b c](x)") == (2, 0, 4, 3)
+  expect numbers("[^[a b]c](x)") == (1, 2, 1, 1)
+  expect numbers("[^a[^1]b]") == (1, 0, 5, 5)
+}
+
+test "there's no mark after a backslash, in a footnote or in hidden text" {
+  expect numbers(`a\[^1]`) == (1, 0, 5, 5)
+  expect numbers(each("a^[b [^1] c]", "a^[b [^1](x y) c]", "a^[^1 b c]")) == (1, 3, 1, 1)
+  expect numbers(each("a<i [^1>b]", "a<!--[^1-->b]", "[a]([^1)b]")) == (1, 0, 3, 3)
+}
+
 // Each chapter's title, line and numbers.
 fn outline(report: Report) -> List<(Text, Int, Numbers)> {
   report.chapters.map(
@@ -297,7 +326,7 @@ test "the message says which markup is unclosed" {
 
 test "each limit in README.md is counted as it says, and so is what to write instead" {
   (written, counted, instead, printed) = each(
-    ("a[^1]\n\n[^1]: A note", (4, 0, 17, 15), "a^[A note]", (1, 2, 1, 1)),
+    ("a[^1]\n\n[^1]: A note", (4, 0, 9, 7), "a^[A note]", (1, 2, 1, 1)),
     ("x<y and y>z", (1, 0, 2, 2), `x\<y and y>z`, (3, 0, 11, 9)),
     ("(see [map](x and more)", (2, 0, 8, 7), "(see [map](x) and more)", (4, 0, 18, 15)),
     ("he [ . . . ] went", (6, 0, 16, 11), `he \[ . . . ] went`, (7, 0, 17, 11)),

@@ -158,6 +158,7 @@ inline fn Run.read_mark(
     @set_brackets(@body_brackets, window)
     at + 1
   } else if mark == '[' {
+    if follower == '^' or is_unseen(bytes, at + 1) { return none }  // It may begin a label.
     @brackets += 1
     @printed_brackets += Int(not @is_in_footnote)
     @end = window.paragraph_end(at)

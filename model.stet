@@ -24,6 +24,9 @@ pub spec type Phase =
   | angle(Spot)
   | bracket
   | caret(Spot)
+  | square
+  | square_caret(Spot)
+  | label(Int)
   | hashes(Spot, Int)
   | backslash
   | command
@@ -90,6 +93,9 @@ pub spec fn State.continues(self, symbol: u8) -> Bool {
     :angle(_) => symbol.is_letter() or symbol is '!' | '/' | '?'
     :bracket => symbol == '('
     :caret(_) => symbol == '['
+    :square => symbol == '^' and @note is none
+    :square_caret(_) => symbol == '[' or fits_label(symbol)
+    :label(_) => symbol == ']' or fits_label(symbol)
     :hashes(_, _) => symbol is '#' | ' '
     :backslash => symbol is not ' ' | '\n'
     :command => symbol.is_letter()
@@ -97,11 +103,22 @@ pub spec fn State.continues(self, symbol: u8) -> Bool {
   }
 }
 
+pub spec fn fits_label(symbol: u8) -> Bool { symbol is not ' ' | '\n' | '<' | '['..='^' }
+
 pub spec fn State.in_markup(self, symbol: u8, here: Spot) -> State {
   match @phase {
     :angle(opened) => @in_phase(:tag(opened, first_part(symbol), :other))
     :bracket => @with_characters(-1).in_phase(:target(here, 0, :other))
     :caret(opened) => State { ..self, phase: :text, note: Note { opened } }
+    :square => @in_phase(:square_caret(here))
+    :square_caret(opened) if symbol == '[' => State {
+      ..@bracketed(),
+      phase: :text,
+      note: Note { opened },
+    }
+    :square_caret(_) => @in_phase(:label(Int(symbol is not '*' | '_')))
+    :label(_) if symbol == ']' => @in_phase(:text)
+    :label(size) => @in_phase(:label(size + Int(symbol is not '*' | '_')))
     :hashes(opened, level) if symbol == '#' => @in_phase(:hashes(opened, level + 1))
     :hashes(opened, level) => @in_phase(:text).in_heading(opened, level)
     :backslash | :command if symbol.is_letter() => @in_phase(:command)
@@ -203,7 +220,7 @@ pub spec fn State.in_text(self, symbol: u8, here: Spot) -> State {
     '^' if @note is none => @in_phase(:caret(here))
     '#' if @lines.is_blank => @in_phase(:hashes(here, 1))
     '\\' => @in_phase(:backslash)
-    '[' => @with_characters(1).with_brackets(1)
+    '[' => @in_phase(:square)
     ']' if @open_brackets() > 0 => @with_brackets(-1).in_phase(:bracket)
     ']' if @note is not none => State { ..self, note: none }
     else => @printed()
@@ -214,6 +231,9 @@ pub spec fn State.in_text(self, symbol: u8, here: Spot) -> State {
 pub spec fn State.settled(self) -> State {
   match @phase {
     :angle(_) | :bracket | :caret(_) => @printed().in_phase(:text)
+    :square => @bracketed().in_phase(:text)
+    :square_caret(_) => @bracketed().printed().in_phase(:text)
+    :label(size) => @bracketed().printed().with_characters(size).in_phase(:text)
     :hashes(_, count) => @printed().with_characters(count - 1).in_phase(:text)
     :backslash | :command => @in_phase(:text)
     else => self
@@ -248,6 +268,8 @@ pub spec fn State.printed(self) -> State {
   added = Sums { words: Int(@gap is not :nothing), spaces: Int(@gap is :space), characters: 1 }
   State { ..@with_more(added), gap: :nothing }
 }
+
+pub spec fn State.bracketed(self) -> State { @with_characters(1).with_brackets(1) }
 
 pub spec fn State.with_characters(self, more: Int) -> State {
   @with_more(Sums { characters: if @note is none { more } else { 0 } })

@@ -10,12 +10,13 @@ pub spec fn bare(state: State) -> State {
   phase: Phase = match state.phase {
     :angle(_) => :angle(nowhere)
     :caret(_) => :caret(nowhere)
+    :square_caret(_) => :square_caret(nowhere)
     :hashes(_, count) => :hashes(nowhere, count)
     :target(_, depth, lead) => :target(nowhere, depth, lead)
     :tag(_, part, lead) => :tag(nowhere, part, lead)
     :comment(_, part) => :comment(nowhere, part)
     :stopped(markup, _) => :stopped(markup, nowhere)
-    :text | :bracket | :backslash | :command => state.phase
+    :text | :bracket | :square | :label(_) | :backslash | :command => state.phase
   }
 
   State {

@@ -41,6 +41,9 @@ pub spec fn Machine.phase(self) -> Phase {
     :angle => :angle(@opened.spot())
     :bracket => :bracket
     :caret => :caret(@opened.spot())
+    :square => :square
+    :square_caret => :square_caret(@opened.spot())
+    :label(size) => :label(size)
     :hashes(count) => :hashes(@opened.spot(), count)
     :backslash => :backslash
     :command => :command

@@ -27,6 +27,7 @@ pub const pieces: List<Text> = [
   "\\",
   "^",
   "[",
+  "[^",
   "]",
   "(",
   ")",
@@ -103,6 +104,10 @@ pub const closed_markup: List<Text> = [
   "^[]",
   "^[a [b](c) *d* <i>e ^[f] \\] g]",
   "^\u{feff}[a]",
+  "[^1]",
+  "[^é*]",
+  "[\u{feff}^1\u{feff}]",
+  "[^[a]",
   "\\*",
   "\\\\",
   "\\[",
