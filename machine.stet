@@ -31,19 +31,22 @@ pub data Footnote { opened: Place, body: Flow }
 
 pub type Mode =
   | text
-  | angle         // After a <, which may open a tag
-  | bracket       // After a ] that ends a link's text if a ( comes next
-  | caret         // After a ^, which may open a footnote
-  | square        // After a [, which may begin a mark
-  | square_caret  // After a [^
-  | label(Int)    // In what may be a label, with this many characters to print if it isn't
-  | hashes(Int)   // After this many # at the start of a line, which may begin a heading
+  | angle        // After a <, which may open a tag
+  | bracket      // After a ] that ends a link's text if a ( comes next
+  | caret        // After a ^, which may open a footnote
+  | hashes(Int)  // After this many # at the start of a line, which may begin a heading
   | backslash
   | command            // In the name of an escape sequence such as \newpage
   | target(Int, Lead)  // In a link's target, with this many of its own parentheses open
   | tag(TagPart, Lead)
   | comment(CommentPart)
   | stopped(Opening)  // This markup can no longer be closed, so the rest isn't counted
+
+  // These are the stages of a [^label]. The Bool says whether it's the first thing on its line.
+  | square(Bool)
+  | square_caret(Bool)
+  | label(Bool, Int)  // It has this many characters to print, if it turns out not to be a label
+  | label_end(Bool)
 
 // Whether a line of a tag or a target has had just the # that may begin a heading.
 pub type Lead = hashes | other
@@ -67,6 +70,9 @@ pub data Machine {
   flow: Flow = Flow {},
   footnote: Footnote? = none,
   is_in_heading: Bool = false,
+
+  // A labelled note is made of whole paragraphs, so it has no flow of the body's to keep.
+  is_in_note: Bool = false,
 
   // The section that's being read, and those before it.
   section: Section = Section {},
@@ -101,7 +107,9 @@ pub inline fn Machine.step(edit self, symbol: u8, offset: Size) {
   }
 
   // Nothing outside a footnote adds a footnote word.
-  claim if was.footnote is none { @section.counts.footnote_words <= counted.footnote_words }
+  claim if was.footnote is none and not was.is_in_note {
+    @section.counts.footnote_words <= counted.footnote_words
+  }
 
   // Nothing in a tag, a comment or a link's target is counted.
   claim if was.mode is :tag(_, _) | :comment(_) | :target(_, _) {
@@ -149,9 +157,10 @@ fn Machine.unclosed(self) -> Opening? {
       | :hashes(_)
       | :backslash
       | :command
-      | :square
-      | :square_caret
-      | :label(_) =>
+      | :square(_)
+      | :square_caret(_)
+      | :label(_, _)
+      | :label_end(_) =>
         @footnote.map(footnote => Opening { markup: :footnote, place: footnote.opened })
   }
 }
@@ -172,14 +181,20 @@ inline fn Machine.read_markup(edit self, symbol: u8, offset: Size) -> Bool {
       @open(:target(0, :other), offset)
     }
     :caret if symbol == '[' => @begin_footnote()
-    :square if symbol == '^' and @footnote is none => @open(:square_caret, offset)
-    :square_caret if symbol == '[' => {
+    :square(is_first) if symbol == '^' and @footnote is none and (is_first or not @is_in_note) =>
+      @open(:square_caret(is_first), offset)
+    :square_caret(_) if symbol == '[' and not @is_in_note => {
       @open_bracket()
       @begin_footnote()
     }
-    :square_caret if is_in_label(symbol) => @mode = :label(Int(symbol is not '*' | '_'))
-    :label(size) if is_in_label(symbol) => @mode = :label(size + Int(symbol is not '*' | '_'))
-    :label(_) if symbol == ']' => @mode = :text
+    :square_caret(is_first) if is_in_label(symbol) => @mode = in_label(is_first, 0, symbol)
+    :label(is_first, size) if is_in_label(symbol) => @mode = in_label(is_first, size, symbol)
+    :label(is_first, _) if symbol == ']' => @mode = :label_end(is_first)
+    :label_end(true) if symbol == ':' => @begin_note()
+    :label_end(_) if symbol == '(' and @is_in_note => {
+      @print()  // A note has no marks, so that was a link's text.
+      @open(:target(0, :other), offset)
+    }
     :hashes(level) if symbol == '#' => @mode = :hashes(level + 1)
     :hashes(level) if symbol == ' ' => @begin_heading(level)
     :target(depth, lead) => @mode = @mode_in_target(depth, lead, symbol)
@@ -204,6 +219,10 @@ inline fn is_in_label(symbol: u8) -> Bool {
   symbol is not ' ' | '\n' | '[' | ']' | '^' | '<' | '\\'
 }
 
+fn in_label(is_first: Bool, size: Int, symbol: u8) -> Mode {
+  :label(is_first, size + Int(symbol is not '*' | '_'))
+}
+
 // A [ may begin a link whose text prints nothing, so it doesn't begin a word.
 fn Machine.open_bracket(edit self) {
   @add(characters: 1)
@@ -214,6 +233,12 @@ fn Machine.begin_footnote(edit self) {
   @footnote = Footnote { opened: @opened, body: @flow }
   @flow = Flow {}
   @mode = :text
+}
+
+fn Machine.begin_note(edit self) {
+  @mode = :text
+  @end_paragraph()
+  @is_in_note = true
 }
 
 // A heading is a paragraph of its own, and one with a single # begins a chapter.
@@ -295,9 +320,10 @@ fn Machine.mode_in_comment(self, part: CommentPart, symbol: u8) -> Mode {
 fn Machine.settle(edit self) {
   match @mode {
     :angle | :bracket | :caret => @print()
-    :square => @open_bracket()
-    :square_caret => @print_label(0)
-    :label(size) => @print_label(size)
+    :square(_) => @open_bracket()
+    :square_caret(_) => @print_label(0)
+    :label(_, size) => @print_label(size)
+    :label_end(_) => if @is_in_note { @print() }
     :hashes(count) => {
       @print()
       @add(characters: count - 1)
@@ -322,10 +348,10 @@ fn Machine.read_text(edit self, symbol: u8, offset: Size) {
     '\n' | ' ' => @space()
     '*' | '_' => {}
     '<' => @open(:angle, offset)
-    '^' if @footnote is none => @open(:caret, offset)
+    '^' if @footnote is none and not @is_in_note => @open(:caret, offset)
     '#' if @is_line_blank => @open(:hashes(1), offset)
     '\\' => @mode = :backslash
-    '[' => @mode = :square
+    '[' => @mode = :square(@is_line_blank)
     ']' if @flow.brackets > 0 => {
       @flow.brackets -= 1
       @mode = :bracket
@@ -345,6 +371,7 @@ fn Machine.end_paragraph(edit self) {
   } else {
     @flow = Flow {}
     @is_in_heading = false
+    @is_in_note = false
   }
 }
 
@@ -361,7 +388,7 @@ fn Machine.print(edit self) {
 // Adds to the footnotes' count or to the body's, whichever is being read.
 pub fn Machine.add(edit self, words: Int = 0, spaces: Int = 0, characters: Int = 0) {
   edit counts = @section.counts
-  if @footnote is not none {
+  if @footnote is not none or @is_in_note {
     counts.footnote_words += words
   } else {
     counts.body_words += words

@@ -324,9 +324,53 @@ test "the message says which markup is unclosed" {
   _ = count(text) catch unclosed { expect "{unclosed}" == "line 1: unclosed {name}" }
 }
 
+test "a labelled note's text is counted only as footnote words" {
+  expect numbers("The train was late.[^1]\n\n[^1]: It had been late every day since 1987.")
+    == (4, 8, 19, 16)
+  opening = each("[^1]: ", "[^1]:", " \t\u{a0}[^é*]:\n", "[\u{feff}^1]\u{feff}:")
+  expect numbers("a{each("\n", "\r\n", "\r", "\n\n")}{opening}b\nc") == (1, 2, 1, 1)
+  expect numbers("[^1]:") == (0, 0, 0, 0)
+}
+
+test "a note ends the paragraph or the note before it, and ends with its own paragraph" {
+  expect numbers("[a\n[^1]: b](c d)\n[^2]:e\n\nf") == (2, 3, 3, 3)
+  expect numbers("[^1]: [a\n\nb](c)") == (1, 1, 5, 5)
+}
+
+test "only a line that begins with a label and a : starts a note" {
+  expect numbers(each("*[^1]: a", "<i>[^1]: a", "[^1][^2]: a", "[^1] : a", "[^1]*: a"))
+    == (2, 0, 3, 2)
+  expect numbers(each(`\[^1]: a`, "[^^]: a")) == (2, 0, 7, 6)
+}
+
+test "no note starts in a tag, a comment, a target or a footnote" {
+  expect numbers(each("a<i\n[^1]: b>", "a<!--\n\n[^1]: b-->", "[a](\n[^1]: b)")) == (1, 0, 1, 1)
+  expect numbers("a^[b\n[^1]: c] d") == (2, 3, 3, 2)
+}
+
+test "a note's markup is read as a footnote's is" {
+  expect numbers("a[^1]\n[^1]: *See* [map](x)<br>b<!-- c d --> ^[e] [^2] f]") == (1, 6, 1, 1)
+  line =
+    each("^[b", "] ", "[^2]", "[^2](b c)", "[^[b", "[^2]b", "[^2", "b[^2]:", "#b", "<!--\n\n-->b")
+  expect numbers("[^1]: a{each(" ", "\n")}{line} c") == (0, 3, 0, 0)
+  expect numbers("[^1]: [^2]: # a") == (0, 3, 0, 0)
+}
+
+test "a heading ends a note" {
+  expect outline(count("# A\n[^1]: b\n{each("", "    ")}# C\nd"))
+    == [("A", 1, (1, 1, 1, 1)), ("C", 3, (2, 0, 2, 2))]
+  expect numbers("[^1]: a\n## B\nc") == (2, 1, 2, 2)
+}
+
+test "markup that's left open in a note is reported, with the note's words so far" {
+  (opener, markup) =
+    each(("c<i", Markup.tag), ("c<!--", Markup.comment), ("[^c](", Markup.link_target))
+  expect refusal("a\n[^1]: b\n{opener} d{each("", "\n\n    e")}") == (markup, 3, (1, 2, 1, 1))
+}
+
 test "each limit in README.md is counted as it says, and so is what to write instead" {
   (written, counted, instead, printed) = each(
-    ("a[^1]\n\n[^1]: A note", (4, 0, 9, 7), "a^[A note]", (1, 2, 1, 1)),
+    ("[map][m]\n\n[m]: x", (3, 0, 14, 13), "[map](x)", (1, 0, 3, 3)),
     ("x<y and y>z", (1, 0, 2, 2), `x\<y and y>z`, (3, 0, 11, 9)),
     ("(see [map](x and more)", (2, 0, 8, 7), "(see [map](x) and more)", (4, 0, 18, 15)),
     ("he [ . . . ] went", (6, 0, 16, 11), `he \[ . . . ] went`, (7, 0, 17, 11)),

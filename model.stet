@@ -24,9 +24,6 @@ pub spec type Phase =
   | angle(Spot)
   | bracket
   | caret(Spot)
-  | square
-  | square_caret(Spot)
-  | label(Int)
   | hashes(Spot, Int)
   | backslash
   | command
@@ -34,6 +31,10 @@ pub spec type Phase =
   | tag(Spot, TagPart, Lead)
   | comment(Spot, CommentPart)
   | stopped(Markup, Spot)
+  | square(Bool)
+  | square_caret(Spot, Bool)
+  | label(Bool, Int)
+  | label_end(Bool)
 
 pub spec data Note { opened: Spot, is_in_word: Bool = false, brackets: Int = 0 }
 
@@ -45,6 +46,7 @@ pub spec data State {
   brackets: Int = 0,
   note: Note? = none,
   is_in_heading: Bool = false,
+  is_in_note: Bool = false,
   section: Stretch = Stretch {},
   finished: List<Stretch> = [],
 }
@@ -93,13 +95,14 @@ pub spec fn State.continues(self, symbol: u8) -> Bool {
     :angle(_) => symbol.is_letter() or symbol is '!' | '/' | '?'
     :bracket => symbol == '('
     :caret(_) => symbol == '['
-    :square => symbol == '^' and @note is none
-    :square_caret(_) => symbol == '[' or fits_label(symbol)
-    :label(_) => symbol == ']' or fits_label(symbol)
     :hashes(_, _) => symbol is '#' | ' '
     :backslash => symbol is not ' ' | '\n'
     :command => symbol.is_letter()
     :target(_, _, _) | :tag(_, _, _) | :comment(_, _) | :stopped(_, _) => true
+    :square(is_first) => symbol == '^' and @note is none and (is_first or not @is_in_note)
+    :square_caret(_, _) => fits_label(symbol) or (symbol == '[' and not @is_in_note)
+    :label(_, _) => fits_label(symbol) or symbol == ']'
+    :label_end(is_first) => (symbol == ':' and is_first) or (symbol == '(' and @is_in_note)
   }
 }
 
@@ -110,15 +113,6 @@ pub spec fn State.in_markup(self, symbol: u8, here: Spot) -> State {
     :angle(opened) => @in_phase(:tag(opened, first_part(symbol), :other))
     :bracket => @with_characters(-1).in_phase(:target(here, 0, :other))
     :caret(opened) => State { ..self, phase: :text, note: Note { opened } }
-    :square => @in_phase(:square_caret(here))
-    :square_caret(opened) if symbol == '[' => State {
-      ..@bracketed(),
-      phase: :text,
-      note: Note { opened },
-    }
-    :square_caret(_) => @in_phase(:label(Int(symbol is not '*' | '_')))
-    :label(_) if symbol == ']' => @in_phase(:text)
-    :label(size) => @in_phase(:label(size + Int(symbol is not '*' | '_')))
     :hashes(opened, level) if symbol == '#' => @in_phase(:hashes(opened, level + 1))
     :hashes(opened, level) => @in_phase(:text).in_heading(opened, level)
     :backslash | :command if symbol.is_letter() => @in_phase(:command)
@@ -128,6 +122,17 @@ pub spec fn State.in_markup(self, symbol: u8, here: Spot) -> State {
     :tag(opened, part, lead) => @spaced_if(part is :name(:whole) and names.is_end(symbol))
       .in_phase(in_tag(opened, part, symbol, @lead_past(lead, symbol)))
     :comment(opened, part) => @in_phase(in_comment(opened, part, symbol))
+    :square(is_first) => @in_phase(:square_caret(here, is_first))
+    :square_caret(opened, _) if symbol == '[' => State {
+      ..@bracketed(),
+      phase: :text,
+      note: Note { opened },
+    }
+    :square_caret(_, is_first) => @in_phase(:label(is_first, Int(symbol is not '*' | '_')))
+    :label(is_first, _) if symbol == ']' => @in_phase(:label_end(is_first))
+    :label(is_first, size) => @in_phase(:label(is_first, size + Int(symbol is not '*' | '_')))
+    :label_end(_) if symbol == '(' => @printed().in_phase(:target(here, 0, :other))
+    :label_end(_) => State { ..@in_phase(:text).past_paragraph(), is_in_note: true }
     :text | :command | :stopped(_, _) => self
   }
 }
@@ -217,10 +222,10 @@ pub spec fn State.in_text(self, symbol: u8, here: Spot) -> State {
     '\n' | ' ' => @spaced()
     '*' | '_' => self
     '<' => @in_phase(:angle(here))
-    '^' if @note is none => @in_phase(:caret(here))
+    '^' if @note is none and not @is_in_note => @in_phase(:caret(here))
     '#' if @lines.is_blank => @in_phase(:hashes(here, 1))
     '\\' => @in_phase(:backslash)
-    '[' => @in_phase(:square)
+    '[' => @in_phase(:square(@lines.is_blank))
     ']' if @open_brackets() > 0 => @with_brackets(-1).in_phase(:bracket)
     ']' if @note is not none => State { ..self, note: none }
     else => @printed()
@@ -231,9 +236,10 @@ pub spec fn State.in_text(self, symbol: u8, here: Spot) -> State {
 pub spec fn State.settled(self) -> State {
   match @phase {
     :angle(_) | :bracket | :caret(_) => @printed().in_phase(:text)
-    :square => @bracketed().in_phase(:text)
-    :square_caret(_) => @bracketed().printed().in_phase(:text)
-    :label(size) => @bracketed().printed().with_characters(size).in_phase(:text)
+    :square(_) => @bracketed().in_phase(:text)
+    :square_caret(_, _) => @bracketed().printed().in_phase(:text)
+    :label(_, size) => @bracketed().printed().with_characters(size).in_phase(:text)
+    :label_end(_) => if @is_in_note { @printed().in_phase(:text) } else { @in_phase(:text) }
     :hashes(_, count) => @printed().with_characters(count - 1).in_phase(:text)
     :backslash | :command => @in_phase(:text)
     else => self
@@ -244,7 +250,7 @@ pub spec fn State.in_phase(self, phase: Phase) -> State { State { ..self, phase 
 
 pub spec fn State.past_paragraph(self) -> State {
   if @note is some(note) { return @in_phase(:stopped(:footnote, note.opened)) }
-  State { ..self, gap: :paragraph, brackets: 0, is_in_heading: false }
+  State { ..self, gap: :paragraph, brackets: 0, is_in_heading: false, is_in_note: false }
 }
 
 pub spec fn State.spaced(self) -> State {
@@ -276,7 +282,8 @@ pub spec fn State.with_characters(self, more: Int) -> State {
 }
 
 pub spec fn State.with_more(self, added: Sums) -> State {
-  State { ..self, section: Stretch { heading: @section.heading, sums: @section.sums.plus(added) } }
+  counted = if @is_in_note { Sums { footnote_words: added.words } } else { added }
+  State { ..self, section: Stretch { ..@section, sums: @section.sums.plus(counted) } }
 }
 
 pub spec fn State.open_brackets(self) -> Int {

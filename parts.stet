@@ -46,6 +46,7 @@ pub fn Cut.fits(self, machine: Machine) -> Bool {
     and machine.flow == (Flow { gap: @gap })
     and machine.footnote is none
     and not machine.is_in_heading
+    and not machine.is_in_note
 }
 
 // Adds what was found from a cut on to a machine that fits the cut.

@@ -10,13 +10,14 @@ pub spec fn bare(state: State) -> State {
   phase: Phase = match state.phase {
     :angle(_) => :angle(nowhere)
     :caret(_) => :caret(nowhere)
-    :square_caret(_) => :square_caret(nowhere)
+    :square_caret(_, is_first) => :square_caret(nowhere, is_first)
     :hashes(_, count) => :hashes(nowhere, count)
     :target(_, depth, lead) => :target(nowhere, depth, lead)
     :tag(_, part, lead) => :tag(nowhere, part, lead)
     :comment(_, part) => :comment(nowhere, part)
     :stopped(markup, _) => :stopped(markup, nowhere)
-    :text | :bracket | :square | :label(_) | :backslash | :command => state.phase
+    :text | :bracket | :backslash | :command | :square(_) | :label(_, _) | :label_end(_) =>
+      state.phase
   }
 
   State {

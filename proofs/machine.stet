@@ -41,9 +41,6 @@ pub spec fn Machine.phase(self) -> Phase {
     :angle => :angle(@opened.spot())
     :bracket => :bracket
     :caret => :caret(@opened.spot())
-    :square => :square
-    :square_caret => :square_caret(@opened.spot())
-    :label(size) => :label(size)
     :hashes(count) => :hashes(@opened.spot(), count)
     :backslash => :backslash
     :command => :command
@@ -51,6 +48,10 @@ pub spec fn Machine.phase(self) -> Phase {
     :tag(part, lead) => :tag(@opened.spot(), part, lead)
     :comment(part) => :comment(@opened.spot(), part)
     :stopped(opening) => :stopped(opening.markup, opening.place.spot())
+    :square(is_first) => :square(is_first)
+    :square_caret(is_first) => :square_caret(@opened.spot(), is_first)
+    :label(is_first, size) => :label(is_first, size)
+    :label_end(is_first) => :label_end(is_first)
   }
 }
 
@@ -72,6 +73,7 @@ pub spec fn Machine.state(self) -> State {
     brackets: body.brackets,
     note: @note(),
     is_in_heading: @is_in_heading,
+    is_in_note: @is_in_note,
     section: @section.stretch(),
     finished: stretches(@finished),
   }

@@ -22,11 +22,11 @@ pub spec fn State.is_sound(self) -> Bool {
     and (match @phase {
       :hashes(opened, count) => opened.is_by(line) and count >= 1
       :target(opened, depth, _) => opened.is_by(line) and depth >= 0
-      :label(size) => size >= 0
-      :caret(opened) | :square_caret(opened) => opened.is_by(line) and @note is none
+      :label(_, size) => size >= 0
+      :caret(opened) | :square_caret(opened, _) => opened.is_by(line) and @note is none
       :angle(opened) | :tag(opened, _, _) | :comment(opened, _) | :stopped(_, opened) =>
         opened.is_by(line)
-      :text | :bracket | :square | :backslash | :command => true
+      :text | :bracket | :backslash | :command | :square(_) | :label_end(_) => true
     })
     and (if @note is some(note) { note.opened.is_by(line) and 0 <= note.brackets })
     and @section.is_sound(line)
@@ -45,9 +45,9 @@ pub spec fn weight_of(sections: [Stretch]) -> Int {
 pub spec fn State.weight(self) -> Int {
   held = match @phase {
     :hashes(_, count) | :target(_, count, _) => count
-    :angle(_) | :bracket | :caret(_) | :square => 1
-    :square_caret(_) => 2
-    :label(size) => size + 2
+    :angle(_) | :bracket | :caret(_) | :square(_) => 1
+    :square_caret(_, _) | :label_end(_) => 2
+    :label(_, size) => size + 2
     else => 0
   }
 

@@ -10,13 +10,13 @@ spec fn renumbered_phase(phase: Phase, lines_before: Int) -> Phase {
   match phase {
     :angle(opened) => :angle(renumbered(opened, lines_before))
     :caret(opened) => :caret(renumbered(opened, lines_before))
-    :square_caret(opened) => :square_caret(renumbered(opened, lines_before))
+    :square_caret(opened, is_first) => :square_caret(renumbered(opened, lines_before), is_first)
     :hashes(opened, count) => :hashes(renumbered(opened, lines_before), count)
     :target(opened, depth, lead) => :target(renumbered(opened, lines_before), depth, lead)
     :tag(opened, part, lead) => :tag(renumbered(opened, lines_before), part, lead)
     :comment(opened, part) => :comment(renumbered(opened, lines_before), part)
     :stopped(markup, opened) => :stopped(markup, renumbered(opened, lines_before))
-    :text | :bracket | :square | :label(_) | :backslash | :command => phase
+    :text | :bracket | :backslash | :command | :square(_) | :label(_, _) | :label_end(_) => phase
   }
 }
 

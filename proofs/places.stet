@@ -126,11 +126,12 @@ spec fn has_right_places(text: [u8], state: State, at: Int) -> Bool {
   (match state.phase {
     :hashes(opened, _) =>
       is_at(text, opened, '#') and (state.section.heading?.offset else -1) < opened.offset < at
-    :caret(opened) | :square_caret(opened) | :stopped(:footnote, opened) => is_at(text, opened, '^')
+    :caret(opened) | :square_caret(opened, _) | :stopped(:footnote, opened) =>
+      is_at(text, opened, '^')
     :target(opened, _, _) | :stopped(:link_target, opened) => is_at(text, opened, '(')
     :angle(opened) | :tag(opened, _, _) | :comment(opened, _) | :stopped(_, opened) =>
       is_at(text, opened, '<')
-    :text | :bracket | :square | :label(_) | :backslash | :command => true
+    :text | :bracket | :backslash | :command | :square(_) | :label(_, _) | :label_end(_) => true
   })
     and (if state.note is some(note) { is_at(text, note.opened, '^') })
     and has_headings(text, state.finished + [state.section], at)

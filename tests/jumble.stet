@@ -35,6 +35,7 @@ pub const pieces: List<Text> = [
   "\"",
   "'",
   "=",
+  ":",
   "-",
   "-->",
   "é",
@@ -108,6 +109,9 @@ pub const closed_markup: List<Text> = [
   "[^é*]",
   "[\u{feff}^1\u{feff}]",
   "[^[a]",
+  "\n[^1]",
+  "\n[^1]:",
+  "\n\n [^é*]: ",
   "\\*",
   "\\\\",
   "\\[",
