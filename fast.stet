@@ -163,7 +163,7 @@ fn step_through(edit machine: Machine, text: [u8], start: Size, end: Size) {
   for at in start..end {
     invariant first.leads_to(machine.state(), text, start, at, 0) and machine.is_sound(at)
 
-    if symbol_at(text, at) is some(symbol) { machine.step(symbol, at) }
+    if symbol_at(text, at) is some(symbol) { machine.step(symbol, text[at], at) }
   }
 }
 

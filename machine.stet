@@ -41,12 +41,16 @@ pub type Mode =
   | tag(TagPart, Lead)
   | comment(CommentPart)
   | stopped(Opening)  // This markup can no longer be closed, so the rest isn't counted
+  | margin(Margin)    // Between a note's paragraph and the next, which may be more of the note
 
   // These are the stages of a [^label]. The Bool says whether it's the first thing on its line.
   | square(Bool)
   | square_caret(Bool)
   | label(Bool, Int)  // It has this many characters to print, if it turns out not to be a label
   | label_end(Bool)
+
+// How many spaces a line has had, or `other` once it can't start with a tab or four spaces.
+pub type Margin = empty | one | two | three | other
 
 // Whether a line of a tag or a target has had just the # that may begin a heading.
 pub type Lead = hashes | other
@@ -79,14 +83,15 @@ pub data Machine {
   finished: List<Section> = [],
 }
 
-// Reads one of the symbols that symbols.stet makes, which was found at this offset.
-pub inline fn Machine.step(edit self, symbol: u8, offset: Size) {
+// Reads one of the symbols that symbols.stet makes, which was found at this offset. The byte that's
+// there tells one kind of white space from another.
+pub inline fn Machine.step(edit self, symbol: u8, byte: u8, offset: Size) {
   spec was = old self
   spec counted = old @section.counts
   proved require was.is_sound(offset), offset < max_size
-  claim @state() == was.state().read(symbol, offset)
+  claim @state() == was.state().read(symbol, byte, offset)
   claim @is_sound(offset + 1) and @state().weight() <= was.state().weight() + 1 by {
-    model.reading_is_sound(was.state(), symbol, offset)
+    model.reading_is_sound(was.state(), symbol, byte, offset)
   }
 
   claim never panics
@@ -118,7 +123,7 @@ pub inline fn Machine.step(edit self, symbol: u8, offset: Size) {
 
   if @mode is :stopped(_) { return }
 
-  if not @read_markup(symbol, offset) {
+  if not @read_markup(symbol, byte, offset) {
     @settle()
     @read_text(symbol, offset)
   }
@@ -157,6 +162,7 @@ fn Machine.unclosed(self) -> Opening? {
       | :hashes(_)
       | :backslash
       | :command
+      | :margin(_)
       | :square(_)
       | :square_caret(_)
       | :label(_, _)
@@ -166,7 +172,7 @@ fn Machine.unclosed(self) -> Opening? {
 }
 
 // Returns true if the symbol continues the markup that's being read, and false if it's text.
-inline fn Machine.read_markup(edit self, symbol: u8, offset: Size) -> Bool {
+inline fn Machine.read_markup(edit self, symbol: u8, byte: u8, offset: Size) -> Bool {
   match @mode {
     :angle if symbol == '!' => @mode = :tag(:bang, :other)
     :angle if symbol == '/' => @mode = :tag(:name(:empty), :other)
@@ -204,6 +210,8 @@ inline fn Machine.read_markup(edit self, symbol: u8, offset: Size) -> Bool {
       @mode = @mode_in_tag(part, lead, symbol)
     }
     :comment(part) => @mode = @mode_in_comment(part, symbol)
+    :margin(_) if symbol == '\n' => @mode = :margin(:empty)
+    :margin(margin) if symbol == ' ' => @mode = in_margin(margin, byte)
     else => return false
   }
 
@@ -237,13 +245,27 @@ fn Machine.begin_footnote(edit self) {
 
 fn Machine.begin_note(edit self) {
   @mode = :text
+  @end_note()
   @end_paragraph()
   @is_in_note = true
+}
+
+fn Machine.end_note(edit self) { @is_in_note = false }
+
+// The note carries on once a line is indented. If that line is blank, its end starts a new margin.
+table in_margin(margin: Margin, byte: u8) -> Mode {
+  :empty | '\t' => :text
+  :empty | ' '  => :margin(:one)
+  :one   | ' '  => :margin(:two)
+  :two   | ' '  => :margin(:three)
+  :three | ' '  => :text
+  _      | _    => :margin(:other)
 }
 
 // A heading is a paragraph of its own, and one with a single # begins a chapter.
 fn Machine.begin_heading(edit self, level: Int) {
   @mode = :text
+  @end_note()
   @end_paragraph()
   if @mode is :stopped(_) { return }
 
@@ -328,6 +350,7 @@ fn Machine.settle(edit self) {
       @print()
       @add(characters: count - 1)
     }
+    :margin(_) => @end_note()
     :backslash | :command => {}
     :text | :target(_, _) | :tag(_, _) | :comment(_) | :stopped(_) => return
   }
@@ -371,7 +394,7 @@ fn Machine.end_paragraph(edit self) {
   } else {
     @flow = Flow {}
     @is_in_heading = false
-    @is_in_note = false
+    if @is_in_note { @mode = :margin(:empty) }
   }
 }
 

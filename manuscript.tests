@@ -337,6 +337,19 @@ test "a note ends the paragraph or the note before it, and ends with its own par
   expect numbers("[^1]: [a\n\nb](c)") == (1, 1, 5, 5)
 }
 
+test "a paragraph that starts with a tab or four spaces is more of the note before it" {
+  expect numbers("a[^n]\n\n[^n]: one\ntwo\n\n    three four\n\n\tfive\n\n  back") == (2, 5, 5, 5)
+  gap = each("\n\n", "\r\n\r\n", "\r\r", "\n  \n\n", "\n\n\t\n\u{a0}\n")
+  indent = each("\t", "    ", "      ", "\t\u{a0}", "  \u{feff}  ")
+  expect numbers("[^1]: [a{gap}{indent}b](c d)\n^[e]") == (0, 4, 0, 0)
+}
+
+test "any other paragraph after a note is body, and so are those after that" {
+  gap = each("\n\n", "\n    \n", "\n\n\t\n")
+  start = each("", "   ", " \t", "   \t", "\u{a0}    ", "\u{2003}".repeat(4), "\u{b}", "<i>    ")
+  expect numbers("[^1]: a{gap}{start}b^[c]\n\n    d") == (2, 2, 2, 2)
+}
+
 test "only a line that begins with a label and a : starts a note" {
   expect numbers(each("*[^1]: a", "<i>[^1]: a", "[^1][^2]: a", "[^1] : a", "[^1]*: a"))
     == (2, 0, 3, 2)
@@ -357,8 +370,8 @@ test "a note's markup is read as a footnote's is" {
 }
 
 test "a heading ends a note" {
-  expect outline(count("# A\n[^1]: b\n{each("", "    ")}# C\nd"))
-    == [("A", 1, (1, 1, 1, 1)), ("C", 3, (2, 0, 2, 2))]
+  expect outline(count("# A\n[^1]: b\n{each("*", "")}\n{each("", "    ", "\t")}# C\n\n    d"))
+    == [("A", 1, (1, 1, 1, 1)), ("C", 4, (2, 0, 2, 2))]
   expect numbers("[^1]: a\n## B\nc") == (2, 1, 2, 2)
 }
 

@@ -5,9 +5,9 @@
 
 part proofs/model
 
-import ./machine { CommentPart, Gap, Lead, Markup, TagPart }
+import ./machine { CommentPart, Gap, Lead, Margin, Markup, TagPart }
 import ./names { Name }
-import ./symbols { Lines, symbol_in }
+import ./symbols { Lines, byte_in, symbol_in }
 
 // The most bytes that a text can have.
 pub const max_size = 1 << 48
@@ -31,6 +31,7 @@ pub spec type Phase =
   | tag(Spot, TagPart, Lead)
   | comment(Spot, CommentPart)
   | stopped(Markup, Spot)
+  | margin(Margin)
   | square(Bool)
   | square_caret(Spot, Bool)
   | label(Bool, Int)
@@ -59,7 +60,7 @@ pub spec fn State.outcome(self, text: [u8], at: Int, origin: Int) -> Outcome {
   decreases text.size - at
 
   if at >= text.size { return @finish() }
-  @read(symbol_in(text, at), origin + at).outcome(text, at + 1, origin)
+  @read(symbol_in(text, at), byte_in(text, at), origin + at).outcome(text, at + 1, origin)
 }
 
 pub spec fn State.finish(self) -> Outcome {
@@ -77,14 +78,19 @@ pub spec fn State.unclosed(self) -> (Markup, Spot)? {
 }
 
 // The state after one more byte, which has this symbol.
-pub spec fn State.read(self, symbol: u8?, offset: Int) -> State {
+pub spec fn State.read(self, symbol: u8?, byte: u8, offset: Int) -> State {
   opaque
 
   seen = symbol else return self
   if @phase is :stopped(_, _) { return self }
 
   here = Spot { line: @lines.number, offset }
-  next = if @continues(seen) { @in_markup(seen, here) } else { @settled().in_text(seen, here) }
+  next = if @continues(seen) {
+    @in_markup(seen, byte, here)
+  } else {
+    @settled().in_text(seen, here)
+  }
+
   State { ..next, lines: @lines.past(seen) }
 }
 
@@ -99,6 +105,7 @@ pub spec fn State.continues(self, symbol: u8) -> Bool {
     :backslash => symbol is not ' ' | '\n'
     :command => symbol.is_letter()
     :target(_, _, _) | :tag(_, _, _) | :comment(_, _) | :stopped(_, _) => true
+    :margin(_) => symbol is ' ' | '\n'
     :square(is_first) => symbol == '^' and @note is none and (is_first or not @is_in_note)
     :square_caret(_, _) => fits_label(symbol) or (symbol == '[' and not @is_in_note)
     :label(_, _) => fits_label(symbol) or symbol == ']'
@@ -108,13 +115,13 @@ pub spec fn State.continues(self, symbol: u8) -> Bool {
 
 pub spec fn fits_label(symbol: u8) -> Bool { symbol is not ' ' | '\n' | '<' | '['..='^' }
 
-pub spec fn State.in_markup(self, symbol: u8, here: Spot) -> State {
+pub spec fn State.in_markup(self, symbol: u8, byte: u8, here: Spot) -> State {
   match @phase {
     :angle(opened) => @in_phase(:tag(opened, first_part(symbol), :other))
     :bracket => @with_characters(-1).in_phase(:target(here, 0, :other))
     :caret(opened) => State { ..self, phase: :text, note: Note { opened } }
     :hashes(opened, level) if symbol == '#' => @in_phase(:hashes(opened, level + 1))
-    :hashes(opened, level) => @in_phase(:text).in_heading(opened, level)
+    :hashes(opened, level) => @in_phase(:text).past_note().in_heading(opened, level)
     :backslash | :command if symbol.is_letter() => @in_phase(:command)
     :backslash => @printed().in_phase(:text)
     :target(opened, depth, lead) =>
@@ -122,6 +129,8 @@ pub spec fn State.in_markup(self, symbol: u8, here: Spot) -> State {
     :tag(opened, part, lead) => @spaced_if(part is :name(:whole) and names.is_end(symbol))
       .in_phase(in_tag(opened, part, symbol, @lead_past(lead, symbol)))
     :comment(opened, part) => @in_phase(in_comment(opened, part, symbol))
+    :margin(margin) =>
+      @in_phase(if symbol == ' ' { past_margin(margin, byte) } else { :margin(:empty) })
     :square(is_first) => @in_phase(:square_caret(here, is_first))
     :square_caret(opened, _) if symbol == '[' => State {
       ..@bracketed(),
@@ -132,7 +141,7 @@ pub spec fn State.in_markup(self, symbol: u8, here: Spot) -> State {
     :label(is_first, _) if symbol == ']' => @in_phase(:label_end(is_first))
     :label(is_first, size) => @in_phase(:label(is_first, size + Int(symbol is not '*' | '_')))
     :label_end(_) if symbol == '(' => @printed().in_phase(:target(here, 0, :other))
-    :label_end(_) => State { ..@in_phase(:text).past_paragraph(), is_in_note: true }
+    :label_end(_) => State { ..@in_phase(:text).past_note().past_paragraph(), is_in_note: true }
     :text | :command | :stopped(_, _) => self
   }
 }
@@ -208,6 +217,19 @@ spec fn in_comment(opened: Spot, part: CommentPart, symbol: u8) -> Phase {
   }
 }
 
+spec fn past_margin(margin: Margin, byte: u8) -> Phase {
+  if (margin is :empty and byte == '\t') or (margin is :three and byte == ' ') { return :text }
+  :margin(match margin {
+    _ if byte != ' ' => :other
+    :empty => :one
+    :one => :two
+    :two => :three
+    :three | :other => :other
+  })
+}
+
+pub spec fn State.past_note(self) -> State { State { ..self, is_in_note: false } }
+
 spec fn State.in_heading(self, opened: Spot, level: Int) -> State {
   if @note is not none { return @past_paragraph() }
 
@@ -241,6 +263,7 @@ pub spec fn State.settled(self) -> State {
     :label(_, size) => @bracketed().printed().with_characters(size).in_phase(:text)
     :label_end(_) => if @is_in_note { @printed().in_phase(:text) } else { @in_phase(:text) }
     :hashes(_, count) => @printed().with_characters(count - 1).in_phase(:text)
+    :margin(_) => @past_note().in_phase(:text)
     :backslash | :command => @in_phase(:text)
     else => self
   }
@@ -250,7 +273,8 @@ pub spec fn State.in_phase(self, phase: Phase) -> State { State { ..self, phase 
 
 pub spec fn State.past_paragraph(self) -> State {
   if @note is some(note) { return @in_phase(:stopped(:footnote, note.opened)) }
-  State { ..self, gap: :paragraph, brackets: 0, is_in_heading: false, is_in_note: false }
+  phase: Phase = if @is_in_note { :margin(:empty) } else { @phase }
+  State { ..self, phase, gap: :paragraph, brackets: 0, is_in_heading: false }
 }
 
 pub spec fn State.spaced(self) -> State {

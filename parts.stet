@@ -5,7 +5,7 @@ part proofs/parts
 
 import ./machine { Flow, Gap, Machine, stretches, sums_of }
 import ./model { Note, Outcome, Phase, Spot, State, Stretch, max_size }
-import ./symbols { Lines, is_line_blank_at, line_endings, symbol_in }
+import ./symbols { Lines, byte_in, is_line_blank_at, line_endings, symbol_in }
 
 // Where a part starts. The guess is that it's at the start of a line, with no markup open.
 pub data Cut { offset: Size, gap: Gap }

@@ -10,6 +10,6 @@ test "a cut fits ordinary prose" {
   text = each("a [b](c)^[d]\n\ne", "a\nb")
   cut = cut_between(text, 0, text.size)
   var machine = Machine {}
-  for at in 0..cut.offset { machine.step(text[at], at) }
+  for at in 0..cut.offset { machine.step(text[at], text[at], at) }
   expect cut.fits(machine)
 }

@@ -15,7 +15,7 @@ pub fn scan(text: [u8]) -> Tally {
     invariant machine.is_sound(at)
     invariant machine.state().outcome(text, at, 0) == outcome_of(text)
 
-    if symbol_at(text, at) is some(symbol) { machine.step(symbol, at) }
+    if symbol_at(text, at) is some(symbol) { machine.step(symbol, text[at], at) }
   }
 
   machine.finish()

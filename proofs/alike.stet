@@ -16,8 +16,14 @@ pub spec fn bare(state: State) -> State {
     :tag(_, part, lead) => :tag(nowhere, part, lead)
     :comment(_, part) => :comment(nowhere, part)
     :stopped(markup, _) => :stopped(markup, nowhere)
-    :text | :bracket | :backslash | :command | :square(_) | :label(_, _) | :label_end(_) =>
-      state.phase
+    :text
+      | :bracket
+      | :backslash
+      | :command
+      | :margin(_)
+      | :square(_)
+      | :label(_, _)
+      | :label_end(_) => state.phase
   }
 
   State {
@@ -61,11 +67,12 @@ proof fn states_stay_alike(
   other: State,
   extra: Extra,
   symbol: u8?,
+  byte: u8,
   at: Int,
   other_at: Int,
 ) {
   require are_alike(state, other, extra)
-  claim are_alike(state.read(symbol, at), other.read(symbol, other_at), extra)
+  claim are_alike(state.read(symbol, byte, at), other.read(symbol, byte, other_at), extra)
 }
 
 proof fn the_rest_is_alike(text: [u8], at: Int, other: [u8], other_at: Int, extra: Extra) {
@@ -80,6 +87,7 @@ proof fn the_rest_is_alike(text: [u8], at: Int, other: [u8], other_at: Int, extr
       state_at(other, other_at),
       extra,
       symbol_in(text, at),
+      text[at],
       at,
       other_at,
     )

@@ -18,7 +18,7 @@ proof fn tag_is_passed(text: [u8], opener: Int, close: Int) {
   hidden.tag_is_followed(text, opener, close)
   tags.quotes_fit_the_text(text, opener, close)
   tags.space_fits_the_text(text, opener, close)
-  unfold state_at(text, close).read(symbol_in(text, close), close)
+  unfold state_at(text, close).read(symbol_in(text, close), byte_in(text, close), close)
 }
 
 proof fn comment_is_passed(text: [u8], opener: Int, close: Int) {

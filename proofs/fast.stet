@@ -56,6 +56,7 @@ proof fn hidden_text_is_skipped(machine: Machine, text: [u8], start: Int, end: I
 
   if start < end {
     hidden_text_is_skipped(machine, text, start, end - 1)
-    prove state.read(symbols.symbol_in(text, end - 1), end - 1) == state
+    prove state.read(symbols.symbol_in(text, end - 1), symbols.byte_in(text, end - 1), end - 1)
+      == state
   }
 }

@@ -41,14 +41,19 @@ proof fn body_waits_for_the_close(text: [u8], at: Int) {
   if at > 0 {
     body_waits_for_the_close(text, at - 1)
     reads_on(text, at - 1)
-    footnote_opens_or_stays(state_at(text, at - 1), symbol_in(text, at - 1), at - 1)
+    footnote_opens_or_stays(
+      state_at(text, at - 1),
+      symbol_in(text, at - 1),
+      byte_in(text, at - 1),
+      at - 1,
+    )
   }
 }
 
-proof fn footnote_opens_or_stays(state: State, symbol: u8?, at: Int) {
+proof fn footnote_opens_or_stays(state: State, symbol: u8?, byte: u8, at: Int) {
   require state.is_sound()
 
-  spec next = state.read(symbol, at)
+  spec next = state.read(symbol, byte, at)
   claim if next.phase is :caret(opened) { next == state or opened.offset == at }
   claim if next.note is some(note) {
     keeps_body(next, state)
@@ -119,7 +124,7 @@ pub proof fn any_footnote_keeps_the_body(before: [u8], note: [u8], after: [u8]) 
   reads_on(open + "]", close + 1)
   body_waits_for_the_close(text, close)
   prove symbol_in(text, close) is some(']')
-  unfold state_at(text, close).read(symbol_in(text, close), close)
+  unfold state_at(text, close).read(symbol_in(text, close), byte_in(text, close), close)
   prove state_at(text, close).note is some(last) and last.opened.offset == before.size
   footnote_is_like_an_empty_one(before, note, after)
 }
@@ -159,7 +164,7 @@ proof fn prose_footnote_is_followed(text: [u8], opener: Int, end: Int) {
     prove not is_mark(byte_in(text, end - 1)) and not ends_blank_line(text, end - 1)
   }
 
-  unfold state_at(text, end - 1).read(symbol_in(text, end - 1), end - 1)
+  unfold state_at(text, end - 1).read(symbol_in(text, end - 1), byte_in(text, end - 1), end - 1)
 }
 
 pub proof fn prose_footnote_has_its_words(before: [u8], note: [u8], after: [u8]) {
@@ -178,7 +183,7 @@ pub proof fn prose_footnote_has_its_words(before: [u8], note: [u8], after: [u8])
   caret_opens(text, before.size)
   prose_footnote_is_followed(text, before.size, close)
   prove symbol_in(text, close) is some(']')
-  unfold state_at(text, close).read(symbol_in(text, close), close)
+  unfold state_at(text, close).read(symbol_in(text, close), byte_in(text, close), close)
   footnote_is_like_an_empty_one(before, note, after)
   open = before + "^[" + note
   later_text_is_unseen(text, open, close)

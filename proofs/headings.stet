@@ -1,7 +1,7 @@
 // Follows the model through a chapter's heading, and on to the end of the manuscript.
 
 import ../model { State, outcome_of }
-import ../symbols { symbol_in }
+import ../symbols { byte_in, symbol_in }
 import ../terms { is_in_comment, is_line_blank }
 import ./hidden
 import ./places { later_text_is_unseen, line_at, reads_on, state_at }
@@ -24,8 +24,8 @@ proof fn heading_opens(text: [u8], at: Int) {
   later_text_is_unseen(text, text[..at], at)
   hidden.phase_fits_the_text(text, at)
   prose.command_fits_the_text(text, at)
-  unfold state_at(text, at).read(symbol_in(text, at), at)
-  unfold state_at(text, at + 1).read(symbol_in(text, at + 1), at + 1)
+  unfold state_at(text, at).read(symbol_in(text, at), byte_in(text, at), at)
+  unfold state_at(text, at + 1).read(symbol_in(text, at + 1), byte_in(text, at + 1), at + 1)
 }
 
 proof fn heading_stays(text: [u8], line: Int, start: Int, end: Int) {
@@ -35,7 +35,7 @@ proof fn heading_stays(text: [u8], line: Int, start: Int, end: Int) {
 
   if start < end {
     heading_stays(text, line, start, end - 1)
-    unfold state_at(text, end - 1).read(symbol_in(text, end - 1), end - 1)
+    unfold state_at(text, end - 1).read(symbol_in(text, end - 1), byte_in(text, end - 1), end - 1)
   }
 }
 

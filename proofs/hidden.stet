@@ -41,7 +41,7 @@ pub proof fn phase_fits_the_text(text: [u8], at: Int) {
 
   if at > 0 {
     phase_fits_the_text(text, at - 1)
-    unfold state_at(text, at - 1).read(symbol_in(text, at - 1), at - 1)
+    unfold state_at(text, at - 1).read(symbol_in(text, at - 1), byte_in(text, at - 1), at - 1)
   }
 }
 
@@ -109,7 +109,7 @@ pub proof fn tag_is_followed(text: [u8], opener: Int, end: Int) {
     tags.space_fits_the_text(text, opener, end - 1)
   }
 
-  unfold state_at(text, end - 1).read(symbol_in(text, end - 1), end - 1)
+  unfold state_at(text, end - 1).read(symbol_in(text, end - 1), byte_in(text, end - 1), end - 1)
 }
 
 pub proof fn tag_is_unclosed(text: [u8], opener: Int, brackets: Int, end: Int) {
@@ -172,7 +172,7 @@ pub proof fn comment_is_followed(text: [u8], opener: Int, end: Int) {
     prove not ends_comment(text, opener, end - 1)
   }
 
-  unfold state_at(text, end - 1).read(symbol_in(text, end - 1), end - 1)
+  unfold state_at(text, end - 1).read(symbol_in(text, end - 1), byte_in(text, end - 1), end - 1)
 }
 
 pub proof fn comment_is_unclosed(text: [u8], opener: Int, brackets: Int, end: Int) {

@@ -26,7 +26,7 @@ pub spec fn State.is_sound(self) -> Bool {
       :caret(opened) | :square_caret(opened, _) => opened.is_by(line) and @note is none
       :angle(opened) | :tag(opened, _, _) | :comment(opened, _) | :stopped(_, opened) =>
         opened.is_by(line)
-      :text | :bracket | :backslash | :command | :square(_) | :label_end(_) => true
+      :text | :bracket | :backslash | :command | :margin(_) | :square(_) | :label_end(_) => true
     })
     and (if @note is some(note) { note.opened.is_by(line) and 0 <= note.brackets })
     and @section.is_sound(line)
@@ -61,10 +61,10 @@ pub spec fn State.weight(self) -> Int {
     + 2 * @finished.size
 }
 
-pub proof fn reading_is_sound(state: State, symbol: u8?, offset: Int) {
+pub proof fn reading_is_sound(state: State, symbol: u8?, byte: u8, offset: Int) {
   require state.is_sound()
-  claim state.read(symbol, offset).is_sound()
-  claim state.read(symbol, offset).weight() <= state.weight() + 1
+  claim state.read(symbol, byte, offset).is_sound()
+  claim state.read(symbol, byte, offset).weight() <= state.weight() + 1
 }
 
 pub proof fn stopping_is_final(state: State, text: [u8], at: Int, origin: Int) {
@@ -110,7 +110,7 @@ pub proof fn earlier_text_is_unseen(state: State, text: [u8], origin: Int, at: I
 
   if origin + at < text.size {
     earlier_text_is_unseen(
-      state.read(symbol_in(text, origin + at), origin + at),
+      state.read(symbol_in(text, origin + at), byte_in(text, origin + at), origin + at),
       text,
       origin,
       at + 1,

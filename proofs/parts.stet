@@ -16,7 +16,14 @@ spec fn renumbered_phase(phase: Phase, lines_before: Int) -> Phase {
     :tag(opened, part, lead) => :tag(renumbered(opened, lines_before), part, lead)
     :comment(opened, part) => :comment(renumbered(opened, lines_before), part)
     :stopped(markup, opened) => :stopped(markup, renumbered(opened, lines_before))
-    :text | :bracket | :backslash | :command | :square(_) | :label(_, _) | :label_end(_) => phase
+    :text
+      | :bracket
+      | :backslash
+      | :command
+      | :margin(_)
+      | :square(_)
+      | :label(_, _)
+      | :label_end(_) => phase
   }
 }
 
@@ -82,14 +89,14 @@ spec fn joined_outcome(earlier: State, later: Outcome) -> Outcome {
   }
 }
 
-proof fn renumbering_can_wait(state: State, lines_before: Int, symbol: u8?, offset: Int) {
-  claim renumbered_state(state, lines_before).read(symbol, offset)
-    == renumbered_state(state.read(symbol, offset), lines_before)
+proof fn renumbering_can_wait(state: State, lines_before: Int, symbol: u8?, byte: u8, offset: Int) {
+  claim renumbered_state(state, lines_before).read(symbol, byte, offset)
+    == renumbered_state(state.read(symbol, byte, offset), lines_before)
 }
 
-proof fn appending_can_wait(earlier: State, later: State, symbol: u8?, offset: Int) {
-  claim appended_state(earlier, later).read(symbol, offset)
-    == appended_state(earlier, later.read(symbol, offset))
+proof fn appending_can_wait(earlier: State, later: State, symbol: u8?, byte: u8, offset: Int) {
+  claim appended_state(earlier, later).read(symbol, byte, offset)
+    == appended_state(earlier, later.read(symbol, byte, offset))
 }
 
 proof fn joining_can_wait(earlier: State, later: State, text: [u8], at: Int) {
@@ -98,10 +105,10 @@ proof fn joining_can_wait(earlier: State, later: State, text: [u8], at: Int) {
   decreases text.size - at
 
   if at < text.size {
-    symbol = symbol_in(text, at)
-    renumbering_can_wait(later, earlier.lines.number - 1, symbol, at)
-    appending_can_wait(earlier, renumbered_state(later, earlier.lines.number - 1), symbol, at)
-    joining_can_wait(earlier, later.read(symbol, at), text, at + 1)
+    (symbol, byte) = (symbol_in(text, at), byte_in(text, at))
+    renumbering_can_wait(later, earlier.lines.number - 1, symbol, byte, at)
+    appending_can_wait(earlier, renumbered_state(later, earlier.lines.number - 1), symbol, byte, at)
+    joining_can_wait(earlier, later.read(symbol, byte, at), text, at + 1)
   } else {
     prove joined(earlier, later).finish() == joined_outcome(earlier, later.finish())
   }

@@ -36,14 +36,19 @@ pub spec fn Page.moved(self, state: State, at: Int) -> State {
 }
 
 pub spec fn Page.next(self, state: State, at: Int) -> State {
-  state.read(symbol_in(@bytes, at), @origin + at)
+  state.read(symbol_in(@bytes, at), byte_in(@bytes, at), @origin + at)
 }
 
 proof fn byte_is_read(page: Page, state: State, at: Int) {
   require state.is_sound(), 0 <= at < page.bytes.size
   claim page.leads(state, at, page.next(state, at), at + 1)
 
-  model.reading_is_sound(state, symbol_in(page.bytes, at), page.origin + at)
+  model.reading_is_sound(
+    state,
+    symbol_in(page.bytes, at),
+    byte_in(page.bytes, at),
+    page.origin + at,
+  )
 }
 
 pub spec fn Page.past_prose(self, state: State, at: Int) -> State {

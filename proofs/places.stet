@@ -7,7 +7,11 @@ import ../symbols { Lines, byte_in, symbol_in }
 
 // The state after the first `at` bytes.
 pub spec fn state_at(text: [u8], at: Int) -> State {
-  if at <= 0 { State {} } else { state_at(text, at - 1).read(symbol_in(text, at - 1), at - 1) }
+  if at <= 0 {
+    State {}
+  } else {
+    state_at(text, at - 1).read(symbol_in(text, at - 1), byte_in(text, at - 1), at - 1)
+  }
 }
 
 // A line ends with LF, CR LF or CR.
@@ -39,7 +43,12 @@ pub proof fn reads_on(text: [u8], at: Int) {
 
   if at > 0 {
     reads_on(text, at - 1)
-    model.reading_is_sound(state_at(text, at - 1), symbol_in(text, at - 1), at - 1)
+    model.reading_is_sound(
+      state_at(text, at - 1),
+      symbol_in(text, at - 1),
+      byte_in(text, at - 1),
+      at - 1,
+    )
   }
 }
 
@@ -82,12 +91,17 @@ proof fn counts_wait_for_the_close(text: [u8], at: Int) {
   if at > 0 {
     counts_wait_for_the_close(text, at - 1)
     reads_on(text, at - 1)
-    angle_opens_or_stays(state_at(text, at - 1), symbol_in(text, at - 1), at - 1)
+    angle_opens_or_stays(
+      state_at(text, at - 1),
+      symbol_in(text, at - 1),
+      byte_in(text, at - 1),
+      at - 1,
+    )
   }
 }
 
-proof fn angle_opens_or_stays(state: State, symbol: u8?, at: Int) {
-  spec next = state.read(symbol, at)
+proof fn angle_opens_or_stays(state: State, symbol: u8?, byte: u8, at: Int) {
+  spec next = state.read(symbol, byte, at)
   claim if open_angle(next) is some(opened) {
     (open_angle(state) == opened
         and next.finished == state.finished
@@ -99,7 +113,7 @@ proof fn angle_opens_or_stays(state: State, symbol: u8?, at: Int) {
         and next.section == state.settled().section)
   }
 
-  unfold state.read(symbol, at)
+  unfold state.read(symbol, byte, at)
 }
 
 pub proof fn unclosed_has_the_sections_before_it(text: [u8], opened: Spot) {
@@ -131,7 +145,14 @@ spec fn has_right_places(text: [u8], state: State, at: Int) -> Bool {
     :target(opened, _, _) | :stopped(:link_target, opened) => is_at(text, opened, '(')
     :angle(opened) | :tag(opened, _, _) | :comment(opened, _) | :stopped(_, opened) =>
       is_at(text, opened, '<')
-    :text | :bracket | :backslash | :command | :square(_) | :label(_, _) | :label_end(_) => true
+    :text
+      | :bracket
+      | :backslash
+      | :command
+      | :margin(_)
+      | :square(_)
+      | :label(_, _)
+      | :label_end(_) => true
   })
     and (if state.note is some(note) { is_at(text, note.opened, '^') })
     and has_headings(text, state.finished + [state.section], at)
@@ -152,9 +173,9 @@ proof fn places_are_right(text: [u8], at: Int) {
 proof fn places_stay_right(text: [u8], state: State, at: Int) {
   require 0 <= at < text.size, has_right_places(text, state, at)
   require state.phase is :stopped(_, _) or state.lines.number == line_at(text, at)
-  claim has_right_places(text, state.read(symbol_in(text, at), at), at + 1)
+  claim has_right_places(text, state.read(symbol_in(text, at), byte_in(text, at), at), at + 1)
 
-  unfold state.read(symbol_in(text, at), at)
+  unfold state.read(symbol_in(text, at), byte_in(text, at), at)
 }
 
 pub spec fn opening_mark(markup: Markup) -> u8 {

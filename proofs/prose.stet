@@ -19,7 +19,7 @@ pub proof fn command_fits_the_text(text: [u8], at: Int) {
   if at > 0 {
     command_fits_the_text(text, at - 1)
     hidden.phase_fits_the_text(text, at - 1)
-    unfold state_at(text, at - 1).read(symbol_in(text, at - 1), at - 1)
+    unfold state_at(text, at - 1).read(symbol_in(text, at - 1), byte_in(text, at - 1), at - 1)
   }
 }
 
@@ -37,7 +37,7 @@ pub proof fn marker_changes_nothing(before: [u8], marker: u8, after: [u8]) {
   command_fits_the_text(before, before.size)
   later_text_is_unseen(marked, before, before.size)
   later_text_is_unseen(before + after, before, before.size)
-  prove state.read(marker, before.size) == state
+  prove state.read(marker, marker, before.size) == state
   alike.outcomes_are_alike(marked, before.size + 1, before + after, before.size, Extra {})
 }
 

@@ -15,6 +15,8 @@ pub const pieces: List<Text> = [
   "\r",
   "\r\n",
   "\n\n",
+  "\n\n\t",
+  "\n\n   ",
   "\r\r",
   "\r\n \r\n",
   "\n# ",
