@@ -9,7 +9,7 @@ fn expect_agreement(text: [u8]) { expect scan(text) == plain.scan(text) }
 
 test "the scanners agree on each piece at every place in a block" {
   set_time_limit(120s)
-  for before in ["", "a^[", "# ", "<!--", "<a ", "<a \"", "<a b=", "<a b='", "[a]("] {
+  for before in ["", "a^[", "# ", "<!--", "<a ", "<a \"", "<a b=", "<a b='", "[a](", "[^1]:"] {
     for piece in any_pieces {
       for size in 0..140 {
         expect_agreement(concat([before, prose.bytes[..size], piece, prose]))
@@ -54,8 +54,18 @@ test "the counts are the same in any number of parts" (seed: u64, count: u8) {
 }
 
 test "the counts are the same when markup is open at a cut" {
-  opener = each("", "# ", "[", "^[", "<a ", "<a \"", "<a b='", "<!--", "[a](")
-  lines = each("a\n", "a\n\n", "a\r", "a\r\n", "a ", "# a\n").repeat(100)
+  opener = each("", "# ", "[", "^[", "<a ", "<a \"", "<a b='", "<!--", "[a](", "[^1]:")
+  lines = each(
+    "a\n",
+    "a\n\n",
+    "a\n\n\t",
+    "[^1]: a\n",
+    "[^1]\n\n# a\n",
+    "a\r",
+    "a\r\n",
+    "a ",
+    "# a\n",
+  ).repeat(100)
   text = "# One\n\n{opener}{lines}{each("", "](b)]\"'-->)\n# Two\n^[c")}"
   expect scan_in_parts(text, each(2, 3, 50, 1000)) == plain.scan(text)
 }

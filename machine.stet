@@ -3,7 +3,7 @@
 part proofs/machine
 
 import ./counts { Counts }
-import ./model { Note, Outcome, Phase, Spot, State, Stretch, Sums, max_size }
+import ./model { Entry, Note, Outcome, Phase, Spot, State, Stretch, Sums, max_size }
 import ./names { Name }
 import ./symbols { Lines }
 
@@ -17,8 +17,14 @@ pub data Opening { markup: Markup, place: Place }
 // A chapter, or the text before the first one, which has no heading.
 pub data Section { heading: Place? = none, counts: Counts = Counts {} }
 
+pub type Role = mark | note
+
+// A mark or a labelled note: where its label's bytes are, and the index of the section that it
+// stands in. A note's words are kept here and not in that section, since they may be another's.
+pub data Label { role: Role, start: Size, end: Size, section: Int, words: Int = 0 }
+
 // What a scan of a whole manuscript finds.
-pub data Tally { sections: List<Section>, unclosed: Opening? }
+pub data Tally { sections: List<Section>, labels: List<Label>, unclosed: Opening? }
 
 // What has come since the last printed character.
 pub type Gap = nothing | space | paragraph
@@ -47,7 +53,7 @@ pub type Mode =
   | square(Bool)
   | square_caret(Bool)
   | label(Bool, Int)  // It has this many characters to print, if it turns out not to be a label
-  | label_end(Bool)
+  | label_end(Bool, Size)  // After the ] at this offset
 
 // How many spaces a line has had, or `other` once it can't start with a tab or four spaces.
 pub type Margin = empty | one | two | three | other
@@ -75,12 +81,16 @@ pub data Machine {
   footnote: Footnote? = none,
   is_in_heading: Bool = false,
 
-  // A labelled note is made of whole paragraphs, so it has no flow of the body's to keep.
-  is_in_note: Bool = false,
+  // The labelled note that's being read. It's made of whole paragraphs, so it needn't keep the
+  // body's flow.
+  labelled: Label? = none,
 
   // The section that's being read, and those before it.
   section: Section = Section {},
   finished: List<Section> = [],
+
+  // The marks so far, and the notes that have ended, in order.
+  labels: List<Label> = [],
 }
 
 // Reads one of the symbols that symbols.stet makes, which was found at this offset. The byte that's
@@ -98,7 +108,7 @@ pub inline fn Machine.step(edit self, symbol: u8, byte: u8, offset: Size) {
 
   // In text, a letter is counted as a word just when it starts one, and leaves the machine in it.
   claim if was.mode is :text and symbol.is_letter() {
-    @is_in_word() and @section.counts.words() == counted.words() + Int(was.flow.gap is not :nothing)
+    @is_in_word() and @words() == was.words() + Int(was.flow.gap is not :nothing)
   }
 
   // An emphasis marker in a word changes nothing, so the word carries on after it.
@@ -112,13 +122,14 @@ pub inline fn Machine.step(edit self, symbol: u8, byte: u8, offset: Size) {
   }
 
   // Nothing outside a footnote adds a footnote word.
-  claim if was.footnote is none and not was.is_in_note {
-    @section.counts.footnote_words <= counted.footnote_words
-  }
+  claim if was.footnote is none { @section.counts.footnote_words <= counted.footnote_words }
 
   // Nothing in a tag, a comment or a link's target is counted.
   claim if was.mode is :tag(_, _) | :comment(_) | :target(_, _) {
-    @section == was.section and @finished == was.finished
+    @section == was.section
+      and @finished == was.finished
+      and @labelled == was.labelled
+      and @labels == was.labels
   }
 
   if @mode is :stopped(_) { return }
@@ -132,6 +143,8 @@ pub inline fn Machine.step(edit self, symbol: u8, byte: u8, offset: Size) {
   if symbol != ' ' { @is_line_blank = symbol == '\n' }
 }
 
+pub spec fn Machine.words(self) -> Int { @section.counts.words() + (@labelled?.words else 0) }
+
 pub spec fn Machine.is_in_word(self) -> Bool {
   @mode is :text and @flow.gap is :nothing and not @is_line_blank
 }
@@ -143,9 +156,10 @@ pub fn Machine.finish(take self) -> Tally {
   claim never panics
 
   @settle()
+  @end_note()
   unclosed = @unclosed()
   @finished.push(@section)
-  Tally { sections: @finished, unclosed }
+  Tally { sections: @finished, labels: @labels, unclosed }
 }
 
 // The markup that would be unclosed if the manuscript ended here.
@@ -166,7 +180,7 @@ fn Machine.unclosed(self) -> Opening? {
       | :square(_)
       | :square_caret(_)
       | :label(_, _)
-      | :label_end(_) =>
+      | :label_end(_, _) =>
         @footnote.map(footnote => Opening { markup: :footnote, place: footnote.opened })
   }
 }
@@ -187,17 +201,17 @@ inline fn Machine.read_markup(edit self, symbol: u8, byte: u8, offset: Size) -> 
       @open(:target(0, :other), offset)
     }
     :caret if symbol == '[' => @begin_footnote()
-    :square(is_first) if symbol == '^' and @footnote is none and (is_first or not @is_in_note) =>
+    :square(is_first) if symbol == '^' and @footnote is none and (is_first or @labelled is none) =>
       @open(:square_caret(is_first), offset)
-    :square_caret(_) if symbol == '[' and not @is_in_note => {
+    :square_caret(_) if symbol == '[' and @labelled is none => {
       @open_bracket()
       @begin_footnote()
     }
     :square_caret(is_first) if is_in_label(symbol) => @mode = in_label(is_first, 0, symbol)
     :label(is_first, size) if is_in_label(symbol) => @mode = in_label(is_first, size, symbol)
-    :label(is_first, _) if symbol == ']' => @mode = :label_end(is_first)
-    :label_end(true) if symbol == ':' => @begin_note()
-    :label_end(_) if symbol == '(' and @is_in_note => {
+    :label(is_first, _) if symbol == ']' => @mode = :label_end(is_first, offset)
+    :label_end(true, end) if symbol == ':' => @begin_note(end)
+    :label_end(_, _) if symbol == '(' and @labelled is not none => {
       @print()  // A note has no marks, so that was a link's text.
       @open(:target(0, :other), offset)
     }
@@ -243,14 +257,21 @@ fn Machine.begin_footnote(edit self) {
   @mode = :text
 }
 
-fn Machine.begin_note(edit self) {
+// The label that has just been read, whose ] is at `end`.
+fn Machine.label(self, role: Role, end: Size) -> Label {
+  Label { role, start: @opened.offset + 1, end, section: @finished.size }
+}
+
+fn Machine.begin_note(edit self, end: Size) {
   @mode = :text
   @end_note()
   @end_paragraph()
-  @is_in_note = true
+  @labelled = @label(:note, end)
 }
 
-fn Machine.end_note(edit self) { @is_in_note = false }
+fn Machine.end_note(edit self) {
+  if @labelled.take() is some(note) { @labels.push(note) }
+}
 
 // The note carries on once a line is indented. If that line is blank, its end starts a new margin.
 table in_margin(margin: Margin, byte: u8) -> Mode {
@@ -345,7 +366,11 @@ fn Machine.settle(edit self) {
     :square(_) => @open_bracket()
     :square_caret(_) => @print_label(0)
     :label(_, size) => @print_label(size)
-    :label_end(_) => if @is_in_note { @print() }
+    :label_end(_, end) => if @labelled is none {
+      @labels.push(@label(:mark, end))
+    } else {
+      @print()
+    }
     :hashes(count) => {
       @print()
       @add(characters: count - 1)
@@ -371,7 +396,7 @@ fn Machine.read_text(edit self, symbol: u8, offset: Size) {
     '\n' | ' ' => @space()
     '*' | '_' => {}
     '<' => @open(:angle, offset)
-    '^' if @footnote is none and not @is_in_note => @open(:caret, offset)
+    '^' if @footnote is none and @labelled is none => @open(:caret, offset)
     '#' if @is_line_blank => @open(:hashes(1), offset)
     '\\' => @mode = :backslash
     '[' => @mode = :square(@is_line_blank)
@@ -394,7 +419,7 @@ fn Machine.end_paragraph(edit self) {
   } else {
     @flow = Flow {}
     @is_in_heading = false
-    if @is_in_note { @mode = :margin(:empty) }
+    if @labelled is not none { @mode = :margin(:empty) }
   }
 }
 
@@ -408,11 +433,13 @@ fn Machine.print(edit self) {
   @flow.gap = :nothing
 }
 
-// Adds to the footnotes' count or to the body's, whichever is being read.
+// Adds to the count of the footnotes, a labelled note or the body, whichever is being read.
 pub fn Machine.add(edit self, words: Int = 0, spaces: Int = 0, characters: Int = 0) {
   edit counts = @section.counts
-  if @footnote is not none or @is_in_note {
+  if @footnote is not none {
     counts.footnote_words += words
+  } else if edit @labelled is some(note) {
+    note.words += words
   } else {
     counts.body_words += words
     counts.characters_with_spaces += characters + spaces

@@ -10,6 +10,7 @@ pub module
 import unicode
 import ./counts
 import ./fast
+import ./labels
 import ./machine { Opening, Place, Section, stretches }
 import ./model
 import ./plain
@@ -80,8 +81,9 @@ pub fn count(manuscript: Str) -> Report fails Unclosed {
   claim never panics
   claim terminates
 
-  tally = fast.scan(manuscript)
+  var tally = fast.scan(manuscript)
   proof places.outcome_is_sound(manuscript)
+  labels.credit_notes(edit tally.sections, tally.labels, manuscript)
   report = report_on(manuscript, tally.sections)
   opening = tally.unclosed else return report
   fail Unclosed {

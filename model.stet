@@ -5,18 +5,19 @@
 
 part proofs/model
 
-import ./machine { CommentPart, Gap, Lead, Margin, Markup, TagPart }
+import ./machine { CommentPart, Gap, Lead, Margin, Markup, Role, TagPart }
 import ./names { Name }
 import ./symbols { Lines, byte_in, symbol_in }
 
 // The most bytes that a text can have.
 pub const max_size = 1 << 48
 
-// These stand for a Place, a Counts, a Section and a Tally.
+// These stand for a Place, a Counts, a Section, a Label and a Tally.
 pub spec data Spot { line: Int, offset: Int }
 pub spec data Sums { words: Int = 0, footnote_words: Int = 0, spaces: Int = 0, characters: Int = 0 }
 pub spec data Stretch { heading: Spot? = none, sums: Sums = Sums {} }
-pub spec data Outcome { sections: List<Stretch>, unclosed: (Markup, Spot)? }
+pub spec data Entry { role: Role, start: Int, end: Int, section: Int, words: Int = 0 }
+pub spec data Outcome { sections: List<Stretch>, labels: List<Entry>, unclosed: (Markup, Spot)? }
 
 // A Mode, with the place where its markup opened.
 pub spec type Phase =
@@ -34,12 +35,12 @@ pub spec type Phase =
   | margin(Margin)
   | square(Bool)
   | square_caret(Spot, Bool)
-  | label(Bool, Int)
-  | label_end(Bool)
+  | label(Bool, Int, Int)      // With the label's start, and how many characters it has
+  | label_end(Bool, Int, Int)  // With its start and its end
 
 pub spec data Note { opened: Spot, is_in_word: Bool = false, brackets: Int = 0 }
 
-// The gap and the brackets are always the body's.
+// `note` is a ^[…] footnote. The gap and the brackets are always those of the paragraph around it.
 pub spec data State {
   phase: Phase = :text,
   lines: Lines = Lines {},
@@ -47,9 +48,10 @@ pub spec data State {
   brackets: Int = 0,
   note: Note? = none,
   is_in_heading: Bool = false,
-  is_in_note: Bool = false,
+  labelled: Entry? = none,
   section: Stretch = Stretch {},
   finished: List<Stretch> = [],
+  labels: List<Entry> = [],
 }
 
 pub spec fn outcome_of(text: [u8]) -> Outcome { State {}.outcome(text, 0, 0) }
@@ -64,7 +66,11 @@ pub spec fn State.outcome(self, text: [u8], at: Int, origin: Int) -> Outcome {
 }
 
 pub spec fn State.finish(self) -> Outcome {
-  Outcome { sections: @finished + [@settled().section], unclosed: @unclosed() }
+  Outcome {
+    sections: @finished + [@settled().section],
+    labels: @settled().past_note().labels,
+    unclosed: @unclosed(),
+  }
 }
 
 pub spec fn State.unclosed(self) -> (Markup, Spot)? {
@@ -106,10 +112,11 @@ pub spec fn State.continues(self, symbol: u8) -> Bool {
     :command => symbol.is_letter()
     :target(_, _, _) | :tag(_, _, _) | :comment(_, _) | :stopped(_, _) => true
     :margin(_) => symbol is ' ' | '\n'
-    :square(is_first) => symbol == '^' and @note is none and (is_first or not @is_in_note)
-    :square_caret(_, _) => fits_label(symbol) or (symbol == '[' and not @is_in_note)
-    :label(_, _) => fits_label(symbol) or symbol == ']'
-    :label_end(is_first) => (symbol == ':' and is_first) or (symbol == '(' and @is_in_note)
+    :square(is_first) => symbol == '^' and @note is none and (is_first or @labelled is none)
+    :square_caret(_, _) => fits_label(symbol) or (symbol == '[' and @labelled is none)
+    :label(_, _, _) => fits_label(symbol) or symbol == ']'
+    :label_end(is_first, _, _) =>
+      (symbol == ':' and is_first) or (symbol == '(' and @labelled is not none)
   }
 }
 
@@ -137,11 +144,17 @@ pub spec fn State.in_markup(self, symbol: u8, byte: u8, here: Spot) -> State {
       phase: :text,
       note: Note { opened },
     }
-    :square_caret(_, is_first) => @in_phase(:label(is_first, Int(symbol is not '*' | '_')))
-    :label(is_first, _) if symbol == ']' => @in_phase(:label_end(is_first))
-    :label(is_first, size) => @in_phase(:label(is_first, size + Int(symbol is not '*' | '_')))
-    :label_end(_) if symbol == '(' => @printed().in_phase(:target(here, 0, :other))
-    :label_end(_) => State { ..@in_phase(:text).past_note().past_paragraph(), is_in_note: true }
+    :square_caret(opened, is_first) =>
+      @in_phase(:label(is_first, opened.offset + 1, Int(symbol is not '*' | '_')))
+    :label(is_first, start, _) if symbol == ']' =>
+      @in_phase(:label_end(is_first, start, here.offset))
+    :label(is_first, start, size) =>
+      @in_phase(:label(is_first, start, size + Int(symbol is not '*' | '_')))
+    :label_end(_, _, _) if symbol == '(' => @printed().in_phase(:target(here, 0, :other))
+    :label_end(_, start, end) => State {
+      ..@in_phase(:text).past_note().past_paragraph(),
+      labelled: @entry(:note, start, end),
+    }
     :text | :command | :stopped(_, _) => self
   }
 }
@@ -228,7 +241,14 @@ spec fn past_margin(margin: Margin, byte: u8) -> Phase {
   })
 }
 
-pub spec fn State.past_note(self) -> State { State { ..self, is_in_note: false } }
+pub spec fn State.entry(self, role: Role, start: Int, end: Int) -> Entry {
+  Entry { role, start, end, section: @finished.size }
+}
+
+pub spec fn State.past_note(self) -> State {
+  labelled = @labelled else return self
+  State { ..self, labelled: none, labels: @labels + [labelled] }
+}
 
 spec fn State.in_heading(self, opened: Spot, level: Int) -> State {
   if @note is not none { return @past_paragraph() }
@@ -244,7 +264,7 @@ pub spec fn State.in_text(self, symbol: u8, here: Spot) -> State {
     '\n' | ' ' => @spaced()
     '*' | '_' => self
     '<' => @in_phase(:angle(here))
-    '^' if @note is none and not @is_in_note => @in_phase(:caret(here))
+    '^' if @note is none and @labelled is none => @in_phase(:caret(here))
     '#' if @lines.is_blank => @in_phase(:hashes(here, 1))
     '\\' => @in_phase(:backslash)
     '[' => @in_phase(:square(@lines.is_blank))
@@ -260,8 +280,13 @@ pub spec fn State.settled(self) -> State {
     :angle(_) | :bracket | :caret(_) => @printed().in_phase(:text)
     :square(_) => @bracketed().in_phase(:text)
     :square_caret(_, _) => @bracketed().printed().in_phase(:text)
-    :label(_, size) => @bracketed().printed().with_characters(size).in_phase(:text)
-    :label_end(_) => if @is_in_note { @printed().in_phase(:text) } else { @in_phase(:text) }
+    :label(_, _, size) => @bracketed().printed().with_characters(size).in_phase(:text)
+    :label_end(_, _, _) if @labelled is not none => @printed().in_phase(:text)
+    :label_end(_, start, end) => State {
+      ..self,
+      phase: :text,
+      labels: @labels + [@entry(:mark, start, end)],
+    }
     :hashes(_, count) => @printed().with_characters(count - 1).in_phase(:text)
     :margin(_) => @past_note().in_phase(:text)
     :backslash | :command => @in_phase(:text)
@@ -273,7 +298,7 @@ pub spec fn State.in_phase(self, phase: Phase) -> State { State { ..self, phase 
 
 pub spec fn State.past_paragraph(self) -> State {
   if @note is some(note) { return @in_phase(:stopped(:footnote, note.opened)) }
-  phase: Phase = if @is_in_note { :margin(:empty) } else { @phase }
+  phase: Phase = if @labelled is not none { :margin(:empty) } else { @phase }
   State { ..self, phase, gap: :paragraph, brackets: 0, is_in_heading: false }
 }
 
@@ -306,8 +331,11 @@ pub spec fn State.with_characters(self, more: Int) -> State {
 }
 
 pub spec fn State.with_more(self, added: Sums) -> State {
-  counted = if @is_in_note { Sums { footnote_words: added.words } } else { added }
-  State { ..self, section: Stretch { ..@section, sums: @section.sums.plus(counted) } }
+  if @labelled is some(labelled) {
+    return State { ..self, labelled: Entry { ..labelled, words: labelled.words + added.words } }
+  }
+
+  State { ..self, section: Stretch { heading: @section.heading, sums: @section.sums.plus(added) } }
 }
 
 pub spec fn State.open_brackets(self) -> Int {

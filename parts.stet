@@ -4,7 +4,7 @@
 part proofs/parts
 
 import ./machine { Flow, Gap, Machine, stretches, sums_of }
-import ./model { Note, Outcome, Phase, Spot, State, Stretch, max_size }
+import ./model { Entry, Note, Outcome, Phase, Spot, State, Stretch, max_size }
 import ./symbols { Lines, byte_in, is_line_blank_at, line_endings, symbol_in }
 
 // Where a part starts. The guess is that it's at the start of a line, with no markup open.
@@ -46,7 +46,7 @@ pub fn Cut.fits(self, machine: Machine) -> Bool {
     and machine.flow == (Flow { gap: @gap })
     and machine.footnote is none
     and not machine.is_in_heading
-    and not machine.is_in_note
+    and machine.labelled is none
 }
 
 // Adds what was found from a cut on to a machine that fits the cut.
@@ -59,6 +59,7 @@ pub fn join(edit machine: Machine, take later: Machine) {
   claim never panics
 
   renumber_lines(edit later, machine.line - 1)
+  renumber_sections(edit later, machine.finished.size)
 
   spec moved = later
   prove if not later.finished.is_empty() {
@@ -73,8 +74,11 @@ pub fn join(edit machine: Machine, take later: Machine) {
     == appended(machine.state(), stretches(moved.finished))
   var finished = replace(edit machine.finished, [])
   finished.append(replace(edit later.finished, []))
+  var labels = replace(edit machine.labels, [])
+  labels.append(replace(edit later.labels, []))
   machine = later
   machine.finished = finished
+  machine.labels = labels
 }
 
 fn renumber_lines(edit machine: Machine, lines_before: Int) {
@@ -91,4 +95,9 @@ fn renumber_lines(edit machine: Machine, lines_before: Int) {
   for edit section in machine.finished {
     if edit section.heading is some(heading) { heading.line += lines_before }
   }
+}
+
+fn renumber_sections(edit machine: Machine, sections_before: Size) {
+  if edit machine.labelled is some(note) { note.section += sections_before }
+  for edit label in machine.labels { label.section += sections_before }
 }

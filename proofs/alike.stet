@@ -22,8 +22,8 @@ pub spec fn bare(state: State) -> State {
       | :command
       | :margin(_)
       | :square(_)
-      | :label(_, _)
-      | :label_end(_) => state.phase
+      | :label(_, _, _)
+      | :label_end(_, _, _) => state.phase
   }
 
   State {

@@ -24,9 +24,16 @@ pub spec fn stretches(sections: [Section]) -> List<Stretch> {
   sections.map(section => section.stretch())
 }
 
+pub spec fn Label.entry(self) -> Entry {
+  Entry { role: @role, start: @start, end: @end, section: @section, words: @words }
+}
+
+pub spec fn entries(labels: [Label]) -> List<Entry> { labels.map(label => label.entry()) }
+
 pub spec fn Tally.outcome(self) -> Outcome {
   Outcome {
     sections: stretches(@sections),
+    labels: entries(@labels),
     unclosed: if @unclosed is some(opening) {
       (opening.markup, opening.place.spot())
     } else {
@@ -51,8 +58,8 @@ pub spec fn Machine.phase(self) -> Phase {
     :margin(margin) => :margin(margin)
     :square(is_first) => :square(is_first)
     :square_caret(is_first) => :square_caret(@opened.spot(), is_first)
-    :label(is_first, size) => :label(is_first, size)
-    :label_end(is_first) => :label_end(is_first)
+    :label(is_first, size) => :label(is_first, @opened.offset + 1, size)
+    :label_end(is_first, end) => :label_end(is_first, @opened.offset + 1, end)
   }
 }
 
@@ -74,9 +81,10 @@ pub spec fn Machine.state(self) -> State {
     brackets: body.brackets,
     note: @note(),
     is_in_heading: @is_in_heading,
-    is_in_note: @is_in_note,
+    labelled: if @labelled is some(note) { note.entry() } else { none },
     section: @section.stretch(),
     finished: stretches(@finished),
+    labels: entries(@labels),
   }
 }
 

@@ -22,11 +22,12 @@ pub spec fn State.is_sound(self) -> Bool {
     and (match @phase {
       :hashes(opened, count) => opened.is_by(line) and count >= 1
       :target(opened, depth, _) => opened.is_by(line) and depth >= 0
-      :label(_, size) => size >= 0
+      :label(_, _, size) => size >= 0
       :caret(opened) | :square_caret(opened, _) => opened.is_by(line) and @note is none
       :angle(opened) | :tag(opened, _, _) | :comment(opened, _) | :stopped(_, opened) =>
         opened.is_by(line)
-      :text | :bracket | :backslash | :command | :margin(_) | :square(_) | :label_end(_) => true
+      :text | :bracket | :backslash | :command | :margin(_) | :square(_) | :label_end(_, _, _) =>
+        true
     })
     and (if @note is some(note) { note.opened.is_by(line) and 0 <= note.brackets })
     and @section.is_sound(line)
@@ -46,8 +47,8 @@ pub spec fn State.weight(self) -> Int {
   held = match @phase {
     :hashes(_, count) | :target(_, count, _) => count
     :angle(_) | :bracket | :caret(_) | :square(_) => 1
-    :square_caret(_, _) | :label_end(_) => 2
-    :label(_, size) => size + 2
+    :square_caret(_, _) | :label_end(_, _, _) => 2
+    :label(_, _, size) => size + 2
     else => 0
   }
 

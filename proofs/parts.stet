@@ -22,8 +22,8 @@ spec fn renumbered_phase(phase: Phase, lines_before: Int) -> Phase {
       | :command
       | :margin(_)
       | :square(_)
-      | :label(_, _)
-      | :label_end(_) => phase
+      | :label(_, _, _)
+      | :label_end(_, _, _) => phase
   }
 }
 
@@ -58,6 +58,10 @@ spec fn appended(earlier: State, sections: [Stretch]) -> List<Stretch> {
   earlier.finished + sections.with_item_at(0, merged(earlier.section, sections[0]))
 }
 
+spec fn shifted(label: Entry, sections_before: Int) -> Entry {
+  Entry { ..label, section: label.section + sections_before }
+}
+
 spec fn appended_state(earlier: State, later: State) -> State {
   State {
     ..later,
@@ -67,6 +71,12 @@ spec fn appended_state(earlier: State, later: State) -> State {
       later.section
     },
     finished: appended(earlier, later.finished),
+    labelled: if later.labelled is some(note) {
+      shifted(note, earlier.finished.size)
+    } else {
+      none
+    },
+    labels: earlier.labels + later.labels.map(label => shifted(label, earlier.finished.size)),
   }
 }
 
@@ -81,6 +91,7 @@ spec fn joined_outcome(earlier: State, later: Outcome) -> Outcome {
       earlier,
       later.sections.map(section => renumbered_section(section, lines_before)),
     ),
+    labels: earlier.labels + later.labels.map(label => shifted(label, earlier.finished.size)),
     unclosed: if later.unclosed is some((markup, opened)) {
       (markup, renumbered(opened, lines_before))
     } else {

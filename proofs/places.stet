@@ -151,8 +151,8 @@ spec fn has_right_places(text: [u8], state: State, at: Int) -> Bool {
       | :command
       | :margin(_)
       | :square(_)
-      | :label(_, _)
-      | :label_end(_) => true
+      | :label(_, _, _)
+      | :label_end(_, _, _) => true
   })
     and (if state.note is some(note) { is_at(text, note.opened, '^') })
     and has_headings(text, state.finished + [state.section], at)
