@@ -37,6 +37,10 @@ test "the scanners agree on the books that are timed" {
   expect_agreement(each(books.novel(size), books.wrapped_novel(size), books.scholarly_book(size)))
 }
 
+test "the scanners agree on the books with labelled notes" {
+  expect_agreement(books.labelled_book(each(books.Placement.all), 100_000))
+}
+
 test "the scanners agree on each piece at every place near the end of a window" {
   set_time_limit(120s)
   filler = prose.repeat(20).bytes

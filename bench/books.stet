@@ -20,7 +20,19 @@ const wide_words: List<Text> = [
   "it’s", "don’t", "Mara’s", "late—or", "1914–18", "café", "naïve", "Zoë", "déjà", "well…",
 ]
 
-type Author { rng: random.Rng, words_per_markup: Int, is_scholar: Bool }
+// Where labelled notes are gathered.
+pub type Placement = paragraph | chapter | book
+
+type Author {
+  rng: random.Rng,
+  words_per_markup: Int,
+  is_scholar: Bool,
+
+  // If the footnotes are labelled, where they go, and those that haven't been placed yet.
+  placement: Placement? = none,
+  notes: Text = "",
+  labels: Int = 0,
+}
 
 // A novel with a line for each paragraph. Half of them are dialogue.
 pub fn novel(size: Size = book_size) -> Text {
@@ -58,11 +70,23 @@ pub fn scholarly_book(size: Size = book_size) -> Text {
   author.book(size)
 }
 
+// The same book with labelled notes. Those of a chapter have no blank lines between them, and are
+// numbered from 1.
+pub fn labelled_book(placement: Placement, size: Size = book_size) -> Text {
+  var author = Author { rng: random.new(2), words_per_markup: 25, is_scholar: true, placement }
+  author.book(size)
+}
+
 fn Author.book(edit self, size: Size) -> Text {
   var text = "", chapters = 0
   text.reserve(size + chapter_size)
-  while text.size < size {
-    if text.size >= chapters * chapter_size {
+  while text.size + @notes.size < size {
+    if text.size + @notes.size >= chapters * chapter_size {
+      if @placement is some(:chapter) {
+        text.add(replace(edit @notes, ""))
+        @labels = 0
+      }
+
       chapters += 1
       text.add("# Chapter {chapters}\n\n")
     }
@@ -70,14 +94,24 @@ fn Author.book(edit self, size: Size) -> Text {
     is_dialogue = not @is_scholar and @rng.below(2) == 0
     text.add(if is_dialogue { "“{@prose(3, 20)}”" } else { @prose(30, 160) })
     text.add("\n\n")
+    if @placement is some(:paragraph) { text.add(replace(edit @notes, "")) }
   }
 
-  text
+  text + @notes
 }
 
 fn Author.prose(edit self, fewest: Int, most: Int) -> Text {
   count = fewest + @rng.below(most - fewest + 1)
   List.filled_by(count, _ => if @wants_markup() { @markup() } else { @word() }).join(" ")
+}
+
+// A footnote, or the mark of a labelled one.
+fn Author.citation(edit self) -> Text {
+  note = @footnote()
+  placement = @placement else return "^[{note}]"
+  @labels += 1
+  @notes.add("[^{@labels}]: {note}\n{if placement is :chapter { "" } else { "\n" }}")
+  "[^{@labels}]"
 }
 
 fn Author.footnote(edit self) -> Text {
@@ -99,7 +133,7 @@ fn Author.footnote_markup(edit self) -> Text {
 
 fn Author.markup(edit self) -> Text {
   word = @word()
-  if @rng.below(100) < (if @is_scholar { 29 } else { 5 }) { return "{word}^[{@footnote()}]" }
+  if @rng.below(100) < (if @is_scholar { 29 } else { 5 }) { return "{word}{@citation()}" }
 
   match @rng.below(20) {
     0 | 1 => "<span class=\"name\">{word}</span>"

@@ -1,4 +1,4 @@
-// Counts three books 1,000 times each, as an editor does at every save.
+// Counts some books 1,000 times each, as an editor does at every save.
 
 import manuscript
 import ./books
@@ -24,4 +24,7 @@ fn main() {
   time_saves("novel", books.novel())
   time_saves("wrapped novel", books.wrapped_novel())
   time_saves("scholarly book", books.scholarly_book())
+  for placement in books.Placement.all {
+    time_saves("notes after the {placement.name}", books.labelled_book(placement))
+  }
 }

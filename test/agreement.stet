@@ -16,7 +16,7 @@ fn check(name: Str, text: [u8]) {
 
 // Random bytes from a few that matter, so that each is often beside each of the others.
 fn noise(seed: u64) -> List<u8> {
-  bytes = "abp/ \t\r\n\n*_#<>!-\"'=[]()^\\\u{a0}\u{2003}“\u{feff}".bytes
+  bytes = "abp/ \t\r\n\n*_#<>!-\"'=[]()^:\\\u{a0}\u{2003}“\u{feff}".bytes
   var rng = random.new(seed)
   alphabet = List.filled_by(1 + rng.below(12), _ => bytes[rng.below(bytes.size)])
   List.filled_by(rng.below(10_000), _ => alphabet[rng.below(alphabet.size)])
@@ -26,6 +26,10 @@ fn main() {
   check("the novel", books.novel())
   check("the wrapped novel", books.wrapped_novel())
   check("the scholarly book", books.scholarly_book())
+  for placement in books.Placement.all {
+    check("the book with notes after the {placement.name}", books.labelled_book(placement))
+  }
+
   for seed in 0..10_000 {
     check("jumble {seed}", jumble.manuscript(u64(seed), 2 * seed))
     check("noise {seed}", noise(u64(seed)))
