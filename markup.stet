@@ -20,9 +20,12 @@ pub data Layout { body: Ranges = Ranges {}, footnotes: Ranges = Ranges {} }
 
 // How the markup stands in a run.
 pub data Run {
-  // While a footnote or a bracket is open, the run can't go past the end of its paragraph.
+  // While a footnote, a note or a bracket is open, the run can't go past the end of its paragraph.
   end: Boundary,
   is_in_footnote: Bool,
+
+  // A labelled note takes the body's place. Only the machine starts or ends one.
+  is_in_note: Bool,
 
   // Where the latest footnote opened, if that was in this run.
   footnote_offset: Offset? = none,
@@ -57,11 +60,15 @@ pub simd fn follow(
   var run = Run {
     end: window.size,
     is_in_footnote: machine.footnote is not none,
+    is_in_note: machine.labelled is not none,
     brackets: machine.flow.brackets,
     body_brackets: machine.footnote?.body.brackets else 0,
   }
 
-  if run.is_in_footnote or run.brackets > 0 { run.end = window.paragraph_end(start) }
+  if run.is_in_footnote or run.is_in_note or run.brackets > 0 {
+    run.end = window.paragraph_end(start)
+  }
+
   layout.toggle(start, run.is_in_footnote)
 
   var next = window.next_mark, from: Int = start
@@ -147,6 +154,7 @@ inline fn Run.read_mark(
 
   (mark, follower) = (bytes[at], bytes[at + 1])
   if mark == '^' and follower == '[' and not @is_in_footnote {
+    if @is_in_note { return none }
     layout.switch(at)
     bits.add(edit window.flags.spaces, at)  // This parts its first word from the last footnote's.
     (@is_in_footnote, @footnote_offset, @body_brackets, @brackets) = (true, at, @brackets, 0)
@@ -187,7 +195,7 @@ inline fn Run.read_mark(
 // Once nothing is open, the run can go on past the end of the paragraph.
 inline fn Run.set_brackets(edit self, brackets: Int, window: Window) {
   @brackets = brackets
-  @end = if @is_in_footnote | (brackets > 0) { @end } else { window.size }
+  @end = if @is_in_footnote | @is_in_note | (brackets > 0) { @end } else { window.size }
 }
 
 // Hides the text from `first` to `last`, and returns the offset after it, unless that's too far.

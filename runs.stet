@@ -105,11 +105,16 @@ inline fn count_body(
     sets, layout.body, gap, printed, paragraph_ends, paragraph_starts, window_size,
   )
 
-  // A space is printed before each word but a paragraph's first.
-  edit counts = machine.section.counts
-  counts.body_words += words
-  counts.characters_with_spaces += characters + words - paragraphs
-  counts.characters_without_spaces += characters
+  if edit machine.labelled is some(note) {
+    note.words += words
+  } else {
+    // A space is printed before each word but a paragraph's first.
+    edit counts = machine.section.counts
+    counts.body_words += words
+    counts.characters_with_spaces += characters + words - paragraphs
+    counts.characters_without_spaces += characters
+  }
+
   if is_in_break { :paragraph } else if is_in_gap { :space } else { :nothing }
 }
 

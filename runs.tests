@@ -29,3 +29,13 @@ test "the usual markup doesn't end a run" {
   window.move_to(text, 0, text.size, 1, true)
   expect count_run(edit machine, text, edit window, 0) == text.find_bytes("<!x>")
 }
+
+test "a labelled note's paragraph is one run" {
+  note = "[^1]: a [b](c) <i>*d*</i>\ne] [f]\n"
+  text = "{note}\n{" ".repeat(2 * bytes_needed)}"
+  var machine = Machine {}, window = Window {}
+  for at in 0..5 { machine.step(text[at], text[at], at) }
+  window.move_to(text, 0, text.size, 1, true)
+  expect count_run(edit machine, text, edit window, 5) == note.size
+  expect machine.labelled?.words == 5 and machine.section.counts == (Counts {})
+}
