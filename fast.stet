@@ -57,6 +57,7 @@ pub fn scan_in_parts(text: [u8], count: Int) -> Tally {
 
     invariant machine.is_sound(at) and machine.state().outcome(text, at, 0) == outcome_of(text)
 
+    parts.end_note_at(edit machine, text, cut.offset)
     if cut.fits(machine) {
       proof parts.join_reads_on(cut, machine, guess.state(), text, end)
       parts.join(edit machine, guess)

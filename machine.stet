@@ -359,8 +359,8 @@ fn Machine.mode_in_comment(self, part: CommentPart, symbol: u8) -> Mode {
   }
 }
 
-// Prints the marks that were held back in case they began some markup, now that they haven't.
-fn Machine.settle(edit self) {
+// Deals with what was held back in case some markup began or carried on, now that it hasn't.
+pub fn Machine.settle(edit self) {
   match @mode {
     :angle | :bracket | :caret => @print()
     :square(_) => @open_bracket()

@@ -5,7 +5,7 @@ part proofs/parts
 
 import ./machine { Flow, Gap, Machine, stretches, sums_of }
 import ./model { Entry, Note, Outcome, Phase, Spot, State, Stretch, max_size }
-import ./symbols { Lines, byte_in, is_line_blank_at, line_endings, symbol_in }
+import ./symbols { Lines, byte_in, is_line_blank_at, line_endings, symbol_at, symbol_in }
 
 // Where a part starts. The guess is that it's at the start of a line, with no markup open.
 pub data Cut { offset: Size, gap: Gap }
@@ -38,6 +38,12 @@ pub fn cut_between(text: [u8], start: Size, end: Size) -> Cut {
 
 // A machine for reading on from the cut. It takes that for line 1.
 pub fn Cut.guess(self) -> Machine { Machine { flow: Flow { gap: @gap } } }
+
+// Ends a note at once if the next symbol would end it, so that a cut after a note can fit.
+pub fn end_note_at(edit machine: Machine, text: [u8], at: Size) {
+  if machine.mode is not :margin(_) or at >= text.size { return }
+  if symbol_at(text, at) is some(symbol) and symbol is not ' ' | '\n' { machine.settle() }
+}
 
 // Whether a machine that has read up to the cut would go on just as the guess does.
 pub fn Cut.fits(self, machine: Machine) -> Bool {

@@ -13,3 +13,13 @@ test "a cut fits ordinary prose" {
   for at in 0..cut.offset { machine.step(text[at], text[at], at) }
   expect cut.fits(machine)
 }
+
+test "a cut fits after a note, unless the note carries on" {
+  (next, fits) = each(("b", true), ("[^2]: b", true), ("\tb", false))
+  text = "\n[^1]: a\n\n{next}"
+  cut = cut_between(text, 0, text.size)
+  var machine = Machine {}
+  for at in 0..cut.offset { machine.step(text[at], text[at], at) }
+  end_note_at(edit machine, text, cut.offset)
+  expect cut.fits(machine) == fits
+}
