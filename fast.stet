@@ -19,7 +19,8 @@ const part_size = 96_000
 const cut_reach = 4000
 
 // A run of any length costs about as much as the machine takes for this many bytes. After a shorter
-// one, the machine reads on by itself for a while.
+// one, the machine reads on by itself for a while. It reads less at a label, since one short run is
+// usual there, as between a mark at the end of a paragraph and the note under it.
 const short_run = 24
 const stretch_after_short_run = 256
 
@@ -133,7 +134,10 @@ fn read(edit machine: Machine, text: [u8], start: Size, end: Size) {
         at = window.start + count_run(edit machine, text, edit window, at - window.start)
         proof model.earlier_text_is_unseen(machine.state(), text, window.start, at - window.start)
         if at == window.end() { continue }
-        if 0 < at - run_start < short_run { steps = stretch_after_short_run }
+        if 0 < at - run_start < short_run {
+          is_at_label = text[at] == '[' or machine.labelled is not none
+          steps = if is_at_label { short_run } else { stretch_after_short_run }
+        }
       } else {
         steps = end - at  // What's left is too short for a block.
       }

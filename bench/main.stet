@@ -46,7 +46,13 @@ fn book(words: [Text], words_per_line: Int, words_per_markup: Int) -> Text {
   text
 }
 
+// Repeats a passage, with a new number for its N each time.
+fn numbered(passage: Str) -> Text {
+  List.filled_by(book_size / passage.size, n => passage.replace("N", "{n}")).join("")
+}
+
 fn main() {
+  prose = "the whale and the harbour ".repeat(14)
   books = [
     ("a line for each paragraph", book(english, 1000, 200)),
     ("wrapped lines", book(english, 12, 200)),
@@ -62,6 +68,8 @@ fn main() {
     ("nothing but markers", "a" + "*".repeat(book_size)),
     ("nothing but headings", "# A\nB\n".repeat(book_size / 6)),
     ("nothing but odd tags", "Some words <!x> ".repeat(book_size / 16)),
+    ("a note under each paragraph", numbered("{prose}[^N].\n\n[^N]: {prose}\n\n")),
+    ("nothing but labels", numbered("a[^N]\n[^N]: b\n\n")),
     ("a sentence", "Call me *Ish*mael.^[Not his name.]"),
     ("a paragraph", book(english, 1000, 200).first_bytes(300)),
     ("a page", book(english, 1000, 200).first_bytes(2000)),
