@@ -40,4 +40,17 @@ fn main() {
   check("many values", "a<p" + " b = '\">'".repeat(n) + ">b", 1, counts(2, 0, 1, 2))
   check("spaces before a value", "a<i b=" + " ".repeat(n) + "'>'>b", 1, counts(1, 0, 0, 2))
   check("a long comment", "<!--" + "- <a> ".repeat(n) + "-->", 0, counts(0, 0, 0, 0))
+
+  marks = List.filled_by(n, k => "# a[^{k}]\n").join("")
+  notes = List.filled_by(n, k => "[^{k}]: b c\n").join("")
+  check("many labels", marks + notes, n, counts(n, 2 * n, 0, n))
+  if manuscript.count(marks + notes).chapters.any(each => each.counts.footnote_words != 2) {
+    panic("a note didn't go to the chapter of its mark")
+  }
+
+  check("notes with no marks", marks.replace("^", "^x") + notes, n, counts(n, 2 * n, 0, n))
+  check("one label", "a[^1]".repeat(n) + "\n[^1]: b".repeat(n), 1, counts(1, n, 0, n))
+  check("long labels", "[^{"a".repeat(n)}]\n[^{"a".repeat(n)}]: b", 1, counts(0, 1, 0, 0))
+  check("labels that never end", "[^a".repeat(n), 1, counts(1, 0, 0, 3 * n))
+  check("a long note", "[^1]:" + "\ta b\n\n".repeat(n), 1, counts(0, 2 * n, 0, 0))
 }

@@ -150,6 +150,66 @@ test "the counts are those of the printed text" (size: u8) {
   expect manuscript.count(source) == expected
 }
 
+fn any_label() -> Text { pick(["1", "2", "12", "a", "A", "a*", "é", "è", "(#:)"]) }
+
+// A labelled note of one or more paragraphs, without a line ending.
+fn any_note(label: Str) -> Piece {
+  var note = Piece { source: "{pick(["", "  ", "\t", "\u{a0}"])}[^{label}]:" }
+  for number in 0..1 + Sim.below(3) {
+    if number > 0 {
+      note.source += pick(["\n\n\t", "\r\n \r\n    ", "\n\t\n\n     "])
+    }
+
+    text = pick(["a ", "] ", "^[a] ", "[^{any_label()}] "])
+    inner = any_pieces(1, true)
+    note.append(Piece { source: text + inner.source, notes: "{text}{inner.page} " })
+  }
+
+  note
+}
+
+// A manuscript with marks and notes, and each chapter with the notes that belong to it.
+fn any_labelled_book(chapter_count: Int) -> (Text, List<Piece>) {
+  var source = "", chapters = List<Piece>(), marks = List<(Text, Int)>()
+  for number in 0..chapter_count {
+    source += "# Part\n"
+    chapters.push(Piece { page: "Part\n" })
+    var is_after_note = false
+    for _ in 0..Sim.below(5) {
+      label = any_label()
+      if Sim.below(2) == 0 {
+        note = any_note(label)
+        home = marks.last_where(mark => mark.0 == label)?.1 else number
+        chapters[home].notes += note.notes
+        source += pick(["", "\n"]) + note.source + "\n"
+        is_after_note = true
+      } else {
+        (before, after) = (any_pieces(1, false), any_pieces(1, false))
+        indent = pick(if is_after_note { ["", "   ", " \t"] } else { ["", "\t", "    "] })
+        source += "\n{indent}a{before.source}[^{label}]{after.source}.\n"
+        chapters[number].page += "a{before.page}{after.page}.\n"
+        chapters[number].notes += before.notes + after.notes
+        marks.push((label, number))
+        is_after_note = false
+      }
+    }
+  }
+
+  (source, chapters)
+}
+
+test "each note's words are counted once, in the chapter that last cited it" (size: u8) {
+  (book, chapters) = any_labelled_book(size % 5)
+  source = book + pick(["", "<i", "<!-- a\n\n[^1]: b"])
+  trace(source)
+  report = manuscript.count(source) catch unclosed {
+    expect unclosed.offset == book.size
+    unclosed.before
+  }
+
+  expect report.chapters.map(chapter => chapter.counts) == chapters.map(each => counts_of(each))
+}
+
 test "an unclosed tag or comment has the counts of the printed text before it" (size: u8) {
   (source, expected) = any_book(size % 4)
   (opener, markup) = sim.one_of([("<i ", Markup.tag), ("<!--", Markup.comment)])
