@@ -167,6 +167,7 @@ fn step_through(edit machine: Machine, text: [u8], start: Size, end: Size) {
 
   for at in start..end {
     invariant first.leads_to(machine.state(), text, start, at, 0) and machine.is_sound(at)
+    invariant has_followed(first, machine.state(), text, start, at)
 
     if symbol_at(text, at) is some(symbol) { machine.step(symbol, text[at], at) }
   }

@@ -21,7 +21,7 @@ pub type Role = mark | note
 
 // A mark or a labelled note: where its label's bytes are, and the index of the section that it
 // stands in. A note's words are kept here and not in that section, since they may be another's.
-pub data Label { role: Role, start: Size, end: Size, section: Int, words: Int = 0 }
+pub data Label { role: Role, start: Int, end: Int, section: Int, words: Int = 0 }
 
 // What a scan of a whole manuscript finds.
 pub data Tally { sections: List<Section>, labels: List<Label>, unclosed: Opening? }

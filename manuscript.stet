@@ -11,8 +11,8 @@ import unicode
 import ./counts
 import ./fast
 import ./labels
-import ./machine { Opening, Place, Section, stretches }
-import ./model
+import ./machine { Opening, Place, Section, stretches, sums_of }
+import ./model { Stretch, Sums }
 import ./plain
 import ./proofs/places { has_headings, line_at }
 import ./symbols { line_endings }
@@ -60,15 +60,17 @@ Unclosed is Shown {
 // far.
 pub fn count(manuscript: Str) -> Report fails Unclosed {
   spec found = plain.scan(manuscript)
+  spec sections = labels.sections_of(manuscript, found.outcome())
 
-  // It reports what the state machine finds, a character at a time.
+  // It reports what the state machine finds, a character at a time, with each labelled note's words
+  // in the section that they belong to.
   claim fails == (found.unclosed is not none)
-  claim if succeeds { result.is_on(manuscript, found.sections) }
+  claim if succeeds { result.is_on(manuscript, sections) }
   claim if fails unclosed {
     found.unclosed == (Opening {
       markup: unclosed.markup,
       place: Place { line: unclosed.line, offset: unclosed.offset },
-    }) and unclosed.before.is_on(manuscript, found.sections)
+    }) and unclosed.before.is_on(manuscript, sections)
   }
 
   // Unclosed markup is reported where it opens, with the line that it's really on.
@@ -83,6 +85,8 @@ pub fn count(manuscript: Str) -> Report fails Unclosed {
 
   var tally = fast.scan(manuscript)
   proof places.outcome_is_sound(manuscript)
+  spec outcome = tally.outcome()
+  proof labels.crediting_is_sound(manuscript, outcome.sections, outcome.labels, outcome.labels.size)
   labels.credit_notes(edit tally.sections, tally.labels, manuscript)
   report = report_on(manuscript, tally.sections)
   opening = tally.unclosed else return report
@@ -96,8 +100,8 @@ pub fn count(manuscript: Str) -> Report fails Unclosed {
 
 // Whether a report has a chapter for each section, in order, and their total. Only the text before
 // the first heading is left out, and just when it has nothing to count.
-spec fn Report.is_on(self, manuscript: Str, sections: [Section]) -> Bool {
-  left_out = Int(sections.size > 0 and sections[0].counts == (Counts {}))
+spec fn Report.is_on(self, manuscript: Str, sections: [Stretch]) -> Bool {
+  left_out = Int(sections.size > 0 and sections[0].sums == (Sums {}))
   @chapters.size == sections.size - left_out
     and (every i, chapter in @chapters { chapter.is_for(manuscript, sections[i + left_out]) })
     and @total.body_words == @chapters.sum(chapter => chapter.counts.body_words)
@@ -109,10 +113,11 @@ spec fn Report.is_on(self, manuscript: Str, sections: [Section]) -> Bool {
 }
 
 // A chapter starts on the line of its #, and its title is the rest of that line, trimmed.
-spec fn Chapter.is_for(self, manuscript: Str, section: Section) -> Bool {
-  heading = section.heading else return @counts == section.counts and @title is none and @line == 1
-  @counts == section.counts
-    and heading.offset < manuscript.size
+spec fn Chapter.is_for(self, manuscript: Str, section: Stretch) -> Bool {
+  has_counts = sums_of(@counts) == section.sums
+  heading = section.heading else return has_counts and @title is none and @line == 1
+  has_counts
+    and 0 <= heading.offset < manuscript.size
     and manuscript[heading.offset] == '#'
     and @line == line_at(manuscript, heading.offset)
     and @title is some(title)
@@ -133,13 +138,13 @@ fn report_on(manuscript: Str, sections: [Section]) -> Report {
   proved require has_headings(manuscript, stretches(sections), manuscript.size)
   proved require every section in stretches(sections) { section.sums.is_sensible() }
   proved require model.weight_of(stretches(sections)) <= manuscript.size
-  claim result.is_on(manuscript, sections)
+  claim result.is_on(manuscript, stretches(sections))
   claim never panics
   claim terminates
 
   var chapters = List<Chapter>(), total = Counts {}
   for at, section in sections {
-    invariant (Report { chapters, total }).is_on(manuscript, sections[..at])
+    invariant (Report { chapters, total }).is_on(manuscript, stretches(sections)[..at])
     invariant total.is_sensible()
     invariant total.characters_without_spaces + total.footnote_words
       <= model.weight_of(stretches(sections)[..at])

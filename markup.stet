@@ -139,6 +139,7 @@ inline fn Run.read_mark(
   }
 
   claim if result is some(after) { page.has_piece(piece, at, after) }
+  claim if result is not none and was.is_in_note { piece is not :footnote_start }
   claim if result is some(after) {
     @has_passed(was, piece, at) and @may_go_on(window.paragraph_ends, after, window.size)
   }

@@ -3,7 +3,7 @@
 
 part proofs/parts
 
-import ./machine { Flow, Gap, Machine, stretches, sums_of }
+import ./machine { Flow, Gap, Label, Machine, entries, stretches, sums_of }
 import ./model { Entry, Note, Outcome, Phase, Spot, State, Stretch, max_size }
 import ./symbols { Lines, byte_in, is_line_blank_at, line_endings, symbol_at, symbol_in }
 
@@ -41,6 +41,11 @@ pub fn Cut.guess(self) -> Machine { Machine { flow: Flow { gap: @gap } } }
 
 // Ends a note at once if the next symbol would end it, so that a cut after a note can fit.
 pub fn end_note_at(edit machine: Machine, text: [u8], at: Size) {
+  proved require machine.is_sound(at), at <= text.size
+  claim machine.is_sound(at)
+  claim machine.state().outcome(text, at, 0) == (old machine).state().outcome(text, at, 0)
+  claim never panics
+
   if machine.mode is not :margin(_) or at >= text.size { return }
   if symbol_at(text, at) is some(symbol) and symbol is not ' ' | '\n' { machine.settle() }
 }
@@ -65,7 +70,7 @@ pub fn join(edit machine: Machine, take later: Machine) {
   claim never panics
 
   renumber_lines(edit later, machine.line - 1)
-  renumber_sections(edit later, machine.finished.size)
+  renumber_labels(edit later.labelled, edit later.labels, machine.finished.size)
 
   spec moved = later
   prove if not later.finished.is_empty() {
@@ -103,7 +108,18 @@ fn renumber_lines(edit machine: Machine, lines_before: Int) {
   }
 }
 
-fn renumber_sections(edit machine: Machine, sections_before: Size) {
-  if edit machine.labelled is some(note) { note.section += sections_before }
-  for edit label in machine.labels { label.section += sections_before }
+fn renumber_labels(edit labelled: Label?, edit labels: [Label], sections_before: Size) {
+  proved require if labelled is some(note) { note.section <= max_size }
+  proved require every label in entries(labels) { label.section <= max_size }
+  claim entries(labels) == entries(old labels).map(label => shifted(label, sections_before))
+  claim if old labelled is some(was) {
+    labelled is some(note) and note.entry() == shifted(was.entry(), sections_before)
+  } else {
+    labelled is none
+  }
+
+  claim never panics
+
+  if edit labelled is some(note) { note.section += sections_before }
+  for edit label in labels { label.section += sections_before }
 }

@@ -4,32 +4,34 @@
 
 part proofs/reports
 
+import ./labels { credited }
 import ./machine { sums_of }
 import ./manuscript { Chapter, Counts, Report, Unclosed, count }
-import ./model { Spot, Stretch, Sums, outcome_of }
+import ./model { Entry, Spot, Stretch, Sums, outcome_of }
 import ./plain
-import ./proofs/alike { Extra, differ_by }
+import ./proofs/alike { Edit, Extra, differ_by }
 import ./proofs/closed
 import ./proofs/footnotes
 import ./proofs/headings
 import ./proofs/hidden
 import ./proofs/pieces { opens_comment }
-import ./proofs/places
+import ./proofs/places { reported }
 import ./proofs/prose
 import ./symbols { symbol_in }
 import ./terms {
   characters_in, ends_blank_line, ends_comment, ends_in_prose, ends_in_word, ends_tag,
   gives_comment_up, gives_tag_up, has_no_marks, is_closed_comment, is_closed_tag, is_footnote,
-  is_in_comment, is_in_spacing_name, is_in_text, is_line_blank, is_spacing_tag, opens_tag, words_in,
+  is_in_comment, is_in_label, is_in_note, is_in_spacing_name, is_in_text, is_line_blank,
+  is_spacing_tag, opens_tag, words_in,
 }
 
 // The counts that a caller gets, whether or not some markup is unclosed.
 pub fn report_of(text: Str) -> Report {
-  claim has_sums(result, outcome_of(text).sections)
-  claim has_lines(result, outcome_of(text).sections)
+  claim has_sums(result, reported(text))
+  claim has_lines(result, reported(text))
 
   report = count(text) catch unclosed { unclosed.before }
-  spec sections = outcome_of(text).sections
+  spec sections = reported(text)
   proof chapters_add_up(
     report.chapters,
     sections,
@@ -67,6 +69,7 @@ pub proof fn each_word_is_counted_once(text: Str) {
 
 // In any manuscript, an emphasis marker changes no count if it comes after a letter, a digit or a
 // character beyond ASCII, other than at the end of an escape sequence or in a spacing tag's name.
+// In a label it makes another label, so it may move a note's words to another chapter.
 pub proof fn emphasis_does_not_split_a_word(
   marked: Str,
   unmarked: Str,
@@ -76,11 +79,16 @@ pub proof fn emphasis_does_not_split_a_word(
 ) {
   require marked == before + [marker] + after, unmarked == before + after
   require ends_in_word(before), not is_in_spacing_name(before), marker is '*' | '_'
-  claim have_same_counts(report_of(marked), report_of(unmarked))
+  claim report_of(marked).total == report_of(unmarked).total
+  claim is_in_label(before) or have_same_counts(report_of(marked), report_of(unmarked))
   claim (count(marked) succeeds) == (count(unmarked) succeeds)
 
   prose.marker_changes_nothing(before, marker, after)
-  totals_differ(outcome_of(marked).sections, outcome_of(unmarked).sections, Extra {})
+  (found, other) = (outcome_of(marked), outcome_of(unmarked))
+  totals_differ(found.sections, other.sections, Extra {})
+  same_notes_have_same_words(found.labels, other.labels)
+  no_word_is_lost(marked)
+  no_word_is_lost(unmarked)
 }
 
 // Whatever is written in a footnote, it changes nothing in the total but the footnote words.
@@ -100,10 +108,11 @@ pub proof fn a_footnote_adds_nothing_to_the_body(
 
   footnotes.any_footnote_keeps_the_body(before, note, after)
   extra = footnotes.extra_in(text, before.size, text.size - after.size - 1)
-  totals_differ(outcome_of(text).sections, outcome_of(emptied).sections, extra)
+  totals_differ(reported(text), reported(emptied), extra)
 }
 
-// A footnote of one paragraph, whose only markup is emphasis, adds exactly its words.
+// A footnote of one paragraph, whose only markup is emphasis, adds exactly its words. (There are
+// none in a labelled note.)
 pub proof fn a_footnote_adds_its_words(
   text: Str,
   emptied: Str,
@@ -115,7 +124,7 @@ pub proof fn a_footnote_adds_its_words(
   spec end = start + note.size
 
   require text == before + "^[" + note + "]" + after, emptied == before + "^[]" + after
-  require is_in_text(before, 0), has_no_marks(text, start, end)
+  require is_in_text(before, 0), not is_in_note(before), has_no_marks(text, start, end)
   require every at in start..end { not ends_blank_line(text, at) }
 
   claim is_footnote(before, note)
@@ -127,11 +136,11 @@ pub proof fn a_footnote_adds_its_words(
 
   footnotes.prose_footnote_has_its_words(before, note, after)
   extra = footnotes.extra_in(text, before.size, end)
-  totals_differ(outcome_of(text).sections, outcome_of(emptied).sections, extra)
+  totals_differ(reported(text), reported(emptied), extra)
 }
 
 // After some prose, a closed tag other than a spacing one, a closed comment or an empty footnote
-// changes no count, and isn't reported as unclosed.
+// changes no count, and isn't reported as unclosed. In what would be a label, it leaves no label.
 pub proof fn closed_markup_counts_for_nothing(
   text: Str,
   without: Str,
@@ -143,16 +152,16 @@ pub proof fn closed_markup_counts_for_nothing(
   spec close = before.size + markup.size - 1
 
   require text == before + markup + after, without == before + after
-  require is_in_text(before, brackets), ends_in_prose(before)
+  require is_in_text(before, brackets), ends_in_prose(before), not is_in_label(before)
   require (is_closed_tag(text, before.size, close) and not is_spacing_tag(text, before.size))
     or is_closed_comment(text, before.size, close)
-    or (markup == "^[]" and brackets == 0)
+    or (markup == "^[]" and brackets == 0 and not is_in_note(before))
 
   claim have_same_counts(report_of(text), report_of(without))
   claim (count(text) succeeds) == (count(without) succeeds)
 
   closed.markup_changes_nothing(before, markup, after, brackets)
-  totals_differ(outcome_of(text).sections, outcome_of(without).sections, Extra {})
+  totals_differ(reported(text), reported(without), Extra {})
 }
 
 // Whatever is in a closed tag, it counts as an emphasis marker does, which prints nothing but keeps
@@ -169,6 +178,7 @@ pub proof fn a_closed_tag_only_parts_words(
 ) {
   require text == before + tag + after, replaced == before + stand_in + after
   require is_in_text(before, brackets), is_closed_tag(text, before.size, before.size + tag.size - 1)
+  require not is_in_label(before)
   require if is_spacing_tag(text, before.size) {
     stand_in == "* " or (stand_in == " " and ends_in_prose(before))
   } else {
@@ -179,7 +189,7 @@ pub proof fn a_closed_tag_only_parts_words(
   claim (count(text) succeeds) == (count(replaced) succeeds)
 
   closed.tag_is_like_its_stand_in(before, tag, stand_in, after, brackets)
-  totals_differ(outcome_of(text).sections, outcome_of(replaced).sections, Extra {})
+  totals_differ(reported(text), reported(replaced), Extra {})
 }
 
 // A tag is reported if the manuscript ends, or the tag is given up, before it has a > to end it.
@@ -215,6 +225,8 @@ pub proof fn unclosed_has_the_counts_before_it(text: Str, unclosed: Unclosed, be
     offset: unclosed.offset,
   })
 
+  alike.cutting_keeps_the_report(text, unclosed.offset)
+  totals_differ(reported(text), reported(before), Extra {})
   prove unclosed.before == report_of(text)
 }
 
@@ -231,6 +243,8 @@ pub proof fn no_chapter_is_lost(text: Str, at: Size) {
 
   headings.heading_is_kept(text, at)
   places.outcome_is_sound(text)
+  found = outcome_of(text)
+  labels.crediting_is_sound(text, found.sections, found.labels, found.labels.size)
   if count(text) succeeds { prove count(text) == report_of(text) }
 }
 
@@ -238,7 +252,7 @@ pub proof fn no_chapter_is_lost(text: Str, at: Size) {
 // markup can open after, and here's an example of each of the others.
 pub proof fn the_conditions_can_be_met(before: Str) {
   require has_no_marks(before, 0, before.size)
-  claim is_in_text(before, 0)
+  claim is_in_text(before, 0) and not is_in_label(before) and not is_in_note(before)
   claim ends_in_word("un") and not is_in_spacing_name("un") and ends_in_prose("a, ")
   claim is_closed_tag("a<i>", 1, 3) and is_closed_comment("<!---->", 0, 6)
   claim is_closed_tag("<a='>'>", 0, 6) and is_closed_tag("<a'>", 0, 3)

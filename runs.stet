@@ -80,11 +80,11 @@ inline fn count_body(
     characters: found.characters + printed_brackets,
   }
 
+  proved require (machine.labelled?.words else 0) <= max_size
   proved require sets.are_apart(layout.body),
     has_room(machine.section.counts),
     -window_size <= printed_brackets <= window_size
-  claim result == found.gap
-    and sums_of(machine.section.counts) == sums_of(old machine.section.counts).plus(added)
+  claim result == found.gap and machine.state() == (old machine).state().with_more(added)
   claim never panics
 
   body = bits.of(k => layout.body.block(k))

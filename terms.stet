@@ -1,8 +1,8 @@
 // The terms that proved.stet's rules use. Nothing here is compiled.
 //
-// Apart from those that ask what `count` would find unclosed or take for a heading or a name,
-// they're about the text alone, and owe nothing to the state machine. They go by symbols, so they
-// look past a byte-order mark.
+// Apart from those that ask what `count` would find unclosed or take for a heading, a name, a
+// label or a note, they're about the text alone, and owe nothing to the state machine. They go by
+// symbols, so they look past a byte-order mark.
 
 import ./flags { is_mark }
 import ./model { outcome_of }
@@ -26,6 +26,16 @@ pub spec fn is_in_heading(text: [u8], at: Int) -> Bool {
 // Whether `count` would be in a tag's name after these bytes, and it may yet be a spacing tag's.
 pub spec fn is_in_spacing_name(before: [u8]) -> Bool {
   state_at(before, before.size).phase is :tag(_, :name(_), _)
+}
+
+// Whether `count` would be in what may be a label after these bytes, between its [^ and its ].
+pub spec fn is_in_label(before: [u8]) -> Bool {
+  state_at(before, before.size).phase is :square_caret(_, _) | :label(_, _, _)
+}
+
+// Whether `count` would take a word after these bytes for part of a labelled note.
+pub spec fn is_in_note(before: [u8]) -> Bool {
+  state_at(before, before.size).settled().labelled is not none
 }
 
 // Whether markup could open at the end of this text. It isn't in a tag, a comment or a target, or

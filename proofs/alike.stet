@@ -1,8 +1,9 @@
-// Compares two manuscripts that end with the same text.
+// Compares two manuscripts that start and end with the same text.
 
-import ../model { Note, Outcome, Phase, Spot, State, Stretch, Sums, outcome_of }
-import ../symbols { Lines, symbol_in }
-import ./places { reads_on, state_at }
+import ../labels { credited, home_of, latest_mark, name_of }
+import ../model { Entry, Note, Outcome, Phase, Spot, State, Stretch, Sums, outcome_of }
+import ../symbols { Lines, byte_in, symbol_in }
+import ./places { reads_on, reported, state_at }
 
 // A state without its lines, its places and its sums, which are all that it never acts on.
 pub spec fn bare(state: State) -> State {
@@ -10,20 +11,15 @@ pub spec fn bare(state: State) -> State {
   phase: Phase = match state.phase {
     :angle(_) => :angle(nowhere)
     :caret(_) => :caret(nowhere)
-    :square_caret(_, is_first) => :square_caret(nowhere, is_first)
     :hashes(_, count) => :hashes(nowhere, count)
     :target(_, depth, lead) => :target(nowhere, depth, lead)
     :tag(_, part, lead) => :tag(nowhere, part, lead)
     :comment(_, part) => :comment(nowhere, part)
     :stopped(markup, _) => :stopped(markup, nowhere)
-    :text
-      | :bracket
-      | :backslash
-      | :command
-      | :margin(_)
-      | :square(_)
-      | :label(_, _, _)
-      | :label_end(_, _, _) => state.phase
+    :square_caret(_, is_first) => :square_caret(nowhere, is_first)
+    :label(is_first, _, size) => :label(is_first, 0, size)
+    :label_end(is_first, _, _) => :label_end(is_first, 0, 0)
+    :text | :bracket | :backslash | :command | :margin(_) | :square(_) => state.phase
   }
 
   State {
@@ -31,8 +27,10 @@ pub spec fn bare(state: State) -> State {
     phase,
     lines: Lines { is_blank: state.lines.is_blank },
     note: if state.note is some(note) { Note { ..note, opened: nowhere } } else { none },
+    labelled: if state.labelled is none { none } else { State {}.entry(:note, 0, 0) },
     section: Stretch {},
     finished: [],
+    labels: [],
   }
 }
 
@@ -49,59 +47,304 @@ pub spec fn differ_by(sections: [Stretch], others: [Stretch], extra: Extra) -> B
     and every i in 0..sections.size { sections[i].sums == others[i].sums.plus(extra.in_section(i)) }
 }
 
-pub spec fn are_alike(state: State, other: State, extra: Extra) -> Bool {
-  bare(state) == bare(other)
-    and 0 <= extra.section <= state.finished.size
+// How one manuscript differs from another. They have the same bytes before `start`, and from `end`
+// and `other_end` on.
+pub spec data Edit {
+  start: Int,
+  end: Int,
+  other_end: Int,
+  extra: Extra = Extra {},
+
+  // The first has this many more words in the label with this index.
+  note: Int = 0,
+  note_words: Int = 0,
+
+  // Whether the edit is inside a label, so that the labels may not match as they did.
+  is_in_label: Bool = false,
+}
+
+pub spec fn Edit.is_between(self, text: [u8], other: [u8]) -> Bool {
+  0 <= @start <= @end <= text.size
+    and @start <= @other_end <= other.size
+    and text[..@start] == other[..@start]
+    and text[@end..] == other[@other_end..]
+}
+
+// Whether two offsets are at the same place after the edit.
+spec fn Edit.moves(self, at: Int, other_at: Int) -> Bool {
+  @is_in_label or (@end <= at and at - @end == other_at - @other_end)
+}
+
+spec fn Edit.keeps(self, start: Int, end: Int, other_start: Int, other_end: Int) -> Bool {
+  (start == other_start and end == other_end and end <= @start)
+    or (@moves(start, other_start) and @moves(end, other_end))
+}
+
+spec fn Edit.keeps_label(self, label: Entry, other: Entry, index: Int) -> Bool {
+  label.role == other.role
+    and label.section == other.section
+    and label.words == other.words + (if index == @note { @note_words } else { 0 })
+    and (label.role is :note or index != @note or @note_words == 0)
+    and @keeps(label.start, label.end, other.start, other.end)
+}
+
+pub spec fn Edit.keeps_labels(self, labels: [Entry], others: [Entry]) -> Bool {
+  labels.size == others.size and every i in 0..labels.size { @keeps_label(labels[i], others[i], i) }
+}
+
+spec fn have_like_sums(state: State, other: State, extra: Extra) -> Bool {
+  0 <= extra.section <= state.finished.size
     and differ_by(state.finished, other.finished, extra)
     and state.section.sums == other.section.sums.plus(extra.in_section(state.finished.size))
 }
 
-pub spec fn end_alike(outcome: Outcome, other: Outcome, extra: Extra) -> Bool {
-  0 <= extra.section < outcome.sections.size
-    and differ_by(outcome.sections, other.sections, extra)
+spec fn have_like_labels(state: State, other: State, change: Edit) -> Bool {
+  change.keeps_labels(state.labels, other.labels)
+    and (change.note_words == 0 or 0 <= change.note < state.past_note().labels.size)
+    and (if state.labelled is some(note) and other.labelled is some(other_note) {
+      change.keeps_label(note, other_note, state.labels.size)
+    })
+    and match (state.phase, other.phase) {
+      (:square_caret(caret, _), :square_caret(other_caret, _)) =>
+        change.moves(caret.offset, other_caret.offset)
+      (:label(_, start, _), :label(_, other_start, _)) => change.moves(start, other_start)
+      (:label_end(_, start, end), :label_end(_, other_start, other_end)) =>
+        change.keeps(start, end, other_start, other_end)
+      else => true
+    }
+}
+
+pub spec fn are_alike(state: State, other: State, change: Edit) -> Bool {
+  bare(state) == bare(other)
+    and have_like_sums(state, other, change.extra)
+    and have_like_labels(state, other, change)
+}
+
+// Whether the scans find the same, apart from the edit.
+pub spec fn find_alike(outcome: Outcome, other: Outcome, change: Edit) -> Bool {
+  0 <= change.extra.section < outcome.sections.size
+    and differ_by(outcome.sections, other.sections, change.extra)
+    and change.keeps_labels(outcome.labels, other.labels)
+    and (change.note_words == 0 or 0 <= change.note < outcome.labels.size)
     and (outcome.unclosed is none) == (other.unclosed is none)
+}
+
+// Whether the same is reported, apart from the extra words.
+pub spec fn end_alike(text: [u8], other: [u8], extra: Extra) -> Bool {
+  0 <= extra.section < reported(text).size
+    and differ_by(reported(text), reported(other), extra)
+    and (outcome_of(text).unclosed is none) == (outcome_of(other).unclosed is none)
+}
+
+// A whole step has too many cases for one search, so these take it in pieces.
+proof fn settling_stays_alike(state: State, other: State, change: Edit) {
+  require are_alike(state, other, change)
+  claim are_alike(state.settled(), other.settled(), change) by { cases state.phase }
+}
+
+proof fn text_stays_alike(
+  state: State,
+  other: State,
+  change: Edit,
+  symbol: u8,
+  here: Spot,
+  there: Spot,
+) {
+  require are_alike(state, other, change)
+  claim are_alike(state.in_text(symbol, here), other.in_text(symbol, there), change)
+}
+
+proof fn markup_stays_alike(
+  state: State,
+  other: State,
+  change: Edit,
+  symbol: u8,
+  byte: u8,
+  here: Spot,
+  there: Spot,
+) {
+  spec next = state.in_markup(symbol, byte, here)
+  spec other_next = other.in_markup(symbol, byte, there)
+
+  require are_alike(state, other, change), change.moves(here.offset, there.offset)
+
+  claim bare(next) == bare(other_next) by { cases state.phase }
+  claim have_like_sums(next, other_next, change.extra) by { cases state.phase }
+  claim have_like_labels(next, other_next, change) by { cases state.phase }
 }
 
 proof fn states_stay_alike(
   state: State,
   other: State,
-  extra: Extra,
+  change: Edit,
   symbol: u8?,
   byte: u8,
   at: Int,
   other_at: Int,
 ) {
-  require are_alike(state, other, extra)
-  claim are_alike(state.read(symbol, byte, at), other.read(symbol, byte, other_at), extra)
+  require are_alike(state, other, change), change.moves(at, other_at)
+  claim are_alike(state.read(symbol, byte, at), other.read(symbol, byte, other_at), change)
+
+  if symbol is some(seen) {
+    here = Spot { line: state.lines.number, offset: at }
+    there = Spot { line: other.lines.number, offset: other_at }
+    prove state.continues(seen) == other.continues(seen)
+    if state.continues(seen) {
+      markup_stays_alike(state, other, change, seen, byte, here, there)
+    } else {
+      settling_stays_alike(state, other, change)
+      text_stays_alike(state.settled(), other.settled(), change, seen, here, there)
+    }
+  }
+
+  unfold state.read(symbol, byte, at)
+  unfold other.read(symbol, byte, other_at)
 }
 
-proof fn the_rest_is_alike(text: [u8], at: Int, other: [u8], other_at: Int, extra: Extra) {
+proof fn the_rest_is_alike(text: [u8], at: Int, other: [u8], other_at: Int, change: Edit) {
   require 0 <= at <= text.size, 0 <= other_at <= other.size, text[at..] == other[other_at..]
-  require are_alike(state_at(text, at), state_at(other, other_at), extra)
-  claim are_alike(state_at(text, text.size), state_at(other, other.size), extra)
+  require are_alike(state_at(text, at), state_at(other, other_at), change),
+    change.moves(at, other_at)
+  claim are_alike(state_at(text, text.size), state_at(other, other.size), change)
   decreases text.size - at
 
   if at < text.size {
     states_stay_alike(
       state_at(text, at),
       state_at(other, other_at),
-      extra,
+      change,
       symbol_in(text, at),
       text[at],
       at,
       other_at,
     )
-    the_rest_is_alike(text, at + 1, other, other_at + 1, extra)
+    the_rest_is_alike(text, at + 1, other, other_at + 1, change)
   }
 }
 
 // If two manuscripts are in like states where the text that they share starts, they end alike.
-pub proof fn outcomes_are_alike(text: [u8], at: Int, other: [u8], other_at: Int, extra: Extra) {
-  require 0 <= at <= text.size, 0 <= other_at <= other.size, text[at..] == other[other_at..]
-  require are_alike(state_at(text, at), state_at(other, other_at), extra)
-  claim end_alike(outcome_of(text), outcome_of(other), extra)
+pub proof fn scans_are_alike(text: [u8], other: [u8], change: Edit) {
+  require change.is_between(text, other)
+  require are_alike(state_at(text, change.end), state_at(other, change.other_end), change)
+  claim find_alike(outcome_of(text), outcome_of(other), change)
 
-  the_rest_is_alike(text, at, other, other_at, extra)
+  the_rest_is_alike(text, change.end, other, change.other_end, change)
+  settling_stays_alike(state_at(text, text.size), state_at(other, other.size), change)
   reads_on(text, text.size)
   reads_on(other, other.size)
+}
+
+// Whether two manuscripts have the same marks and notes, in the same sections.
+pub spec fn have_same_names(text: [u8], labels: [Entry], other: [u8], others: [Entry]) -> Bool {
+  labels.size == others.size and every i in 0..labels.size {
+    labels[i].role == others[i].role
+      and labels[i].section == others[i].section
+      and name_of(text, labels[i]) == name_of(other, others[i])
+  }
+}
+
+proof fn name_is_kept(text: [u8], label: Entry, other: [u8], other_label: Entry, change: Edit) {
+  require change.is_between(text, other), not change.is_in_label
+  require change.keeps(label.start, label.end, other_label.start, other_label.end)
+  claim name_of(text, label) == name_of(other, other_label)
+
+  if 0 <= label.start <= label.end <= text.size {
+    prove text[label.start..label.end] == other[other_label.start..other_label.end]
+  }
+
+  unfold name_of(text, label)
+  unfold name_of(other, other_label)
+}
+
+proof fn marks_are_alike(
+  text: [u8],
+  labels: [Entry],
+  other: [u8],
+  others: [Entry],
+  count: Int,
+  name: [u8],
+) {
+  require have_same_names(text, labels, other, others)
+  claim latest_mark(text, labels, count, name) == latest_mark(other, others, count, name)
+
+  if count > 0 {
+    marks_are_alike(text, labels, other, others, count - 1, name)
+  }
+}
+
+// The extra words of an edit, once the first `count` labels have been given to their sections.
+pub spec fn Edit.credited(self, text: [u8], labels: [Entry], count: Int) -> Extra {
+  if @note_words == 0 or not (0 <= @note < min(count, labels.size)) { return @extra }
+  Extra { section: home_of(text, labels, @note), words: @note_words }
+}
+
+pub proof fn crediting_is_alike(
+  text: [u8],
+  found: Outcome,
+  other: [u8],
+  other_found: Outcome,
+  change: Edit,
+  count: Int,
+) {
+  require differ_by(found.sections, other_found.sections, change.extra)
+  require change.keeps_labels(found.labels, other_found.labels)
+  require have_same_names(text, found.labels, other, other_found.labels)
+  require 0 <= count <= found.labels.size, change.note_words == 0 or change.extra.words == 0
+  claim differ_by(
+    credited(text, found.sections, found.labels, count),
+    credited(other, other_found.sections, other_found.labels, count),
+    change.credited(text, found.labels, count),
+  )
+
+  if count > 0 {
+    crediting_is_alike(text, found, other, other_found, change, count - 1)
+    name = name_of(text, found.labels[count - 1])
+    marks_are_alike(text, found.labels, other, other_found.labels, count - 1, name)
+    prove home_of(text, found.labels, count - 1) == home_of(other, other_found.labels, count - 1)
+  }
+}
+
+pub proof fn outcomes_are_alike(text: [u8], other: [u8], change: Edit) {
+  spec found = outcome_of(text)
+  spec others = outcome_of(other).labels
+
+  require change.is_between(text, other), not change.is_in_label
+  require change.note_words == 0 or change.extra.words == 0
+  require are_alike(state_at(text, change.end), state_at(other, change.other_end), change)
+
+  claim find_alike(found, outcome_of(other), change)
+  claim end_alike(text, other, change.credited(text, found.labels, found.labels.size))
+
+  scans_are_alike(text, other, change)
+  prove every i in 0..others.size {
+    name_of(text, found.labels[i]) == name_of(other, others[i])
+  } by {
+    name_is_kept(text, found.labels[i], other, others[i], change)
+  }
+
+  crediting_is_alike(text, found, other, outcome_of(other), change, others.size)
+  if change.note_words != 0 {
+    places.outcome_is_sound(text)
+    name = name_of(text, found.labels[change.note])
+    labels.home_is_a_section(text, found.labels, change.note, name, found.sections.size - 1)
+  }
+}
+
+// A manuscript that's cut off has the same names for the labels before the cut.
+pub proof fn cutting_keeps_the_report(text: [u8], cut: Int) {
+  spec found = outcome_of(text)
+
+  require 0 <= cut <= text.size
+  require found.sections == outcome_of(text[..cut]).sections
+  require found.labels == outcome_of(text[..cut]).labels
+
+  claim differ_by(reported(text), reported(text[..cut]), Extra {})
+
+  change = Edit { start: cut, end: text.size, other_end: cut }
+  places.outcome_is_sound(text[..cut])
+  prove every label in found.labels { name_of(text, label) == name_of(text[..cut], label) } by {
+    name_is_kept(text, label, text[..cut], label, change)
+  }
+
+  crediting_is_alike(text, found, text[..cut], outcome_of(text[..cut]), change, found.labels.size)
 }

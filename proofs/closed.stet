@@ -2,8 +2,11 @@
 
 import ../model { State, outcome_of }
 import ../symbols { Lines, byte_in, symbol_in }
-import ../terms { ends_in_prose, is_closed_comment, is_closed_tag, is_in_text, is_spacing_tag }
-import ./alike { Extra, end_alike }
+import ../terms {
+  ends_in_prose, is_closed_comment, is_closed_tag, is_in_label, is_in_note, is_in_text,
+  is_spacing_tag,
+}
+import ./alike { Edit, Extra, end_alike }
 import ./footnotes
 import ./hidden { can_open, waiting }
 import ./places { later_text_is_unseen, reads_on, state_at }
@@ -35,9 +38,10 @@ pub proof fn markup_changes_nothing(before: [u8], markup: [u8], after: [u8], bra
   require is_in_text(before, brackets), ends_in_prose(before), byte_in(after, 0) is not 0x80..=0xbf
   require (is_closed_tag(text, before.size, close) and not is_spacing_tag(text, before.size))
     or is_closed_comment(text, before.size, close)
-    or (markup == "^[]" and brackets == 0)
+    or (markup == "^[]" and brackets == 0 and not is_in_note(before))
+  require not is_in_label(before)
 
-  claim end_alike(outcome_of(text), outcome_of(before + after), Extra {})
+  claim end_alike(text, before + after, Extra {})
 
   hidden.markup_can_open(text, before, brackets)
   later_text_is_unseen(text, before, before.size)
@@ -54,7 +58,9 @@ pub proof fn markup_changes_nothing(before: [u8], markup: [u8], after: [u8], bra
     footnotes.empty_footnote_is_read(text, before.size)
   }
 
-  alike.outcomes_are_alike(text, close + 1, before + after, before.size, Extra {})
+  places.labels_are_behind(before, before.size)
+  change = Edit { start: before.size, end: close + 1, other_end: before.size }
+  alike.outcomes_are_alike(text, before + after, change)
 }
 
 // Whether some text that prints nothing can take a tag's place.
@@ -74,6 +80,7 @@ proof fn stand_in_is_passed(
   spec state = state_at(before, before.size)
 
   require is_in_text(before, brackets), stands_in(stand_in, before, is_spacing)
+  require not is_in_label(before)
 
   claim state_at(text, before.size + stand_in.size)
     == State { ..state.settled().spaced_if(is_spacing), lines: state.lines.past('*') }
@@ -98,13 +105,15 @@ pub proof fn tag_is_like_its_stand_in(
   spec close = before.size + tag.size - 1
 
   require is_in_text(before, brackets), is_closed_tag(text, before.size, close)
-  require stands_in(stand_in, before, is_spacing_tag(text, before.size))
+  require stands_in(stand_in, before, is_spacing_tag(text, before.size)), not is_in_label(before)
 
-  claim end_alike(outcome_of(text), outcome_of(replaced), Extra {})
+  claim end_alike(text, replaced, Extra {})
 
   hidden.markup_can_open(text, before, brackets)
   later_text_is_unseen(text, before, before.size)
   tag_is_passed(text, before.size, close)
   stand_in_is_passed(before, stand_in, after, brackets, is_spacing_tag(text, before.size))
-  alike.outcomes_are_alike(text, close + 1, replaced, before.size + stand_in.size, Extra {})
+  places.labels_are_behind(before, before.size)
+  change = Edit { start: before.size, end: close + 1, other_end: before.size + stand_in.size }
+  alike.outcomes_are_alike(text, replaced, change)
 }

@@ -3,8 +3,10 @@
 import ../flags { is_mark }
 import ../model { State, Sums, outcome_of }
 import ../symbols { byte_in, symbol_in }
-import ../terms { ends_blank_line, has_no_marks, is_footnote, is_in_text, is_in_word, words_in }
-import ./alike { Extra, end_alike }
+import ../terms {
+  ends_blank_line, has_no_marks, is_footnote, is_in_note, is_in_text, is_in_word, words_in,
+}
+import ./alike { Edit, Extra, end_alike }
 import ./hidden { can_open }
 import ./places { later_text_is_unseen, reads_on, state_at }
 
@@ -18,21 +20,35 @@ spec fn keeps_body(state: State, earlier: State) -> Bool {
     and state.brackets == earlier.brackets
     and state.is_in_heading == earlier.is_in_heading
     and state.finished == earlier.finished
+    and state.labelled == earlier.labelled
+    and state.labels == earlier.labels
     and words_since(state, earlier) >= 0
     and state.section.sums
       == earlier.section.sums.plus(Sums { footnote_words: words_since(state, earlier) })
 }
 
+// The ^ of a [^ opens a footnote as any other does, once its [ has been counted.
+spec fn as_caret(state: State) -> State {
+  if state.phase is :square_caret(opened, _) and state.labelled is none {
+    return state.bracketed().in_phase(:caret(opened))
+  }
+
+  state
+}
+
+// The state after the ^ at this offset.
+pub spec fn caret_at(text: [u8], opener: Int) -> State { as_caret(state_at(text, opener + 1)) }
+
 proof fn body_waits_for_the_close(text: [u8], at: Int) {
   require 0 <= at <= text.size
 
   spec state = state_at(text, at)
-  claim if state.phase is :caret(opened) {
+  claim if as_caret(state).phase is :caret(opened) {
     0 <= opened.offset < at and state == state_at(text, opened.offset + 1)
   }
 
   claim if state.note is some(note) {
-    caret = state_at(text, note.opened.offset + 1)
+    caret = caret_at(text, note.opened.offset)
     caret.phase is :caret(_) and caret.note is none and keeps_body(state, caret)
   }
 
@@ -54,53 +70,46 @@ proof fn footnote_opens_or_stays(state: State, symbol: u8?, byte: u8, at: Int) {
   require state.is_sound()
 
   spec next = state.read(symbol, byte, at)
-  claim if next.phase is :caret(opened) { next == state or opened.offset == at }
+  claim if as_caret(next).phase is :caret(opened) { next == state or opened.offset == at }
   claim if next.note is some(note) {
-    keeps_body(next, state)
+    keeps_body(next, as_caret(state))
       and if state.note is some(earlier) {
         earlier.opened == note.opened
       } else {
-        state.phase == :caret(note.opened)
+        as_caret(state).phase == :caret(note.opened)
       }
   }
 }
 
 // The words of the footnote that opens at `opener` and closes at `close`.
 pub spec fn extra_in(text: [u8], opener: Int, close: Int) -> Extra {
-  caret = state_at(text, opener + 1)
+  caret = caret_at(text, opener)
   Extra { section: caret.finished.size, words: words_since(state_at(text, close + 1), caret) }
 }
 
 proof fn footnote_is_like_an_empty_one(before: [u8], note: [u8], after: [u8]) {
   spec text = before + "^[" + note + "]" + after
   spec close = before.size + 2 + note.size
-  spec caret = state_at(text, before.size + 1)
+  spec caret = caret_at(text, before.size)
   spec closed = state_at(text, close + 1)
 
   require caret.phase is :caret(_), caret.note is none, keeps_body(closed, caret)
   require closed.phase is :text, closed.note is none, not closed.lines.is_blank
 
-  claim end_alike(
-    outcome_of(text),
-    outcome_of(before + "^[]" + after),
-    extra_in(text, before.size, close),
-  )
+  claim end_alike(text, before + "^[]" + after, extra_in(text, before.size, close))
 
   emptied = before + "^[]" + after
   later_text_is_unseen(text, before + "^", before.size + 1)
   later_text_is_unseen(emptied, before + "^", before.size + 1)
   empty_footnote_is_read(emptied, before.size)
-  alike.outcomes_are_alike(
-    text,
-    close + 1,
-    emptied,
-    before.size + 3,
-    extra_in(text, before.size, close),
-  )
+  places.labels_are_behind(text, before.size + 1)
+  extra = extra_in(text, before.size, close)
+  change = Edit { start: before.size + 1, end: close + 1, other_end: before.size + 3, extra }
+  alike.outcomes_are_alike(text, emptied, change)
 }
 
 pub proof fn empty_footnote_is_read(text: [u8], opener: Int) {
-  spec caret = state_at(text, opener + 1)
+  spec caret = caret_at(text, opener)
 
   require 0 <= opener, byte_in(text, opener + 1) == '[', byte_in(text, opener + 2) == ']'
   require caret.phase is :caret(_), caret.note is none
@@ -115,7 +124,7 @@ pub proof fn any_footnote_keeps_the_body(before: [u8], note: [u8], after: [u8]) 
 
   require is_footnote(before, note), byte_in(after, 0) is not 0x80..=0xbf
 
-  claim extra.words >= 0 and end_alike(outcome_of(text), outcome_of(before + "^[]" + after), extra)
+  claim extra.words >= 0 and end_alike(text, before + "^[]" + after, extra)
 
   open = before + "^[" + note
   later_text_is_unseen(text, open, close)
@@ -131,20 +140,22 @@ pub proof fn any_footnote_keeps_the_body(before: [u8], note: [u8], after: [u8]) 
 
 pub proof fn caret_opens(text: [u8], opener: Int) {
   spec state = state_at(text, opener)
-  spec caret = state_at(text, opener + 1)
+  spec caret = caret_at(text, opener)
 
   require 0 <= opener, byte_in(text, opener) == '^', can_open(state), state.note is none
+  require state.settled().labelled is none
 
   claim caret.phase is :caret(opened) and opened.offset == opener
   claim caret == State { ..state.settled(), phase: caret.phase, lines: state.lines.past('^') }
 }
 
 proof fn prose_footnote_is_followed(text: [u8], opener: Int, end: Int) {
-  spec caret = state_at(text, opener + 1)
+  spec caret = caret_at(text, opener)
   spec state = state_at(text, end)
 
   require 0 <= opener, opener + 2 <= end <= text.size, text[opener + 1] == '['
   require caret.phase is :caret(opened) and opened.offset == opener, caret.note is none
+  require caret.labelled is none
   require has_no_marks(text, opener + 2, end)
   require every at in opener + 2..end { not ends_blank_line(text, at) }
 
@@ -172,14 +183,15 @@ pub proof fn prose_footnote_has_its_words(before: [u8], note: [u8], after: [u8])
   spec close = before.size + 2 + note.size
   spec extra = extra_in(text, before.size, close)
 
-  require is_in_text(before, 0), has_no_marks(text, before.size + 2, close)
+  require is_in_text(before, 0), not is_in_note(before), has_no_marks(text, before.size + 2, close)
   require every at in before.size + 2..close { not ends_blank_line(text, at) }
 
   claim is_footnote(before, note)
   claim extra.words == words_in(text, before.size + 2, close)
-  claim end_alike(outcome_of(text), outcome_of(before + "^[]" + after), extra)
+  claim end_alike(text, before + "^[]" + after, extra)
 
   hidden.markup_can_open(text, before, 0)
+  later_text_is_unseen(text, before, before.size)
   caret_opens(text, before.size)
   prose_footnote_is_followed(text, before.size, close)
   prove symbol_in(text, close) is some(']')

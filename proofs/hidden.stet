@@ -25,12 +25,16 @@ pub spec fn fits_last_symbol(state: State, last: u8) -> Bool {
   match state.phase {
     :angle(_) | :comment(_, :angle) => last == '<'
     :bracket => last == ']'
-    :caret(_) => last == '^'
+    :caret(_) | :square_caret(_, _) => last == '^'
     :hashes(_, _) | :tag(_, _, :hashes) | :target(_, _, :hashes) => last == '#'
     :backslash => last == '\\'
     :tag(_, :equals, _) => last is '=' | ' ' | '\n'
     :tag(_, :bang, _) | :comment(_, :bang) => last == '!'
     :tag(_, :bang_dash, _) | :comment(_, :dash | :two_dashes | :bang_dash) => last == '-'
+    :margin(_) => state.lines.is_blank and last is ' ' | '\n'
+    :square(_) => last == '['
+    :label(_, _, _) => model.fits_label(last)
+    :label_end(_, _, _) => last == ']'
     else => true
   }
 }

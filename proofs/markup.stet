@@ -66,6 +66,8 @@ pub spec fn Setting.state_from(self, run: Run, body: Totals, notes: Totals, at: 
 pub spec fn Setting.is_counted(self, run: Run, sets: Sets, layout: Layout, at: Int) -> Bool {
   has_had_no_footnote = @first.note is none and run.footnote_offset is none
   @page.leads(@first, @start, @state_at(run, sets, layout, at), at)
+    and run.is_in_note == (@first.labelled is not none)
+    and (if run.is_in_note { has_had_no_footnote })
     and (if has_had_no_footnote {
       not run.is_in_footnote and sets.totals(layout.footnotes, @first_gap, at).words == 0
     })
@@ -87,7 +89,7 @@ pub spec fn Layout.is_closed_from(self, from: Int) -> Bool {
 spec fn Run.may_go_on(self, paragraph_ends: [u64], from: Int, size: Int) -> Bool {
   from <= @end <= size
     and (@end == size or holds(paragraph_ends, @end))
-    and (if @is_in_footnote or @brackets > 0 {
+    and (if @is_in_footnote or @is_in_note or @brackets > 0 {
       every at in from..@end { not holds(paragraph_ends, at) }
     })
 }
@@ -112,6 +114,7 @@ proof fn run_starts(setting: Setting, run: Run, sets: Sets, layout: Layout) {
     run.printed_brackets == 0,
     run.brackets == setting.first.open_brackets()
   require run.is_in_footnote == (setting.first.note is not none)
+  require run.is_in_note == (setting.first.labelled is not none)
   require if setting.first.note is some(note) {
     run.body_brackets == setting.first.brackets
       and note.is_in_word == (setting.first_gap is :nothing)
@@ -164,6 +167,7 @@ spec fn Run.has_passed(self, was: Run, piece: Piece, at: Int) -> Bool {
   }
 
   @brackets == brackets
+    and @is_in_note == was.is_in_note
     and @is_in_footnote == (was.is_in_footnote != (piece is :footnote_start | :footnote_end))
     and @printed_brackets
       == was.printed_brackets
@@ -213,6 +217,7 @@ proof fn piece_is_counted(setting: Setting, was: Progress, now: Progress, at: In
   require setting.is_counted(was.run, was.sets, was.layout, at)
   require setting.page.has_piece(piece, at, after), after <= setting.size
   require is_mark(bytes[at]), not (bytes[at] == '#' and setting.page.lines(at).is_blank)
+  require not (was.run.is_in_note and piece is :footnote_start)
   require now.run.has_passed(was.run, piece, at),
     now.layout.has_passed(was.layout, piece, at, after)
   require have_passed(now.sets, was.sets, piece, at, after)

@@ -12,26 +12,37 @@ pub spec fn Stretch.is_sound(self, line: Int) -> Bool {
   @sums.is_sensible() and (if @heading is some(heading) { heading.is_by(line) })
 }
 
+pub spec fn Entry.is_sound(self, last_section: Int) -> Bool {
+  0 <= @section <= last_section and 0 <= @words
+}
+
 pub spec fn State.is_sound(self) -> Bool {
   // The body's open brackets have been counted, and may yet turn out to be links'.
   links = @brackets + Int(@phase is :bracket and @note is none)
   line = @lines.number
   1 <= line
     and 0 <= @brackets
-    and @section.sums.words + links <= @section.sums.characters
+    and (if @labelled is some(labelled) {
+      labelled.is_sound(@finished.size) and @note is none
+    } else {
+      @section.sums.words + links <= @section.sums.characters
+    })
     and (match @phase {
       :hashes(opened, count) => opened.is_by(line) and count >= 1
       :target(opened, depth, _) => opened.is_by(line) and depth >= 0
-      :label(_, _, size) => size >= 0
-      :caret(opened) | :square_caret(opened, _) => opened.is_by(line) and @note is none
+      :caret(opened) => opened.is_by(line) and @note is none and @labelled is none
       :angle(opened) | :tag(opened, _, _) | :comment(opened, _) | :stopped(_, opened) =>
         opened.is_by(line)
-      :text | :bracket | :backslash | :command | :margin(_) | :square(_) | :label_end(_, _, _) =>
-        true
+      :margin(_) => @labelled is not none and @brackets == 0
+      :square_caret(opened, _) => opened.is_by(line) and @note is none
+      :label(_, _, size) => size >= 0 and @note is none
+      :label_end(_, _, _) => @note is none
+      :text | :bracket | :backslash | :command | :square(_) => true
     })
     and (if @note is some(note) { note.opened.is_by(line) and 0 <= note.brackets })
     and @section.is_sound(line)
-    and every section in @finished { section.is_sound(line) }
+    and (every section in @finished { section.is_sound(line) })
+    and every label in @labels { label.is_sound(@finished.size) }
 }
 
 pub spec fn Stretch.weight(self) -> Int { max(@sums.characters + @sums.footnote_words, 0) }
@@ -40,6 +51,14 @@ pub spec fn weight_of(sections: [Stretch]) -> Int {
   claim 0 <= result and every section in sections { section.weight() <= result }
 
   sections.sum(section => section.weight())
+}
+
+pub spec fn Entry.weight(self) -> Int { 1 + max(@words, 0) }
+
+pub spec fn weight_of_labels(labels: [Entry]) -> Int {
+  claim labels.size <= result and every label in labels { label.weight() <= result }
+
+  labels.sum(label => label.weight())
 }
 
 // A state can't have read fewer bytes than this.
@@ -60,6 +79,8 @@ pub spec fn State.weight(self) -> Int {
     + @section.weight()
     + weight_of(@finished)
     + 2 * @finished.size
+    + (if @labelled is some(labelled) { labelled.weight() + @brackets } else { 0 })
+    + weight_of_labels(@labels)
 }
 
 pub proof fn reading_is_sound(state: State, symbol: u8?, byte: u8, offset: Int) {

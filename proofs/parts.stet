@@ -100,14 +100,69 @@ spec fn joined_outcome(earlier: State, later: Outcome) -> Outcome {
   }
 }
 
+// A whole step has too many cases for one search, so each of these lemmas takes it in pieces.
 proof fn renumbering_can_wait(state: State, lines_before: Int, symbol: u8?, byte: u8, offset: Int) {
-  claim renumbered_state(state, lines_before).read(symbol, byte, offset)
+  spec moved = renumbered_state(state, lines_before)
+  claim moved.read(symbol, byte, offset)
     == renumbered_state(state.read(symbol, byte, offset), lines_before)
+
+  if symbol is some(seen) {
+    here = Spot { line: state.lines.number, offset }
+    prove moved.continues(seen) == state.continues(seen)
+    prove moved.settled() == renumbered_state(state.settled(), lines_before)
+    markup_is_renumbered(state, lines_before, seen, byte, here)
+    text_is_renumbered(state.settled(), lines_before, seen, here)
+  }
+
+  unfold moved.read(symbol, byte, offset)
+  unfold state.read(symbol, byte, offset)
+}
+
+proof fn markup_is_renumbered(state: State, shift: Int, symbol: u8, byte: u8, here: Spot) {
+  claim renumbered_state(state, shift).in_markup(symbol, byte, renumbered(here, shift))
+      == renumbered_state(state.in_markup(symbol, byte, here), shift) by {
+    cases state.phase
+  }
+}
+
+proof fn text_is_renumbered(state: State, shift: Int, symbol: u8, here: Spot) {
+  claim renumbered_state(state, shift).in_text(symbol, renumbered(here, shift))
+    == renumbered_state(state.in_text(symbol, here), shift)
 }
 
 proof fn appending_can_wait(earlier: State, later: State, symbol: u8?, byte: u8, offset: Int) {
-  claim appended_state(earlier, later).read(symbol, byte, offset)
+  spec whole = appended_state(earlier, later)
+  claim whole.read(symbol, byte, offset)
     == appended_state(earlier, later.read(symbol, byte, offset))
+
+  if symbol is some(seen) {
+    here = Spot { line: later.lines.number, offset }
+    prove whole.continues(seen) == later.continues(seen)
+    settling_is_appended(earlier, later)
+    markup_is_appended(earlier, later, seen, byte, here)
+    text_is_appended(earlier, later.settled(), seen, here)
+  }
+
+  unfold whole.read(symbol, byte, offset)
+  unfold later.read(symbol, byte, offset)
+}
+
+proof fn settling_is_appended(earlier: State, later: State) {
+  claim appended_state(earlier, later).settled() == appended_state(earlier, later.settled()) by {
+    cases later.phase
+  }
+}
+
+proof fn markup_is_appended(earlier: State, later: State, symbol: u8, byte: u8, here: Spot) {
+  claim appended_state(earlier, later).in_markup(symbol, byte, here)
+      == appended_state(earlier, later.in_markup(symbol, byte, here)) by {
+    cases later.phase
+  }
+}
+
+proof fn text_is_appended(earlier: State, later: State, symbol: u8, here: Spot) {
+  claim appended_state(earlier, later).in_text(symbol, here)
+    == appended_state(earlier, later.in_text(symbol, here))
 }
 
 proof fn joining_can_wait(earlier: State, later: State, text: [u8], at: Int) {
@@ -127,6 +182,7 @@ proof fn joining_can_wait(earlier: State, later: State, text: [u8], at: Int) {
 
 proof fn joining_is_sound(earlier: State, later: State) {
   require earlier.is_sound(), later.is_sound(), earlier.phase is :text, earlier.note is none
+  require earlier.labelled is none
   claim joined(earlier, later).is_sound()
   claim joined(earlier, later).weight() <= earlier.weight() + later.weight()
 }

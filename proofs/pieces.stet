@@ -124,7 +124,8 @@ pub spec fn piece_at(bytes: [u8], at: Int, is_in_footnote: Bool, brackets: Int) 
 pub spec fn Page.has_piece(self, piece: Piece, at: Int, after: Int) -> Bool {
   at < after < @bytes.size and match piece {
     :footnote_start => after == at + 2
-    :footnote_end | :left_bracket => after == at + 1
+    :footnote_end => after == at + 1
+    :left_bracket => after == at + 1 and is_seen(@bytes, after) and byte_in(@bytes, after) != '^'
     :right_bracket | :lone_backslash | :printed_mark => after == at + 1 and is_seen(@bytes, after)
     :escaped_mark => after == at + 2 and is_seen(@bytes, at + 1)
     :target => closes_target(@bytes, at + 2, after - 1)
@@ -189,7 +190,7 @@ pub spec fn Page.past_piece(self, state: State, piece: Piece, at: Int, after: In
   counted = match piece {
     :footnote_start => State { ..state, note: Note { opened: @spot(at) } }
     :footnote_end => State { ..state, note: none }
-    :left_bracket => state.with_characters(1).with_brackets(1)
+    :left_bracket => state.bracketed()
     :right_bracket => state.with_brackets(-1).printed()
     :target => state.with_characters(-1).with_brackets(-1)
     :spacing_tag => state.spaced()
@@ -204,6 +205,7 @@ pub proof fn piece_is_read(page: Page, state: State, piece: Piece, at: Int, afte
   require page.is_in_run(state, at), page.has_piece(piece, at, after)
   require piece == piece_at(page.bytes, at, state.note is not none, state.open_brackets())
   require is_mark(page.bytes[at]), not (page.bytes[at] == '#' and state.lines.is_blank)
+  require state.labelled is none or piece is not :footnote_start
   claim page.leads(state, at, page.past_piece(state, piece, at, after), after)
 
   first = page.next(state, at)
@@ -214,9 +216,9 @@ pub proof fn piece_is_read(page: Page, state: State, piece: Piece, at: Int, afte
   prove first == page.moved(state.in_text(page.bytes[at], page.spot(at)), at + 1)
   if piece is :footnote_start | :escaped_mark {
     prove second == last
-  } else if piece is :footnote_end | :left_bracket {
-    prove first == last  // These are done in one step.
-  } else if piece is :right_bracket | :lone_backslash | :printed_mark {
+  } else if piece is :footnote_end {
+    prove first == last  // This is done in one step.
+  } else if piece is :left_bracket | :right_bracket | :lone_backslash | :printed_mark {
     prove first.settled() == last
     mark_is_settled(page, first, after)
   } else if piece is :target {
@@ -238,7 +240,13 @@ pub proof fn piece_is_read(page: Page, state: State, piece: Piece, at: Int, afte
 // A mark that's held back can be settled at once, if what follows doesn't carry it on.
 proof fn mark_is_settled(page: Page, state: State, at: Int) {
   require state.is_sound(), 0 <= at < page.bytes.size, is_seen(page.bytes, at)
-  require state.phase is :text | :angle(_) | :bracket | :caret(_) | :backslash | :command
+  require state.phase is :text
+    | :angle(_)
+    | :bracket
+    | :caret(_)
+    | :square(_)
+    | :backslash
+    | :command
   require not state.continues(symbol_in(page.bytes, at) else '\n')
   claim page.leads(state, at, state.settled(), at)
 

@@ -1,8 +1,9 @@
 // Follows the model through a manuscript from its start, and says that the places it keeps are
 // right.
 
+import ../labels { sections_of }
 import ../machine { Markup }
-import ../model { Outcome, Spot, State, Stretch, outcome_of }
+import ../model { Entry, Outcome, Spot, State, Stretch, outcome_of }
 import ../symbols { Lines, byte_in, symbol_in }
 
 // The state after the first `at` bytes.
@@ -13,6 +14,9 @@ pub spec fn state_at(text: [u8], at: Int) -> State {
     state_at(text, at - 1).read(symbol_in(text, at - 1), byte_in(text, at - 1), at - 1)
   }
 }
+
+// The sections that `count` reports.
+pub spec fn reported(text: [u8]) -> List<Stretch> { sections_of(text, outcome_of(text)) }
 
 // A line ends with LF, CR LF or CR.
 pub spec fn line_at(text: [u8], offset: Int) -> Int {
@@ -84,6 +88,7 @@ proof fn counts_wait_for_the_close(text: [u8], at: Int) {
   claim if open_angle(state) is some(opened) {
     is_at(text, opened, '<')
       and state.finished + [state.section] == state_at(text, opened.offset).finish().sections
+      and state.past_note().labels == state_at(text, opened.offset).finish().labels
   }
 
   decreases at
@@ -105,12 +110,14 @@ proof fn angle_opens_or_stays(state: State, symbol: u8?, byte: u8, at: Int) {
   claim if open_angle(next) is some(opened) {
     (open_angle(state) == opened
         and next.finished == state.finished
-        and next.section == state.section)
+        and next.section == state.section
+        and next.past_note().labels == state.past_note().labels)
       or (symbol is some('<')
         and state.phase is not :stopped(_, _)
         and opened == (Spot { line: state.lines.number, offset: at })
         and next.finished == state.finished
-        and next.section == state.settled().section)
+        and next.section == state.settled().section
+        and next.past_note().labels == state.settled().past_note().labels)
   }
 
   unfold state.read(symbol, byte, at)
@@ -120,6 +127,7 @@ pub proof fn unclosed_has_the_sections_before_it(text: [u8], opened: Spot) {
   require outcome_of(text).unclosed is some((:tag | :comment, place)) and place == opened
   claim is_at(text, opened, '<')
     and outcome_of(text).sections == outcome_of(text[..opened.offset]).sections
+    and outcome_of(text).labels == outcome_of(text[..opened.offset]).labels
 
   reads_on(text, text.size)
   counts_wait_for_the_close(text, text.size)
@@ -158,6 +166,29 @@ spec fn has_right_places(text: [u8], state: State, at: Int) -> Bool {
     and has_headings(text, state.finished + [state.section], at)
 }
 
+spec fn is_before(label: Entry, at: Int) -> Bool { 0 <= label.start <= label.end < at }
+
+pub spec fn has_labels_before(state: State, at: Int) -> Bool {
+  (match state.phase {
+    :square_caret(opened, _) => 0 <= opened.offset < at
+    :label(_, start, _) => 0 <= start <= at
+    :label_end(_, start, end) => 0 <= start <= end < at
+    else => true
+  })
+    and (if state.labelled is some(labelled) { labelled.role is :note and is_before(labelled, at) })
+    and every label in state.labels { is_before(label, at) }
+}
+
+pub proof fn labels_are_behind(text: [u8], at: Int) {
+  require 0 <= at
+  claim has_labels_before(state_at(text, at), at)
+
+  if at > 0 {
+    labels_are_behind(text, at - 1)
+    unfold state_at(text, at - 1).read(symbol_in(text, at - 1), byte_in(text, at - 1), at - 1)
+  }
+}
+
 proof fn places_are_right(text: [u8], at: Int) {
   require 0 <= at <= text.size
   claim has_right_places(text, state_at(text, at), at)
@@ -191,8 +222,13 @@ pub proof fn outcome_is_sound(text: [u8]) {
   claim has_headings(text, found.sections, text.size)
   claim if found.unclosed is some((markup, opened)) { is_at(text, opened, opening_mark(markup)) }
   claim every section in found.sections { section.sums.is_sensible() }
-  claim model.weight_of(found.sections) <= text.size
+  claim every label in found.labels {
+    label.is_sound(found.sections.size - 1) and is_before(label, text.size)
+  }
+
+  claim model.weight_of(found.sections) + model.weight_of_labels(found.labels) <= text.size
 
   reads_on(text, text.size)
   places_are_right(text, text.size)
+  labels_are_behind(text, text.size)
 }

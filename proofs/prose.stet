@@ -4,10 +4,10 @@ import ../flags { is_mark }
 import ../model { State, Stretch, Sums, outcome_of }
 import ../symbols { Lines, byte_in, symbol_in }
 import ../terms {
-  characters_in, ends_in_word, has_no_marks, is_in_command, is_in_spacing_name, is_in_word,
-  is_line_blank, last_symbol, words_in,
+  characters_in, ends_in_word, has_no_marks, is_in_command, is_in_label, is_in_spacing_name,
+  is_in_word, is_line_blank, last_symbol, words_in,
 }
-import ./alike { Extra, end_alike }
+import ./alike { Edit, Extra, end_alike, find_alike }
 import ./hidden
 import ./places { is_cut_after, later_text_is_unseen, reads_on, state_at }
 
@@ -25,11 +25,18 @@ pub proof fn command_fits_the_text(text: [u8], at: Int) {
 
 pub proof fn marker_changes_nothing(before: [u8], marker: u8, after: [u8]) {
   spec marked = before + [marker] + after
+  spec change = Edit {
+    start: before.size,
+    end: before.size + 1,
+    other_end: before.size,
+    is_in_label: is_in_label(before),
+  }
 
   require ends_in_word(before), not is_in_spacing_name(before)
   require marker is '*' | '_', byte_in(after, 0) is not 0x80..=0xbf
 
-  claim end_alike(outcome_of(marked), outcome_of(before + after), Extra {})
+  claim find_alike(outcome_of(marked), outcome_of(before + after), change)
+  claim is_in_label(before) or end_alike(marked, before + after, Extra {})
 
   state = state_at(before, before.size)
   reads_on(before, before.size)
@@ -38,7 +45,9 @@ pub proof fn marker_changes_nothing(before: [u8], marker: u8, after: [u8]) {
   later_text_is_unseen(marked, before, before.size)
   later_text_is_unseen(before + after, before, before.size)
   prove state.read(marker, marker, before.size) == state
-  alike.outcomes_are_alike(marked, before.size + 1, before + after, before.size, Extra {})
+  places.labels_are_behind(before, before.size)
+  alike.scans_are_alike(marked, before + after, change)
+  if not is_in_label(before) { alike.outcomes_are_alike(marked, before + after, change) }
 }
 
 pub proof fn prose_is_followed(text: [u8], end: Int) {
@@ -48,6 +57,7 @@ pub proof fn prose_is_followed(text: [u8], end: Int) {
   require 0 <= end <= text.size, has_no_marks(text, 0, end)
 
   claim state.phase is :text and state.note is none and state.finished.size == 0
+  claim state.labelled is none and state.labels.size == 0
   claim (state.gap is :nothing) == is_in_word(text, 0, end)
   claim sums.words == words_in(text, 0, end)
     and sums.characters == characters_in(text, 0, end)

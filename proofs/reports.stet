@@ -59,3 +59,42 @@ proof fn totals_differ(sections: [Stretch], others: [Stretch], extra: Extra) {
     totals_differ(sections[..sections.size - 1], others[..others.size - 1], extra)
   }
 }
+
+spec fn words_of_notes(found: [Entry]) -> Int {
+  found.sum(label => if label.role is :note { label.words } else { 0 })
+}
+
+proof fn same_notes_have_same_words(found: [Entry], others: [Entry]) {
+  require found.size == others.size,
+    every i in 0..found.size {
+      found[i].role == others[i].role and found[i].words == others[i].words
+    }
+
+  claim words_of_notes(found) == words_of_notes(others)
+  decreases found.size
+
+  if found.size > 0 {
+    same_notes_have_same_words(found[..found.size - 1], others[..others.size - 1])
+  }
+}
+
+proof fn crediting_adds_up(text: [u8], sections: [Stretch], found: [Entry], size: Int) {
+  require 0 <= size <= found.size, every label in found { label.is_sound(sections.size - 1) }
+  claim total_of(credited(text, sections, found, size))
+    == total_of(sections).plus(Sums { footnote_words: words_of_notes(found[..size]) })
+
+  if size > 0 {
+    crediting_adds_up(text, sections, found, size - 1)
+    name = labels.name_of(text, found[size - 1])
+    labels.home_is_a_section(text, found, size - 1, name, sections.size - 1)
+  }
+}
+
+proof fn no_word_is_lost(text: [u8]) {
+  spec found = outcome_of(text)
+  claim total_of(reported(text))
+    == total_of(found.sections).plus(Sums { footnote_words: words_of_notes(found.labels) })
+
+  places.outcome_is_sound(text)
+  crediting_adds_up(text, found.sections, found.labels, found.labels.size)
+}
