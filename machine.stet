@@ -114,14 +114,23 @@ pub inline fn Machine.step(edit self, symbol: u8, byte: u8, offset: Size) {
   // An emphasis marker in a word changes nothing, so the word carries on after it.
   claim if was.is_in_word() and symbol is '*' | '_' { self == was }
 
-  // Nothing in a footnote changes the body's counts, and only a ] can end it.
+  // Nothing in a footnote changes the body's counts or is a mark, and only a ] can end it.
   claim if was.footnote is not none {
     @section.counts == (Counts { ..counted, footnote_words: @section.counts.footnote_words })
       and @finished == was.finished
+      and @labels == was.labels
       and (symbol == ']' or @footnote == was.footnote)
   }
 
-  // Nothing outside a footnote adds a footnote word.
+  // Nothing in a labelled note changes a section's counts or is a mark. It ends only at a new
+  // paragraph, a heading or another note.
+  claim if was.labelled is some(note) {
+    (@labels == was.labels and @section == was.section and @finished == was.finished)
+      or (@labels == was.labels + [note]
+        and (was.mode is :margin(_) | :hashes(_) | :label_end(true, _)))
+  }
+
+  // Nothing outside a footnote adds a footnote word to a section.
   claim if was.footnote is none { @section.counts.footnote_words <= counted.footnote_words }
 
   // Nothing in a tag, a comment or a link's target is counted.

@@ -14,15 +14,17 @@ import ./proofs/closed
 import ./proofs/footnotes
 import ./proofs/headings
 import ./proofs/hidden
+import ./proofs/notes
 import ./proofs/pieces { opens_comment }
 import ./proofs/places { reported }
 import ./proofs/prose
 import ./symbols { symbol_in }
 import ./terms {
-  characters_in, ends_blank_line, ends_comment, ends_in_prose, ends_in_word, ends_tag,
-  gives_comment_up, gives_tag_up, has_no_marks, is_closed_comment, is_closed_tag, is_footnote,
-  is_in_comment, is_in_label, is_in_note, is_in_spacing_name, is_in_text, is_line_blank,
-  is_spacing_tag, opens_tag, words_in,
+  can_have_label, chapter_at, chapter_for, characters_in, ends_blank_line, ends_comment,
+  ends_in_prose, ends_in_word, ends_tag, gives_comment_up, gives_tag_up, has_no_marks,
+  is_closed_comment, is_closed_tag, is_footnote, is_in_comment, is_in_label, is_in_note,
+  is_in_spacing_name, is_in_text, is_label, is_line_blank, labels_in, next_symbol, is_spacing_tag,
+  opens_tag, words_in,
 }
 
 // The counts that a caller gets, whether or not some markup is unclosed.
@@ -50,6 +52,13 @@ pub spec fn have_same_counts(report: Report, other: Report) -> Bool {
 pub spec fn has_more_footnote_words(counts: Counts, other: Counts, words: Int) -> Bool {
   counts.footnote_words == other.footnote_words + words
     and counts == Counts { ..other, footnote_words: counts.footnote_words }
+}
+
+// The counts of the chapter with this number. The text before the first heading is number 0, even
+// if it isn't listed.
+pub spec fn counts_in(report: Report, number: Int) -> Counts {
+  index = number - Int(report.chapters.size == 0 or report.chapters[0].title is not none)
+  if 0 <= index < report.chapters.size { report.chapters[index].counts } else { Counts {} }
 }
 
 // In a manuscript whose only markup is emphasis, each run of characters between white space is one
@@ -137,6 +146,82 @@ pub proof fn a_footnote_adds_its_words(
   footnotes.prose_footnote_has_its_words(before, note, after)
   extra = footnotes.extra_in(text, before.size, end)
   totals_differ(reported(text), reported(emptied), extra)
+}
+
+// Whatever the labels are, and whether or not they have partners, the total has the words of each
+// note that's found exactly once, and only as footnote words.
+pub proof fn each_note_is_counted_once(text: Str) {
+  spec found = outcome_of(text)
+  claim sums_of(report_of(text).total)
+    == total_of(found.sections).plus(Sums { footnote_words: words_of_notes(found.labels) })
+
+  no_word_is_lost(text)
+}
+
+// A labelled note of one paragraph, whose only markup is emphasis, adds exactly its words to the
+// chapter of the latest mark before it that has its label, or else to its own. It changes no other
+// count. The note's text is taken up to the end of any of its lines, or of the manuscript.
+pub proof fn a_note_adds_its_words_to_one_chapter(
+  text: Str,
+  emptied: Str,
+  before: Str,
+  label: Str,
+  note: Str,
+  after: Str,
+) {
+  spec close = before.size + 2 + label.size
+  spec end = close + 2 + note.size
+  spec words = words_in(text, close + 2, end)
+
+  require text == before + "[^" + label + "]:" + note + after
+  require emptied == before + "[^" + label + "]:\n" + after
+  require can_have_label(before),
+    is_line_blank(before, before.size),
+    is_label(text, before.size, close)
+  require has_no_marks(text, close + 2, end),
+    after.size == 0 or symbol_in(text, end - 1) is some('\n')
+  require every at in close + 2..end { not ends_blank_line(text, at) }
+
+  claim has_more_footnote_words(report_of(text).total, report_of(emptied).total, words)
+  claim every number: Int {
+    has_more_footnote_words(
+      counts_in(report_of(text), number),
+      counts_in(report_of(emptied), number),
+      if number == chapter_for(before, label) { words } else { 0 },
+    )
+  }
+
+  claim (count(text) succeeds) == (count(emptied) succeeds)
+
+  prove text[before.size + 2..close] == label
+  notes.note_has_its_words(text, emptied, before, close, end)
+  totals_differ(reported(text), reported(emptied), Extra {
+    section: chapter_for(before, label),
+    words,
+  })
+
+  chapters_are_sections(text)
+  chapters_are_sections(emptied)
+}
+
+// A [^label] in the body is found as a mark of the chapter that it stands in, next after the marks
+// and notes before it, unless it starts a note.
+pub proof fn a_mark_is_found(text: Str, opener: Size, close: Size) {
+  require opener < close < text.size
+
+  spec before = text.bytes[..opener]
+  spec index = labels_in(before).size
+
+  require can_have_label(before), not is_in_note(before), is_label(text, opener, close)
+  require not (is_line_blank(before, opener) and next_symbol(text, close + 1) is some(':'))
+
+  claim labels_in(text).get(index) is some(mark)
+    and mark.role is :mark
+    and mark.start == opener + 2
+    and mark.end == close
+    and mark.section == chapter_at(before)
+
+  notes.mark_is_listed(text, before, close)
 }
 
 // After some prose, a closed tag other than a spacing one, a closed comment or an empty footnote
@@ -260,6 +345,7 @@ pub proof fn the_conditions_can_be_met(before: Str) {
   claim gives_tag_up("<i\n\n", 0, 3) and gives_tag_up("<i<", 0, 2)
   claim gives_tag_up("<i\n# ", 0, 4) and gives_tag_up("# <i\n", 2, 4)
   claim gives_comment_up("<!--<!--", 7)
+  claim can_have_label("") and can_have_label("a") and is_label("[^1]", 0, 3)
 
   prose.prose_is_followed(before, before.size)
   places.reads_on(before, before.size)

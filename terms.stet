@@ -5,7 +5,8 @@
 // symbols, so they look past a byte-order mark.
 
 import ./flags { is_mark }
-import ./model { outcome_of }
+import ./labels { latest_mark, spelling }
+import ./model { Entry, outcome_of }
 import ./proofs/pieces { opens_comment }
 import ./proofs/places { state_at }
 import ./symbols { Lines, byte_in, symbol_in }
@@ -260,4 +261,43 @@ pub spec fn is_closed_comment(text: [u8], opener: Int, close: Int) -> Bool {
     and every at in opener + 4..close {
       not ends_comment(text, opener, at) and not gives_comment_up(text, at)
     }
+}
+
+// The symbol of the first character from `at` on.
+pub spec fn next_symbol(text: [u8], at: Int) -> u8? {
+  decreases text.size - at
+
+  if at >= text.size { none } else { symbol_in(text, at) else next_symbol(text, at + 1) }
+}
+
+// Whether a [^label] starts at `opener`, and has its ] at `close`. This leaves out one with a
+// byte-order mark before its label's first character.
+pub spec fn is_label(text: [u8], opener: Int, close: Int) -> Bool {
+  opener + 2 < close
+    and byte_in(text, opener) == '['
+    and byte_in(text, opener + 1) == '^'
+    and symbol_in(text, opener + 2) is not none
+    and byte_in(text, close) == ']'
+    and every at in opener + 2..close {
+      symbol_in(text, at) is not some(' ' | '\n' | '[' | ']' | '^' | '<' | '\\')
+    }
+}
+
+// Whether a [^label] after this text would be a mark or a note's opening, given where it stands.
+pub spec fn can_have_label(before: [u8]) -> Bool {
+  is_in_text(before, 0)
+    and last_symbol(before, before.size) != '^'
+    and (is_line_blank(before, before.size) or not is_in_note(before))
+}
+
+// The marks and the notes that `count` finds.
+pub spec fn labels_in(text: [u8]) -> List<Entry> { outcome_of(text).labels }
+
+// The number of the chapter that this text ends in. The text before the first heading is number 0.
+pub spec fn chapter_at(before: [u8]) -> Int { outcome_of(before).sections.size - 1 }
+
+// The chapter of this text's latest mark with a label, or else the one that it ends in.
+pub spec fn chapter_for(before: [u8], label: [u8]) -> Int {
+  found = labels_in(before)
+  latest_mark(before, found, found.size, spelling(label, 0)) else chapter_at(before)
 }

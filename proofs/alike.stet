@@ -8,6 +8,9 @@ import ./places { reads_on, reported, state_at }
 // A state without its lines, its places and its sums, which are all that it never acts on.
 pub spec fn bare(state: State) -> State {
   nowhere = Spot { line: 0, offset: 0 }
+
+  // A note counts no spaces, so a new paragraph in it is like any other gap.
+  is_in_note = state.labelled is not none and state.phase is not :margin(_)
   phase: Phase = match state.phase {
     :angle(_) => :angle(nowhere)
     :caret(_) => :caret(nowhere)
@@ -26,6 +29,7 @@ pub spec fn bare(state: State) -> State {
     ..state,
     phase,
     lines: Lines { is_blank: state.lines.is_blank },
+    gap: if is_in_note and state.gap is :paragraph { :space } else { state.gap },
     note: if state.note is some(note) { Note { ..note, opened: nowhere } } else { none },
     labelled: if state.labelled is none { none } else { State {}.entry(:note, 0, 0) },
     section: Stretch {},
@@ -150,7 +154,7 @@ proof fn text_stays_alike(
   here: Spot,
   there: Spot,
 ) {
-  require are_alike(state, other, change)
+  require are_alike(state, other, change), state.phase is :text
   claim are_alike(state.in_text(symbol, here), other.in_text(symbol, there), change)
 }
 
@@ -167,6 +171,7 @@ proof fn markup_stays_alike(
   spec other_next = other.in_markup(symbol, byte, there)
 
   require are_alike(state, other, change), change.moves(here.offset, there.offset)
+  require state.continues(symbol), state.labelled is none or state.note is none
 
   claim bare(next) == bare(other_next) by { cases state.phase }
   claim have_like_sums(next, other_next, change.extra) by { cases state.phase }
@@ -182,7 +187,7 @@ proof fn states_stay_alike(
   at: Int,
   other_at: Int,
 ) {
-  require are_alike(state, other, change), change.moves(at, other_at)
+  require are_alike(state, other, change), change.moves(at, other_at), state.is_sound()
   claim are_alike(state.read(symbol, byte, at), other.read(symbol, byte, other_at), change)
 
   if symbol is some(seen) {
@@ -209,6 +214,7 @@ proof fn the_rest_is_alike(text: [u8], at: Int, other: [u8], other_at: Int, chan
   decreases text.size - at
 
   if at < text.size {
+    reads_on(text, at)
     states_stay_alike(
       state_at(text, at),
       state_at(other, other_at),
@@ -243,7 +249,7 @@ pub spec fn have_same_names(text: [u8], labels: [Entry], other: [u8], others: [E
   }
 }
 
-proof fn name_is_kept(text: [u8], label: Entry, other: [u8], other_label: Entry, change: Edit) {
+pub proof fn name_is_kept(text: [u8], label: Entry, other: [u8], other_label: Entry, change: Edit) {
   require change.is_between(text, other), not change.is_in_label
   require change.keeps(label.start, label.end, other_label.start, other_label.end)
   claim name_of(text, label) == name_of(other, other_label)
@@ -305,17 +311,24 @@ pub proof fn crediting_is_alike(
 }
 
 pub proof fn outcomes_are_alike(text: [u8], other: [u8], change: Edit) {
+  require change.is_between(text, other), not change.is_in_label, change.note_words == 0
+  require are_alike(state_at(text, change.end), state_at(other, change.other_end), change)
+  claim end_alike(text, other, change.extra)
+
+  scans_are_alike(text, other, change)
+  reports_are_alike(text, other, change)
+}
+
+pub proof fn reports_are_alike(text: [u8], other: [u8], change: Edit) {
   spec found = outcome_of(text)
   spec others = outcome_of(other).labels
 
   require change.is_between(text, other), not change.is_in_label
   require change.note_words == 0 or change.extra.words == 0
-  require are_alike(state_at(text, change.end), state_at(other, change.other_end), change)
+  require find_alike(found, outcome_of(other), change)
 
-  claim find_alike(found, outcome_of(other), change)
   claim end_alike(text, other, change.credited(text, found.labels, found.labels.size))
 
-  scans_are_alike(text, other, change)
   prove every i in 0..others.size {
     name_of(text, found.labels[i]) == name_of(other, others[i])
   } by {

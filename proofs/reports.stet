@@ -27,6 +27,8 @@ spec fn has_lines(report: Report, sections: [Stretch]) -> Bool {
   0 <= left_out <= 1 and every i, chapter in report.chapters {
     if sections[i + left_out].heading is some(heading) {
       chapter.title is not none and chapter.line == heading.line
+    } else {
+      chapter.title is none
     }
   }
 }
@@ -97,4 +99,20 @@ proof fn no_word_is_lost(text: [u8]) {
 
   places.outcome_is_sound(text)
   crediting_adds_up(text, found.sections, found.labels, found.labels.size)
+}
+
+proof fn chapters_are_sections(text: Str) {
+  spec sections = reported(text)
+  claim every number in 0..sections.size {
+    sums_of(counts_in(report_of(text), number)) == sections[number].sums
+  }
+
+  claim every number: Int {
+    0 <= number < sections.size or counts_in(report_of(text), number) == Counts {}
+  }
+
+  found = outcome_of(text)
+  places.outcome_is_sound(text)
+  labels.crediting_is_sound(text, found.sections, found.labels, found.labels.size)
+  prove sections[0].heading is none and (sections.size == 1 or sections[1].heading is not none)
 }
