@@ -46,6 +46,7 @@ fn spell(edit name: List<u8>, text: [u8], start: Int, end: Int) {
   name.clear()
   var at = 0
   while at < written.size {
+    // What's been copied, and what's left to copy, make the whole name.
     invariant 0 <= at and name.size <= at and name + spelling(written, at) == spelling(written, 0)
     decreases written.size - at
 

@@ -143,7 +143,7 @@ pub spec fn end_alike(text: [u8], other: [u8], extra: Extra) -> Bool {
 // A whole step has too many cases for one search, so these take it in pieces.
 proof fn settling_stays_alike(state: State, other: State, change: Edit) {
   require are_alike(state, other, change)
-  claim are_alike(state.settled(), other.settled(), change) by { cases state.phase }
+  claim are_alike(state.settled(), other.settled(), change)
 }
 
 proof fn text_stays_alike(
@@ -173,9 +173,9 @@ proof fn markup_stays_alike(
   require are_alike(state, other, change), change.moves(here.offset, there.offset)
   require state.continues(symbol), state.labelled is none or state.note is none
 
-  claim bare(next) == bare(other_next) by { cases state.phase }
-  claim have_like_sums(next, other_next, change.extra) by { cases state.phase }
-  claim have_like_labels(next, other_next, change) by { cases state.phase }
+  claim bare(next) == bare(other_next)
+  claim have_like_sums(next, other_next, change.extra)
+  claim have_like_labels(next, other_next, change)
 }
 
 proof fn states_stay_alike(
@@ -201,9 +201,6 @@ proof fn states_stay_alike(
       text_stays_alike(state.settled(), other.settled(), change, seen, here, there)
     }
   }
-
-  unfold state.read(symbol, byte, at)
-  unfold other.read(symbol, byte, other_at)
 }
 
 proof fn the_rest_is_alike(text: [u8], at: Int, other: [u8], other_at: Int, change: Edit) {
@@ -247,19 +244,6 @@ pub spec fn have_same_names(text: [u8], labels: [Entry], other: [u8], others: [E
       and labels[i].section == others[i].section
       and name_of(text, labels[i]) == name_of(other, others[i])
   }
-}
-
-pub proof fn name_is_kept(text: [u8], label: Entry, other: [u8], other_label: Entry, change: Edit) {
-  require change.is_between(text, other), not change.is_in_label
-  require change.keeps(label.start, label.end, other_label.start, other_label.end)
-  claim name_of(text, label) == name_of(other, other_label)
-
-  if 0 <= label.start <= label.end <= text.size {
-    prove text[label.start..label.end] == other[other_label.start..other_label.end]
-  }
-
-  unfold name_of(text, label)
-  unfold name_of(other, other_label)
 }
 
 proof fn marks_are_alike(
@@ -306,7 +290,6 @@ pub proof fn crediting_is_alike(
     crediting_is_alike(text, found, other, other_found, change, count - 1)
     name = name_of(text, found.labels[count - 1])
     marks_are_alike(text, found.labels, other, other_found.labels, count - 1, name)
-    prove home_of(text, found.labels, count - 1) == home_of(other, other_found.labels, count - 1)
   }
 }
 
@@ -329,12 +312,6 @@ pub proof fn reports_are_alike(text: [u8], other: [u8], change: Edit) {
 
   claim end_alike(text, other, change.credited(text, found.labels, found.labels.size))
 
-  prove every i in 0..others.size {
-    name_of(text, found.labels[i]) == name_of(other, others[i])
-  } by {
-    name_is_kept(text, found.labels[i], other, others[i], change)
-  }
-
   crediting_is_alike(text, found, other, outcome_of(other), change, others.size)
   if change.note_words != 0 {
     places.outcome_is_sound(text)
@@ -355,9 +332,6 @@ pub proof fn cutting_keeps_the_report(text: [u8], cut: Int) {
 
   change = Edit { start: cut, end: text.size, other_end: cut }
   places.outcome_is_sound(text[..cut])
-  prove every label in found.labels { name_of(text, label) == name_of(text[..cut], label) } by {
-    name_is_kept(text, label, text[..cut], label, change)
-  }
 
   crediting_is_alike(text, found, text[..cut], outcome_of(text[..cut]), change, found.labels.size)
 }

@@ -174,8 +174,6 @@ proof fn prose_footnote_is_followed(text: [u8], opener: Int, end: Int) {
     reads_on(text, end - 1)
     prove not is_mark(byte_in(text, end - 1)) and not ends_blank_line(text, end - 1)
   }
-
-  unfold state_at(text, end - 1).read(symbol_in(text, end - 1), byte_in(text, end - 1), end - 1)
 }
 
 pub proof fn prose_footnote_has_its_words(before: [u8], note: [u8], after: [u8]) {
@@ -191,7 +189,6 @@ pub proof fn prose_footnote_has_its_words(before: [u8], note: [u8], after: [u8])
   claim end_alike(text, before + "^[]" + after, extra)
 
   hidden.markup_can_open(text, before, 0)
-  later_text_is_unseen(text, before, before.size)
   caret_opens(text, before.size)
   prose_footnote_is_followed(text, before.size, close)
   prove symbol_in(text, close) is some(']')

@@ -82,8 +82,6 @@ proof fn label_is_followed(text: [u8], opener: Int, close: Int, end: Int) {
   } else {
     label_is_followed(text, opener, close, end - 1)
   }
-
-  unfold state_at(text, end - 1).read(symbol_in(text, end - 1), byte_in(text, end - 1), end - 1)
 }
 
 proof fn label_is_read(text: [u8], before: [u8], close: Int) {
@@ -103,7 +101,6 @@ proof fn label_is_read(text: [u8], before: [u8], close: Int) {
   hidden.phase_fits_the_text(before, before.size)
   reads_on(before, before.size)
   label_is_followed(text, before.size, close, close)
-  unfold state_at(text, close).read(symbol_in(text, close), byte_in(text, close), close)
 }
 
 proof fn mark_is_settled(text: [u8], at: Int, mark: Entry, index: Int) {
@@ -122,10 +119,8 @@ proof fn mark_is_settled(text: [u8], at: Int, mark: Entry, index: Int) {
   if at == text.size {
     reads_on(text, at)
   } else if symbol_in(text, at) is none {
-    prove state_at(text, at + 1) == state
     mark_is_settled(text, at + 1, mark, index)
   } else {
-    unfold state.read(symbol_in(text, at), byte_in(text, at), at)
     prove state_at(text, at + 1).labels == state.labels + [mark]
     labels_are_kept(text, at + 1)
   }
@@ -212,14 +207,6 @@ proof fn earlier_marks_are_the_same(text: [u8], before: [u8], count: Int, name: 
   if count > 0 {
     earlier_marks_are_the_same(text, before, count - 1, name)
     places.outcome_is_sound(before)
-    change = Edit { start: before.size, end: text.size, other_end: before.size }
-    alike.name_is_kept(
-      text,
-      labels_in(text)[count - 1],
-      before,
-      labels_in(before)[count - 1],
-      change,
-    )
   }
 }
 
@@ -237,8 +224,6 @@ proof fn note_has_its_home(text: [u8], before: [u8], close: Int) {
   opened = state_at(text, close + 2).past_note().labels
   prove opened
     == labels_in(before) + [state_at(text, close + 1).entry(:note, before.size + 2, close)]
-  prove labels_in(text)[index] == Entry { ..opened[index], words: labels_in(text)[index].words }
-  unfold name_of(text, labels_in(text)[index])
   earlier_marks_are_the_same(text, before, index, name_of(text, labels_in(text)[index]))
 }
 
@@ -264,8 +249,6 @@ pub proof fn note_has_its_words(text: [u8], emptied: [u8], before: [u8], close: 
     words,
   })
 
-  prove every at in before.size..close + 2 { byte_in(emptied, at) == byte_in(text, at) }
-  prove opens_note(emptied, before, close)
   label_is_read(text, before, close)
   note_is_followed(text, before, close, end)
   note_is_followed(emptied, before, close, close + 2)

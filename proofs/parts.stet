@@ -113,16 +113,11 @@ proof fn renumbering_can_wait(state: State, lines_before: Int, symbol: u8?, byte
     markup_is_renumbered(state, lines_before, seen, byte, here)
     text_is_renumbered(state.settled(), lines_before, seen, here)
   }
-
-  unfold moved.read(symbol, byte, offset)
-  unfold state.read(symbol, byte, offset)
 }
 
 proof fn markup_is_renumbered(state: State, shift: Int, symbol: u8, byte: u8, here: Spot) {
   claim renumbered_state(state, shift).in_markup(symbol, byte, renumbered(here, shift))
-      == renumbered_state(state.in_markup(symbol, byte, here), shift) by {
-    cases state.phase
-  }
+    == renumbered_state(state.in_markup(symbol, byte, here), shift)
 }
 
 proof fn text_is_renumbered(state: State, shift: Int, symbol: u8, here: Spot) {
@@ -142,22 +137,15 @@ proof fn appending_can_wait(earlier: State, later: State, symbol: u8?, byte: u8,
     markup_is_appended(earlier, later, seen, byte, here)
     text_is_appended(earlier, later.settled(), seen, here)
   }
-
-  unfold whole.read(symbol, byte, offset)
-  unfold later.read(symbol, byte, offset)
 }
 
 proof fn settling_is_appended(earlier: State, later: State) {
-  claim appended_state(earlier, later).settled() == appended_state(earlier, later.settled()) by {
-    cases later.phase
-  }
+  claim appended_state(earlier, later).settled() == appended_state(earlier, later.settled())
 }
 
 proof fn markup_is_appended(earlier: State, later: State, symbol: u8, byte: u8, here: Spot) {
   claim appended_state(earlier, later).in_markup(symbol, byte, here)
-      == appended_state(earlier, later.in_markup(symbol, byte, here)) by {
-    cases later.phase
-  }
+    == appended_state(earlier, later.in_markup(symbol, byte, here))
 }
 
 proof fn text_is_appended(earlier: State, later: State, symbol: u8, here: Spot) {

@@ -205,8 +205,6 @@ proof fn places_stay_right(text: [u8], state: State, at: Int) {
   require 0 <= at < text.size, has_right_places(text, state, at)
   require state.phase is :stopped(_, _) or state.lines.number == line_at(text, at)
   claim has_right_places(text, state.read(symbol_in(text, at), byte_in(text, at), at), at + 1)
-
-  unfold state.read(symbol_in(text, at), byte_in(text, at), at)
 }
 
 pub spec fn opening_mark(markup: Markup) -> u8 {
