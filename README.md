@@ -2,7 +2,7 @@
 Counts what a marked-up manuscript will print: each chapter's body words, footnote words, and
 characters with and without spaces. It skips over prose 4 KB at a time, and shares a long manuscript
 among the cores, so an editor can call it at every save. A book of 3 MB takes 0.1 to 0.2 ms on four
-cores.
+cores, or just over 1 ms if it has 4,000 labelled notes.
 
 ## Using it
 Add the package to your project with `stet add PATH/TO/THIS/FOLDER books/manuscript`.
@@ -49,6 +49,8 @@ It's spelled like Pandoc's Markdown, but this is all of it. Anything else is cou
 | Emphasis | `*` or `_`, anywhere | The text, and not the markers |
 | Link | `[text](target)` | The text. Other brackets, as in `[sic]`, are printed |
 | Footnote | `^[text]` | The text's words, as footnote words only |
+| Mark | `[^label]` | Nothing, and it splits no word |
+| Labelled note | `[^label]: text`, at the start of a line | The text's words, as footnote words of the chapter that cites it |
 | Tag | `<i>`, `</i>`, `<a href="x">` | Nothing. A `<` opens one only before an ASCII letter, `/`, `!` or `?` |
 | Spacing tag | `<br>`, `<BR />`, `</p>`, `<td class="x">` | White space |
 | Comment | `<!-- text -->` | Nothing |
@@ -74,6 +76,32 @@ Otherwise it's unclosed, and counting stops there. An unclosed footnote's own wo
 as footnote words. A heading is a paragraph of its own, which ends with its line unless a comment or a
 footnote is open there.
 
+### Labelled notes
+    The train was late.[^1]
+
+    [^1]: It had been late every day since 1987.
+
+        An indented paragraph is more of the note.
+
+A label is one or more characters, none of them white space, `[`, `]`, `^`, `<` or `\`. Two labels
+match only if they're exactly the same, including case.
+
+A mark can be anywhere in the body, even in a heading or a link's text. A `(` after it is ordinary
+text, and so is a `:` unless it starts a note. There are no marks in a tag, a comment, a target or a
+footnote of either kind, and `\[^1]` isn't one.
+
+A line that begins with `[^label]:`, after any white space, starts a note, unless it's in a tag, a
+comment, a target or a `^[…]` footnote. It ends the paragraph or the note before it. The note runs to
+the end of its paragraph, and on through each next one whose first line starts with a tab or four
+spaces. A heading always ends it. Its markup is read as in a `^[…]` footnote, so a `^[` is printed,
+and so is a `]` that closes nothing. A note is never unclosed, but a tag, a comment or a target in it
+can be, and the counts before that include the note's words so far.
+
+A note's words go to the chapter of the latest mark before it that has its label. So you can gather
+your notes at the end of the book, or start again from `[^1]` in each chapter. A note is counted once
+however many marks have its label, and two notes with one label are both counted. The text before the
+first heading is listed as a chapter if it gets any of these words.
+
 ### Limits
 A comment can't hold a `<!--`, and is reported as unclosed if it does. To comment out a passage that
 has a comment in it, close your comment before that one, and open another after it.
@@ -82,7 +110,9 @@ These are counted differently from what a publisher may print, with no warning.
 
 | Written | How it's counted | Write instead |
 |-|-|-|
-| `a[^1]`, and later `[^1]: A note` | All as body words | `a^[A note]` |
+| A reference link such as `[map][m]`, and its line `[m]: x` | All as body text | `[map](x)` |
+| A mark, `a[^1]`, with no note after it | As `a`, since the mark adds nothing | A line `[^1]: b` after the mark |
+| A note, `[^1]: b`, with no mark before it | As footnote words of the chapter where it stands | `a[^1]` before the note |
 | `x<y and y>z` | As `xz`, since it has a tag | `x\<y and y>z`, or `x < y` |
 | `(see [map](x and more)` | As `(see map`, since a target may hold spaces, and ends at the next `)` | `(see [map](x) and more)` |
 | `he [ . . . ] went` | As 6 words and not 7, since a lone `[` is no word, and the space after it isn't counted | `he \[ . . . ] went` |
@@ -95,15 +125,18 @@ These are counted differently from what a publisher may print, with no warning.
 
 ## What's proved
 These hold for every input, of the code that `count` really runs.
-- The scanner that skips finds exactly the same chapters, counts and unclosed markup as the state
-  machine does a character at a time. That covers its windows, its runs through markup, and its parts
-  and their joins, however many there are (fast.stet).
+- The scanner that skips finds exactly the same chapters, counts, marks, notes and unclosed markup as
+  the state machine does a character at a time. That covers its windows, its runs through markup, and
+  its parts and their joins, however many there are (fast.stet).
 - `count` always finishes, and never panics, unless memory runs out. No count is negative, and a
   chapter never has more body words than characters.
 - `count` reports what the machine finds, and fails just when that's unclosed markup (manuscript.stet).
   It lists each chapter in order, with the line of its `#`, and the rest of that line as its title.
   The total is the sum of the chapters. Only the text before the first heading is ever left out, and
   just when it has nothing to count.
+- Each labelled note that the machine finds has its words counted exactly once, as footnote words.
+  They go to the chapter of the latest mark found before it with the same label, or else to the
+  chapter where it stands (labels.stet).
 - Unclosed markup is reported at a `<`, a `(` or a `^`, as its kind says, with the line that this
   mark is really on.
 
@@ -111,10 +144,12 @@ These are about whole manuscripts too, and each says which (proved.stet, with it
 
 | Rule | What's proved | Where the proof stops |
 |-|-|-|
-| A word with emphasis in it is counted once | In a manuscript whose only markup is emphasis, the body's words are the runs of characters between white space, ignoring the markers. In any other, a marker changes no count if it follows a letter, a digit or a character beyond ASCII | Beside other markup, it leaves out a marker after ASCII punctuation, after white space, or after a backslash and letters. It also leaves out one in a tag's name while that may be a spacing tag's, since `<b*r>` isn't `<br>` |
-| A footnote's text is only footnote words | Whatever is in a closed footnote, the total is what it would be with an empty one, apart from the footnote words. A note of one paragraph whose only markup is emphasis adds exactly its words | It's about the total, and not each chapter. The exact words are only tested for a note that has other markup, or follows an escaped backslash |
-| Closed markup isn't counted | A closed tag other than a spacing one, a closed comment or an empty footnote changes no count, and doesn't make `count` fail | It leaves out one that has only spaces before it on its line, or that follows `#`, `<`, `[`, `\`, `]`, `^`, a backslash and letters, or other unclosed markup |
-| A closed tag only parts words | Whatever is in it, a closed spacing tag gives the same counts as a `*` and a space would, and any other closed tag as a `*` would, and neither makes `count` fail. (A `*` prints nothing, but its line isn't blank.) Wherever the row above applies, a spacing tag gives the same counts as a space alone | It leaves out one that follows a backslash, even an escaped one, or other unclosed markup |
+| A word with emphasis in it is counted once | In a manuscript whose only markup is emphasis, the body's words are the runs of characters between white space, ignoring the markers. In any other, a marker changes no count if it follows a letter, a digit or a character beyond ASCII | Beside other markup, it leaves out a marker after ASCII punctuation, after white space, or after a backslash and letters. It also leaves out one in a tag's name while that may be a spacing tag's, since `<b*r>` isn't `<br>`. For one in a label it's only about the total, since `[^a*]` isn't `[^a]` |
+| A footnote's text is only footnote words | Whatever is in a closed `^[…]` footnote, the total is what it would be with an empty one, apart from the footnote words. A footnote of one paragraph whose only markup is emphasis adds exactly its words | It's about the total, and not each chapter. The exact words are only tested for a footnote that has other markup, or follows an escaped backslash |
+| A labelled note's words go to the chapter that cites it | A line that begins with `[^label]:` starts a note. If its only markup is emphasis, its first paragraph adds exactly its words to the footnote words of the chapter given above, and changes no other count in any chapter | The exact words are only tested for later paragraphs, and for a note that has other markup. So is that the opening counts for nothing |
+| A mark is noticed | A `[^label]` in the body that doesn't start a note is found as a mark of the chapter that it stands in | It leaves out one that follows an escaped `\` or `^`. That a mark prints nothing, and that no other text in the body is taken for one, are only tested |
+| Closed markup isn't counted | A closed tag other than a spacing one, a closed comment or an empty footnote changes no count, and doesn't make `count` fail | It leaves out one that has only spaces before it on its line, or that follows `#`, `<`, `[`, `\`, `]`, `^`, a backslash and letters, or other unclosed markup. It also leaves out one in what may be a label, and a `^[]` in a labelled note, which is printed |
+| A closed tag only parts words | Whatever is in it, a closed spacing tag gives the same counts as a `*` and a space would, and any other closed tag as a `*` would, and neither makes `count` fail. (A `*` prints nothing, but its line isn't blank.) Wherever the row above applies, a spacing tag gives the same counts as a space alone | It leaves out one that follows a backslash, even an escaped one, or other unclosed markup, and one in what may be a label, since `[^a<i>]` isn't a mark |
 | An unclosed tag or comment is noticed | A comment with no `-->` before the next `<!--` or the end is reported, at its own `<`. So is a tag that has no `>` outside quotes before a `<` outside quotes, a blank line, the start or end of a heading, or the end of the manuscript | It leaves out one that follows a backslash, even an escaped one, and one that follows other unclosed markup, where the first is reported |
 | Its counts are those of the text before it | When a tag or a comment is reported, each chapter's counts and the total are those of a manuscript that ends just before its `<` | The counts that come with an unclosed target or footnote are only tested |
 | No chapter is lost without warning | Unless `count` fails, each line outside a comment that starts with `#` and a space is listed as a chapter | That no other line is listed is only tested |
@@ -122,11 +157,13 @@ These are about whole manuscripts too, and each says which (proved.stet, with it
 Text whose "only markup is emphasis" has none of `#`, `<`, `[`, `\`, `]` and `^`, even as printed marks.
 The rules on closed and noticed markup go by the spacing tags' names and both kinds of quotes, as
 they're given above. They leave out a tag that starts with `<!` and no letter, such as `<!->`, and an
-opener that has a byte-order mark inside it.
+opener that has a byte-order mark inside it. The rules on marks and notes leave out one that follows
+unclosed markup, or has a byte-order mark before its label or its `:`.
 
 These are proved only of each step that the state machine takes (machine.stet).
-- While a tag, a comment or a link's target is open, nothing is counted.
-- Nothing outside a footnote adds a footnote word.
+- While a tag, a comment or a link's target is open, nothing is counted, and no mark or note is found.
+- While a footnote of either kind is open, nothing is counted toward the body, and no mark is found.
+- Apart from the labelled notes' words, nothing outside a `^[…]` footnote adds a footnote word.
 
 Both scanners are proved to find the outcome of one model, in model.stet. So a change to the markup
 has to be made in the machine, in the model, and in the runs if it's to a form that they follow. All
@@ -135,36 +172,40 @@ The lemmas are in proofs/.
 
 ## What's only tested
 - The rest of the table of markup: where a subheading, a link or an escape sequence starts and ends,
-  where a heading ends, which `]` ends a footnote that holds other markup, that an unclosed target or
-  footnote is noticed, and how many spaces are counted. There are examples of each rule, and random
-  manuscripts are compared with a separate count of the text that they print.
+  where a heading or a labelled note ends, which `]` ends a footnote that holds other markup, that an
+  unclosed target or footnote is noticed, and how many spaces are counted. There are examples of each
+  rule, and random manuscripts are compared with a separate count of the text that they print.
 - Which characters are white space, and where a character starts. The proofs take those from
   symbols.stet, which is tried on all of Unicode.
 - That the built program agrees with its source, since a proof doesn't see vector instructions or
   threads. The built scanners are compared on whole books and on 20,000 random manuscripts.
 - That ordinary prose and the usual markup really are skipped, and that a cut usually fits. Nothing is
-  proved about time or memory.
+  proved about time or memory. A script counts manuscripts that have a million labels.
 
 ## Speed
 A manuscript of over 96 KB is cut into parts, which are read on several cores (parts.stet). Each part
 is sorted into sets of bytes, a window of 4 KB at a time (flags.stet and window.stet). A run follows
 the markup in a window from mark to mark (markup.stet), looks up each tag's name (names.stet), and then
-counts the words and characters from the sets (runs.stet). Headings, odd markup, a tag or a target of
-several lines, and anything unclosed are left to the state machine.
+counts the words and characters from the sets (runs.stet). Headings, labels, odd markup, a tag or a
+target of several lines, and anything unclosed are left to the state machine. The notes are matched
+with their marks at the end, by a hash table (labels.stet).
 
-These times are for 3 MB, on a Xeon server with AVX-512. bench/load.stet times the three books, and
+These times are for 3 MB, on a Xeon server with AVX-512. bench/load.stet times the books, and
 bench/main.stet the rest.
 
 | Manuscript | Four cores | One core | A character at a time |
 |-|-:|-:|-:|
 | A novel, with its lines wrapped or not | 0.12 ms | 0.37 ms | 22 ms |
 | A scholarly book with 4,000 footnotes | 0.18 ms | 0.58 ms | |
+| The same with labelled notes, wherever they're gathered | 1.2 ms | 2.1 ms | |
 | Russian, French or Japanese prose | 0.3 ms | 0.8 ms | 15 to 25 ms |
 | All in one comment | 0.9 ms | 1.0 ms | 17 ms |
 | Markup in every word | 1.8 ms | 5.0 ms | 17 ms |
 | HTML in every word | 3.0 ms | 7.8 ms | 23 ms |
+| Nothing but labels, before they're matched | 21 ms | 40 ms | 22 ms |
 | Nothing but headings | 38 ms | 43 ms | 20 ms |
 
 With AVX2 alone, the books take three to four times as long. `STET_CORES=1` keeps a program on one
-core. Apart from its report, a count needs about 20 KB of stack on each core, and a few hundred bytes
-for each part. The runtime's threads add about 1.4 MB to a program that didn't use any.
+core. Apart from its report, a count needs about 20 KB of stack on each core, a few hundred bytes for
+each part, and about 100 bytes for each mark or note. The runtime's threads add about 1.4 MB to a
+program that didn't use any.

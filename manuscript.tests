@@ -456,6 +456,10 @@ test "markup opens after an escaped backslash" {
   expect refusal(`a\\` + opener) == (markup, 1, (1, 0, 2, 2))
 }
 
+test "a mark may follow an escaped backslash or ^" {
+  expect footnote_words("# A {each(`\\`, `\^`)}[^1]\n# B\n[^1]: a") == [1, 0]
+}
+
 test "an odd opener is still noticed" {
   expect refusal("a {each("<!", "<!1 b", "<\u{feff}i b")}") == (Markup.tag, 1, (1, 0, 1, 1))
   expect refusal("a <!\u{feff}-- b >") == (Markup.comment, 1, (1, 0, 1, 1))
