@@ -1,7 +1,11 @@
 # Notes
 
 ## Open questions about the spec
-None.
+- Should front matter be able to hold a line such as `# a YAML comment`? Its settings aren't meant to
+  be checked, but that line can't be told from the first chapter after front matter that was left
+  open, which a later scene break would close. Rule 7 forbids losing that chapter silently, so for now
+  such a line makes the count fail with unclosed front matter. Allowing it would need an exception to
+  rule 7.
 
 ## Rules that must always hold
 1. Skipping over prose never changes my counts: they're exactly those of reading one character at a
@@ -11,7 +15,8 @@ None.
 4. Nothing written inside a tag, a comment or a link's target is counted, and the text in emphasis and
    links always is.
 5. A closed tag changes my counts only by parting words, and only if it's a spacing tag such as `<br>`.
-   (One in the middle of other markup breaks that up, so `[^a<i>]` isn't a mark.)
+   (One in the middle of other markup breaks that up, so `[^a<i>]` isn't a mark, and `---<i>` neither
+   opens nor closes front matter.)
 6. If I leave a tag or a comment open, I'm told its line, and I get the counts of the text before it.
 7. No markup that I leave open makes a chapter vanish without my being told.
 8. No manuscript crashes or hangs my editor, however many labels it has.
@@ -20,6 +25,7 @@ None.
    chapter where the note stands.
 10. Labelled notes don't slow down a book that has none, and a 3 MB book with 4,000 of them takes a few
     milliseconds at most.
+11. Nothing in my front matter is ever counted, and looking for it doesn't slow down a book.
 
 ## Other rules
 - A hyphen or a dash doesn't split a word, and punctuation that stands alone is a word. Text in a
@@ -37,6 +43,8 @@ None.
 - Only a tab or four ordinary spaces at the very start of a line carry a note on. Two spaces and a
   tab don't, and nor do no-break spaces.
 - A bracket that's open at the end of a note's paragraph isn't closed in its next one.
+- Front matter has to close before any line that would start a chapter, even an indented one. `#x` and
+  `## x` are ordinary settings.
 - A heading may be indented, and needs a space after its `#`.
 - A chapter's title is the rest of its heading's line, trimmed, with any markup left in.
 - The text before the first heading is listed only if it has something to count, so an empty
