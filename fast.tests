@@ -74,6 +74,12 @@ test "the counts are the same when markup is open at a cut" {
   expect scan_in_parts(text, each(2, 3, 50, 1000)) == plain.scan(text)
 }
 
+test "front matter opens only in the first part, and may run on through the others" {
+  lines = each("a\n", "a\n\n", "---\n", "\n---\n").repeat(100)
+  text = "{each("---\n", "\u{feff}--- \r\n", "--\n", "")}{lines}{each("", "...\n# One\na <i")}"
+  expect scan_in_parts(text, each(1, 2, 3, 50, 1000)) == plain.scan(text)
+}
+
 test "the scanners agree on a manuscript that's long enough to be read in parts" {
   long = each(prose.repeat(500), "word ".repeat(20_000)).first_bytes(part_size)
   (opener, closer) = each(("<!--", "-->"), ("", "\n\n<i\n\n"), ("", "\n\n^[a"))

@@ -8,7 +8,7 @@ import ./names { Name }
 import ./symbols { Lines }
 
 // The kinds of markup that have to be closed.
-pub type Markup = tag | comment | link_target | footnote
+pub type Markup = tag | comment | link_target | footnote | front_matter
 
 // Lines are numbered from 1, and an offset counts bytes from 0.
 pub data Place { line: Int, offset: Size }
@@ -55,6 +55,15 @@ pub type Mode =
   | label(Bool, Int)  // It has this many characters to print, if it turns out not to be a label
   | label_end(Bool, Size)  // After the ] at this offset
 
+  // These are the stages of front matter, which only the manuscript's first line can open.
+  | top            // Before the first symbol
+  | dashes(Int)    // After this many -
+  | spaced_dashes  // After --- and some white space
+  | front_matter(Fence)
+
+// How much a line of front matter has had of a closing --- or ..., or `other` if it's a setting.
+pub type Fence = empty | dash | two_dashes | dot | two_dots | whole | other
+
 // How many spaces a line has had, or `other` once it can't start with a tab or four spaces.
 pub type Margin = empty | one | two | three | other
 
@@ -69,7 +78,7 @@ pub type TagPart = bang | bang_dash | name(Name) | unquoted | equals | double_qu
 pub type CommentPart = inside | dash | two_dashes | angle | bang | bang_dash
 
 pub data Machine {
-  mode: Mode = :text,
+  mode: Mode = :top,
   line: Int = 1,
 
   // Whether the line has had only spaces so far.
@@ -133,8 +142,8 @@ pub inline fn Machine.step(edit self, symbol: u8, byte: u8, offset: Size) {
   // Nothing outside a footnote adds a footnote word to a section.
   claim if was.footnote is none { @section.counts.footnote_words <= counted.footnote_words }
 
-  // Nothing in a tag, a comment or a link's target is counted.
-  claim if was.mode is :tag(_, _) | :comment(_) | :target(_, _) {
+  // Nothing in a tag, a comment, a link's target or front matter is counted.
+  claim if was.mode is :tag(_, _) | :comment(_) | :target(_, _) | :front_matter(_) {
     @section == was.section
       and @finished == was.finished
       and @labelled == was.labelled
@@ -178,6 +187,8 @@ fn Machine.unclosed(self) -> Opening? {
     :tag(_, _) => Opening { markup: :tag, place: @opened }
     :comment(_) => Opening { markup: :comment, place: @opened }
     :target(_, _) => Opening { markup: :link_target, place: @opened }
+    :front_matter(:whole) => none
+    :front_matter(_) => Opening { markup: :front_matter, place: @opened }
     :text
       | :angle
       | :bracket
@@ -189,7 +200,10 @@ fn Machine.unclosed(self) -> Opening? {
       | :square(_)
       | :square_caret(_)
       | :label(_, _)
-      | :label_end(_, _) =>
+      | :label_end(_, _)
+      | :top
+      | :dashes(_)
+      | :spaced_dashes =>
         @footnote.map(footnote => Opening { markup: :footnote, place: footnote.opened })
   }
 }
@@ -235,6 +249,11 @@ inline fn Machine.read_markup(edit self, symbol: u8, byte: u8, offset: Size) -> 
     :comment(part) => @mode = @mode_in_comment(part, symbol)
     :margin(_) if symbol == '\n' => @mode = :margin(:empty)
     :margin(margin) if symbol == ' ' => @mode = in_margin(margin, byte)
+    :top if symbol == '-' => @open(:dashes(1), offset)
+    :dashes(count) if symbol == '-' and count < 3 => @mode = :dashes(count + 1)
+    :dashes(3) | :spaced_dashes if symbol == ' ' => @mode = :spaced_dashes
+    :dashes(3) | :spaced_dashes if symbol == '\n' => @mode = :front_matter(:empty)
+    :front_matter(fence) => @mode = @mode_in_front_matter(fence, symbol)
     else => return false
   }
 
@@ -368,6 +387,19 @@ fn Machine.mode_in_comment(self, part: CommentPart, symbol: u8) -> Mode {
   }
 }
 
+fn Machine.mode_in_front_matter(self, fence: Fence, symbol: u8) -> Mode {
+  match (fence, symbol) {
+    (:whole, '\n') => :text
+    (_, '\n') => :front_matter(:empty)
+    (:empty, '-') => :front_matter(:dash)
+    (:dash, '-') => :front_matter(:two_dashes)
+    (:empty, '.') => :front_matter(:dot)
+    (:dot, '.') => :front_matter(:two_dots)
+    (:two_dashes, '-') | (:two_dots, '.') | (:whole, ' ') => :front_matter(:whole)
+    else => :front_matter(:other)
+  }
+}
+
 // Deals with what was held back in case some markup began or carried on, now that it hasn't.
 pub fn Machine.settle(edit self) {
   match @mode {
@@ -380,13 +412,18 @@ pub fn Machine.settle(edit self) {
     } else {
       @print()
     }
-    :hashes(count) => {
+    :hashes(count) | :dashes(count) => {
       @print()
       @add(characters: count - 1)
     }
+    :spaced_dashes => {
+      @print()
+      @add(characters: 2)
+      @space()
+    }
     :margin(_) => @end_note()
-    :backslash | :command => {}
-    :text | :target(_, _) | :tag(_, _) | :comment(_) | :stopped(_) => return
+    :backslash | :command | :top => {}
+    :text | :target(_, _) | :tag(_, _) | :comment(_) | :front_matter(_) | :stopped(_) => return
   }
 
   @mode = :text

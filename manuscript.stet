@@ -52,6 +52,7 @@ Unclosed is Shown {
       :comment => "line {@line}: unclosed comment"
       :link_target => "line {@line}: unclosed link target"
       :footnote => "line {@line}: unclosed footnote"
+      :front_matter => "line {@line}: unclosed front matter"
     }
   }
 }

@@ -5,7 +5,7 @@
 
 part proofs/model
 
-import ./machine { CommentPart, Gap, Lead, Margin, Markup, Role, TagPart }
+import ./machine { CommentPart, Fence, Gap, Lead, Margin, Markup, Role, TagPart }
 import ./names { Name }
 import ./symbols { Lines, byte_in, symbol_in }
 
@@ -37,12 +37,16 @@ pub spec type Phase =
   | square_caret(Spot, Bool)
   | label(Bool, Int, Int)      // With the label's start, and how many characters it has
   | label_end(Bool, Int, Int)  // With its start and its end
+  | top
+  | dashes(Spot, Int)
+  | spaced_dashes(Spot)
+  | front_matter(Spot, Fence)
 
 pub spec data Note { opened: Spot, is_in_word: Bool = false, brackets: Int = 0 }
 
 // `note` is a ^[…] footnote. The gap and the brackets are always those of the paragraph around it.
 pub spec data State {
-  phase: Phase = :text,
+  phase: Phase = :top,
   lines: Lines = Lines {},
   gap: Gap = :paragraph,
   brackets: Int = 0,
@@ -79,6 +83,8 @@ pub spec fn State.unclosed(self) -> (Markup, Spot)? {
     :tag(opened, _, _) => (Markup.tag, opened)
     :comment(opened, _) => (Markup.comment, opened)
     :target(opened, _, _) => (Markup.link_target, opened)
+    :front_matter(_, :whole) => none
+    :front_matter(opened, _) => (Markup.front_matter, opened)
     else => if @note is some(note) { (Markup.footnote, note.opened) } else { none }
   }
 }
@@ -117,6 +123,10 @@ pub spec fn State.continues(self, symbol: u8) -> Bool {
     :label(_, _, _) => fits_label(symbol) or symbol == ']'
     :label_end(is_first, _, _) =>
       (symbol == ':' and is_first) or (symbol == '(' and @labelled is not none)
+    :top => symbol == '-'
+    :dashes(_, count) => if count < 3 { symbol == '-' } else { count == 3 and symbol is ' ' | '\n' }
+    :spaced_dashes(_) => symbol is ' ' | '\n'
+    :front_matter(_, _) => true
   }
 }
 
@@ -155,6 +165,11 @@ pub spec fn State.in_markup(self, symbol: u8, byte: u8, here: Spot) -> State {
       ..@in_phase(:text).past_note().past_paragraph(),
       labelled: @entry(:note, start, end),
     }
+    :top => @in_phase(:dashes(here, 1))
+    :dashes(opened, count) if symbol == '-' => @in_phase(:dashes(opened, count + 1))
+    :dashes(opened, _) | :spaced_dashes(opened) =>
+      @in_phase(if symbol == ' ' { :spaced_dashes(opened) } else { :front_matter(opened, :empty) })
+    :front_matter(opened, fence) => @in_phase(@in_front_matter(opened, fence, symbol))
     :text | :command | :stopped(_, _) => self
   }
 }
@@ -230,6 +245,23 @@ spec fn in_comment(opened: Spot, part: CommentPart, symbol: u8) -> Phase {
   }
 }
 
+spec fn State.in_front_matter(self, opened: Spot, fence: Fence, symbol: u8) -> Phase {
+  if symbol == '\n' {
+    return if fence is :whole { :text } else { :front_matter(opened, :empty) }
+  }
+
+  :front_matter(opened, match fence {
+    :empty if symbol == '-' => :dash
+    :empty if symbol == '.' => :dot
+    :dash if symbol == '-' => :two_dashes
+    :dot if symbol == '.' => :two_dots
+    :two_dashes if symbol == '-' => :whole
+    :two_dots if symbol == '.' => :whole
+    :whole if symbol == ' ' => :whole
+    else => :other
+  })
+}
+
 spec fn past_margin(margin: Margin, byte: u8) -> Phase {
   if (margin is :empty and byte == '\t') or (margin is :three and byte == ' ') { return :text }
   :margin(match margin {
@@ -287,9 +319,10 @@ pub spec fn State.settled(self) -> State {
       phase: :text,
       labels: @labels + [@entry(:mark, start, end)],
     }
-    :hashes(_, count) => @printed().with_characters(count - 1).in_phase(:text)
+    :hashes(_, count) | :dashes(_, count) => @printed().with_characters(count - 1).in_phase(:text)
+    :spaced_dashes(_) => @printed().with_characters(2).spaced().in_phase(:text)
     :margin(_) => @past_note().in_phase(:text)
-    :backslash | :command => @in_phase(:text)
+    :backslash | :command | :top => @in_phase(:text)
     else => self
   }
 }

@@ -3,7 +3,7 @@
 
 part proofs/parts
 
-import ./machine { Flow, Gap, Label, Machine, entries, stretches, sums_of }
+import ./machine { Flow, Gap, Label, Machine, Mode, entries, stretches, sums_of }
 import ./model { Entry, Note, Outcome, Phase, Spot, State, Stretch, max_size }
 import ./symbols { Lines, byte_in, is_line_blank_at, line_endings, symbol_at, symbol_in }
 
@@ -37,7 +37,12 @@ pub fn cut_between(text: [u8], start: Size, end: Size) -> Cut {
 }
 
 // A machine for reading on from the cut. It takes that for line 1.
-pub fn Cut.guess(self) -> Machine { Machine { flow: Flow { gap: @gap } } }
+pub fn Cut.guess(self) -> Machine { Machine { mode: @mode(), flow: Flow { gap: @gap } } }
+
+// Only the manuscript's real first line can open front matter.
+fn Cut.mode(self) -> Mode {
+  if @offset == 0 { :top } else { :text }
+}
 
 // Ends a note at once if the next symbol would end it, so that a cut after a note can fit.
 pub fn end_note_at(edit machine: Machine, text: [u8], at: Size) {
@@ -52,7 +57,7 @@ pub fn end_note_at(edit machine: Machine, text: [u8], at: Size) {
 
 // Whether a machine that has read up to the cut would go on just as the guess does.
 pub fn Cut.fits(self, machine: Machine) -> Bool {
-  machine.mode is :text
+  machine.mode == @mode()
     and machine.is_line_blank
     and machine.flow == (Flow { gap: @gap })
     and machine.footnote is none

@@ -6,8 +6,12 @@ test "a cut is after a blank line if there's one, and otherwise after a line" {
   expect cut_between("a\nb\nc\n", 1, 6) == Cut { offset: 2, gap: :space }
 }
 
+test "the first part's cut fits the top of the manuscript" {
+  expect (Cut { offset: 0, gap: :paragraph }).fits(Machine {})
+}
+
 test "a cut fits ordinary prose" {
-  text = each("a [b](c)^[d]\n\ne", "a\nb")
+  text = each("a [b](c)^[d]\n\ne", "a\nb", "---\n---\n\na")
   cut = cut_between(text, 0, text.size)
   var machine = Machine {}
   for at in 0..cut.offset { machine.step(text[at], text[at], at) }

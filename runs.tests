@@ -5,7 +5,7 @@ test "ordinary prose is one run, whatever its alphabet and however it's wrapped"
   line = each("“It’s *late*—go…” he said.", "«Нет», —\u{a0}_сказал_ он.", "そう *です*、 はい 😀。")
   prose = (line + each(" ", "\n", "\r\n", "\n\n\t")).repeat(20)
   text = prose + "<!x>" + " ".repeat(bytes_needed)
-  var machine = Machine {}, window = Window {}
+  var machine = Machine { mode: :text }, window = Window {}
   window.move_to(text, 0, text.size, 1, true)
   expect count_run(edit machine, text, edit window, 0) == prose.size
   expect machine.section.counts.body_words == 80 and machine.line == prose.count("\n") + 1
@@ -25,7 +25,7 @@ test "the usual markup doesn't end a run" {
     "a^2 < 3 #4",
   )
   text = "{markup}\n\n{markup} <!x>" + " ".repeat(2 * bytes_needed)
-  var machine = Machine {}, window = Window {}
+  var machine = Machine { mode: :text }, window = Window {}
   window.move_to(text, 0, text.size, 1, true)
   expect count_run(edit machine, text, edit window, 0) == text.find_bytes("<!x>")
 }

@@ -22,7 +22,10 @@ pub spec fn bare(state: State) -> State {
     :square_caret(_, is_first) => :square_caret(nowhere, is_first)
     :label(is_first, _, size) => :label(is_first, 0, size)
     :label_end(is_first, _, _) => :label_end(is_first, 0, 0)
-    :text | :bracket | :backslash | :command | :margin(_) | :square(_) => state.phase
+    :dashes(_, count) => :dashes(nowhere, count)
+    :spaced_dashes(_) => :spaced_dashes(nowhere)
+    :front_matter(_, fence) => :front_matter(nowhere, fence)
+    :text | :bracket | :backslash | :command | :margin(_) | :square(_) | :top => state.phase
   }
 
   State {

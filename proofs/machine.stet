@@ -60,6 +60,10 @@ pub spec fn Machine.phase(self) -> Phase {
     :square_caret(is_first) => :square_caret(@opened.spot(), is_first)
     :label(is_first, size) => :label(is_first, @opened.offset + 1, size)
     :label_end(is_first, end) => :label_end(is_first, @opened.offset + 1, end)
+    :top => :top
+    :dashes(count) => :dashes(@opened.spot(), count)
+    :spaced_dashes => :spaced_dashes(@opened.spot())
+    :front_matter(fence) => :front_matter(@opened.spot(), fence)
   }
 }
 

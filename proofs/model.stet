@@ -37,7 +37,9 @@ pub spec fn State.is_sound(self) -> Bool {
       :square_caret(opened, _) => opened.is_by(line) and @note is none
       :label(_, _, size) => size >= 0 and @note is none
       :label_end(_, _, _) => @note is none
-      :text | :bracket | :backslash | :command | :square(_) => true
+      :dashes(opened, count) => opened.is_by(line) and 1 <= count <= 3
+      :spaced_dashes(opened) | :front_matter(opened, _) => opened.is_by(line)
+      :text | :bracket | :backslash | :command | :square(_) | :top => true
     })
     and (if @note is some(note) { note.opened.is_by(line) and 0 <= note.brackets })
     and @section.is_sound(line)
@@ -64,9 +66,10 @@ pub spec fn weight_of_labels(labels: [Entry]) -> Int {
 // A state can't have read fewer bytes than this.
 pub spec fn State.weight(self) -> Int {
   held = match @phase {
-    :hashes(_, count) | :target(_, count, _) => count
+    :hashes(_, count) | :dashes(_, count) | :target(_, count, _) => count
     :angle(_) | :bracket | :caret(_) | :square(_) => 1
     :square_caret(_, _) | :label_end(_, _, _) => 2
+    :spaced_dashes(_) => 3
     :label(_, _, size) => size + 2
     else => 0
   }

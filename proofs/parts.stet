@@ -16,7 +16,11 @@ spec fn renumbered_phase(phase: Phase, lines_before: Int) -> Phase {
     :tag(opened, part, lead) => :tag(renumbered(opened, lines_before), part, lead)
     :comment(opened, part) => :comment(renumbered(opened, lines_before), part)
     :stopped(markup, opened) => :stopped(markup, renumbered(opened, lines_before))
+    :dashes(opened, count) => :dashes(renumbered(opened, lines_before), count)
+    :spaced_dashes(opened) => :spaced_dashes(renumbered(opened, lines_before))
+    :front_matter(opened, fence) => :front_matter(renumbered(opened, lines_before), fence)
     :text
+      | :top
       | :bracket
       | :backslash
       | :command
@@ -169,7 +173,7 @@ proof fn joining_can_wait(earlier: State, later: State, text: [u8], at: Int) {
 }
 
 proof fn joining_is_sound(earlier: State, later: State) {
-  require earlier.is_sound(), later.is_sound(), earlier.phase is :text, earlier.note is none
+  require earlier.is_sound(), later.is_sound(), earlier.phase is :text | :top, earlier.note is none
   require earlier.labelled is none
   claim joined(earlier, later).is_sound()
   claim joined(earlier, later).weight() <= earlier.weight() + later.weight()

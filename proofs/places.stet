@@ -151,9 +151,14 @@ spec fn has_right_places(text: [u8], state: State, at: Int) -> Bool {
     :caret(opened) | :square_caret(opened, _) | :stopped(:footnote, opened) =>
       is_at(text, opened, '^')
     :target(opened, _, _) | :stopped(:link_target, opened) => is_at(text, opened, '(')
+    :dashes(opened, _)
+      | :spaced_dashes(opened)
+      | :front_matter(opened, _)
+      | :stopped(:front_matter, opened) => is_at(text, opened, '-')
     :angle(opened) | :tag(opened, _, _) | :comment(opened, _) | :stopped(_, opened) =>
       is_at(text, opened, '<')
     :text
+      | :top
       | :bracket
       | :backslash
       | :command
@@ -212,6 +217,7 @@ pub spec fn opening_mark(markup: Markup) -> u8 {
     :tag | :comment => '<'
     :link_target => '('
     :footnote => '^'
+    :front_matter => '-'
   }
 }
 
