@@ -9,7 +9,8 @@ fn expect_agreement(text: [u8]) { expect scan(text) == plain.scan(text) }
 
 test "the scanners agree on each piece at every place in a block" {
   set_time_limit(120s)
-  for before in ["", "a^[", "# ", "<!--", "<a ", "<a \"", "<a b=", "<a b='", "[a](", "[^1]:"] {
+  starts = ["", "a^[", "# ", "<!--", "<a ", "<a \"", "<a b=", "<a b='", "[a](", "[^1]:", "---\n"]
+  for before in starts {
     for piece in any_pieces {
       for size in 0..140 {
         expect_agreement(concat([before, prose.bytes[..size], piece, prose]))

@@ -62,7 +62,8 @@ pub type Mode =
   | front_matter(Fence)
 
 // How much a line of front matter has had of a closing --- or ..., or `other` if it's a setting.
-pub type Fence = empty | dash | two_dashes | dot | two_dots | whole | other
+// `hash` is after a # that may begin a chapter.
+pub type Fence = empty | dash | two_dashes | dot | two_dots | whole | hash | other
 
 // How many spaces a line has had, or `other` once it can't start with a tab or four spaces.
 pub type Margin = empty | one | two | three | other
@@ -387,8 +388,12 @@ fn Machine.mode_in_comment(self, part: CommentPart, symbol: u8) -> Mode {
   }
 }
 
+// Front matter is given up at a chapter's heading. Otherwise some that lacked its closing line
+// would silently hide every chapter up to the next scene break.
 fn Machine.mode_in_front_matter(self, fence: Fence, symbol: u8) -> Mode {
   match (fence, symbol) {
+    (_, '#') if @is_line_blank => :front_matter(:hash)
+    (:hash, ' ') => :stopped(Opening { markup: :front_matter, place: @opened })
     (:whole, '\n') => :text
     (_, '\n') => :front_matter(:empty)
     (:empty, '-') => :front_matter(:dash)

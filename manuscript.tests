@@ -486,6 +486,17 @@ test "front matter with no closing line is reported at its first -" {
   }
 }
 
+test "front matter that's left open isn't closed by a scene break in a chapter" {
+  heading = each("\n# One", "# One", "  #\tOne", "# ")
+  text = "---\ntitle: x\n{heading}\na\n\n{each("---", "...")}\n\nb\n# Two"
+  expect refusal(text) == (Markup.front_matter, 1, (0, 0, 0, 0))
+}
+
+test "a # that wouldn't begin a chapter is an ordinary setting" {
+  line = each("#a", "#", "## a", "  ### a", "a: b # c", "- # a", "--- # a", "#- # a")
+  expect outline(count("---\n{line}\n---\n# One")) == [("One", 4, (1, 0, 3, 3))]
+}
+
 test "unclosed markup after front matter is placed from the top of the manuscript" {
   text = "---\na: b\n---\nc <i"
   expect refusal(text) == (Markup.tag, 4, (1, 0, 1, 1))
@@ -504,6 +515,7 @@ test "each limit in README.md is counted as it says, and so is what to write ins
     (`C:\Users`, (1, 0, 2, 2), `C:\\Users`, (1, 0, 8, 8)),
     ("# A^[b\nc] d", (2, 2, 3, 2), "# A^[b]\nc d", (3, 1, 4, 3)),
     ("![alt](x.png)", (1, 0, 4, 4), `<img src="x.png" alt="alt">`, (0, 0, 0, 0)),
+    ("---\na\n\n---\nb", (1, 0, 1, 1), "\n---\na\n\n---\nb", (4, 0, 10, 8)),
     ("&amp;", (1, 0, 5, 5), "&", (1, 0, 1, 1)),
     ("<https://example.com>", (0, 0, 0, 0), "https://example.com", (1, 0, 19, 19)),
   )

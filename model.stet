@@ -250,7 +250,9 @@ spec fn State.in_front_matter(self, opened: Spot, fence: Fence, symbol: u8) -> P
     return if fence is :whole { :text } else { :front_matter(opened, :empty) }
   }
 
+  if symbol == ' ' and fence is :hash { return :stopped(:front_matter, opened) }
   :front_matter(opened, match fence {
+    _ if symbol == '#' and @lines.is_blank => :hash
     :empty if symbol == '-' => :dash
     :empty if symbol == '.' => :dot
     :dash if symbol == '-' => :two_dashes

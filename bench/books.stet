@@ -6,6 +6,8 @@ import random
 // About the size of War and Peace, in bytes.
 pub const book_size = 3_000_000
 
+pub const front_matter = "---\ntitle: The Whale\nauthor: H. M.\nlang: en\n---\n\n"
+
 const chapter_size = book_size / 100
 const line_width = 72
 

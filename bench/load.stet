@@ -22,6 +22,7 @@ fn time_saves(name: Str, text: Str) {
 
 fn main() {
   time_saves("novel", books.novel())
+  time_saves("novel with front matter", books.front_matter + books.novel())
   time_saves("wrapped novel", books.wrapped_novel())
   time_saves("scholarly book", books.scholarly_book())
   for placement in books.Placement.all {

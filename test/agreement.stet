@@ -24,6 +24,7 @@ fn noise(seed: u64) -> List<u8> {
 
 fn main() {
   check("the novel", books.novel())
+  check("the novel with front matter", books.front_matter + books.novel())
   check("the wrapped novel", books.wrapped_novel())
   check("the scholarly book", books.scholarly_book())
   for placement in books.Placement.all {

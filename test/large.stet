@@ -40,6 +40,9 @@ fn main() {
   check("many values", "a<p" + " b = '\">'".repeat(n) + ">b", 1, counts(2, 0, 1, 2))
   check("spaces before a value", "a<i b=" + " ".repeat(n) + "'>'>b", 1, counts(1, 0, 0, 2))
   check("a long comment", "<!--" + "- <a> ".repeat(n) + "-->", 0, counts(0, 0, 0, 0))
+  check("many settings", "---\n" + "a: <b ^[c\n\n".repeat(n) + "...\nd", 1, counts(1, 0, 0, 1))
+  check("a long setting", "---\n" + "a - b".repeat(n) + "\n---", 0, counts(0, 0, 0, 0))
+  check("spaces after dashes", "---" + " ".repeat(n) + "a", 1, counts(2, 0, 1, 4))
 
   marks = List.filled_by(n, k => "# a[^{k}]\n").join("")
   notes = List.filled_by(n, k => "[^{k}]: b c\n").join("")

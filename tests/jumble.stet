@@ -40,6 +40,8 @@ pub const pieces: List<Text> = [
   ":",
   "-",
   "-->",
+  "\n---",
+  "\n...\n",
   "é",
   "à",
   "£",
@@ -132,6 +134,10 @@ pub fn manuscript(seed: u64, size: Size) -> List<u8> {
   var text = List<u8>(), rng = random.new(seed)
   longest_prose = [1, 8, 60, prose.size][rng.below(4)]
   rarity = [30, 1000, 1_000_000][rng.below(3)]
+  if rng.below(8) == 0 {
+    text.extend(["---", "---\n", "\u{feff}--- \r\n"][rng.below(3)])
+  }
+
   while text.size < size {
     match rng.below(20) {
       _ if rng.below(rarity) == 0 => text.extend(openers[rng.below(openers.size)])

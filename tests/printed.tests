@@ -210,6 +210,28 @@ test "each note's words are counted once, in the chapter that last cited it" (si
   expect report.chapters.map(chapter => chapter.counts) == chapters.map(each => counts_of(each))
 }
 
+// Front matter, with the line ending after it. Its settings are nearly markup or closing lines.
+fn any_front_matter() -> Text {
+  var lines: List<Text> = ["---" + pick(["", " ", "\t\u{a0}"])]
+  for _ in 0..Sim.below(6) {
+    start = pick(["", "  ", "a: ", " ---", "--", "----", "..", "---.", "...a", "##", "[^1]:"])
+    lines.push(
+      start + pick(["", "x<y", " ^[a", "[^1]", " <!--", "[a](", "\\", " " + any_prose().page])
+    )
+  }
+
+  lines.push(pick(["---", "..."]) + pick(["", " ", "\t\u{a0}"]))
+  pick(["", "\u{feff}"]) + lines.map(line => line + pick(["\n", "\r\n"])).join("")
+}
+
+test "front matter changes nothing in a book's report but its lines" (size: u8) {
+  front = any_front_matter()
+  (book, expected) = any_book(size % 4)
+  trace(front + book)
+  moved = expected.chapters.map(each => Chapter { ..each, line: each.line + front.count("\n") })
+  expect manuscript.count(front + book) == Report { chapters: moved, total: expected.total }
+}
+
 test "an unclosed tag or comment has the counts of the printed text before it" (size: u8) {
   (source, expected) = any_book(size % 4)
   (opener, markup) = sim.one_of([("<i ", Markup.tag), ("<!--", Markup.comment)])
