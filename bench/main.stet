@@ -65,6 +65,7 @@ fn main() {
     ("markup in every word", book(english, 1000, 1)),
     ("HTML in every word", book(html, 1000, 200)),
     ("all in a comment", "<!--{book(english, 1000, 200)}-->"),
+    ("all in front matter", "---\n{book(english, 1000, 200).replace("# ", "")}---"),
     ("nothing but markers", "a" + "*".repeat(book_size)),
     ("nothing but headings", "# A\nB\n".repeat(book_size / 6)),
     ("nothing but odd tags", "Some words <!x> ".repeat(book_size / 16)),
