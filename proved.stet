@@ -12,6 +12,7 @@ import ./plain
 import ./proofs/alike { Edit, Extra, differ_by }
 import ./proofs/closed
 import ./proofs/footnotes
+import ./proofs/front
 import ./proofs/headings
 import ./proofs/hidden
 import ./proofs/notes
@@ -21,10 +22,10 @@ import ./proofs/prose
 import ./symbols { symbol_in }
 import ./terms {
   can_have_label, chapter_at, chapter_for, characters_in, ends_blank_line, ends_comment,
-  ends_in_prose, ends_in_word, ends_tag, gives_comment_up, gives_tag_up, has_no_marks,
-  is_closed_comment, is_closed_tag, is_footnote, is_in_comment, is_in_label, is_in_note,
-  is_in_spacing_name, is_in_text, is_label, is_line_blank, labels_in, next_symbol, is_spacing_tag,
-  opens_tag, words_in,
+  ends_in_prose, ends_in_word, ends_tag, gives_comment_up, gives_tag_up, has_front_matter,
+  has_no_marks, is_closed_comment, is_closed_tag, is_footnote, is_in_comment, is_in_label,
+  is_in_note, is_in_spacing_name, is_in_text, is_label, is_line_blank, is_on_first_line, labels_in,
+  next_symbol, is_spacing_tag, opens_tag, words_in,
 }
 
 // The counts that a caller gets, whether or not some markup is unclosed.
@@ -64,7 +65,7 @@ pub spec fn counts_in(report: Report, number: Int) -> Counts {
 // In a manuscript whose only markup is emphasis, each run of characters between white space is one
 // word, whatever markers are in it, and the markers aren't characters.
 pub proof fn each_word_is_counted_once(text: Str) {
-  require has_no_marks(text, 0, text.size)
+  require has_no_marks(text, 0, text.size), not has_front_matter(text)
 
   spec total = count(text).total
   claim count(text) succeeds
@@ -72,7 +73,7 @@ pub proof fn each_word_is_counted_once(text: Str) {
   claim total.characters_without_spaces == characters_in(text, 0, text.size)
 
   prose.prose_is_followed(text, text.size)
-  places.reads_on(text, text.size)
+  front.released_reads_on(text, text.size)
   prove count(text) == report_of(text)
 }
 
@@ -225,7 +226,8 @@ pub proof fn a_mark_is_found(text: Str, opener: Size, close: Size) {
 }
 
 // After some prose, a closed tag other than a spacing one, a closed comment or an empty footnote
-// changes no count, and isn't reported as unclosed. In what would be a label, it leaves no label.
+// changes no count, and isn't reported as unclosed. In what would be a label, it leaves no label,
+// and in what would open front matter, it leaves none.
 pub proof fn closed_markup_counts_for_nothing(
   text: Str,
   without: Str,
@@ -238,6 +240,7 @@ pub proof fn closed_markup_counts_for_nothing(
 
   require text == before + markup + after, without == before + after
   require is_in_text(before, brackets), ends_in_prose(before), not is_in_label(before)
+  require not (is_on_first_line(before, before.size) and has_front_matter(without))
   require (is_closed_tag(text, before.size, close) and not is_spacing_tag(text, before.size))
     or is_closed_comment(text, before.size, close)
     or (markup == "^[]" and brackets == 0 and not is_in_note(before))
@@ -264,6 +267,7 @@ pub proof fn a_closed_tag_only_parts_words(
   require text == before + tag + after, replaced == before + stand_in + after
   require is_in_text(before, brackets), is_closed_tag(text, before.size, before.size + tag.size - 1)
   require not is_in_label(before)
+  require not (is_on_first_line(before, before.size) and has_front_matter(replaced))
   require if is_spacing_tag(text, before.size) {
     stand_in == "* " or (stand_in == " " and ends_in_prose(before))
   } else {
@@ -336,7 +340,7 @@ pub proof fn no_chapter_is_lost(text: Str, at: Size) {
 // The rules above would be empty if no manuscript met their conditions. Any prose is text that
 // markup can open after, and here's an example of each of the others.
 pub proof fn the_conditions_can_be_met(before: Str) {
-  require has_no_marks(before, 0, before.size)
+  require has_no_marks(before, 0, before.size), not has_front_matter(before)
   claim is_in_text(before, 0) and not is_in_label(before) and not is_in_note(before)
   claim ends_in_word("un") and not is_in_spacing_name("un") and ends_in_prose("a, ")
   claim is_closed_tag("a<i>", 1, 3) and is_closed_comment("<!---->", 0, 6)

@@ -1,8 +1,8 @@
 // The terms that proved.stet's rules use. Nothing here is compiled.
 //
 // Apart from those that ask what `count` would find unclosed or take for a heading, a name, a
-// label or a note, they're about the text alone, and owe nothing to the state machine. They go by
-// symbols, so they look past a byte-order mark.
+// label, a note or front matter, they're about the text alone, and owe nothing to the state
+// machine. They go by symbols, so they look past a byte-order mark.
 
 import ./flags { is_mark }
 import ./labels { latest_mark, spelling }
@@ -39,11 +39,17 @@ pub spec fn is_in_note(before: [u8]) -> Bool {
   state_at(before, before.size).settled().labelled is not none
 }
 
-// Whether markup could open at the end of this text. It isn't in a tag, a comment or a target, or
-// after a backslash. It may be in a footnote, which this many ] would close.
+// Whether `count` would be in front matter after these bytes, even on its closing line.
+pub spec fn is_in_front_matter(before: [u8]) -> Bool {
+  state_at(before, before.size).phase is :front_matter(_, _)
+}
+
+// Whether markup could open at the end of this text. It isn't in a tag, a comment, a target or
+// front matter, or after a backslash. It may be in a footnote, which this many ] would close.
 pub spec fn is_in_text(before: [u8], brackets: Int) -> Bool {
   0 <= brackets
     and is_closed(before + repeated_byte(']', brackets))
+    and not is_in_front_matter(before)
     and last_symbol(before, before.size) != '\\'
 }
 
@@ -300,4 +306,34 @@ pub spec fn chapter_at(before: [u8]) -> Int { outcome_of(before).sections.size -
 pub spec fn chapter_for(before: [u8], label: [u8]) -> Int {
   found = labels_in(before)
   latest_mark(before, found, found.size, spelling(label, 0)) else chapter_at(before)
+}
+
+pub spec fn is_on_first_line(text: [u8], at: Int) -> Bool {
+  Lines {}.after(text, 0, at).number == 1
+}
+
+// Whether the line has had this many of a mark before `end`, and nothing else.
+pub spec fn follows_marks(text: [u8], end: Int, mark: u8, size: Int) -> Bool {
+  decreases end
+
+  if end <= 0 { return size == 0 }
+  symbol = symbol_in(text, end - 1) else return follows_marks(text, end - 1, mark, size)
+  if size == 0 { return symbol == '\n' }
+  symbol == mark and follows_marks(text, end - 1, mark, size - 1)
+}
+
+// Whether the line has had three of a mark before `end`, and then only white space.
+pub spec fn follows_fence(text: [u8], end: Int, mark: u8) -> Bool {
+  if end <= 0 { return false }
+  if symbol_in(text, end - 1) is none | some(' ') { return follows_fence(text, end - 1, mark) }
+  follows_marks(text, end, mark, 3)
+}
+
+// Whether this is the line ending of a first line that opens front matter.
+pub spec fn opens_front_matter(text: [u8], at: Int) -> Bool {
+  symbol_in(text, at) is some('\n') and is_on_first_line(text, at) and follows_fence(text, at, '-')
+}
+
+pub spec fn has_front_matter(text: [u8]) -> Bool {
+  any at in 0..text.size { opens_front_matter(text, at) }
 }

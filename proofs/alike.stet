@@ -3,6 +3,8 @@
 import ../labels { credited, home_of, latest_mark, name_of }
 import ../model { Entry, Note, Outcome, Phase, Spot, State, Stretch, Sums, outcome_of }
 import ../symbols { Lines, byte_in, symbol_in }
+import ../terms { has_front_matter }
+import ./front { released }
 import ./places { reads_on, reported, state_at }
 
 // A state without its lines, its places and its sums, which are all that it never acts on.
@@ -206,38 +208,57 @@ proof fn states_stay_alike(
   }
 }
 
-proof fn the_rest_is_alike(text: [u8], at: Int, other: [u8], other_at: Int, change: Edit) {
+proof fn the_rest_is_alike(
+  text: [u8],
+  at: Int,
+  later: State,
+  other: [u8],
+  other_at: Int,
+  change: Edit,
+) {
   require 0 <= at <= text.size, 0 <= other_at <= other.size, text[at..] == other[other_at..]
-  require are_alike(state_at(text, at), state_at(other, other_at), change),
-    change.moves(at, other_at)
-  claim are_alike(state_at(text, text.size), state_at(other, other.size), change)
+  require are_alike(state_at(text, at), later, change), change.moves(at, other_at)
+  claim find_alike(outcome_of(text), later.outcome(other, other_at, 0), change)
   decreases text.size - at
 
+  reads_on(text, at)
   if at < text.size {
-    reads_on(text, at)
-    states_stay_alike(
-      state_at(text, at),
-      state_at(other, other_at),
+    symbol = symbol_in(text, at)
+    prove symbol == symbol_in(other, other_at) and text[at] == byte_in(other, other_at)
+    states_stay_alike(state_at(text, at), later, change, symbol, text[at], at, other_at)
+    the_rest_is_alike(
+      text,
+      at + 1,
+      later.read(symbol, text[at], other_at),
+      other,
+      other_at + 1,
       change,
-      symbol_in(text, at),
-      text[at],
-      at,
-      other_at,
     )
-    the_rest_is_alike(text, at + 1, other, other_at + 1, change)
+  } else {
+    settling_stays_alike(state_at(text, at), later, change)
   }
 }
 
-// If two manuscripts are in like states where the text that they share starts, they end alike.
+// Whether two manuscripts are in like states where the text that they share starts. The other may
+// be holding back dashes that turn out to be text.
+pub spec fn meet_alike(text: [u8], other: [u8], change: Edit) -> Bool {
+  (state, later) = (state_at(text, change.end), state_at(other, change.other_end))
+  are_alike(state, later, change)
+    or (not has_front_matter(other) and are_alike(state, released(later), change))
+}
+
 pub proof fn scans_are_alike(text: [u8], other: [u8], change: Edit) {
-  require change.is_between(text, other)
-  require are_alike(state_at(text, change.end), state_at(other, change.other_end), change)
+  require change.is_between(text, other), meet_alike(text, other, change)
   claim find_alike(outcome_of(text), outcome_of(other), change)
 
-  the_rest_is_alike(text, change.end, other, change.other_end, change)
-  settling_stays_alike(state_at(text, text.size), state_at(other, other.size), change)
-  reads_on(text, text.size)
-  reads_on(other, other.size)
+  later = state_at(other, change.other_end)
+  if are_alike(state_at(text, change.end), later, change) {
+    reads_on(other, change.other_end)
+    the_rest_is_alike(text, change.end, later, other, change.other_end, change)
+  } else {
+    front.released_reads_on(other, change.other_end)
+    the_rest_is_alike(text, change.end, released(later), other, change.other_end, change)
+  }
 }
 
 // Whether two manuscripts have the same marks and notes, in the same sections.
@@ -298,7 +319,7 @@ pub proof fn crediting_is_alike(
 
 pub proof fn outcomes_are_alike(text: [u8], other: [u8], change: Edit) {
   require change.is_between(text, other), not change.is_in_label, change.note_words == 0
-  require are_alike(state_at(text, change.end), state_at(other, change.other_end), change)
+  require meet_alike(text, other, change)
   claim end_alike(text, other, change.extra)
 
   scans_are_alike(text, other, change)

@@ -3,11 +3,12 @@
 import ../model { State, outcome_of }
 import ../symbols { Lines, byte_in, symbol_in }
 import ../terms {
-  ends_in_prose, is_closed_comment, is_closed_tag, is_in_label, is_in_note, is_in_text,
-  is_spacing_tag,
+  ends_in_prose, has_front_matter, is_on_first_line, is_closed_comment, is_closed_tag, is_in_label,
+  is_in_note, is_in_text, is_spacing_tag,
 }
 import ./alike { Edit, Extra, end_alike }
 import ./footnotes
+import ./front { is_at_top, released }
 import ./hidden { can_open, waiting }
 import ./places { later_text_is_unseen, reads_on, state_at }
 import ./prose
@@ -40,6 +41,7 @@ pub proof fn markup_changes_nothing(before: [u8], markup: [u8], after: [u8], bra
     or is_closed_comment(text, before.size, close)
     or (markup == "^[]" and brackets == 0 and not is_in_note(before))
   require not is_in_label(before)
+  require not (is_on_first_line(before, before.size) and has_front_matter(before + after))
 
   claim end_alike(text, before + after, Extra {})
 
@@ -49,6 +51,7 @@ pub proof fn markup_changes_nothing(before: [u8], markup: [u8], after: [u8], bra
   reads_on(before, before.size)
   hidden.phase_fits_the_text(before, before.size)
   prose.command_fits_the_text(before, before.size)
+  front.top_fits_the_text(before, before.size)
   if is_closed_tag(text, before.size, close) {
     tag_is_passed(text, before.size, close)
   } else if is_closed_comment(text, before.size, close) {
@@ -82,13 +85,16 @@ proof fn stand_in_is_passed(
   require is_in_text(before, brackets), stands_in(stand_in, before, is_spacing)
   require not is_in_label(before)
 
-  claim state_at(text, before.size + stand_in.size)
+  spec passed = state_at(text, before.size + stand_in.size)
+  claim released(passed)
     == State { ..state.settled().spaced_if(is_spacing), lines: state.lines.past('*') }
+  claim if is_at_top(passed) { stand_in == " " and is_on_first_line(before, before.size) }
 
   hidden.markup_can_open(text, before, brackets)
   later_text_is_unseen(text, before, before.size)
   reads_on(before, before.size)
   hidden.phase_fits_the_text(before, before.size)
+  front.top_fits_the_text(before, before.size)
   prove symbol_in(text, before.size) == some(stand_in[0])
   if stand_in.size == 2 { prove symbol_in(text, before.size + 1) is some(' ') }
 }
@@ -106,6 +112,7 @@ pub proof fn tag_is_like_its_stand_in(
 
   require is_in_text(before, brackets), is_closed_tag(text, before.size, close)
   require stands_in(stand_in, before, is_spacing_tag(text, before.size)), not is_in_label(before)
+  require not (is_on_first_line(before, before.size) and has_front_matter(replaced))
 
   claim end_alike(text, replaced, Extra {})
 

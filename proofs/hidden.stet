@@ -17,7 +17,7 @@ pub spec fn is_hidden(state: State) -> Bool {
 
 // Whether a < or a ^ would be taken for the start of some markup.
 pub spec fn can_open(state: State) -> Bool {
-  not is_hidden(state) and state.phase is not :backslash
+  not is_hidden(state) and state.phase is not :backslash | :front_matter(_, _)
 }
 
 // A phase that's waiting on a mark comes just after that mark.
@@ -35,6 +35,12 @@ pub spec fn fits_last_symbol(state: State, last: u8) -> Bool {
     :square(_) => last == '['
     :label(_, _, _) => model.fits_label(last)
     :label_end(_, _, _) => last == ']'
+    :top | :front_matter(_, :empty) => last == '\n'
+    :dashes(_, _) | :front_matter(_, :dash | :two_dashes) => last == '-'
+    :spaced_dashes(_) => last == ' '
+    :front_matter(_, :dot | :two_dots) => last == '.'
+    :front_matter(_, :whole) => last is '-' | '.' | ' '
+    :front_matter(_, :hash) => last == '#'
     else => true
   }
 }
@@ -64,6 +70,7 @@ pub proof fn markup_can_open(text: [u8], before: [u8], brackets: Int) {
 
   closed = before + repeated_byte(']', brackets)
   later_text_is_unseen(closed, before, before.size)
+  later_text_is_unseen(text, before, before.size)
   brackets_close_nothing_hidden(closed, before.size, closed.size)
   reads_on(closed, closed.size)
   phase_fits_the_text(before, before.size)

@@ -4,10 +4,11 @@ import ../flags { is_mark }
 import ../model { State, Stretch, Sums, outcome_of }
 import ../symbols { Lines, byte_in, symbol_in }
 import ../terms {
-  characters_in, ends_in_word, has_no_marks, is_in_command, is_in_label, is_in_spacing_name,
-  is_in_word, is_line_blank, last_symbol, words_in,
+  characters_in, ends_in_word, has_front_matter, has_no_marks, is_in_command, is_in_label,
+  is_in_spacing_name, is_in_word, is_line_blank, last_symbol, words_in,
 }
 import ./alike { Edit, Extra, end_alike, find_alike }
+import ./front { released }
 import ./hidden
 import ./places { is_cut_after, later_text_is_unseen, reads_on, state_at }
 
@@ -51,10 +52,10 @@ pub proof fn marker_changes_nothing(before: [u8], marker: u8, after: [u8]) {
 }
 
 pub proof fn prose_is_followed(text: [u8], end: Int) {
-  spec state = state_at(text, end)
+  spec state = released(state_at(text, end))
   spec sums = state.section.sums
 
-  require 0 <= end <= text.size, has_no_marks(text, 0, end)
+  require 0 <= end <= text.size, has_no_marks(text, 0, end), not has_front_matter(text)
 
   claim state.phase is :text and state.note is none and state.finished.size == 0
   claim state.labelled is none and state.labels.size == 0
@@ -65,6 +66,7 @@ pub proof fn prose_is_followed(text: [u8], end: Int) {
 
   if end > 0 {
     prose_is_followed(text, end - 1)
+    front.releasing_can_wait(text, end - 1)
     prove not is_mark(byte_in(text, end - 1))
   }
 }
