@@ -21,11 +21,11 @@ import ./proofs/places { reported }
 import ./proofs/prose
 import ./symbols { symbol_in }
 import ./terms {
-  can_have_label, chapter_at, chapter_for, characters_in, ends_blank_line, ends_comment,
-  ends_in_prose, ends_in_word, ends_tag, gives_comment_up, gives_tag_up, has_front_matter,
-  has_no_marks, is_closed_comment, is_closed_tag, is_footnote, is_in_comment, is_in_label,
-  is_in_note, is_in_spacing_name, is_in_text, is_label, is_line_blank, is_on_first_line, labels_in,
-  next_symbol, is_spacing_tag, opens_tag, words_in,
+  begins_chapter, can_have_label, chapter_at, chapter_for, characters_in, closes_front_matter,
+  ends_blank_line, ends_comment, ends_in_prose, ends_in_word, ends_tag, gives_comment_up,
+  gives_tag_up, has_front_matter, has_no_marks, has_settings, is_closed_comment, is_closed_tag,
+  is_footnote, is_in_comment, is_in_label, is_in_note, is_in_spacing_name, is_in_text, is_label,
+  is_line_blank, is_on_first_line, labels_in, next_symbol, is_spacing_tag, opens_tag, words_in,
 }
 
 // The counts that a caller gets, whether or not some markup is unclosed.
@@ -319,6 +319,32 @@ pub proof fn unclosed_has_the_counts_before_it(text: Str, unclosed: Unclosed, be
   prove unclosed.before == report_of(text)
 }
 
+// Whatever is in closed front matter, the manuscript is counted as if it were one blank line.
+pub proof fn front_matter_counts_for_nothing(text: Str, without: Str, opener: Size, close: Size) {
+  require has_settings(text, opener, close), closes_front_matter(text, close)
+  require without == "\n" + text.bytes[min(close + 1, text.size)..]
+  claim have_same_counts(report_of(text), report_of(without))
+  claim (count(text) succeeds) == (count(without) succeeds)
+
+  closed.front_matter_is_like_a_blank_line(text, opener, close, without)
+  totals_differ(reported(text), reported(without), Extra {})
+}
+
+// Front matter is reported at its first -, with nothing counted, if the manuscript ends or a
+// chapter begins before it has a closing line. `count` itself claims that the offset is of a -.
+pub proof fn unclosed_front_matter_is_noticed(text: Str, opener: Size, end: Size) {
+  require has_settings(text, opener, end), not closes_front_matter(text, end)
+  require end == text.size or begins_chapter(text, end)
+  claim count(text) fails unclosed
+    and unclosed.markup is :front_matter
+    and unclosed.line == 1
+    and (every at in 0..unclosed.offset { symbol_in(text, at) is none })
+    and unclosed.before.chapters.size == 0
+    and unclosed.before.total == Counts {}
+
+  front.front_matter_is_unclosed(text, opener, end)
+}
+
 // No markup but a comment can hide a chapter. Any other line that starts with a # and a space is
 // listed as one, or else `count` fails.
 pub proof fn no_chapter_is_lost(text: Str, at: Size) {
@@ -350,6 +376,9 @@ pub proof fn the_conditions_can_be_met(before: Str) {
   claim gives_tag_up("<i\n# ", 0, 4) and gives_tag_up("# <i\n", 2, 4)
   claim gives_comment_up("<!--<!--", 7)
   claim can_have_label("") and can_have_label("a") and is_label("[^1]", 0, 3)
+  claim has_settings("---\n...", 3, 7) and closes_front_matter("---\n...", 7)
+  claim has_settings("---\n# ", 3, 5) and begins_chapter("---\n# ", 5)
+  claim not has_front_matter("---") and not has_front_matter("\n---\n")
 
   prose.prose_is_followed(before, before.size)
   places.reads_on(before, before.size)

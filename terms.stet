@@ -337,3 +337,30 @@ pub spec fn opens_front_matter(text: [u8], at: Int) -> Bool {
 pub spec fn has_front_matter(text: [u8]) -> Bool {
   any at in 0..text.size { opens_front_matter(text, at) }
 }
+
+// Whether a line that would close front matter ends here, with a line ending or the manuscript.
+pub spec fn closes_front_matter(text: [u8], at: Int) -> Bool {
+  (at == text.size or symbol_in(text, at) is some('\n'))
+    and (follows_fence(text, at, '-') or follows_fence(text, at, '.'))
+}
+
+// Whether this is the space that makes its line a chapter's heading.
+pub spec fn begins_chapter(text: [u8], at: Int) -> Bool {
+  symbol_in(text, at) is some(' ') and follows_one_hash(text, at)
+}
+
+// Whether the line has had a single # just before `end`, with only spaces before that.
+pub spec fn follows_one_hash(text: [u8], end: Int) -> Bool {
+  if end <= 0 { return false }
+  symbol = symbol_in(text, end - 1) else return follows_one_hash(text, end - 1)
+  symbol == '#' and is_line_blank(text, end - 1)
+}
+
+// Whether front matter opens at `opener`, and has had no closing line or chapter before `end`.
+pub spec fn has_settings(text: [u8], opener: Int, end: Int) -> Bool {
+  0 <= opener < end <= text.size
+    and opens_front_matter(text, opener)
+    and every at in opener + 1..end {
+      not closes_front_matter(text, at) and not begins_chapter(text, at)
+    }
+}

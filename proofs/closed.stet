@@ -3,8 +3,8 @@
 import ../model { State, outcome_of }
 import ../symbols { Lines, byte_in, symbol_in }
 import ../terms {
-  ends_in_prose, has_front_matter, is_on_first_line, is_closed_comment, is_closed_tag, is_in_label,
-  is_in_note, is_in_text, is_spacing_tag,
+  closes_front_matter, ends_in_prose, has_front_matter, has_settings, is_on_first_line,
+  is_closed_comment, is_closed_tag, is_in_label, is_in_note, is_in_text, is_spacing_tag,
 }
 import ./alike { Edit, Extra, end_alike }
 import ./footnotes
@@ -72,6 +72,21 @@ pub spec fn stands_in(stand_in: [u8], before: [u8], is_spacing: Bool) -> Bool {
   stand_in == "* " or (stand_in == " " and ends_in_prose(before))
 }
 
+proof fn stand_in_starts(state: State, first: u8, at: Int) {
+  spec next = state.read(first, first, at)
+
+  require can_open(state), state.phase is not :square_caret(_, _) | :label(_, _, _)
+  require first == '*'
+    or (first == ' ' and not state.lines.is_blank and state.phase is not :hashes(_, _) | :margin(_))
+  require if is_at_top(state) { state == State { phase: state.phase, lines: state.lines } }
+
+  claim released(next)
+    == State { ..state.settled().spaced_if(first == ' '), lines: state.lines.past('*') }
+  claim if is_at_top(next) { is_at_top(state) and first == ' ' }
+
+  unfold state.read(first, first, at)
+}
+
 proof fn stand_in_is_passed(
   before: [u8],
   stand_in: [u8],
@@ -96,6 +111,7 @@ proof fn stand_in_is_passed(
   hidden.phase_fits_the_text(before, before.size)
   front.top_fits_the_text(before, before.size)
   prove symbol_in(text, before.size) == some(stand_in[0])
+  stand_in_starts(state, stand_in[0], before.size)
   if stand_in.size == 2 { prove symbol_in(text, before.size + 1) is some(' ') }
 }
 
@@ -123,4 +139,22 @@ pub proof fn tag_is_like_its_stand_in(
   places.labels_are_behind(before, before.size)
   change = Edit { start: before.size, end: close + 1, other_end: before.size + stand_in.size }
   alike.outcomes_are_alike(text, replaced, change)
+}
+
+pub proof fn front_matter_is_like_a_blank_line(text: [u8], opener: Int, close: Int, without: [u8]) {
+  spec end = min(close + 1, text.size)
+
+  require has_settings(text, opener, close), closes_front_matter(text, close)
+  require without == "\n" + text[end..]
+
+  claim end_alike(text, without, Extra {})
+
+  front.front_matter_is_passed(text, opener, close)
+  unfold State {}.read(some('\n'), '\n', 0)
+  prove state_at(without, 1) == State { phase: :text, lines: Lines { number: 2 } }
+  if close == text.size {
+    reads_on(without, 1)
+  } else {
+    alike.outcomes_are_alike(text, without, Edit { start: 0, end, other_end: 1 })
+  }
 }

@@ -1,9 +1,11 @@
 // Follows the model through a manuscript's first line, and through its front matter.
 
-import ../model { State, outcome_of }
+import ../machine { Fence }
+import ../model { Outcome, Spot, State, Stretch, outcome_of }
 import ../symbols { Lines, byte_in, symbol_in }
 import ../terms {
-  follows_fence, follows_marks, has_front_matter, is_on_first_line, opens_front_matter,
+  begins_chapter, closes_front_matter, follows_fence, follows_marks, follows_one_hash,
+  has_front_matter, has_settings, is_on_first_line, opens_front_matter,
 }
 import ./places { reads_on, state_at }
 
@@ -15,6 +17,10 @@ pub spec fn is_at_top(state: State) -> Bool {
 // The state with any dashes at the top taken as text.
 pub spec fn released(state: State) -> State {
   if is_at_top(state) { state.settled() } else { state }
+}
+
+pub spec fn is_first_symbol(text: [u8], place: Spot) -> Bool {
+  place.line == 1 and every at in 0..place.offset { symbol_in(text, at) is none }
 }
 
 proof fn top_is_left_for_good(state: State, symbol: u8?, byte: u8, at: Int) {
@@ -43,6 +49,14 @@ pub proof fn top_fits_the_text(text: [u8], at: Int) {
   claim if state.phase is :dashes(_, count) { 1 <= count <= 3 }
   claim if is_at_top(state) {
     state == State { phase: state.phase, lines: Lines { is_blank: state.phase is :top } }
+  }
+
+  claim if state.phase is :top {
+    every i in 0..at { symbol_in(text, i) is none }
+  }
+
+  claim if state.phase is :dashes(opened, _) | :spaced_dashes(opened) {
+    is_first_symbol(text, opened)
   }
 
   if at > 0 {
@@ -83,5 +97,72 @@ pub proof fn released_reads_on(text: [u8], at: Int) {
     releasing_can_wait(text, at)
   } else {
     reads_on(text, at)
+  }
+}
+
+spec fn fence_fits(fence: Fence, text: [u8], at: Int) -> Bool {
+  (fence is :empty) == follows_marks(text, at, '-', 0)
+    and (fence is :empty) == follows_marks(text, at, '.', 0)
+    and (fence is :dash) == follows_marks(text, at, '-', 1)
+    and (fence is :two_dashes) == follows_marks(text, at, '-', 2)
+    and (fence is :dot) == follows_marks(text, at, '.', 1)
+    and (fence is :two_dots) == follows_marks(text, at, '.', 2)
+    and (fence is :whole) == (follows_fence(text, at, '-') or follows_fence(text, at, '.'))
+    and (fence is :hash) == follows_one_hash(text, at)
+}
+
+proof fn settings_are_followed(text: [u8], opener: Int, end: Int) {
+  spec state = state_at(text, end)
+
+  require has_settings(text, opener, end)
+
+  claim state == State { phase: state.phase, lines: Lines {}.after(text, 0, end) }
+  claim state.phase is :front_matter(opened, fence)
+    and is_first_symbol(text, opened)
+    and fence_fits(fence, text, end)
+
+  decreases end - opener
+
+  if end == opener + 1 {
+    top_fits_the_text(text, opener)
+    reads_on(text, opener)
+  } else {
+    settings_are_followed(text, opener, end - 1)
+    prove not closes_front_matter(text, end - 1) and not begins_chapter(text, end - 1)
+  }
+
+  unfold state_at(text, end - 1).read(symbol_in(text, end - 1), byte_in(text, end - 1), end - 1)
+}
+
+pub proof fn front_matter_is_passed(text: [u8], opener: Int, close: Int) {
+  require has_settings(text, opener, close), closes_front_matter(text, close)
+  claim if close == text.size {
+    outcome_of(text) == Outcome { sections: [Stretch {}], labels: [], unclosed: none }
+  } else {
+    state_at(text, close + 1)
+      == State { phase: :text, lines: Lines { number: state_at(text, close + 1).lines.number } }
+  }
+
+  settings_are_followed(text, opener, close)
+  reads_on(text, close)
+  unfold state_at(text, close).read(symbol_in(text, close), byte_in(text, close), close)
+}
+
+pub proof fn front_matter_is_unclosed(text: [u8], opener: Int, end: Int) {
+  spec found = outcome_of(text)
+
+  require has_settings(text, opener, end), not closes_front_matter(text, end)
+  require end == text.size or begins_chapter(text, end)
+
+  claim found.unclosed is some((:front_matter, opened)) and is_first_symbol(text, opened)
+  claim found.sections == [Stretch {}] and found.labels.size == 0
+
+  settings_are_followed(text, opener, end)
+  if end == text.size {
+    reads_on(text, end)
+  } else {
+    unfold state_at(text, end).read(symbol_in(text, end), byte_in(text, end), end)
+    reads_on(text, end + 1)
+    model.stopping_is_final(state_at(text, end + 1), text, end + 1, 0)
   }
 }
