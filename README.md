@@ -43,6 +43,7 @@ It's spelled like Pandoc's Markdown, but this is all of it. Anything else is cou
 
 | Markup | Written | What's counted |
 |-|-|-|
+| Front matter | Settings between two `---` lines, at the very top | Nothing |
 | Chapter | `# Title`, at the start of a line | The title, as part of the body |
 | Subheading | `## Title`, with two or more `#` | The same, but it doesn't start a chapter |
 | Paragraph break | A blank line | Nothing |
@@ -76,6 +77,22 @@ Otherwise it's unclosed, and counting stops there. An unclosed footnote's own wo
 as footnote words. A heading is a paragraph of its own, which ends with its line unless a comment or a
 footnote is open there.
 
+### Front matter
+    ---
+    title: The Whale
+    ---
+
+Only the manuscript's very first line opens front matter. That line is exactly `---`, then any white
+space, then a line ending. The closing line is exactly `---` or `...`, with no indent and only white
+space after it, and may end the manuscript. Anywhere else, such a line is text.
+
+The settings may include blank and indented lines, or there may be none. They aren't reported, and a
+`<`, a `^[` or a `[^1]` in them means nothing. The text after the closing line starts a new paragraph,
+and lines and offsets are still numbered from the top of the manuscript.
+
+If there's no closing line, or a chapter's heading comes before it, `count` fails with `line 1:
+unclosed front matter`. The offset is that of the first `-`, and the counts before it have no chapters.
+
 ### Labelled notes
     The train was late.[^1]
 
@@ -106,10 +123,15 @@ first heading is listed as a chapter if it gets any of these words.
 A comment can't hold a `<!--`, and is reported as unclosed if it does. To comment out a passage that
 has a comment in it, close your comment before that one, and open another after it.
 
+Front matter can't hold a line that would start a chapter, such as the YAML comment `# draft`, even
+if it's indented. It's reported as unclosed if it does, since otherwise a forgotten closing line would
+hide every chapter up to the first scene break. Write `#draft` or `## draft` instead.
+
 These are counted differently from what a publisher may print, with no warning.
 
 | Written | How it's counted | Write instead |
 |-|-|-|
+| A scene break, `---`, on the first line | As front matter, so nothing is counted up to the next `---` or `...` line. (If there's none before a chapter or the end, it's reported as unclosed) | A blank line before it, or `\---` |
 | A reference link such as `[map][m]`, and its line `[m]: x` | All as body text | `[map](x)` |
 | A mark, `a[^1]`, with no note after it | As `a`, since the mark adds nothing | A line `[^1]: b` after the mark |
 | A note, `[^1]: b`, with no mark before it | As footnote words of the chapter where it stands | `a[^1]` before the note |
@@ -137,8 +159,8 @@ These hold for every input, of the code that `count` really runs.
 - Each labelled note that the machine finds has its words counted exactly once, as footnote words.
   They go to the chapter of the latest mark found before it with the same label, or else to the
   chapter where it stands (labels.stet).
-- Unclosed markup is reported at a `<`, a `(` or a `^`, as its kind says, with the line that this
-  mark is really on.
+- Unclosed markup is reported at a `<`, a `(`, a `^` or a `-`, as its kind says, with the line that
+  this mark is really on.
 
 These are about whole manuscripts too, and each says which (proved.stet, with its terms in terms.stet).
 
@@ -152,16 +174,22 @@ These are about whole manuscripts too, and each says which (proved.stet, with it
 | A closed tag only parts words | Whatever is in it, a closed spacing tag gives the same counts as a `*` and a space would, and any other closed tag as a `*` would, and neither makes `count` fail. (A `*` prints nothing, but its line isn't blank.) Wherever the row above applies, a spacing tag gives the same counts as a space alone | It leaves out one that follows a backslash, even an escaped one, or other unclosed markup, and one in what may be a label, since `[^a<i>]` isn't a mark |
 | An unclosed tag or comment is noticed | A comment with no `-->` before the next `<!--` or the end is reported, at its own `<`. So is a tag that has no `>` outside quotes before a `<` outside quotes, a blank line, the start or end of a heading, or the end of the manuscript | It leaves out one that follows a backslash, even an escaped one, and one that follows other unclosed markup, where the first is reported |
 | Its counts are those of the text before it | When a tag or a comment is reported, each chapter's counts and the total are those of a manuscript that ends just before its `<` | The counts that come with an unclosed target or footnote are only tested |
+| Front matter isn't counted | Whatever its settings are, closed front matter gives each chapter the same counts as one blank line in its place would, and doesn't make `count` fail | That nothing else is taken for front matter is proved where the only markup is emphasis, and otherwise only tested |
+| Unclosed front matter is noticed | If the manuscript ends or a chapter begins before the closing line, it's reported on line 1, at the first `-`, with no chapters before it | |
 | No chapter is lost without warning | Unless `count` fails, each line outside a comment that starts with `#` and a space is listed as a chapter | That no other line is listed is only tested |
 
-Text whose "only markup is emphasis" has none of `#`, `<`, `[`, `\`, `]` and `^`, even as printed marks.
+Text whose "only markup is emphasis" has none of `#`, `<`, `[`, `\`, `]` and `^`, even as printed marks,
+and a manuscript of such text has no front matter.
 The rules on closed and noticed markup go by the spacing tags' names and both kinds of quotes, as
 they're given above. They leave out a tag that starts with `<!` and no letter, such as `<!->`, and an
 opener that has a byte-order mark inside it. The rules on marks and notes leave out one that follows
-unclosed markup, or has a byte-order mark before its label or its `:`.
+unclosed markup, or has a byte-order mark before its label or its `:`. The rules on tags, comments,
+footnotes, marks and notes leave out one in front matter or on its closing line. The two on closed
+markup also leave out a first line that would open front matter without it, since `---<i>` opens none.
 
 These are proved only of each step that the state machine takes (machine.stet).
-- While a tag, a comment or a link's target is open, nothing is counted, and no mark or note is found.
+- While a tag, a comment, a link's target or front matter is open, nothing is counted, and no mark or
+  note is found.
 - While a footnote of either kind is open, nothing is counted toward the body, and no mark is found.
 - Apart from the labelled notes' words, nothing outside a `^[…]` footnote adds a footnote word.
 
@@ -186,9 +214,9 @@ The lemmas are in proofs/.
 A manuscript of over 96 KB is cut into parts, which are read on several cores (parts.stet). Each part
 is sorted into sets of bytes, a window of 4 KB at a time (flags.stet and window.stet). A run follows
 the markup in a window from mark to mark (markup.stet), looks up each tag's name (names.stet), and then
-counts the words and characters from the sets (runs.stet). Headings, labels, odd markup, a tag or a
-target of several lines, and anything unclosed are left to the state machine. The notes are matched
-with their marks at the end, by a hash table (labels.stet).
+counts the words and characters from the sets (runs.stet). Front matter, headings, labels, odd markup,
+a tag or a target of several lines, and anything unclosed are left to the state machine. The notes are
+matched with their marks at the end, by a hash table (labels.stet).
 
 These times are for 3 MB, on a Xeon server with AVX-512. bench/load.stet times the books, and
 bench/main.stet the rest.

@@ -516,6 +516,7 @@ test "each limit in README.md is counted as it says, and so is what to write ins
     ("# A^[b\nc] d", (2, 2, 3, 2), "# A^[b]\nc d", (3, 1, 4, 3)),
     ("![alt](x.png)", (1, 0, 4, 4), `<img src="x.png" alt="alt">`, (0, 0, 0, 0)),
     ("---\na\n\n---\nb", (1, 0, 1, 1), "\n---\na\n\n---\nb", (4, 0, 10, 8)),
+    ("---\na\n\n---\nb", (1, 0, 1, 1), "\\---\na\n\n---\nb", (4, 0, 10, 8)),
     ("&amp;", (1, 0, 5, 5), "&", (1, 0, 1, 1)),
     ("<https://example.com>", (0, 0, 0, 0), "https://example.com", (1, 0, 19, 19)),
   )
