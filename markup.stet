@@ -80,6 +80,8 @@ pub simd fn follow(
     // The rest of the window is in the body, or in the footnote that's open.
     invariant layout.is_open_from(from, run.is_in_footnote)
     invariant run.may_go_on(window.paragraph_ends, from, window.size)
+
+    // The run and the layout account for everything that has been passed.
     invariant setting.is_counted(run, sets_of(window), layout, from)
     decreases window.size - from
 

@@ -83,8 +83,6 @@ proof fn stand_in_starts(state: State, first: u8, at: Int) {
   claim released(next)
     == State { ..state.settled().spaced_if(first == ' '), lines: state.lines.past('*') }
   claim if is_at_top(next) { is_at_top(state) and first == ' ' }
-
-  unfold state.read(first, first, at)
 }
 
 proof fn stand_in_is_passed(
@@ -150,7 +148,6 @@ pub proof fn front_matter_is_like_a_blank_line(text: [u8], opener: Int, close: I
   claim end_alike(text, without, Extra {})
 
   front.front_matter_is_passed(text, opener, close)
-  unfold State {}.read(some('\n'), '\n', 0)
   prove state_at(without, 1) == State { phase: :text, lines: Lines { number: 2 } }
   if close == text.size {
     reads_on(without, 1)

@@ -24,14 +24,8 @@ pub spec fn is_first_symbol(text: [u8], place: Spot) -> Bool {
 }
 
 proof fn top_is_left_for_good(state: State, symbol: u8?, byte: u8, at: Int) {
-  spec next = state.read(symbol, byte, at)
-
   require not is_at_top(state)
-
-  claim not is_at_top(next)
-  claim if next.phase is :front_matter(_, _) { state.phase is :front_matter(_, _) }
-
-  unfold state.read(symbol, byte, at)
+  claim not is_at_top(state.read(symbol, byte, at))
 }
 
 pub proof fn top_fits_the_text(text: [u8], at: Int) {
@@ -80,7 +74,6 @@ pub proof fn releasing_can_wait(text: [u8], at: Int) {
   (state, symbol, byte) = (state_at(text, at), symbol_in(text, at), byte_in(text, at))
   if is_at_top(state) {
     top_fits_the_text(text, at)
-    unfold state.read(symbol, byte, at)
     unfold state.settled().read(symbol, byte, at)
   } else {
     top_is_left_for_good(state, symbol, byte, at)
@@ -145,7 +138,6 @@ pub proof fn front_matter_is_passed(text: [u8], opener: Int, close: Int) {
 
   settings_are_followed(text, opener, close)
   reads_on(text, close)
-  unfold state_at(text, close).read(symbol_in(text, close), byte_in(text, close), close)
 }
 
 pub proof fn front_matter_is_unclosed(text: [u8], opener: Int, end: Int) {
@@ -161,7 +153,6 @@ pub proof fn front_matter_is_unclosed(text: [u8], opener: Int, end: Int) {
   if end == text.size {
     reads_on(text, end)
   } else {
-    unfold state_at(text, end).read(symbol_in(text, end), byte_in(text, end), end)
     reads_on(text, end + 1)
     model.stopping_is_final(state_at(text, end + 1), text, end + 1, 0)
   }

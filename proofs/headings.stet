@@ -33,10 +33,7 @@ proof fn heading_stays(text: [u8], line: Int, start: Int, end: Int) {
   claim has_heading(state_at(text, end), line)
   decreases end - start
 
-  if start < end {
-    heading_stays(text, line, start, end - 1)
-    unfold state_at(text, end - 1).read(symbol_in(text, end - 1), byte_in(text, end - 1), end - 1)
-  }
+  if start < end { heading_stays(text, line, start, end - 1) }
 }
 
 pub proof fn heading_is_kept(text: [u8], at: Int) {

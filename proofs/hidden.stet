@@ -49,10 +49,7 @@ pub proof fn phase_fits_the_text(text: [u8], at: Int) {
   require 0 <= at
   claim fits_last_symbol(state_at(text, at), last_symbol(text, at))
 
-  if at > 0 {
-    phase_fits_the_text(text, at - 1)
-    unfold state_at(text, at - 1).read(symbol_in(text, at - 1), byte_in(text, at - 1), at - 1)
-  }
+  if at > 0 { phase_fits_the_text(text, at - 1) }
 }
 
 proof fn brackets_close_nothing_hidden(text: [u8], start: Int, end: Int) {
@@ -70,7 +67,6 @@ pub proof fn markup_can_open(text: [u8], before: [u8], brackets: Int) {
 
   closed = before + repeated_byte(']', brackets)
   later_text_is_unseen(closed, before, before.size)
-  later_text_is_unseen(text, before, before.size)
   brackets_close_nothing_hidden(closed, before.size, closed.size)
   reads_on(closed, closed.size)
   phase_fits_the_text(before, before.size)

@@ -119,8 +119,6 @@ proof fn angle_opens_or_stays(state: State, symbol: u8?, byte: u8, at: Int) {
         and next.section == state.settled().section
         and next.past_note().labels == state.settled().past_note().labels)
   }
-
-  unfold state.read(symbol, byte, at)
 }
 
 pub proof fn unclosed_has_the_sections_before_it(text: [u8], opened: Spot) {
