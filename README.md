@@ -174,12 +174,12 @@ These are about whole manuscripts too, and each says which (proved.stet, with it
 | A closed tag only parts words | Whatever is in it, a closed spacing tag gives the same counts as a `*` and a space would, and any other closed tag as a `*` would, and neither makes `count` fail. (A `*` prints nothing, but its line isn't blank.) Wherever the row above applies, a spacing tag gives the same counts as a space alone | It leaves out one that follows a backslash, even an escaped one, or other unclosed markup, and one in what may be a label, since `[^a<i>]` isn't a mark |
 | An unclosed tag or comment is noticed | A comment with no `-->` before the next `<!--` or the end is reported, at its own `<`. So is a tag that has no `>` outside quotes before a `<` outside quotes, a blank line, the start or end of a heading, or the end of the manuscript | It leaves out one that follows a backslash, even an escaped one, and one that follows other unclosed markup, where the first is reported |
 | Its counts are those of the text before it | When a tag or a comment is reported, each chapter's counts and the total are those of a manuscript that ends just before its `<` | The counts that come with an unclosed target or footnote are only tested |
-| Front matter isn't counted | Whatever its settings are, closed front matter gives each chapter the same counts as one blank line in its place would, and doesn't make `count` fail | That nothing else is taken for front matter is proved where the only markup is emphasis, and otherwise only tested |
+| Front matter isn't counted | Front matter that closes before any chapter's heading, whatever else is in it, gives each chapter the same counts as one blank line in its place would, and doesn't make `count` fail | That nothing else is taken for front matter is proved where the only markup is emphasis, and otherwise only tested |
 | Unclosed front matter is noticed | If the manuscript ends or a chapter begins before the closing line, it's reported on line 1, at the first `-`, with no chapters before it | |
 | No chapter is lost without warning | Unless `count` fails, each line outside a comment that starts with `#` and a space is listed as a chapter | That no other line is listed is only tested |
 
 Text whose "only markup is emphasis" has none of `#`, `<`, `[`, `\`, `]` and `^`, even as printed marks,
-and a manuscript of such text has no front matter.
+and doesn't start a manuscript with front matter.
 The rules on closed and noticed markup go by the spacing tags' names and both kinds of quotes, as
 they're given above. They leave out a tag that starts with `<!` and no letter, such as `<!->`, and an
 opener that has a byte-order mark inside it. The rules on marks and notes leave out one that follows
