@@ -146,10 +146,12 @@ These are counted differently from what a publisher may print, with no warning.
 | `<https://example.com>` | As nothing, since it's a tag | `https://example.com` |
 
 ## What's proved
-These hold for every input, of the code that `count` really runs.
-- The scanner that skips finds exactly the same chapters, counts, marks, notes and unclosed markup as
-  the state machine does a character at a time. That covers its windows, its runs through markup, and
-  its parts and their joins, however many there are (fast.stet).
+The markup is defined by a state machine that reads one character at a time (machine.stet). `count`
+runs a faster scanner, which skips over prose.
+
+### For every manuscript
+- Skipping changes nothing. The scanner finds exactly the same chapters, counts, marks, notes and
+  unclosed markup as the machine, however the work is shared among the cores (fast.stet).
 - `count` always finishes, and never panics, unless memory runs out. No count is negative, and a
   chapter never has more body words than characters.
 - `count` reports what the machine finds, and fails just when that's unclosed markup (manuscript.stet).
@@ -160,49 +162,58 @@ These hold for every input, of the code that `count` really runs.
   They go to the chapter of the latest mark found before it with the same label, or else to the
   chapter where it stands (labels.stet).
 - Unclosed markup is reported at a `<`, a `(`, a `^` or a `-`, as its kind says, with the line that
-  this mark is really on.
+  this character is really on.
 
-These are about whole manuscripts too, and each says which (proved.stet, with its terms in terms.stet).
+### For each kind of markup
+These rules are in proved.stet, with their terms in terms.stet. Here *plain text* has no markup but
+emphasis: it has no front matter, and none of `#`, `<`, `[`, `\`, `]` and `^`.
 
 | Rule | What's proved | Where the proof stops |
 |-|-|-|
-| A word with emphasis in it is counted once | In a manuscript whose only markup is emphasis, the body's words are the runs of characters between white space, ignoring the markers. In any other, a marker changes no count if it follows a letter, a digit or a character beyond ASCII | Beside other markup, it leaves out a marker after ASCII punctuation, after white space, or after a backslash and letters. It also leaves out one in a tag's name while that may be a spacing tag's, since `<b*r>` isn't `<br>`. For one in a label it's only about the total, since `[^a*]` isn't `[^a]` |
-| A footnote's text is only footnote words | Whatever is in a closed `^[…]` footnote, the total is what it would be with an empty one, apart from the footnote words. A footnote of one paragraph whose only markup is emphasis adds exactly its words | It's about the total, and not each chapter. The exact words are only tested for a footnote that has other markup, or follows an escaped backslash |
-| A labelled note's words go to the chapter that cites it | A line that begins with `[^label]:` starts a note. If its only markup is emphasis, its first paragraph adds exactly its words to the footnote words of the chapter given above, and changes no other count in any chapter | The exact words are only tested for later paragraphs, and for a note that has other markup. So is that the opening counts for nothing |
-| A mark is noticed | A `[^label]` in the body that doesn't start a note is found as a mark of the chapter that it stands in | It leaves out one that follows an escaped `\` or `^`. That a mark prints nothing, and that no other text in the body is taken for one, are only tested |
-| Closed markup isn't counted | A closed tag other than a spacing one, a closed comment or an empty footnote changes no count, and doesn't make `count` fail | It leaves out one that has only spaces before it on its line, or that follows `#`, `<`, `[`, `\`, `]`, `^`, a backslash and letters, or other unclosed markup. It also leaves out one in what may be a label, and a `^[]` in a labelled note, which is printed |
-| A closed tag only parts words | Whatever is in it, a closed spacing tag gives the same counts as a `*` and a space would, and any other closed tag as a `*` would, and neither makes `count` fail. (A `*` prints nothing, but its line isn't blank.) Wherever the row above applies, a spacing tag gives the same counts as a space alone | It leaves out one that follows a backslash, even an escaped one, or other unclosed markup, and one in what may be a label, since `[^a<i>]` isn't a mark |
-| An unclosed tag or comment is noticed | A comment with no `-->` before the next `<!--` or the end is reported, at its own `<`. So is a tag that has no `>` outside quotes before a `<` outside quotes, a blank line, the start or end of a heading, or the end of the manuscript | It leaves out one that follows a backslash, even an escaped one, and one that follows other unclosed markup, where the first is reported |
+| A word with emphasis in it is counted once | In a manuscript of plain text, the words and the characters without spaces are exactly right. In any other, a `*` or a `_` changes no count if it follows a letter, a digit or a character beyond ASCII that isn't white space | It leaves out a marker after an escape sequence such as `\par`, or in what may be a spacing tag's name, as in `<b*r>`. In a label it's only about the total, since `[^a*]` isn't `[^a]` |
+| A footnote's text is only footnote words | What's in a closed `^[…]` footnote changes nothing but the footnote words. One paragraph of plain text adds exactly its words | It's about the total, and not each chapter |
+| A labelled note's words go to the chapter that cites it | A line that begins with `[^label]:` starts a note. A first paragraph of plain text adds exactly its words to that chapter's footnote words, and changes no other count | It leaves out later paragraphs, and that the `[^label]:` itself counts for nothing |
+| A mark is noticed | A `[^label]` in the body that doesn't start a note is a mark of the chapter that it stands in | It leaves out one after `\^`. That a mark prints nothing, and that nothing else is taken for one, are only tested |
+| Closed markup isn't counted | Adding a closed comment, an empty footnote or a closed tag other than a spacing one changes no count, and doesn't make `count` fail | It has to come after some text on its line, and not straight after `#`, `<`, `[`, `]`, `^` or an escape sequence. It leaves out a `^[]` in a footnote of either kind, which is printed |
+| A closed tag only parts words | Even at the start of a line, a closed tag counts as a `*` does, which prints nothing but keeps its line from being blank. A spacing tag also adds white space. Neither makes `count` fail | |
+| An unclosed tag or comment is noticed | It's reported at its own `<` if it doesn't close where "The markup" says that it has to | Any `>` or `-->` that comes in time closes it, even one that you meant as text |
 | Its counts are those of the text before it | When a tag or a comment is reported, each chapter's counts and the total are those of a manuscript that ends just before its `<` | The counts that come with an unclosed target or footnote are only tested |
-| Front matter isn't counted | Front matter that closes before any chapter's heading, whatever else is in it, gives each chapter the same counts as one blank line in its place would, and doesn't make `count` fail | That nothing else is taken for front matter is proved where the only markup is emphasis, and otherwise only tested |
-| Unclosed front matter is noticed | If the manuscript ends or a chapter begins before the closing line, it's reported on line 1, at the first `-`, with no chapters before it | |
-| No chapter is lost without warning | Unless `count` fails, each line outside a comment that starts with `#` and a space is listed as a chapter | That no other line is listed is only tested |
+| Front matter isn't counted | If it closes before any chapter's heading, it counts as one blank line would, and doesn't make `count` fail | That nothing else is taken for front matter is proved only for plain text |
+| Unclosed front matter is noticed | If the manuscript ends or a chapter begins before the closing line, it's reported on line 1, at the first `-`, with no chapters before it | A scene break before the first chapter is taken for the closing line. So if you forget that line, a prologue can go uncounted with no warning |
+| No chapter outside a comment is lost without warning | Unless `count` fails, each line outside a comment that starts with `#` and a space is listed as a chapter | If you leave a comment open, a later `-->` in your prose closes it, and hides the chapters between with no warning. That no other line is listed is only tested |
 
-Text whose "only markup is emphasis" has none of `#`, `<`, `[`, `\`, `]` and `^`, even as printed marks,
-and doesn't start a manuscript with front matter.
-The rules on closed and noticed markup go by the spacing tags' names and both kinds of quotes, as
-they're given above. They leave out a tag that starts with `<!` and no letter, such as `<!->`, and an
-opener that has a byte-order mark inside it. The rules on marks and notes leave out one that follows
-unclosed markup, or has a byte-order mark before its label or its `:`. The rules on tags, comments,
-footnotes, marks and notes leave out one in front matter or on its closing line. The two on closed
-markup also leave out a first line that would open front matter without it, since `---<i>` opens none.
+Several of these rules share some gaps.
+- Where a rule depends on being in a comment, a footnote, a label or a heading, it goes by what `count`
+  takes for one. That nothing else is taken for a comment, for example, is only tested.
+- The rules on tags, comments, footnotes, marks and notes leave out one that:
+  - comes straight after a backslash, even an escaped one
+  - follows other unclosed markup, since only the first is reported
+  - is in front matter or on its closing line
+  - has a byte-order mark in its opening characters, or is a tag that starts with `<!` and no letter.
+- The two rules on closed markup don't apply in what may be a label, or on a line that would otherwise
+  open front matter. `[^a<i>]` isn't a mark, and `---<i>` opens nothing.
 
-These are proved only of each step that the state machine takes (machine.stet).
+### For each step of the machine
+These go by what the machine takes to be open, and don't say that it opens or closes in the right place.
 - While a tag, a comment, a link's target or front matter is open, nothing is counted, and no mark or
   note is found.
 - While a footnote of either kind is open, nothing is counted toward the body, and no mark is found.
 - Apart from the labelled notes' words, nothing outside a `^[…]` footnote adds a footnote word.
 
+### If you change the markup
 Both scanners are proved to find the outcome of one model, in model.stet. So a change to the markup
 has to be made in the machine, in the model, and in the runs if it's to a form that they follow. All
 three take the spacing tags' names from names.stet, which is proved to match the list in terms.stet.
 The lemmas are in proofs/.
 
 ## What's only tested
-- The rest of the table of markup: where a subheading, a link or an escape sequence starts and ends,
-  where a heading or a labelled note ends, which `]` ends a footnote that holds other markup, that an
-  unclosed target or footnote is noticed, and how many spaces are counted. There are examples of each
-  rule, and random manuscripts are compared with a separate count of the text that they print.
+- The rest of the table of markup. There are examples of each rule, and random manuscripts are compared
+  with a separate count of the text that they print. That covers:
+  - that the text of a link or a heading is counted, and what an escape sequence prints
+  - how many spaces are counted, and the words of a footnote that isn't plain text
+  - where a subheading, a link or an escape sequence starts and ends, where a heading or a labelled
+    note ends, and which `]` ends a footnote that holds other markup
+  - that an unclosed target or footnote is noticed.
 - Which characters are white space, and where a character starts. The proofs take those from
   symbols.stet, which is tried on all of Unicode.
 - That the built program agrees with its source, since a proof doesn't see vector instructions or
