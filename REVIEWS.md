@@ -45,3 +45,58 @@ a line ending. All but the first happen with no warning.
    has a chapter `list`, with the rest of the note as its 2 body words.
 7. **Speech in angle brackets is dropped as a tag.** `<<Bonjour mon ami>> dit-il` has 2 words and not 4.
    It's the limit that README.md shows as `x<y and y>z`.
+
+## 2027-01-07, of 03c794c
+**No bug found.** This review looked where the one above didn't.
+
+### What was tried
+- Other builds. A small library around `count` gave the same chapters, titles, lines, counts and
+  unclosed places as JavaScript, as Wasm, and from Python with and without AVX-512, on 12,000 random
+  manuscripts (126 MB). A 3 MB book took about 70 ms as JavaScript, and 13 ms as Wasm.
+- A caller in C, with 36,000 manuscripts placed against unreadable memory at either end, 16 threads
+  with small stacks, and a fork while they were counting. None crashed or gave another count.
+- An editor that stays open. Memory stayed level over 200,000 counts, half of them failures, and the
+  idle threads used next to no processor time. A count that's stopped by a task's limit doesn't spoil
+  the next one.
+- 872 real documents: manuals, READMEs and licences. Their 29,898 plain paragraphs matched a simple
+  split at white space. Their counts didn't change with the line endings, a byte-order mark or front
+  matter. Of the 846 with nothing unclosed, those that don't start with `---` had the expected
+  chapters, and added up when joined in 30 orders. The other 26 were reported as having an unclosed tag.
+- About 60 cases by hand, mostly writers' habits and what other programs export, and the demo on odd
+  titles, a folder and a full disk.
+- README.md's times and its memory for each label, and `stet release`, which passes.
+
+### For the owner to decide
+Each of these follows the rules in README.md, and none is in its table of limits. All happen with no
+warning. The worst are first, `⏎` is a line ending, and `·` is a space at the end of a line.
+
+1. **A scene break written with `#` can start a chapter.** `# One⏎a b⏎⏎# # #⏎⏎c d` has a second
+   chapter, `# #`, which takes the rest of `One`. A lone `#`, the usual scene break in a submitted
+   manuscript, is a word, but `#·` starts a chapter with an empty title. So a space that can't be seen
+   changes the chapters.
+2. **Each line of a block quotation adds a word.** `> one two⏎> three four⏎>⏎> five` has 9 words, and
+   prints 5. So does each `- ` in a list. `# One {#one .unnumbered}` adds 2, and what's between
+   `<style>` and `</style>` is counted too. README.md says that anything else is text, but also that the
+   markup is spelled like Pandoc's, and its limits list rarer forms than these.
+3. **A bracket with no partner moves words between a footnote and the body.**
+   `a^[On (0, 1] it is flat.] b` has 5 body words and 3 footnote words, and the writer meant 2 and 6.
+   `a^[On [0, 1) it is flat.] Body on (0, 1] too.` has 2 and 10, for 6 and 6. Writing `\[` and `\]`
+   avoids it.
+4. **A comment can turn a labelled note into body text.**
+   `a[^1]⏎⏎[^1]: One.⏎⏎<!-- c -->⏎⏎    Two more words.` has 4 body words and 1 footnote word, and
+   without the comment it has 1 and 4. `a[^1]⏎⏎<!-- x -->[^1]: b c d` has no footnote words, and nor
+   does a note written `[^1] : b`, as French spacing would have it, or `> [^1]: b`, in a quotation.
+5. **A note that's put before its mark goes to an earlier chapter, if labels start again from 1.**
+   `# A⏎a[^1]⏎⏎[^1]: one⏎⏎# B⏎[^1]: two words⏎⏎b[^1]` gives `A` 3 footnote words and `B` none, for 1
+   and 2.
+6. **Text whose paragraphs end with U+2029 is all one line,** as it is with U+2028. Some editors hand
+   over their text that way. With either for each `⏎`, `# One⏎a b⏎# Two⏎c` is one chapter, whose title
+   is the whole manuscript.
+7. **The demo counts UTF-16 that has no byte-order mark, if it's all ASCII.** `# One⏎a b c⏎# Two⏎d e`
+   then has one untitled chapter, with 42 characters and not 14.
+8. **A title keeps a byte-order mark.** `#`, a byte-order mark and ` One` has the right counts, but its
+   title is that mark, a space and `One`. NOTES.md says that one isn't a character, wherever it is.
+
+README.md's times are those of counts made back to back. With a pause of 0.1 s before each, as between
+saves, the novel's median was 0.6 ms and not 0.15, and that of the book with 4,000 labelled notes was
+2.7 ms and not 1.8. On one core that book took 5 ms, so rule 10 in NOTES.md holds with little to spare.
