@@ -281,6 +281,17 @@ test "a # that doesn't begin a heading is printed" {
   expect outline(count("a # b\n#1\n###\r\n\\# c\n#")) == [("(none)", 1, (8, 0, 18, 11))]
 }
 
+test "a line of nothing but # marks and white space isn't a heading" {
+  expect outline(count("# One\na b\n\n# # #\n\nc d")) == [("One", 1, (8, 0, 14, 10))]
+  expect outline(count("# One\na b\n\n# \n\nc d")) == [("One", 1, (6, 0, 10, 8))]
+  expect outline(count("# # x\na")) == [("# x", 1, (3, 0, 4, 3))]
+}
+
+test "a line of # marks doesn't end a footnote or front matter" {
+  expect numbers("a^[b\n# #\nc]") == (1, 4, 1, 1)
+  expect numbers("---\n# #\n---\na") == (1, 0, 1, 1)
+}
+
 test "a heading in a comment isn't a chapter" {
   expect outline(count("# A\n<!--\n# B\n-->\nb")) == [("A", 1, (2, 0, 2, 2))]
 }
