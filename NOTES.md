@@ -1,12 +1,5 @@
 # Notes
 
-## Open questions about the spec
-- Should front matter be able to hold a line such as `# a YAML comment`? Its settings aren't meant to
-  be checked, but that line can't be told from the first chapter after front matter that was left
-  open, which a later scene break would close. Rule 7 forbids losing that chapter silently, so for now
-  such a line makes the count fail with unclosed front matter. Allowing it would need an exception to
-  rule 7.
-
 ## Rules that must always hold
 1. Skipping over prose never changes my counts: they're exactly those of reading one character at a
    time.
@@ -46,6 +39,8 @@
 - Front matter has to close before any line that would start a chapter, even an indented one. `#x` and
   `## x` are ordinary settings.
 - A heading may be indented, and needs a space after its `#`.
+- Anything but `#` and white space makes a title, even if it prints nothing or is left unclosed. So
+  `# *` and `# <i` start chapters, and their `#` isn't counted.
 - A chapter's title is the rest of its heading's line, trimmed, with any markup left in.
 - The text before the first heading is listed only if it has something to count, so an empty
   manuscript has no chapters.

@@ -58,6 +58,10 @@ It's spelled like Pandoc's Markdown, but this is all of it. Anything else is cou
 | Escape sequence | `\*`, `\<`, `\\`, or `\` and any other mark | The mark, and not the backslash |
 | | `\newpage`, or `\` and any other ASCII letters | Nothing |
 
+A chapter needs a title, and so does a subheading. A line of nothing but `#` marks and white space,
+such as the scene break `# # #`, is text. It doesn't end a paragraph, a note, a tag, a target or front
+matter.
+
 A word is a run of printed characters between white space, and a character is a Unicode code point.
 The white space between two words of a paragraph counts as one space, even if it's a line break. Both
 counts of characters are of the body alone, and leave out the footnotes.

@@ -3,7 +3,7 @@
 part proofs/machine
 
 import ./counts { Counts }
-import ./model { Entry, Note, Outcome, Phase, Spot, State, Stretch, Sums, max_size }
+import ./model { Entry, Note, Outcome, Phase, Row, Spot, State, Stretch, Sums, max_size }
 import ./names { Name }
 import ./symbols { Lines }
 
@@ -37,10 +37,11 @@ pub data Footnote { opened: Place, body: Flow }
 
 pub type Mode =
   | text
-  | angle        // After a <, which may open a tag
-  | bracket      // After a ] that ends a link's text if a ( comes next
-  | caret        // After a ^, which may open a footnote
-  | hashes(Int)  // After this many # at the start of a line, which may begin a heading
+  | angle                  // After a <, which may open a tag
+  | bracket                // After a ] that ends a link's text if a ( comes next
+  | caret                  // After a ^, which may open a footnote
+  | hashes(Int)            // After this many # at the start of a line, which may begin a heading
+  | spaced_hashes(Hashes)  // After those and a space, which begin one if a title follows
   | backslash
   | command            // In the name of an escape sequence such as \newpage
   | target(Int, Lead)  // In a link's target, with this many of its own parentheses open
@@ -61,15 +62,20 @@ pub type Mode =
   | spaced_dashes  // After --- and some white space
   | front_matter(Fence)
 
+// A line that has had only # marks and white space. `level` marks came before its first space, and
+// the rest are counted here until it's known whether they're in a title.
+pub data Hashes { level: Int, words: Int = 0, marks: Int = 0, is_in_word: Bool = false }
+
 // How much a line of front matter has had of a closing --- or ..., or `other` if it's a setting.
-// `hash` is after a # that may begin a chapter.
-pub type Fence = empty | dash | two_dashes | dot | two_dots | whole | hash | other
+// `hash` is after a # that may begin a chapter, and `spaced_hash` lacks only that chapter's title.
+pub type Fence = empty | dash | two_dashes | dot | two_dots | whole | hash | spaced_hash | other
 
 // How many spaces a line has had, or `other` once it can't start with a tab or four spaces.
 pub type Margin = empty | one | two | three | other
 
-// Whether a line of a tag or a target has had just the # that may begin a heading.
-pub type Lead = hashes | other
+// Whether a line of a tag or a target has had just the # that may begin a heading, or all of a
+// heading but its title.
+pub type Lead = hashes | spaced_hashes | other
 
 // A tag that has only had <! or <!- may yet turn out to be a comment. Its name is followed for as
 // long as it may be a spacing tag's. `equals` is after an = and any white space, outside quotes.
@@ -137,7 +143,7 @@ pub inline fn Machine.step(edit self, symbol: u8, byte: u8, offset: Size) {
   claim if was.labelled is some(note) {
     (@labels == was.labels and @section == was.section and @finished == was.finished)
       or (@labels == was.labels + [note]
-        and (was.mode is :margin(_) | :hashes(_) | :label_end(true, _)))
+        and (was.mode is :margin(_) | :spaced_hashes(_) | :label_end(true, _)))
   }
 
   // Nothing outside a footnote adds a footnote word to a section.
@@ -153,6 +159,7 @@ pub inline fn Machine.step(edit self, symbol: u8, byte: u8, offset: Size) {
 
   if @mode is :stopped(_) { return }
 
+  if @mode is :spaced_hashes(hashes) and makes_title(symbol) { @begin_heading(hashes) }
   if not @read_markup(symbol, byte, offset) {
     @settle()
     @read_text(symbol, offset)
@@ -195,6 +202,7 @@ fn Machine.unclosed(self) -> Opening? {
       | :bracket
       | :caret
       | :hashes(_)
+      | :spaced_hashes(_)
       | :backslash
       | :command
       | :margin(_)
@@ -240,7 +248,8 @@ inline fn Machine.read_markup(edit self, symbol: u8, byte: u8, offset: Size) -> 
       @open(:target(0, :other), offset)
     }
     :hashes(level) if symbol == '#' => @mode = :hashes(level + 1)
-    :hashes(level) if symbol == ' ' => @begin_heading(level)
+    :hashes(level) if symbol == ' ' => @mode = :spaced_hashes(Hashes { level })
+    :spaced_hashes(hashes) if symbol is '#' | ' ' => @mode = :spaced_hashes(hashes.after(symbol))
     :target(depth, lead) => @mode = @mode_in_target(depth, lead, symbol)
     :tag(part, lead) => {
       // The space needn't wait for the >, since nothing is counted after an unclosed tag.
@@ -255,6 +264,7 @@ inline fn Machine.read_markup(edit self, symbol: u8, byte: u8, offset: Size) -> 
     :dashes(3) | :spaced_dashes if symbol == ' ' => @mode = :spaced_dashes
     :dashes(3) | :spaced_dashes if symbol == '\n' => @mode = :front_matter(:empty)
     :front_matter(fence) => @mode = @mode_in_front_matter(fence, symbol)
+    :stopped(_) => {}
     else => return false
   }
 
@@ -312,17 +322,28 @@ table in_margin(margin: Margin, byte: u8) -> Mode {
   _      | _    => :margin(:other)
 }
 
+// A line of nothing but # marks and white space is a scene break, and not a heading.
+inline fn makes_title(symbol: u8) -> Bool { symbol is not '#' | ' ' | '\n' }
+
+fn Hashes.after(self, symbol: u8) -> Hashes {
+  if symbol == ' ' { return Hashes { ..self, is_in_word: false } }
+  Hashes { ..self, words: @words + Int(not @is_in_word), marks: @marks + 1, is_in_word: true }
+}
+
 // A heading is a paragraph of its own, and one with a single # begins a chapter.
-fn Machine.begin_heading(edit self, level: Int) {
+fn Machine.begin_heading(edit self, hashes: Hashes) {
   @mode = :text
   @end_note()
   @end_paragraph()
   if @mode is :stopped(_) { return }
 
   @is_in_heading = true
-  if level == 1 {
+  if hashes.level == 1 {
     @finished.push(replace(edit @section, Section { heading: @opened }))
   }
+
+  if hashes.words > 0 { @print_words(hashes.words, hashes.marks) }
+  if not hashes.is_in_word { @space() }
 }
 
 // Whether the line that's being read will end its paragraph, if it has no more in it.
@@ -332,11 +353,15 @@ fn Machine.is_on_last_line(self) -> Bool {
 
 // Whether a symbol in a tag or a target shows that its paragraph is over.
 fn Machine.leaves_paragraph(self, lead: Lead, symbol: u8) -> Bool {
-  (symbol == '\n' and @is_on_last_line()) or (symbol == ' ' and lead is :hashes)
+  (symbol == '\n' and @is_on_last_line()) or (lead is :spaced_hashes and makes_title(symbol))
 }
 
 fn Machine.lead_after(self, lead: Lead, symbol: u8) -> Lead {
-  if symbol == '#' and (@is_line_blank or lead is :hashes) { :hashes } else { :other }
+  match symbol {
+    '#' => if @is_line_blank { :hashes } else { lead }
+    ' ' if lead is not :other => :spaced_hashes
+    else => :other
+  }
 }
 
 fn Machine.mode_in_target(self, depth: Int, lead: Lead, symbol: u8) -> Mode {
@@ -359,7 +384,7 @@ fn Machine.mode_in_tag(self, part: TagPart, lead: Lead, symbol: u8) -> Mode {
     (:double_quoted | :single_quoted, _) => :tag(part, @lead_after(lead, symbol))
     (_, '"') => :tag(:double_quoted, :other)
     (:equals, '\'') => :tag(:single_quoted, :other)
-    (_, '=') | (:equals, ' ' | '\n') => :tag(:equals, :other)
+    (_, '=') | (:equals, ' ' | '\n') => :tag(:equals, @lead_after(lead, symbol))
     (_, '<') => unclosed
     (_, '>') => :text
     (:bang, '-') => :tag(:bang_dash, :other)
@@ -393,7 +418,9 @@ fn Machine.mode_in_comment(self, part: CommentPart, symbol: u8) -> Mode {
 fn Machine.mode_in_front_matter(self, fence: Fence, symbol: u8) -> Mode {
   match (fence, symbol) {
     (_, '#') if @is_line_blank => :front_matter(:hash)
-    (:hash, ' ') => :stopped(Opening { markup: :front_matter, place: @opened })
+    (:hash, ' ') | (:spaced_hash, '#' | ' ') => :front_matter(:spaced_hash)
+    (:spaced_hash, _) if makes_title(symbol) =>
+      :stopped(Opening { markup: :front_matter, place: @opened })
     (:whole, '\n') => :text
     (_, '\n') => :front_matter(:empty)
     (:empty, '-') => :front_matter(:dash)
@@ -417,13 +444,10 @@ pub fn Machine.settle(edit self) {
     } else {
       @print()
     }
-    :hashes(count) | :dashes(count) => {
-      @print()
-      @add(characters: count - 1)
-    }
+    :hashes(count) | :dashes(count) => @print_words(1, count)
+    :spaced_hashes(hashes) => @print_words(1 + hashes.words, hashes.level + hashes.marks)
     :spaced_dashes => {
-      @print()
-      @add(characters: 2)
+      @print_words(1, 3)
       @space()
     }
     :margin(_) => @end_note()
@@ -432,6 +456,12 @@ pub fn Machine.settle(edit self) {
   }
 
   @mode = :text
+}
+
+// Prints one or more words of a line, which have this many characters in all.
+fn Machine.print_words(edit self, words: Int, characters: Int) {
+  @print()
+  @add(words: words - 1, spaces: words - 1, characters: characters - 1)
 }
 
 // Prints a [^ and this many more characters.

@@ -273,7 +273,7 @@ test "each chapter is counted by itself, with its heading" {
 test "text before the first heading is a chapter only if it prints something" {
   expect outline(count("For Ann\n# A")) == [("(none)", 1, (2, 0, 7, 6)), ("A", 2, (1, 0, 1, 1))]
   expect outline(count("<!-- draft -->\n# A")) == [("A", 2, (1, 0, 1, 1))]
-  expect outline(count("\u{feff}# A\n# ")) == [("A", 1, (1, 0, 1, 1)), ("", 2, (0, 0, 0, 0))]
+  expect outline(count("\u{feff}# A\n# *")) == [("A", 1, (1, 0, 1, 1)), ("*", 2, (0, 0, 0, 0))]
   expect count("").chapters.is_empty()
 }
 
@@ -290,6 +290,27 @@ test "a line of nothing but # marks and white space isn't a heading" {
 test "a line of # marks doesn't end a footnote or front matter" {
   expect numbers("a^[b\n# #\nc]") == (1, 4, 1, 1)
   expect numbers("---\n# #\n---\na") == (1, 0, 1, 1)
+}
+
+test "a title may start with # marks" {
+  expect outline(count("a\n#  ## #b c"))
+    == [("(none)", 1, (1, 0, 1, 1)), ("## #b c", 2, (3, 0, 7, 5))]
+  expect numbers("[^1]: a\n## # b\nc") == (3, 1, 4, 3)
+  expect refusal("a^[b\n# # c]") == (Markup.footnote, 1, (1, 1, 1, 1))
+}
+
+test "what would close some markup is a title too, so its chapter isn't lost" {
+  (opener, closer, markup) =
+    each(("b<i", ">", Markup.tag), ("[b](", ")", Markup.link_target), ("b^[", "]", Markup.footnote))
+  expect refusal("{opener}\n{each("# ", "# # ", "## #")}{closer}") == (markup, 1, (1, 0, 1, 1))
+}
+
+test "a heading is one even if its title starts with unclosed markup" {
+  text = "a\n# {each("<i", "<!--")}"
+  expect count(text) fails Unclosed { line: 2, offset: 4, .. }
+  _ = count(text) catch unclosed {
+    expect outline(unclosed.before) == [("(none)", 1, (1, 0, 1, 1)), (text[4..], 2, (0, 0, 0, 0))]
+  }
 }
 
 test "a heading in a comment isn't a chapter" {
@@ -498,13 +519,14 @@ test "front matter with no closing line is reported at its first -" {
 }
 
 test "front matter that's left open isn't closed by a scene break in a chapter" {
-  heading = each("\n# One", "# One", "  #\tOne", "# ")
+  heading = each("\n# One", "# One", "  #\tOne", "# # *")
   text = "---\ntitle: x\n{heading}\na\n\n{each("---", "...")}\n\nb\n# Two"
   expect refusal(text) == (Markup.front_matter, 1, (0, 0, 0, 0))
 }
 
 test "a # that wouldn't begin a chapter is an ordinary setting" {
-  line = each("#a", "#", "## a", "  ### a", "a: b # c", "- # a", "--- # a", "#- # a")
+  line =
+    each("#a", "#", "# ", "## a", "## # a", "  ### a", "a: b # c", "- # a", "--- # a", "#- # a")
   expect outline(count("---\n{line}\n---\n# One")) == [("One", 4, (1, 0, 3, 3))]
 }
 

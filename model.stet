@@ -19,6 +19,9 @@ pub spec data Stretch { heading: Spot? = none, sums: Sums = Sums {} }
 pub spec data Entry { role: Role, start: Int, end: Int, section: Int, words: Int = 0 }
 pub spec data Outcome { sections: List<Stretch>, labels: List<Entry>, unclosed: (Markup, Spot)? }
 
+// This stands for a Hashes.
+pub spec data Row { level: Int, words: Int = 0, marks: Int = 0, is_in_word: Bool = false }
+
 // A Mode, with the place where its markup opened.
 pub spec type Phase =
   | text
@@ -26,6 +29,7 @@ pub spec type Phase =
   | bracket
   | caret(Spot)
   | hashes(Spot, Int)
+  | spaced_hashes(Spot, Row)
   | backslash
   | command
   | target(Spot, Int, Lead)
@@ -97,13 +101,23 @@ pub spec fn State.read(self, symbol: u8?, byte: u8, offset: Int) -> State {
   if @phase is :stopped(_, _) { return self }
 
   here = Spot { line: @lines.number, offset }
-  next = if @continues(seen) {
-    @in_markup(seen, byte, here)
+  ready = @titled(seen)
+  next = if ready.continues(seen) {
+    ready.in_markup(seen, byte, here)
   } else {
-    @settled().in_text(seen, here)
+    ready.settled().in_text(seen, here)
   }
 
   State { ..next, lines: @lines.past(seen) }
+}
+
+// The state in which a symbol is read, if it may show that its line is a heading.
+pub spec fn State.titled(self, symbol: u8) -> State {
+  if @phase is :spaced_hashes(opened, row) and symbol is not '#' | ' ' | '\n' {
+    return @in_phase(:text).past_note().in_heading(opened, row)
+  }
+
+  self
 }
 
 // Whether a symbol belongs to the markup that's being read.
@@ -113,7 +127,7 @@ pub spec fn State.continues(self, symbol: u8) -> Bool {
     :angle(_) => symbol.is_letter() or symbol is '!' | '/' | '?'
     :bracket => symbol == '('
     :caret(_) => symbol == '['
-    :hashes(_, _) => symbol is '#' | ' '
+    :hashes(_, _) | :spaced_hashes(_, _) => symbol is '#' | ' '
     :backslash => symbol is not ' ' | '\n'
     :command => symbol.is_letter()
     :target(_, _, _) | :tag(_, _, _) | :comment(_, _) | :stopped(_, _) => true
@@ -138,7 +152,13 @@ pub spec fn State.in_markup(self, symbol: u8, byte: u8, here: Spot) -> State {
     :bracket => @with_characters(-1).in_phase(:target(here, 0, :other))
     :caret(opened) => State { ..self, phase: :text, note: Note { opened } }
     :hashes(opened, level) if symbol == '#' => @in_phase(:hashes(opened, level + 1))
-    :hashes(opened, level) => @in_phase(:text).past_note().in_heading(opened, level)
+    :hashes(opened, level) => @in_phase(:spaced_hashes(opened, Row { level }))
+    :spaced_hashes(opened, row) => @in_phase(:spaced_hashes(opened, Row {
+      level: row.level,
+      words: row.words + Int(symbol == '#' and not row.is_in_word),
+      marks: row.marks + Int(symbol == '#'),
+      is_in_word: symbol == '#',
+    }))
     :backslash | :command if symbol.is_letter() => @in_phase(:command)
     :backslash => @printed().in_phase(:text)
     :target(opened, depth, lead) =>
@@ -178,8 +198,10 @@ pub spec fn State.in_markup(self, symbol: u8, byte: u8, here: Spot) -> State {
 spec fn State.lead_past(self, lead: Lead, symbol: u8) -> Lead? {
   match symbol {
     '\n' if @lines.is_blank or (@is_in_heading and @note is none) => none
-    ' ' if lead is :hashes => none
-    '#' if @lines.is_blank or lead is :hashes => Lead.hashes
+    '\n' => Lead.other
+    ' ' => if lead is :other { Lead.other } else { Lead.spaced_hashes }
+    '#' => if @lines.is_blank { Lead.hashes } else { lead }
+    _ if lead is :spaced_hashes => none
     else => Lead.other
   }
 }
@@ -250,9 +272,11 @@ spec fn State.in_front_matter(self, opened: Spot, fence: Fence, symbol: u8) -> P
     return if fence is :whole { :text } else { :front_matter(opened, :empty) }
   }
 
-  if symbol == ' ' and fence is :hash { return :stopped(:front_matter, opened) }
+  if symbol is not '#' | ' ' and fence is :spaced_hash { return :stopped(:front_matter, opened) }
   :front_matter(opened, match fence {
     _ if symbol == '#' and @lines.is_blank => :hash
+    :hash if symbol == ' ' => :spaced_hash
+    :spaced_hash => :spaced_hash
     :empty if symbol == '-' => :dash
     :empty if symbol == '.' => :dot
     :dash if symbol == '-' => :two_dashes
@@ -284,12 +308,18 @@ pub spec fn State.past_note(self) -> State {
   State { ..self, labelled: none, labels: @labels + [labelled] }
 }
 
-spec fn State.in_heading(self, opened: Spot, level: Int) -> State {
+spec fn State.in_heading(self, opened: Spot, row: Row) -> State {
   if @note is not none { return @past_paragraph() }
 
   heading = State { ..@past_paragraph(), is_in_heading: true }
-  if level != 1 { return heading }
-  State { ..heading, section: Stretch { heading: opened }, finished: @finished + [@section] }
+  begun = if row.level == 1 {
+    State { ..heading, section: Stretch { heading: opened }, finished: @finished + [@section] }
+  } else {
+    heading
+  }
+
+  if row.words <= 0 { return begun }
+  begun.with_words(row.words, row.marks).spaced_if(not row.is_in_word)
 }
 
 pub spec fn State.in_text(self, symbol: u8, here: Spot) -> State {
@@ -322,6 +352,7 @@ pub spec fn State.settled(self) -> State {
       labels: @labels + [@entry(:mark, start, end)],
     }
     :hashes(_, count) | :dashes(_, count) => @printed().with_characters(count - 1).in_phase(:text)
+    :spaced_hashes(_, row) => @with_words(1 + row.words, row.level + row.marks).in_phase(:text)
     :spaced_dashes(_) => @printed().with_characters(2).spaced().in_phase(:text)
     :margin(_) => @past_note().in_phase(:text)
     :backslash | :command | :top => @in_phase(:text)
@@ -357,6 +388,17 @@ pub spec fn State.printed(self) -> State {
 
   added = Sums { words: Int(@gap is not :nothing), spaces: Int(@gap is :space), characters: 1 }
   State { ..@with_more(added), gap: :nothing }
+}
+
+// The state after one or more words of a line, which have this many characters in all.
+pub spec fn State.with_words(self, words: Int, characters: Int) -> State {
+  @printed().with_more(
+    if @note is none {
+      Sums { words: words - 1, spaces: words - 1, characters: characters - 1 }
+    } else {
+      Sums { footnote_words: words - 1 }
+    }
+  )
 }
 
 pub spec fn State.bracketed(self) -> State { @with_characters(1).with_brackets(1) }

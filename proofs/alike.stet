@@ -17,6 +17,7 @@ pub spec fn bare(state: State) -> State {
     :angle(_) => :angle(nowhere)
     :caret(_) => :caret(nowhere)
     :hashes(_, count) => :hashes(nowhere, count)
+    :spaced_hashes(_, row) => :spaced_hashes(nowhere, row)
     :target(_, depth, lead) => :target(nowhere, depth, lead)
     :tag(_, part, lead) => :tag(nowhere, part, lead)
     :comment(_, part) => :comment(nowhere, part)

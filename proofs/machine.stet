@@ -49,6 +49,12 @@ pub spec fn Machine.phase(self) -> Phase {
     :bracket => :bracket
     :caret => :caret(@opened.spot())
     :hashes(count) => :hashes(@opened.spot(), count)
+    :spaced_hashes(hashes) => :spaced_hashes(@opened.spot(), Row {
+      level: hashes.level,
+      words: hashes.words,
+      marks: hashes.marks,
+      is_in_word: hashes.is_in_word,
+    })
     :backslash => :backslash
     :command => :command
     :target(depth, lead) => :target(@opened.spot(), depth, lead)

@@ -12,6 +12,7 @@ spec fn renumbered_phase(phase: Phase, lines_before: Int) -> Phase {
     :caret(opened) => :caret(renumbered(opened, lines_before))
     :square_caret(opened, is_first) => :square_caret(renumbered(opened, lines_before), is_first)
     :hashes(opened, count) => :hashes(renumbered(opened, lines_before), count)
+    :spaced_hashes(opened, row) => :spaced_hashes(renumbered(opened, lines_before), row)
     :target(opened, depth, lead) => :target(renumbered(opened, lines_before), depth, lead)
     :tag(opened, part, lead) => :tag(renumbered(opened, lines_before), part, lead)
     :comment(opened, part) => :comment(renumbered(opened, lines_before), part)

@@ -144,7 +144,7 @@ pub spec fn has_headings(text: [u8], sections: [Stretch], end: Int) -> Bool {
 
 spec fn has_right_places(text: [u8], state: State, at: Int) -> Bool {
   (match state.phase {
-    :hashes(opened, _) =>
+    :hashes(opened, _) | :spaced_hashes(opened, _) =>
       is_at(text, opened, '#') and (state.section.heading?.offset else -1) < opened.offset < at
     :caret(opened) | :square_caret(opened, _) | :stopped(:footnote, opened) =>
       is_at(text, opened, '^')

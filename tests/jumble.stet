@@ -22,6 +22,7 @@ pub const pieces: List<Text> = [
   "\n# ",
   "\n#",
   "\n ## ",
+  "\n# # #\n",
   "#",
   "\na",
   "*",
