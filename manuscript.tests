@@ -436,6 +436,20 @@ test "a note is counted once, for the latest mark before it or else where it sta
   expect footnote_words("# A\n[^1]: a\n# B\n[^1]: b c\n# C[^1][^2]") == [1, 2, 0]
 }
 
+test "a label's notes pair off with the chapters that cite it, if there are as many" {
+  notes = "[^1]: one\n[^1]: two words"
+  expect outline(count("# A\na[^1]\n# B\nb[^1]\n# Notes\n{notes}"))
+    == [("A", 1, (2, 1, 2, 2)), ("B", 3, (2, 2, 2, 2)), ("Notes", 5, (1, 0, 5, 5))]
+  expect outline(count("# A\na[^1] a[^1]\n# B\nb[^1]\n## Notes\n{notes}"))
+    == [("A", 1, (3, 1, 4, 3)), ("B", 3, (3, 2, 7, 7))]
+}
+
+test "a note that pairs off may stand before its mark" {
+  expect footnote_words("# A\na[^1]\n\n[^1]: one\n\n# B\n[^1]: two words\n\nb[^1]") == [1, 2]
+  expect footnote_words("# A\n[^1]: one\n# B\nb[^1]") == [0, 1]
+  expect footnote_words("# A\na[^1]\n# B\nb[^1]\n[^1]: two words") == [0, 2]
+}
+
 test "a label is cited only by a mark" {
   other = each("^[[^1]]", "<i [^1]>", "<!--[^1]-->", "[]([^1])", `\[^1]`, "[^2]: [^1]\n[^1]")
   expect footnote_words("# A\n[a[^1]](x)\n# B\n{other}\n# C\n[^1]: a")[0] == 1
