@@ -210,6 +210,33 @@ test "each note's words are counted once, in the chapter that last cited it" (si
   expect report.chapters.map(chapter => chapter.counts) == chapters.map(each => counts_of(each))
 }
 
+// The author knows which chapter each note is for, and keeps the notes of one label in order.
+test "each chapter gets the notes that were written for it, wherever they're put" (size: u8) {
+  chapter_count = 1 + size % 19
+  var blocks = List<Text>(), notes = List<(Text, Text)>(), expected = List<Int>()
+  for number in 0..chapter_count {
+    blocks.push(if number == 0 and Sim.below(2) == 0 { "Preface" } else { "# Part" })
+    expected.push(0)
+    for label in Set.of(List.filled_by(Sim.below(4), _ => any_label())) {
+      words = 1 + Sim.below(20)
+      for _ in 0..1 + Sim.below(2) { blocks.push("a[^{label}]") }
+      notes.push((label, "[^{label}]:{" a".repeat(words)}"))
+      expected[number] += words
+    }
+  }
+
+  var next_places = Map<Text, Int>(), gathered = List<Text>.filled(blocks.size, "")
+  for (label, note) in notes {
+    edit place = next_places.get_or_insert(label, 0)
+    place += Sim.below(blocks.size - place)
+    gathered[place] += "{note}\n\n"
+  }
+
+  source = List.filled_by(blocks.size, at => "{blocks[at]}\n\n{gathered[at]}").join("")
+  trace(source)
+  expect manuscript.count(source).chapters.map(each => each.counts.footnote_words) == expected
+}
+
 // Front matter, with the line ending after it. Its settings are nearly markup or closing lines.
 fn any_front_matter() -> Text {
   var lines: List<Text> = ["---" + pick(["", " ", "\t\u{a0}"])]
