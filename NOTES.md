@@ -14,8 +14,9 @@
 7. No markup that I leave open makes a chapter vanish without my being told.
 8. No manuscript crashes or hangs my editor, however many labels it has.
 9. Each labelled note's words are counted exactly once, as footnote words and never as body words.
-   They go to the chapter of the latest mark before the note that has its label, or else to the
-   chapter where the note stands.
+   If its label has as many notes as there are chapters that cite it, they pair off in order. Any
+   other note goes to the chapter of the latest mark before it that has its label, or else to the
+   chapter where it stands.
 10. Labelled notes don't slow down a book that has none, and a 3 MB book with 4,000 of them takes a few
     milliseconds at most.
 11. Nothing in my front matter is ever counted, and looking for it doesn't slow down a book.

@@ -118,10 +118,15 @@ spaces. A heading always ends it. Its markup is read as in a `^[…]` footnote, 
 and so is a `]` that closes nothing. A note is never unclosed, but a tag, a comment or a target in it
 can be, and the counts before that include the note's words so far.
 
-A note's words go to the chapter of the latest mark before it that has its label. So you can gather
-your notes at the end of the book, or start again from `[^1]` in each chapter. A note is counted once
-however many marks have its label, and two notes with one label are both counted. The text before the
-first heading is listed as a chapter if it gets any of these words.
+If a label has exactly as many notes as there are chapters with a mark of it, they pair off in order,
+wherever the notes stand. The first note's words go to the first such chapter, and so on. So you can
+start again from `[^1]` in each chapter, gather your notes at the end of the book, or do both. With any
+other label, a note's words go to the chapter of the latest mark before it that has that label, or else
+to the chapter where it stands. If `count` fails, only the marks and notes before it stops take part.
+
+A note is counted once however many marks have its label, and two notes with one label are both
+counted. The text before the first heading is a chapter for all of this, and is listed as one if it
+gets any of these words.
 
 ### Limits
 A comment can't hold a `<!--`, and is reported as unclosed if it does. To comment out a passage that
@@ -137,8 +142,9 @@ These are counted differently from what a publisher may print, with no warning.
 |-|-|-|
 | A scene break, `---`, on the first line | As front matter, so nothing is counted up to the next `---` or `...` line. (If there's none before a chapter or the end, it's reported as unclosed) | A blank line before it, or `\---` |
 | A reference link such as `[map][m]`, and its line `[m]: x` | All as body text | `[map](x)` |
-| A mark, `a[^1]`, with no note after it | As `a`, since the mark adds nothing | A line `[^1]: b` after the mark |
-| A note, `[^1]: b`, with no mark before it | As footnote words of the chapter where it stands | `a[^1]` before the note |
+| A mark, `a[^1]`, with no note | As `a`, since the mark adds nothing | A line `[^1]: b` for the mark |
+| A note, `[^1]: b`, with no mark | As footnote words of the chapter where it stands | `a[^1]` where it's cited |
+| Gathered notes whose numbers restart, with one `[^1]:` missing or one too many | Every `[^1]:` as footnote words of the last chapter before it that has a `[^1]`, since they don't pair off | One `[^1]:` for each chapter that has a `[^1]`, or labels that don't repeat |
 | `x<y and y>z` | As `xz`, since it has a tag | `x\<y and y>z`, or `x < y` |
 | `(see [map](x and more)` | As `(see map`, since a target may hold spaces, and ends at the next `)` | `(see [map](x) and more)` |
 | `he [ . . . ] went` | As 6 words and not 7, since a lone `[` is no word, and the space after it isn't counted | `he \[ . . . ] went` |

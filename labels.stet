@@ -6,8 +6,15 @@ import ./machine { Label, Section, entries, stretches }
 import ./model { Entry, Outcome, Stretch, Sums, max_size }
 import ./symbols { byte_in, is_order_mark }
 
-// Adds each note's words to the section of the latest mark before it that has its label, or else to
-// the section where it stands.
+// How a label has been used: the sections that have a mark of it, and how many notes it has.
+data Uses { sections: List<Int> = [], notes: Int = 0 }
+
+// A mark or a note: the position of its label's uses, and how they stood just before it.
+data Turn { position: Int, earlier_notes: Int, latest_mark: Int? }
+
+// Adds each note's words to its section. If a label has as many notes as sections that cite it,
+// they pair off in order. Any other note goes to the section of the latest mark before it that has
+// its label, or else to the section where it stands.
 pub fn credit_notes(edit sections: [Section], labels: [Label], text: [u8]) {
   spec first = stretches(old sections)
   spec found = entries(labels)
@@ -19,20 +26,42 @@ pub fn credit_notes(edit sections: [Section], labels: [Label], text: [u8]) {
   claim never panics
   claim terminates
 
-  var cited_in = Map<List<u8>, Int>(), name = List<u8>()
+  (uses_by_name, turns) = find_uses(labels, text)
   for at, label in labels {
     invariant stretches(sections) == credited(text, first, found, at)
-    invariant every other: List<u8> { cited_in.get(other) == latest_mark(text, found, at, other) }
 
     prove found[at] == label.entry()
     proof crediting_is_sound(text, first, found, at + 1)
-    proof home_is_a_section(text, found, at, name_of(text, found[at]), first.size - 1)
+    if label.role is :mark { continue }
+
+    turn = turns[at]
+    uses = uses_by_name.value_at(turn.position)
+    home = if uses.notes == uses.sections.size {
+      uses.sections[turn.earlier_notes]
+    } else {
+      turn.latest_mark else label.section
+    }
+
+    sections[home].counts.footnote_words += label.words
+  }
+}
+
+// Returns the uses of each label in the whole manuscript, and a turn for each mark or note.
+fn find_uses(labels: [Label], text: [u8]) -> (Map<List<u8>, Uses>, List<Turn>) {
+  var uses_by_name = Map<List<u8>, Uses>(), turns = List<Turn>(), name = List<u8>()
+  turns.reserve(labels.size)
+  for label in labels {
     spell(edit name, text, label.start, label.end)
+    position = uses_by_name.position_or_insert(name, Uses {})
+    edit uses = uses_by_name.value_at(position)
+    turns.push(Turn { position, earlier_notes: uses.notes, latest_mark: uses.sections.last() })
     match label.role {
-      :mark => cited_in[name] = label.section
-      :note => sections[cited_in.get(name) else label.section].counts.footnote_words += label.words
+      :mark => if uses.sections.last() != label.section { uses.sections.push(label.section) }
+      :note => uses.notes += 1
     }
   }
+
+  (uses_by_name, turns)
 }
 
 // Makes `name` the characters of the label between two offsets.
@@ -89,11 +118,39 @@ pub spec fn latest_mark(text: [u8], labels: [Entry], count: Int, name: [u8]) -> 
   latest_mark(text, labels, count - 1, name)
 }
 
+// The sections that have a mark with this name, among the first `count` labels.
+pub spec fn citing(text: [u8], labels: [Entry], count: Int, name: [u8]) -> List<Int> {
+  if not (0 < count <= labels.size) { return [] }
+  (earlier, label) = (citing(text, labels, count - 1, name), labels[count - 1])
+  is_new = label.role is :mark and name_of(text, label) == name and earlier.last() != label.section
+  if is_new { earlier + [label.section] } else { earlier }
+}
+
+// How many of the first `count` labels are notes with this name.
+pub spec fn notes_named(text: [u8], labels: [Entry], count: Int, name: [u8]) -> Int {
+  claim 0 <= result <= max(count, 0)
+
+  if not (0 < count <= labels.size) { return 0 }
+  label = labels[count - 1]
+  notes_named(text, labels, count - 1, name)
+    + Int(label.role is :note and name_of(text, label) == name)
+}
+
+// The section that the note with this index pairs off with, if it has this name.
+pub spec fn partner_of(text: [u8], labels: [Entry], index: Int, name: [u8]) -> Int? {
+  sections = citing(text, labels, labels.size, name)
+  if notes_named(text, labels, labels.size, name) != sections.size { return none }
+  sections.get(notes_named(text, labels, index, name))
+}
+
 // The section that gets the words of the note with this index.
 pub spec fn home_of(text: [u8], labels: [Entry], index: Int) -> Int {
   require 0 <= index < labels.size
 
-  latest_mark(text, labels, index, name_of(text, labels[index])) else labels[index].section
+  name = name_of(text, labels[index])
+  partner_of(text, labels, index, name)
+    else latest_mark(text, labels, index, name)
+    else labels[index].section
 }
 
 // The sections, with the words of the notes among the first `count` labels.

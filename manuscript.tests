@@ -430,7 +430,7 @@ fn footnote_words(text: Str) -> List<Int> {
   count(text).chapters.map(chapter => chapter.counts.footnote_words)
 }
 
-test "a note is counted once, for the latest mark before it or else where it stands" {
+test "any other note is counted once, for the latest mark before it or else where it stands" {
   expect footnote_words("# A[^1]\n# B[^1][^1]\n# C\n[^1]: a\n# D[^1]") == [0, 1, 0, 0]
   expect footnote_words("# A[^1]\n# B\n[^1]: a\n# C\n[^1]: b\n\n\tc") == [3, 0, 0]
   expect footnote_words("# A\n[^1]: a\n# B\n[^1]: b c\n# C[^1][^2]") == [1, 2, 0]
@@ -448,6 +448,21 @@ test "a note that pairs off may stand before its mark" {
   expect footnote_words("# A\na[^1]\n\n[^1]: one\n\n# B\n[^1]: two words\n\nb[^1]") == [1, 2]
   expect footnote_words("# A\n[^1]: one\n# B\nb[^1]") == [0, 1]
   expect footnote_words("# A\na[^1]\n# B\nb[^1]\n[^1]: two words") == [0, 2]
+}
+
+test "the text before the first heading pairs off as a chapter" {
+  expect footnote_words("[^1]\n# A[^1]\n[^1]: a\n[^1]: b c") == [1, 2]
+}
+
+test "only the marks and notes before unclosed markup pair off" {
+  (text, words) = each(
+    ("# A[^1]\n# B[^1]\n[^1]: a <i\n\n[^1]: b c", [0, 1]),
+    ("# A[^1]\n# B[^1]\n[^1]: a\n[^1]: b c <i\n\n# C[^1]", [1, 2]),
+  )
+  expect count(text) fails _
+  _ = count(text) catch unclosed {
+    expect unclosed.before.chapters.map(chapter => chapter.counts.footnote_words) == words
+  }
 }
 
 test "a label is cited only by a mark" {

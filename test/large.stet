@@ -51,6 +51,11 @@ fn main() {
     panic("a note didn't go to the chapter of its mark")
   }
 
+  restarted = "# a[^1]\n".repeat(n) + "[^1]: b c\n".repeat(n)
+  if manuscript.count(restarted).chapters.any(each => each.counts.footnote_words != 2) {
+    panic("a note didn't pair off with its chapter")
+  }
+
   check("notes with no marks", marks.replace("^", "^x") + notes, n, counts(n, 2 * n, 0, n))
   check("one label", "a[^1]".repeat(n) + "\n[^1]: b".repeat(n), 1, counts(1, n, 0, n))
   check("long labels", "[^{"a".repeat(n)}]\n[^{"a".repeat(n)}]: b", 1, counts(0, 1, 0, 0))

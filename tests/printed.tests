@@ -171,6 +171,9 @@ fn any_note(label: Str) -> Piece {
 // A manuscript with marks and notes, and each chapter with the notes that belong to it.
 fn any_labelled_book(chapter_count: Int) -> (Text, List<Piece>) {
   var source = "", chapters = List<Piece>(), marks = List<(Text, Int)>()
+
+  // Each one's label, its chapter if it's unpaired, and its text
+  var notes = List<(Text, Int, Text)>()
   for number in 0..chapter_count {
     source += "# Part\n"
     chapters.push(Piece { page: "Part\n" })
@@ -179,8 +182,7 @@ fn any_labelled_book(chapter_count: Int) -> (Text, List<Piece>) {
       label = any_label()
       if Sim.below(2) == 0 {
         note = any_note(label)
-        home = marks.last_where(mark => mark.0 == label)?.1 else number
-        chapters[home].notes += note.notes
+        notes.push((label, marks.last_where(mark => mark.0 == label)?.1 else number, note.notes))
         source += pick(["", "\n"]) + note.source + "\n"
         is_after_note = true
       } else {
@@ -195,10 +197,17 @@ fn any_labelled_book(chapter_count: Int) -> (Text, List<Piece>) {
     }
   }
 
+  for label, group in notes.group_by(note => note.0) {
+    citing = Set.of(marks.filter(mark => mark.0 == label).map(mark => mark.1)).keys()
+    for at, (_, unpaired, text) in group {
+      chapters[if citing.size == group.size { citing[at] } else { unpaired }].notes += text
+    }
+  }
+
   (source, chapters)
 }
 
-test "each note's words are counted once, in the chapter that last cited it" (size: u8) {
+test "each note's words are counted once, in the chapter that its label gives" (size: u8) {
   (book, chapters) = any_labelled_book(size % 5)
   source = book + pick(["", "<i", "<!-- a\n\n[^1]: b"])
   trace(source)
