@@ -256,6 +256,20 @@ test "there's no mark after a backslash, in a footnote or in hidden text" {
   expect numbers(each("a<i [^1>b]", "a<!--[^1-->b]", "[a]([^1)b]")) == (1, 0, 3, 3)
 }
 
+test "a > at the start of a line prints nothing" {
+  expect numbers("> one two\n> three four\n>\n> five") == (5, 0, 22, 19)
+  expect numbers("> > a^[b\n>> c] d") == (2, 2, 3, 2)
+  expect outline(count("> # T")) == [("(none)", 1, (2, 0, 3, 2))]
+  expect numbers(`\> a > b`) == (4, 0, 7, 4)
+  expect numbers("<i\n>a") == (1, 0, 1, 1)
+}
+
+test "a line of nothing but > marks is blank" {
+  text = "> a^[b\n>\n> c]"
+  expect refusal(text) == (Markup.footnote, 1, (1, 1, 1, 1))
+  expect count(text) fails Unclosed { offset: 3, .. }
+}
+
 // Each chapter's title, line and numbers.
 fn outline(report: Report) -> List<(Text, Int, Numbers)> {
   report.chapters.map(
