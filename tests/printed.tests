@@ -26,6 +26,13 @@ fn any_prose() -> Piece {
   piece
 }
 
+// What a line may start with if it's in a block quotation, to any depth.
+fn any_quote_marks() -> Text {
+  List
+    .filled_by(Sim.below(5), _ => pick([">", ">", "> ", " ", "\t", "\u{a0}", "\u{feff}"]))
+    .join("")
+}
+
 const spacing_names: List<Text> = [
   "br", "hr", "p", "div", "blockquote", "li", "td", "th", "h1", "h2", "h3", "h4", "h5", "h6",
 ]
@@ -81,11 +88,14 @@ fn any_markup(depth: Int, is_in_footnote: Bool) -> Piece {
   match Sim.below(if depth == 0 { 5 } else { 9 }) {
     0 => Piece { source: pick(["<i>", "</i>", "<a b=\">\"\nc>", "<!-- a\n\n# <b -->", `\par_`]) }
     1 => {
-      mark = pick(["*", "_", "<", "[", "]", "^", "#", "\\"])
+      mark = pick(["*", "_", "<", "[", "]", "^", "#", ">", "\\"])
       Piece { source: "\\{mark}", page: mark }
     }
-    2 => Piece { source: pick(["a\nb", "a\r\nb", "a \n b", "a\\\nb"]), page: "a b" }
-    3 => Piece { source: "x^2 < 3", page: "x^2 < 3" }
+    2 => {
+      line_end = pick(["\n", "\r\n", " \n ", "\\\n"])
+      Piece { source: "a{line_end}{any_quote_marks()}b", page: "a b" }
+    }
+    3 => Piece { source: "x^2 < 3 > 1", page: "x^2 < 3 > 1" }
     4 => any_tag()
     5 => {
       marker = pick(["*", "**", "_"])
@@ -128,8 +138,10 @@ fn any_book(chapter_count: Int) -> (Text, Report) {
     title = "Part {number}"
     var chapter = Piece { source: "# {title}\n", page: "{title}\n" }
     for _ in 0..Sim.below(3) {
+      chapter.source += any_quote_marks()
       chapter.append(any_pieces(2, false))
-      chapter.append(Piece { source: pick(["\n\n", "\r\n \r\n"]), page: "\n" })
+      line_end = pick(["\n", "\r\n"])
+      chapter.append(Piece { source: line_end + any_quote_marks() + line_end, page: "\n" })
     }
 
     if Sim.below(2) == 0 {
@@ -157,7 +169,9 @@ fn any_note(label: Str) -> Piece {
   var note = Piece { source: "{pick(["", "  ", "\t", "\u{a0}"])}[^{label}]:" }
   for number in 0..1 + Sim.below(3) {
     if number > 0 {
-      note.source += pick(["\n\n\t", "\r\n \r\n    ", "\n\t\n\n     "])
+      line_end = pick(["\n", "\r\n"])
+      blank_lines = List.filled_by(1 + Sim.below(2), _ => any_quote_marks() + line_end).join("")
+      note.source += line_end + blank_lines + pick(["\t", "    ", "     "]) + any_quote_marks()
     }
 
     text = pick(["a ", "] ", "^[a] ", "[^{any_label()}] "])
@@ -187,7 +201,9 @@ fn any_labelled_book(chapter_count: Int) -> (Text, List<Piece>) {
         is_after_note = true
       } else {
         (before, after) = (any_pieces(1, false), any_pieces(1, false))
-        indent = pick(if is_after_note { ["", "   ", " \t"] } else { ["", "\t", "    "] })
+        indent = pick(
+          if is_after_note { ["", "   ", " \t", ">\t", "  >    "] } else { ["", "\t", "    "] }
+        )
         source += "\n{indent}a{before.source}[^{label}]{after.source}.\n"
         chapters[number].page += "a{before.page}{after.page}.\n"
         chapters[number].notes += before.notes + after.notes
