@@ -123,7 +123,7 @@ fn read(edit machine: Machine, text: [u8], start: Size, end: Size) {
 
     // How many bytes the machine is to read, after whatever is skipped.
     var steps = 1
-    if machine.mode is :text and not machine.is_in_heading {
+    if machine.mode is :text and not machine.is_in_heading and machine.margin is none {
       if at >= window.end() and at + bytes_needed <= text.size {
         window.move_to(text, at, end, machine.line, machine.is_line_blank)
       }

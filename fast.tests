@@ -66,6 +66,7 @@ test "the counts are the same when markup is open at a cut" {
     "a\n\n\t",
     "[^1]: a\n",
     "[^1]\n\n# a\n",
+    "> a\n>\n",
     "a\r",
     "a\r\n",
     "a ",

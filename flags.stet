@@ -15,22 +15,22 @@ const minor_flag: u8 = 0x02
 const all_flags = printed_flag | space_flag | major_flag | minor_flag
 
 table flags_of(byte: u8) -> u8 {
-  '\n'                        => space_flag + major_flag
-  '\r'                        => space_flag + minor_flag
-  ' ' or '\t' or 0x0b or 0x0c => space_flag
-  '*' or '_'                  => major_flag
-  '#' or '<' or '['..='^'     => major_flag + minor_flag
+  '\n'                           => space_flag + major_flag
+  '\r'                           => space_flag + minor_flag
+  ' ' or '\t' or 0x0b or 0x0c    => space_flag
+  '*' or '_'                     => major_flag
+  '#' or '<' or '>' or '['..='^' => major_flag + minor_flag
 
   // Of the bytes inside a character, these may be the third of a space or a byte-order mark.
   0x80..=0x8a or 0x9f or 0xa8 or 0xa9 or 0xaf or 0xbf => 0
 
   // The rest can't be, so curly quotes, dashes and ellipses need no second look.
-  0x80..=0xbf                 => minor_flag
+  0x80..=0xbf                    => minor_flag
 
   // These may begin a space of two bytes, and a space or a byte-order mark of three.
-  0xc2                        => printed_flag + major_flag
-  0xe1..=0xe3 or 0xef         => printed_flag + minor_flag
-  else                        => printed_flag
+  0xc2                           => printed_flag + major_flag
+  0xe1..=0xe3 or 0xef            => printed_flag + minor_flag
+  else                           => printed_flag
 }
 
 // One instruction can look up a table of 64 bytes. So each entry has the flags of an ASCII byte,

@@ -37,18 +37,18 @@ pub data Footnote { opened: Place, body: Flow }
 
 pub type Mode =
   | text
-  | angle                  // After a <, which may open a tag
-  | bracket                // After a ] that ends a link's text if a ( comes next
-  | caret                  // After a ^, which may open a footnote
-  | hashes(Int)            // After this many # at the start of a line, which may begin a heading
+  | angle  // After a <, which may open a tag
+  | bracket  // After a ] that ends a link's text if a ( comes next
+  | caret  // After a ^, which may open a footnote
+  | hashes(Int)  // After this many # at the start of a line, which may begin a heading
   | spaced_hashes(Hashes)  // After those and a space, which begin one if a title follows
+  | quote  // After a block quotation's >, on a line that has had only those and white space
   | backslash
   | command            // In the name of an escape sequence such as \newpage
   | target(Int, Lead)  // In a link's target, with this many of its own parentheses open
   | tag(TagPart, Lead)
   | comment(CommentPart)
   | stopped(Opening)  // This markup can no longer be closed, so the rest isn't counted
-  | margin(Margin)    // Between a note's paragraph and the next, which may be more of the note
 
   // These are the stages of a [^label]. The Bool says whether it's the first thing on its line.
   | square(Bool)
@@ -101,6 +101,9 @@ pub data Machine {
   // body's flow.
   labelled: Label? = none,
 
+  // Between a note's paragraph and the next, which may be more of the note, the line's indent.
+  margin: Margin? = none,
+
   // The section that's being read, and those before it.
   section: Section = Section {},
   finished: List<Section> = [],
@@ -123,7 +126,7 @@ pub inline fn Machine.step(edit self, symbol: u8, byte: u8, offset: Size) {
   claim never panics
 
   // In text, a letter is counted as a word just when it starts one, and leaves the machine in it.
-  claim if was.mode is :text and symbol.is_letter() {
+  claim if was.mode is :text and was.margin is none and symbol.is_letter() {
     @is_in_word() and @words() == was.words() + Int(was.flow.gap is not :nothing)
   }
 
@@ -143,7 +146,7 @@ pub inline fn Machine.step(edit self, symbol: u8, byte: u8, offset: Size) {
   claim if was.labelled is some(note) {
     (@labels == was.labels and @section == was.section and @finished == was.finished)
       or (@labels == was.labels + [note]
-        and (was.mode is :margin(_) | :spaced_hashes(_) | :label_end(true, _)))
+        and (was.margin is not none or was.mode is :spaced_hashes(_) | :label_end(true, _)))
   }
 
   // Nothing outside a footnote adds a footnote word to a section.
@@ -159,8 +162,9 @@ pub inline fn Machine.step(edit self, symbol: u8, byte: u8, offset: Size) {
 
   if @mode is :stopped(_) { return }
 
+  if @margin is some(margin) { @read_margin(margin, symbol, byte) }
   if @mode is :spaced_hashes(hashes) and makes_title(symbol) { @begin_heading(hashes) }
-  if not @read_markup(symbol, byte, offset) {
+  if not @read_markup(symbol, offset) {
     @settle()
     @read_text(symbol, offset)
   }
@@ -203,9 +207,9 @@ fn Machine.unclosed(self) -> Opening? {
       | :caret
       | :hashes(_)
       | :spaced_hashes(_)
+      | :quote
       | :backslash
       | :command
-      | :margin(_)
       | :square(_)
       | :square_caret(_)
       | :label(_, _)
@@ -218,7 +222,7 @@ fn Machine.unclosed(self) -> Opening? {
 }
 
 // Returns true if the symbol continues the markup that's being read, and false if it's text.
-inline fn Machine.read_markup(edit self, symbol: u8, byte: u8, offset: Size) -> Bool {
+inline fn Machine.read_markup(edit self, symbol: u8, offset: Size) -> Bool {
   match @mode {
     :angle if symbol == '!' => @mode = :tag(:bang, :other)
     :angle if symbol == '/' => @mode = :tag(:name(:empty), :other)
@@ -250,6 +254,11 @@ inline fn Machine.read_markup(edit self, symbol: u8, byte: u8, offset: Size) -> 
     :hashes(level) if symbol == '#' => @mode = :hashes(level + 1)
     :hashes(level) if symbol == ' ' => @mode = :spaced_hashes(Hashes { level })
     :spaced_hashes(hashes) if symbol is '#' | ' ' => @mode = :spaced_hashes(hashes.after(symbol))
+    :quote if symbol is '>' | ' ' => {}
+    :quote if symbol == '\n' => {
+      @mode = :text
+      @end_paragraph()
+    }
     :target(depth, lead) => @mode = @mode_in_target(depth, lead, symbol)
     :tag(part, lead) => {
       // The space needn't wait for the >, since nothing is counted after an unclosed tag.
@@ -257,8 +266,6 @@ inline fn Machine.read_markup(edit self, symbol: u8, byte: u8, offset: Size) -> 
       @mode = @mode_in_tag(part, lead, symbol)
     }
     :comment(part) => @mode = @mode_in_comment(part, symbol)
-    :margin(_) if symbol == '\n' => @mode = :margin(:empty)
-    :margin(margin) if symbol == ' ' => @mode = in_margin(margin, byte)
     :top if symbol == '-' => @open(:dashes(1), offset)
     :dashes(count) if symbol == '-' and count < 3 => @mode = :dashes(count + 1)
     :dashes(3) | :spaced_dashes if symbol == ' ' => @mode = :spaced_dashes
@@ -312,14 +319,29 @@ fn Machine.end_note(edit self) {
   if @labelled.take() is some(note) { @labels.push(note) }
 }
 
+// Passes over the blank lines after a note's paragraph, up to the symbol that decides whether the
+// note goes on.
+fn Machine.read_margin(edit self, margin: Margin, symbol: u8, byte: u8) {
+  match (@mode, symbol) {
+    (:text, '\n') => @margin = Margin.empty
+    (:text, ' ' | '>') => @margin = in_margin(margin, byte)
+    (:quote, ' ' | '\n' | '>') => {}
+    else => @leave_margin()
+  }
+}
+
 // The note carries on once a line is indented. If that line is blank, its end starts a new margin.
-table in_margin(margin: Margin, byte: u8) -> Mode {
-  :empty | '\t' => :text
-  :empty | ' '  => :margin(:one)
-  :one   | ' '  => :margin(:two)
-  :two   | ' '  => :margin(:three)
-  :three | ' '  => :text
-  _      | _    => :margin(:other)
+table in_margin(margin: Margin, byte: u8) -> Margin? {
+  :empty | '\t' => none
+  :empty | ' '  => Margin.one
+  :one   | ' '  => Margin.two
+  :two   | ' '  => Margin.three
+  :three | ' '  => none
+  _      | _    => Margin.other
+}
+
+pub fn Machine.leave_margin(edit self) {
+  if @margin.take() is not none { @end_note() }
 }
 
 // A line of nothing but # marks and white space is a scene break, and not a heading.
@@ -433,7 +455,7 @@ fn Machine.mode_in_front_matter(self, fence: Fence, symbol: u8) -> Mode {
 }
 
 // Deals with what was held back in case some markup began or carried on, now that it hasn't.
-pub fn Machine.settle(edit self) {
+fn Machine.settle(edit self) {
   match @mode {
     :angle | :bracket | :caret => @print()
     :square(_) => @open_bracket()
@@ -450,8 +472,7 @@ pub fn Machine.settle(edit self) {
       @print_words(1, 3)
       @space()
     }
-    :margin(_) => @end_note()
-    :backslash | :command | :top => {}
+    :quote | :backslash | :command | :top => {}
     :text | :target(_, _) | :tag(_, _) | :comment(_) | :front_matter(_) | :stopped(_) => return
   }
 
@@ -479,6 +500,7 @@ fn Machine.read_text(edit self, symbol: u8, offset: Size) {
     '<' => @open(:angle, offset)
     '^' if @footnote is none and @labelled is none => @open(:caret, offset)
     '#' if @is_line_blank => @open(:hashes(1), offset)
+    '>' if @is_line_blank => @mode = :quote
     '\\' => @mode = :backslash
     '[' => @mode = :square(@is_line_blank)
     ']' if @flow.brackets > 0 => {
@@ -500,7 +522,7 @@ fn Machine.end_paragraph(edit self) {
   } else {
     @flow = Flow {}
     @is_in_heading = false
-    if @labelled is not none { @mode = :margin(:empty) }
+    if @labelled is not none { @margin = Margin.empty }
   }
 }
 

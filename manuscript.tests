@@ -270,6 +270,24 @@ test "a line of nothing but > marks is blank" {
   expect count(text) fails Unclosed { offset: 3, .. }
 }
 
+test "any other > is printed" {
+  expect numbers("{each("*", "<i>", "<!-- a -->", "<i\n>", "[^1]", `\par`, "> *")} > a")
+    == (2, 0, 3, 2)
+  expect numbers(each("# > a", "> \\> a")) == (2, 0, 3, 2)
+}
+
+test "no note starts after a >, and it's no indent" {
+  expect numbers("> [^1]: a") == (2, 0, 3, 2)
+  expect numbers("[^1]: a\n\n{each(">    ", ">\t", "  >  ")}b") == (1, 1, 1, 1)
+  expect numbers("[^1]: a\n{each("> ", ">\n\t", "\n> >\n    ", "\n    > ")}b") == (0, 2, 0, 0)
+}
+
+test "a line with a > isn't blank in a tag, a comment, a target or front matter" {
+  expect numbers(each("a [b](\n>\n)", "a <i c='\n>\n'>b", "a <i\n>\nb", "a <!--\n>\n-->b"))
+    == (2, 0, 3, 2)
+  expect numbers("---\n> # a\n> ---\n---\nb") == (1, 0, 1, 1)
+}
+
 // Each chapter's title, line and numbers.
 fn outline(report: Report) -> List<(Text, Int, Numbers)> {
   report.chapters.map(

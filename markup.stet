@@ -95,9 +95,14 @@ pub simd fn follow(
     proof symbols.blank_since(setting.page.first, bytes, start, at)
 
     // The machine reads a heading, and a mark whose meaning may depend on the next window.
-    is_for_machine = at + 2 >= window.size
-      or (bytes[at] == '#' and is_line_blank_at(bytes, start, at, machine.is_line_blank))
-    after = if is_for_machine { none } else { run.read_mark(bytes, edit window, edit layout, at) }
+    is_first = bytes[at] is '#' | '>' and is_line_blank_at(bytes, start, at, machine.is_line_blank)
+    is_for_machine = at + 2 >= window.size or (is_first and bytes[at] == '#')
+    after = if is_for_machine {
+      none
+    } else {
+      run.read_mark(bytes, edit window, edit layout, at, is_first)
+    }
+
     from = after else {
       run.end = at
       break
@@ -116,16 +121,18 @@ pub simd fn follow(
 }
 
 // Returns the offset after the markup that starts here, or none if the machine has to read it.
+// `is_quote` says whether it's a > with only white space before it on its line.
 inline fn Run.read_mark(
   edit self,
   bytes: [u8],
   edit window: Window,
   edit layout: Layout,
   at: Offset,
+  is_quote: Bool,
 ) -> Int? {
   spec was = old self
   spec page = page_of(old window, bytes)
-  spec piece = piece_at(bytes, at, was.is_in_footnote, was.brackets)
+  spec piece = piece_at(bytes, at, was.is_in_footnote, was.brackets, is_quote)
   proved require at + 2 < window.size, window.size + 2 <= bytes.size, at < @end, is_mark(bytes[at])
   proved require has_characters(window.flags.printed, window.flags.spaces, bytes, at, window.size)
   proved require windows.has_lines(
@@ -156,7 +163,9 @@ inline fn Run.read_mark(
   claim terminates
 
   (mark, follower) = (bytes[at], bytes[at + 1])
-  if mark == '^' and follower == '[' and not @is_in_footnote {
+  if is_quote {
+    @read_quote(bytes, window, edit layout, at)
+  } else if mark == '^' and follower == '[' and not @is_in_footnote {
     if @is_in_note { return none }
     layout.switch(at)
     bits.add(edit window.flags.spaces, at)  // This parts its first word from the last footnote's.
@@ -233,6 +242,33 @@ inline fn Run.read_tag(
   after = try @hide(edit layout, at + 1, tag_end(bytes, at + 2, @end), @end)
   bits.add_if(edit window.flags.spaces, at, is_spacing)
   after
+}
+
+// Hides a line's > marks and the spaces among them. If that may be all that the line has, it's left
+// to the machine, since the window doesn't take it for blank.
+inline fn Run.read_quote(
+  self,
+  bytes: [u8],
+  window: Window,
+  edit layout: Layout,
+  at: Offset,
+) -> Int? {
+  proved require at + 2 < window.size
+
+  var last = at
+  while last + 2 < window.size and bytes[last + 1] is '>' | ' ' {
+    invariant at <= last < window.size - 1 and pieces.are_quote_marks(bytes, at, last + 1)
+
+    last += 1
+  }
+
+  if bytes[last + 1] == '>'
+      or bits.has(window.flags.spaces, last + 1)
+      or is_unseen(bytes, last + 1) {
+    return none
+  }
+
+  @hide(edit layout, at, last, window.size)
 }
 
 inline fn Run.read_escape(

@@ -30,13 +30,13 @@ pub spec type Phase =
   | caret(Spot)
   | hashes(Spot, Int)
   | spaced_hashes(Spot, Row)
+  | quote
   | backslash
   | command
   | target(Spot, Int, Lead)
   | tag(Spot, TagPart, Lead)
   | comment(Spot, CommentPart)
   | stopped(Markup, Spot)
-  | margin(Margin)
   | square(Bool)
   | square_caret(Spot, Bool)
   | label(Bool, Int, Int)      // With the label's start, and how many characters it has
@@ -57,6 +57,7 @@ pub spec data State {
   note: Note? = none,
   is_in_heading: Bool = false,
   labelled: Entry? = none,
+  margin: Margin? = none,
   section: Stretch = Stretch {},
   finished: List<Stretch> = [],
   labels: List<Entry> = [],
@@ -101,14 +102,26 @@ pub spec fn State.read(self, symbol: u8?, byte: u8, offset: Int) -> State {
   if @phase is :stopped(_, _) { return self }
 
   here = Spot { line: @lines.number, offset }
-  ready = @titled(seen)
+  ready = @in_margin(seen, byte).titled(seen)
   next = if ready.continues(seen) {
-    ready.in_markup(seen, byte, here)
+    ready.in_markup(seen, here)
   } else {
     ready.settled().in_text(seen, here)
   }
 
   State { ..next, lines: @lines.past(seen) }
+}
+
+// The state in which a symbol is read, if it may decide whether a note goes on.
+pub spec fn State.in_margin(self, symbol: u8, byte: u8) -> State {
+  margin = @margin else return self
+  if not (@phase is :text | :quote and symbol is ' ' | '\n' | '>') { return @past_margin() }
+  if @phase is not :text { return self }
+  State { ..self, margin: if symbol == '\n' { Margin.empty } else { next_margin(margin, byte) } }
+}
+
+pub spec fn State.past_margin(self) -> State {
+  if @margin is none { self } else { State { ..@past_note(), margin: none } }
 }
 
 // The state in which a symbol is read, if it may show that its line is a heading.
@@ -131,7 +144,7 @@ pub spec fn State.continues(self, symbol: u8) -> Bool {
     :backslash => symbol is not ' ' | '\n'
     :command => symbol.is_letter()
     :target(_, _, _) | :tag(_, _, _) | :comment(_, _) | :stopped(_, _) => true
-    :margin(_) => symbol is ' ' | '\n'
+    :quote => symbol is ' ' | '\n' | '>'
     :square(is_first) => symbol == '^' and @note is none and (is_first or @labelled is none)
     :square_caret(_, _) => fits_label(symbol) or (symbol == '[' and @labelled is none)
     :label(_, _, _) => fits_label(symbol) or symbol == ']'
@@ -146,7 +159,7 @@ pub spec fn State.continues(self, symbol: u8) -> Bool {
 
 pub spec fn fits_label(symbol: u8) -> Bool { symbol is not ' ' | '\n' | '<' | '['..='^' }
 
-pub spec fn State.in_markup(self, symbol: u8, byte: u8, here: Spot) -> State {
+pub spec fn State.in_markup(self, symbol: u8, here: Spot) -> State {
   match @phase {
     :angle(opened) => @in_phase(:tag(opened, first_part(symbol), :other))
     :bracket => @with_characters(-1).in_phase(:target(here, 0, :other))
@@ -166,8 +179,7 @@ pub spec fn State.in_markup(self, symbol: u8, byte: u8, here: Spot) -> State {
     :tag(opened, part, lead) => @spaced_if(part is :name(:whole) and names.is_end(symbol))
       .in_phase(in_tag(opened, part, symbol, @lead_past(lead, symbol)))
     :comment(opened, part) => @in_phase(in_comment(opened, part, symbol))
-    :margin(margin) =>
-      @in_phase(if symbol == ' ' { past_margin(margin, byte) } else { :margin(:empty) })
+    :quote => if symbol == '\n' { @in_phase(:text).past_paragraph() } else { self }
     :square(is_first) => @in_phase(:square_caret(here, is_first))
     :square_caret(opened, _) if symbol == '[' => State {
       ..@bracketed(),
@@ -288,15 +300,15 @@ spec fn State.in_front_matter(self, opened: Spot, fence: Fence, symbol: u8) -> P
   })
 }
 
-spec fn past_margin(margin: Margin, byte: u8) -> Phase {
-  if (margin is :empty and byte == '\t') or (margin is :three and byte == ' ') { return :text }
-  :margin(match margin {
-    _ if byte != ' ' => :other
-    :empty => :one
-    :one => :two
-    :two => :three
-    :three | :other => :other
-  })
+spec fn next_margin(margin: Margin, byte: u8) -> Margin? {
+  if (margin is :empty and byte == '\t') or (margin is :three and byte == ' ') { return none }
+  match margin {
+    _ if byte != ' ' => Margin.other
+    :empty => Margin.one
+    :one => Margin.two
+    :two => Margin.three
+    :three | :other => Margin.other
+  }
 }
 
 pub spec fn State.entry(self, role: Role, start: Int, end: Int) -> Entry {
@@ -330,6 +342,7 @@ pub spec fn State.in_text(self, symbol: u8, here: Spot) -> State {
     '<' => @in_phase(:angle(here))
     '^' if @note is none and @labelled is none => @in_phase(:caret(here))
     '#' if @lines.is_blank => @in_phase(:hashes(here, 1))
+    '>' if @lines.is_blank => @in_phase(:quote)
     '\\' => @in_phase(:backslash)
     '[' => @in_phase(:square(@lines.is_blank))
     ']' if @open_brackets() > 0 => @with_brackets(-1).in_phase(:bracket)
@@ -354,8 +367,7 @@ pub spec fn State.settled(self) -> State {
     :hashes(_, count) | :dashes(_, count) => @printed().with_characters(count - 1).in_phase(:text)
     :spaced_hashes(_, row) => @with_words(1 + row.words, row.level + row.marks).in_phase(:text)
     :spaced_dashes(_) => @printed().with_characters(2).spaced().in_phase(:text)
-    :margin(_) => @past_note().in_phase(:text)
-    :backslash | :command | :top => @in_phase(:text)
+    :quote | :backslash | :command | :top => @in_phase(:text)
     else => self
   }
 }
@@ -364,8 +376,8 @@ pub spec fn State.in_phase(self, phase: Phase) -> State { State { ..self, phase 
 
 pub spec fn State.past_paragraph(self) -> State {
   if @note is some(note) { return @in_phase(:stopped(:footnote, note.opened)) }
-  phase: Phase = if @labelled is not none { :margin(:empty) } else { @phase }
-  State { ..self, phase, gap: :paragraph, brackets: 0, is_in_heading: false }
+  margin = if @labelled is not none { some(Margin.empty) } else { @margin }
+  State { ..self, margin, gap: :paragraph, brackets: 0, is_in_heading: false }
 }
 
 pub spec fn State.spaced(self) -> State {

@@ -5,7 +5,7 @@ part proofs/parts
 
 import ./machine { Flow, Gap, Label, Machine, Mode, entries, stretches, sums_of }
 import ./model { Entry, Note, Outcome, Phase, Spot, State, Stretch, max_size }
-import ./symbols { Lines, byte_in, is_line_blank_at, line_endings, symbol_at, symbol_in }
+import ./symbols { Lines, byte_in, line_endings, symbol_at, symbol_in }
 
 // Where a part starts. The guess is that it's at the start of a line, with no markup open.
 pub data Cut { offset: Size, gap: Gap }
@@ -28,12 +28,24 @@ pub fn cut_between(text: [u8], start: Size, end: Size) -> Cut {
     if text[at - 1] == '\r' and at < end and text[at] == '\n' { at += 1 }
     if cut is none {
       cut = Cut { offset: at, gap: :space }
-    } else if is_line_blank_at(text, line_start, line_start + line_size, true) {
+    } else if is_blank(text, line_start, line_start + line_size) {
       return Cut { offset: at, gap: :paragraph }
     }
   }
 
   cut else Cut { offset: start, gap: :space }
+}
+
+// Whether a line has only white space and a block quotation's >.
+fn is_blank(text: [u8], start: Size, end: Size) -> Bool {
+  require end <= text.size
+  claim never panics
+
+  for at in start..end {
+    if symbol_at(text, at) is not none | some(' ' | '>') { return false }
+  }
+
+  true
 }
 
 // A machine for reading on from the cut. It takes that for line 1.
@@ -51,8 +63,10 @@ pub fn end_note_at(edit machine: Machine, text: [u8], at: Size) {
   claim machine.state().outcome(text, at, 0) == (old machine).state().outcome(text, at, 0)
   claim never panics
 
-  if machine.mode is not :margin(_) or at >= text.size { return }
-  if symbol_at(text, at) is some(symbol) and symbol is not ' ' | '\n' { machine.settle() }
+  if machine.mode is not :text or at >= text.size { return }
+  if symbol_at(text, at) is some(symbol) and symbol is not ' ' | '\n' | '>' {
+    machine.leave_margin()
+  }
 }
 
 // Whether a machine that has read up to the cut would go on just as the guess does.

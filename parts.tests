@@ -3,6 +3,7 @@ test "a cut is after a blank line if there's one, and otherwise after a line" {
   expect cut_between("a\nb\n\nc\n", 0, 7) == Cut { offset: 5, gap: :paragraph }
   expect cut_between("a\r\n \r\nb", 0, 7) == Cut { offset: 6, gap: :paragraph }
   expect cut_between("a\rb\r\rc\r", 0, 7) == Cut { offset: 5, gap: :paragraph }
+  expect cut_between("a\n> b\n>\n> c", 0, 11) == Cut { offset: 8, gap: :paragraph }
   expect cut_between("a\nb\nc\n", 1, 6) == Cut { offset: 2, gap: :space }
 }
 

@@ -19,7 +19,7 @@ pub simd fn count_run(
   edit window: Window,
   start: Offset,
 ) -> Boundary {
-  require machine.mode is :text, not machine.is_in_heading
+  require machine.mode is :text, not machine.is_in_heading, machine.margin is none
   require start < window.size, window.end() < text.size
   spec bytes = text[old window.start..]
   spec page = page_of(old window, bytes)

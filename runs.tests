@@ -22,7 +22,8 @@ test "the usual markup doesn't end a run" {
     "<!-- a\r\nb -->",
     "[sic]",
     `\* \par`,
-    "a^2 < 3 #4",
+    "a^2 < 3 > #4",
+    "> a\n > >> “b”",
   )
   text = "{markup}\n\n{markup} <!x>" + " ".repeat(2 * bytes_needed)
   var machine = Machine { mode: :text }, window = Window {}

@@ -18,7 +18,7 @@ test "every character of up to three bytes is in the sets that its symbol belong
       window.next_mark += Int(is_mark)
       expect has(window.breaks, at) == (symbol is some('\n'))
       expect has(window.flags.spaces, at) == (symbol is some(' ' | '\n'))
-      expect is_mark == (symbol is some('#' | '<' | '[' | '\\' | ']' | '^'))
+      expect is_mark == (symbol is some('#' | '<' | '>' | '[' | '\\' | ']' | '^'))
       expect has(window.flags.printed, at)
         == not (symbol is none | some(' ' | '\n' | '*' | '_') or is_mark)
     }

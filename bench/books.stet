@@ -66,6 +66,20 @@ pub fn wrapped_novel(size: Size = book_size) -> Text {
   text
 }
 
+// The wrapped novel, with one paragraph in each so many set as a block quotation. Where two of
+// those meet, the line between them has a > too.
+pub fn quoted_novel(one_in: Int, size: Size = book_size) -> Text {
+  var text = "", rng = random.new(3), was_quoted = false
+  for paragraph in wrapped_novel(size).split_text("\r\n\r\n") {
+    is_quoted = rng.below(one_in) == 0 and not paragraph.starts_with("#")
+    text.add(if was_quoted and is_quoted { "\r\n>\r\n" } else { "\r\n\r\n" })
+    text.add(if is_quoted { "> " + paragraph.replace("\n", "\n> ") } else { paragraph })
+    was_quoted = is_quoted
+  }
+
+  text
+}
+
 // A book with four times the novel's markup, and some 4,000 long footnotes in 3 MB.
 pub fn scholarly_book(size: Size = book_size) -> Text {
   var author = Author { rng: random.new(2), words_per_markup: 25, is_scholar: true }

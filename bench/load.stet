@@ -24,6 +24,8 @@ fn main() {
   time_saves("novel", books.novel())
   time_saves("novel with front matter", books.front_matter + books.novel())
   time_saves("wrapped novel", books.wrapped_novel())
+  time_saves("novel with a tenth quoted", books.quoted_novel(10))
+  time_saves("novel that's all quoted", books.quoted_novel(1))
   time_saves("scholarly book", books.scholarly_book())
   for placement in books.Placement.all {
     time_saves("notes after the {placement.name}", books.labelled_book(placement))

@@ -12,7 +12,7 @@ pub spec fn bare(state: State) -> State {
   nowhere = Spot { line: 0, offset: 0 }
 
   // A note counts no spaces, so a new paragraph in it is like any other gap.
-  is_in_note = state.labelled is not none and state.phase is not :margin(_)
+  is_in_note = state.labelled is not none and state.margin is none
   phase: Phase = match state.phase {
     :angle(_) => :angle(nowhere)
     :caret(_) => :caret(nowhere)
@@ -28,7 +28,7 @@ pub spec fn bare(state: State) -> State {
     :dashes(_, count) => :dashes(nowhere, count)
     :spaced_dashes(_) => :spaced_dashes(nowhere)
     :front_matter(_, fence) => :front_matter(nowhere, fence)
-    :text | :bracket | :backslash | :command | :margin(_) | :square(_) | :top => state.phase
+    :text | :bracket | :backslash | :command | :quote | :square(_) | :top => state.phase
   }
 
   State {
@@ -169,12 +169,11 @@ proof fn markup_stays_alike(
   other: State,
   change: Edit,
   symbol: u8,
-  byte: u8,
   here: Spot,
   there: Spot,
 ) {
-  spec next = state.in_markup(symbol, byte, here)
-  spec other_next = other.in_markup(symbol, byte, there)
+  spec next = state.in_markup(symbol, here)
+  spec other_next = other.in_markup(symbol, there)
 
   require are_alike(state, other, change), change.moves(here.offset, there.offset)
   require state.continues(symbol), state.labelled is none or state.note is none
@@ -201,7 +200,7 @@ proof fn states_stay_alike(
     there = Spot { line: other.lines.number, offset: other_at }
     prove state.continues(seen) == other.continues(seen)
     if state.continues(seen) {
-      markup_stays_alike(state, other, change, seen, byte, here, there)
+      markup_stays_alike(state, other, change, seen, here, there)
     } else {
       settling_stays_alike(state, other, change)
       text_stays_alike(state.settled(), other.settled(), change, seen, here, there)

@@ -77,7 +77,7 @@ proof fn stand_in_starts(state: State, first: u8, at: Int) {
 
   require can_open(state), state.phase is not :square_caret(_, _) | :label(_, _, _)
   require first == '*'
-    or (first == ' ' and not state.lines.is_blank and state.phase is not :hashes(_, _) | :margin(_))
+    or (first == ' ' and not state.lines.is_blank and state.phase is not :hashes(_, _))
   require if is_at_top(state) { state == State { phase: state.phase, lines: state.lines } }
 
   claim released(next)

@@ -2,7 +2,7 @@
 
 part of flags
 
-pub spec fn is_mark(byte: u8) -> Bool { byte is '#' | '<' | '[' | '\\' | ']' | '^' }
+pub spec fn is_mark(byte: u8) -> Bool { byte is '#' | '<' | '>' | '[' | '\\' | ']' | '^' }
 
 // Whether a character starts here that's always printed.
 pub spec fn is_printed(text: [u8], at: Int) -> Bool {

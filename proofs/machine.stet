@@ -61,7 +61,7 @@ pub spec fn Machine.phase(self) -> Phase {
     :tag(part, lead) => :tag(@opened.spot(), part, lead)
     :comment(part) => :comment(@opened.spot(), part)
     :stopped(opening) => :stopped(opening.markup, opening.place.spot())
-    :margin(margin) => :margin(margin)
+    :quote => :quote
     :square(is_first) => :square(is_first)
     :square_caret(is_first) => :square_caret(@opened.spot(), is_first)
     :label(is_first, size) => :label(is_first, @opened.offset + 1, size)
@@ -92,6 +92,7 @@ pub spec fn Machine.state(self) -> State {
     note: @note(),
     is_in_heading: @is_in_heading,
     labelled: if @labelled is some(note) { note.entry() } else { none },
+    margin: @margin,
     section: @section.stretch(),
     finished: stretches(@finished),
     labels: entries(@labels),

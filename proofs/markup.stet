@@ -181,7 +181,7 @@ spec fn Run.has_passed(self, was: Run, piece: Piece, at: Int) -> Bool {
 
 // Whether an offset is hidden, if it's in the piece that starts at `start`.
 spec fn is_hidden(piece: Piece, start: Int, at: Int) -> Bool {
-  piece is :target | :comment | :command or (piece is :tag | :spacing_tag and at > start)
+  piece is :target | :comment | :quote | :command or (piece is :tag | :spacing_tag and at > start)
 }
 
 spec fn is_space(piece: Piece) -> Bool { piece is :footnote_start | :spacing_tag }
@@ -211,7 +211,8 @@ spec data Progress { run: Run, sets: Sets, layout: Layout }
 
 proof fn piece_is_counted(setting: Setting, was: Progress, now: Progress, at: Int, after: Int) {
   spec bytes = setting.page.bytes
-  spec piece = piece_at(bytes, at, was.run.is_in_footnote, was.run.brackets)
+  spec piece =
+    piece_at(bytes, at, was.run.is_in_footnote, was.run.brackets, setting.page.is_quote(at))
 
   require setting.has_sets(was.sets, at), was.layout.is_open_from(at, was.run.is_in_footnote)
   require setting.is_counted(was.run, was.sets, was.layout, at)

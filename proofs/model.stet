@@ -35,13 +35,15 @@ pub spec fn State.is_sound(self) -> Bool {
       :caret(opened) => opened.is_by(line) and @note is none and @labelled is none
       :angle(opened) | :tag(opened, _, _) | :comment(opened, _) | :stopped(_, opened) =>
         opened.is_by(line)
-      :margin(_) => @labelled is not none and @brackets == 0
       :square_caret(opened, _) => opened.is_by(line) and @note is none
       :label(_, _, size) => size >= 0 and @note is none
       :label_end(_, _, _) => @note is none
       :dashes(opened, count) => opened.is_by(line) and 1 <= count <= 3
       :spaced_dashes(opened) | :front_matter(opened, _) => opened.is_by(line)
-      :text | :bracket | :backslash | :command | :square(_) | :top => true
+      :text | :quote | :bracket | :backslash | :command | :square(_) | :top => true
+    })
+    and (if @margin is not none {
+      @labelled is not none and @brackets == 0 and @gap is :paragraph and @phase is :text | :quote
     })
     and (if @note is some(note) { note.opened.is_by(line) and 0 <= note.brackets })
     and @section.is_sound(line)

@@ -25,7 +25,7 @@ spec fn renumbered_phase(phase: Phase, lines_before: Int) -> Phase {
       | :bracket
       | :backslash
       | :command
-      | :margin(_)
+      | :quote
       | :square(_)
       | :label(_, _, _)
       | :label_end(_, _, _) => phase
@@ -115,14 +115,14 @@ proof fn renumbering_can_wait(state: State, lines_before: Int, symbol: u8?, byte
     here = Spot { line: state.lines.number, offset }
     prove moved.continues(seen) == state.continues(seen)
     prove moved.settled() == renumbered_state(state.settled(), lines_before)
-    markup_is_renumbered(state, lines_before, seen, byte, here)
+    markup_is_renumbered(state, lines_before, seen, here)
     text_is_renumbered(state.settled(), lines_before, seen, here)
   }
 }
 
-proof fn markup_is_renumbered(state: State, shift: Int, symbol: u8, byte: u8, here: Spot) {
-  claim renumbered_state(state, shift).in_markup(symbol, byte, renumbered(here, shift))
-    == renumbered_state(state.in_markup(symbol, byte, here), shift)
+proof fn markup_is_renumbered(state: State, shift: Int, symbol: u8, here: Spot) {
+  claim renumbered_state(state, shift).in_markup(symbol, renumbered(here, shift))
+    == renumbered_state(state.in_markup(symbol, here), shift)
 }
 
 proof fn text_is_renumbered(state: State, shift: Int, symbol: u8, here: Spot) {
@@ -139,7 +139,7 @@ proof fn appending_can_wait(earlier: State, later: State, symbol: u8?, byte: u8,
     here = Spot { line: later.lines.number, offset }
     prove whole.continues(seen) == later.continues(seen)
     settling_is_appended(earlier, later)
-    markup_is_appended(earlier, later, seen, byte, here)
+    markup_is_appended(earlier, later, seen, here)
     text_is_appended(earlier, later.settled(), seen, here)
   }
 }
@@ -148,9 +148,9 @@ proof fn settling_is_appended(earlier: State, later: State) {
   claim appended_state(earlier, later).settled() == appended_state(earlier, later.settled())
 }
 
-proof fn markup_is_appended(earlier: State, later: State, symbol: u8, byte: u8, here: Spot) {
-  claim appended_state(earlier, later).in_markup(symbol, byte, here)
-    == appended_state(earlier, later.in_markup(symbol, byte, here))
+proof fn markup_is_appended(earlier: State, later: State, symbol: u8, here: Spot) {
+  claim appended_state(earlier, later).in_markup(symbol, here)
+    == appended_state(earlier, later.in_markup(symbol, here))
 }
 
 proof fn text_is_appended(earlier: State, later: State, symbol: u8, here: Spot) {

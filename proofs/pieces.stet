@@ -17,6 +17,10 @@ pub spec fn Page.spot(self, at: Int) -> Spot {
   Spot { line: @lines(at).number, offset: @origin + at }
 }
 
+pub spec fn Page.is_quote(self, at: Int) -> Bool {
+  byte_in(@bytes, at) == '>' and @lines(at).is_blank
+}
+
 pub spec fn Page.leads(self, earlier: State, start: Int, later: State, end: Int) -> Bool {
   earlier.leads_to(later, @bytes, start, end, @origin)
 }
@@ -27,6 +31,7 @@ pub spec fn Page.is_in_run(self, state: State, at: Int) -> Bool {
     and state.is_sound()
     and state.phase is :text
     and not state.is_in_heading
+    and state.margin is none
     and state.lines == @lines(at)
 }
 
@@ -96,12 +101,20 @@ pub spec type Piece =
   | tag
   | spacing_tag
   | comment
+  | quote           // The > marks that a line starts with, if it has more
   | lone_backslash  // Before white space
   | escaped_mark
   | command
   | printed_mark
 
-pub spec fn piece_at(bytes: [u8], at: Int, is_in_footnote: Bool, brackets: Int) -> Piece {
+pub spec fn piece_at(
+  bytes: [u8],
+  at: Int,
+  is_in_footnote: Bool,
+  brackets: Int,
+  is_quote: Bool,
+) -> Piece {
+  if is_quote { return :quote }
   follower = byte_in(bytes, at + 1)
   match byte_in(bytes, at) {
     '^' if follower == '[' and not is_in_footnote => :footnote_start
@@ -131,6 +144,8 @@ pub spec fn Page.has_piece(self, piece: Piece, at: Int, after: Int) -> Bool {
     :target => closes_target(@bytes, at + 2, after - 1)
     :tag | :spacing_tag => closes_tag(@bytes, at + 2, after - 1)
     :comment => closes_comment(@bytes, at, after - 1)
+    :quote => are_quote_marks(@bytes, at, after)
+      and symbol_in(@bytes, after) is not none | some(' ' | '\n' | '>')
     :command => at + 1 < after
       and are_letters(@bytes, at + 1, after)
       and not byte_in(@bytes, after).is_letter()
@@ -145,6 +160,10 @@ pub spec fn is_seen(bytes: [u8], at: Int) -> Bool {
 
 pub spec fn are_letters(bytes: [u8], start: Int, end: Int) -> Bool {
   every at in start..end { byte_in(bytes, at).is_letter() }
+}
+
+pub spec fn are_quote_marks(bytes: [u8], start: Int, end: Int) -> Bool {
+  every at in start..end { byte_in(bytes, at) is '>' | ' ' }
 }
 
 pub spec fn has_neither(bytes: [u8], start: Int, end: Int, one: u8, other: u8) -> Bool {
@@ -194,7 +213,7 @@ pub spec fn Page.past_piece(self, state: State, piece: Piece, at: Int, after: In
     :right_bracket => state.with_brackets(-1).printed()
     :target => state.with_characters(-1).with_brackets(-1)
     :spacing_tag => state.spaced()
-    :tag | :comment | :lone_backslash | :command => state
+    :tag | :comment | :quote | :lone_backslash | :command => state
     :escaped_mark | :printed_mark => state.printed()
   }
 
@@ -203,7 +222,8 @@ pub spec fn Page.past_piece(self, state: State, piece: Piece, at: Int, after: In
 
 pub proof fn piece_is_read(page: Page, state: State, piece: Piece, at: Int, after: Int) {
   require page.is_in_run(state, at), page.has_piece(piece, at, after)
-  require piece == piece_at(page.bytes, at, state.note is not none, state.open_brackets())
+  require piece
+    == piece_at(page.bytes, at, state.note is not none, state.open_brackets(), page.is_quote(at))
   require is_mark(page.bytes[at]), not (page.bytes[at] == '#' and state.lines.is_blank)
   require state.labelled is none or piece is not :footnote_start
   claim page.leads(state, at, page.past_piece(state, piece, at, after), after)

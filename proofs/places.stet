@@ -160,7 +160,7 @@ spec fn has_right_places(text: [u8], state: State, at: Int) -> Bool {
       | :bracket
       | :backslash
       | :command
-      | :margin(_)
+      | :quote
       | :square(_)
       | :label(_, _, _)
       | :label_end(_, _, _) => true

@@ -26,6 +26,7 @@ fn main() {
   check("the novel", books.novel())
   check("the novel with front matter", books.front_matter + books.novel())
   check("the wrapped novel", books.wrapped_novel())
+  check("the quoted novel", books.quoted_novel(2))
   check("the scholarly book", books.scholarly_book())
   for placement in books.Placement.all {
     check("the book with notes after the {placement.name}", books.labelled_book(placement))

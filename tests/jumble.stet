@@ -35,6 +35,9 @@ pub const pieces: List<Text> = [
   "(",
   ")",
   ">",
+  "\n>",
+  "\n> > ",
+  "\n>\n",
   "\"",
   "'",
   "=",
