@@ -136,7 +136,7 @@ inline fn Run.read_mark(
   proved require at + 2 < window.size, window.size + 2 <= bytes.size, at < @end, is_mark(bytes[at])
   proved require has_characters(window.flags.printed, window.flags.spaces, bytes, at, window.size)
   proved require windows.has_lines(
-    window.breaks, window.paragraph_ends, bytes, page.first, window.size,
+    window.breaks, window.paragraph_ends, bytes, page.first, at, window.size,
   )
   proved require bits.are_occupied(window.paragraph_ends, window.blocks_with_paragraph_ends)
   proved require layout.is_open_from(at, @is_in_footnote),
@@ -158,13 +158,14 @@ inline fn Run.read_mark(
     have_passed(sets_of(window), sets_of(old window), piece, at, after)
   }
 
+  claim bits.are_occupied(window.paragraph_ends, window.blocks_with_paragraph_ends)
   claim window.flags.are_padded() == (old window.flags).are_padded()
   claim never panics
   claim terminates
 
   (mark, follower) = (bytes[at], bytes[at + 1])
   if is_quote {
-    @read_quote(bytes, window, edit layout, at)
+    @read_quote(bytes, edit window, edit layout, at)
   } else if mark == '^' and follower == '[' and not @is_in_footnote {
     if @is_in_note { return none }
     layout.switch(at)
@@ -244,31 +245,32 @@ inline fn Run.read_tag(
   after
 }
 
-// Hides a line's > marks and the spaces among them. If that may be all that the line has, it's left
-// to the machine, since the window doesn't take it for blank.
+// Hides what follows a line's first >, up to its text. If it has none, that > ends the paragraph.
 inline fn Run.read_quote(
   self,
   bytes: [u8],
-  window: Window,
+  edit window: Window,
   edit layout: Layout,
   at: Offset,
 ) -> Int? {
   proved require at + 2 < window.size
 
-  var last = at
-  while last + 2 < window.size and bytes[last + 1] is '>' | ' ' {
-    invariant at <= last < window.size - 1 and pieces.are_quote_marks(bytes, at, last + 1)
+  var after = at + 1
+  while after + 1 < window.size and bytes[after] is '>' | ' ' {
+    invariant at < after < window.size and pieces.are_quote_marks(bytes, at, after)
+    invariant pieces.quote_end(bytes, after) == pieces.quote_end(bytes, at)
 
-    last += 1
+    after += 1
   }
 
-  if bytes[last + 1] == '>'
-      or bits.has(window.flags.spaces, last + 1)
-      or is_unseen(bytes, last + 1) {
+  if bytes[after] is '\r' | '\n' {
+    if @is_in_footnote or @is_in_note or @brackets > 0 { return none }
+    window.end_paragraph_at(at)
+  } else if bytes[after] == '>' or bits.has(window.flags.spaces, after) or is_unseen(bytes, after) {
     return none
   }
 
-  @hide(edit layout, at, last, window.size)
+  @hide(edit layout, at + 1, after - 1, window.size)
 }
 
 inline fn Run.read_escape(

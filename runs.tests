@@ -23,7 +23,7 @@ test "the usual markup doesn't end a run" {
     "[sic]",
     `\* \par`,
     "a^2 < 3 > #4",
-    "> a\n > >> “b”",
+    "> a\n>\n> > \r\n > >> “b”",
   )
   text = "{markup}\n\n{markup} <!x>" + " ".repeat(2 * bytes_needed)
   var machine = Machine { mode: :text }, window = Window {}

@@ -131,7 +131,7 @@ inline fn Window.find_paragraph_ends(edit self, bytes: ProofOnly<List<u8>>, bloc
   spec size = blocks * block_size
   proved require every at in 0..window_size { @is_right_at(bytes, size, at) }
   proved require has_marks_and_ink(@flags.major, @flags.minor, bytes, size)
-  claim has_lines(@breaks, @paragraph_ends, bytes, @first_lines(), size)
+  claim has_lines(@breaks, @paragraph_ends, bytes, @first_lines(), 0, size)
   claim bits.are_occupied(@paragraph_ends, @blocks_with_paragraph_ends)
   claim never panics
 
@@ -150,7 +150,8 @@ inline fn Window.find_paragraph_ends(edit self, bytes: ProofOnly<List<u8>>, bloc
 }
 
 pub inline fn Window.line_at(self, at: Boundary, bytes: ProofOnly<List<u8>>) -> Int {
-  proved require at <= @size, has_lines(@breaks, @paragraph_ends, bytes, @first_lines(), @size)
+  proved require at <= @size,
+    has_lines(@breaks, @paragraph_ends, bytes, @first_lines(), @size, @size)
   claim result == @lines_at(bytes, at).number
 
   proof breaks_are_counted(@breaks, bytes, @first_lines(), at)
@@ -164,6 +165,16 @@ pub inline fn Window.paragraph_end(self, start: Offset) -> Boundary {
   claim every at in start..result { not holds(@paragraph_ends, at) }
 
   min(bits.next(@paragraph_ends, @blocks_with_paragraph_ends, start), @size)
+}
+
+// Makes a mark that a run has passed count as the end of a paragraph.
+pub inline fn Window.end_paragraph_at(edit self, at: Offset) {
+  proved require bits.are_occupied(@paragraph_ends, @blocks_with_paragraph_ends)
+  claim bits.are_occupied(@paragraph_ends, @blocks_with_paragraph_ends)
+
+  bits.add(edit @flags.spaces, at)
+  bits.add(edit @paragraph_ends, at)
+  @blocks_with_paragraph_ends |= u64(1) << (at / block_size)
 }
 
 // Returns the index of the first mark from an offset on, given one that isn't past it.

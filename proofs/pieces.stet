@@ -102,6 +102,7 @@ pub spec type Piece =
   | spacing_tag
   | comment
   | quote           // The > marks that a line starts with, if it has more
+  | blank_quote     // Or if it hasn't
   | lone_backslash  // Before white space
   | escaped_mark
   | command
@@ -114,7 +115,10 @@ pub spec fn piece_at(
   brackets: Int,
   is_quote: Bool,
 ) -> Piece {
-  if is_quote { return :quote }
+  if is_quote {
+    return if byte_in(bytes, quote_end(bytes, at)) is '\r' | '\n' { :blank_quote } else { :quote }
+  }
+
   follower = byte_in(bytes, at + 1)
   match byte_in(bytes, at) {
     '^' if follower == '[' and not is_in_footnote => :footnote_start
@@ -146,6 +150,7 @@ pub spec fn Page.has_piece(self, piece: Piece, at: Int, after: Int) -> Bool {
     :comment => closes_comment(@bytes, at, after - 1)
     :quote => are_quote_marks(@bytes, at, after)
       and symbol_in(@bytes, after) is not none | some(' ' | '\n' | '>')
+    :blank_quote => are_quote_marks(@bytes, at, after) and byte_in(@bytes, after) is '\r' | '\n'
     :command => at + 1 < after
       and are_letters(@bytes, at + 1, after)
       and not byte_in(@bytes, after).is_letter()
@@ -164,6 +169,12 @@ pub spec fn are_letters(bytes: [u8], start: Int, end: Int) -> Bool {
 
 pub spec fn are_quote_marks(bytes: [u8], start: Int, end: Int) -> Bool {
   every at in start..end { byte_in(bytes, at) is '>' | ' ' }
+}
+
+pub spec fn quote_end(bytes: [u8], at: Int) -> Int {
+  decreases bytes.size - at
+
+  if at < bytes.size and byte_in(bytes, at) is '>' | ' ' { quote_end(bytes, at + 1) } else { at }
 }
 
 pub spec fn has_neither(bytes: [u8], start: Int, end: Int, one: u8, other: u8) -> Bool {
@@ -213,6 +224,7 @@ pub spec fn Page.past_piece(self, state: State, piece: Piece, at: Int, after: In
     :right_bracket => state.with_brackets(-1).printed()
     :target => state.with_characters(-1).with_brackets(-1)
     :spacing_tag => state.spaced()
+    :blank_quote => state.past_paragraph()
     :tag | :comment | :quote | :lone_backslash | :command => state
     :escaped_mark | :printed_mark => state.printed()
   }

@@ -3,12 +3,13 @@
 part of window
 
 // Whether the window is ready for a run from `from`. `bytes` is the text from its start on. A run
-// changes the printed characters and the spaces, but only those that it has passed.
+// changes the printed characters, the spaces and the paragraphs' ends, but only those that it has
+// passed.
 pub spec fn Window.is_ready(self, bytes: [u8], from: Int) -> Bool {
   @size + 2 <= bytes.size
     and @flags.are_padded()
     and has_characters(@flags.printed, @flags.spaces, bytes, from, @size)
-    and has_lines(@breaks, @paragraph_ends, bytes, @first_lines(), @size)
+    and has_lines(@breaks, @paragraph_ends, bytes, @first_lines(), from, @size)
     and bits.are_occupied(@paragraph_ends, @blocks_with_paragraph_ends)
     and has_marks(@marks, bytes, @size)
     and @next_mark <= marks_before(bytes, from)
@@ -47,11 +48,11 @@ pub spec fn has_lines(
   paragraph_ends: [u64],
   bytes: [u8],
   first: Lines,
+  from: Int,
   size: Int,
 ) -> Bool {
-  every at in 0..size {
-    holds(breaks, at) == is_break(bytes, at)
-      and holds(paragraph_ends, at) == ends_paragraph(bytes, first, at)
+  (every at in 0..size { holds(breaks, at) == is_break(bytes, at) }) and every at in from..size {
+    holds(paragraph_ends, at) == ends_paragraph(bytes, first, at)
   }
 }
 

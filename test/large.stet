@@ -34,6 +34,9 @@ fn main() {
   check("tiny chapters", "# a\n".repeat(n), n, counts(n, 0, 0, n))
   check("nested links", "[".repeat(n) + "a" + "](b)".repeat(n), 1, counts(1, 0, 0, 1))
   check("brackets in a footnote", "^[" + "[".repeat(n) + "]".repeat(n + 1), 1, counts(0, 1, 0, 0))
+  check("a deep quotation", "> ".repeat(n) + "a", 1, counts(1, 0, 0, 1))
+  check("a long quotation", "> a\n>\tb\n>\n".repeat(n), 1, counts(2 * n, 0, n, 2 * n))
+  check("a long scene break", "# ".repeat(n), 1, counts(n, 0, n - 1, n))
   check("a word of markers", "a*".repeat(n), 1, counts(1, 0, 0, n))
   check("line breaks", "a<br>".repeat(n), 1, counts(n, 0, n - 1, n))
   check("a long name", "a<p" + "p".repeat(n) + ">b", 1, counts(1, 0, 0, 2))
