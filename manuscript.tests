@@ -414,6 +414,13 @@ test "any other paragraph after a note is body, and so are those after that" {
   expect numbers("[^1]: a{gap}{start}b^[c]\n\n    d") == (2, 2, 2, 2)
 }
 
+test "lines of comments after a note's paragraph don't decide whether it goes on" {
+  note = "a[^1]\n\n[^1]: One.\n\n"
+  expect numbers("{note}<!-- c -->\n\n    Two more words.") == (1, 4, 1, 1)
+  expect numbers("{note}    <!-- c\n\nd -->\nBody text.") == (3, 1, 11, 10)
+  expect numbers("{note}<!-- c\n    d -->    Body text.") == (3, 1, 11, 10)
+}
+
 test "only a line that begins with a label and a : starts a note" {
   expect numbers(each("*[^1]: a", "<i>[^1]: a", "[^1][^2]: a", "[^1] : a", "[^1]*: a"))
     == (2, 0, 3, 2)
