@@ -164,6 +164,18 @@ test "the counts are those of the printed text" (size: u8) {
 
 fn any_label() -> Text { pick(["1", "2", "12", "a", "A", "a*", "é", "è", "(#:)"]) }
 
+// Comments, some of several lines, each with any white space after it.
+fn any_comments() -> Text {
+  comments = ["<!---->", "<!-- a <b> -->", "<!--\n\n    a\n-->", "<!-- a\r\n\t[^1]: b -->"]
+  List.filled_by(Sim.below(3), _ => pick(comments) + pick(["", " ", "    ", "\t"])).join("")
+}
+
+// Lines with nothing to print, which may come between any two paragraphs of a note, or after it.
+fn any_lines_of_comments() -> Text {
+  indents = ["", "  ", "    ", "\t", "\u{a0}"]
+  List.filled_by(Sim.below(3), _ => pick(indents) + any_comments() + pick(["\n", "\r\n"])).join("")
+}
+
 // A labelled note of one or more paragraphs, without a line ending.
 fn any_note(label: Str) -> Piece {
   var note = Piece { source: "{pick(["", "  ", "\t", "\u{a0}"])}[^{label}]:" }
@@ -171,7 +183,8 @@ fn any_note(label: Str) -> Piece {
     if number > 0 {
       line_end = pick(["\n", "\r\n"])
       blank_lines = List.filled_by(1 + Sim.below(2), _ => any_quote_marks() + line_end).join("")
-      note.source += line_end + blank_lines + pick(["\t", "    ", "     "]) + any_quote_marks()
+      indent = pick(["\t", "    ", "     "]) + pick([any_quote_marks(), any_comments()])
+      note.source += line_end + blank_lines + any_lines_of_comments() + indent
     }
 
     text = pick(["a ", "] ", "^[a] ", "[^{any_label()}] "])
@@ -204,7 +217,8 @@ fn any_labelled_book(chapter_count: Int) -> (Text, List<Piece>) {
         indent = pick(
           if is_after_note { ["", "   ", " \t", ">\t", "  >    "] } else { ["", "\t", "    "] }
         )
-        source += "\n{indent}a{before.source}[^{label}]{after.source}.\n"
+        source += "\n{any_lines_of_comments()}{indent}{any_comments()}"
+        source += "a{before.source}[^{label}]{after.source}.\n"
         chapters[number].page += "a{before.page}{after.page}.\n"
         chapters[number].notes += before.notes + after.notes
         marks.push((label, number))
