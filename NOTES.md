@@ -8,8 +8,8 @@
 4. Nothing written inside a tag, a comment or a link's target is counted, and the text in emphasis and
    links always is.
 5. A closed tag changes my counts only by parting words, and only if it's a spacing tag such as `<br>`.
-   (One in the middle of other markup breaks that up, so `[^a<i>]` isn't a mark, and `---<i>` neither
-   opens nor closes front matter.)
+   (One in the middle of other markup breaks that up, so `[^a<i>]` isn't a mark, `# <i>` isn't a scene
+   break, the `>` of `<i>> a` is printed, and `---<i>` neither opens nor closes front matter.)
 6. If I leave a tag or a comment open, I'm told its line, and I get the counts of the text before it.
 7. No markup that I leave open makes a chapter vanish without my being told.
 8. No manuscript crashes or hangs my editor, however many labels it has.
@@ -36,6 +36,8 @@
 - A line that has only a mark isn't blank, and a `#` after a mark doesn't start a heading.
 - Only a tab or four ordinary spaces at the very start of a line carry a note on. Two spaces and a
   tab don't, and nor do no-break spaces.
+- A line with a `>` and a comment is neither blank nor only comments, so it decides whether a note goes
+  on, by the indent before its `>`.
 - A bracket that's open at the end of a note's paragraph isn't closed in its next one.
 - Front matter has to close before any line that would start a chapter, even an indented one. `#x` and
   `## x` are ordinary settings.

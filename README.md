@@ -47,6 +47,7 @@ It's spelled like Pandoc's Markdown, but this is all of it. Anything else is cou
 | Chapter | `# Title`, at the start of a line | The title, as part of the body |
 | Subheading | `## Title`, with two or more `#` | The same, but it doesn't start a chapter |
 | Paragraph break | A blank line | Nothing |
+| Block quotation | `> text`, or `> > text`, at the start of a line | The text, and not the `>` |
 | Emphasis | `*` or `_`, anywhere | The text, and not the markers |
 | Link | `[text](target)` | The text. Other brackets, as in `[sic]`, are printed |
 | Footnote | `^[text]` | The text's words, as footnote words only |
@@ -61,6 +62,10 @@ It's spelled like Pandoc's Markdown, but this is all of it. Anything else is cou
 A chapter needs a title, and so does a subheading. A line of nothing but `#` marks and white space,
 such as the scene break `# # #`, is text. It doesn't end a paragraph, a note, a tag, a target or front
 matter.
+
+In the body or a footnote of either kind, a `>` prints nothing if it has only white space or other
+such `>` before it on its line. A line with only those is a blank line. No heading or note starts after
+such a `>`, and it's no indent. Any other `>`, and `\>`, is printed. A list's marks are text.
 
 A word is a run of printed characters between white space, and a character is a Unicode code point.
 The white space between two words of a paragraph counts as one space, even if it's a line break. Both
@@ -117,6 +122,10 @@ the end of its paragraph, and on through each next one whose first line starts w
 spaces. A heading always ends it. Its markup is read as in a `^[…]` footnote, so a `^[` is printed,
 and so is a `]` that closes nothing. A note is never unclosed, but a tag, a comment or a target in it
 can be, and the counts before that include the note's words so far.
+
+Once a blank line has ended a note's paragraph, lines that hold only comments and white space are
+passed over, indented or not. The next line with anything else decides whether the note goes on, by its
+own indent. If it began inside a comment, its indent is that of the line where those comments began.
 
 If a label has exactly as many notes as there are chapters with a mark of it, they pair off in order,
 wherever the notes stand. The first note's words go to the first such chapter, and so on. So you can

@@ -65,6 +65,7 @@ test "the counts are the same when markup is open at a cut" {
     "a\n\n",
     "a\n\n\t",
     "[^1]: a\n",
+    "\n<!-- a\n\n-->\n\n\ta\n",
     "[^1]\n\n# a\n",
     "> a\n>\n",
     "a\r",

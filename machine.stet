@@ -70,8 +70,8 @@ pub data Hashes { level: Int, words: Int = 0, marks: Int = 0, is_in_word: Bool =
 // `hash` is after a # that may begin a chapter, and `spaced_hash` lacks only that chapter's title.
 pub type Fence = empty | dash | two_dashes | dot | two_dots | whole | hash | spaced_hash | other
 
-// How many spaces a line has had, or `other` once it can't start with a tab or four spaces.
-pub type Margin = empty | one | two | three | other
+// How many spaces a line has had, until it's known whether it starts with a tab or four spaces.
+pub type Margin = empty | one | two | three | indented | other
 
 // Whether a line of a tag or a target has had just the # that may begin a heading, or all of a
 // heading but its title.
@@ -156,8 +156,7 @@ pub inline fn Machine.step(edit self, symbol: u8, byte: u8, offset: Size) {
   claim if was.mode is :tag(_, _) | :comment(_) | :target(_, _) | :front_matter(_) {
     @section == was.section
       and @finished == was.finished
-      and @labelled == was.labelled
-      and @labels == was.labels
+      and @state().past_note().labels == was.state().past_note().labels
   }
 
   if @mode is :stopped(_) { return }
@@ -185,6 +184,7 @@ pub fn Machine.finish(take self) -> Tally {
   claim result.outcome() == (old self).state().finish()
   claim never panics
 
+  @leave_margin()
   @settle()
   @end_note()
   unclosed = @unclosed()
@@ -319,29 +319,32 @@ fn Machine.end_note(edit self) {
   if @labelled.take() is some(note) { @labels.push(note) }
 }
 
-// Passes over the blank lines after a note's paragraph, up to the symbol that decides whether the
-// note goes on.
+// Passes over the blank lines and the comments after a note's paragraph, up to the symbol that
+// decides whether the note goes on. A line that begins in a comment keeps the margin as it was.
 fn Machine.read_margin(edit self, margin: Margin, symbol: u8, byte: u8) {
   match (@mode, symbol) {
     (:text, '\n') => @margin = Margin.empty
-    (:text, ' ' | '>') => @margin = in_margin(margin, byte)
+    (:text, ' ' | '<') => @margin = in_margin(margin, byte)
+    (:text, '>') if @is_line_blank => @margin = in_margin(margin, byte)
     (:quote, ' ' | '\n' | '>') => {}
+    (:angle, '!') | (:tag(:bang | :bang_dash, _), '-') | (:comment(_), _) => {}
     else => @leave_margin()
   }
 }
 
-// The note carries on once a line is indented. If that line is blank, its end starts a new margin.
-table in_margin(margin: Margin, byte: u8) -> Margin? {
-  :empty | '\t' => none
-  :empty | ' '  => Margin.one
-  :one   | ' '  => Margin.two
-  :two   | ' '  => Margin.three
-  :three | ' '  => none
-  _      | _    => Margin.other
+table in_margin(margin: Margin, byte: u8) -> Margin {
+  :empty    | '\t' => :indented
+  :empty    | ' '  => :one
+  :one      | ' '  => :two
+  :two      | ' '  => :three
+  :three    | ' '  => :indented
+  :indented | _    => :indented
+  _         | _    => :other
 }
 
+// The note goes on only if the line is indented.
 pub fn Machine.leave_margin(edit self) {
-  if @margin.take() is not none { @end_note() }
+  if @margin.take() is not none | some(:indented) { @end_note() }
 }
 
 // A line of nothing but # marks and white space is a scene break, and not a heading.

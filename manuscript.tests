@@ -421,6 +421,28 @@ test "lines of comments after a note's paragraph don't decide whether it goes on
   expect numbers("{note}<!-- c\n    d -->    Body text.") == (3, 1, 11, 10)
 }
 
+test "a line with more than comments decides by the indent of the line where they began" {
+  comments = each("<!-- a -->", "<!--\n\ta\n--> <!---->", "<\u{feff}!--\n    -->\t")
+  rest = each("b", "<i>b", "<!x>b", "<!->b", "<", ">", "#", `\*`)
+  expect numbers("[^1]: a\n\n{comments}{rest}") == (1, 1, 1, 1)
+  expect numbers("[^1]: a\n\n    {comments}{rest}") == (0, 2, 0, 0)
+}
+
+test "a line with a tag, or with a > and a comment, isn't passed over" {
+  line = each("<i>", "<!x>", "<!---->*", "> <!---->")
+  expect numbers("[^1]: a\n\n{line}\n\n    b") == (1, 1, 1, 1)
+  expect numbers("[^1]: a\n\n\t{line}\nb") == (0, 2, 0, 0)
+}
+
+test "a heading or a note may follow the comments after a note" {
+  expect outline(count("[^1]: a\n\n<!-- b -->\n{each("", "\t")}[^2]: c\n\n\t<!---->\n# D"))
+    == [("(none)", 1, (0, 2, 0, 0)), ("D", 7, (1, 0, 1, 1))]
+}
+
+test "a comment that's left open after a note is reported" {
+  expect refusal("[^1]: a\n\n<!---->\n<!-- b\n\n# C") == (Markup.comment, 4, (0, 1, 0, 0))
+}
+
 test "only a line that begins with a label and a : starts a note" {
   expect numbers(each("*[^1]: a", "<i>[^1]: a", "[^1][^2]: a", "[^1] : a", "[^1]*: a"))
     == (2, 0, 3, 2)

@@ -76,8 +76,8 @@ pub spec fn State.outcome(self, text: [u8], at: Int, origin: Int) -> Outcome {
 
 pub spec fn State.finish(self) -> Outcome {
   Outcome {
-    sections: @finished + [@settled().section],
-    labels: @settled().past_note().labels,
+    sections: @finished + [@past_margin().settled().section],
+    labels: @past_margin().settled().past_note().labels,
     unclosed: @unclosed(),
   }
 }
@@ -115,13 +115,25 @@ pub spec fn State.read(self, symbol: u8?, byte: u8, offset: Int) -> State {
 // The state in which a symbol is read, if it may decide whether a note goes on.
 pub spec fn State.in_margin(self, symbol: u8, byte: u8) -> State {
   margin = @margin else return self
-  if not (@phase is :text | :quote and symbol is ' ' | '\n' | '>') { return @past_margin() }
+  if not @passes_over(symbol) { return @past_margin() }
   if @phase is not :text { return self }
   State { ..self, margin: if symbol == '\n' { Margin.empty } else { next_margin(margin, byte) } }
 }
 
+// Whether a symbol may be part of a blank line, or of a line of comments.
+pub spec fn State.passes_over(self, symbol: u8) -> Bool {
+  match @phase {
+    :text => symbol is ' ' | '\n' | '<' or (symbol == '>' and @lines.is_blank)
+    :quote => symbol is ' ' | '\n' | '>'
+    :angle(_) => symbol == '!'
+    :tag(_, :bang | :bang_dash, _) => symbol == '-'
+    :comment(_, _) => true
+    else => false
+  }
+}
+
 pub spec fn State.past_margin(self) -> State {
-  if @margin is none { self } else { State { ..@past_note(), margin: none } }
+  State { ..if @margin is none | some(:indented) { self } else { @past_note() }, margin: none }
 }
 
 // The state in which a symbol is read, if it may show that its line is a heading.
@@ -300,14 +312,15 @@ spec fn State.in_front_matter(self, opened: Spot, fence: Fence, symbol: u8) -> P
   })
 }
 
-spec fn next_margin(margin: Margin, byte: u8) -> Margin? {
-  if (margin is :empty and byte == '\t') or (margin is :three and byte == ' ') { return none }
+spec fn next_margin(margin: Margin, byte: u8) -> Margin {
+  if margin is :indented or (margin is :empty and byte == '\t') { return :indented }
   match margin {
-    _ if byte != ' ' => Margin.other
-    :empty => Margin.one
-    :one => Margin.two
-    :two => Margin.three
-    :three | :other => Margin.other
+    _ if byte != ' ' => :other
+    :empty => :one
+    :one => :two
+    :two => :three
+    :three | :indented => :indented
+    :other => :other
   }
 }
 

@@ -64,7 +64,7 @@ pub fn end_note_at(edit machine: Machine, text: [u8], at: Size) {
   claim never panics
 
   if machine.mode is not :text or at >= text.size { return }
-  if symbol_at(text, at) is some(symbol) and symbol is not ' ' | '\n' | '>' {
+  if symbol_at(text, at) is some(symbol) and symbol is not ' ' | '\n' | '<' | '>' {
     machine.leave_margin()
   }
 }

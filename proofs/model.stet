@@ -43,7 +43,15 @@ pub spec fn State.is_sound(self) -> Bool {
       :text | :quote | :bracket | :backslash | :command | :square(_) | :top => true
     })
     and (if @margin is not none {
-      @labelled is not none and @brackets == 0 and @gap is :paragraph and @phase is :text | :quote
+      @labelled is not none
+        and @brackets == 0
+        and @gap is :paragraph
+        and @phase is :text
+          | :quote
+          | :angle(_)
+          | :tag(_, :bang | :bang_dash, _)
+          | :comment(_, _)
+          | :stopped(_, _)
     })
     and (if @note is some(note) { note.opened.is_by(line) and 0 <= note.brackets })
     and @section.is_sound(line)

@@ -63,5 +63,11 @@ fn main() {
   check("one label", "a[^1]".repeat(n) + "\n[^1]: b".repeat(n), 1, counts(1, n, 0, n))
   check("long labels", "[^{"a".repeat(n)}]\n[^{"a".repeat(n)}]: b", 1, counts(0, 1, 0, 0))
   check("labels that never end", "[^a".repeat(n), 1, counts(1, 0, 0, 3 * n))
+  check(
+    "comments in a note",
+    "[^1]: a\n\n" + "<!--\n-->\n".repeat(n) + "\tb",
+    1,
+    counts(0, 2, 0, 0),
+  )
   check("a long note", "[^1]:" + "\ta b\n\n".repeat(n), 1, counts(0, 2 * n, 0, 0))
 }

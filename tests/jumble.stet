@@ -97,6 +97,7 @@ pub const closed_markup: List<Text> = [
   "<3",
   "<!---->",
   "<!-- a <b> -->",
+  "\n\n<!-- a -->",
   "<!-->-->",
   "<!-- <!- <-->",
   "<!--\n\n# a -->",
