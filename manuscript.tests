@@ -324,6 +324,11 @@ test "a line of # marks doesn't end a footnote or front matter" {
   expect numbers("---\n# #\n---\na") == (1, 0, 1, 1)
 }
 
+test "a title has no byte-order mark, and is trimmed without it" {
+  heading = each("#% One", "# O%ne %").replace("%", "\u{feff}")
+  expect outline(count(heading)) == [("One", 1, (1, 0, 3, 3))]
+}
+
 test "a title may start with # marks" {
   expect outline(count("a\n#  ## #b c"))
     == [("(none)", 1, (1, 0, 1, 1)), ("## #b c", 2, (3, 0, 7, 5))]
