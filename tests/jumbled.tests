@@ -53,3 +53,20 @@ test "a line of # marks and white space is counted as a line of letters would be
     expect found_in(start + line + rest) == found_in(start + line.replace("#", "x") + rest)
   }
 }
+
+// One between a CR and an LF would part them into two line endings.
+test "byte-order marks change nothing that's reported but an offset" (_: u8) {
+  for _ in 0..tries {
+    (before, after) = any_surroundings()
+    text = (before + after).replace("\u{feff}", "")
+    var marked = ""
+    for character in text.chars {
+      is_in_line_ending = character == '\n' and marked.ends_with("\r")
+      if not is_in_line_ending { marked.add("\u{feff}".repeat(Sim.below(3))) }
+      marked.push_char(character)
+    }
+
+    trace(marked)
+    expect found_in(marked) == found_in(text)
+  }
+}
