@@ -26,7 +26,7 @@
   script that has no spaces is one word for each run.
 - A footnote doesn't split a word either, so `un^[note]done` has one body word.
 - White space is Unicode's, which includes the no-break space. A line ends with LF, CR LF or CR.
-- A byte-order mark isn't a character, wherever it is, so it's no part of a label or an indent.
+- A byte-order mark isn't a character, wherever it is, so it's no part of a label, an indent or a title.
 - A link's target may hold parentheses in pairs. A backslash means nothing in a target, a tag or a
   comment.
 - A backslash before white space or at the end of the manuscript is ignored.

@@ -113,7 +113,8 @@ spec fn Report.is_on(self, manuscript: Str, sections: [Stretch]) -> Bool {
       == @chapters.sum(chapter => chapter.counts.characters_without_spaces)
 }
 
-// A chapter starts on the line of its #, and its title is the rest of that line, trimmed.
+// A chapter starts on the line of its #. Its title is the rest of that line, without any byte-order
+// marks, and then trimmed.
 spec fn Chapter.is_for(self, manuscript: Str, section: Stretch) -> Bool {
   has_counts = sums_of(@counts) == section.sums
   heading = section.heading else return has_counts and @title is none and @line == 1
@@ -122,8 +123,12 @@ spec fn Chapter.is_for(self, manuscript: Str, section: Stretch) -> Bool {
     and manuscript[heading.offset] == '#'
     and @line == line_at(manuscript, heading.offset)
     and @title is some(title)
-    and title
-      == unicode.trim(manuscript[heading.offset + 1..line_end(manuscript, heading.offset + 1)])
+    and title == unicode.trim(
+      manuscript[heading.offset + 1..line_end(manuscript, heading.offset + 1)].replace(
+        "\u{feff}",
+        "",
+      )
+    )
 }
 
 spec fn line_end(text: [u8], at: Int) -> Int {
@@ -165,10 +170,12 @@ fn report_on(manuscript: Str, sections: [Section]) -> Report {
 // The title of the chapter whose # is at this offset.
 fn title_at(manuscript: Str, offset: Size) -> Text {
   proved require offset < manuscript.size, manuscript[offset] == '#'
-  claim result == unicode.trim(manuscript[offset + 1..line_end(manuscript, offset + 1)])
+  claim result == unicode.trim(
+    manuscript[offset + 1..line_end(manuscript, offset + 1)].replace("\u{feff}", "")
+  )
   claim never panics
   claim terminates
 
   rest = manuscript[offset + 1..]
-  unicode.trim(rest[..rest.find_in_or_end(line_endings)])
+  unicode.trim(rest[..rest.find_in_or_end(line_endings)].replace("\u{feff}", ""))
 }
