@@ -52,12 +52,13 @@ pub fn scan_in_parts(text: [u8], count: Int) -> Tally {
     return machine.finish()
   }
 
-  readings = parallel.filled_by(count, part => read_part(text, part, count))
+  readings = read_parts(text, count)
   for part, (cut, end, guess) in take readings {
     spec at = cut_before(text, part, count).offset
 
     invariant machine.is_sound(at) and machine.state().outcome(text, at, 0) == outcome_of(text)
 
+    prove is_reading((cut, end, guess), text, part, count)
     parts.end_note_at(edit machine, text, cut.offset)
     if cut.fits(machine) {
       proof parts.join_reads_on(cut, machine, guess.state(), text, end)
@@ -70,13 +71,20 @@ pub fn scan_in_parts(text: [u8], count: Int) -> Tally {
   machine.finish()
 }
 
+fn read_parts(text: [u8], count: Int) -> List<(Cut, Size, Machine)> {
+  require 0 < count
+  claim result.size == count
+  claim every part, reading in result { is_reading(reading, text, part, count) }
+  claim never panics
+  claim terminates
+
+  parallel.filled_by(count, part => read_part(text, part, count))
+}
+
 // Returns where a part starts and ends, and the machine that has read it from a guess.
 fn read_part(text: [u8], part: Int, count: Int) -> (Cut, Size, Machine) {
   require 0 <= part < count
-  claim result.0 == cut_before(text, part, count)
-    and result.1 == cut_before(text, part + 1, count).offset
-  claim result.0.offset <= result.1 <= text.size and result.2.is_sound(result.1 - result.0.offset)
-  claim result.0.guess().state().leads_to(result.2.state(), text, result.0.offset, result.1, 0)
+  claim is_reading(result, text, part, count)
   claim never panics
   claim terminates
 

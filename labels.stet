@@ -36,22 +36,45 @@ pub fn credit_notes(edit sections: [Section], labels: [Label], text: [u8]) {
 
     turn = turns[at]
     uses = uses_by_name.value_at(turn.position)
+    proof note_is_among_them(text, found, at, found.size)
+    proof home_is_a_section(text, found, at, first.size - 1)
     home = if uses.notes == uses.sections.size {
       uses.sections[turn.earlier_notes]
     } else {
       turn.latest_mark else label.section
     }
 
+    prove home == home_of(text, found, at)
     sections[home].counts.footnote_words += label.words
   }
 }
 
 // Returns the uses of each label in the whole manuscript, and a turn for each mark or note.
 fn find_uses(labels: [Label], text: [u8]) -> (Map<List<u8>, Uses>, List<Turn>) {
+  spec found = entries(labels)
+  proved require every label in found { 0 <= label.start <= label.end <= text.size }
+  claim every k in 0..result.0.size {
+    result.0.value_at(k).are_of(text, found, found.size, result.0.key_at(k))
+  }
+
+  claim result.1.size == labels.size
+    and every k, turn in result.1 { turn.is_of(text, found, k, result.0) }
+  claim never panics
+  claim terminates
+
   var uses_by_name = Map<List<u8>, Uses>(), turns = List<Turn>(), name = List<u8>()
   turns.reserve(labels.size)
-  for label in labels {
+  for at, label in labels {
+    invariant every other: List<u8> {
+      (uses_by_name.get(other) else Uses {}).are_of(text, found, at, other)
+    }
+
+    invariant turns.size == at
+      and every k, turn in turns { turn.is_of(text, found, k, uses_by_name) }
+
+    prove found[at] == label.entry()
     spell(edit name, text, label.start, label.end)
+    proof last_citing_is_latest(text, found, at, name)
     position = uses_by_name.position_or_insert(name, Uses {})
     edit uses = uses_by_name.value_at(position)
     turns.push(Turn { position, earlier_notes: uses.notes, latest_mark: uses.sections.last() })

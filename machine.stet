@@ -161,15 +161,37 @@ pub inline fn Machine.step(edit self, symbol: u8, byte: u8, offset: Size) {
 
   if @mode is :stopped(_) { return }
 
-  if @margin is some(margin) { @read_margin(margin, symbol, byte) }
-  if @mode is :spaced_hashes(hashes) and makes_title(symbol) { @begin_heading(hashes) }
+  @decide_line(symbol, byte)
+  spec ready = @state()
+  proof model.margin_is_sound(was.state(), symbol, byte)
   if not @read_markup(symbol, offset) {
+    proof model.settling_is_sound(ready)
     @settle()
     @read_text(symbol, offset)
   }
 
   if symbol == '\n' { @line += 1 }
   if symbol != ' ' { @is_line_blank = symbol == '\n' }
+  proof unfold was.state().read(symbol, byte, offset)
+}
+
+// Deals with what has been waiting to see what kind of line this is.
+inline fn Machine.decide_line(edit self, symbol: u8, byte: u8) {
+  spec was = old self
+  proved require was.is_sound(max_size)
+  claim @state() == was.state().in_margin(symbol, byte).titled(symbol)
+  claim @state().follows(was.state(), 0) and @opened == was.opened by {
+    model.margin_is_sound(was.state(), symbol, byte)
+    model.title_is_sound(was.state().in_margin(symbol, byte), symbol)
+  }
+
+  claim never panics
+
+  if @margin is some(margin) {
+    @read_margin(margin, symbol, byte)
+  } else if @mode is :spaced_hashes(hashes) and makes_title(symbol) {
+    @begin_heading(hashes)
+  }
 }
 
 pub spec fn Machine.words(self) -> Int { @section.counts.words() + (@labelled?.words else 0) }
@@ -223,6 +245,17 @@ fn Machine.unclosed(self) -> Opening? {
 
 // Returns true if the symbol continues the markup that's being read, and false if it's text.
 inline fn Machine.read_markup(edit self, symbol: u8, offset: Size) -> Bool {
+  spec was = old self
+  proved require was.is_sound(max_size), offset < max_size
+  claim result == was.state().continues(symbol) and 1 <= @opened.line <= @line
+  claim if result {
+    @state() == was.state().in_markup(symbol, Spot { line: was.line, offset })
+  } else {
+    self == was
+  }
+
+  claim never panics
+
   match @mode {
     :angle if symbol == '!' => @mode = :tag(:bang, :other)
     :angle if symbol == '/' => @mode = :tag(:name(:empty), :other)
@@ -459,6 +492,10 @@ fn Machine.mode_in_front_matter(self, fence: Fence, symbol: u8) -> Mode {
 
 // Deals with what was held back in case some markup began or carried on, now that it hasn't.
 fn Machine.settle(edit self) {
+  proved require @is_sound(max_size)
+  claim @state() == (old self).state().settled() and @opened == old @opened
+  claim never panics
+
   match @mode {
     :angle | :bracket | :caret => @print()
     :square(_) => @open_bracket()
@@ -496,6 +533,11 @@ fn Machine.print_label(edit self, size: Int) {
 }
 
 fn Machine.read_text(edit self, symbol: u8, offset: Size) {
+  proved require @is_sound(max_size), @mode is :text
+  claim @state() == (old self).state().in_text(symbol, Spot { line: old @line, offset })
+  claim 1 <= @opened.line <= @line
+  claim never panics
+
   match symbol {
     '\n' if @is_on_last_line() => @end_paragraph()
     '\n' | ' ' => @space()

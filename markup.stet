@@ -65,9 +65,7 @@ pub simd fn follow(
     body_brackets: machine.footnote?.body.brackets else 0,
   }
 
-  if run.is_in_footnote or run.is_in_note or run.brackets > 0 {
-    run.end = window.paragraph_end(start)
-  }
+  if run.has_something_open() { run.end = window.paragraph_end(start) }
 
   layout.toggle(start, run.is_in_footnote)
 
@@ -79,6 +77,7 @@ pub simd fn follow(
 
     // The rest of the window is in the body, or in the footnote that's open.
     invariant layout.is_open_from(from, run.is_in_footnote)
+    invariant bits.are_occupied(window.paragraph_ends, window.blocks_with_paragraph_ends)
     invariant run.may_go_on(window.paragraph_ends, from, window.size)
 
     // The run and the layout account for everything that has been passed.
@@ -134,6 +133,7 @@ inline fn Run.read_mark(
   spec page = page_of(old window, bytes)
   spec piece = piece_at(bytes, at, was.is_in_footnote, was.brackets, is_quote)
   proved require at + 2 < window.size, window.size + 2 <= bytes.size, at < @end, is_mark(bytes[at])
+  proved require if is_quote { bytes[at] == '>' }
   proved require has_characters(window.flags.printed, window.flags.spaces, bytes, at, window.size)
   proved require windows.has_lines(
     window.breaks, window.paragraph_ends, bytes, page.first, at, window.size,
@@ -149,6 +149,7 @@ inline fn Run.read_mark(
 
   claim if result is some(after) { page.has_piece(piece, at, after) }
   claim if result is not none and was.is_in_note { piece is not :footnote_start }
+  claim if result is not none and was.has_something_open() { piece is not :blank_quote }
   claim if result is some(after) {
     @has_passed(was, piece, at) and @may_go_on(window.paragraph_ends, after, window.size)
   }
@@ -205,6 +206,8 @@ inline fn Run.read_mark(
   }
 }
 
+inline fn Run.has_something_open(self) -> Bool { @is_in_footnote or @is_in_note or @brackets > 0 }
+
 // Once nothing is open, the run can go on past the end of the paragraph.
 inline fn Run.set_brackets(edit self, brackets: Int, window: Window) {
   @brackets = brackets
@@ -253,7 +256,8 @@ inline fn Run.read_quote(
   edit layout: Layout,
   at: Offset,
 ) -> Int? {
-  proved require at + 2 < window.size
+  proved require at + 2 < window.size, bytes[at] == '>'
+  proved require bits.are_occupied(window.paragraph_ends, window.blocks_with_paragraph_ends)
 
   var after = at + 1
   while after + 1 < window.size and bytes[after] is '>' | ' ' {
@@ -264,7 +268,7 @@ inline fn Run.read_quote(
   }
 
   if bytes[after] is '\r' | '\n' {
-    if @is_in_footnote or @is_in_note or @brackets > 0 { return none }
+    if @has_something_open() { return none }
     window.end_paragraph_at(at)
   } else if bytes[after] == '>' or bits.has(window.flags.spaces, after) or is_unseen(bytes, after) {
     return none

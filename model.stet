@@ -219,7 +219,7 @@ pub spec fn State.in_markup(self, symbol: u8, here: Spot) -> State {
 }
 
 // The lead of a tag's or a target's line after one more symbol, or none if its paragraph is over.
-spec fn State.lead_past(self, lead: Lead, symbol: u8) -> Lead? {
+pub spec fn State.lead_past(self, lead: Lead, symbol: u8) -> Lead? {
   match symbol {
     '\n' if @lines.is_blank or (@is_in_heading and @note is none) => none
     '\n' => Lead.other
@@ -383,6 +383,15 @@ pub spec fn State.settled(self) -> State {
     :quote | :backslash | :command | :top => @in_phase(:text)
     else => self
   }
+}
+
+// The state once the line has turned out to have some text in it, and that's about to be read.
+pub spec fn State.resumed(self) -> State {
+  opaque
+
+  claim result.margin is none and result.lines == @lines
+
+  @past_margin().titled('a').settled()
 }
 
 pub spec fn State.in_phase(self, phase: Phase) -> State { State { ..self, phase } }

@@ -26,6 +26,7 @@ import ./terms {
   gives_tag_up, has_front_matter, has_no_marks, has_settings, is_closed_comment, is_closed_tag,
   is_footnote, is_in_comment, is_in_label, is_in_note, is_in_spacing_name, is_in_text, is_label,
   is_line_blank, is_on_first_line, labels_in, next_symbol, is_spacing_tag, opens_tag, words_in,
+  is_for_title, is_line_at_stake, lacks_title,
 }
 
 // The counts that a caller gets, whether or not some markup is unclosed.
@@ -160,8 +161,9 @@ pub proof fn each_note_is_counted_once(text: Str) {
 }
 
 // A labelled note of one paragraph, whose only markup is emphasis, adds exactly its words to the
-// chapter of the latest mark before it that has its label, or else to its own. It changes no other
-// count. The note's text is taken up to the end of any of its lines, or of the manuscript.
+// chapter that it pairs off with, or else to that of the latest mark before it that has its label,
+// or else to its own. It changes no other count. The note's text is taken up to the end of any of
+// its lines, or of the manuscript.
 pub proof fn a_note_adds_its_words_to_one_chapter(
   text: Str,
   emptied: Str,
@@ -188,7 +190,7 @@ pub proof fn a_note_adds_its_words_to_one_chapter(
     has_more_footnote_words(
       counts_in(report_of(text), number),
       counts_in(report_of(emptied), number),
-      if number == chapter_for(before, label) { words } else { 0 },
+      if number == chapter_for(text, before, label) { words } else { 0 },
     )
   }
 
@@ -197,7 +199,7 @@ pub proof fn a_note_adds_its_words_to_one_chapter(
   prove text[before.size + 2..close] == label
   notes.note_has_its_words(text, emptied, before, close, end)
   totals_differ(reported(text), reported(emptied), Extra {
-    section: chapter_for(before, label),
+    section: chapter_for(text, before, label),
     words,
   })
 
@@ -227,7 +229,8 @@ pub proof fn a_mark_is_found(text: Str, opener: Size, close: Size) {
 
 // After some prose, a closed tag other than a spacing one, a closed comment or an empty footnote
 // changes no count, and isn't reported as unclosed. In what would be a label, it leaves no label,
-// and in what would open front matter, it leaves none.
+// and in what would open front matter, it leaves none. Nor does it leave a line that had to have
+// nothing else in it.
 pub proof fn closed_markup_counts_for_nothing(
   text: Str,
   without: Str,
@@ -241,6 +244,7 @@ pub proof fn closed_markup_counts_for_nothing(
   require text == before + markup + after, without == before + after
   require is_in_text(before, brackets), ends_in_prose(before), not is_in_label(before)
   require not (is_on_first_line(before, before.size) and has_front_matter(without))
+  require not is_line_at_stake(before, after)
   require (is_closed_tag(text, before.size, close) and not is_spacing_tag(text, before.size))
     or is_closed_comment(text, before.size, close)
     or (markup == "^[]" and brackets == 0 and not is_in_note(before))
@@ -269,7 +273,8 @@ pub proof fn a_closed_tag_only_parts_words(
   require not is_in_label(before)
   require not (is_on_first_line(before, before.size) and has_front_matter(replaced))
   require if is_spacing_tag(text, before.size) {
-    stand_in == "* " or (stand_in == " " and ends_in_prose(before))
+    stand_in == "* "
+      or (stand_in == " " and ends_in_prose(before) and not is_line_at_stake(before, after))
   } else {
     stand_in == "*"
   }
@@ -303,18 +308,25 @@ pub proof fn an_unclosed_comment_is_noticed(text: Str, opener: Size, brackets: S
 }
 
 // A tag or a comment that's reported comes with the counts of a manuscript that ends just before
-// it. `count` itself claims that the offset is of a <, and that the line is that offset's.
+// it. If it's all that gives a heading a title, a * takes its place, so that's still a heading.
+// `count` itself claims that the offset is of a <, and that the line is that offset's.
 pub proof fn unclosed_has_the_counts_before_it(text: Str, unclosed: Unclosed, before: Str) {
   require count(text) fails failure and failure == unclosed, unclosed.markup is :tag | :comment
-  require before.size == unclosed.offset, before.is_prefix_of(text)
+  require unclosed.offset <= text.size
+
+  spec cut = text.bytes[..unclosed.offset]
+
+  require before == if lacks_title(cut) { cut + "*" } else { cut }
+
   claim have_same_counts(unclosed.before, report_of(before))
 
-  places.unclosed_has_the_sections_before_it(text, Spot {
-    line: unclosed.line,
-    offset: unclosed.offset,
-  })
+  places.unclosed_has_the_sections_before_it(
+    text,
+    Spot { line: unclosed.line, offset: unclosed.offset },
+    before,
+  )
 
-  alike.cutting_keeps_the_report(text, unclosed.offset)
+  alike.cutting_keeps_the_report(text, before, unclosed.offset)
   totals_differ(reported(text), reported(before), Extra {})
   prove unclosed.before == report_of(text)
 }
@@ -345,18 +357,21 @@ pub proof fn unclosed_front_matter_is_noticed(text: Str, opener: Size, end: Size
   front.front_matter_is_unclosed(text, opener, end)
 }
 
-// No markup but a comment can hide a chapter. Any other line that starts with a # and a space is
-// listed as one, or else `count` fails.
-pub proof fn no_chapter_is_lost(text: Str, at: Size) {
+// No markup but a comment can hide a chapter. Any other line that starts with a # and a space, and
+// has more than # marks and white space, is listed as one, or else `count` fails.
+pub proof fn no_chapter_is_lost(text: Str, at: Size, title: Size) {
   require at < text.size, is_line_blank(text, at), not is_in_comment(text[..at])
   require text[at] == '#', symbol_in(text, at + 1) is some(' ')
+  require at < title,
+    is_for_title(text, title),
+    every i in at..title { symbol_in(text, i) is not some('\n') }
   claim if count(text) succeeds {
     any chapter in count(text).chapters {
       chapter.title is not none and chapter.line == places.line_at(text, at)
     }
   }
 
-  headings.heading_is_kept(text, at)
+  headings.heading_is_kept(text, at, title)
   places.outcome_is_sound(text)
   found = outcome_of(text)
   labels.crediting_is_sound(text, found.sections, found.labels, found.labels.size)
@@ -368,16 +383,17 @@ pub proof fn no_chapter_is_lost(text: Str, at: Size) {
 pub proof fn the_conditions_can_be_met(before: Str) {
   require has_no_marks(before, 0, before.size), not has_front_matter(before)
   claim is_in_text(before, 0) and not is_in_label(before) and not is_in_note(before)
+  claim not is_line_at_stake(before, "") and not lacks_title(before)
   claim ends_in_word("un") and not is_in_spacing_name("un") and ends_in_prose("a, ")
   claim is_closed_tag("a<i>", 1, 3) and is_closed_comment("<!---->", 0, 6)
   claim is_closed_tag("<a='>'>", 0, 6) and is_closed_tag("<a'>", 0, 3)
   claim is_spacing_tag("</Br>", 0) and not is_spacing_tag("<pre>", 0)
   claim gives_tag_up("<i\n\n", 0, 3) and gives_tag_up("<i<", 0, 2)
-  claim gives_tag_up("<i\n# ", 0, 4) and gives_tag_up("# <i\n", 2, 4)
+  claim gives_tag_up("<i\n# >", 0, 5) and gives_tag_up("# <i\n", 2, 4)
   claim gives_comment_up("<!--<!--", 7)
   claim can_have_label("") and can_have_label("a") and is_label("[^1]", 0, 3)
   claim has_settings("---\n...", 3, 7) and closes_front_matter("---\n...", 7)
-  claim has_settings("---\n# ", 3, 5) and begins_chapter("---\n# ", 5)
+  claim has_settings("---\n# a", 3, 6) and begins_chapter("---\n# a", 6)
   claim not has_front_matter("---") and not has_front_matter("\n---\n")
 
   prose.prose_is_followed(before, before.size)

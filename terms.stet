@@ -5,7 +5,7 @@
 // machine. They go by symbols, so they look past a byte-order mark.
 
 import ./flags { is_mark }
-import ./labels { latest_mark, spelling }
+import ./labels { latest_mark, partner_of, spelling }
 import ./model { Entry, outcome_of }
 import ./proofs/pieces { opens_comment }
 import ./proofs/places { state_at }
@@ -21,7 +21,7 @@ pub spec fn is_in_comment(before: [u8]) -> Bool {
 
 // Whether `count` takes this offset to be in a heading, and not in one of its footnotes.
 pub spec fn is_in_heading(text: [u8], at: Int) -> Bool {
-  state_at(text, at).is_in_heading and state_at(text, at).note is none
+  state_at(text, at).resumed().is_in_heading and state_at(text, at).resumed().note is none
 }
 
 // Whether `count` would be in a tag's name after these bytes, and it may yet be a spacing tag's.
@@ -36,7 +36,34 @@ pub spec fn is_in_label(before: [u8]) -> Bool {
 
 // Whether `count` would take a word after these bytes for part of a labelled note.
 pub spec fn is_in_note(before: [u8]) -> Bool {
-  state_at(before, before.size).settled().labelled is not none
+  state_at(before, before.size).resumed().labelled is not none
+}
+
+// Whether `count` would take a word after these bytes for the start of a heading's title, or for
+// more of a title that has had only # marks.
+pub spec fn lacks_title(before: [u8]) -> Bool {
+  state_at(before, before.size).phase is :spaced_hashes(_, _)
+}
+
+// Whether anything put between these two texts may change what kind of line they meet in. That's
+// a scene break, a quotation's blank line or its > marks, or a line of comments after a note.
+pub spec fn is_line_at_stake(before: [u8], after: [u8]) -> Bool {
+  (state, next) = (state_at(before, before.size), next_ink(after, 0))
+  (lacks_title(before) and next is '\n' | '#')
+    or (state.phase is :quote and next is '\n' | '>')
+    or (state.margin is not none and next is '\n' | '<')
+}
+
+// The first symbol from `at` on that isn't a space. A text ends as if with a line ending.
+pub spec fn next_ink(text: [u8], at: Int) -> u8 {
+  decreases text.size - at
+
+  if at >= text.size { return '\n' }
+  if symbol_in(text, at) is some(symbol) and symbol != ' ' {
+    symbol
+  } else {
+    next_ink(text, at + 1)
+  }
 }
 
 // Whether `count` would be in front matter after these bytes, even on its closing line.
@@ -79,11 +106,24 @@ pub spec fn follows_hashes(text: [u8], end: Int) -> Bool {
   symbol == '#' and (is_line_blank(text, end - 1) or follows_hashes(text, end - 1))
 }
 
+// Whether the line has had those and a space before `end`, and then only more of either.
+pub spec fn follows_spaced_hashes(text: [u8], end: Int) -> Bool {
+  if end <= 0 { return false }
+  symbol = symbol_in(text, end - 1) else return follows_spaced_hashes(text, end - 1)
+  (symbol == ' ' and follows_hashes(text, end - 1))
+    or (symbol is ' ' | '#' and follows_spaced_hashes(text, end - 1))
+}
+
+// Whether a character starts here that a scene break can't hold.
+pub spec fn is_for_title(text: [u8], at: Int) -> Bool {
+  symbol_in(text, at) is not none | some('#' | ' ' | '\n')
+}
+
 // Whether this character shows that the paragraph which `opener` is in has ended. It ends a blank
-// line, or is the space that makes its line a heading, or ends the heading that `opener` is in.
+// line, or makes its line a heading, or ends the heading that `opener` is in.
 pub spec fn leaves_paragraph(text: [u8], opener: Int, at: Int) -> Bool {
   ends_blank_line(text, at)
-    or (symbol_in(text, at) is some(' ') and follows_hashes(text, at))
+    or (is_for_title(text, at) and follows_spaced_hashes(text, at))
     or (symbol_in(text, at) is some('\n') and is_in_heading(text, opener))
 }
 
@@ -209,9 +249,18 @@ pub spec fn is_in_command(text: [u8], end: Int) -> Bool {
   symbol.is_letter() and (last_symbol(text, end - 1) == '\\' or is_in_command(text, end - 1))
 }
 
-// Whether a stretch of text has no markup but emphasis: none of # < [ \ ] and ^.
+// Whether this byte is none of # < [ \ ] and ^, nor a > at the start of its line.
+pub spec fn is_plain(text: [u8], at: Int) -> Bool {
+  if byte_in(text, at) == '>' {
+    not is_line_blank(text, at)
+  } else {
+    not is_mark(byte_in(text, at))
+  }
+}
+
+// Whether a stretch of text has no markup but emphasis.
 pub spec fn has_no_marks(text: [u8], start: Int, end: Int) -> Bool {
-  every at in start..end { not is_mark(byte_in(text, at)) }
+  every at in start..end { is_plain(text, at) }
 }
 
 // Whether a stretch of such text has a character at its end that isn't a space, ignoring emphasis
@@ -248,7 +297,7 @@ pub spec fn ends_in_prose(before: [u8]) -> Bool {
   last = last_symbol(before, before.size)
   last != '\n'
     and not is_line_blank(before, before.size)
-    and not is_mark(last)
+    and (last == '>' or not is_mark(last))
     and not is_in_command(before, before.size)
 }
 
@@ -256,6 +305,7 @@ pub spec fn is_closed_tag(text: [u8], opener: Int, close: Int) -> Bool {
   opener < close
     and opens_tag(text, opener)
     and ends_tag(text, opener, close)
+    and not gives_tag_up(text, opener, close)
     and every at in opener + 1..close {
       not ends_tag(text, opener, at) and not gives_tag_up(text, opener, at)
     }
@@ -299,13 +349,19 @@ pub spec fn can_have_label(before: [u8]) -> Bool {
 // The marks and the notes that `count` finds.
 pub spec fn labels_in(text: [u8]) -> List<Entry> { outcome_of(text).labels }
 
-// The number of the chapter that this text ends in. The text before the first heading is number 0.
-pub spec fn chapter_at(before: [u8]) -> Int { outcome_of(before).sections.size - 1 }
+// The number of the chapter that a word after this text would be in. The text before the first
+// heading is number 0.
+pub spec fn chapter_at(before: [u8]) -> Int {
+  state_at(before, before.size).resumed().finished.size
+}
 
-// The chapter of this text's latest mark with a label, or else the one that it ends in.
-pub spec fn chapter_for(before: [u8], label: [u8]) -> Int {
-  found = labels_in(before)
-  latest_mark(before, found, found.size, spelling(label, 0)) else chapter_at(before)
+// The chapter for a note of the text that comes after `before`. It's the one that the note pairs
+// off with, or else that of the latest mark before it with its label, or else its own.
+pub spec fn chapter_for(text: [u8], before: [u8], label: [u8]) -> Int {
+  (earlier, name) = (labels_in(before), spelling(label, 0))
+  partner_of(text, labels_in(text), earlier.size, name)
+    else latest_mark(before, earlier, earlier.size, name)
+    else chapter_at(before)
 }
 
 pub spec fn is_on_first_line(text: [u8], at: Int) -> Bool {
@@ -344,9 +400,17 @@ pub spec fn closes_front_matter(text: [u8], at: Int) -> Bool {
     and (follows_fence(text, at, '-') or follows_fence(text, at, '.'))
 }
 
-// Whether this is the space that makes its line a chapter's heading.
+// Whether this is the character that makes its line a chapter's heading.
 pub spec fn begins_chapter(text: [u8], at: Int) -> Bool {
-  symbol_in(text, at) is some(' ') and follows_one_hash(text, at)
+  is_for_title(text, at) and follows_spaced_hash(text, at)
+}
+
+// Whether the line has had a single # and a space before `end`, and then only more of either.
+pub spec fn follows_spaced_hash(text: [u8], end: Int) -> Bool {
+  if end <= 0 { return false }
+  symbol = symbol_in(text, end - 1) else return follows_spaced_hash(text, end - 1)
+  (symbol == ' ' and follows_one_hash(text, end - 1))
+    or (symbol is ' ' | '#' and follows_spaced_hash(text, end - 1))
 }
 
 // Whether the line has had a single # just before `end`, with only spaces before that.

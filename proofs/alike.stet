@@ -1,10 +1,11 @@
 // Compares two manuscripts that start and end with the same text.
 
-import ../labels { credited, home_of, latest_mark, name_of }
+import ../labels { citing, credited, home_of, latest_mark, name_of, notes_named }
 import ../model { Entry, Note, Outcome, Phase, Spot, State, Stretch, Sums, outcome_of }
 import ../symbols { Lines, byte_in, symbol_in }
-import ../terms { has_front_matter }
+import ../terms { has_front_matter, next_ink }
 import ./front { released }
+import ./lines { will_resume }
 import ./places { reads_on, reported, state_at }
 
 // A state without its lines, its places and its sums, which are all that it never acts on.
@@ -147,6 +148,17 @@ pub spec fn end_alike(text: [u8], other: [u8], extra: Extra) -> Bool {
 }
 
 // A whole step has too many cases for one search, so these take it in pieces.
+proof fn margins_stay_alike(state: State, other: State, change: Edit, symbol: u8, byte: u8) {
+  require are_alike(state, other, change)
+  claim are_alike(state.past_margin(), other.past_margin(), change)
+  claim are_alike(state.in_margin(symbol, byte), other.in_margin(symbol, byte), change)
+}
+
+proof fn titles_stay_alike(state: State, other: State, change: Edit, symbol: u8) {
+  require are_alike(state, other, change), state.labelled is none or state.note is none
+  claim are_alike(state.titled(symbol), other.titled(symbol), change)
+}
+
 proof fn settling_stays_alike(state: State, other: State, change: Edit) {
   require are_alike(state, other, change)
   claim are_alike(state.settled(), other.settled(), change)
@@ -198,12 +210,18 @@ proof fn states_stay_alike(
   if symbol is some(seen) {
     here = Spot { line: state.lines.number, offset: at }
     there = Spot { line: other.lines.number, offset: other_at }
-    prove state.continues(seen) == other.continues(seen)
-    if state.continues(seen) {
-      markup_stays_alike(state, other, change, seen, here, there)
+    margins_stay_alike(state, other, change, seen, byte)
+    model.margin_is_sound(state, seen, byte)
+    titles_stay_alike(state.in_margin(seen, byte), other.in_margin(seen, byte), change, seen)
+    model.title_is_sound(state.in_margin(seen, byte), seen)
+    (ready, other_ready) =
+      (state.in_margin(seen, byte).titled(seen), other.in_margin(seen, byte).titled(seen))
+    prove ready.continues(seen) == other_ready.continues(seen)
+    if ready.continues(seen) {
+      markup_stays_alike(ready, other_ready, change, seen, here, there)
     } else {
-      settling_stays_alike(state, other, change)
-      text_stays_alike(state.settled(), other.settled(), change, seen, here, there)
+      settling_stays_alike(ready, other_ready, change)
+      text_stays_alike(ready.settled(), other_ready.settled(), change, seen, here, there)
     }
   }
 }
@@ -235,16 +253,19 @@ proof fn the_rest_is_alike(
       change,
     )
   } else {
-    settling_stays_alike(state_at(text, at), later, change)
+    margins_stay_alike(state_at(text, at), later, change, '\n', '\n')
+    settling_stays_alike(state_at(text, at).past_margin(), later.past_margin(), change)
   }
 }
 
 // Whether two manuscripts are in like states where the text that they share starts. The other may
-// be holding back dashes that turn out to be text.
+// be holding back dashes that turn out to be text, or waiting to see that its line has some text.
 pub spec fn meet_alike(text: [u8], other: [u8], change: Edit) -> Bool {
   (state, later) = (state_at(text, change.end), state_at(other, change.other_end))
   are_alike(state, later, change)
     or (not has_front_matter(other) and are_alike(state, released(later), change))
+    or (will_resume(later, next_ink(other, change.other_end))
+      and are_alike(state, later.resumed(), change))
 }
 
 pub proof fn scans_are_alike(text: [u8], other: [u8], change: Edit) {
@@ -255,6 +276,9 @@ pub proof fn scans_are_alike(text: [u8], other: [u8], change: Edit) {
   if are_alike(state_at(text, change.end), later, change) {
     reads_on(other, change.other_end)
     the_rest_is_alike(text, change.end, later, other, change.other_end, change)
+  } else if will_resume(later, next_ink(other, change.other_end)) {
+    lines.resumed_reads_on(other, change.other_end)
+    the_rest_is_alike(text, change.end, later.resumed(), other, change.other_end, change)
   } else {
     front.released_reads_on(other, change.other_end)
     the_rest_is_alike(text, change.end, released(later), other, change.other_end, change)
@@ -280,6 +304,8 @@ proof fn marks_are_alike(
 ) {
   require have_same_names(text, labels, other, others)
   claim latest_mark(text, labels, count, name) == latest_mark(other, others, count, name)
+  claim citing(text, labels, count, name) == citing(other, others, count, name)
+  claim notes_named(text, labels, count, name) == notes_named(other, others, count, name)
 
   if count > 0 {
     marks_are_alike(text, labels, other, others, count - 1, name)
@@ -314,6 +340,8 @@ pub proof fn crediting_is_alike(
     crediting_is_alike(text, found, other, other_found, change, count - 1)
     name = name_of(text, found.labels[count - 1])
     marks_are_alike(text, found.labels, other, other_found.labels, count - 1, name)
+    marks_are_alike(text, found.labels, other, other_found.labels, found.labels.size, name)
+    prove home_of(text, found.labels, count - 1) == home_of(other, other_found.labels, count - 1)
   }
 }
 
@@ -339,23 +367,21 @@ pub proof fn reports_are_alike(text: [u8], other: [u8], change: Edit) {
   crediting_is_alike(text, found, other, outcome_of(other), change, others.size)
   if change.note_words != 0 {
     places.outcome_is_sound(text)
-    name = name_of(text, found.labels[change.note])
-    labels.home_is_a_section(text, found.labels, change.note, name, found.sections.size - 1)
+    labels.home_is_a_section(text, found.labels, change.note, found.sections.size - 1)
   }
 }
 
 // A manuscript that's cut off has the same names for the labels before the cut.
-pub proof fn cutting_keeps_the_report(text: [u8], cut: Int) {
+pub proof fn cutting_keeps_the_report(text: [u8], before: [u8], cut: Int) {
   spec found = outcome_of(text)
 
-  require 0 <= cut <= text.size
-  require found.sections == outcome_of(text[..cut]).sections
-  require found.labels == outcome_of(text[..cut]).labels
+  require 0 <= cut <= text.size, cut <= before.size <= cut + 1, before[..cut] == text[..cut]
+  require found.sections == outcome_of(before).sections, found.labels == outcome_of(before).labels
 
-  claim differ_by(reported(text), reported(text[..cut]), Extra {})
+  claim differ_by(reported(text), reported(before), Extra {})
 
-  change = Edit { start: cut, end: text.size, other_end: cut }
-  places.outcome_is_sound(text[..cut])
+  change = Edit { start: cut, end: text.size, other_end: before.size }
+  places.outcome_is_sound(before)
 
-  crediting_is_alike(text, found, text[..cut], outcome_of(text[..cut]), change, found.labels.size)
+  crediting_is_alike(text, found, before, outcome_of(before), change, found.labels.size)
 }

@@ -2,6 +2,18 @@
 
 part of fast
 
+// Whether these are where a part starts and ends, and a machine that has read it from a guess.
+spec fn is_reading(reading: (Cut, Size, Machine), text: [u8], part: Int, count: Int) -> Bool {
+  require 0 <= part < count <= Int.max_value(), text.size <= model.max_size
+
+  (cut, end, later) = reading
+  cut == cut_before(text, part, count)
+    and end == cut_before(text, part + 1, count).offset
+    and cut.offset <= end <= text.size
+    and later.is_sound(end - cut.offset)
+    and cut.guess().state().leads_to(later.state(), text, cut.offset, end, 0)
+}
+
 // Whether the window could start a run at an offset that it covers, for a machine in this state.
 spec fn keeps_up(window: Window, state: State, text: [u8], at: Int) -> Bool {
   window.start <= at <= text.size
@@ -40,7 +52,7 @@ proof fn window_keeps_up(
 proof fn hidden_text_is_skipped(machine: Machine, text: [u8], start: Int, end: Int) {
   spec state = machine.state()
 
-  require is_in_hidden_text(machine), 0 <= start <= end <= text.size
+  require state.is_sound(), is_in_hidden_text(machine), 0 <= start <= end <= text.size
   require every at in start..end {
     not (if machine.mode is :tag(_, _) {
       tag_marks.has(text[at])

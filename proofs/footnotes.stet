@@ -1,10 +1,10 @@
 // Follows the model through a footnote.
 
-import ../flags { is_mark }
 import ../model { State, Sums, outcome_of }
 import ../symbols { byte_in, symbol_in }
 import ../terms {
-  ends_blank_line, has_no_marks, is_footnote, is_in_note, is_in_text, is_in_word, words_in,
+  ends_blank_line, has_no_marks, is_footnote, is_in_note, is_in_text, is_in_word, is_plain,
+  words_in,
 }
 import ./alike { Edit, Extra, end_alike }
 import ./hidden { can_open }
@@ -21,6 +21,7 @@ spec fn keeps_body(state: State, earlier: State) -> Bool {
     and state.is_in_heading == earlier.is_in_heading
     and state.finished == earlier.finished
     and state.labelled == earlier.labelled
+    and state.margin == earlier.margin
     and state.labels == earlier.labels
     and words_since(state, earlier) >= 0
     and state.section.sums
@@ -101,6 +102,7 @@ proof fn footnote_is_like_an_empty_one(before: [u8], note: [u8], after: [u8]) {
   emptied = before + "^[]" + after
   later_text_is_unseen(text, before + "^", before.size + 1)
   later_text_is_unseen(emptied, before + "^", before.size + 1)
+  reads_on(text, before.size + 1)
   empty_footnote_is_read(emptied, before.size)
   places.labels_are_behind(text, before.size + 1)
   extra = extra_in(text, before.size, close)
@@ -112,7 +114,7 @@ pub proof fn empty_footnote_is_read(text: [u8], opener: Int) {
   spec caret = caret_at(text, opener)
 
   require 0 <= opener, byte_in(text, opener + 1) == '[', byte_in(text, opener + 2) == ']'
-  require caret.phase is :caret(_), caret.note is none
+  require caret.phase is :caret(_), caret.note is none, caret.margin is none
 
   claim state_at(text, opener + 3) == State { ..caret, phase: :text, lines: caret.lines.past(']') }
 }
@@ -143,10 +145,10 @@ pub proof fn caret_opens(text: [u8], opener: Int) {
   spec caret = caret_at(text, opener)
 
   require 0 <= opener, byte_in(text, opener) == '^', can_open(state), state.note is none
-  require state.settled().labelled is none
+  require state.resumed().labelled is none, state.is_sound()
 
   claim caret.phase is :caret(opened) and opened.offset == opener
-  claim caret == State { ..state.settled(), phase: caret.phase, lines: state.lines.past('^') }
+  claim caret == State { ..state.resumed(), phase: caret.phase, lines: state.lines.past('^') }
 }
 
 proof fn prose_footnote_is_followed(text: [u8], opener: Int, end: Int) {
@@ -155,7 +157,7 @@ proof fn prose_footnote_is_followed(text: [u8], opener: Int, end: Int) {
 
   require 0 <= opener, opener + 2 <= end <= text.size, text[opener + 1] == '['
   require caret.phase is :caret(opened) and opened.offset == opener, caret.note is none
-  require caret.labelled is none
+  require caret.labelled is none, caret.margin is none
   require has_no_marks(text, opener + 2, end)
   require every at in opener + 2..end { not ends_blank_line(text, at) }
 
@@ -172,7 +174,7 @@ proof fn prose_footnote_is_followed(text: [u8], opener: Int, end: Int) {
   if end > opener + 2 {
     prose_footnote_is_followed(text, opener, end - 1)
     reads_on(text, end - 1)
-    prove not is_mark(byte_in(text, end - 1)) and not ends_blank_line(text, end - 1)
+    prove is_plain(text, end - 1) and not ends_blank_line(text, end - 1)
   }
 }
 
@@ -189,6 +191,8 @@ pub proof fn prose_footnote_has_its_words(before: [u8], note: [u8], after: [u8])
   claim end_alike(text, before + "^[]" + after, extra)
 
   hidden.markup_can_open(text, before, 0)
+  reads_on(text, before.size)
+  later_text_is_unseen(text, before, before.size)
   caret_opens(text, before.size)
   prose_footnote_is_followed(text, before.size, close)
   prove symbol_in(text, close) is some(']')

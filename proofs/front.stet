@@ -5,7 +5,7 @@ import ../model { Outcome, Spot, State, Stretch, outcome_of }
 import ../symbols { Lines, byte_in, symbol_in }
 import ../terms {
   begins_chapter, closes_front_matter, follows_fence, follows_marks, follows_one_hash,
-  has_front_matter, has_settings, is_on_first_line, opens_front_matter,
+  follows_spaced_hash, has_front_matter, has_settings, is_on_first_line, opens_front_matter,
 }
 import ./places { reads_on, state_at }
 
@@ -102,6 +102,8 @@ spec fn fence_fits(fence: Fence, text: [u8], at: Int) -> Bool {
     and (fence is :two_dots) == follows_marks(text, at, '.', 2)
     and (fence is :whole) == (follows_fence(text, at, '-') or follows_fence(text, at, '.'))
     and (fence is :hash) == follows_one_hash(text, at)
+    and (fence is :spaced_hash) == follows_spaced_hash(text, at)
+    and (if fence is :hash | :spaced_hash { not terms.is_line_blank(text, at) })
 }
 
 proof fn settings_are_followed(text: [u8], opener: Int, end: Int) {

@@ -2,11 +2,58 @@
 
 part of labels
 
-pub proof fn home_is_a_section(text: [u8], labels: [Entry], count: Int, name: [u8], last: Int) {
+spec fn Uses.are_of(self, text: [u8], labels: [Entry], count: Int, name: [u8]) -> Bool {
+  @sections == citing(text, labels, count, name)
+    and @notes == notes_named(text, labels, count, name)
+}
+
+spec fn Turn.is_of(
+  self,
+  text: [u8],
+  labels: [Entry],
+  index: Int,
+  uses: Map<List<u8>, Uses>,
+) -> Bool {
+  require 0 <= index < labels.size
+
+  name = name_of(text, labels[index])
+  0 <= @position < uses.size
+    and uses.key_at(@position) == name
+    and @earlier_notes == notes_named(text, labels, index, name)
+    and @latest_mark == latest_mark(text, labels, index, name)
+}
+
+proof fn last_citing_is_latest(text: [u8], labels: [Entry], count: Int, name: [u8]) {
+  claim citing(text, labels, count, name).last() == latest_mark(text, labels, count, name)
+
+  if 0 < count { last_citing_is_latest(text, labels, count - 1, name) }
+}
+
+proof fn note_is_among_them(text: [u8], labels: [Entry], index: Int, count: Int) {
+  require 0 <= index < count <= labels.size, labels[index].role is :note
+
+  spec name = name_of(text, labels[index])
+  claim notes_named(text, labels, index, name) < notes_named(text, labels, count, name)
+
+  decreases count
+
+  if index + 1 < count { note_is_among_them(text, labels, index, count - 1) }
+}
+
+proof fn marks_are_in_sections(text: [u8], labels: [Entry], count: Int, name: [u8], last: Int) {
   require every label in labels { label.is_sound(last) }
   claim if latest_mark(text, labels, count, name) is some(section) { 0 <= section <= last }
+  claim every section in citing(text, labels, count, name) { 0 <= section <= last }
 
-  if 0 < count { home_is_a_section(text, labels, count - 1, name, last) }
+  if 0 < count { marks_are_in_sections(text, labels, count - 1, name, last) }
+}
+
+pub proof fn home_is_a_section(text: [u8], labels: [Entry], index: Int, last: Int) {
+  require 0 <= index < labels.size, every label in labels { label.is_sound(last) }
+  claim 0 <= home_of(text, labels, index) <= last
+
+  marks_are_in_sections(text, labels, index, name_of(text, labels[index]), last)
+  marks_are_in_sections(text, labels, labels.size, name_of(text, labels[index]), last)
 }
 
 // Whether a section has only gained footnote words.

@@ -89,7 +89,7 @@ pub spec fn Layout.is_closed_from(self, from: Int) -> Bool {
 spec fn Run.may_go_on(self, paragraph_ends: [u64], from: Int, size: Int) -> Bool {
   from <= @end <= size
     and (@end == size or holds(paragraph_ends, @end))
-    and (if @is_in_footnote or @is_in_note or @brackets > 0 {
+    and (if @has_something_open() {
       every at in from..@end { not holds(paragraph_ends, at) }
     })
 }
@@ -100,9 +100,10 @@ pub spec fn Setting.has_sets(self, sets: Sets, from: Int) -> Bool {
     and @size + 2 <= @page.bytes.size
     and @page.is_in_run(@first, @start)
     and has_characters(sets.printed, sets.spaces, @page.bytes, from, @size)
-    and every at in 0..@size {
+    and (every at in from..@size {
       holds(sets.paragraph_ends, at) == ends_paragraph(@page.bytes, @page.first, at)
-    }
+    })
+    and every at in 0..@size { holds(sets.spaces, at) or not holds(sets.paragraph_ends, at) }
 }
 
 proof fn run_starts(setting: Setting, run: Run, sets: Sets, layout: Layout) {
@@ -181,10 +182,11 @@ spec fn Run.has_passed(self, was: Run, piece: Piece, at: Int) -> Bool {
 
 // Whether an offset is hidden, if it's in the piece that starts at `start`.
 spec fn is_hidden(piece: Piece, start: Int, at: Int) -> Bool {
-  piece is :target | :comment | :quote | :command or (piece is :tag | :spacing_tag and at > start)
+  piece is :target | :comment | :command
+    or (piece is :tag | :spacing_tag | :quote | :blank_quote and at > start)
 }
 
-spec fn is_space(piece: Piece) -> Bool { piece is :footnote_start | :spacing_tag }
+spec fn is_space(piece: Piece) -> Bool { piece is :footnote_start | :spacing_tag | :blank_quote }
 spec fn is_printed(piece: Piece) -> Bool { piece is :right_bracket | :escaped_mark | :printed_mark }
 
 spec fn Layout.has_passed(self, was: Layout, piece: Piece, at: Int, after: Int) -> Bool {
@@ -200,8 +202,11 @@ spec fn Layout.has_passed(self, was: Layout, piece: Piece, at: Int, after: Int) 
 }
 
 spec fn have_passed(sets: Sets, was: Sets, piece: Piece, at: Int, after: Int) -> Bool {
-  sets.paragraph_ends == was.paragraph_ends and every k in 0..window_size {
-    holds(sets.printed, k) == (holds(was.printed, k) or (k == after - 1 and is_printed(piece)))
+  every k in 0..window_size {
+    holds(sets.paragraph_ends, k)
+        == (holds(was.paragraph_ends, k) or (k == at and piece is :blank_quote))
+      and holds(sets.printed, k)
+        == (holds(was.printed, k) or (k == after - 1 and is_printed(piece)))
       and holds(sets.spaces, k) == (holds(was.spaces, k) or (k == at and is_space(piece)))
   }
 }
@@ -219,6 +224,7 @@ proof fn piece_is_counted(setting: Setting, was: Progress, now: Progress, at: In
   require setting.page.has_piece(piece, at, after), after <= setting.size
   require is_mark(bytes[at]), not (bytes[at] == '#' and setting.page.lines(at).is_blank)
   require not (was.run.is_in_note and piece is :footnote_start)
+  require if piece is :blank_quote { not was.run.has_something_open() }
   require now.run.has_passed(was.run, piece, at),
     now.layout.has_passed(was.layout, piece, at, after)
   require have_passed(now.sets, was.sets, piece, at, after)
@@ -229,6 +235,8 @@ proof fn piece_is_counted(setting: Setting, was: Progress, now: Progress, at: In
   one = if piece is :escaped_mark { at + 1 } else { at }
   kind: Kind = if is_printed(piece) {
     :printed
+  } else if piece is :blank_quote {
+    :paragraph_end
   } else if is_space(piece) {
     :space
   } else {

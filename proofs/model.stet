@@ -103,6 +103,53 @@ pub proof fn reading_is_sound(state: State, symbol: u8?, byte: u8, offset: Int) 
   require state.is_sound()
   claim state.read(symbol, byte, offset).is_sound()
   claim state.read(symbol, byte, offset).weight() <= state.weight() + 1
+
+  if symbol is some(seen) {
+    here = Spot { line: state.lines.number, offset }
+    margin_is_sound(state, seen, byte)
+    title_is_sound(state.in_margin(seen, byte), seen)
+    ready = state.in_margin(seen, byte).titled(seen)
+    if ready.continues(seen) {
+      markup_is_sound(ready, seen, here)
+    } else {
+      settling_is_sound(ready)
+      text_is_sound(ready.settled(), seen, here)
+    }
+  }
+}
+
+pub spec fn State.follows(self, earlier: State, size: Int) -> Bool {
+  @is_sound() and @lines == earlier.lines and @weight() <= earlier.weight() + size
+}
+
+pub proof fn margin_is_sound(state: State, symbol: u8, byte: u8) {
+  spec next = state.in_margin(symbol, byte)
+
+  require state.is_sound()
+
+  claim next.follows(state, 0) and (next.margin is none or next.passes_over(symbol))
+}
+
+pub proof fn title_is_sound(state: State, symbol: u8) {
+  require state.is_sound()
+  claim state.titled(symbol).follows(state, 0)
+}
+
+pub proof fn settling_is_sound(state: State) {
+  require state.is_sound(), state.margin is none or state.phase is :text
+  claim state.settled().follows(state, 0)
+}
+
+proof fn markup_is_sound(state: State, symbol: u8, here: Spot) {
+  require state.is_sound(), state.continues(symbol), here.is_by(state.lines.number)
+  require state.margin is none or state.passes_over(symbol)
+  claim state.in_markup(symbol, here).follows(state, Int(symbol != '\n'))
+}
+
+proof fn text_is_sound(state: State, symbol: u8, here: Spot) {
+  require state.is_sound(), state.phase is :text, here.is_by(state.lines.number)
+  require state.margin is none or state.passes_over(symbol)
+  claim state.in_text(symbol, here).follows(state, Int(symbol != '\n'))
 }
 
 pub proof fn stopping_is_final(state: State, text: [u8], at: Int, origin: Int) {

@@ -1,12 +1,11 @@
 // Follows the model through a mark, and through a labelled note.
 
-import ../flags { is_mark }
 import ../labels { home_of, latest_mark, name_of, spelling }
 import ../model { Entry, State, outcome_of }
 import ../symbols { byte_in, symbol_in }
 import ../terms {
   can_have_label, chapter_at, chapter_for, ends_blank_line, has_no_marks, is_in_note, is_in_word,
-  is_label, is_line_blank, labels_in, words_in,
+  is_label, is_line_blank, is_plain, labels_in, words_in,
 }
 import ./alike { Edit, Extra, end_alike }
 import ./hidden
@@ -51,9 +50,10 @@ proof fn labels_are_kept(text: [u8], at: Int) {
 // Whether a [ here would be held back, with a ^ after it.
 spec fn can_hold(state: State) -> Bool {
   hidden.can_open(state)
+    and state.is_sound()
     and state.phase is not :caret(_) | :square_caret(_, _)
     and state.note is none
-    and (state.lines.is_blank or state.settled().labelled is none)
+    and (state.lines.is_blank or state.resumed().labelled is none)
 }
 
 proof fn label_is_followed(text: [u8], opener: Int, close: Int, end: Int) {
@@ -65,13 +65,13 @@ proof fn label_is_followed(text: [u8], opener: Int, close: Int, end: Int) {
   claim state.phase is :label(is_first, start, _)
     and is_first == first.lines.is_blank
     and start == opener + 2
-  claim state == State { ..first.settled(), phase: state.phase, lines: first.lines.past('[') }
+  claim state == State { ..first.resumed(), phase: state.phase, lines: first.lines.past('[') }
 
   decreases end - opener
 
   if end == opener + 3 {
     square = State {
-      ..first.settled(),
+      ..first.resumed(),
       phase: :square(first.lines.is_blank),
       lines: first.lines.past('['),
     }
@@ -91,7 +91,7 @@ proof fn label_is_read(text: [u8], before: [u8], close: Int) {
 
   claim first.is_sound() and first.note is none and first.finish() == outcome_of(before)
   claim state_at(text, close + 1) == State {
-    ..first.settled(),
+    ..first.resumed(),
     phase: :label_end(is_line_blank(before, before.size), before.size + 2, close),
     lines: first.lines.past('['),
   }
@@ -106,7 +106,10 @@ proof fn label_is_read(text: [u8], before: [u8], close: Int) {
 proof fn mark_is_settled(text: [u8], at: Int, mark: Entry, index: Int) {
   spec state = state_at(text, at)
 
-  require 0 <= at <= text.size, state.labelled is none, index == state.labels.size
+  require 0 <= at <= text.size,
+    state.labelled is none,
+    state.margin is none,
+    index == state.labels.size
   require state.phase is :label_end(is_first, start, end)
     and mark == state.entry(:mark, start, end)
     and not (is_first and terms.next_symbol(text, at) is some(':'))
@@ -154,7 +157,7 @@ pub proof fn mark_is_listed(text: [u8], before: [u8], close: Int) {
 
 // The state in a note of prose whose ] is at `close`, but for its lines and its gap.
 spec fn in_note(before: [u8], close: Int, words: Int, like: State) -> State {
-  first = state_at(before, before.size).settled().past_note()
+  first = state_at(before, before.size).resumed().past_note()
   State {
     ..first,
     phase: :text,
@@ -192,7 +195,7 @@ pub proof fn note_is_followed(text: [u8], before: [u8], close: Int, end: Int) {
   } else {
     note_is_followed(text, before, close, end - 1)
     reads_on(text, end - 1)
-    prove not is_mark(byte_in(text, end - 1)) and not ends_blank_line(text, end - 1)
+    prove is_plain(text, end - 1) and not ends_blank_line(text, end - 1)
   }
 
   unfold state_at(text, end - 1).read(symbol_in(text, end - 1), byte_in(text, end - 1), end - 1)
@@ -216,11 +219,16 @@ proof fn note_has_its_home(text: [u8], before: [u8], close: Int) {
   require opens_note(text, before, close)
 
   claim index < labels_in(text).size and labels_in(text)[index].role is :note
-  claim home_of(text, labels_in(text), index) == chapter_for(before, text[before.size + 2..close])
+  claim home_of(text, labels_in(text), index)
+    == chapter_for(text, before, text[before.size + 2..close])
 
   label_is_read(text, before, close)
   note_is_followed(text, before, close, close + 2)
   labels_are_kept(text, close + 2)
+  reads_on(before, before.size)
+  hidden.phase_fits_the_text(before, before.size)
+  prove state_at(before, before.size).phase is not :spaced_hashes(_, _)
+  prove labels_in(before) == state_at(before, before.size).resumed().past_note().labels
   opened = state_at(text, close + 2).past_note().labels
   prove opened
     == labels_in(before) + [state_at(text, close + 1).entry(:note, before.size + 2, close)]
@@ -245,7 +253,7 @@ pub proof fn note_has_its_words(text: [u8], emptied: [u8], before: [u8], close: 
   require end == text.size or symbol_in(text, end - 1) is some('\n')
 
   claim end_alike(text, emptied, Extra {
-    section: chapter_for(before, text[before.size + 2..close]),
+    section: chapter_for(text, before, text[before.size + 2..close]),
     words,
   })
 
@@ -262,11 +270,5 @@ pub proof fn note_has_its_words(text: [u8], emptied: [u8], before: [u8], close: 
   note_has_its_home(text, before, close)
   places.outcome_is_sound(text)
   found = outcome_of(text)
-  labels.home_is_a_section(
-    text,
-    found.labels,
-    change.note,
-    name_of(text, found.labels[change.note]),
-    found.sections.size - 1,
-  )
+  labels.home_is_a_section(text, found.labels, change.note, found.sections.size - 1)
 }

@@ -113,11 +113,23 @@ proof fn renumbering_can_wait(state: State, lines_before: Int, symbol: u8?, byte
 
   if symbol is some(seen) {
     here = Spot { line: state.lines.number, offset }
-    prove moved.continues(seen) == state.continues(seen)
-    prove moved.settled() == renumbered_state(state.settled(), lines_before)
-    markup_is_renumbered(state, lines_before, seen, here)
-    text_is_renumbered(state.settled(), lines_before, seen, here)
+    ready = state.in_margin(seen, byte).titled(seen)
+    prove moved.in_margin(seen, byte) == renumbered_state(state.in_margin(seen, byte), lines_before)
+    title_is_renumbered(state.in_margin(seen, byte), lines_before, seen)
+    prove renumbered_state(ready, lines_before).continues(seen) == ready.continues(seen)
+    settling_is_renumbered(ready, lines_before)
+    markup_is_renumbered(ready, lines_before, seen, here)
+    text_is_renumbered(ready.settled(), lines_before, seen, here)
   }
+}
+
+proof fn title_is_renumbered(state: State, shift: Int, symbol: u8) {
+  claim renumbered_state(state, shift).titled(symbol)
+    == renumbered_state(state.titled(symbol), shift)
+}
+
+proof fn settling_is_renumbered(state: State, shift: Int) {
+  claim renumbered_state(state, shift).settled() == renumbered_state(state.settled(), shift)
 }
 
 proof fn markup_is_renumbered(state: State, shift: Int, symbol: u8, here: Spot) {
@@ -137,11 +149,19 @@ proof fn appending_can_wait(earlier: State, later: State, symbol: u8?, byte: u8,
 
   if symbol is some(seen) {
     here = Spot { line: later.lines.number, offset }
-    prove whole.continues(seen) == later.continues(seen)
-    settling_is_appended(earlier, later)
-    markup_is_appended(earlier, later, seen, here)
-    text_is_appended(earlier, later.settled(), seen, here)
+    ready = later.in_margin(seen, byte).titled(seen)
+    prove whole.in_margin(seen, byte) == appended_state(earlier, later.in_margin(seen, byte))
+    title_is_appended(earlier, later.in_margin(seen, byte), seen)
+    prove appended_state(earlier, ready).continues(seen) == ready.continues(seen)
+    settling_is_appended(earlier, ready)
+    markup_is_appended(earlier, ready, seen, here)
+    text_is_appended(earlier, ready.settled(), seen, here)
   }
+}
+
+proof fn title_is_appended(earlier: State, later: State, symbol: u8) {
+  claim appended_state(earlier, later).titled(symbol)
+    == appended_state(earlier, later.titled(symbol))
 }
 
 proof fn settling_is_appended(earlier: State, later: State) {

@@ -82,7 +82,7 @@ pub proof fn prose_is_read(page: Page, state: State, at: Int) {
 }
 
 proof fn space_before_break(page: Page, state: State, at: Int) {
-  require state.phase is :text, symbol_in(page.bytes, at) is some('\n')
+  require state.phase is :text, state.margin is none, symbol_in(page.bytes, at) is some('\n')
   claim state.spaced().outcome(page.bytes, at, page.origin)
     == state.outcome(page.bytes, at, page.origin)
 
@@ -238,6 +238,7 @@ pub proof fn piece_is_read(page: Page, state: State, piece: Piece, at: Int, afte
     == piece_at(page.bytes, at, state.note is not none, state.open_brackets(), page.is_quote(at))
   require is_mark(page.bytes[at]), not (page.bytes[at] == '#' and state.lines.is_blank)
   require state.labelled is none or piece is not :footnote_start
+  require if piece is :blank_quote { state.note is none and state.labelled is none }
   claim page.leads(state, at, page.past_piece(state, piece, at, after), after)
 
   first = page.next(state, at)
@@ -260,6 +261,9 @@ pub proof fn piece_is_read(page: Page, state: State, piece: Piece, at: Int, afte
     prove page.next(page.moved(second, after - 1), after - 1) == last
   } else if piece is :tag | :spacing_tag {
     tag_is_read(page, state, at, after - 1)
+  } else if piece is :quote | :blank_quote {
+    quote_is_skipped(page, first, at + 1, after)
+    quote_is_settled(page, page.moved(first, after), after)
   } else if piece is :comment {
     comment_is_read(page, state, at, after - 1)
   } else {
@@ -271,7 +275,7 @@ pub proof fn piece_is_read(page: Page, state: State, piece: Piece, at: Int, afte
 
 // A mark that's held back can be settled at once, if what follows doesn't carry it on.
 proof fn mark_is_settled(page: Page, state: State, at: Int) {
-  require state.is_sound(), 0 <= at < page.bytes.size, is_seen(page.bytes, at)
+  require state.is_sound(), state.margin is none, 0 <= at < page.bytes.size, is_seen(page.bytes, at)
   require state.phase is :text
     | :angle(_)
     | :bracket
@@ -284,6 +288,37 @@ proof fn mark_is_settled(page: Page, state: State, at: Int) {
 
   if symbol_in(page.bytes, at) is none {
     prove page.next(state.settled(), at + 1) == page.next(state, at + 1)
+  }
+}
+
+proof fn quote_is_skipped(page: Page, state: State, start: Int, end: Int) {
+  require state.is_sound(), state.phase is :quote, state.margin is none
+  require state.lines == page.lines(start), not state.lines.is_blank
+  require 0 <= start <= end <= page.bytes.size, are_quote_marks(page.bytes, start, end)
+  claim page.leads(state, start, state, end) and page.lines(end) == state.lines
+  decreases end - start
+
+  if start < end { quote_is_skipped(page, state, start, end - 1) }
+}
+
+// A blank line's paragraph can be ended before its line ending, which then adds nothing.
+proof fn quote_is_settled(page: Page, state: State, at: Int) {
+  spec text = state.in_phase(:text)
+
+  require state.is_sound(), state.phase is :quote, state.margin is none, 0 <= at < page.bytes.size
+  require not state.is_in_heading, not state.lines.is_blank
+
+  claim if symbol_in(page.bytes, at) is not none | some(' ' | '\n' | '>') {
+    page.leads(state, at, text, at)
+  }
+
+  claim if page.bytes[at] is '\r' | '\n' and state.note is none and state.labelled is none {
+    page.leads(state, at, text.past_paragraph(), at)
+  }
+
+  if page.bytes[at] is '\r' | '\n' and state.note is none and state.labelled is none {
+    end = at + Int(symbol_in(page.bytes, at) is none)
+    prove page.next(text.past_paragraph(), end) == page.next(state, end)
   }
 }
 
@@ -355,6 +390,7 @@ spec fn Page.in_comment(self, state: State, opened: Spot, start: Int, at: Int) -
 proof fn comment_is_skipped(page: Page, state: State, opened: Spot, start: Int, end: Int) {
   require state.is_sound(),
     state.phase == :comment(opened, :inside),
+    state.margin is none,
     state.lines == page.lines(start)
   require 0 <= start <= end <= page.bytes.size, has_neither(page.bytes, start, end, '<', '>')
   claim page.leads(state, start, page.in_comment(state, opened, start, end), end)

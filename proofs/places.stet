@@ -5,6 +5,7 @@ import ../labels { sections_of }
 import ../machine { Markup }
 import ../model { Entry, Outcome, Spot, State, Stretch, outcome_of }
 import ../symbols { Lines, byte_in, symbol_in }
+import ../terms
 
 // The state after the first `at` bytes.
 pub spec fn state_at(text: [u8], at: Int) -> State {
@@ -87,8 +88,10 @@ proof fn counts_wait_for_the_close(text: [u8], at: Int) {
   spec state = state_at(text, at)
   claim if open_angle(state) is some(opened) {
     is_at(text, opened, '<')
-      and state.finished + [state.section] == state_at(text, opened.offset).finish().sections
-      and state.past_note().labels == state_at(text, opened.offset).finish().labels
+      and state.finished + [state.section]
+        == state_at(text, opened.offset).titled('<').finish().sections
+      and state.past_note().labels == state_at(text, opened.offset).titled('<').finish().labels
+      and state_at(text, opened.offset).titled('<').phase is not :stopped(_, _)
   }
 
   decreases at
@@ -107,30 +110,40 @@ proof fn counts_wait_for_the_close(text: [u8], at: Int) {
 
 proof fn angle_opens_or_stays(state: State, symbol: u8?, byte: u8, at: Int) {
   spec next = state.read(symbol, byte, at)
+
+  require state.is_sound()
+
   claim if open_angle(next) is some(opened) {
     (open_angle(state) == opened
         and next.finished == state.finished
         and next.section == state.section
         and next.past_note().labels == state.past_note().labels)
       or (symbol is some('<')
-        and state.phase is not :stopped(_, _)
+        and state.titled('<').phase is not :stopped(_, _)
         and opened == (Spot { line: state.lines.number, offset: at })
-        and next.finished == state.finished
-        and next.section == state.settled().section
-        and next.past_note().labels == state.settled().past_note().labels)
+        and next.finished + [next.section] == state.titled('<').finish().sections
+        and next.past_note().labels == state.titled('<').finish().labels)
   }
 }
 
-pub proof fn unclosed_has_the_sections_before_it(text: [u8], opened: Spot) {
+pub proof fn unclosed_has_the_sections_before_it(text: [u8], opened: Spot, before: [u8]) {
   require outcome_of(text).unclosed is some((:tag | :comment, place)) and place == opened
+  require 0 <= opened.offset <= text.size
+
+  spec cut = text[..opened.offset]
+
+  require before == if terms.lacks_title(cut) { cut + "*" } else { cut }
+
   claim is_at(text, opened, '<')
-    and outcome_of(text).sections == outcome_of(text[..opened.offset]).sections
-    and outcome_of(text).labels == outcome_of(text[..opened.offset]).labels
+    and outcome_of(text).sections == outcome_of(before).sections
+    and outcome_of(text).labels == outcome_of(before).labels
 
   reads_on(text, text.size)
   counts_wait_for_the_close(text, text.size)
-  later_text_is_unseen(text, text[..opened.offset], opened.offset)
-  reads_on(text[..opened.offset], opened.offset)
+  later_text_is_unseen(text, cut, cut.size)
+  later_text_is_unseen(before, cut, cut.size)
+  reads_on(before, cut.size)
+  reads_on(before, before.size)
 }
 
 // Whether the first section has no heading, and the rest have a # each, in order and before `end`.

@@ -1,11 +1,10 @@
 // Follows the model through words and emphasis, from what the text says of them.
 
-import ../flags { is_mark }
 import ../model { State, Stretch, Sums, outcome_of }
 import ../symbols { Lines, byte_in, symbol_in }
 import ../terms {
   characters_in, ends_in_word, has_front_matter, has_no_marks, is_in_command, is_in_label,
-  is_in_spacing_name, is_in_word, is_line_blank, last_symbol, words_in,
+  is_in_spacing_name, is_in_word, is_line_blank, is_plain, last_symbol, words_in,
 }
 import ./alike { Edit, Extra, end_alike, find_alike }
 import ./front { released }
@@ -58,7 +57,7 @@ pub proof fn prose_is_followed(text: [u8], end: Int) {
   require 0 <= end <= text.size, has_no_marks(text, 0, end), not has_front_matter(text)
 
   claim state.phase is :text and state.note is none and state.finished.size == 0
-  claim state.labelled is none and state.labels.size == 0
+  claim state.labelled is none and state.margin is none and state.labels.size == 0
   claim (state.gap is :nothing) == is_in_word(text, 0, end)
   claim sums.words == words_in(text, 0, end)
     and sums.characters == characters_in(text, 0, end)
@@ -67,6 +66,7 @@ pub proof fn prose_is_followed(text: [u8], end: Int) {
   if end > 0 {
     prose_is_followed(text, end - 1)
     front.releasing_can_wait(text, end - 1)
-    prove not is_mark(byte_in(text, end - 1))
+    reads_on(text, end - 1)
+    prove is_plain(text, end - 1)
   }
 }

@@ -87,8 +87,7 @@ proof fn crediting_adds_up(text: [u8], sections: [Stretch], found: [Entry], size
 
   if size > 0 {
     crediting_adds_up(text, sections, found, size - 1)
-    name = labels.name_of(text, found[size - 1])
-    labels.home_is_a_section(text, found, size - 1, name, sections.size - 1)
+    labels.home_is_a_section(text, found, size - 1, sections.size - 1)
   }
 }
 

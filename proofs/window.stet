@@ -10,6 +10,7 @@ pub spec fn Window.is_ready(self, bytes: [u8], from: Int) -> Bool {
     and @flags.are_padded()
     and has_characters(@flags.printed, @flags.spaces, bytes, from, @size)
     and has_lines(@breaks, @paragraph_ends, bytes, @first_lines(), from, @size)
+    and (every at in 0..@size { holds(@flags.spaces, at) or not holds(@paragraph_ends, at) })
     and bits.are_occupied(@paragraph_ends, @blocks_with_paragraph_ends)
     and has_marks(@marks, bytes, @size)
     and @next_mark <= marks_before(bytes, from)
