@@ -4,7 +4,7 @@
 
 part proofs/reports
 
-import ./labels { credited }
+import ./labels { citing, credited }
 import ./machine { sums_of }
 import ./manuscript { Chapter, Counts, Report, Unclosed, count }
 import ./model { Entry, Spot, Stretch, Sums, outcome_of }
@@ -16,6 +16,7 @@ import ./proofs/front
 import ./proofs/headings
 import ./proofs/hidden
 import ./proofs/notes
+import ./proofs/passed
 import ./proofs/pieces { opens_comment }
 import ./proofs/places { reported }
 import ./proofs/prose
@@ -26,7 +27,7 @@ import ./terms {
   gives_tag_up, has_front_matter, has_no_marks, has_settings, is_closed_comment, is_closed_tag,
   is_footnote, is_in_comment, is_in_label, is_in_note, is_in_spacing_name, is_in_text, is_label,
   is_line_blank, is_on_first_line, labels_in, next_symbol, is_spacing_tag, opens_tag, words_in,
-  is_for_title, is_line_at_stake, lacks_title,
+  is_for_title, is_line_at_stake, has_title, is_after_note, is_quote, next_ink, lacks_title,
 }
 
 // The counts that a caller gets, whether or not some markup is unclosed.
@@ -160,6 +161,23 @@ pub proof fn each_note_is_counted_once(text: Str) {
   no_word_is_lost(text)
 }
 
+// The chapters that a label's notes may pair off with are those that have a mark of it, once each
+// and in order.
+pub proof fn each_citing_chapter_is_listed_once(text: Str, name: [u8]) {
+  spec found = labels_in(text)
+  spec chapters = citing(text, found, found.size, name)
+
+  claim every i in 1..chapters.size { chapters[i - 1] < chapters[i] }
+  claim every number: Int {
+    chapters.has(number) == any label in found {
+      label.role is :mark and labels.name_of(text, label) == name and label.section == number
+    }
+  }
+
+  notes.marks_are_in_order(text)
+  labels.citing_follows_the_marks(text, found, found.size, name)
+}
+
 // A labelled note of one paragraph, whose only markup is emphasis, adds exactly its words to the
 // chapter that it pairs off with, or else to that of the latest mark before it that has its label,
 // or else to its own. It changes no other count. The note's text is taken up to the end of any of
@@ -286,6 +304,55 @@ pub proof fn a_closed_tag_only_parts_words(
   totals_differ(reported(text), reported(replaced), Extra {})
 }
 
+// A line that has only a block quotation's > marks counts as a blank line. So does one that has
+// only a comment, after a blank line that has ended a note's paragraph.
+pub proof fn a_line_is_passed_over(
+  text: Str,
+  blank: Str,
+  before: Str,
+  line: Str,
+  after: Str,
+  brackets: Size,
+) {
+  require text == before + line + "\n" + after, blank == before + " \n" + after
+  require is_in_text(before, brackets), is_line_blank(before, before.size)
+  require is_quote(line)
+    or (is_after_note(before) and is_closed_comment(text, before.size, before.size + line.size - 1))
+
+  claim have_same_counts(report_of(text), report_of(blank))
+  claim (count(text) succeeds) == (count(blank) succeeds)
+
+  passed.line_is_like_a_blank_one(before, line, after, brackets)
+  totals_differ(reported(text), reported(blank), Extra {})
+}
+
+// If the line has more, those count as a * does. That prints nothing and is no indent, and no
+// heading or note starts after it.
+pub proof fn a_line_starts_with_nothing(
+  text: Str,
+  starred: Str,
+  before: Str,
+  start: Str,
+  after: Str,
+  brackets: Size,
+) {
+  require text == before + start + after, starred == before + "*" + after
+  require is_in_text(before, brackets), is_line_blank(before, before.size)
+  require if is_quote(start) {
+    next_ink(after, 0) is not '\n' | '>'
+  } else {
+    is_after_note(before)
+      and is_closed_comment(text, before.size, before.size + start.size - 1)
+      and next_ink(after, 0) is not '\n' | '<'
+  }
+
+  claim have_same_counts(report_of(starred), report_of(text))
+  claim (count(text) succeeds) == (count(starred) succeeds)
+
+  passed.start_is_like_a_marker(before, start, after, brackets)
+  totals_differ(reported(starred), reported(text), Extra {})
+}
+
 // A tag is reported if the manuscript ends, or the tag is given up, before it has a > to end it.
 pub proof fn an_unclosed_tag_is_noticed(text: Str, opener: Size, brackets: Size, end: Size) {
   require opener < end <= text.size, is_in_text(text[..opener], brackets), opens_tag(text, opener)
@@ -378,6 +445,16 @@ pub proof fn no_chapter_is_lost(text: Str, at: Size, title: Size) {
   if count(text) succeeds { prove count(text) == report_of(text) }
 }
 
+// A line of nothing but # marks and white space never starts a chapter.
+pub proof fn each_chapter_has_a_title(text: Str) {
+  claim every section in outcome_of(text).sections {
+    if section.heading is some(heading) { has_title(text, heading.offset) }
+  }
+
+  headings.titles_are_found(text, text.size)
+  places.reads_on(text, text.size)
+}
+
 // The rules above would be empty if no manuscript met their conditions. Any prose is text that
 // markup can open after, and here's an example of each of the others.
 pub proof fn the_conditions_can_be_met(before: Str) {
@@ -390,6 +467,7 @@ pub proof fn the_conditions_can_be_met(before: Str) {
   claim is_spacing_tag("</Br>", 0) and not is_spacing_tag("<pre>", 0)
   claim gives_tag_up("<i\n\n", 0, 3) and gives_tag_up("<i<", 0, 2)
   claim gives_tag_up("<i\n# >", 0, 5) and gives_tag_up("# <i\n", 2, 4)
+  claim is_quote("> >") and is_after_note("[^1]:\n\n") and is_in_text("[^1]:\n\n", 0)
   claim gives_comment_up("<!--<!--", 7)
   claim can_have_label("") and can_have_label("a") and is_label("[^1]", 0, 3)
   claim has_settings("---\n...", 3, 7) and closes_front_matter("---\n...", 7)

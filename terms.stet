@@ -45,13 +45,22 @@ pub spec fn lacks_title(before: [u8]) -> Bool {
   state_at(before, before.size).phase is :spaced_hashes(_, _)
 }
 
+// Whether `count` would take these bytes to end after a blank line that has ended a note's
+// paragraph, with only more blank lines and comments since.
+pub spec fn is_after_note(before: [u8]) -> Bool { state_at(before, before.size).margin is not none }
+
+// Whether these bytes are a > and any more of those and spaces.
+pub spec fn is_quote(marks: [u8]) -> Bool {
+  byte_in(marks, 0) == '>' and every byte in marks { byte is '>' | ' ' }
+}
+
 // Whether anything put between these two texts may change what kind of line they meet in. That's
 // a scene break, a quotation's blank line or its > marks, or a line of comments after a note.
 pub spec fn is_line_at_stake(before: [u8], after: [u8]) -> Bool {
   (state, next) = (state_at(before, before.size), next_ink(after, 0))
   (lacks_title(before) and next is '\n' | '#')
     or (state.phase is :quote and next is '\n' | '>')
-    or (state.margin is not none and next is '\n' | '<')
+    or (is_after_note(before) and next is '\n' | '<')
 }
 
 // The first symbol from `at` on that isn't a space. A text ends as if with a line ending.
@@ -117,6 +126,14 @@ pub spec fn follows_spaced_hashes(text: [u8], end: Int) -> Bool {
 // Whether a character starts here that a scene break can't hold.
 pub spec fn is_for_title(text: [u8], at: Int) -> Bool {
   symbol_in(text, at) is not none | some('#' | ' ' | '\n')
+}
+
+// Whether the rest of a line has such a character.
+pub spec fn has_title(text: [u8], at: Int) -> Bool {
+  decreases text.size - at
+
+  if at >= text.size or symbol_in(text, at) is some('\n') { return false }
+  is_for_title(text, at) or has_title(text, at + 1)
 }
 
 // Whether this character shows that the paragraph which `opener` is in has ended. It ends a blank

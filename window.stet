@@ -170,7 +170,8 @@ pub inline fn Window.paragraph_end(self, start: Offset) -> Boundary {
 // Makes a mark that a run has passed count as the end of a paragraph.
 pub inline fn Window.end_paragraph_at(edit self, at: Offset) {
   proved require bits.are_occupied(@paragraph_ends, @blocks_with_paragraph_ends)
-  claim bits.are_occupied(@paragraph_ends, @blocks_with_paragraph_ends)
+  claim holds(@paragraph_ends, at)
+    and bits.are_occupied(@paragraph_ends, @blocks_with_paragraph_ends)
 
   bits.add(edit @flags.spaces, at)
   bits.add(edit @paragraph_ends, at)

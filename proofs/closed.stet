@@ -24,7 +24,7 @@ proof fn tag_is_passed(text: [u8], opener: Int, close: Int) {
   hidden.tag_reads_on(text, opener, close)
 }
 
-proof fn comment_is_passed(text: [u8], opener: Int, close: Int) {
+pub proof fn comment_is_passed(text: [u8], opener: Int, close: Int) {
   require 0 <= opener, can_open(state_at(text, opener)), is_closed_comment(text, opener, close)
   claim state_at(text, close + 1) == passing(text, opener, :text, close + 1)
 

@@ -2,7 +2,7 @@
 
 import ../model { State, outcome_of }
 import ../symbols { byte_in, symbol_in }
-import ../terms { is_for_title, is_in_comment, is_line_blank }
+import ../terms { has_title, is_for_title, is_in_comment, is_line_blank }
 import ./hidden
 import ./places { later_text_is_unseen, line_at, reads_on, state_at }
 import ./prose
@@ -90,4 +90,33 @@ pub proof fn heading_is_kept(text: [u8], at: Int, title: Int) {
   heading_opens(text, at)
   heading_stays(text, line_at(text, at), at + 2, title, text.size)
   reads_on(text, text.size)
+}
+
+// Whether each heading so far has a title, and a line of # marks has one just if the rest of it
+// has.
+pub spec fn has_titles(text: [u8], state: State, at: Int) -> Bool {
+  (if state.phase is :hashes(opened, _) | :spaced_hashes(opened, _) {
+    has_title(text, opened.offset) == has_title(text, at)
+  })
+    and (if state.section.heading is some(heading) { has_title(text, heading.offset) })
+    and every section in state.finished {
+      if section.heading is some(heading) { has_title(text, heading.offset) }
+    }
+}
+
+proof fn step_keeps_titles(text: [u8], state: State, at: Int) {
+  require 0 <= at < text.size, has_titles(text, state, at)
+  claim has_titles(text, state.read(symbol_in(text, at), byte_in(text, at), at), at + 1)
+
+  unfold state.read(symbol_in(text, at), byte_in(text, at), at)
+}
+
+pub proof fn titles_are_found(text: [u8], at: Int) {
+  require 0 <= at <= text.size
+  claim has_titles(text, state_at(text, at), at)
+
+  if at > 0 {
+    titles_are_found(text, at - 1)
+    step_keeps_titles(text, state_at(text, at - 1), at - 1)
+  }
 }

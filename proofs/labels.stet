@@ -74,3 +74,34 @@ pub proof fn crediting_is_sound(text: [u8], sections: [Stretch], labels: [Entry]
 
   if count > 0 { crediting_is_sound(text, sections, labels, count - 1) }
 }
+
+// Whether no mark is in an earlier section than a label before it.
+pub spec fn are_in_order(labels: [Entry]) -> Bool {
+  every later in 0..labels.size {
+    every i in 0..later {
+      labels[later].role is :note or labels[i].section <= labels[later].section
+    }
+  }
+}
+
+pub proof fn citing_follows_the_marks(text: [u8], labels: [Entry], count: Int, name: [u8]) {
+  spec sections = citing(text, labels, count, name)
+
+  require 0 <= count <= labels.size, are_in_order(labels)
+
+  claim every i in 1..sections.size { sections[i - 1] < sections[i] }
+  claim every number: Int {
+    sections.has(number) == any i in 0..count {
+      labels[i].role is :mark and name_of(text, labels[i]) == name and labels[i].section == number
+    }
+  }
+
+  if count > 0 {
+    citing_follows_the_marks(text, labels, count - 1, name)
+    earlier = citing(text, labels, count - 1, name)
+    if earlier.last() is some(last) {
+      prove earlier.has(last)
+      prove labels[count - 1].role is :note or last <= labels[count - 1].section
+    }
+  }
+}

@@ -1,6 +1,6 @@
 // Follows the model through a mark, and through a labelled note.
 
-import ../labels { home_of, latest_mark, name_of, spelling }
+import ../labels { are_in_order, home_of, latest_mark, name_of, spelling }
 import ../model { Entry, State, outcome_of }
 import ../symbols { byte_in, symbol_in }
 import ../terms {
@@ -45,6 +45,34 @@ proof fn labels_are_kept(text: [u8], at: Int) {
 
   labels_stay(text, at, text.size)
   reads_on(text, text.size)
+}
+
+proof fn step_keeps_order(state: State, symbol: u8?, byte: u8, at: Int) {
+  require state.is_sound(), are_in_order(state.labels), places.has_labels_before(state, at)
+  claim are_in_order(state.read(symbol, byte, at).labels) and are_in_order(state.finish().labels)
+
+  unfold state.read(symbol, byte, at)
+}
+
+proof fn order_is_kept(text: [u8], at: Int) {
+  require 0 <= at <= text.size
+  claim are_in_order(state_at(text, at).labels)
+
+  if at > 0 {
+    order_is_kept(text, at - 1)
+    reads_on(text, at - 1)
+    places.labels_are_behind(text, at - 1)
+    step_keeps_order(state_at(text, at - 1), symbol_in(text, at - 1), byte_in(text, at - 1), at - 1)
+  }
+}
+
+pub proof fn marks_are_in_order(text: [u8]) {
+  claim are_in_order(labels_in(text))
+
+  order_is_kept(text, text.size)
+  reads_on(text, text.size)
+  places.labels_are_behind(text, text.size)
+  step_keeps_order(state_at(text, text.size), none, 0, text.size)
 }
 
 // Whether a [ here would be held back, with a ^ after it.
