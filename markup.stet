@@ -261,7 +261,6 @@ inline fn Run.read_quote(
 
   var after = at + 1
   while after + 1 < window.size and bytes[after] is '>' | ' ' {
-    invariant at < after < window.size and pieces.are_quote_marks(bytes, at, after)
     invariant pieces.quote_end(bytes, after) == pieces.quote_end(bytes, at)
 
     after += 1
@@ -293,11 +292,7 @@ inline fn Run.read_escape(
   }
 
   var last = at + 1
-  while last + 1 < window.size and bytes[last + 1].is_letter() {
-    invariant at < last < window.size and pieces.are_letters(bytes, at + 1, last + 1)
-
-    last += 1
-  }
+  while last + 1 < window.size and bytes[last + 1].is_letter() { last += 1 }
 
   if is_unseen(bytes, last + 1) { none } else { @hide(edit layout, at, last, window.size) }
 }

@@ -12,7 +12,6 @@ pub fn scan(text: [u8]) -> Tally {
 
   var machine = Machine {}
   for at in 0..text.size {
-    invariant machine.is_sound(at)
     invariant machine.state().outcome(text, at, 0) == outcome_of(text)
 
     if symbol_at(text, at) is some(symbol) { machine.step(symbol, text[at], at) }

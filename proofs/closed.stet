@@ -132,7 +132,6 @@ proof fn stand_in_is_passed(
   reads_on(before, before.size)
   hidden.phase_fits_the_text(before, before.size)
   front.top_fits_the_text(before, before.size)
-  prove symbol_in(text, before.size) == some(stand_in[0])
   stand_in_starts(state, stand_in[0], before.size)
   if stand_in.size == 2 {
     prove symbol_in(text, before.size + 1) is some(' ')
@@ -155,8 +154,6 @@ proof fn resumed_is_like_itself(state: State, is_spaced: Bool, later: Lines, cha
     State { ..resumed, lines: state.lines.past('*') },
     change,
   )
-
-  unfold state.resumed()
 }
 
 pub proof fn tag_is_like_its_stand_in(

@@ -44,7 +44,6 @@ proof fn window_keeps_up(
   require start <= end <= text.size
   claim keeps_up(window, later, text, end)
 
-  windows.marks_add_up(text[window.start..], start - window.start, end - window.start)
   symbols.lines_carry_on(window.first_lines(), text, window.start, start, end)
 }
 

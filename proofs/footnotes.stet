@@ -196,7 +196,6 @@ pub proof fn prose_footnote_has_its_words(before: [u8], note: [u8], after: [u8])
   caret_opens(text, before.size)
   prose_footnote_is_followed(text, before.size, close)
   prove symbol_in(text, close) is some(']')
-  unfold state_at(text, close).read(symbol_in(text, close), byte_in(text, close), close)
   footnote_is_like_an_empty_one(before, note, after)
   open = before + "^[" + note
   later_text_is_unseen(text, open, close)

@@ -49,8 +49,6 @@ proof fn step_keeps_heading(state: State, line: Int, symbol: u8?, byte: u8, at: 
       has_heading(next, line)
     }
   }
-
-  unfold state.read(symbol, byte, at)
 }
 
 // By `title`, the line has shown that it's a heading.
@@ -107,8 +105,6 @@ pub spec fn has_titles(text: [u8], state: State, at: Int) -> Bool {
 proof fn step_keeps_titles(text: [u8], state: State, at: Int) {
   require 0 <= at < text.size, has_titles(text, state, at)
   claim has_titles(text, state.read(symbol_in(text, at), byte_in(text, at), at), at + 1)
-
-  unfold state.read(symbol_in(text, at), byte_in(text, at), at)
 }
 
 pub proof fn titles_are_found(text: [u8], at: Int) {

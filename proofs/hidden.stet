@@ -206,9 +206,6 @@ pub proof fn tag_reads_on(text: [u8], opener: Int, at: Int) {
     prove state.lead_past(lead_at(text, at), symbol)
       == if terms.leaves_paragraph(text, opener, at) { none } else { some(lead_at(text, at + 1)) }
   }
-
-  unfold in_tag_at(text, opener, at + 1)
-  unfold state.read(symbol_in(text, at), byte_in(text, at), at)
 }
 
 pub proof fn tag_is_followed(text: [u8], opener: Int, end: Int) {
@@ -242,7 +239,6 @@ pub proof fn tag_is_unclosed(text: [u8], opener: Int, brackets: Int, end: Int) {
   tag_is_followed(text, opener, end)
   if end == text.size {
     reads_on(text, end)
-    unfold in_tag_at(text, opener, end)
   } else {
     tag_reads_on(text, opener, end)
     prove state_at(text, end + 1).phase == :stopped(:tag, spot_of(text, opener))

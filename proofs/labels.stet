@@ -53,7 +53,6 @@ pub proof fn home_is_a_section(text: [u8], labels: [Entry], index: Int, last: In
   claim 0 <= home_of(text, labels, index) <= last
 
   marks_are_in_sections(text, labels, index, name_of(text, labels[index]), last)
-  marks_are_in_sections(text, labels, labels.size, name_of(text, labels[index]), last)
 }
 
 // Whether a section has only gained footnote words.
@@ -96,12 +95,5 @@ pub proof fn citing_follows_the_marks(text: [u8], labels: [Entry], count: Int, n
     }
   }
 
-  if count > 0 {
-    citing_follows_the_marks(text, labels, count - 1, name)
-    earlier = citing(text, labels, count - 1, name)
-    if earlier.last() is some(last) {
-      prove earlier.has(last)
-      prove labels[count - 1].role is :note or last <= labels[count - 1].section
-    }
-  }
+  if count > 0 { citing_follows_the_marks(text, labels, count - 1, name) }
 }

@@ -19,8 +19,6 @@ spec fn carries_on(later: [Entry], earlier: [Entry]) -> Bool {
 
 proof fn step_keeps_labels(state: State, symbol: u8?, byte: u8, at: Int) {
   claim carries_on(state.read(symbol, byte, at).past_note().labels, state.past_note().labels)
-
-  unfold state.read(symbol, byte, at)
 }
 
 proof fn labels_stay(text: [u8], start: Int, end: Int) {
@@ -225,8 +223,6 @@ pub proof fn note_is_followed(text: [u8], before: [u8], close: Int, end: Int) {
     reads_on(text, end - 1)
     prove is_plain(text, end - 1) and not ends_blank_line(text, end - 1)
   }
-
-  unfold state_at(text, end - 1).read(symbol_in(text, end - 1), byte_in(text, end - 1), end - 1)
 }
 
 proof fn earlier_marks_are_the_same(text: [u8], before: [u8], count: Int, name: [u8]) {
@@ -257,9 +253,6 @@ proof fn note_has_its_home(text: [u8], before: [u8], close: Int) {
   hidden.phase_fits_the_text(before, before.size)
   prove state_at(before, before.size).phase is not :spaced_hashes(_, _)
   prove labels_in(before) == state_at(before, before.size).resumed().past_note().labels
-  opened = state_at(text, close + 2).past_note().labels
-  prove opened
-    == labels_in(before) + [state_at(text, close + 1).entry(:note, before.size + 2, close)]
   earlier_marks_are_the_same(text, before, index, name_of(text, labels_in(text)[index]))
 }
 

@@ -52,13 +52,11 @@ proof fn start_is_held(before: [u8], start: [u8], after: [u8], brackets: Int) {
   claim is_at_line_start(state) and fits_its_line(state) and has_labels_before(state, before.size)
   claim later == held(state, is_quote(start), later.lines) and not later.lines.is_blank
 
-  prove byte_in(text, before.size) is '>' | '<'
   hidden.markup_can_open(text, before, brackets)
   later_text_is_unseen(text, before, before.size)
   reads_on(before, before.size)
   lines.state_fits_its_line(before, before.size)
   places.labels_are_behind(before, before.size)
-  prove is_at_line_start(state)
   if is_quote(start) {
     quote_is_followed(text, before.size, before.size + start.size)
   } else {
@@ -86,14 +84,11 @@ pub proof fn line_is_like_a_blank_one(before: [u8], line: [u8], after: [u8], bra
 
   claim end_alike(text, blank, Extra {})
 
-  prove text == before + line + ("\n" + after)
   start_is_held(before, line, "\n" + after, brackets)
   later_text_is_unseen(blank, before, before.size)
   change = Edit { start: before.size, end: end + 1, other_end: before.size + 2 }
   held_line_ends(state_at(before, before.size), is_quote(line), state_at(text, end).lines, change)
   prove symbol_in(text, end) is some('\n') and symbol_in(blank, before.size) is some(' ')
-  prove symbol_in(blank, before.size + 1) is some('\n')
-  prove are_alike(state_at(text, end + 1), state_at(blank, before.size + 2), change)
   alike.outcomes_are_alike(text, blank, change)
 }
 
@@ -129,7 +124,6 @@ pub proof fn start_is_like_a_marker(before: [u8], start: [u8], after: [u8], brac
     state_at(text, end).lines,
     change,
   )
-  prove symbol_in(starred, before.size) is some('*')
   prove will_resume(state_at(text, end), next_ink(text, end))
   alike.outcomes_are_alike(starred, text, change)
 }
