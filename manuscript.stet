@@ -123,13 +123,10 @@ spec fn Chapter.is_for(self, manuscript: Str, section: Stretch) -> Bool {
     and manuscript[heading.offset] == '#'
     and @line == line_at(manuscript, heading.offset)
     and @title is some(title)
-    and title == unicode.trim(
-      manuscript[heading.offset + 1..line_end(manuscript, heading.offset + 1)].replace(
-        "\u{feff}",
-        "",
-      )
-    )
+    and title == tidied(manuscript[heading.offset + 1..line_end(manuscript, heading.offset + 1)])
 }
+
+spec fn tidied(line: Str) -> [u8] { unicode.trim(line.replace("\u{feff}", "")) }
 
 spec fn line_end(text: [u8], at: Int) -> Int {
   require 0 <= at <= text.size
@@ -170,12 +167,11 @@ fn report_on(manuscript: Str, sections: [Section]) -> Report {
 // The title of the chapter whose # is at this offset.
 fn title_at(manuscript: Str, offset: Size) -> Text {
   proved require offset < manuscript.size, manuscript[offset] == '#'
-  claim result == unicode.trim(
-    manuscript[offset + 1..line_end(manuscript, offset + 1)].replace("\u{feff}", "")
-  )
+  claim result == tidied(manuscript[offset + 1..line_end(manuscript, offset + 1)])
   claim never panics
   claim terminates
 
   rest = manuscript[offset + 1..]
-  unicode.trim(rest[..rest.find_in_or_end(line_endings)].replace("\u{feff}", ""))
+  line = rest[..rest.find_in_or_end(line_endings)]
+  unicode.trim(line.replace("\u{feff}", ""))
 }

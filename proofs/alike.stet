@@ -195,6 +195,17 @@ proof fn markup_stays_alike(
   claim have_like_labels(next, other_next, change)
 }
 
+proof fn lines_stay_alike(
+  state: State,
+  other: State,
+  change: Edit,
+  lines: Lines,
+  other_lines: Lines,
+) {
+  require are_alike(state, other, change), lines.is_blank == other_lines.is_blank
+  claim are_alike(State { ..state, lines }, State { ..other, lines: other_lines }, change)
+}
+
 proof fn states_stay_alike(
   state: State,
   other: State,
@@ -217,12 +228,31 @@ proof fn states_stay_alike(
     (ready, other_ready) =
       (state.in_margin(seen, byte).titled(seen), other.in_margin(seen, byte).titled(seen))
     prove ready.continues(seen) == other_ready.continues(seen)
+    (lines, other_lines) = (state.lines.past(seen), other.lines.past(seen))
     if ready.continues(seen) {
       markup_stays_alike(ready, other_ready, change, seen, here, there)
+      lines_stay_alike(
+        ready.in_markup(seen, here),
+        other_ready.in_markup(seen, there),
+        change,
+        lines,
+        other_lines,
+      )
     } else {
+      (settled, other_settled) = (ready.settled(), other_ready.settled())
       settling_stays_alike(ready, other_ready, change)
-      text_stays_alike(ready.settled(), other_ready.settled(), change, seen, here, there)
+      text_stays_alike(settled, other_settled, change, seen, here, there)
+      lines_stay_alike(
+        settled.in_text(seen, here),
+        other_settled.in_text(seen, there),
+        change,
+        lines,
+        other_lines,
+      )
     }
+
+    unfold state.read(symbol, byte, at)
+    unfold other.read(symbol, byte, other_at)
   }
 }
 

@@ -286,7 +286,19 @@ pub proof fn note_has_its_words(text: [u8], emptied: [u8], before: [u8], close: 
   reads_on(text, end)
   reads_on(emptied, close + 3)
   places.labels_are_behind(before, before.size)
-  if end < text.size { alike.scans_are_alike(text, emptied, change) }
+  if end < text.size {
+    alike.scans_are_alike(text, emptied, change)
+  } else {
+    // Neither manuscript has anything after the note.
+    prove outcome_of(text) == state_at(text, end).finish()
+    prove outcome_of(emptied) == state_at(emptied, close + 3).finish()
+    prove alike.find_alike(
+      state_at(text, end).finish(),
+      state_at(emptied, close + 3).finish(),
+      change,
+    )
+  }
+
   alike.reports_are_alike(text, emptied, change)
   note_has_its_home(text, before, close)
   places.outcome_is_sound(text)
