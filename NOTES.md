@@ -1,5 +1,11 @@
 # Notes
 
+## Open questions about the spec
+- Is `# <i` or `# <!--` a heading, if that markup is never closed? The line holds more than `#` marks,
+  so it's taken for one, and the counts before the `<` end with an empty chapter. But a manuscript that
+  ended at the `<` would have a scene break there, and its `#` would be a word. Rule 6 is read as the
+  counts of the text where it stands, and not as if the rest were cut off.
+
 ## Rules that must always hold
 1. Skipping over prose never changes my counts: they're exactly those of reading one character at a
    time.
@@ -42,8 +48,7 @@
 - Front matter has to close before any line that would start a chapter, even an indented one. `#x` and
   `## x` are ordinary settings.
 - A heading may be indented, and needs a space after its `#`.
-- Anything but `#` and white space makes a title, even if it prints nothing or is left unclosed. So
-  `# *` and `# <i` start chapters, and their `#` isn't counted.
+- Anything but `#` and white space makes a title, even if it prints nothing, as in `# *` or `# <!---->`.
 - A chapter's title is the rest of its heading's line, trimmed, with any markup left in.
 - The text before the first heading is listed only if it has something to count, so an empty
   manuscript has no chapters.

@@ -154,6 +154,7 @@ These are counted differently from what a publisher may print, with no warning.
 | A mark, `a[^1]`, with no note | As `a`, since the mark adds nothing | A line `[^1]: b` for the mark |
 | A note, `[^1]: b`, with no mark | As footnote words of the chapter where it stands | `a[^1]` where it's cited |
 | Gathered notes whose numbers restart, with one `[^1]:` missing or one too many | Every `[^1]:` as footnote words of the last chapter before it that has a `[^1]`, since they don't pair off | One `[^1]:` for each chapter that has a `[^1]`, or labels that don't repeat |
+| `> 3`, meant as "over 3", at the start of a line | As `3`, since it's a block quotation | `\> 3` |
 | `x<y and y>z` | As `xz`, since it has a tag | `x\<y and y>z`, or `x < y` |
 | `(see [map](x and more)` | As `(see map`, since a target may hold spaces, and ends at the next `)` | `(see [map](x) and more)` |
 | `he [ . . . ] went` | As 6 words and not 7, since a lone `[` is no word, and the space after it isn't counted | `he \[ . . . ] went` |
@@ -174,37 +175,42 @@ runs a faster scanner, which skips over prose.
 - `count` always finishes, and never panics, unless memory runs out. No count is negative, and a
   chapter never has more body words than characters.
 - `count` reports what the machine finds, and fails just when that's unclosed markup (manuscript.stet).
-  It lists each chapter in order, with the line of its `#`, and the rest of that line as its title.
-  The total is the sum of the chapters. Only the text before the first heading is ever left out, and
-  just when it has nothing to count.
+  It lists each chapter in order, with the line of its `#`. The title is the rest of that line, trimmed
+  once its byte-order marks are taken out. The total is the sum of the chapters. Only the text before
+  the first heading is ever left out, and just when it has nothing to count.
 - Each labelled note that the machine finds has its words counted exactly once, as footnote words.
-  They go to the chapter of the latest mark found before it with the same label, or else to the
+  If its label has as many notes as chapters with a mark of it, they pair off in order. Otherwise the
+  words go to the chapter of the latest mark found before it with the same label, or else to the
   chapter where it stands (labels.stet).
 - Unclosed markup is reported at a `<`, a `(`, a `^` or a `-`, as its kind says, with the line that
   this character is really on.
 
 ### For each kind of markup
 These rules are in proved.stet, with their terms in terms.stet. Here *plain text* has no markup but
-emphasis: it has no front matter, and none of `#`, `<`, `[`, `\`, `]` and `^`.
+emphasis: it has no front matter, no line that starts with `>`, and none of `#`, `<`, `[`, `\`, `]`
+and `^`.
 
 | Rule | What's proved | Where the proof stops |
 |-|-|-|
 | A word with emphasis in it is counted once | In a manuscript of plain text, the words and the characters without spaces are exactly right. In any other, a `*` or a `_` changes no count if it follows a letter, a digit or a character beyond ASCII that isn't white space | It leaves out a marker after an escape sequence such as `\par`, or in what may be a spacing tag's name, as in `<b*r>`. In a label it's only about the total, since `[^a*]` isn't `[^a]` |
 | A footnote's text is only footnote words | What's in a closed `^[…]` footnote changes nothing but the footnote words. One paragraph of plain text adds exactly its words | It's about the total, and not each chapter |
 | A labelled note's words go to the chapter that cites it | A line that begins with `[^label]:` starts a note. A first paragraph of plain text adds exactly its words to that chapter's footnote words, and changes no other count | It leaves out later paragraphs, and that the `[^label]:` itself counts for nothing |
+| Comments don't end a note | After a blank line that ends a note's paragraph, a line with only a comment counts as one more blank line. Before other text, the comment counts as a `*` does, so the indent before it decides | It's about a line's first comment, with a line ending straight after it or else text that doesn't start with `<`. Several comments on a line, and which indent carries a note on, are only tested |
+| A quotation's `>` isn't counted | A line with only `>` marks and ordinary spaces counts as a blank line. Before other text, they count as a `*` does, which prints nothing and is no indent | Other white space among the marks, and that every other `>` is printed in text that isn't plain, are only tested |
 | A mark is noticed | A `[^label]` in the body that doesn't start a note is a mark of the chapter that it stands in | It leaves out one after `\^`. That a mark prints nothing, and that nothing else is taken for one, are only tested |
-| Closed markup isn't counted | Adding a closed comment, an empty footnote or a closed tag other than a spacing one changes no count, and doesn't make `count` fail | It has to come after some text on its line, and not straight after `#`, `<`, `[`, `]`, `^` or an escape sequence. It leaves out a `^[]` in a footnote of either kind, which is printed |
+| Closed markup isn't counted | Adding a closed comment, an empty footnote or a closed tag other than a spacing one changes no count, and doesn't make `count` fail | It has to come after some text on its line, and not straight after `#`, `<`, `[`, `]`, `^` or an escape sequence. It leaves out a `^[]` in a footnote of either kind, which is printed. If its line has had only `#` marks, only `>` marks, or only comments after a note, it has to be followed on that line by something other than one more `#`, `>` or `<` |
 | A closed tag only parts words | Even at the start of a line, a closed tag counts as a `*` does, which prints nothing but keeps its line from being blank. A spacing tag also adds white space. Neither makes `count` fail | |
 | An unclosed tag or comment is noticed | It's reported at its own `<` if it doesn't close where "The markup" says that it has to | Any `>` or `-->` that comes in time closes it, even one that you meant as text |
-| Its counts are those of the text before it | When a tag or a comment is reported, each chapter's counts and the total are those of a manuscript that ends just before its `<` | The counts that come with an unclosed target or footnote are only tested |
+| Its counts are those of the text before it | When a tag or a comment is reported, each chapter's counts and the total are those of a manuscript that ends just before its `<`. If it's what gives a heading a title, as in `# <i`, that line is still a heading, and counts as `# *` does | The counts that come with an unclosed target or footnote are only tested |
 | Front matter isn't counted | If it closes before any chapter's heading, it counts as one blank line would, and doesn't make `count` fail | That nothing else is taken for front matter is proved only for plain text |
 | Unclosed front matter is noticed | If the manuscript ends or a chapter begins before the closing line, it's reported on line 1, at the first `-`, with no chapters before it | A scene break before the first chapter is taken for the closing line. So if you forget that line, a prologue can go uncounted with no warning |
-| No chapter outside a comment is lost without warning | Unless `count` fails, each line outside a comment that starts with `#` and a space is listed as a chapter | If you leave a comment open, a later `-->` in your prose closes it, and hides the chapters between with no warning. That no other line is listed is only tested |
+| No chapter outside a comment is lost without warning | Unless `count` fails, each line outside a comment that starts with `#` and a space, and has more than `#` marks and white space, is listed as a chapter | If you leave a comment open, a later `-->` in your prose closes it, and hides the chapters between with no warning |
+| A scene break isn't a chapter | Each chapter's line has something other than `#` marks and white space after its `#` | That no other line is listed, and that a scene break is counted as text and ends nothing, are only tested |
 
 Several of these rules share some gaps.
 - Where a rule depends on being in a comment, a footnote, a label or a heading, it goes by what `count`
   takes for one. That nothing else is taken for a comment, for example, is only tested.
-- The rules on tags, comments, footnotes, marks and notes leave out one that:
+- The rules on tags, comments, footnotes, quotations, marks and notes leave out one that:
   - comes straight after a backslash, even an escaped one
   - follows other unclosed markup, since only the first is reported
   - is in front matter or on its closing line
@@ -233,6 +239,8 @@ The lemmas are in proofs/.
   - where a subheading, a link or an escape sequence starts and ends, where a heading or a labelled
     note ends, and which `]` ends a footnote that holds other markup
   - that an unclosed target or footnote is noticed.
+- That a byte-order mark changes no count, line or title, wherever it is, other than between a CR and
+  an LF.
 - Which characters are white space, and where a character starts. The proofs take those from
   symbols.stet, which is tried on all of Unicode.
 - That the built program agrees with its source, since a proof doesn't see vector instructions or
@@ -244,9 +252,9 @@ The lemmas are in proofs/.
 A manuscript of over 96 KB is cut into parts, which are read on several cores (parts.stet). Each part
 is sorted into sets of bytes, a window of 4 KB at a time (flags.stet and window.stet). A run follows
 the markup in a window from mark to mark (markup.stet), looks up each tag's name (names.stet), and then
-counts the words and characters from the sets (runs.stet). Front matter, headings, labels, odd markup,
-a tag or a target of several lines, and anything unclosed are left to the state machine. The notes are
-matched with their marks at the end, by a hash table (labels.stet).
+counts the words and characters from the sets (runs.stet). Front matter, headings, scene breaks,
+labels, odd markup, a tag or a target of several lines, and anything unclosed are left to the state
+machine. The notes are matched with their marks at the end, by a hash table (labels.stet).
 
 These times are for 3 MB, on a Xeon server with AVX-512. bench/load.stet times the books, and
 bench/main.stet the rest.
@@ -263,7 +271,10 @@ bench/main.stet the rest.
 | Nothing but labels, before they're matched | 21 ms | 40 ms | 22 ms |
 | Nothing but headings | 38 ms | 43 ms | 20 ms |
 
+Each line of a block quotation adds about 10 ns. So a wrapped novel takes a quarter longer if a tenth
+of it is quoted, and three times as long if it all is.
+
 With AVX2 alone, the books take three to four times as long. `STET_CORES=1` keeps a program on one
 core. Apart from its report, a count needs about 20 KB of stack on each core, a few hundred bytes for
-each part, and about 100 bytes for each mark or note. The runtime's threads add about 1.4 MB to a
+each part, and about 130 bytes for each mark or note. The runtime's threads add about 1.4 MB to a
 program that didn't use any.

@@ -636,6 +636,7 @@ test "each limit in README.md is counted as it says, and so is what to write ins
     ("[map][m]\n\n[m]: x", (3, 0, 14, 13), "[map](x)", (1, 0, 3, 3)),
     ("a[^1]", (1, 0, 1, 1), "a[^1]\n[^1]: b", (1, 1, 1, 1)),
     ("a\n[^1]: b", (1, 1, 1, 1), "a[^1]\n[^1]: b", (1, 1, 1, 1)),
+    ("> 3", (1, 0, 1, 1), `\> 3`, (2, 0, 3, 2)),
     ("x<y and y>z", (1, 0, 2, 2), `x\<y and y>z`, (3, 0, 11, 9)),
     ("(see [map](x and more)", (2, 0, 8, 7), "(see [map](x) and more)", (4, 0, 18, 15)),
     ("he [ . . . ] went", (6, 0, 16, 11), `he \[ . . . ] went`, (7, 0, 17, 11)),
@@ -649,6 +650,11 @@ test "each limit in README.md is counted as it says, and so is what to write ins
     ("<https://example.com>", (0, 0, 0, 0), "https://example.com", (1, 0, 19, 19)),
   )
   expect numbers(written) == counted and numbers(instead) == printed
+}
+
+test "gathered notes with one too few or too many all go to the last chapter that cites them" {
+  (notes, words) = each((2, [0, 0, 2]), (3, [1, 1, 1]), (4, [0, 0, 4]))
+  expect footnote_words("# A[^1]\n".repeat(3) + "[^1]: a\n".repeat(notes)) == words
 }
 
 // The rules in proved.stet leave out the cases from here on.
