@@ -256,27 +256,57 @@ proof fn note_has_its_home(text: [u8], before: [u8], close: Int) {
   earlier_marks_are_the_same(text, before, index, name_of(text, labels_in(text)[index]))
 }
 
-pub proof fn note_has_its_words(text: [u8], emptied: [u8], before: [u8], close: Int, end: Int) {
-  spec words = words_in(text, close + 2, end)
-  spec change = Edit {
+// How a manuscript with a note of prose, up to `end`, differs from one where that note is empty.
+pub spec fn note_edit(text: [u8], before: [u8], close: Int, end: Int) -> Edit {
+  Edit {
     start: close + 2,
     end,
     other_end: close + 3,
     note: labels_in(before).size,
-    note_words: words,
+    note_words: words_in(text, close + 2, end),
   }
+}
 
-  require opens_note(text, before, close),
-    change.is_between(text, emptied),
-    emptied[close + 2] == '\n'
-  require has_no_marks(text, close + 2, end)
-  require every at in close + 2..end { not ends_blank_line(text, at) }
-  require end == text.size or symbol_in(text, end - 1) is some('\n')
+pub spec fn is_emptied(text: [u8], emptied: [u8], before: [u8], close: Int, end: Int) -> Bool {
+  opens_note(text, before, close)
+    and note_edit(text, before, close, end).is_between(text, emptied)
+    and byte_in(emptied, close + 2) == '\n'
+    and has_no_marks(text, close + 2, end)
+    and (every at in close + 2..end { not ends_blank_line(text, at) })
+    and (end == text.size or symbol_in(text, end - 1) is some('\n'))
+}
 
-  claim end_alike(text, emptied, Extra {
-    section: chapter_for(text, before, text[before.size + 2..close]),
-    words,
-  })
+// Two states in the same note differ only by its words, if neither is in the middle of a line.
+proof fn notes_are_alike(state: State, other: State, change: Edit) {
+  require other.phase is :text, other.margin is none, other.note is none, other.gap is not :nothing
+  require other.lines.is_blank, places.has_labels_before(other, change.start)
+  require change.extra == (Extra {}), change.note == other.labels.size
+  require other.labelled is some(note)
+    and state == State {
+      ..other,
+      lines: state.lines,
+      gap: state.gap,
+      labelled: Entry { ..note, words: note.words + change.note_words },
+    }
+
+  claim alike.find_alike(state.finish(), other.finish(), change)
+  claim if state.lines.is_blank and state.gap is not :nothing {
+    alike.are_alike(state, other, change)
+  }
+}
+
+proof fn note_ends_alike(text: [u8], emptied: [u8], before: [u8], close: Int, end: Int) {
+  spec change = note_edit(text, before, close, end)
+  spec state = state_at(text, end)
+  spec other = state_at(emptied, close + 3)
+
+  require is_emptied(text, emptied, before, close, end)
+
+  claim if end < text.size {
+    alike.are_alike(state, other, change)
+  } else {
+    alike.find_alike(state.finish(), other.finish(), change)
+  }
 
   label_is_read(text, before, close)
   note_is_followed(text, before, close, end)
@@ -285,18 +315,28 @@ pub proof fn note_has_its_words(text: [u8], emptied: [u8], before: [u8], close: 
   note_is_followed(emptied, before, close, close + 3)
   reads_on(text, end)
   reads_on(emptied, close + 3)
-  places.labels_are_behind(before, before.size)
+  places.labels_are_behind(emptied, close + 2)
+  prove other.labels == state_at(emptied, close + 2).labels
+  prove other.labels.size == labels_in(before).size
+  notes_are_alike(state, other, change)
+}
+
+pub proof fn note_has_its_words(text: [u8], emptied: [u8], before: [u8], close: Int, end: Int) {
+  spec change = note_edit(text, before, close, end)
+
+  require is_emptied(text, emptied, before, close, end)
+
+  claim end_alike(text, emptied, Extra {
+    section: chapter_for(text, before, text[before.size + 2..close]),
+    words: words_in(text, close + 2, end),
+  })
+
+  note_ends_alike(text, emptied, before, close, end)
   if end < text.size {
     alike.scans_are_alike(text, emptied, change)
   } else {
-    // Neither manuscript has anything after the note.
-    prove outcome_of(text) == state_at(text, end).finish()
-    prove outcome_of(emptied) == state_at(emptied, close + 3).finish()
-    prove alike.find_alike(
-      state_at(text, end).finish(),
-      state_at(emptied, close + 3).finish(),
-      change,
-    )
+    reads_on(text, end)
+    reads_on(emptied, close + 3)
   }
 
   alike.reports_are_alike(text, emptied, change)
