@@ -221,6 +221,8 @@ proof fn states_stay_alike(
   if symbol is some(seen) {
     here = Spot { line: state.lines.number, offset: at }
     there = Spot { line: other.lines.number, offset: other_at }
+
+    // Each stage of the step keeps them alike, starting with the margin.
     margins_stay_alike(state, other, change, seen, byte)
     model.margin_is_sound(state, seen, byte)
     titles_stay_alike(state.in_margin(seen, byte), other.in_margin(seen, byte), change, seen)
@@ -250,9 +252,6 @@ proof fn states_stay_alike(
         other_lines,
       )
     }
-
-    unfold state.read(symbol, byte, at)
-    unfold other.read(symbol, byte, other_at)
   }
 }
 

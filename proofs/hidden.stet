@@ -198,9 +198,7 @@ pub proof fn tag_reads_on(text: [u8], opener: Int, at: Int) {
     :tag(spot_of(text, opener), part_at(text, opener, at), lead_at(text, at)),
     at,
   ).spaced_if(has_spaced(text, opener, at))
-  prove next == state.read(symbol_in(text, at), byte_in(text, at), at) by {
-    unfold in_tag_at(text, opener, at)
-  }
+  prove next == state.read(symbol_in(text, at), byte_in(text, at), at)
 
   if symbol_in(text, at) is some(symbol) {
     prove state.lead_past(lead_at(text, at), symbol)

@@ -311,12 +311,9 @@ proof fn note_ends_alike(text: [u8], emptied: [u8], before: [u8], close: Int, en
   label_is_read(text, before, close)
   note_is_followed(text, before, close, end)
   note_is_followed(emptied, before, close, close + 2)
-  reads_on(emptied, close + 2)
   note_is_followed(emptied, before, close, close + 3)
   reads_on(text, end)
-  reads_on(emptied, close + 3)
   places.labels_are_behind(emptied, close + 2)
-  prove other.labels == state_at(emptied, close + 2).labels
   prove other.labels.size == labels_in(before).size
   notes_are_alike(state, other, change)
 }

@@ -124,6 +124,5 @@ pub proof fn start_is_like_a_marker(before: [u8], start: [u8], after: [u8], brac
     state_at(text, end).lines,
     change,
   )
-  prove will_resume(state_at(text, end), next_ink(text, end))
   alike.outcomes_are_alike(starred, text, change)
 }
