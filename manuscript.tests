@@ -1,25 +1,4 @@
-// Body words, footnote words, and characters with and without spaces.
-type Numbers = (Int, Int, Int, Int)
-
-fn numbers_of(counted: Counts) -> Numbers {
-  (
-    counted.body_words,
-    counted.footnote_words,
-    counted.characters_with_spaces,
-    counted.characters_without_spaces,
-  )
-}
-
-fn numbers(text: Str) -> Numbers { numbers_of(count(text).total) }
-
-// What's reported for a manuscript that has unclosed markup.
-fn refusal(text: Str) -> (Markup, Int, Numbers)? {
-  _ = count(text) catch unclosed {
-    return (unclosed.markup, unclosed.line, numbers_of(unclosed.before.total))
-  }
-
-  none
-}
+import ./tests/helpers { footnote_words, numbers, numbers_of, outline, refusal, unclosed_in }
 
 test "words are separated by white space" {
   expect numbers("") == (0, 0, 0, 0)
@@ -166,7 +145,7 @@ test "an unclosed comment isn't closed by a later comment's -->" {
 
 test "unclosed markup has an offset in bytes, and a message" {
   expect count("é\n<i") fails Unclosed { offset: 3, .. }
-  _ = count("é\n<i") catch unclosed { expect "{unclosed}" == "line 2: unclosed tag" }
+  expect "{unclosed_in("é\n<i")}" == "line 2: unclosed tag"
 }
 
 test "an escaped mark is printed, and its backslash isn't" {
@@ -288,13 +267,6 @@ test "a line with a > isn't blank in a tag, a comment, a target or front matter"
   expect numbers("---\n> # a\n> ---\n---\nb") == (1, 0, 1, 1)
 }
 
-// Each chapter's title, line and numbers.
-fn outline(report: Report) -> List<(Text, Int, Numbers)> {
-  report.chapters.map(
-    chapter => (chapter.title else "(none)", chapter.line, numbers_of(chapter.counts))
-  )
-}
-
 test "each chapter is counted by itself, with its heading" {
   line_end = each("\n", "\r\n", "\r")
   report = count("# One\na b^[c]\n## Part\nd\n\n  #\u{a0}*Two* \ne".replace("\n", line_end))
@@ -345,9 +317,8 @@ test "what would close some markup is a title too, so its chapter isn't lost" {
 test "a heading is one even if its title starts with unclosed markup" {
   text = "a\n# {each("<i", "<!--")}"
   expect count(text) fails Unclosed { line: 2, offset: 4, .. }
-  _ = count(text) catch unclosed {
-    expect outline(unclosed.before) == [("(none)", 1, (1, 0, 1, 1)), (text[4..], 2, (0, 0, 0, 0))]
-  }
+  expect outline(unclosed_in(text).before)
+    == [("(none)", 1, (1, 0, 1, 1)), (text[4..], 2, (0, 0, 0, 0))]
 }
 
 test "a heading in a comment isn't a chapter" {
@@ -381,16 +352,13 @@ test "a tag or a link's target that opens in a heading has to close on that line
 }
 
 test "the chapters before unclosed markup are kept" {
-  expect count("# A\n# B\nb <!--\n# C") fails Unclosed { line: 3, .. }
-  _ = count("# A\n# B\nb <!--\n# C") catch unclosed {
-    expect unclosed.before == count("# A\n# B\nb ")
-  }
+  unclosed = unclosed_in("# A\n# B\nb <!--\n# C")
+  expect unclosed.line == 3 and unclosed.before == count("# A\n# B\nb ")
 }
 
 test "the message says which markup is unclosed" {
   (text, name) = each(("<!--", "comment"), ("[a](", "link target"), ("^[", "footnote"))
-  expect count(text) fails _
-  _ = count(text) catch unclosed { expect "{unclosed}" == "line 1: unclosed {name}" }
+  expect "{unclosed_in(text)}" == "line 1: unclosed {name}"
 }
 
 test "a labelled note's text is counted only as footnote words" {
@@ -492,10 +460,6 @@ test "each chapter can start again from the same label" {
     == [("A", 1, (2, 1, 2, 2)), ("B", 4, (2, 2, 2, 2))]
 }
 
-fn footnote_words(text: Str) -> List<Int> {
-  count(text).chapters.map(chapter => chapter.counts.footnote_words)
-}
-
 test "any other note is counted once, for the latest mark before it or else where it stands" {
   expect footnote_words("# A[^1]\n# B[^1][^1]\n# C\n[^1]: a\n# D[^1]") == [0, 1, 0, 0]
   expect footnote_words("# A[^1]\n# B\n[^1]: a\n# C\n[^1]: b\n\n\tc") == [3, 0, 0]
@@ -525,10 +489,7 @@ test "only the marks and notes before unclosed markup pair off" {
     ("# A[^1]\n# B[^1]\n[^1]: a <i\n\n[^1]: b c", [0, 1]),
     ("# A[^1]\n# B[^1]\n[^1]: a\n[^1]: b c <i\n\n# C[^1]", [1, 2]),
   )
-  expect count(text) fails _
-  _ = count(text) catch unclosed {
-    expect unclosed.before.chapters.map(chapter => chapter.counts.footnote_words) == words
-  }
+  expect unclosed_in(text).before.chapters.map(chapter => chapter.counts.footnote_words) == words
 }
 
 test "a label is cited only by a mark" {
@@ -551,9 +512,7 @@ test "text before the first heading is a chapter if it gets a note's words" {
 test "the counts before unclosed markup have a note's words in the chapter that cites it" {
   text = "# A\nx[^1]\n# B\n[^1]: one <i two\n\n[^2]: three"
   expect count(text) fails Unclosed { markup: :tag, line: 4, offset: 24, .. }
-  _ = count(text) catch unclosed {
-    expect outline(unclosed.before) == [("A", 1, (2, 1, 2, 2)), ("B", 3, (1, 0, 1, 1))]
-  }
+  expect outline(unclosed_in(text).before) == [("A", 1, (2, 1, 2, 2)), ("B", 3, (1, 0, 1, 1))]
 }
 
 test "front matter isn't counted, and lines are still numbered from the top" {
@@ -604,13 +563,10 @@ test "only a first line that's exactly --- opens front matter" {
 
 test "front matter with no closing line is reported at its first -" {
   (mark, offset) = each(("", 0), ("\u{feff}", 3))
-  text = "{mark}---\n{each("title: x\n", "", "a <i\n\nb")}"
-  expect count(text) fails _
-  _ = count(text) catch unclosed {
-    before = Report { chapters: [], total: Counts {} }
-    expect unclosed == Unclosed { markup: :front_matter, line: 1, offset, before }
-    expect "{unclosed}" == "line 1: unclosed front matter"
-  }
+  unclosed = unclosed_in("{mark}---\n{each("title: x\n", "", "a <i\n\nb")}")
+  before = Report { chapters: [], total: Counts {} }
+  expect unclosed == Unclosed { markup: :front_matter, line: 1, offset, before }
+  expect "{unclosed}" == "line 1: unclosed front matter"
 }
 
 test "front matter that's left open isn't closed by a scene break in a chapter" {

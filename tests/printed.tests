@@ -3,6 +3,7 @@
 
 import manuscript { Chapter, Counts, Markup, Report }
 import sim
+import ./helpers { unclosed_in }
 
 // A piece of a manuscript, and what it puts on the page and in the footnotes.
 data Piece { source: Text = "", page: Text = "", notes: Text = "" }
@@ -304,11 +305,9 @@ test "an unclosed tag or comment has the counts of the printed text before it" (
   rest = "\n\n# More\n<b>words</b>\n" + any_book(size / 4 % 3).0
   broken = source + opener + any_prose().source.replace(">", "") + rest
   trace(broken)
-  expect manuscript.count(broken) fails _
-  _ = manuscript.count(broken) catch unclosed {
-    expect (unclosed.markup, unclosed.line) == (markup, last_line(source))
-    expect unclosed.offset == source.size and unclosed.before == expected
-  }
+  unclosed = unclosed_in(broken)
+  expect (unclosed.markup, unclosed.line) == (markup, last_line(source))
+  expect unclosed.offset == source.size and unclosed.before == expected
 }
 
 test "a tag or a target is reported at the end of its paragraph, whatever would close it later" (
@@ -330,9 +329,7 @@ test "a tag or a target is reported at the end of its paragraph, whatever would 
   inner = if opener.has('\'') { prose.replace("'", "") } else { prose }
   broken = source + opener + inner + line_end + next + "a" + closer
   trace(broken)
-  expect manuscript.count(broken) fails _
-  _ = manuscript.count(broken) catch unclosed {
-    expect (unclosed.markup, unclosed.line) == (markup, last_line(source))
-    expect unclosed.before.total == manuscript.count(source).total
-  }
+  unclosed = unclosed_in(broken)
+  expect (unclosed.markup, unclosed.line) == (markup, last_line(source))
+  expect unclosed.before.total == manuscript.count(source).total
 }
