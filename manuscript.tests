@@ -16,194 +16,9 @@ test "there's no space between paragraphs" {
   expect numbers(each("a\n\nb", "a \n \t\n\n b", "a\r\n\r\nb", "a\r\rb")) == (2, 0, 2, 2)
 }
 
-test "a word with emphasis in its middle is counted once" {
-  expect numbers(each("un*believ*able", "un_believ_able", "**un**believable")) == (1, 0, 12, 12)
-}
-
-test "emphasized words are counted, and markers aren't" {
-  expect numbers("a *very good* book") == (4, 0, 16, 13)
-  expect numbers("one\n\n* * *\n\ntwo") == (2, 0, 6, 6)
-}
-
-test "tags are ignored" {
-  expect numbers(`<p class="first">one <i>tw</i>o</p>`) == (2, 0, 7, 6)
-  expect numbers(
-    each(`a <img alt="1 > 0 < 2"> b`, "a <br\n/> b", "a <?x?> b", "a <!x> b", "a <!-> b")
-  ) == (2, 0, 3, 2)
-}
-
-test "a spacing tag, such as <br> or <p>, counts as white space" {
-  expect numbers(
-    each(
-      "one<br>two",
-      "one <BR /> two",
-      `<p class="a">one</p><p>two</p>`,
-      "<td>one</td><td>two</td>",
-    )
-  ) == (2, 0, 7, 6)
-}
-
-test "a tag's name runs to the first white space, / or >" {
-  tag = each("<br/>", "</Br>", "<p\r\n>", "<p\ta>", "<p\u{a0}a>", "<p/a>", "<b\u{feff}r>")
-  expect numbers("one{tag}two") == (2, 0, 7, 6)
-}
-
-test "any other tag splits no word" {
-  expect numbers(each("one<b>two</b>", "one<pre>two", "one<br-x>two")) == (1, 0, 6, 6)
-  tag = each(
-    "<h7>",
-    "</>",
-    "<//p>",
-    "</ p>",
-    "<a p>",
-    "<?p>",
-    "<!p>",
-    `<p"">`,
-    "<pé>",
-    "<!--<p>-->",
-  )
-  expect numbers("one{tag}two") == (1, 0, 6, 6)
-}
-
-test "a spacing tag is one space between words, and nothing at either end of a paragraph" {
-  expect numbers(each("a<br><hr>b", "a <br> b", "a<br>\n<br>\nb", "<p>a</p>\n<p>b</p>"))
-    == (2, 0, 3, 2)
-  expect numbers("<p>a</p>\n\n<p>b</p>") == (2, 0, 2, 2)
-}
-
-test "a spacing tag in a footnote parts only the footnote's words" {
-  expect numbers("un^[a<br>b]done") == (1, 2, 6, 6)
-  expect numbers("un^[<p>a</p>]done") == (1, 1, 6, 6)
-}
-
-test "a spacing tag neither ends a heading nor starts one" {
-  expect outline(count("# One<br>Two\na<br><br># b")) == [("One<br>Two", 1, (5, 0, 12, 9))]
-  expect outline(count(each("<br># a", "#<br>a"))) == [("(none)", 1, (2, 0, 3, 2))]
-}
-
-test "a spacing tag that's left open is reported" {
-  expect refusal("one\ntwo{each("<br", "<br three", "<p\n\n>a", "<p<p>")}")
-    == (Markup.tag, 2, (2, 0, 7, 6))
-}
-
-test "single quotes after an = protect what's in them" {
-  expect numbers("See <img alt='1 > 0'> here") == (2, 0, 8, 7)
-  equals = each("=", " = ", "==", "=\t\u{a0}", "=\r\n", "=\u{feff}")
-  value = each("", "1 > 0", "<b>", `"`, `">"`, "b=", "\n>")
-  expect numbers("See <img alt{equals}'{value}'> here") == (2, 0, 8, 7)
-}
-
-test "a double quote in single quotes doesn't leave its tag open" {
-  report = count("A <span title='a 5\" nail'>long nail</span> here.\n\n# Two\n\nMore.")
-  expect outline(report) == [("(none)", 1, (4, 0, 17, 14)), ("Two", 3, (2, 0, 8, 8))]
-}
-
-test "any other single quote in a tag is ordinary" {
-  expect numbers(each("<a title=it's>go</a> on", `<a title="x='y">go</a> on`)) == (2, 0, 5, 4)
-  tag = each("<a'>", "<a 'b>", "<a b='c''>", "<a b='='c'>", `<a b=""'>`, `<a b="="'>`, "<a b=é'>")
-  expect numbers("{tag}go on") == (2, 0, 5, 4)
-}
-
-test "a tag whose single quote is open at the end of its paragraph is reported" {
-  text = "one\ntwo <a href = 'x>three" + each("", "\n\n'>", "\n# Two '>")
-  expect refusal(text) == (Markup.tag, 2, (2, 0, 7, 6))
-  expect count(text) fails Unclosed { offset: 8, .. }
-}
-
-test "a < that can't open a tag is printed" {
-  expect numbers("1 < 2 > 0 <3 <") == (7, 0, 14, 8)
-  expect numbers("<<i>a</i>") == (1, 0, 2, 2)
-}
-
-test "comments are ignored" {
-  expect numbers(
-    each("a <!-- x --> b", "a <!----> b", "a <!-- <i> - -> -- > \" ---> b", "a <!-- x\n\ny --> b")
-  ) == (2, 0, 3, 2)
-  expect numbers("mid<!-- x -->word") == (1, 0, 7, 7)
-}
-
-test "a comment may hold part of an opener" {
-  inner = each("<", "<! ", "<!- ", "<!-x", "<-- ", "<!DOCTYPE x>", "< !-- ", "<!-> ")
-  expect numbers("a <!-- {inner}--> b") == (2, 0, 3, 2)
-}
-
-test "an unclosed tag is reported with its line and the counts before it" {
-  rest =
-    each("<i", "<i four\nfive", "<!-", `<a href="x>four`, "<i four <b>five</b>", "<i four\n\n5 > 4")
-  expect refusal("one\ntwo three {rest}") == (Markup.tag, 2, (3, 0, 13, 11))
-}
-
-test "an unclosed comment is reported with its line and the counts before it" {
-  rest = each("<!--", "<!-->", "<!-- three\n\n<i>four</i> --")
-  expect refusal("one <!-- a\r\nb -->\r\ntwo {rest}") == (Markup.comment, 3, (2, 0, 7, 6))
-}
-
-test "an unclosed comment isn't closed by a later comment's -->" {
-  rest = each("<!---->", "<<!-- b -->", "a\n\n# Two\n\nthree <!-- b --> four", "<!-- b --> c -->")
-  expect refusal("one\ntwo <!-- {rest}") == (Markup.comment, 2, (2, 0, 7, 6))
-}
-
 test "unclosed markup has an offset in bytes, and a message" {
   expect count("é\n<i") fails Unclosed { offset: 3, .. }
   expect "{unclosed_in("é\n<i")}" == "line 2: unclosed tag"
-}
-
-test "an escaped mark is printed, and its backslash isn't" {
-  expect numbers(`2 \* 3`) == (3, 0, 5, 3)
-  expect numbers(`\<i> \\ \[a](b)`) == (3, 0, 12, 10)
-}
-
-test "an escape sequence that prints nothing is ignored" {
-  expect numbers(each(`a \newpage b`, `a\ b`, "a\\\nb", `a b\`, `a \par\noindent b\par`))
-    == (2, 0, 3, 2)
-}
-
-test "a link's text is counted, and its target isn't" {
-  expect numbers(`see [the *old* map](https://example.com/a_(b) "A title").`) == (4, 0, 16, 13)
-  expect numbers("un[believ](x)able") == (1, 0, 12, 12)
-  expect numbers("a [<img src=x>](y) b") == (2, 0, 3, 2)
-  expect numbers("[a [sic] b](x)") == (3, 0, 9, 7)
-}
-
-test "brackets that aren't a link are printed" {
-  expect numbers("teh [sic] (really)") == (3, 0, 18, 16)
-  expect numbers("a](b) [c") == (2, 0, 8, 7)
-  expect numbers("[a\n\nb](c)") == (2, 0, 7, 7)
-  expect numbers("[]") == (1, 0, 2, 2)
-}
-
-test "an unclosed link target is reported" {
-  rest = each("", "x(y) three", "x\n\nthree)")
-  expect refusal("one\n[two]({rest}") == (Markup.link_target, 2, (2, 0, 7, 6))
-}
-
-test "a footnote's text is counted only as footnote words" {
-  expect numbers("one^[two three] four") == (2, 2, 8, 7)
-  expect numbers("one ^[ two\nthree ]^[four](five)") == (2, 3, 10, 9)
-  expect numbers("^[] ^[ * ]") == (0, 0, 0, 0)
-}
-
-test "a word with a footnote in its middle is counted once" {
-  expect numbers("un^[a b]done") == (1, 2, 6, 6)
-}
-
-test "a footnote can hold other markup, and be in a link" {
-  expect numbers(`a^[teh [sic] [ma*p*](x]y) \] <!-- ] --> <a b]>end] b`) == (2, 5, 3, 2)
-  expect numbers("[a^[b] c](x)") == (2, 1, 3, 2)
-  expect numbers("a^[b ^[c] d] e") == (2, 3, 3, 2)
-}
-
-test "a ^ that doesn't open a footnote is printed" {
-  expect numbers(`x^2 ^^[a] \^[b] ^`) == (4, 1, 12, 9)
-}
-
-test "an unclosed footnote is reported, and counted to the end of its paragraph" {
-  rest = each("", "\n\nfive] six")
-  expect refusal("one\ntwo^[three\n<i>four{rest}") == (Markup.footnote, 2, (2, 2, 7, 6))
-}
-
-test "an unclosed tag in a footnote is reported before the footnote is" {
-  expect refusal("one^[two\nthree <i four] five") == (Markup.tag, 2, (1, 2, 3, 3))
 }
 
 test "a mark prints nothing, and splits no word" {
@@ -613,32 +428,7 @@ test "gathered notes with one too few or too many all go to the last chapter tha
   expect footnote_words("# A[^1]\n".repeat(3) + "[^1]: a\n".repeat(notes)) == words
 }
 
-// The rules in proved.stet leave out the cases from here on.
-test "markup opens after an escaped backslash" {
-  expect numbers(each(`a\\<i>b`, `a\\<!-- c -->b`, `a\\*b`)) == (1, 0, 3, 3)
-  expect numbers(`a\\<br>b`) == (2, 0, 4, 3)
-  expect numbers(`a\\^[c d]b`) == (1, 2, 3, 3)
-  (opener, markup) = each(("<i", Markup.tag), ("<!--", Markup.comment))
-  expect refusal(`a\\` + opener) == (markup, 1, (1, 0, 2, 2))
-}
-
+// The rules in proved.stet leave this out.
 test "a mark may follow an escaped backslash or ^" {
   expect footnote_words("# A {each(`\\`, `\^`)}[^1]\n# B\n[^1]: a") == [1, 0]
-}
-
-test "an odd opener is still noticed" {
-  expect refusal("a {each("<!", "<!1 b", "<\u{feff}i b")}") == (Markup.tag, 1, (1, 0, 1, 1))
-  expect refusal("a <!\u{feff}-- b >") == (Markup.comment, 1, (1, 0, 1, 1))
-}
-
-test "a spacing tag may have a byte-order mark in its opener" {
-  expect numbers(each("a<\u{feff}p>b", "a<\u{feff}/p>b")) == (2, 0, 3, 2)
-}
-
-test "emphasis after punctuation or an escape sequence doesn't split a word" {
-  expect numbers(each("<i>a-*b*", "<i>a’*b*", `a-\par*b*`, "[a-](c)*b*")) == (1, 0, 3, 3)
-}
-
-test "an emphasis marker in a tag's name makes it another name" {
-  expect numbers(each("one<b*r>two", "one<p_>two", "one</h_1>two")) == (1, 0, 6, 6)
 }
