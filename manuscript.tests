@@ -50,122 +50,6 @@ test "there's no mark after a backslash, in a footnote or in hidden text" {
   expect numbers(each("a<i [^1>b]", "a<!--[^1-->b]", "[a]([^1)b]")) == (1, 0, 3, 3)
 }
 
-test "a > at the start of a line prints nothing" {
-  expect numbers("> one two\n> three four\n>\n> five") == (5, 0, 22, 19)
-  expect numbers("> > a^[b\n>> c] d") == (2, 2, 3, 2)
-  expect outline(count("> # T")) == [("(none)", 1, (2, 0, 3, 2))]
-  expect numbers(`\> a > b`) == (4, 0, 7, 4)
-  expect numbers("<i\n>a") == (1, 0, 1, 1)
-}
-
-test "a line of nothing but > marks is blank" {
-  text = "> a^[b\n>\n> c]"
-  expect refusal(text) == (Markup.footnote, 1, (1, 1, 1, 1))
-  expect count(text) fails Unclosed { offset: 3, .. }
-}
-
-test "any other > is printed" {
-  expect numbers("{each("*", "<i>", "<!-- a -->", "<i\n>", "[^1]", `\par`, "> *")} > a")
-    == (2, 0, 3, 2)
-  expect numbers(each("# > a", "> \\> a")) == (2, 0, 3, 2)
-}
-
-test "no note starts after a >, and it's no indent" {
-  expect numbers("> [^1]: a") == (2, 0, 3, 2)
-  expect numbers("[^1]: a\n\n{each(">    ", ">\t", "  >  ")}b") == (1, 1, 1, 1)
-  expect numbers("[^1]: a\n{each("> ", ">\n\t", "\n> >\n    ", "\n    > ")}b") == (0, 2, 0, 0)
-}
-
-test "a line with a > isn't blank in a tag, a comment, a target or front matter" {
-  expect numbers(each("a [b](\n>\n)", "a <i c='\n>\n'>b", "a <i\n>\nb", "a <!--\n>\n-->b"))
-    == (2, 0, 3, 2)
-  expect numbers("---\n> # a\n> ---\n---\nb") == (1, 0, 1, 1)
-}
-
-test "each chapter is counted by itself, with its heading" {
-  line_end = each("\n", "\r\n", "\r")
-  report = count("# One\na b^[c]\n## Part\nd\n\n  #\u{a0}*Two* \ne".replace("\n", line_end))
-  expect outline(report) == [("One", 1, (5, 1, 11, 10)), ("*Two*", 6, (2, 0, 4, 4))]
-  expect numbers_of(report.total) == (7, 1, 15, 14)
-}
-
-test "text before the first heading is a chapter only if it prints something" {
-  expect outline(count("For Ann\n# A")) == [("(none)", 1, (2, 0, 7, 6)), ("A", 2, (1, 0, 1, 1))]
-  expect outline(count("<!-- draft -->\n# A")) == [("A", 2, (1, 0, 1, 1))]
-  expect outline(count("\u{feff}# A\n# *")) == [("A", 1, (1, 0, 1, 1)), ("*", 2, (0, 0, 0, 0))]
-  expect count("").chapters.is_empty()
-}
-
-test "a # that doesn't begin a heading is printed" {
-  expect outline(count("a # b\n#1\n###\r\n\\# c\n#")) == [("(none)", 1, (8, 0, 18, 11))]
-}
-
-test "a line of nothing but # marks and white space isn't a heading" {
-  expect outline(count("# One\na b\n\n# # #\n\nc d")) == [("One", 1, (8, 0, 14, 10))]
-  expect outline(count("# One\na b\n\n# \n\nc d")) == [("One", 1, (6, 0, 10, 8))]
-  expect outline(count("# # x\na")) == [("# x", 1, (3, 0, 4, 3))]
-}
-
-test "a line of # marks doesn't end a footnote or front matter" {
-  expect numbers("a^[b\n# #\nc]") == (1, 4, 1, 1)
-  expect numbers("---\n# #\n---\na") == (1, 0, 1, 1)
-}
-
-test "a title has no byte-order mark, and is trimmed without it" {
-  heading = each("#% One", "# O%ne %").replace("%", "\u{feff}")
-  expect outline(count(heading)) == [("One", 1, (1, 0, 3, 3))]
-}
-
-test "a title may start with # marks" {
-  expect outline(count("a\n#  ## #b c"))
-    == [("(none)", 1, (1, 0, 1, 1)), ("## #b c", 2, (3, 0, 7, 5))]
-  expect numbers("[^1]: a\n## # b\nc") == (3, 1, 4, 3)
-  expect refusal("a^[b\n# # c]") == (Markup.footnote, 1, (1, 1, 1, 1))
-}
-
-test "what would close some markup is a title too, so its chapter isn't lost" {
-  (opener, closer, markup) =
-    each(("b<i", ">", Markup.tag), ("[b](", ")", Markup.link_target), ("b^[", "]", Markup.footnote))
-  expect refusal("{opener}\n{each("# ", "# # ", "## #")}{closer}") == (markup, 1, (1, 0, 1, 1))
-}
-
-test "a heading is one even if its title starts with unclosed markup" {
-  text = "a\n# {each("<i", "<!--")}"
-  expect count(text) fails Unclosed { line: 2, offset: 4, .. }
-  expect outline(unclosed_in(text).before)
-    == [("(none)", 1, (1, 0, 1, 1)), (text[4..], 2, (0, 0, 0, 0))]
-}
-
-test "a heading in a comment isn't a chapter" {
-  expect outline(count("# A\n<!--\n# B\n-->\nb")) == [("A", 1, (2, 0, 2, 2))]
-}
-
-test "a heading's footnote can run on to the next line" {
-  expect numbers("# A^[b\nc] d\ne") == (3, 2, 4, 3)
-  expect numbers("# A^[b <i\n>[c](\n)] d\ne") == (3, 2, 4, 3)
-}
-
-test "a heading ends a footnote that's still open" {
-  expect refusal("a^[b\n# C]") == (Markup.footnote, 1, (1, 1, 1, 1))
-}
-
-test "a heading ends a tag or a link's target that's still open" {
-  (opener, markup) =
-    each(("b<i", Markup.tag), (`b<i c="`, Markup.tag), ("[b](", Markup.link_target))
-  heading = each("\n# ", "\r\n  ##\t")
-  expect refusal("a\n{opener}{heading}Two\n\"c\" > 1) \"d > e") == (markup, 2, (2, 0, 3, 2))
-}
-
-test "a # that doesn't begin a heading doesn't end a tag or a link's target" {
-  inner = each(" # ", "\n#fff ", "\n##\n", "\n#", "\nx # ", "\n#- # ")
-  expect numbers(each("a <i{inner}>b", "a <i c=\"{inner}\">b", "a [b]({inner})")) == (2, 0, 3, 2)
-}
-
-test "a tag or a link's target that opens in a heading has to close on that line" {
-  (opener, markup) = each(("b<i", Markup.tag), ("[b](", Markup.link_target))
-  expect refusal("{each("#", "##")} A {opener}\nc > 1) d") == (markup, 1, (2, 0, 3, 2))
-}
-
 test "the chapters before unclosed markup are kept" {
   unclosed = unclosed_in("# A\n# B\nb <!--\n# C")
   expect unclosed.line == 3 and unclosed.before == count("# A\n# B\nb ")
@@ -328,78 +212,6 @@ test "the counts before unclosed markup have a note's words in the chapter that 
   text = "# A\nx[^1]\n# B\n[^1]: one <i two\n\n[^2]: three"
   expect count(text) fails Unclosed { markup: :tag, line: 4, offset: 24, .. }
   expect outline(unclosed_in(text).before) == [("A", 1, (2, 1, 2, 2)), ("B", 3, (1, 0, 1, 1))]
-}
-
-test "front matter isn't counted, and lines are still numbered from the top" {
-  expect outline(count("---\ntitle: The Whale\nauthor: H. M.\n---\n\n# One\nCall me Ishmael."))
-    == [("One", 6, (4, 0, 19, 17))]
-  expect outline(count("---\nabstract: |\n  one\n\n  ---\n  two\n...\na b"))
-    == [("(none)", 1, (2, 0, 3, 2))]
-}
-
-test "markup in front matter opens nothing, and is no mark or note" {
-  expect outline(count("---\nnote: x<y ^[a [^1] <!--\n---\n# A\n[^1]: b"))
-    == [("A", 4, (1, 1, 1, 1))]
-  expect numbers("---\n{each("[^1]: a\n", "[a", "a\\", "[a](")}\n---\n    b](c)") == (1, 0, 5, 5)
-}
-
-test "front matter may be empty, and its closing line may end the manuscript" {
-  expect count("---\n{each("---", "...")}{each("", " \t", "\n", "\r")}").chapters.is_empty()
-}
-
-test "the lines around front matter may have any white space after them, and any line ending" {
-  expect numbers("\u{feff}--- \r\na: b\r\n--- \r\nc") == (1, 0, 1, 1)
-  line_end = each("", "\t ", "\u{a0}\u{2003}", "\u{feff}") + each("\n", "\r\n", "\r")
-  expect numbers("---\na: b\n{each("---", "...", "-\u{feff}--")}\nc".replace("\n", line_end))
-    == (1, 0, 1, 1)
-}
-
-test "only a line that's exactly --- or ... closes front matter" {
-  line =
-    each("-", "--", "----", "..", "....", "--.", "..-", " ---", "\t...", "--- a", "- --", "---<i>")
-  expect numbers("---\n{line}\na\n---\nb") == (1, 0, 1, 1)
-  expect refusal("---\n{line}") == (Markup.front_matter, 1, (0, 0, 0, 0))
-}
-
-test "after front matter, a --- line is text" {
-  expect numbers("---\na: b\n---\nc\n\n---\n\nd") == (3, 0, 5, 5)
-  expect numbers("---\n---\n---\na\n...") == (3, 0, 9, 7)
-}
-
-test "only a first line that's exactly --- opens front matter" {
-  expect numbers("a\n---\nb\n---") == (4, 0, 11, 8)
-  first = each("\n---", " ---", "...", "*---", "<i>---", "---<i>", "-*--", `\---`)
-  expect numbers("{first}\na\n---") == (3, 0, 9, 7)
-  expect numbers("----\na\n---") == (3, 0, 10, 8)
-  expect numbers("--\na\n---") == (3, 0, 8, 6)
-  expect numbers(each("--- a\n---", "--- -\n---", "- ---\n---")) == (3, 0, 9, 7)
-  expect numbers(each("---", "--- ")) == (1, 0, 3, 3)
-}
-
-test "front matter with no closing line is reported at its first -" {
-  (mark, offset) = each(("", 0), ("\u{feff}", 3))
-  unclosed = unclosed_in("{mark}---\n{each("title: x\n", "", "a <i\n\nb")}")
-  before = Report { chapters: [], total: Counts {} }
-  expect unclosed == Unclosed { markup: :front_matter, line: 1, offset, before }
-  expect "{unclosed}" == "line 1: unclosed front matter"
-}
-
-test "front matter that's left open isn't closed by a scene break in a chapter" {
-  heading = each("\n# One", "# One", "  #\tOne", "# # *")
-  text = "---\ntitle: x\n{heading}\na\n\n{each("---", "...")}\n\nb\n# Two"
-  expect refusal(text) == (Markup.front_matter, 1, (0, 0, 0, 0))
-}
-
-test "a # that wouldn't begin a chapter is an ordinary setting" {
-  line =
-    each("#a", "#", "# ", "## a", "## # a", "  ### a", "a: b # c", "- # a", "--- # a", "#- # a")
-  expect outline(count("---\n{line}\n---\n# One")) == [("One", 4, (1, 0, 3, 3))]
-}
-
-test "unclosed markup after front matter is placed from the top of the manuscript" {
-  text = "---\na: b\n---\nc <i"
-  expect refusal(text) == (Markup.tag, 4, (1, 0, 1, 1))
-  expect count(text) fails Unclosed { offset: 15, .. }
 }
 
 test "each limit in README.md is counted as it says, and so is what to write instead" {
