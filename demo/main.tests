@@ -30,3 +30,16 @@ test "it reports unclosed markup after the counts so far" with scenarios {
     expect run_command("draft.md") == CommandResult { exit_code: 1, stdout, stderr }
   })
 }
+
+test "it takes ASCII in UTF-16 with no byte-order mark for UTF-8" with scenarios {
+  scenarios.run(main, autostart: false, () => {
+    write_file("wide.md", "#\u{0} \u{0}A\u{0}")
+    stdout = """
+      Chapter     Words  In footnotes  Characters  Without spaces
+      (no title)      2             0           6               5
+      Total           2             0           6               5
+
+      """
+    expect run_command("wide.md") == CommandResult { stdout }
+  })
+}

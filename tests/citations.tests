@@ -34,6 +34,12 @@ test "the text before the first heading pairs off as a chapter" {
   expect footnote_words("[^1]\n# A[^1]\n[^1]: a\n[^1]: b c") == [1, 2]
 }
 
+test "one label may pair off while another doesn't" {
+  notes = "[^1]: x\n[^2]: y y\n[^1]: z z z"
+  expect outline(count("# A\na[^1] b[^2]\n# B\nc[^1] d[^2]\n# N\n{notes}"))
+    == [("A", 1, (3, 1, 4, 3)), ("B", 3, (3, 5, 4, 3)), ("N", 5, (1, 0, 1, 1))]
+}
+
 test "any other note is counted once, for the latest mark before it or else where it stands" {
   expect footnote_words("# A[^1]\n# B[^1][^1]\n# C\n[^1]: a\n# D[^1]") == [0, 1, 0, 0]
   expect footnote_words("# A[^1]\n# B\n[^1]: a\n# C\n[^1]: b\n\n\tc") == [3, 0, 0]
