@@ -1,9 +1,7 @@
 import ./bench/books
 import ./bits { window_size }
 import ./plain
-import ./tests/jumble { closed_markup, openers, pieces, prose }
-
-const any_pieces = pieces + openers + closed_markup
+import ./tests/jumble { all_pieces, prose }
 
 fn expect_agreement(text: [u8]) { expect scan(text) == plain.scan(text) }
 
@@ -11,7 +9,7 @@ test "the scanners agree on each piece at every place in a block" {
   set_time_limit(120s)
   starts = ["", "a^[", "# ", "<!--", "<a ", "<a \"", "<a b=", "<a b='", "[a](", "[^1]:", "---\n"]
   for before in starts {
-    for piece in any_pieces {
+    for piece in all_pieces {
       for size in 0..140 {
         expect_agreement(concat([before, prose.bytes[..size], piece, prose]))
       }
@@ -22,7 +20,7 @@ test "the scanners agree on each piece at every place in a block" {
 test "the scanners agree on a jumble of prose and markup" (choices: List<(u8, u8)>) {
   var text = List<u8>()
   for (piece, size) in choices {
-    text.extend(any_pieces[piece % any_pieces.size])
+    text.extend(all_pieces[piece % all_pieces.size])
     if size >= 128 { text.extend(prose.bytes[..size - 128]) }
   }
 
@@ -45,7 +43,7 @@ test "the scanners agree on the books with labelled notes" {
 test "the scanners agree on each piece at every place near the end of a window" {
   set_time_limit(120s)
   filler = prose.repeat(20).bytes
-  for piece in any_pieces {
+  for piece in all_pieces {
     for size in window_size - piece.size - 2..window_size + 2 {
       expect_agreement(concat([filler[..size], piece, prose]))
       expect_agreement(concat(["[^[", filler[3..size], piece, "]](a)", prose]))

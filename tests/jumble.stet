@@ -4,7 +4,7 @@
 import random
 
 // Single marks, and every kind of white space and of character that's read specially.
-pub const pieces: List<Text> = [
+const pieces: List<Text> = [
   " ",
   "  ",
   "\t",
@@ -66,11 +66,11 @@ pub const pieces: List<Text> = [
 ]
 
 // These are likely to leave some markup unclosed.
-pub const openers: List<Text> = [
+const openers: List<Text> = [
   "^[", "](", "<", "<i", "<!", "<!-", "<!--", "<i\n# >", "<a b='>", "[a](\r## )",
 ]
 
-pub const closed_markup: List<Text> = [
+const closed_markup: List<Text> = [
   "<i>",
   "</i>",
   "<br>",
@@ -131,6 +131,8 @@ pub const closed_markup: List<Text> = [
   "\\“",
   "\\ ",
 ]
+
+pub const all_pieces = pieces + openers + closed_markup
 
 pub const prose = "The “whale” rose,\nand  we rowed\r\non. ".repeat(6)
 

@@ -2,15 +2,13 @@
 
 import manuscript { Markup, Report }
 import sim
-import ./jumble { closed_markup, openers, pieces }
-
-const any_pieces = pieces + openers + closed_markup
+import ./jumble { all_pieces }
 
 // Each test tries this many manuscripts in a run.
 const tries = 20
 
 fn any_jumble() -> Text {
-  List.filled_by(Sim.below(6), _ => sim.one_of(any_pieces)).join("")
+  List.filled_by(Sim.below(6), _ => sim.one_of(all_pieces)).join("")
 }
 
 // A jumble that's likely to end with some markup open, and one that's likely to close it.

@@ -75,14 +75,15 @@ fn any_tag() -> Piece {
   }
 }
 
-fn any_pieces(depth: Int, is_in_footnote: Bool) -> Piece {
-  var pieces = Piece {}
+// Prose with markup in it, which is nested no deeper than this.
+fn any_passage(depth: Int, is_in_footnote: Bool) -> Piece {
+  var passage = Piece {}
   for _ in 0..Sim.below(2 + 3 * depth) {
-    pieces.append(any_prose())
-    pieces.append(any_markup(depth, is_in_footnote))
+    passage.append(any_prose())
+    passage.append(any_markup(depth, is_in_footnote))
   }
 
-  pieces
+  passage
 }
 
 fn any_markup(depth: Int, is_in_footnote: Bool) -> Piece {
@@ -100,19 +101,19 @@ fn any_markup(depth: Int, is_in_footnote: Bool) -> Piece {
     4 => any_tag()
     5 => {
       marker = pick(["*", "**", "_"])
-      inner = any_pieces(depth - 1, is_in_footnote)
+      inner = any_passage(depth - 1, is_in_footnote)
       Piece { ..inner, source: marker + inner.source + marker }
     }
     6 => {
-      inner = any_pieces(depth - 1, is_in_footnote)
+      inner = any_passage(depth - 1, is_in_footnote)
       Piece { ..inner, source: "[{inner.source}]({pick(["", "a_(b)", "x \"a ] <\""])})" }
     }
     7 if not is_in_footnote => {
-      inner = any_pieces(depth - 1, true)
+      inner = any_passage(depth - 1, true)
       Piece { source: "^[{inner.source}]", notes: "{inner.page} " }
     }
     else => {
-      inner = any_pieces(depth - 1, is_in_footnote)
+      inner = any_passage(depth - 1, is_in_footnote)
       Piece { ..inner, source: "[a{inner.source}].", page: "[a{inner.page}]." }
     }
   }
@@ -140,7 +141,7 @@ fn any_book(chapter_count: Int) -> (Text, Report) {
     var chapter = Piece { source: "# {title}\n", page: "{title}\n" }
     for _ in 0..Sim.below(3) {
       chapter.source += any_quote_marks()
-      chapter.append(any_pieces(2, false))
+      chapter.append(any_passage(2, false))
       line_end = pick(["\n", "\r\n"])
       chapter.append(Piece { source: line_end + any_quote_marks() + line_end, page: "\n" })
     }
@@ -149,7 +150,7 @@ fn any_book(chapter_count: Int) -> (Text, Report) {
       chapter.append(Piece { source: "## Later\n", page: "Later\n" })
     }
 
-    chapter.append(any_pieces(2, false))
+    chapter.append(any_passage(2, false))
     chapters.push(Chapter { title, line: last_line(book.source), counts: counts_of(chapter) })
     book.append(chapter)
   }
@@ -189,7 +190,7 @@ fn any_note(label: Str) -> Piece {
     }
 
     text = pick(["a ", "] ", "^[a] ", "[^{any_label()}] "])
-    inner = any_pieces(1, true)
+    inner = any_passage(1, true)
     note.append(Piece { source: text + inner.source, notes: "{text}{inner.page} " })
   }
 
@@ -214,7 +215,7 @@ fn any_labelled_book(chapter_count: Int) -> (Text, List<Piece>) {
         source += pick(["", "\n"]) + note.source + "\n"
         is_after_note = true
       } else {
-        (before, after) = (any_pieces(1, false), any_pieces(1, false))
+        (before, after) = (any_passage(1, false), any_passage(1, false))
         indent = pick(
           if is_after_note { ["", "   ", " \t", ">\t", "  >    "] } else { ["", "\t", "    "] }
         )
