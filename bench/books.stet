@@ -11,22 +11,48 @@ pub const front_matter = "---\ntitle: The Whale\nauthor: H. M.\nlang: en\n---\n\
 const chapter_size = book_size / 100
 const line_width = 72
 
-const words: List<Text> = [
+const english: List<Text> = [
   "the", "of", "and", "a", "to", "in", "was", "she", "that", "with", "which", "whale", "before",
   "harbour,", "morning.", "nothing", "towards", "remember", "afternoon", "lighthouse", "window",
   "answered", "little", "people", "captain", "again;", "through", "water", "would", "never",
   "I", "he", "it", "at", "had", "not", "his",
 ]
 
-const wide_words: List<Text> = [
+const wide_english: List<Text> = [
   "it’s", "don’t", "Mara’s", "late—or", "1914–18", "café", "naïve", "Zoë", "déjà", "well…",
 ]
+
+// The words of the unusual novels.
+pub const russian: List<Text> = ["и", "не", "князь", "сказал", "«Нет»,", "—", "утром."]
+
+pub const japanese: List<Text> = [
+  "わたしは", "先生と、", "「そうです」", "呼んでいた。", "カメラを",
+]
+
+pub const french: List<Text> = [
+  "le",
+  "été",
+  "«\u{a0}Non\u{a0}»,",
+  "dit-il",
+  "à",
+  "matin\u{a0}!",
+  "de",
+  "la",
+]
+
+pub const markup: List<Text> = [
+  "*so*", "<i>so</i>", "[so](https://example.com/)", "so^[See above.]",
+]
+
+pub const html: List<Text> = ["so<br>", "<td>so</td>", `<p class="a">so</p>`, "<a href='b'>so</a>"]
 
 // Where labelled notes are gathered.
 pub type Placement = paragraph | chapter | book
 
 type Author {
   rng: random.Rng,
+  words: List<Text> = english,
+  rare_words: List<Text> = wide_english,
   words_per_markup: Int,
   is_scholar: Bool,
 
@@ -42,7 +68,20 @@ pub fn novel(size: Size = book_size) -> Text {
   author.book(size)
 }
 
-// The same novel, with its lines wrapped and ended by CR LF.
+// A novel in other words, with half as much markup around them.
+pub fn novel_in(words: [Text]) -> Text {
+  var author = Author {
+    rng: random.new(1),
+    words,
+    rare_words: words,
+    words_per_markup: 200,
+    is_scholar: false,
+  }
+
+  author.book(book_size)
+}
+
+// The English novel, with its lines wrapped and ended by CR LF.
 pub fn wrapped_novel(size: Size = book_size) -> Text {
   var text = ""
   for line in novel(size).lines() {
@@ -93,6 +132,11 @@ pub fn labelled_book(placement: Placement, size: Size = book_size) -> Text {
   author.book(size)
 }
 
+// Repeats a passage, with a new number for its N each time.
+pub fn numbered(passage: Str) -> Text {
+  List.filled_by(book_size / passage.size, n => passage.replace("N", "{n}")).join("")
+}
+
 fn Author.book(edit self, size: Size) -> Text {
   var text = "", chapters = 0
   text.reserve(size + chapter_size)
@@ -138,8 +182,8 @@ fn Author.footnote(edit self) -> Text {
 fn Author.wants_markup(edit self) -> Bool { @rng.below(@words_per_markup) == 0 }
 
 fn Author.word(edit self) -> Text {
-  if @rng.below(30) == 0 { return wide_words[@rng.below(wide_words.size)] }
-  words[@rng.below(words.size)]
+  if @rng.below(30) == 0 { return @rare_words[@rng.below(@rare_words.size)] }
+  @words[@rng.below(@words.size)]
 }
 
 fn Author.footnote_markup(edit self) -> Text {
