@@ -143,7 +143,7 @@ fn read(edit machine: Machine, text: [u8], start: Size, end: Size) {
         proof model.earlier_text_is_unseen(machine.state(), text, window.start, at - window.start)
         if at == window.end() { continue }
         if 0 < at - run_start < short_run {
-          is_at_label = text[at] == '[' or machine.labelled is not none
+          is_at_label = text[at] == '[' or machine.note is not none
           steps = if is_at_label { short_run } else { stretch_after_short_run }
         }
       } else {

@@ -3,7 +3,7 @@
 part proofs/machine
 
 import ./counts { Counts }
-import ./model { Entry, Note, Outcome, Phase, Row, Spot, State, Stretch, Sums, max_size }
+import ./model { Entry, Outcome, Phase, Row, Spot, State, Stretch, Sums, max_size }
 import ./names { Name }
 import ./symbols { Lines }
 
@@ -99,7 +99,7 @@ pub data Machine {
 
   // The labelled note that's being read. It's made of whole paragraphs, so it needn't keep the
   // body's flow.
-  labelled: Label? = none,
+  note: Label? = none,
 
   // Between a note's paragraph and the next, which may be more of the note, the line's indent.
   margin: Margin? = none,
@@ -143,7 +143,7 @@ pub inline fn Machine.step(edit self, symbol: u8, byte: u8, offset: Size) {
 
   // Nothing in a labelled note changes a section's counts or is a mark. It ends only at a new
   // paragraph, a heading or another note.
-  claim if was.labelled is some(note) {
+  claim if was.note is some(note) {
     (@labels == was.labels and @section == was.section and @finished == was.finished)
       or (@labels == was.labels + [note]
         and (was.margin is not none or was.mode is :spaced_hashes(_) | :label_end(true, _)))
@@ -194,7 +194,7 @@ inline fn Machine.decide_line(edit self, symbol: u8, byte: u8) {
   }
 }
 
-pub spec fn Machine.words(self) -> Int { @section.counts.words() + (@labelled?.words else 0) }
+pub spec fn Machine.words(self) -> Int { @section.counts.words() + (@note?.words else 0) }
 
 pub spec fn Machine.is_in_word(self) -> Bool {
   @mode is :text and @flow.gap is :nothing and not @is_line_blank
@@ -270,9 +270,9 @@ inline fn Machine.read_markup(edit self, symbol: u8, offset: Size) -> Bool {
       @open(:target(0, :other), offset)
     }
     :caret if symbol == '[' => @begin_footnote()
-    :square(is_first) if symbol == '^' and @footnote is none and (is_first or @labelled is none) =>
+    :square(is_first) if symbol == '^' and @footnote is none and (is_first or @note is none) =>
       @open(:square_caret(is_first), offset)
-    :square_caret(_) if symbol == '[' and @labelled is none => {
+    :square_caret(_) if symbol == '[' and @note is none => {
       @open_bracket()
       @begin_footnote()
     }
@@ -280,7 +280,7 @@ inline fn Machine.read_markup(edit self, symbol: u8, offset: Size) -> Bool {
     :label(is_first, size) if is_in_label(symbol) => @mode = in_label(is_first, size, symbol)
     :label(is_first, _) if symbol == ']' => @mode = :label_end(is_first, offset)
     :label_end(true, end) if symbol == ':' => @begin_note(end)
-    :label_end(_, _) if symbol == '(' and @labelled is not none => {
+    :label_end(_, _) if symbol == '(' and @note is not none => {
       @print()  // A note has no marks, so that was a link's text.
       @open(:target(0, :other), offset)
     }
@@ -345,11 +345,11 @@ fn Machine.begin_note(edit self, end: Size) {
   @mode = :text
   @end_note()
   @end_paragraph()
-  @labelled = @label(:note, end)
+  @note = @label(:note, end)
 }
 
 fn Machine.end_note(edit self) {
-  if @labelled.take() is some(note) { @labels.push(note) }
+  if @note.take() is some(note) { @labels.push(note) }
 }
 
 // Passes over the blank lines and the comments after a note's paragraph, up to the symbol that
@@ -501,11 +501,7 @@ fn Machine.settle(edit self) {
     :square(_) => @open_bracket()
     :square_caret(_) => @print_label(0)
     :label(_, size) => @print_label(size)
-    :label_end(_, end) => if @labelled is none {
-      @labels.push(@label(:mark, end))
-    } else {
-      @print()
-    }
+    :label_end(_, end) => if @note is none { @labels.push(@label(:mark, end)) } else { @print() }
     :hashes(count) | :dashes(count) => @print_words(1, count)
     :spaced_hashes(hashes) => @print_words(1 + hashes.words, hashes.level + hashes.marks)
     :spaced_dashes => {
@@ -543,7 +539,7 @@ fn Machine.read_text(edit self, symbol: u8, offset: Size) {
     '\n' | ' ' => @space()
     '*' | '_' => {}
     '<' => @open(:angle, offset)
-    '^' if @footnote is none and @labelled is none => @open(:caret, offset)
+    '^' if @footnote is none and @note is none => @open(:caret, offset)
     '#' if @is_line_blank => @open(:hashes(1), offset)
     '>' if @is_line_blank => @mode = :quote
     '\\' => @mode = :backslash
@@ -567,7 +563,7 @@ fn Machine.end_paragraph(edit self) {
   } else {
     @flow = Flow {}
     @is_in_heading = false
-    if @labelled is not none { @margin = Margin.empty }
+    if @note is not none { @margin = Margin.empty }
   }
 }
 
@@ -586,7 +582,7 @@ pub fn Machine.add(edit self, words: Int = 0, spaces: Int = 0, characters: Int =
   edit counts = @section.counts
   if @footnote is not none {
     counts.footnote_words += words
-  } else if edit @labelled is some(note) {
+  } else if edit @note is some(note) {
     note.words += words
   } else {
     counts.body_words += words

@@ -7,7 +7,7 @@ import masks
 import ./bits { Boundary, Offset, Ranges, block_size, holds, window_size }
 import ./flags { is_mark }
 import ./machine { Gap, Machine }
-import ./model { Note, State, Sums, max_size }
+import ./model { Footnote, State, Sums, max_size }
 import ./names
 import ./proofs/pieces { Page, Piece, has_neither, is_one_line, piece_at }
 import ./proofs/totals { Kind, Sets, Totals }
@@ -60,7 +60,7 @@ pub simd fn follow(
   var run = Run {
     end: window.size,
     is_in_footnote: machine.footnote is not none,
-    is_in_note: machine.labelled is not none,
+    is_in_note: machine.note is not none,
     brackets: machine.flow.brackets,
     body_brackets: machine.footnote?.body.brackets else 0,
   }

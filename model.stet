@@ -46,17 +46,19 @@ pub spec type Phase =
   | spaced_dashes(Spot)
   | front_matter(Spot, Fence)
 
-pub spec data Note { opened: Spot, is_in_word: Bool = false, brackets: Int = 0 }
+// This stands for a Footnote, with its own flow in place of the body's.
+pub spec data Footnote { opened: Spot, is_in_word: Bool = false, brackets: Int = 0 }
 
-// `note` is a ^[…] footnote. The gap and the brackets are always those of the paragraph around it.
+// A footnote is a ^[…] one, and a note is a labelled one. The gap and the brackets are those of the
+// paragraph, even while a footnote is open in it.
 pub spec data State {
   phase: Phase = :top,
   lines: Lines = Lines {},
   gap: Gap = :paragraph,
   brackets: Int = 0,
-  note: Note? = none,
+  footnote: Footnote? = none,
   is_in_heading: Bool = false,
-  labelled: Entry? = none,
+  note: Entry? = none,
   margin: Margin? = none,
   section: Stretch = Stretch {},
   finished: List<Stretch> = [],
@@ -90,7 +92,7 @@ pub spec fn State.unclosed(self) -> (Markup, Spot)? {
     :target(opened, _, _) => (Markup.link_target, opened)
     :front_matter(_, :whole) => none
     :front_matter(opened, _) => (Markup.front_matter, opened)
-    else => if @note is some(note) { (Markup.footnote, note.opened) } else { none }
+    else => if @footnote is some(footnote) { (Markup.footnote, footnote.opened) } else { none }
   }
 }
 
@@ -157,11 +159,11 @@ pub spec fn State.continues(self, symbol: u8) -> Bool {
     :command => symbol.is_letter()
     :target(_, _, _) | :tag(_, _, _) | :comment(_, _) | :stopped(_, _) => true
     :quote => symbol is ' ' | '\n' | '>'
-    :square(is_first) => symbol == '^' and @note is none and (is_first or @labelled is none)
-    :square_caret(_, _) => fits_label(symbol) or (symbol == '[' and @labelled is none)
+    :square(is_first) => symbol == '^' and @footnote is none and (is_first or @note is none)
+    :square_caret(_, _) => fits_label(symbol) or (symbol == '[' and @note is none)
     :label(_, _, _) => fits_label(symbol) or symbol == ']'
     :label_end(is_first, _, _) =>
-      (symbol == ':' and is_first) or (symbol == '(' and @labelled is not none)
+      (symbol == ':' and is_first) or (symbol == '(' and @note is not none)
     :top => symbol == '-'
     :dashes(_, count) => if count < 3 { symbol == '-' } else { count == 3 and symbol is ' ' | '\n' }
     :spaced_dashes(_) => symbol is ' ' | '\n'
@@ -175,7 +177,7 @@ pub spec fn State.in_markup(self, symbol: u8, here: Spot) -> State {
   match @phase {
     :angle(opened) => @in_phase(:tag(opened, first_part(symbol), :other))
     :bracket => @with_characters(-1).in_phase(:target(here, 0, :other))
-    :caret(opened) => State { ..self, phase: :text, note: Note { opened } }
+    :caret(opened) => State { ..self, phase: :text, footnote: Footnote { opened } }
     :hashes(opened, level) if symbol == '#' => @in_phase(:hashes(opened, level + 1))
     :hashes(opened, level) => @in_phase(:spaced_hashes(opened, Row { level }))
     :spaced_hashes(opened, row) => @in_phase(:spaced_hashes(opened, Row {
@@ -196,7 +198,7 @@ pub spec fn State.in_markup(self, symbol: u8, here: Spot) -> State {
     :square_caret(opened, _) if symbol == '[' => State {
       ..@bracketed(),
       phase: :text,
-      note: Note { opened },
+      footnote: Footnote { opened },
     }
     :square_caret(opened, is_first) =>
       @in_phase(:label(is_first, opened.offset + 1, Int(symbol is not '*' | '_')))
@@ -207,7 +209,7 @@ pub spec fn State.in_markup(self, symbol: u8, here: Spot) -> State {
     :label_end(_, _, _) if symbol == '(' => @printed().in_phase(:target(here, 0, :other))
     :label_end(_, start, end) => State {
       ..@in_phase(:text).past_note().past_paragraph(),
-      labelled: @entry(:note, start, end),
+      note: @entry(:note, start, end),
     }
     :top => @in_phase(:dashes(here, 1))
     :dashes(opened, count) if symbol == '-' => @in_phase(:dashes(opened, count + 1))
@@ -221,7 +223,7 @@ pub spec fn State.in_markup(self, symbol: u8, here: Spot) -> State {
 // The lead of a tag's or a target's line after one more symbol, or none if its paragraph is over.
 pub spec fn State.lead_past(self, lead: Lead, symbol: u8) -> Lead? {
   match symbol {
-    '\n' if @lines.is_blank or (@is_in_heading and @note is none) => none
+    '\n' if @lines.is_blank or (@is_in_heading and @footnote is none) => none
     '\n' => Lead.other
     ' ' => if lead is :other { Lead.other } else { Lead.spaced_hashes }
     '#' => if @lines.is_blank { Lead.hashes } else { lead }
@@ -329,12 +331,12 @@ pub spec fn State.entry(self, role: Role, start: Int, end: Int) -> Entry {
 }
 
 pub spec fn State.past_note(self) -> State {
-  labelled = @labelled else return self
-  State { ..self, labelled: none, labels: @labels + [labelled] }
+  note = @note else return self
+  State { ..self, note: none, labels: @labels + [note] }
 }
 
 spec fn State.in_heading(self, opened: Spot, row: Row) -> State {
-  if @note is not none { return @past_paragraph() }
+  if @footnote is not none { return @past_paragraph() }
 
   heading = State { ..@past_paragraph(), is_in_heading: true }
   begun = if row.level == 1 {
@@ -349,17 +351,17 @@ spec fn State.in_heading(self, opened: Spot, row: Row) -> State {
 
 pub spec fn State.in_text(self, symbol: u8, here: Spot) -> State {
   match symbol {
-    '\n' if @lines.is_blank or (@is_in_heading and @note is none) => @past_paragraph()
+    '\n' if @lines.is_blank or (@is_in_heading and @footnote is none) => @past_paragraph()
     '\n' | ' ' => @spaced()
     '*' | '_' => self
     '<' => @in_phase(:angle(here))
-    '^' if @note is none and @labelled is none => @in_phase(:caret(here))
+    '^' if @footnote is none and @note is none => @in_phase(:caret(here))
     '#' if @lines.is_blank => @in_phase(:hashes(here, 1))
     '>' if @lines.is_blank => @in_phase(:quote)
     '\\' => @in_phase(:backslash)
     '[' => @in_phase(:square(@lines.is_blank))
     ']' if @open_brackets() > 0 => @with_brackets(-1).in_phase(:bracket)
-    ']' if @note is not none => State { ..self, note: none }
+    ']' if @footnote is not none => State { ..self, footnote: none }
     else => @printed()
   }
 }
@@ -371,7 +373,7 @@ pub spec fn State.settled(self) -> State {
     :square(_) => @bracketed().in_phase(:text)
     :square_caret(_, _) => @bracketed().printed().in_phase(:text)
     :label(_, _, size) => @bracketed().printed().with_characters(size).in_phase(:text)
-    :label_end(_, _, _) if @labelled is not none => @printed().in_phase(:text)
+    :label_end(_, _, _) if @note is not none => @printed().in_phase(:text)
     :label_end(_, start, end) => State {
       ..self,
       phase: :text,
@@ -397,14 +399,14 @@ pub spec fn State.resumed(self) -> State {
 pub spec fn State.in_phase(self, phase: Phase) -> State { State { ..self, phase } }
 
 pub spec fn State.past_paragraph(self) -> State {
-  if @note is some(note) { return @in_phase(:stopped(:footnote, note.opened)) }
-  margin = if @labelled is not none { some(Margin.empty) } else { @margin }
+  if @footnote is some(footnote) { return @in_phase(:stopped(:footnote, footnote.opened)) }
+  margin = if @note is not none { some(Margin.empty) } else { @margin }
   State { ..self, margin, gap: :paragraph, brackets: 0, is_in_heading: false }
 }
 
 pub spec fn State.spaced(self) -> State {
-  if @note is some(note) {
-    return State { ..self, note: Note { ..note, is_in_word: false } }
+  if @footnote is some(footnote) {
+    return State { ..self, footnote: Footnote { ..footnote, is_in_word: false } }
   }
 
   State { ..self, gap: if @gap is :nothing { :space } else { @gap } }
@@ -415,9 +417,9 @@ pub spec fn State.spaced_if(self, is_spaced: Bool) -> State {
 }
 
 pub spec fn State.printed(self) -> State {
-  if @note is some(note) {
-    added = Sums { footnote_words: Int(not note.is_in_word) }
-    return State { ..@with_more(added), note: Note { ..note, is_in_word: true } }
+  if @footnote is some(footnote) {
+    added = Sums { footnote_words: Int(not footnote.is_in_word) }
+    return State { ..@with_more(added), footnote: Footnote { ..footnote, is_in_word: true } }
   }
 
   added = Sums { words: Int(@gap is not :nothing), spaces: Int(@gap is :space), characters: 1 }
@@ -427,7 +429,7 @@ pub spec fn State.printed(self) -> State {
 // The state after one or more words of a line, which have this many characters in all.
 pub spec fn State.with_words(self, words: Int, characters: Int) -> State {
   @printed().with_more(
-    if @note is none {
+    if @footnote is none {
       Sums { words: words - 1, spaces: words - 1, characters: characters - 1 }
     } else {
       Sums { footnote_words: words - 1 }
@@ -438,24 +440,24 @@ pub spec fn State.with_words(self, words: Int, characters: Int) -> State {
 pub spec fn State.bracketed(self) -> State { @with_characters(1).with_brackets(1) }
 
 pub spec fn State.with_characters(self, more: Int) -> State {
-  @with_more(Sums { characters: if @note is none { more } else { 0 } })
+  @with_more(Sums { characters: if @footnote is none { more } else { 0 } })
 }
 
 pub spec fn State.with_more(self, added: Sums) -> State {
-  if @labelled is some(labelled) {
-    return State { ..self, labelled: Entry { ..labelled, words: labelled.words + added.words } }
+  if @note is some(note) {
+    return State { ..self, note: Entry { ..note, words: note.words + added.words } }
   }
 
   State { ..self, section: Stretch { heading: @section.heading, sums: @section.sums.plus(added) } }
 }
 
 pub spec fn State.open_brackets(self) -> Int {
-  if @note is some(note) { note.brackets } else { @brackets }
+  if @footnote is some(footnote) { footnote.brackets } else { @brackets }
 }
 
 pub spec fn State.with_brackets(self, more: Int) -> State {
-  note = @note else return State { ..self, brackets: @brackets + more }
-  State { ..self, note: Note { ..note, brackets: note.brackets + more } }
+  footnote = @footnote else return State { ..self, brackets: @brackets + more }
+  State { ..self, footnote: Footnote { ..footnote, brackets: footnote.brackets + more } }
 }
 
 pub spec fn Sums.plus(self, other: Sums) -> Sums {

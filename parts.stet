@@ -4,7 +4,7 @@
 part proofs/parts
 
 import ./machine { Flow, Gap, Label, Machine, Mode, entries, stretches, sums_of }
-import ./model { Entry, Note, Outcome, Phase, Spot, State, Stretch, max_size }
+import ./model { Entry, Footnote, Outcome, Phase, Spot, State, Stretch, max_size }
 import ./symbols { Lines, byte_in, line_endings, symbol_at, symbol_in }
 
 // Where a part starts. The guess is that it's at the start of a line, with no markup open.
@@ -76,7 +76,7 @@ pub fn Cut.fits(self, machine: Machine) -> Bool {
     and machine.flow == (Flow { gap: @gap })
     and machine.footnote is none
     and not machine.is_in_heading
-    and machine.labelled is none
+    and machine.note is none
 }
 
 // Adds what was found from a cut on to a machine that fits the cut.
@@ -89,7 +89,7 @@ pub fn join(edit machine: Machine, take later: Machine) {
   claim never panics
 
   renumber_lines(edit later, machine.line - 1)
-  renumber_labels(edit later.labelled, edit later.labels, machine.finished.size)
+  renumber_labels(edit later.note, edit later.labels, machine.finished.size)
 
   spec moved = later
   prove if not later.finished.is_empty() {
@@ -127,18 +127,18 @@ fn renumber_lines(edit machine: Machine, lines_before: Int) {
   }
 }
 
-fn renumber_labels(edit labelled: Label?, edit labels: [Label], sections_before: Size) {
-  proved require if labelled is some(note) { note.section <= max_size }
+fn renumber_labels(edit open_note: Label?, edit labels: [Label], sections_before: Size) {
+  proved require if open_note is some(note) { note.section <= max_size }
   proved require every label in entries(labels) { label.section <= max_size }
   claim entries(labels) == entries(old labels).map(label => shifted(label, sections_before))
-  claim if old labelled is some(was) {
-    labelled is some(note) and note.entry() == shifted(was.entry(), sections_before)
+  claim if old open_note is some(was) {
+    open_note is some(note) and note.entry() == shifted(was.entry(), sections_before)
   } else {
-    labelled is none
+    open_note is none
   }
 
   claim never panics
 
-  if edit labelled is some(note) { note.section += sections_before }
+  if edit open_note is some(note) { note.section += sections_before }
   for edit label in labels { label.section += sections_before }
 }

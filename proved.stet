@@ -108,17 +108,17 @@ pub proof fn a_footnote_adds_nothing_to_the_body(
   text: Str,
   emptied: Str,
   before: Str,
-  note: Str,
+  inside: Str,
   after: Str,
 ) {
-  require text == before + "^[" + note + "]" + after, emptied == before + "^[]" + after
-  require is_footnote(before, note)
+  require text == before + "^[" + inside + "]" + after, emptied == before + "^[]" + after
+  require is_footnote(before, inside)
 
   spec words = report_of(text).total.footnote_words - report_of(emptied).total.footnote_words
   claim words >= 0
     and has_more_footnote_words(report_of(text).total, report_of(emptied).total, words)
 
-  footnotes.any_footnote_keeps_the_body(before, note, after)
+  footnotes.any_footnote_keeps_the_body(before, inside, after)
   extra = footnotes.extra_in(text, before.size, text.size - after.size - 1)
   totals_differ(reported(text), reported(emptied), extra)
 }
@@ -129,24 +129,24 @@ pub proof fn a_footnote_adds_its_words(
   text: Str,
   emptied: Str,
   before: Str,
-  note: Str,
+  inside: Str,
   after: Str,
 ) {
   spec start = before.size + 2
-  spec end = start + note.size
+  spec end = start + inside.size
 
-  require text == before + "^[" + note + "]" + after, emptied == before + "^[]" + after
+  require text == before + "^[" + inside + "]" + after, emptied == before + "^[]" + after
   require is_in_text(before, 0), not is_in_note(before), has_no_marks(text, start, end)
   require every at in start..end { not ends_blank_line(text, at) }
 
-  claim is_footnote(before, note)
+  claim is_footnote(before, inside)
   claim has_more_footnote_words(
     report_of(text).total,
     report_of(emptied).total,
     words_in(text, start, end),
   )
 
-  footnotes.prose_footnote_has_its_words(before, note, after)
+  footnotes.prose_footnote_has_its_words(before, inside, after)
   extra = footnotes.extra_in(text, before.size, end)
   totals_differ(reported(text), reported(emptied), extra)
 }

@@ -80,7 +80,7 @@ inline fn count_body(
     characters: found.characters + printed_brackets,
   }
 
-  proved require (machine.labelled?.words else 0) <= max_size
+  proved require (machine.note?.words else 0) <= max_size
   proved require sets.are_apart(layout.body),
     has_room(machine.section.counts),
     -window_size <= printed_brackets <= window_size
@@ -105,7 +105,7 @@ inline fn count_body(
     sets, layout.body, gap, printed, paragraph_ends, paragraph_starts, window_size,
   )
 
-  if edit machine.labelled is some(note) {
+  if edit machine.note is some(note) {
     note.words += words
   } else {
     // A space is printed before each word but a paragraph's first.

@@ -38,5 +38,5 @@ test "a labelled note's paragraph is one run" {
   for at in 0..5 { machine.step(text[at], text[at], at) }
   window.move_to(text, 0, text.size, 1, true)
   expect count_run(edit machine, text, edit window, 5) == note.size
-  expect machine.labelled?.words == 5 and machine.section.counts == (Counts {})
+  expect machine.note?.words == 5 and machine.section.counts == (Counts {})
 }

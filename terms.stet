@@ -21,7 +21,7 @@ pub spec fn is_in_comment(before: [u8]) -> Bool {
 
 // Whether `count` takes this offset to be in a heading, and not in one of its footnotes.
 pub spec fn is_in_heading(text: [u8], at: Int) -> Bool {
-  state_at(text, at).resumed().is_in_heading and state_at(text, at).resumed().note is none
+  state_at(text, at).resumed().is_in_heading and state_at(text, at).resumed().footnote is none
 }
 
 // Whether `count` would be in a tag's name after these bytes, and it may yet be a spacing tag's.
@@ -36,7 +36,7 @@ pub spec fn is_in_label(before: [u8]) -> Bool {
 
 // Whether `count` would take a word after these bytes for part of a labelled note.
 pub spec fn is_in_note(before: [u8]) -> Bool {
-  state_at(before, before.size).resumed().labelled is not none
+  state_at(before, before.size).resumed().note is not none
 }
 
 // Whether `count` would take a word after these bytes for the start of a heading's title, or for
@@ -89,12 +89,12 @@ pub spec fn is_in_text(before: [u8], brackets: Int) -> Bool {
     and last_symbol(before, before.size) != '\\'
 }
 
-// Whether a footnote that opens after `before` stays open through this note, whatever markup is in
-// it, and is then closed by a ].
-pub spec fn is_footnote(before: [u8], note: [u8]) -> Bool {
-  outcome_of(before + "^[" + note).unclosed is some((:footnote, opened))
+// Whether a footnote that opens after `before` stays open through the text inside it, whatever
+// markup that has, and is then closed by a ].
+pub spec fn is_footnote(before: [u8], inside: [u8]) -> Bool {
+  outcome_of(before + "^[" + inside).unclosed is some((:footnote, opened))
     and opened.offset == before.size
-    and is_closed(before + "^[" + note + "]")
+    and is_closed(before + "^[" + inside + "]")
 }
 
 // The symbol of the last character before `end`. A text starts as if after a line ending.

@@ -167,10 +167,10 @@ fn Author.prose(edit self, fewest: Int, most: Int) -> Text {
 
 // A footnote, or the mark of a labelled one.
 fn Author.citation(edit self) -> Text {
-  note = @footnote()
-  placement = @placement else return "^[{note}]"
+  text = @footnote()
+  placement = @placement else return "^[{text}]"
   @labels += 1
-  @notes.add("[^{@labels}]: {note}\n{if placement is :chapter { "" } else { "\n" }}")
+  @notes.add("[^{@labels}]: {text}\n{if placement is :chapter { "" } else { "\n" }}")
   "[^{@labels}]"
 }
 

@@ -1,7 +1,7 @@
 // Compares two manuscripts that start and end with the same text.
 
 import ../labels { citing, credited, home_of, latest_mark, name_of, notes_named }
-import ../model { Entry, Note, Outcome, Phase, Spot, State, Stretch, Sums, outcome_of }
+import ../model { Entry, Footnote, Outcome, Phase, Spot, State, Stretch, Sums, outcome_of }
 import ../symbols { Lines, byte_in, symbol_in }
 import ../terms { has_front_matter, next_ink }
 import ./front { released }
@@ -13,7 +13,7 @@ pub spec fn bare(state: State) -> State {
   nowhere = Spot { line: 0, offset: 0 }
 
   // A note counts no spaces, so a new paragraph in it is like any other gap.
-  is_in_note = state.labelled is not none and state.margin is none
+  is_in_note = state.note is not none and state.margin is none
   phase: Phase = match state.phase {
     :angle(_) => :angle(nowhere)
     :caret(_) => :caret(nowhere)
@@ -37,8 +37,12 @@ pub spec fn bare(state: State) -> State {
     phase,
     lines: Lines { is_blank: state.lines.is_blank },
     gap: if is_in_note and state.gap is :paragraph { :space } else { state.gap },
-    note: if state.note is some(note) { Note { ..note, opened: nowhere } } else { none },
-    labelled: if state.labelled is none { none } else { State {}.entry(:note, 0, 0) },
+    footnote: if state.footnote is some(footnote) {
+      Footnote { ..footnote, opened: nowhere }
+    } else {
+      none
+    },
+    note: if state.note is none { none } else { State {}.entry(:note, 0, 0) },
     section: Stretch {},
     finished: [],
     labels: [],
@@ -67,7 +71,7 @@ pub spec data Edit {
   extra: Extra = Extra {},
 
   // The first has this many more words in the label with this index.
-  note: Int = 0,
+  note_index: Int = 0,
   note_words: Int = 0,
 
   // Whether the edit is inside a label, so that the labels may not match as they did.
@@ -94,8 +98,8 @@ spec fn Edit.keeps(self, start: Int, end: Int, other_start: Int, other_end: Int)
 spec fn Edit.keeps_label(self, label: Entry, other: Entry, index: Int) -> Bool {
   label.role == other.role
     and label.section == other.section
-    and label.words == other.words + (if index == @note { @note_words } else { 0 })
-    and (label.role is :note or index != @note or @note_words == 0)
+    and label.words == other.words + (if index == @note_index { @note_words } else { 0 })
+    and (label.role is :note or index != @note_index or @note_words == 0)
     and @keeps(label.start, label.end, other.start, other.end)
 }
 
@@ -111,8 +115,8 @@ spec fn have_like_sums(state: State, other: State, extra: Extra) -> Bool {
 
 spec fn have_like_labels(state: State, other: State, change: Edit) -> Bool {
   change.keeps_labels(state.labels, other.labels)
-    and (change.note_words == 0 or 0 <= change.note < state.past_note().labels.size)
-    and (if state.labelled is some(note) and other.labelled is some(other_note) {
+    and (change.note_words == 0 or 0 <= change.note_index < state.past_note().labels.size)
+    and (if state.note is some(note) and other.note is some(other_note) {
       change.keeps_label(note, other_note, state.labels.size)
     })
     and match (state.phase, other.phase) {
@@ -136,7 +140,7 @@ pub spec fn find_alike(outcome: Outcome, other: Outcome, change: Edit) -> Bool {
   0 <= change.extra.section < outcome.sections.size
     and differ_by(outcome.sections, other.sections, change.extra)
     and change.keeps_labels(outcome.labels, other.labels)
-    and (change.note_words == 0 or 0 <= change.note < outcome.labels.size)
+    and (change.note_words == 0 or 0 <= change.note_index < outcome.labels.size)
     and (outcome.unclosed is none) == (other.unclosed is none)
 }
 
@@ -155,7 +159,7 @@ proof fn margins_stay_alike(state: State, other: State, change: Edit, symbol: u8
 }
 
 proof fn titles_stay_alike(state: State, other: State, change: Edit, symbol: u8) {
-  require are_alike(state, other, change), state.labelled is none or state.note is none
+  require are_alike(state, other, change), state.note is none or state.footnote is none
   claim are_alike(state.titled(symbol), other.titled(symbol), change)
 }
 
@@ -188,7 +192,7 @@ proof fn markup_stays_alike(
   spec other_next = other.in_markup(symbol, there)
 
   require are_alike(state, other, change), change.moves(here.offset, there.offset)
-  require state.continues(symbol), state.labelled is none or state.note is none
+  require state.continues(symbol), state.note is none or state.footnote is none
 
   claim bare(next) == bare(other_next)
   claim have_like_sums(next, other_next, change.extra)
@@ -343,8 +347,8 @@ proof fn marks_are_alike(
 
 // The extra words of an edit, once the first `count` labels have been given to their sections.
 pub spec fn Edit.credited(self, text: [u8], labels: [Entry], count: Int) -> Extra {
-  if @note_words == 0 or not (0 <= @note < min(count, labels.size)) { return @extra }
-  Extra { section: home_of(text, labels, @note), words: @note_words }
+  if @note_words == 0 or not (0 <= @note_index < min(count, labels.size)) { return @extra }
+  Extra { section: home_of(text, labels, @note_index), words: @note_words }
 }
 
 pub proof fn crediting_is_alike(
@@ -396,7 +400,7 @@ pub proof fn reports_are_alike(text: [u8], other: [u8], change: Edit) {
   crediting_is_alike(text, found, other, outcome_of(other), change, others.size)
   if change.note_words != 0 {
     places.outcome_is_sound(text)
-    labels.home_is_a_section(text, found.labels, change.note, found.sections.size - 1)
+    labels.home_is_a_section(text, found.labels, change.note_index, found.sections.size - 1)
   }
 }
 

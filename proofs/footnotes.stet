@@ -20,7 +20,7 @@ spec fn keeps_body(state: State, earlier: State) -> Bool {
     and state.brackets == earlier.brackets
     and state.is_in_heading == earlier.is_in_heading
     and state.finished == earlier.finished
-    and state.labelled == earlier.labelled
+    and state.note == earlier.note
     and state.margin == earlier.margin
     and state.labels == earlier.labels
     and words_since(state, earlier) >= 0
@@ -30,7 +30,7 @@ spec fn keeps_body(state: State, earlier: State) -> Bool {
 
 // The ^ of a [^ opens a footnote as any other does, once its [ has been counted.
 spec fn as_caret(state: State) -> State {
-  if state.phase is :square_caret(opened, _) and state.labelled is none {
+  if state.phase is :square_caret(opened, _) and state.note is none {
     return state.bracketed().in_phase(:caret(opened))
   }
 
@@ -48,9 +48,9 @@ proof fn body_waits_for_the_close(text: [u8], at: Int) {
     0 <= opened.offset < at and state == state_at(text, opened.offset + 1)
   }
 
-  claim if state.note is some(note) {
-    caret = caret_at(text, note.opened.offset)
-    caret.phase is :caret(_) and caret.note is none and keeps_body(state, caret)
+  claim if state.footnote is some(footnote) {
+    caret = caret_at(text, footnote.opened.offset)
+    caret.phase is :caret(_) and caret.footnote is none and keeps_body(state, caret)
   }
 
   decreases at
@@ -72,12 +72,12 @@ proof fn footnote_opens_or_stays(state: State, symbol: u8?, byte: u8, at: Int) {
 
   spec next = state.read(symbol, byte, at)
   claim if as_caret(next).phase is :caret(opened) { next == state or opened.offset == at }
-  claim if next.note is some(note) {
+  claim if next.footnote is some(footnote) {
     keeps_body(next, as_caret(state))
-      and if state.note is some(earlier) {
-        earlier.opened == note.opened
+      and if state.footnote is some(earlier) {
+        earlier.opened == footnote.opened
       } else {
-        as_caret(state).phase == :caret(note.opened)
+        as_caret(state).phase == :caret(footnote.opened)
       }
   }
 }
@@ -88,14 +88,14 @@ pub spec fn extra_in(text: [u8], opener: Int, close: Int) -> Extra {
   Extra { section: caret.finished.size, words: words_since(state_at(text, close + 1), caret) }
 }
 
-proof fn footnote_is_like_an_empty_one(before: [u8], note: [u8], after: [u8]) {
-  spec text = before + "^[" + note + "]" + after
-  spec close = before.size + 2 + note.size
+proof fn footnote_is_like_an_empty_one(before: [u8], inside: [u8], after: [u8]) {
+  spec text = before + "^[" + inside + "]" + after
+  spec close = before.size + 2 + inside.size
   spec caret = caret_at(text, before.size)
   spec closed = state_at(text, close + 1)
 
-  require caret.phase is :caret(_), caret.note is none, keeps_body(closed, caret)
-  require closed.phase is :text, closed.note is none, not closed.lines.is_blank
+  require caret.phase is :caret(_), caret.footnote is none, keeps_body(closed, caret)
+  require closed.phase is :text, closed.footnote is none, not closed.lines.is_blank
 
   claim end_alike(text, before + "^[]" + after, extra_in(text, before.size, close))
 
@@ -114,21 +114,21 @@ pub proof fn empty_footnote_is_read(text: [u8], opener: Int) {
   spec caret = caret_at(text, opener)
 
   require 0 <= opener, byte_in(text, opener + 1) == '[', byte_in(text, opener + 2) == ']'
-  require caret.phase is :caret(_), caret.note is none, caret.margin is none
+  require caret.phase is :caret(_), caret.footnote is none, caret.margin is none
 
   claim state_at(text, opener + 3) == State { ..caret, phase: :text, lines: caret.lines.past(']') }
 }
 
-pub proof fn any_footnote_keeps_the_body(before: [u8], note: [u8], after: [u8]) {
-  spec text = before + "^[" + note + "]" + after
-  spec close = before.size + 2 + note.size
+pub proof fn any_footnote_keeps_the_body(before: [u8], inside: [u8], after: [u8]) {
+  spec text = before + "^[" + inside + "]" + after
+  spec close = before.size + 2 + inside.size
   spec extra = extra_in(text, before.size, close)
 
-  require is_footnote(before, note), byte_in(after, 0) is not 0x80..=0xbf
+  require is_footnote(before, inside), byte_in(after, 0) is not 0x80..=0xbf
 
   claim extra.words >= 0 and end_alike(text, before + "^[]" + after, extra)
 
-  open = before + "^[" + note
+  open = before + "^[" + inside
   later_text_is_unseen(text, open, close)
   later_text_is_unseen(text, open + "]", close + 1)
   reads_on(open, close)
@@ -136,16 +136,16 @@ pub proof fn any_footnote_keeps_the_body(before: [u8], note: [u8], after: [u8]) 
   body_waits_for_the_close(text, close)
   prove symbol_in(text, close) is some(']')
   unfold state_at(text, close).read(symbol_in(text, close), byte_in(text, close), close)
-  prove state_at(text, close).note is some(last) and last.opened.offset == before.size
-  footnote_is_like_an_empty_one(before, note, after)
+  prove state_at(text, close).footnote is some(last) and last.opened.offset == before.size
+  footnote_is_like_an_empty_one(before, inside, after)
 }
 
 pub proof fn caret_opens(text: [u8], opener: Int) {
   spec state = state_at(text, opener)
   spec caret = caret_at(text, opener)
 
-  require 0 <= opener, byte_in(text, opener) == '^', can_open(state), state.note is none
-  require state.resumed().labelled is none, state.is_sound()
+  require 0 <= opener, byte_in(text, opener) == '^', can_open(state), state.footnote is none
+  require state.resumed().note is none, state.is_sound()
 
   claim caret.phase is :caret(opened) and opened.offset == opener
   claim caret == State { ..state.resumed(), phase: caret.phase, lines: state.lines.past('^') }
@@ -156,18 +156,18 @@ proof fn prose_footnote_is_followed(text: [u8], opener: Int, end: Int) {
   spec state = state_at(text, end)
 
   require 0 <= opener, opener + 2 <= end <= text.size, text[opener + 1] == '['
-  require caret.phase is :caret(opened) and opened.offset == opener, caret.note is none
-  require caret.labelled is none, caret.margin is none
+  require caret.phase is :caret(opened) and opened.offset == opener, caret.footnote is none
+  require caret.note is none, caret.margin is none
   require has_no_marks(text, opener + 2, end)
   require every at in opener + 2..end { not ends_blank_line(text, at) }
 
   claim state.phase is :text
     and keeps_body(state, caret)
     and words_since(state, caret) == words_in(text, opener + 2, end)
-  claim state.note is some(note)
-    and note.opened.offset == opener
-    and note.brackets == 0
-    and note.is_in_word == is_in_word(text, opener + 2, end)
+  claim state.footnote is some(footnote)
+    and footnote.opened.offset == opener
+    and footnote.brackets == 0
+    and footnote.is_in_word == is_in_word(text, opener + 2, end)
 
   decreases end - opener
 
@@ -178,15 +178,15 @@ proof fn prose_footnote_is_followed(text: [u8], opener: Int, end: Int) {
   }
 }
 
-pub proof fn prose_footnote_has_its_words(before: [u8], note: [u8], after: [u8]) {
-  spec text = before + "^[" + note + "]" + after
-  spec close = before.size + 2 + note.size
+pub proof fn prose_footnote_has_its_words(before: [u8], inside: [u8], after: [u8]) {
+  spec text = before + "^[" + inside + "]" + after
+  spec close = before.size + 2 + inside.size
   spec extra = extra_in(text, before.size, close)
 
   require is_in_text(before, 0), not is_in_note(before), has_no_marks(text, before.size + 2, close)
   require every at in before.size + 2..close { not ends_blank_line(text, at) }
 
-  claim is_footnote(before, note)
+  claim is_footnote(before, inside)
   claim extra.words == words_in(text, before.size + 2, close)
   claim end_alike(text, before + "^[]" + after, extra)
 
@@ -196,8 +196,8 @@ pub proof fn prose_footnote_has_its_words(before: [u8], note: [u8], after: [u8])
   caret_opens(text, before.size)
   prose_footnote_is_followed(text, before.size, close)
   prove symbol_in(text, close) is some(']')
-  footnote_is_like_an_empty_one(before, note, after)
-  open = before + "^[" + note
+  footnote_is_like_an_empty_one(before, inside, after)
+  open = before + "^[" + inside
   later_text_is_unseen(text, open, close)
   reads_on(open, close)
   later_text_is_unseen(open + "]", open, close)

@@ -19,7 +19,7 @@ pub spec fn is_hidden(state: State) -> Bool {
 pub spec fn can_open(state: State) -> Bool {
   not is_hidden(state)
     and state.phase is not :backslash | :front_matter(_, _)
-    and (state.note is none or state.phase is not :spaced_hashes(_, _))
+    and (state.footnote is none or state.phase is not :spaced_hashes(_, _))
 }
 
 // A phase that's waiting on a mark comes just after that mark.
@@ -77,7 +77,7 @@ proof fn brackets_close_nothing_hidden(text: [u8], start: Int, end: Int) {
   require 0 <= start <= end <= text.size, every at in start..end { text[at] == ']' }
   claim if is_hidden(state_at(text, start)) { is_hidden(state_at(text, end)) }
   claim if start < end
-      and state_at(text, start).note is not none
+      and state_at(text, start).footnote is not none
       and state_at(text, start).phase is :spaced_hashes(_, _) {
     is_hidden(state_at(text, end))
   }
@@ -90,7 +90,7 @@ proof fn brackets_close_nothing_hidden(text: [u8], start: Int, end: Int) {
 pub proof fn markup_can_open(text: [u8], before: [u8], brackets: Int) {
   require is_cut_after(text, before), is_in_text(before, brackets)
   claim can_open(state_at(text, before.size))
-  claim if brackets == 0 { state_at(text, before.size).note is none }
+  claim if brackets == 0 { state_at(text, before.size).footnote is none }
 
   closed = before + repeated_byte(']', brackets)
   later_text_is_unseen(closed, before, before.size)

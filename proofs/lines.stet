@@ -9,7 +9,7 @@ import ./places { reads_on, state_at }
 // Whether a state is in such a line, and this symbol would show that it's none of those.
 pub spec fn will_resume(state: State, next: u8) -> Bool {
   next != '\n' and not state.lines.is_blank and match state.phase {
-    :spaced_hashes(_, _) => next != '#' and state.note is none
+    :spaced_hashes(_, _) => next != '#' and state.footnote is none
     :quote => next != '>'
     :text => state.margin is not none and next != '<'
     else => false

@@ -73,9 +73,9 @@ pub spec fn Machine.phase(self) -> Phase {
   }
 }
 
-pub spec fn Machine.note(self) -> Note? {
+pub spec fn Machine.footnote_state(self) -> model.Footnote? {
   footnote = @footnote else return none
-  Note {
+  model.Footnote {
     opened: footnote.opened.spot(),
     is_in_word: @flow.gap is :nothing,
     brackets: @flow.brackets,
@@ -89,9 +89,9 @@ pub spec fn Machine.state(self) -> State {
     lines: Lines { number: @line, is_blank: @is_line_blank },
     gap: body.gap,
     brackets: body.brackets,
-    note: @note(),
+    footnote: @footnote_state(),
     is_in_heading: @is_in_heading,
-    labelled: if @labelled is some(note) { note.entry() } else { none },
+    note: if @note is some(note) { note.entry() } else { none },
     margin: @margin,
     section: @section.stretch(),
     finished: stretches(@finished),

@@ -38,17 +38,17 @@ pub spec fn Setting.state_at(self, run: Run, sets: Sets, layout: Layout, at: Int
   )
 }
 
-pub spec fn Setting.state_from(self, run: Run, body: Totals, notes: Totals, at: Int) -> State {
+pub spec fn Setting.state_from(self, run: Run, body: Totals, footnotes: Totals, at: Int) -> State {
   opened = if run.footnote_offset is some(offset) {
     @page.spot(offset)
   } else {
-    @first.note?.opened else @page.spot(0)
+    @first.footnote?.opened else @page.spot(0)
   }
 
-  note = Note { opened, is_in_word: notes.gap is :nothing, brackets: run.brackets }
+  footnote = Footnote { opened, is_in_word: footnotes.gap is :nothing, brackets: run.brackets }
   added = Sums {
     words: body.words,
-    footnote_words: notes.words,
+    footnote_words: footnotes.words,
     spaces: body.spaces,
     characters: body.characters + run.printed_brackets,
   }
@@ -58,15 +58,15 @@ pub spec fn Setting.state_from(self, run: Run, body: Totals, notes: Totals, at: 
     lines: @page.lines(at),
     gap: body.gap,
     brackets: if run.is_in_footnote { run.body_brackets } else { run.brackets },
-    note: if run.is_in_footnote { note } else { none },
+    footnote: if run.is_in_footnote { footnote } else { none },
   }
 }
 
 // Whether a run has counted all that comes before an offset.
 pub spec fn Setting.is_counted(self, run: Run, sets: Sets, layout: Layout, at: Int) -> Bool {
-  has_had_no_footnote = @first.note is none and run.footnote_offset is none
+  has_had_no_footnote = @first.footnote is none and run.footnote_offset is none
   @page.leads(@first, @start, @state_at(run, sets, layout, at), at)
-    and run.is_in_note == (@first.labelled is not none)
+    and run.is_in_note == (@first.note is not none)
     and (if run.is_in_note { has_had_no_footnote })
     and (if has_had_no_footnote {
       not run.is_in_footnote and sets.totals(layout.footnotes, @first_gap, at).words == 0
@@ -114,11 +114,11 @@ proof fn run_starts(setting: Setting, run: Run, sets: Sets, layout: Layout) {
   require run.footnote_offset is none,
     run.printed_brackets == 0,
     run.brackets == setting.first.open_brackets()
-  require run.is_in_footnote == (setting.first.note is not none)
-  require run.is_in_note == (setting.first.labelled is not none)
-  require if setting.first.note is some(note) {
+  require run.is_in_footnote == (setting.first.footnote is not none)
+  require run.is_in_note == (setting.first.note is not none)
+  require if setting.first.footnote is some(footnote) {
     run.body_brackets == setting.first.brackets
-      and note.is_in_word == (setting.first_gap is :nothing)
+      and footnote.is_in_word == (setting.first_gap is :nothing)
   }
 
   claim setting.is_counted(run, sets, layout, start)

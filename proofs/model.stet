@@ -18,12 +18,12 @@ pub spec fn Entry.is_sound(self, last_section: Int) -> Bool {
 
 pub spec fn State.is_sound(self) -> Bool {
   // The body's open brackets have been counted, and may yet turn out to be links'.
-  links = @brackets + Int(@phase is :bracket and @note is none)
+  links = @brackets + Int(@phase is :bracket and @footnote is none)
   line = @lines.number
   1 <= line
     and 0 <= @brackets
-    and (if @labelled is some(labelled) {
-      labelled.is_sound(@finished.size) and @note is none
+    and (if @note is some(note) {
+      note.is_sound(@finished.size) and @footnote is none
     } else {
       @section.sums.words + links <= @section.sums.characters
     })
@@ -32,18 +32,18 @@ pub spec fn State.is_sound(self) -> Bool {
       :spaced_hashes(opened, row) =>
         opened.is_by(line) and row.level >= 1 and 0 <= row.words <= row.marks
       :target(opened, depth, _) => opened.is_by(line) and depth >= 0
-      :caret(opened) => opened.is_by(line) and @note is none and @labelled is none
+      :caret(opened) => opened.is_by(line) and @footnote is none and @note is none
       :angle(opened) | :tag(opened, _, _) | :comment(opened, _) | :stopped(_, opened) =>
         opened.is_by(line)
-      :square_caret(opened, _) => opened.is_by(line) and @note is none
-      :label(_, _, size) => size >= 0 and @note is none
-      :label_end(_, _, _) => @note is none
+      :square_caret(opened, _) => opened.is_by(line) and @footnote is none
+      :label(_, _, size) => size >= 0 and @footnote is none
+      :label_end(_, _, _) => @footnote is none
       :dashes(opened, count) => opened.is_by(line) and 1 <= count <= 3
       :spaced_dashes(opened) | :front_matter(opened, _) => opened.is_by(line)
       :text | :quote | :bracket | :backslash | :command | :square(_) | :top => true
     })
     and (if @margin is not none {
-      @labelled is not none
+      @note is not none
         and @brackets == 0
         and @gap is :paragraph
         and @phase is :text
@@ -53,7 +53,7 @@ pub spec fn State.is_sound(self) -> Bool {
           | :comment(_, _)
           | :stopped(_, _)
     })
-    and (if @note is some(note) { note.opened.is_by(line) and 0 <= note.brackets })
+    and (if @footnote is some(footnote) { footnote.opened.is_by(line) and 0 <= footnote.brackets })
     and @section.is_sound(line)
     and (every section in @finished { section.is_sound(line) })
     and every label in @labels { label.is_sound(@finished.size) }
@@ -87,15 +87,15 @@ pub spec fn State.weight(self) -> Int {
     else => 0
   }
 
-  note_brackets = if @note is some(note) { note.brackets } else { 0 }
+  footnote_brackets = if @footnote is some(footnote) { footnote.brackets } else { 0 }
   @lines.number
     - 1
     + held
-    + note_brackets
+    + footnote_brackets
     + @section.weight()
     + weight_of(@finished)
     + 2 * @finished.size
-    + (if @labelled is some(labelled) { labelled.weight() + @brackets } else { 0 })
+    + (if @note is some(note) { note.weight() + @brackets } else { 0 })
     + weight_of_labels(@labels)
 }
 

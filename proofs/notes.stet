@@ -78,8 +78,8 @@ spec fn can_hold(state: State) -> Bool {
   hidden.can_open(state)
     and state.is_sound()
     and state.phase is not :caret(_) | :square_caret(_, _)
-    and state.note is none
-    and (state.lines.is_blank or state.resumed().labelled is none)
+    and state.footnote is none
+    and (state.lines.is_blank or state.resumed().note is none)
 }
 
 proof fn label_is_followed(text: [u8], opener: Int, close: Int, end: Int) {
@@ -115,7 +115,7 @@ proof fn label_is_read(text: [u8], before: [u8], close: Int) {
 
   require before.is_prefix_of(text), can_have_label(before), is_label(text, before.size, close)
 
-  claim first.is_sound() and first.note is none and first.finish() == outcome_of(before)
+  claim first.is_sound() and first.footnote is none and first.finish() == outcome_of(before)
   claim state_at(text, close + 1) == State {
     ..first.resumed(),
     phase: :label_end(is_line_blank(before, before.size), before.size + 2, close),
@@ -132,10 +132,7 @@ proof fn label_is_read(text: [u8], before: [u8], close: Int) {
 proof fn mark_is_settled(text: [u8], at: Int, mark: Entry, index: Int) {
   spec state = state_at(text, at)
 
-  require 0 <= at <= text.size,
-    state.labelled is none,
-    state.margin is none,
-    index == state.labels.size
+  require 0 <= at <= text.size, state.note is none, state.margin is none, index == state.labels.size
   require state.phase is :label_end(is_first, start, end)
     and mark == state.entry(:mark, start, end)
     and not (is_first and terms.next_symbol(text, at) is some(':'))
@@ -191,7 +188,7 @@ spec fn in_note(before: [u8], close: Int, words: Int, like: State) -> State {
     gap: like.gap,
     brackets: 0,
     is_in_heading: false,
-    labelled: Entry { ..first.entry(:note, before.size + 2, close), words },
+    note: Entry { ..first.entry(:note, before.size + 2, close), words },
   }
 }
 
@@ -262,7 +259,7 @@ pub spec fn note_edit(text: [u8], before: [u8], close: Int, end: Int) -> Edit {
     start: close + 2,
     end,
     other_end: close + 3,
-    note: labels_in(before).size,
+    note_index: labels_in(before).size,
     note_words: words_in(text, close + 2, end),
   }
 }
@@ -278,15 +275,18 @@ pub spec fn is_emptied(text: [u8], emptied: [u8], before: [u8], close: Int, end:
 
 // Two states in the same note differ only by its words, if neither is in the middle of a line.
 proof fn notes_are_alike(state: State, other: State, change: Edit) {
-  require other.phase is :text, other.margin is none, other.note is none, other.gap is not :nothing
+  require other.phase is :text,
+    other.margin is none,
+    other.footnote is none,
+    other.gap is not :nothing
   require other.lines.is_blank, places.has_labels_before(other, change.start)
-  require change.extra == (Extra {}), change.note == other.labels.size
-  require other.labelled is some(note)
+  require change.extra == (Extra {}), change.note_index == other.labels.size
+  require other.note is some(note)
     and state == State {
       ..other,
       lines: state.lines,
       gap: state.gap,
-      labelled: Entry { ..note, words: note.words + change.note_words },
+      note: Entry { ..note, words: note.words + change.note_words },
     }
 
   claim alike.find_alike(state.finish(), other.finish(), change)
@@ -340,5 +340,5 @@ pub proof fn note_has_its_words(text: [u8], emptied: [u8], before: [u8], close: 
   note_has_its_home(text, before, close)
   places.outcome_is_sound(text)
   found = outcome_of(text)
-  labels.home_is_a_section(text, found.labels, change.note, found.sections.size - 1)
+  labels.home_is_a_section(text, found.labels, change.note_index, found.sections.size - 1)
 }

@@ -43,8 +43,8 @@ spec fn renumbered_state(state: State, lines_before: Int) -> State {
     ..state,
     phase: renumbered_phase(state.phase, lines_before),
     lines: Lines { ..state.lines, number: state.lines.number + lines_before },
-    note: if state.note is some(note) {
-      Note { ..note, opened: renumbered(note.opened, lines_before) }
+    footnote: if state.footnote is some(footnote) {
+      Footnote { ..footnote, opened: renumbered(footnote.opened, lines_before) }
     } else {
       none
     },
@@ -76,11 +76,7 @@ spec fn appended_state(earlier: State, later: State) -> State {
       later.section
     },
     finished: appended(earlier, later.finished),
-    labelled: if later.labelled is some(note) {
-      shifted(note, earlier.finished.size)
-    } else {
-      none
-    },
+    note: if later.note is some(note) { shifted(note, earlier.finished.size) } else { none },
     labels: earlier.labels + later.labels.map(label => shifted(label, earlier.finished.size)),
   }
 }
@@ -194,8 +190,11 @@ proof fn joining_can_wait(earlier: State, later: State, text: [u8], at: Int) {
 }
 
 proof fn joining_is_sound(earlier: State, later: State) {
-  require earlier.is_sound(), later.is_sound(), earlier.phase is :text | :top, earlier.note is none
-  require earlier.labelled is none
+  require earlier.is_sound(),
+    later.is_sound(),
+    earlier.phase is :text | :top,
+    earlier.footnote is none
+  require earlier.note is none
   claim joined(earlier, later).is_sound()
   claim joined(earlier, later).weight() <= earlier.weight() + later.weight()
 }

@@ -2,7 +2,7 @@
 // There are no sets of bits here, only the text.
 
 import ../flags { is_mark, is_printed, is_spacing }
-import ../model { Note, Phase, Spot, State }
+import ../model { Footnote, Phase, Spot, State }
 import ../symbols { Lines, byte_in, symbol_in }
 import ../terms { is_spacing_tag, open_quote, opens_tag }
 import ../window { ends_paragraph }
@@ -86,7 +86,7 @@ proof fn space_before_break(page: Page, state: State, at: Int) {
   claim state.spaced().outcome(page.bytes, at, page.origin)
     == state.outcome(page.bytes, at, page.origin)
 
-  if state.note is not none and state.lines.is_blank {
+  if state.footnote is not none and state.lines.is_blank {
     model.stopping_is_final(page.next(state, at), page.bytes, at + 1, page.origin)
   }
 }
@@ -218,8 +218,8 @@ pub spec fn closes_comment(bytes: [u8], opener: Int, close: Int) -> Bool {
 
 pub spec fn Page.past_piece(self, state: State, piece: Piece, at: Int, after: Int) -> State {
   counted = match piece {
-    :footnote_start => State { ..state, note: Note { opened: @spot(at) } }
-    :footnote_end => State { ..state, note: none }
+    :footnote_start => State { ..state, footnote: Footnote { opened: @spot(at) } }
+    :footnote_end => State { ..state, footnote: none }
     :left_bracket => state.bracketed()
     :right_bracket => state.with_brackets(-1).printed()
     :target => state.with_characters(-1).with_brackets(-1)
@@ -234,11 +234,16 @@ pub spec fn Page.past_piece(self, state: State, piece: Piece, at: Int, after: In
 
 pub proof fn piece_is_read(page: Page, state: State, piece: Piece, at: Int, after: Int) {
   require page.is_in_run(state, at), page.has_piece(piece, at, after)
-  require piece
-    == piece_at(page.bytes, at, state.note is not none, state.open_brackets(), page.is_quote(at))
+  require piece == piece_at(
+    page.bytes,
+    at,
+    state.footnote is not none,
+    state.open_brackets(),
+    page.is_quote(at),
+  )
   require is_mark(page.bytes[at]), not (page.bytes[at] == '#' and state.lines.is_blank)
-  require state.labelled is none or piece is not :footnote_start
-  require if piece is :blank_quote { state.note is none and state.labelled is none }
+  require state.note is none or piece is not :footnote_start
+  require if piece is :blank_quote { state.footnote is none and state.note is none }
   claim page.leads(state, at, page.past_piece(state, piece, at, after), after)
 
   first = page.next(state, at)
@@ -312,11 +317,11 @@ proof fn quote_is_settled(page: Page, state: State, at: Int) {
     page.leads(state, at, text, at)
   }
 
-  claim if page.bytes[at] is '\r' | '\n' and state.note is none and state.labelled is none {
+  claim if page.bytes[at] is '\r' | '\n' and state.footnote is none and state.note is none {
     page.leads(state, at, text.past_paragraph(), at)
   }
 
-  if page.bytes[at] is '\r' | '\n' and state.note is none and state.labelled is none {
+  if page.bytes[at] is '\r' | '\n' and state.footnote is none and state.note is none {
     end = at + Int(symbol_in(page.bytes, at) is none)
     prove page.next(text.past_paragraph(), end) == page.next(state, end)
   }

@@ -178,7 +178,7 @@ spec fn has_right_places(text: [u8], state: State, at: Int) -> Bool {
       | :label(_, _, _)
       | :label_end(_, _, _) => true
   })
-    and (if state.note is some(note) { is_at(text, note.opened, '^') })
+    and (if state.footnote is some(footnote) { is_at(text, footnote.opened, '^') })
     and has_headings(text, state.finished + [state.section], at)
 }
 
@@ -191,7 +191,7 @@ pub spec fn has_labels_before(state: State, at: Int) -> Bool {
     :label_end(_, start, end) => 0 <= start <= end < at
     else => true
   })
-    and (if state.labelled is some(labelled) { labelled.role is :note and is_before(labelled, at) })
+    and (if state.note is some(note) { note.role is :note and is_before(note, at) })
     and every label in state.labels { is_before(label, at) }
 }
 

@@ -56,8 +56,8 @@ pub proof fn prose_is_followed(text: [u8], end: Int) {
 
   require 0 <= end <= text.size, has_no_marks(text, 0, end), not has_front_matter(text)
 
-  claim state.phase is :text and state.note is none and state.finished.size == 0
-  claim state.labelled is none and state.margin is none and state.labels.size == 0
+  claim state.phase is :text and state.footnote is none and state.finished.size == 0
+  claim state.note is none and state.margin is none and state.labels.size == 0
   claim (state.gap is :nothing) == is_in_word(text, 0, end)
   claim sums.words == words_in(text, 0, end)
     and sums.characters == characters_in(text, 0, end)

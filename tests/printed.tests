@@ -6,12 +6,12 @@ import sim
 import ./helpers { unclosed_in }
 
 // A piece of a manuscript, and what it puts on the page and in the footnotes.
-data Piece { source: Text = "", page: Text = "", notes: Text = "" }
+data Piece { source: Text = "", page: Text = "", footnotes: Text = "" }
 
 fn Piece.append(edit self, other: Piece) {
   @source += other.source
   @page += other.page
-  @notes += other.notes
+  @footnotes += other.footnotes
 }
 
 fn pick(choices: [Str]) -> Text { sim.one_of(choices) }
@@ -110,7 +110,7 @@ fn any_markup(depth: Int, is_in_footnote: Bool) -> Piece {
     }
     7 if not is_in_footnote => {
       inner = any_passage(depth - 1, true)
-      Piece { source: "^[{inner.source}]", notes: "{inner.page} " }
+      Piece { source: "^[{inner.source}]", footnotes: "{inner.page} " }
     }
     else => {
       inner = any_passage(depth - 1, is_in_footnote)
@@ -124,7 +124,7 @@ fn counts_of(piece: Piece) -> Counts {
   paragraphs = piece.page.lines().map(line => line.words().list().join(" "))
   Counts {
     body_words: piece.page.words().count(),
-    footnote_words: piece.notes.words().count(),
+    footnote_words: piece.footnotes.words().count(),
     characters_with_spaces: paragraphs.sum(paragraph => paragraph.char_count()),
     characters_without_spaces: piece.page.chars.filter(c => not c.is_space()).size,
   }
@@ -191,7 +191,7 @@ fn any_note(label: Str) -> Piece {
 
     text = pick(["a ", "] ", "^[a] ", "[^{any_label()}] "])
     inner = any_passage(1, true)
-    note.append(Piece { source: text + inner.source, notes: "{text}{inner.page} " })
+    note.append(Piece { source: text + inner.source, footnotes: "{text}{inner.page} " })
   }
 
   note
@@ -211,7 +211,9 @@ fn any_labelled_book(chapter_count: Int) -> (Text, List<Piece>) {
       label = any_label()
       if Sim.below(2) == 0 {
         note = any_note(label)
-        notes.push((label, marks.last_where(mark => mark.0 == label)?.1 else number, note.notes))
+        notes.push(
+          (label, marks.last_where(mark => mark.0 == label)?.1 else number, note.footnotes)
+        )
         source += pick(["", "\n"]) + note.source + "\n"
         is_after_note = true
       } else {
@@ -222,7 +224,7 @@ fn any_labelled_book(chapter_count: Int) -> (Text, List<Piece>) {
         source += "\n{any_lines_of_comments()}{indent}{any_comments()}"
         source += "a{before.source}[^{label}]{after.source}.\n"
         chapters[number].page += "a{before.page}{after.page}.\n"
-        chapters[number].notes += before.notes + after.notes
+        chapters[number].footnotes += before.footnotes + after.footnotes
         marks.push((label, number))
         is_after_note = false
       }
@@ -232,7 +234,7 @@ fn any_labelled_book(chapter_count: Int) -> (Text, List<Piece>) {
   for label, group in notes.group_by(note => note.0) {
     citing = Set.of(marks.filter(mark => mark.0 == label).map(mark => mark.1)).keys()
     for at, (_, unpaired, text) in group {
-      chapters[if citing.size == group.size { citing[at] } else { unpaired }].notes += text
+      chapters[if citing.size == group.size { citing[at] } else { unpaired }].footnotes += text
     }
   }
 
