@@ -217,7 +217,7 @@ inline fn first_in_block(leaders: u64, followers: u64, is_led: Bool) -> u64 {
   followers & ~(if is_led { difference -% 1 } else { difference })
 }
 
-// A set that's made by marking where its ranges start and end, which takes the same time however
+// A set that's made by saying where its ranges start and end, which takes the same time however
 // long they are.
 pub data Ranges { blocks: Bits = [0; block_count], inverted_blocks: u64 = 0 }
 

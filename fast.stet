@@ -25,8 +25,8 @@ const short_run = 24
 const stretch_after_short_run = 256
 
 // The only characters that can change the machine while it's in a tag, or in other hidden text.
-const tag_marks = ascii_set("\r\n<>\"'=")
-const hidden_marks = ascii_set("\r\n<>()-")
+const tag_delimiters = ascii_set("\r\n<>\"'=")
+const hidden_delimiters = ascii_set("\r\n<>()-")
 
 pub fn scan(text: [u8]) -> Tally {
   claim same as plain.scan
@@ -150,10 +150,10 @@ fn read(edit machine: Machine, text: [u8], start: Size, end: Size) {
         steps = end - at  // What's left is too short for a block.
       }
     } else if is_in_hidden_text(machine) {
-      mark = at + next_hidden_mark(machine, text[at..end])
-      proof hidden_text_is_skipped(machine, text, at, mark)
-      proof window_keeps_up(window, machine.state(), machine.state(), text, at, mark)
-      at = mark
+      delimiter = at + next_delimiter(machine, text[at..end])
+      proof hidden_text_is_skipped(machine, text, at, delimiter)
+      proof window_keeps_up(window, machine.state(), machine.state(), text, at, delimiter)
+      at = delimiter
     }
 
     stop = min(at + steps, end)
@@ -191,7 +191,7 @@ inline fn is_in_hidden_text(machine: Machine) -> Bool {
 }
 
 // Each search is of a constant set, so that it becomes vector instructions.
-inline fn next_hidden_mark(machine: Machine, rest: [u8]) -> Size {
-  if machine.mode is :tag(_, _) { return rest.find_in_or_end(tag_marks) }
-  rest.find_in_or_end(hidden_marks)
+inline fn next_delimiter(machine: Machine, rest: [u8]) -> Size {
+  if machine.mode is :tag(_, _) { return rest.find_in_or_end(tag_delimiters) }
+  rest.find_in_or_end(hidden_delimiters)
 }

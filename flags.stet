@@ -4,7 +4,7 @@ part proofs/flags
 
 import masks
 import ./bits { Block, block_count, block_size, holds }
-import ./symbols { byte_in, is_order_mark, is_other_space, symbol_in }
+import ./symbols { byte_in, is_byte_order_mark, is_other_space, symbol_in }
 
 // There are only four flags, since each costs an instruction and a store for every block. The first
 // two say how a byte is counted, and the others tell apart the kinds that are counted alike.
@@ -93,7 +93,7 @@ pub inline fn Flags.clear(edit self, block: Block) {
   (@printed[block], @spaces[block], @major[block], @minor[block]) = (0, 0, 0, 0)
 }
 
-pub inline fn Flags.marks(self, block: Block) -> u64 { @major[block] & @minor[block] }
+pub inline fn Flags.signs(self, block: Block) -> u64 { @major[block] & @minor[block] }
 pub inline fn Flags.line_feeds(self, block: Int) -> u64 { @spaces[block] & @major[block] }
 
 // The bytes that can't be the third of a space or a byte-order mark, though they're in a character.

@@ -4,7 +4,7 @@ part proofs/labels
 
 import ./machine { Label, Section, entries, stretches }
 import ./model { Entry, Outcome, Stretch, Sums, max_size }
-import ./symbols { byte_in, is_order_mark }
+import ./symbols { byte_in, is_byte_order_mark }
 
 // How a label has been used: the sections that have a mark of it, and how many notes it has.
 data Uses { sections: List<Int> = [], notes: Int = 0 }
@@ -116,7 +116,7 @@ pub spec fn spelling(written: [u8], at: Int) -> [u8] {
   decreases written.size - at
 
   if at >= written.size { return [] }
-  if is_order_mark(byte_in(written, at), byte_in(written, at + 1), byte_in(written, at + 2)) {
+  if is_byte_order_mark(byte_in(written, at), byte_in(written, at + 1), byte_in(written, at + 2)) {
     return spelling(written, at + 3)
   }
 

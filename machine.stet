@@ -62,9 +62,9 @@ pub type Mode =
   | spaced_dashes  // After --- and some white space
   | front_matter(Fence)
 
-// A line that has had only # marks and white space. `level` marks came before its first space, and
+// A line that has had only # signs and white space. `level` signs came before its first space, and
 // the rest are counted here until it's known whether they're in a title.
-pub data Hashes { level: Int, words: Int = 0, marks: Int = 0, is_in_word: Bool = false }
+pub data Hashes { level: Int, words: Int = 0, signs: Int = 0, is_in_word: Bool = false }
 
 // How much a line of front matter has had of a closing --- or ..., or `other` if it's a setting.
 // `hash` is after a # that may begin a chapter, and `spaced_hash` lacks only that chapter's title.
@@ -380,12 +380,12 @@ pub fn Machine.leave_margin(edit self) {
   if @margin.take() is not none | some(:indented) { @end_note() }
 }
 
-// A line of nothing but # marks and white space is a scene break, and not a heading.
+// A line of nothing but # signs and white space is a scene break, and not a heading.
 inline fn makes_title(symbol: u8) -> Bool { symbol is not '#' | ' ' | '\n' }
 
 fn Hashes.after(self, symbol: u8) -> Hashes {
   if symbol == ' ' { return Hashes { ..self, is_in_word: false } }
-  Hashes { ..self, words: @words + Int(not @is_in_word), marks: @marks + 1, is_in_word: true }
+  Hashes { ..self, words: @words + Int(not @is_in_word), signs: @signs + 1, is_in_word: true }
 }
 
 // A heading is a paragraph of its own, and one with a single # begins a chapter.
@@ -400,7 +400,7 @@ fn Machine.begin_heading(edit self, hashes: Hashes) {
     @finished.push(replace(edit @section, Section { heading: @opened }))
   }
 
-  if hashes.words > 0 { @print_words(hashes.words, hashes.marks) }
+  if hashes.words > 0 { @print_words(hashes.words, hashes.signs) }
   if not hashes.is_in_word { @space() }
 }
 
@@ -503,7 +503,7 @@ fn Machine.settle(edit self) {
     :label(_, size) => @print_label(size)
     :label_end(_, end) => if @note is none { @labels.push(@label(:mark, end)) } else { @print() }
     :hashes(count) | :dashes(count) => @print_words(1, count)
-    :spaced_hashes(hashes) => @print_words(1 + hashes.words, hashes.level + hashes.marks)
+    :spaced_hashes(hashes) => @print_words(1 + hashes.words, hashes.level + hashes.signs)
     :spaced_dashes => {
       @print_words(1, 3)
       @space()

@@ -77,7 +77,7 @@ pub fn count(manuscript: Str) -> Report fails Unclosed {
   // Unclosed markup is reported where it opens, with the line that it's really on.
   claim if fails unclosed {
     unclosed.offset < manuscript.size
-      and manuscript[unclosed.offset] == places.opening_mark(unclosed.markup)
+      and manuscript[unclosed.offset] == places.opening_byte(unclosed.markup)
       and unclosed.line == line_at(manuscript, unclosed.offset)
   }
 

@@ -1,11 +1,12 @@
-// Follows the markup in a run, by jumping from one mark to the next. It handles the usual forms,
-// and ends the run before any other, so that the machine decides what's odd or unclosed.
+// Follows the markup in a run, by jumping from one sign to the next. The signs are # < > [ \ ] and
+// ^. It handles the usual forms of markup, and ends the run before any other, so that the machine
+// decides what's odd or unclosed.
 
 part proofs/markup
 
 import masks
 import ./bits { Boundary, Offset, Ranges, block_size, holds, window_size }
-import ./flags { is_mark }
+import ./flags { is_sign }
 import ./machine { Gap, Machine }
 import ./model { Footnote, State, Sums, max_size }
 import ./names
@@ -13,7 +14,7 @@ import ./proofs/pieces { Page, Piece, has_neither, is_one_line, piece_at }
 import ./proofs/totals { Kind, Sets, Totals }
 import ./symbols { byte_in, is_line_blank_at, symbol_at }
 import ./terms { follows_equals, open_quote }
-import ./window as windows { Window, ends_paragraph, has_characters, marks_before }
+import ./window as windows { Window, ends_paragraph, has_characters, signs_before }
 
 // The text of a run that counts toward the body, and that counts toward the footnotes.
 pub data Layout { body: Ranges = Ranges {}, footnotes: Ranges = Ranges {} }
@@ -38,7 +39,7 @@ pub data Run {
   printed_brackets: Int = 0,
 }
 
-// Follows the run that starts at an offset of the window, where `bytes` starts. The marks that
+// Follows the run that starts at an offset of the window, where `bytes` starts. The signs that
 // turn out to be text are added to the window's printed characters.
 pub simd fn follow(
   bytes: [u8],
@@ -69,7 +70,7 @@ pub simd fn follow(
 
   layout.toggle(start, run.is_in_footnote)
 
-  var next = window.next_mark, from: Int = start
+  var next = window.next_sign, from: Int = start
   proof run_starts(setting, run, sets_of(window), layout)
   loop {
     // All that comes before `from` is counted, and the run hasn't touched what comes after it.
@@ -84,22 +85,22 @@ pub simd fn follow(
     invariant setting.is_counted(run, sets_of(window), layout, from)
     decreases window.size - from
 
-    next = window.first_mark_from(next, from, proof_only(bytes))
-    at = Int(window.marks[next])
+    next = window.first_sign_from(next, from, proof_only(bytes))
+    at = Int(window.signs[next])
     proof prose_is_counted(setting, run, sets_of(window), layout, from, min(at, run.end))
-    proof windows.marks_add_up(bytes, from, min(at, run.end))
+    proof windows.signs_add_up(bytes, from, min(at, run.end))
     if at >= run.end { break }
 
     spec was = Progress { run, sets: sets_of(window), layout }
     proof symbols.blank_since(setting.page.first, bytes, start, at)
 
-    // The machine reads a heading, and a mark whose meaning may depend on the next window.
+    // The machine reads a heading, and a sign whose meaning may depend on the next window.
     is_first = bytes[at] is '#' | '>' and is_line_blank_at(bytes, start, at, machine.is_line_blank)
     is_for_machine = at + 2 >= window.size or (is_first and bytes[at] == '#')
     after = if is_for_machine {
       none
     } else {
-      run.read_mark(bytes, edit window, edit layout, at, is_first)
+      run.read_sign(bytes, edit window, edit layout, at, is_first)
     }
 
     from = after else {
@@ -108,11 +109,11 @@ pub simd fn follow(
     }
 
     proof piece_is_counted(setting, was, Progress { run, sets: sets_of(window), layout }, at, from)
-    proof windows.marks_add_up(bytes, at + 1, from)
+    proof windows.signs_add_up(bytes, at + 1, from)
     next += 1
   }
 
-  window.next_mark = next
+  window.next_sign = next
   spec open_layout = layout
   if run.end < window_size { layout.toggle(run.end, run.is_in_footnote) }
   proof run_ends(setting, run, sets_of(window), open_layout, layout, run.end)
@@ -121,7 +122,7 @@ pub simd fn follow(
 
 // Returns the offset after the markup that starts here, or none if the machine has to read it.
 // `is_quote` says whether it's a > with only white space before it on its line.
-inline fn Run.read_mark(
+inline fn Run.read_sign(
   edit self,
   bytes: [u8],
   edit window: Window,
@@ -132,7 +133,7 @@ inline fn Run.read_mark(
   spec was = old self
   spec page = page_of(old window, bytes)
   spec piece = piece_at(bytes, at, was.is_in_footnote, was.brackets, is_quote)
-  proved require at + 2 < window.size, window.size + 2 <= bytes.size, at < @end, is_mark(bytes[at])
+  proved require at + 2 < window.size, window.size + 2 <= bytes.size, at < @end, is_sign(bytes[at])
   proved require if is_quote { bytes[at] == '>' }
   proved require has_characters(window.flags.printed, window.flags.spaces, bytes, at, window.size)
   proved require windows.has_lines(
@@ -164,44 +165,44 @@ inline fn Run.read_mark(
   claim never panics
   claim terminates
 
-  (mark, follower) = (bytes[at], bytes[at + 1])
+  (sign, follower) = (bytes[at], bytes[at + 1])
   if is_quote {
     @read_quote(bytes, edit window, edit layout, at)
-  } else if mark == '^' and follower == '[' and not @is_in_footnote {
+  } else if sign == '^' and follower == '[' and not @is_in_footnote {
     if @is_in_note { return none }
     layout.switch(at)
     bits.add(edit window.flags.spaces, at)  // This parts its first word from the last footnote's.
     (@is_in_footnote, @footnote_offset, @body_brackets, @brackets) = (true, at, @brackets, 0)
     @end = window.paragraph_end(at)
     at + 2
-  } else if mark == ']' and @brackets == 0 and @is_in_footnote {
+  } else if sign == ']' and @brackets == 0 and @is_in_footnote {
     layout.switch(at)
     @is_in_footnote = false
     @set_brackets(@body_brackets, window)
     at + 1
-  } else if mark == '[' {
+  } else if sign == '[' {
     if follower == '^' or is_unseen(bytes, at + 1) { return none }  // It may begin a label.
     @brackets += 1
     @printed_brackets += Int(not @is_in_footnote)
     @end = window.paragraph_end(at)
     at + 1
-  } else if mark == ']' and @brackets > 0 and follower == '(' {
+  } else if sign == ']' and @brackets > 0 and follower == '(' {
     after = try @hide(edit layout, at, target_end(bytes, at + 2, @end), @end)
     @printed_brackets -= Int(not @is_in_footnote)
     @set_brackets(@brackets - 1, window)
     after
-  } else if mark == '<' and (follower.is_letter() or follower is '/' | '?') {
+  } else if sign == '<' and (follower.is_letter() or follower is '/' | '?') {
     @read_tag(bytes, edit window, edit layout, at)
-  } else if mark == '<' and follower == '!' {
+  } else if sign == '<' and follower == '!' {
     limit = window.paragraph_end(at)
     @hide(edit layout, at, comment_end(bytes, at, limit), limit)
   } else if is_unseen(bytes, at + 1) {
     none
-  } else if mark == '\\' {
+  } else if sign == '\\' {
     @read_escape(bytes, edit window, edit layout, at)
   } else {
     bits.add(edit window.flags.printed, at)
-    if mark == ']' and @brackets > 0 { @set_brackets(@brackets - 1, window) }
+    if sign == ']' and @brackets > 0 { @set_brackets(@brackets - 1, window) }
     at + 1
   }
 }
@@ -297,7 +298,7 @@ inline fn Run.read_escape(
   if is_unseen(bytes, last + 1) { none } else { @hide(edit layout, at, last, window.size) }
 }
 
-// Whether the machine looks past this byte for what follows a mark, as it does a byte-order mark.
+// Whether the machine looks past this byte for what follows a sign, as it does a byte-order mark.
 inline fn is_unseen(bytes: [u8], at: Size) -> Bool {
   bytes[at] >= 0x80 and symbol_at(bytes, at) is none
 }

@@ -20,7 +20,7 @@ pub spec data Entry { role: Role, start: Int, end: Int, section: Int, words: Int
 pub spec data Outcome { sections: List<Stretch>, labels: List<Entry>, unclosed: (Markup, Spot)? }
 
 // This stands for a Hashes.
-pub spec data Row { level: Int, words: Int = 0, marks: Int = 0, is_in_word: Bool = false }
+pub spec data Row { level: Int, words: Int = 0, signs: Int = 0, is_in_word: Bool = false }
 
 // A Mode, with the place where its markup opened.
 pub spec type Phase =
@@ -183,7 +183,7 @@ pub spec fn State.in_markup(self, symbol: u8, here: Spot) -> State {
     :spaced_hashes(opened, row) => @in_phase(:spaced_hashes(opened, Row {
       level: row.level,
       words: row.words + Int(symbol == '#' and not row.is_in_word),
-      marks: row.marks + Int(symbol == '#'),
+      signs: row.signs + Int(symbol == '#'),
       is_in_word: symbol == '#',
     }))
     :backslash | :command if symbol.is_letter() => @in_phase(:command)
@@ -346,7 +346,7 @@ spec fn State.in_heading(self, opened: Spot, row: Row) -> State {
   }
 
   if row.words <= 0 { return begun }
-  begun.with_words(row.words, row.marks).spaced_if(not row.is_in_word)
+  begun.with_words(row.words, row.signs).spaced_if(not row.is_in_word)
 }
 
 pub spec fn State.in_text(self, symbol: u8, here: Spot) -> State {
@@ -366,7 +366,7 @@ pub spec fn State.in_text(self, symbol: u8, here: Spot) -> State {
   }
 }
 
-// The state once the marks that were held back have turned out not to begin any markup.
+// The state once the signs that were held back have turned out not to begin any markup.
 pub spec fn State.settled(self) -> State {
   match @phase {
     :angle(_) | :bracket | :caret(_) => @printed().in_phase(:text)
@@ -380,7 +380,7 @@ pub spec fn State.settled(self) -> State {
       labels: @labels + [@entry(:mark, start, end)],
     }
     :hashes(_, count) | :dashes(_, count) => @printed().with_characters(count - 1).in_phase(:text)
-    :spaced_hashes(_, row) => @with_words(1 + row.words, row.level + row.marks).in_phase(:text)
+    :spaced_hashes(_, row) => @with_words(1 + row.words, row.level + row.signs).in_phase(:text)
     :spaced_dashes(_) => @printed().with_characters(2).spaced().in_phase(:text)
     :quote | :backslash | :command | :top => @in_phase(:text)
     else => self

@@ -24,7 +24,7 @@ import ./symbols { symbol_in }
 import ./terms {
   begins_chapter, can_have_label, chapter_at, chapter_for, characters_in, closes_front_matter,
   ends_blank_line, ends_comment, ends_in_prose, ends_in_word, ends_tag, gives_comment_up,
-  gives_tag_up, has_front_matter, has_no_marks, has_settings, is_closed_comment, is_closed_tag,
+  gives_tag_up, has_front_matter, is_plain_text, has_settings, is_closed_comment, is_closed_tag,
   is_footnote, is_in_comment, is_in_label, is_in_note, is_in_spacing_name, is_in_text, is_label,
   is_line_blank, is_on_first_line, labels_in, next_symbol, is_spacing_tag, opens_tag, words_in,
   is_for_title, is_line_at_stake, has_title, is_after_note, is_quote, next_ink, lacks_title,
@@ -67,7 +67,7 @@ pub spec fn counts_in(report: Report, number: Int) -> Counts {
 // In a manuscript whose only markup is emphasis, each run of characters between white space is one
 // word, whatever markers are in it, and the markers aren't characters.
 pub proof fn each_word_is_counted_once(text: Str) {
-  require has_no_marks(text, 0, text.size), not has_front_matter(text)
+  require is_plain_text(text, 0, text.size), not has_front_matter(text)
 
   spec total = count(text).total
   claim count(text) succeeds
@@ -83,24 +83,24 @@ pub proof fn each_word_is_counted_once(text: Str) {
 // character beyond ASCII, other than at the end of an escape sequence or in a spacing tag's name.
 // In a label it makes another label, so it may move a note's words to another chapter.
 pub proof fn emphasis_does_not_split_a_word(
-  marked: Str,
-  unmarked: Str,
+  emphasized: Str,
+  without: Str,
   before: Str,
   marker: u8,
   after: Str,
 ) {
-  require marked == before + [marker] + after, unmarked == before + after
+  require emphasized == before + [marker] + after, without == before + after
   require ends_in_word(before), not is_in_spacing_name(before), marker is '*' | '_'
-  claim report_of(marked).total == report_of(unmarked).total
-  claim is_in_label(before) or have_same_counts(report_of(marked), report_of(unmarked))
-  claim (count(marked) succeeds) == (count(unmarked) succeeds)
+  claim report_of(emphasized).total == report_of(without).total
+  claim is_in_label(before) or have_same_counts(report_of(emphasized), report_of(without))
+  claim (count(emphasized) succeeds) == (count(without) succeeds)
 
   prose.marker_changes_nothing(before, marker, after)
-  (found, other) = (outcome_of(marked), outcome_of(unmarked))
+  (found, other) = (outcome_of(emphasized), outcome_of(without))
   totals_differ(found.sections, other.sections, Extra {})
   same_notes_have_same_words(found.labels, other.labels)
-  no_word_is_lost(marked)
-  no_word_is_lost(unmarked)
+  no_word_is_lost(emphasized)
+  no_word_is_lost(without)
 }
 
 // Whatever is written in a footnote, it changes nothing in the total but the footnote words.
@@ -136,7 +136,7 @@ pub proof fn a_footnote_adds_its_words(
   spec end = start + inside.size
 
   require text == before + "^[" + inside + "]" + after, emptied == before + "^[]" + after
-  require is_in_text(before, 0), not is_in_note(before), has_no_marks(text, start, end)
+  require is_in_text(before, 0), not is_in_note(before), is_plain_text(text, start, end)
   require every at in start..end { not ends_blank_line(text, at) }
 
   claim is_footnote(before, inside)
@@ -199,7 +199,7 @@ pub proof fn a_note_adds_its_words_to_one_chapter(
   require can_have_label(before),
     is_line_blank(before, before.size),
     is_label(text, before.size, close)
-  require has_no_marks(text, close + 2, end),
+  require is_plain_text(text, close + 2, end),
     after.size == 0 or symbol_in(text, end - 1) is some('\n')
   require every at in close + 2..end { not ends_blank_line(text, at) }
 
@@ -304,7 +304,7 @@ pub proof fn a_closed_tag_only_parts_words(
   totals_differ(reported(text), reported(replaced), Extra {})
 }
 
-// A line that has only a block quotation's > marks counts as a blank line. So does one that has
+// A line that has only a block quotation's > signs counts as a blank line. So does one that has
 // only a comment, after a blank line that has ended a note's paragraph.
 pub proof fn a_line_is_passed_over(
   text: Str,
@@ -425,7 +425,7 @@ pub proof fn unclosed_front_matter_is_noticed(text: Str, opener: Size, end: Size
 }
 
 // No markup but a comment can hide a chapter. Any other line that starts with a # and a space, and
-// has more than # marks and white space, is listed as one, or else `count` fails.
+// has more than # signs and white space, is listed as one, or else `count` fails.
 pub proof fn no_chapter_is_lost(text: Str, at: Size, title: Size) {
   require at < text.size, is_line_blank(text, at), not is_in_comment(text[..at])
   require text[at] == '#', symbol_in(text, at + 1) is some(' ')
@@ -445,7 +445,7 @@ pub proof fn no_chapter_is_lost(text: Str, at: Size, title: Size) {
   if count(text) succeeds { prove count(text) == report_of(text) }
 }
 
-// A line of nothing but # marks and white space never starts a chapter.
+// A line of nothing but # signs and white space never starts a chapter.
 pub proof fn each_chapter_has_a_title(text: Str) {
   claim every section in outcome_of(text).sections {
     if section.heading is some(heading) { has_title(text, heading.offset) }
@@ -458,7 +458,7 @@ pub proof fn each_chapter_has_a_title(text: Str) {
 // The rules above would be empty if no manuscript met their conditions. Any prose is text that
 // markup can open after, and here's an example of each of the others.
 pub proof fn the_conditions_can_be_met(before: Str) {
-  require has_no_marks(before, 0, before.size), not has_front_matter(before)
+  require is_plain_text(before, 0, before.size), not has_front_matter(before)
   claim is_in_text(before, 0) and not is_in_label(before) and not is_in_note(before)
   claim not is_line_at_stake(before, "") and not lacks_title(before)
   claim ends_in_word("un") and not is_in_spacing_name("un") and ends_in_prose("a, ")

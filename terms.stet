@@ -4,7 +4,7 @@
 // label, a note or front matter, they're about the text alone, and owe nothing to the state
 // machine. They go by symbols, so they look past a byte-order mark.
 
-import ./flags { is_mark }
+import ./flags { is_sign }
 import ./labels { latest_mark, partner_of, spelling }
 import ./model { Entry, outcome_of }
 import ./proofs/pieces { opens_comment }
@@ -40,7 +40,7 @@ pub spec fn is_in_note(before: [u8]) -> Bool {
 }
 
 // Whether `count` would take a word after these bytes for the start of a heading's title, or for
-// more of a title that has had only # marks.
+// more of a title that has had only # signs.
 pub spec fn lacks_title(before: [u8]) -> Bool {
   state_at(before, before.size).phase is :spaced_hashes(_, _)
 }
@@ -50,12 +50,12 @@ pub spec fn lacks_title(before: [u8]) -> Bool {
 pub spec fn is_after_note(before: [u8]) -> Bool { state_at(before, before.size).margin is not none }
 
 // Whether these bytes are a > and any more of those and spaces.
-pub spec fn is_quote(marks: [u8]) -> Bool {
-  byte_in(marks, 0) == '>' and every byte in marks { byte is '>' | ' ' }
+pub spec fn is_quote(signs: [u8]) -> Bool {
+  byte_in(signs, 0) == '>' and every byte in signs { byte is '>' | ' ' }
 }
 
 // Whether anything put between these two texts may change what kind of line they meet in. That's
-// a scene break, a quotation's blank line or its > marks, or a line of comments after a note.
+// a scene break, a quotation's blank line or its > signs, or a line of comments after a note.
 pub spec fn is_line_at_stake(before: [u8], after: [u8]) -> Bool {
   (state, next) = (state_at(before, before.size), next_ink(after, 0))
   (lacks_title(before) and next is '\n' | '#')
@@ -248,8 +248,8 @@ pub spec fn follows_opener(text: [u8], end: Int, size: Int) -> Bool {
   if size <= 0 { return true }
   if end <= 0 { return false }
   symbol = symbol_in(text, end - 1) else return follows_opener(text, end - 1, size)
-  mark: u8 = if size == 1 { '<' } else if size == 2 { '!' } else { '-' }
-  symbol == mark and follows_opener(text, end - 1, size - 1)
+  expected: u8 = if size == 1 { '<' } else if size == 2 { '!' } else { '-' }
+  symbol == expected and follows_opener(text, end - 1, size - 1)
 }
 
 // Whether a text ends with a letter, a digit or a character beyond ASCII that isn't a space, and
@@ -267,17 +267,17 @@ pub spec fn is_in_command(text: [u8], end: Int) -> Bool {
 }
 
 // Whether this byte is none of # < [ \ ] and ^, nor a > at the start of its line.
-pub spec fn is_plain(text: [u8], at: Int) -> Bool {
+pub spec fn is_plain_at(text: [u8], at: Int) -> Bool {
   if byte_in(text, at) == '>' {
     not is_line_blank(text, at)
   } else {
-    not is_mark(byte_in(text, at))
+    not is_sign(byte_in(text, at))
   }
 }
 
 // Whether a stretch of text has no markup but emphasis.
-pub spec fn has_no_marks(text: [u8], start: Int, end: Int) -> Bool {
-  every at in start..end { is_plain(text, at) }
+pub spec fn is_plain_text(text: [u8], start: Int, end: Int) -> Bool {
+  every at in start..end { is_plain_at(text, at) }
 }
 
 // Whether a stretch of such text has a character at its end that isn't a space, ignoring emphasis
@@ -308,13 +308,13 @@ pub spec fn characters_in(text: [u8], start: Int, end: Int) -> Int {
     + Int(symbol_in(text, end - 1) is not none | some(' ' | '\n' | '*' | '_'))
 }
 
-// Whether a text ends partway through a line that isn't blank, and not with a mark or an escape
+// Whether a text ends partway through a line that isn't blank, and not with a sign or an escape
 // sequence, whose meaning would depend on what came next.
 pub spec fn ends_in_prose(before: [u8]) -> Bool {
   last = last_symbol(before, before.size)
   last != '\n'
     and not is_line_blank(before, before.size)
-    and (last == '>' or not is_mark(last))
+    and (last == '>' or not is_sign(last))
     and not is_in_command(before, before.size)
 }
 
@@ -385,21 +385,21 @@ pub spec fn is_on_first_line(text: [u8], at: Int) -> Bool {
   Lines {}.after(text, 0, at).number == 1
 }
 
-// Whether the line has had this many of a mark before `end`, and nothing else.
-pub spec fn follows_marks(text: [u8], end: Int, mark: u8, size: Int) -> Bool {
+// Whether the line has had this many of one character before `end`, and nothing else.
+pub spec fn follows_only(text: [u8], end: Int, character: u8, size: Int) -> Bool {
   decreases end
 
   if end <= 0 { return size == 0 }
-  symbol = symbol_in(text, end - 1) else return follows_marks(text, end - 1, mark, size)
+  symbol = symbol_in(text, end - 1) else return follows_only(text, end - 1, character, size)
   if size == 0 { return symbol == '\n' }
-  symbol == mark and follows_marks(text, end - 1, mark, size - 1)
+  symbol == character and follows_only(text, end - 1, character, size - 1)
 }
 
-// Whether the line has had three of a mark before `end`, and then only white space.
-pub spec fn follows_fence(text: [u8], end: Int, mark: u8) -> Bool {
+// Whether the line has had three of one character before `end`, and then only white space.
+pub spec fn follows_fence(text: [u8], end: Int, character: u8) -> Bool {
   if end <= 0 { return false }
-  if symbol_in(text, end - 1) is none | some(' ') { return follows_fence(text, end - 1, mark) }
-  follows_marks(text, end, mark, 3)
+  if symbol_in(text, end - 1) is none | some(' ') { return follows_fence(text, end - 1, character) }
+  follows_only(text, end, character, 3)
 }
 
 // Whether this is the line ending of a first line that opens front matter.

@@ -4,8 +4,8 @@ part proofs/window
 
 import masks
 import ./bits { Bits, Block, Boundary, Offset, block_count, block_size, holds, window_size }
-import ./flags { Flags, flags_at, is_break, is_ink, is_mark, is_printed, is_spacing }
-import ./symbols { Lines, byte_in, is_order_mark, is_other_space }
+import ./flags { Flags, flags_at, is_break, is_ink, is_sign, is_printed, is_spacing }
+import ./symbols { Lines, byte_in, is_byte_order_mark, is_other_space }
 
 // A block, and the two bytes after it that may belong to its last character.
 pub const bytes_needed = block_size + 2
@@ -27,10 +27,10 @@ pub data Window {
   first_line: Int = 1,
   was_blank: Bool = true,
 
-  // The offsets of the characters other than emphasis markers that may be markup, and then the
-  // window's size. Those before `next_mark` have been read.
-  next_mark: Size = 0,
-  marks: [u16; window_size + 4] = [0; window_size + 4],
+  // The offsets of the signs, which are the bytes other than emphasis markers that may be markup,
+  // and then the window's size. Those before `next_sign` have been read.
+  next_sign: Size = 0,
+  signs: [u16; window_size + 4] = [0; window_size + 4],
 }
 
 pub inline fn Window.end(self) -> Int { @start + @size }
@@ -60,7 +60,7 @@ pub simd fn Window.move_to(
   read_blocks(edit @flags, bytes, blocks)
   @find_breaks_and_spaces(bytes, blocks)
   @find_paragraph_ends(proof_only(bytes), blocks)
-  @list_marks(proof_only(bytes), blocks)
+  @list_signs(proof_only(bytes), blocks)
 }
 
 inline fn read_blocks(edit flags: Flags, bytes: [u8], blocks: BlockCount) {
@@ -89,7 +89,7 @@ inline fn Window.find_breaks_and_spaces(edit self, bytes: [u8], blocks: BlockCou
   proved require @flags.are_padded()
   proved require every at in 0..window_size { @flags.are_at(at, flags_at(bytes, size, at)) }
   claim every at in 0..window_size { @is_right_at(bytes, size, at) }
-  claim @flags.are_padded() and has_marks_and_ink(@flags.major, @flags.minor, bytes, size)
+  claim @flags.are_padded() and has_signs_and_ink(@flags.major, @flags.minor, bytes, size)
   claim never panics
   claim terminates
 
@@ -130,7 +130,7 @@ inline fn Window.find_breaks_and_spaces(edit self, bytes: [u8], blocks: BlockCou
 inline fn Window.find_paragraph_ends(edit self, bytes: ProofOnly<List<u8>>, blocks: BlockCount) {
   spec size = blocks * block_size
   proved require every at in 0..window_size { @is_right_at(bytes, size, at) }
-  proved require has_marks_and_ink(@flags.major, @flags.minor, bytes, size)
+  proved require has_signs_and_ink(@flags.major, @flags.minor, bytes, size)
   claim has_lines(@breaks, @paragraph_ends, bytes, @first_lines(), 0, size)
   claim bits.are_occupied(@paragraph_ends, @blocks_with_paragraph_ends)
   claim never panics
@@ -167,7 +167,7 @@ pub inline fn Window.paragraph_end(self, start: Offset) -> Boundary {
   min(bits.next(@paragraph_ends, @blocks_with_paragraph_ends, start), @size)
 }
 
-// Makes a mark that a run has passed count as the end of a paragraph.
+// Makes a sign that a run has passed count as the end of a paragraph.
 pub inline fn Window.end_paragraph_at(edit self, at: Offset) {
   proved require bits.are_occupied(@paragraph_ends, @blocks_with_paragraph_ends)
   claim holds(@paragraph_ends, at)
@@ -178,113 +178,113 @@ pub inline fn Window.end_paragraph_at(edit self, at: Offset) {
   @blocks_with_paragraph_ends |= u64(1) << (at / block_size)
 }
 
-// Returns the index of the first mark from an offset on, given one that isn't past it.
-pub inline fn Window.first_mark_from(
+// Returns the index of the first sign from an offset on, given one that isn't past it.
+pub inline fn Window.first_sign_from(
   self,
   index: Size,
   from: Int,
   bytes: ProofOnly<List<u8>>,
 ) -> Size {
-  proved require has_marks(@marks, bytes, @size),
+  proved require has_signs(@signs, bytes, @size),
     0 <= from <= @size,
-    index <= marks_before(bytes, from)
-  claim result == marks_before(bytes, from) and result < @marks.size and from <= @marks[result]
-  claim every at in from..min(Int(@marks[result]), @size) { not is_mark(byte_in(bytes, at)) }
-  claim if @marks[result] < @size { is_nth_mark(bytes, result, @marks[result]) }
+    index <= signs_before(bytes, from)
+  claim result == signs_before(bytes, from) and result < @signs.size and from <= @signs[result]
+  claim every at in from..min(Int(@signs[result]), @size) { not is_sign(byte_in(bytes, at)) }
+  claim if @signs[result] < @size { is_nth_sign(bytes, result, @signs[result]) }
   claim never panics
   claim terminates
 
   var next = index
-  proof mark_is_in_order(@marks, bytes, @size, next, from)
-  while @marks[next] < from {
+  proof sign_is_in_order(@signs, bytes, @size, next, from)
+  while @signs[next] < from {
     next += 1
-    proof mark_is_in_order(@marks, bytes, @size, next, from)
+    proof sign_is_in_order(@signs, bytes, @size, next, from)
   }
 
   next
 }
 
-inline fn Window.list_marks(edit self, bytes: ProofOnly<List<u8>>, blocks: BlockCount) {
+inline fn Window.list_signs(edit self, bytes: ProofOnly<List<u8>>, blocks: BlockCount) {
   spec size = blocks * block_size
-  proved require has_marks_and_ink(@flags.major, @flags.minor, bytes, size), @size <= size
-  claim has_marks(@marks, bytes, @size) and @next_mark == 0
+  proved require has_signs_and_ink(@flags.major, @flags.minor, bytes, size), @size <= size
+  claim has_signs(@signs, bytes, @size) and @next_sign == 0
   claim never panics
   claim terminates
 
-  var marked_blocks = bits.blocks_where(k => @flags.marks(k) != 0), count = 0
+  var blocks_with_signs = bits.blocks_where(k => @flags.signs(k) != 0), count = 0
   prove every at in 0..window_size {
-    has_bit(@flags.marks(at / block_size), at % block_size)
-      == (at < size and is_mark(byte_in(bytes, at)))
+    has_bit(@flags.signs(at / block_size), at % block_size)
+      == (at < size and is_sign(byte_in(bytes, at)))
   }
 
-  prove every k in blocks..block_count { not has_bit(marked_blocks, k) } by {
-    prove every bit in 0..64 { not has_bit(@flags.marks(k), bit) }
+  prove every k in blocks..block_count { not has_bit(blocks_with_signs, k) } by {
+    prove every bit in 0..64 { not has_bit(@flags.signs(k), bit) }
   }
 
   spec var done = 0
-  while marked_blocks != 0 {
-    invariant 0 <= done <= blocks and count == marks_before(bytes, done * block_size)
+  while blocks_with_signs != 0 {
+    invariant 0 <= done <= blocks and count == signs_before(bytes, done * block_size)
     invariant every k in 0..block_count {
-      has_bit(marked_blocks, k) == (done <= k < blocks and @flags.marks(k) != 0)
+      has_bit(blocks_with_signs, k) == (done <= k < blocks and @flags.signs(k) != 0)
     }
 
-    invariant every i in 0..count { is_nth_mark(bytes, i, @marks[i]) }
-    decreases marked_blocks
+    invariant every i in 0..count { is_nth_sign(bytes, i, @signs[i]) }
+    decreases blocks_with_signs
 
-    block = masks.first_set_bit(marked_blocks)
-    marked_blocks = masks.clear_first_set_bit(marked_blocks)
-    prove every at in done * block_size..block * block_size { not is_mark(byte_in(bytes, at)) }
-    proof marks_add_up(bytes, done * block_size, block * block_size)
-    count = list_block(edit @marks, count, block, @flags.marks(block), bytes)
+    block = masks.first_set_bit(blocks_with_signs)
+    blocks_with_signs = masks.clear_first_set_bit(blocks_with_signs)
+    prove every at in done * block_size..block * block_size { not is_sign(byte_in(bytes, at)) }
+    proof signs_add_up(bytes, done * block_size, block * block_size)
+    count = list_block(edit @signs, count, block, @flags.signs(block), bytes)
     spec done = block + 1
   }
 
-  proof marks_add_up(bytes, done * block_size, size)
-  proof marks_add_up(bytes, @size, size)
-  @marks[count] = u16(@size)
-  @next_mark = 0
-  spec after_last = Int(@marks[marks_before(bytes, @size)])
-  proof if after_last < @size { marks_add_up(bytes, after_last + 1, @size) }
+  proof signs_add_up(bytes, done * block_size, size)
+  proof signs_add_up(bytes, @size, size)
+  @signs[count] = u16(@size)
+  @next_sign = 0
+  spec after_last = Int(@signs[signs_before(bytes, @size)])
+  proof if after_last < @size { signs_add_up(bytes, after_last + 1, @size) }
 }
 
-// Adds a block's marks to the `count` that are listed, and returns how many there now are. It
+// Adds a block's signs to the `count` that are listed, and returns how many there now are. It
 // writes three offsets at a time whether or not there are so many, which saves a branch that the
 // processor couldn't predict.
 inline fn list_block(
   edit list: [u16; window_size + 4],
   count: Size,
   block: Block,
-  marks: u64,
+  signs: u64,
   bytes: ProofOnly<List<u8>>,
 ) -> Size {
   spec start = block * block_size
-  proved require every bit in 0..64 { has_bit(marks, bit) == is_mark(byte_in(bytes, start + bit)) }
-  proved require count == marks_before(bytes, start),
-    every i in 0..count { is_nth_mark(bytes, i, list[i]) }
-  claim result == marks_before(bytes, start + block_size)
-  claim every i in 0..result { is_nth_mark(bytes, i, list[i]) }
+  proved require every bit in 0..64 { has_bit(signs, bit) == is_sign(byte_in(bytes, start + bit)) }
+  proved require count == signs_before(bytes, start),
+    every i in 0..count { is_nth_sign(bytes, i, list[i]) }
+  claim result == signs_before(bytes, start + block_size)
+  claim every i in 0..result { is_nth_sign(bytes, i, list[i]) }
   claim never panics
   claim terminates
 
-  var left = marks, slot = count
+  var left = signs, slot = count
   spec var from = 0
   loop {
-    invariant 0 <= from <= 64 and slot == marks_before(bytes, start + from)
-    invariant every bit in 0..64 { has_bit(left, bit) == (bit >= from and has_bit(marks, bit)) }
+    invariant 0 <= from <= 64 and slot == signs_before(bytes, start + from)
+    invariant every bit in 0..64 { has_bit(left, bit) == (bit >= from and has_bit(signs, bit)) }
     decreases left
 
     spec was_left = left
     for k in 0..3 {
-      spec listed = marks_before(bytes, start + from)
+      spec listed = signs_before(bytes, start + from)
 
       invariant 0 <= from <= 64 and listed <= slot + k and (left == 0 or listed == slot + k)
-      invariant every bit in 0..64 { has_bit(left, bit) == (bit >= from and has_bit(marks, bit)) }
-      invariant every i in 0..listed { is_nth_mark(bytes, i, list[i]) }
+      invariant every bit in 0..64 { has_bit(left, bit) == (bit >= from and has_bit(signs, bit)) }
+      invariant every i in 0..listed { is_nth_sign(bytes, i, list[i]) }
       invariant left <= was_left and (k == 0 or left == 0 or left < was_left)
 
       next = masks.first_set_bit(left)
-      prove every at in start + from..start + next { not is_mark(byte_in(bytes, at)) }
-      proof marks_add_up(bytes, start + from, start + next)
+      prove every at in start + from..start + next { not is_sign(byte_in(bytes, at)) }
+      proof signs_add_up(bytes, start + from, start + next)
       list[slot + k] = u16(block * block_size + next)
       spec from = if left == 0 { from } else { next + 1 }
       left = masks.clear_first_set_bit(left)
@@ -294,13 +294,13 @@ inline fn list_block(
     if left == 0 { break }
   }
 
-  prove every at in start + from..start + block_size { not is_mark(byte_in(bytes, at)) }
-  proof marks_add_up(bytes, start + from, start + block_size)
+  prove every at in start + from..start + block_size { not is_sign(byte_in(bytes, at)) }
+  proof signs_add_up(bytes, start + from, start + block_size)
   prove every bit in 0..65 {
-    marks_before(bytes, start + bit) == count + count_ones(marks, bit)
+    signs_before(bytes, start + bit) == count + count_ones(signs, bit)
   }
 
-  count + marks.count_ones()
+  count + signs.count_ones()
 }
 
 // Finds what one byte can't show: a CR that ends a line by itself, a space beyond ASCII, and a
@@ -316,11 +316,11 @@ inline fn Window.correct(edit self, text: [u8], block: Block) {
 
   bytes = text[block * block_size..][..bytes_needed]
   spaces = masks.bitmask_x64(k => is_wide_space(bytes[k], bytes[k + 1], bytes[k + 2]))
-  order_marks =
+  byte_order_marks =
     masks.bitmask_x64(k => (bytes[k] == 0xef) & (bytes[k + 1] == 0xbb) & (bytes[k + 2] == 0xbf))
   @breaks[block] |= masks.bitmask_x64(k => (bytes[k] == '\r') & (bytes[k + 1] != '\n'))
   @flags.spaces[block] |= spaces
-  @flags.printed[block] &= ~(spaces | order_marks)
+  @flags.printed[block] &= ~(spaces | byte_order_marks)
 }
 
 // This uses & and | so that it has no branches, and becomes vector instructions.

@@ -14,13 +14,13 @@ test "every character of up to three bytes is in the sets that its symbol belong
     window.move_to(concat([text, "aa"]), 0, text.size, 1, true)
     for at in 0..text.size by block_size {
       symbol = symbol_at(text, at)
-      is_mark = window.marks[window.next_mark] == at
-      window.next_mark += Int(is_mark)
+      is_sign = window.signs[window.next_sign] == at
+      window.next_sign += Int(is_sign)
       expect has(window.breaks, at) == (symbol is some('\n'))
       expect has(window.flags.spaces, at) == (symbol is some(' ' | '\n'))
-      expect is_mark == (symbol is some('#' | '<' | '>' | '[' | '\\' | ']' | '^'))
+      expect is_sign == (symbol is some('#' | '<' | '>' | '[' | '\\' | ']' | '^'))
       expect has(window.flags.printed, at)
-        == not (symbol is none | some(' ' | '\n' | '*' | '_') or is_mark)
+        == not (symbol is none | some(' ' | '\n' | '*' | '_') or is_sign)
     }
   }
 }

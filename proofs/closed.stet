@@ -135,10 +135,10 @@ proof fn stand_in_is_passed(
   stand_in_starts(state, stand_in[0], before.size)
   if stand_in.size == 2 {
     prove symbol_in(text, before.size + 1) is some(' ')
-    marked = state_at(text, before.size + 1)
-    prove marked == State { ..state.resumed(), lines: state.lines.past('*') }
-    prove marked.phase is :text
-    prove marked.read(' ', ' ', before.size + 1) == marked.spaced()
+    starred = state_at(text, before.size + 1)
+    prove starred == State { ..state.resumed(), lines: state.lines.past('*') }
+    prove starred.phase is :text
+    prove starred.read(' ', ' ', before.size + 1) == starred.spaced()
   }
 }
 

@@ -47,16 +47,16 @@ proof fn window_keeps_up(
   symbols.lines_carry_on(window.first_lines(), text, window.start, start, end)
 }
 
-// Until the next of its marks, hidden text leaves the state as it is.
+// Until the next of its delimiters, hidden text leaves the state as it is.
 proof fn hidden_text_is_skipped(machine: Machine, text: [u8], start: Int, end: Int) {
   spec state = machine.state()
 
   require state.is_sound(), is_in_hidden_text(machine), 0 <= start <= end <= text.size
   require every at in start..end {
     not (if machine.mode is :tag(_, _) {
-      tag_marks.has(text[at])
+      tag_delimiters.has(text[at])
     } else {
-      hidden_marks.has(text[at])
+      hidden_delimiters.has(text[at])
     })
   }
 

@@ -2,13 +2,14 @@
 
 part of flags
 
-pub spec fn is_mark(byte: u8) -> Bool { byte is '#' | '<' | '>' | '[' | '\\' | ']' | '^' }
+// A sign is a byte other than an emphasis marker that may be markup, depending on where it stands.
+pub spec fn is_sign(byte: u8) -> Bool { byte is '#' | '<' | '>' | '[' | '\\' | ']' | '^' }
 
 // Whether a character starts here that's always printed.
 pub spec fn is_printed(text: [u8], at: Int) -> Bool {
   symbol_in(text, at) is some(symbol)
     and symbol is not ' ' | '\n' | '*' | '_'
-    and not is_mark(symbol)
+    and not is_sign(symbol)
 }
 
 // This includes the CR of a CR LF, which has no symbol.
@@ -62,10 +63,10 @@ pub spec fn Flags.are_nearly_right(self, text: [u8], at: Int) -> Bool {
   (first, second, third) = (byte_in(text, at), byte_in(text, at + 1), byte_in(text, at + 2))
   is_space = is_other_space(first, second, third)
   is_printed(text, at)
-      == (holds(@printed, at) and not is_space and not is_order_mark(first, second, third))
+      == (holds(@printed, at) and not is_space and not is_byte_order_mark(first, second, third))
     and is_spacing(text, at) == (holds(@spaces, at) or is_space)
     and is_break(text, at) == (@is_line_feed(at) or (first == '\r' and second != '\n'))
-    and is_mark(first) == (holds(@major, at) and holds(@minor, at))
+    and is_sign(first) == (holds(@major, at) and holds(@minor, at))
     and is_ink(text, at)
       == (is_printed(text, at) or (holds(@major, at) and not is_spacing(text, at)))
 }
@@ -73,7 +74,7 @@ pub spec fn Flags.are_nearly_right(self, text: [u8], at: Int) -> Bool {
 pub spec fn needs_correcting(text: [u8], at: Int) -> Bool {
   (first, second, third) = (byte_in(text, at), byte_in(text, at + 1), byte_in(text, at + 2))
   is_other_space(first, second, third)
-    or is_order_mark(first, second, third)
+    or is_byte_order_mark(first, second, third)
     or (first == '\r' and second != '\n')
 }
 

@@ -3,7 +3,7 @@
 import ../model { State, Sums, outcome_of }
 import ../symbols { byte_in, symbol_in }
 import ../terms {
-  ends_blank_line, has_no_marks, is_footnote, is_in_note, is_in_text, is_in_word, is_plain,
+  ends_blank_line, is_plain_text, is_footnote, is_in_note, is_in_text, is_in_word, is_plain_at,
   words_in,
 }
 import ./alike { Edit, Extra, end_alike }
@@ -158,7 +158,7 @@ proof fn prose_footnote_is_followed(text: [u8], opener: Int, end: Int) {
   require 0 <= opener, opener + 2 <= end <= text.size, text[opener + 1] == '['
   require caret.phase is :caret(opened) and opened.offset == opener, caret.footnote is none
   require caret.note is none, caret.margin is none
-  require has_no_marks(text, opener + 2, end)
+  require is_plain_text(text, opener + 2, end)
   require every at in opener + 2..end { not ends_blank_line(text, at) }
 
   claim state.phase is :text
@@ -174,7 +174,7 @@ proof fn prose_footnote_is_followed(text: [u8], opener: Int, end: Int) {
   if end > opener + 2 {
     prose_footnote_is_followed(text, opener, end - 1)
     reads_on(text, end - 1)
-    prove is_plain(text, end - 1) and not ends_blank_line(text, end - 1)
+    prove is_plain_at(text, end - 1) and not ends_blank_line(text, end - 1)
   }
 }
 
@@ -183,7 +183,7 @@ pub proof fn prose_footnote_has_its_words(before: [u8], inside: [u8], after: [u8
   spec close = before.size + 2 + inside.size
   spec extra = extra_in(text, before.size, close)
 
-  require is_in_text(before, 0), not is_in_note(before), has_no_marks(text, before.size + 2, close)
+  require is_in_text(before, 0), not is_in_note(before), is_plain_text(text, before.size + 2, close)
   require every at in before.size + 2..close { not ends_blank_line(text, at) }
 
   claim is_footnote(before, inside)

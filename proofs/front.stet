@@ -4,7 +4,7 @@ import ../machine { Fence }
 import ../model { Outcome, Spot, State, Stretch, outcome_of }
 import ../symbols { Lines, byte_in, symbol_in }
 import ../terms {
-  begins_chapter, closes_front_matter, follows_fence, follows_marks, follows_one_hash,
+  begins_chapter, closes_front_matter, follows_fence, follows_only, follows_one_hash,
   follows_spaced_hash, has_front_matter, has_settings, is_on_first_line, opens_front_matter,
 }
 import ./places { reads_on, state_at }
@@ -34,10 +34,10 @@ pub proof fn top_fits_the_text(text: [u8], at: Int) {
 
   require 0 <= at
 
-  claim (state.phase is :top) == (is_first and follows_marks(text, at, '-', 0))
-  claim (state.phase is :dashes(_, 1)) == (is_first and follows_marks(text, at, '-', 1))
-  claim (state.phase is :dashes(_, 2)) == (is_first and follows_marks(text, at, '-', 2))
-  claim (state.phase is :dashes(_, 3)) == (is_first and follows_marks(text, at, '-', 3))
+  claim (state.phase is :top) == (is_first and follows_only(text, at, '-', 0))
+  claim (state.phase is :dashes(_, 1)) == (is_first and follows_only(text, at, '-', 1))
+  claim (state.phase is :dashes(_, 2)) == (is_first and follows_only(text, at, '-', 2))
+  claim (state.phase is :dashes(_, 3)) == (is_first and follows_only(text, at, '-', 3))
   claim (state.phase is :dashes(_, 3) | :spaced_dashes(_))
     == (is_first and follows_fence(text, at, '-'))
   claim if state.phase is :dashes(_, count) { 1 <= count <= 3 }
@@ -94,12 +94,12 @@ pub proof fn released_reads_on(text: [u8], at: Int) {
 }
 
 spec fn fence_fits(fence: Fence, text: [u8], at: Int) -> Bool {
-  (fence is :empty) == follows_marks(text, at, '-', 0)
-    and (fence is :empty) == follows_marks(text, at, '.', 0)
-    and (fence is :dash) == follows_marks(text, at, '-', 1)
-    and (fence is :two_dashes) == follows_marks(text, at, '-', 2)
-    and (fence is :dot) == follows_marks(text, at, '.', 1)
-    and (fence is :two_dots) == follows_marks(text, at, '.', 2)
+  (fence is :empty) == follows_only(text, at, '-', 0)
+    and (fence is :empty) == follows_only(text, at, '.', 0)
+    and (fence is :dash) == follows_only(text, at, '-', 1)
+    and (fence is :two_dashes) == follows_only(text, at, '-', 2)
+    and (fence is :dot) == follows_only(text, at, '.', 1)
+    and (fence is :two_dots) == follows_only(text, at, '.', 2)
     and (fence is :whole) == (follows_fence(text, at, '-') or follows_fence(text, at, '.'))
     and (fence is :hash) == follows_one_hash(text, at)
     and (fence is :spaced_hash) == follows_spaced_hash(text, at)

@@ -90,7 +90,7 @@ pub proof fn heading_is_kept(text: [u8], at: Int, title: Int) {
   reads_on(text, text.size)
 }
 
-// Whether each heading so far has a title, and a line of # marks has one just if the rest of it
+// Whether each heading so far has a title, and a line of # signs has one just if the rest of it
 // has.
 pub spec fn has_titles(text: [u8], state: State, at: Int) -> Bool {
   (if state.phase is :hashes(opened, _) | :spaced_hashes(opened, _) {

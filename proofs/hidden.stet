@@ -22,7 +22,7 @@ pub spec fn can_open(state: State) -> Bool {
     and (state.footnote is none or state.phase is not :spaced_hashes(_, _))
 }
 
-// A phase that's waiting on a mark comes just after that mark.
+// A phase that's waiting on a sign comes just after that sign.
 pub spec fn fits_last_symbol(state: State, last: u8) -> Bool {
   (last != '#' or not state.lines.is_blank or state.phase is :stopped(_, _)) and match state.phase {
     :angle(_) | :comment(_, :angle) => last == '<'

@@ -52,7 +52,7 @@ pub spec fn Machine.phase(self) -> Phase {
     :spaced_hashes(hashes) => :spaced_hashes(@opened.spot(), Row {
       level: hashes.level,
       words: hashes.words,
-      marks: hashes.marks,
+      signs: hashes.signs,
       is_in_word: hashes.is_in_word,
     })
     :backslash => :backslash

@@ -145,7 +145,7 @@ proof fn prose_is_counted(
 ) {
   require setting.has_sets(sets, from), layout.is_open_from(from, run.is_in_footnote)
   require run.may_go_on(sets.paragraph_ends, from, setting.size), from <= end <= run.end
-  require every at in from..end { not is_mark(byte_in(setting.page.bytes, at)) }
+  require every at in from..end { not is_sign(byte_in(setting.page.bytes, at)) }
   require setting.is_counted(run, sets, layout, from)
   claim setting.is_counted(run, sets, layout, end)
   decreases end - from
@@ -187,7 +187,10 @@ spec fn is_hidden(piece: Piece, start: Int, at: Int) -> Bool {
 }
 
 spec fn is_space(piece: Piece) -> Bool { piece is :footnote_start | :spacing_tag | :blank_quote }
-spec fn is_printed(piece: Piece) -> Bool { piece is :right_bracket | :escaped_mark | :printed_mark }
+
+spec fn is_printed(piece: Piece) -> Bool {
+  piece is :right_bracket | :escaped_character | :printed_sign
+}
 
 spec fn Layout.has_passed(self, was: Layout, piece: Piece, at: Int, after: Int) -> Bool {
   every k in 0..window_size {
@@ -222,7 +225,7 @@ proof fn piece_is_counted(setting: Setting, was: Progress, now: Progress, at: In
   require setting.has_sets(was.sets, at), was.layout.is_open_from(at, was.run.is_in_footnote)
   require setting.is_counted(was.run, was.sets, was.layout, at)
   require setting.page.has_piece(piece, at, after), after <= setting.size
-  require is_mark(bytes[at]), not (bytes[at] == '#' and setting.page.lines(at).is_blank)
+  require is_sign(bytes[at]), not (bytes[at] == '#' and setting.page.lines(at).is_blank)
   require not (was.run.is_in_note and piece is :footnote_start)
   require if piece is :blank_quote { not was.run.has_something_open() }
   require now.run.has_passed(was.run, piece, at),
@@ -232,7 +235,7 @@ proof fn piece_is_counted(setting: Setting, was: Progress, now: Progress, at: In
   claim setting.has_sets(now.sets, after) and now.layout.is_open_from(after, now.run.is_in_footnote)
   claim setting.is_counted(now.run, now.sets, now.layout, after)
 
-  one = if piece is :escaped_mark { at + 1 } else { at }
+  one = if piece is :escaped_character { at + 1 } else { at }
   kind: Kind = if is_printed(piece) {
     :printed
   } else if piece is :blank_quote {

@@ -30,7 +30,7 @@ pub spec fn State.is_sound(self) -> Bool {
     and (match @phase {
       :hashes(opened, count) => opened.is_by(line) and count >= 1
       :spaced_hashes(opened, row) =>
-        opened.is_by(line) and row.level >= 1 and 0 <= row.words <= row.marks
+        opened.is_by(line) and row.level >= 1 and 0 <= row.words <= row.signs
       :target(opened, depth, _) => opened.is_by(line) and depth >= 0
       :caret(opened) => opened.is_by(line) and @footnote is none and @note is none
       :angle(opened) | :tag(opened, _, _) | :comment(opened, _) | :stopped(_, opened) =>
@@ -81,7 +81,7 @@ pub spec fn State.weight(self) -> Int {
     :hashes(_, count) | :dashes(_, count) | :target(_, count, _) => count
     :angle(_) | :bracket | :caret(_) | :square(_) => 1
     :square_caret(_, _) | :label_end(_, _, _) => 2
-    :spaced_hashes(_, row) => row.level + 1 + row.marks
+    :spaced_hashes(_, row) => row.level + 1 + row.signs
     :spaced_dashes(_) => 3
     :label(_, _, size) => size + 2
     else => 0

@@ -4,8 +4,8 @@ import ../labels { are_in_order, home_of, latest_mark, name_of, spelling }
 import ../model { Entry, State, outcome_of }
 import ../symbols { byte_in, symbol_in }
 import ../terms {
-  can_have_label, chapter_at, chapter_for, ends_blank_line, has_no_marks, is_in_note, is_in_word,
-  is_label, is_line_blank, is_plain, labels_in, words_in,
+  can_have_label, chapter_at, chapter_for, ends_blank_line, is_plain_text, is_in_note, is_in_word,
+  is_label, is_line_blank, is_plain_at, labels_in, words_in,
 }
 import ./alike { Edit, Extra, end_alike }
 import ./hidden
@@ -204,7 +204,7 @@ pub proof fn note_is_followed(text: [u8], before: [u8], close: Int, end: Int) {
   spec state = state_at(text, end)
 
   require opens_note(text, before, close), close + 2 <= end <= text.size
-  require has_no_marks(text, close + 2, end)
+  require is_plain_text(text, close + 2, end)
   require every at in close + 2..end { not ends_blank_line(text, at) }
 
   claim state == in_note(before, close, words_in(text, close + 2, end), state)
@@ -218,7 +218,7 @@ pub proof fn note_is_followed(text: [u8], before: [u8], close: Int, end: Int) {
   } else {
     note_is_followed(text, before, close, end - 1)
     reads_on(text, end - 1)
-    prove is_plain(text, end - 1) and not ends_blank_line(text, end - 1)
+    prove is_plain_at(text, end - 1) and not ends_blank_line(text, end - 1)
   }
 }
 
@@ -268,7 +268,7 @@ pub spec fn is_emptied(text: [u8], emptied: [u8], before: [u8], close: Int, end:
   opens_note(text, before, close)
     and note_edit(text, before, close, end).is_between(text, emptied)
     and byte_in(emptied, close + 2) == '\n'
-    and has_no_marks(text, close + 2, end)
+    and is_plain_text(text, close + 2, end)
     and (every at in close + 2..end { not ends_blank_line(text, at) })
     and (end == text.size or symbol_in(text, end - 1) is some('\n'))
 }

@@ -1,4 +1,4 @@
-// Follows the model past a block quotation's > marks, and past a comment after a note's paragraph.
+// Follows the model past a block quotation's > signs, and past a comment after a note's paragraph.
 
 import ../model { Phase, State }
 import ../symbols { Lines, byte_in, symbol_in }
@@ -7,7 +7,7 @@ import ./alike { Edit, Extra, are_alike, end_alike }
 import ./closed
 import ./hidden
 import ./lines { fits_its_line, will_resume }
-import ./pieces { are_quote_marks }
+import ./pieces { are_quotation_signs }
 import ./places { has_labels_before, later_text_is_unseen, reads_on, state_at }
 
 spec fn is_at_line_start(state: State) -> Bool {
@@ -24,7 +24,7 @@ proof fn quote_is_followed(text: [u8], start: Int, end: Int) {
   spec state = state_at(text, start)
 
   require 0 <= start < end, is_at_line_start(state)
-  require byte_in(text, start) == '>', are_quote_marks(text, start, end)
+  require byte_in(text, start) == '>', are_quotation_signs(text, start, end)
 
   claim state_at(text, end) == held(state, true, state.lines.past('>'))
 

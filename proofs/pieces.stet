@@ -1,7 +1,7 @@
 // Says what the model makes of prose, and of each usual piece of markup when it's taken whole.
 // There are no sets of bits here, only the text.
 
-import ../flags { is_mark, is_printed, is_spacing }
+import ../flags { is_sign, is_printed, is_spacing }
 import ../model { Footnote, Phase, Spot, State }
 import ../symbols { Lines, byte_in, symbol_in }
 import ../terms { is_spacing_tag, open_quote, opens_tag }
@@ -72,7 +72,7 @@ pub spec fn Page.past_prose(self, state: State, at: Int) -> State {
 
 // A run takes the CR of a CR LF for a space, which makes no difference once the LF is read.
 pub proof fn prose_is_read(page: Page, state: State, at: Int) {
-  require page.is_in_run(state, at), at < page.bytes.size, not is_mark(page.bytes[at])
+  require page.is_in_run(state, at), at < page.bytes.size, not is_sign(page.bytes[at])
   claim page.leads(state, at, page.past_prose(state, at), at + 1)
 
   byte_is_read(page, state, at)
@@ -91,7 +91,7 @@ proof fn space_before_break(page: Page, state: State, at: Int) {
   }
 }
 
-// What a run takes at once when it comes to a mark.
+// What a run takes at once when it comes to a sign.
 pub spec type Piece =
   | footnote_start
   | footnote_end
@@ -101,12 +101,12 @@ pub spec type Piece =
   | tag
   | spacing_tag
   | comment
-  | quote           // The > marks that a line starts with, if it has more
+  | quote           // The > signs that a line starts with, if it has more
   | blank_quote     // Or if it hasn't
   | lone_backslash  // Before white space
-  | escaped_mark
+  | escaped_character
   | command
-  | printed_mark
+  | printed_sign
 
 pub spec fn piece_at(
   bytes: [u8],
@@ -132,8 +132,8 @@ pub spec fn piece_at(
     }
     '<' if follower == '!' => :comment
     '\\' if is_spacing(bytes, at + 1) => :lone_backslash
-    '\\' => if follower.is_letter() { :command } else { :escaped_mark }
-    else => :printed_mark
+    '\\' => if follower.is_letter() { :command } else { :escaped_character }
+    else => :printed_sign
   }
 }
 
@@ -143,14 +143,14 @@ pub spec fn Page.has_piece(self, piece: Piece, at: Int, after: Int) -> Bool {
     :footnote_start => after == at + 2
     :footnote_end => after == at + 1
     :left_bracket => after == at + 1 and is_seen(@bytes, after) and byte_in(@bytes, after) != '^'
-    :right_bracket | :lone_backslash | :printed_mark => after == at + 1 and is_seen(@bytes, after)
-    :escaped_mark => after == at + 2 and is_seen(@bytes, at + 1)
+    :right_bracket | :lone_backslash | :printed_sign => after == at + 1 and is_seen(@bytes, after)
+    :escaped_character => after == at + 2 and is_seen(@bytes, at + 1)
     :target => closes_target(@bytes, at + 2, after - 1)
     :tag | :spacing_tag => closes_tag(@bytes, at + 2, after - 1)
     :comment => closes_comment(@bytes, at, after - 1)
-    :quote => are_quote_marks(@bytes, at, after)
+    :quote => are_quotation_signs(@bytes, at, after)
       and symbol_in(@bytes, after) is not none | some(' ' | '\n' | '>')
-    :blank_quote => are_quote_marks(@bytes, at, after) and byte_in(@bytes, after) is '\r' | '\n'
+    :blank_quote => are_quotation_signs(@bytes, at, after) and byte_in(@bytes, after) is '\r' | '\n'
     :command => at + 1 < after
       and are_letters(@bytes, at + 1, after)
       and not byte_in(@bytes, after).is_letter()
@@ -158,7 +158,7 @@ pub spec fn Page.has_piece(self, piece: Piece, at: Int, after: Int) -> Bool {
   }
 }
 
-// Whether this byte is what the machine takes to follow a mark, or else is the CR of a CR LF.
+// Whether this byte is what the machine takes to follow a sign, or else is the CR of a CR LF.
 pub spec fn is_seen(bytes: [u8], at: Int) -> Bool {
   byte_in(bytes, at) < 0x80 or symbol_in(bytes, at) is not none
 }
@@ -167,7 +167,7 @@ pub spec fn are_letters(bytes: [u8], start: Int, end: Int) -> Bool {
   every at in start..end { byte_in(bytes, at).is_letter() }
 }
 
-pub spec fn are_quote_marks(bytes: [u8], start: Int, end: Int) -> Bool {
+pub spec fn are_quotation_signs(bytes: [u8], start: Int, end: Int) -> Bool {
   every at in start..end { byte_in(bytes, at) is '>' | ' ' }
 }
 
@@ -226,7 +226,7 @@ pub spec fn Page.past_piece(self, state: State, piece: Piece, at: Int, after: In
     :spacing_tag => state.spaced()
     :blank_quote => state.past_paragraph()
     :tag | :comment | :quote | :lone_backslash | :command => state
-    :escaped_mark | :printed_mark => state.printed()
+    :escaped_character | :printed_sign => state.printed()
   }
 
   @moved(counted, after)
@@ -241,7 +241,7 @@ pub proof fn piece_is_read(page: Page, state: State, piece: Piece, at: Int, afte
     state.open_brackets(),
     page.is_quote(at),
   )
-  require is_mark(page.bytes[at]), not (page.bytes[at] == '#' and state.lines.is_blank)
+  require is_sign(page.bytes[at]), not (page.bytes[at] == '#' and state.lines.is_blank)
   require state.note is none or piece is not :footnote_start
   require if piece is :blank_quote { state.footnote is none and state.note is none }
   claim page.leads(state, at, page.past_piece(state, piece, at, after), after)
@@ -252,13 +252,13 @@ pub proof fn piece_is_read(page: Page, state: State, piece: Piece, at: Int, afte
   byte_is_read(page, state, at)
   byte_is_read(page, first, at + 1)
   prove first == page.moved(state.in_text(page.bytes[at], page.spot(at)), at + 1)
-  if piece is :footnote_start | :escaped_mark {
+  if piece is :footnote_start | :escaped_character {
     prove second == last
   } else if piece is :footnote_end {
     prove first == last  // This is done in one step.
-  } else if piece is :left_bracket | :right_bracket | :lone_backslash | :printed_mark {
+  } else if piece is :left_bracket | :right_bracket | :lone_backslash | :printed_sign {
     prove first.settled() == last
-    mark_is_settled(page, first, after)
+    sign_is_settled(page, first, after)
   } else if piece is :target {
     prove second == page.moved(last.in_phase(:target(page.spot(at + 1), 0, :other)), at + 2)
     target_is_skipped(page, second, page.spot(at + 1), at + 2, after - 1)
@@ -274,12 +274,12 @@ pub proof fn piece_is_read(page: Page, state: State, piece: Piece, at: Int, afte
   } else {
     prove second == page.moved(state.in_phase(:command), at + 2)
     command_is_skipped(page, second, at + 2, after)
-    mark_is_settled(page, page.moved(second, after), after)
+    sign_is_settled(page, page.moved(second, after), after)
   }
 }
 
-// A mark that's held back can be settled at once, if what follows doesn't carry it on.
-proof fn mark_is_settled(page: Page, state: State, at: Int) {
+// A sign that's held back can be settled at once, if what follows doesn't carry it on.
+proof fn sign_is_settled(page: Page, state: State, at: Int) {
   require state.is_sound(), state.margin is none, 0 <= at < page.bytes.size, is_seen(page.bytes, at)
   require state.phase is :text
     | :angle(_)
@@ -299,7 +299,7 @@ proof fn mark_is_settled(page: Page, state: State, at: Int) {
 proof fn quote_is_skipped(page: Page, state: State, start: Int, end: Int) {
   require state.is_sound(), state.phase is :quote, state.margin is none
   require state.lines == page.lines(start), not state.lines.is_blank
-  require 0 <= start <= end <= page.bytes.size, are_quote_marks(page.bytes, start, end)
+  require 0 <= start <= end <= page.bytes.size, are_quotation_signs(page.bytes, start, end)
   claim page.leads(state, start, state, end) and page.lines(end) == state.lines
   decreases end - start
 

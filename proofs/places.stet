@@ -29,10 +29,10 @@ pub spec fn line_at(text: [u8], offset: Int) -> Int {
   line_at(text, offset - 1) + Int(is_line_end)
 }
 
-// Whether a place has this mark, and the right line.
-pub spec fn is_at(text: [u8], place: Spot, mark: u8) -> Bool {
+// Whether a place has this byte, and the right line.
+pub spec fn is_at(text: [u8], place: Spot, byte: u8) -> Bool {
   0 <= place.offset < text.size
-    and text[place.offset] == mark
+    and text[place.offset] == byte
     and place.line == line_at(text, place.offset)
 }
 
@@ -223,7 +223,7 @@ proof fn places_stay_right(text: [u8], state: State, at: Int) {
   claim has_right_places(text, state.read(symbol_in(text, at), byte_in(text, at), at), at + 1)
 }
 
-pub spec fn opening_mark(markup: Markup) -> u8 {
+pub spec fn opening_byte(markup: Markup) -> u8 {
   match markup {
     :tag | :comment => '<'
     :link_target => '('
@@ -235,7 +235,7 @@ pub spec fn opening_mark(markup: Markup) -> u8 {
 pub proof fn outcome_is_sound(text: [u8]) {
   spec found = outcome_of(text)
   claim has_headings(text, found.sections, text.size)
-  claim if found.unclosed is some((markup, opened)) { is_at(text, opened, opening_mark(markup)) }
+  claim if found.unclosed is some((markup, opened)) { is_at(text, opened, opening_byte(markup)) }
   claim every section in found.sections { section.sums.is_sensible() }
   claim every label in found.labels {
     label.is_sound(found.sections.size - 1) and is_before(label, text.size)

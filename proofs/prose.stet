@@ -3,8 +3,8 @@
 import ../model { State, Stretch, Sums, outcome_of }
 import ../symbols { Lines, byte_in, symbol_in }
 import ../terms {
-  characters_in, ends_in_word, has_front_matter, has_no_marks, is_in_command, is_in_label,
-  is_in_spacing_name, is_in_word, is_line_blank, is_plain, last_symbol, words_in,
+  characters_in, ends_in_word, has_front_matter, is_plain_text, is_in_command, is_in_label,
+  is_in_spacing_name, is_in_word, is_line_blank, is_plain_at, last_symbol, words_in,
 }
 import ./alike { Edit, Extra, end_alike, find_alike }
 import ./front { released }
@@ -24,7 +24,7 @@ pub proof fn command_fits_the_text(text: [u8], at: Int) {
 }
 
 pub proof fn marker_changes_nothing(before: [u8], marker: u8, after: [u8]) {
-  spec marked = before + [marker] + after
+  spec emphasized = before + [marker] + after
   spec change = Edit {
     start: before.size,
     end: before.size + 1,
@@ -35,26 +35,26 @@ pub proof fn marker_changes_nothing(before: [u8], marker: u8, after: [u8]) {
   require ends_in_word(before), not is_in_spacing_name(before)
   require marker is '*' | '_', byte_in(after, 0) is not 0x80..=0xbf
 
-  claim find_alike(outcome_of(marked), outcome_of(before + after), change)
-  claim is_in_label(before) or end_alike(marked, before + after, Extra {})
+  claim find_alike(outcome_of(emphasized), outcome_of(before + after), change)
+  claim is_in_label(before) or end_alike(emphasized, before + after, Extra {})
 
   state = state_at(before, before.size)
   reads_on(before, before.size)
   hidden.phase_fits_the_text(before, before.size)
   command_fits_the_text(before, before.size)
-  later_text_is_unseen(marked, before, before.size)
+  later_text_is_unseen(emphasized, before, before.size)
   later_text_is_unseen(before + after, before, before.size)
   prove state.read(marker, marker, before.size) == state
   places.labels_are_behind(before, before.size)
-  alike.scans_are_alike(marked, before + after, change)
-  if not is_in_label(before) { alike.outcomes_are_alike(marked, before + after, change) }
+  alike.scans_are_alike(emphasized, before + after, change)
+  if not is_in_label(before) { alike.outcomes_are_alike(emphasized, before + after, change) }
 }
 
 pub proof fn prose_is_followed(text: [u8], end: Int) {
   spec state = released(state_at(text, end))
   spec sums = state.section.sums
 
-  require 0 <= end <= text.size, has_no_marks(text, 0, end), not has_front_matter(text)
+  require 0 <= end <= text.size, is_plain_text(text, 0, end), not has_front_matter(text)
 
   claim state.phase is :text and state.footnote is none and state.finished.size == 0
   claim state.note is none and state.margin is none and state.labels.size == 0
@@ -67,6 +67,6 @@ pub proof fn prose_is_followed(text: [u8], end: Int) {
     prose_is_followed(text, end - 1)
     front.releasing_can_wait(text, end - 1)
     reads_on(text, end - 1)
-    prove is_plain(text, end - 1)
+    prove is_plain_at(text, end - 1)
   }
 }

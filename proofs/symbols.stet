@@ -24,7 +24,7 @@ pub spec fn symbol_in(text: [u8], at: Int) -> u8? {
     return if second == '\n' { none } else { some('\n') }
   }
 
-  if 0x80 <= first <= 0xbf or is_order_mark(first, second, third) { return none }
+  if 0x80 <= first <= 0xbf or is_byte_order_mark(first, second, third) { return none }
   if first is '\t' | 0x0b | 0x0c or is_other_space(first, second, third) { return ' ' }
   first
 }
@@ -33,7 +33,7 @@ pub spec fn byte_in(text: [u8], at: Int) -> u8 {
   if 0 <= at < text.size { text[at] } else { 0 }
 }
 
-pub spec fn is_order_mark(first: u8, second: u8, third: u8) -> Bool {
+pub spec fn is_byte_order_mark(first: u8, second: u8, third: u8) -> Bool {
   first == 0xef and second == 0xbb and third == 0xbf
 }
 

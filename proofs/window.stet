@@ -1,4 +1,4 @@
-// Says what a window's sets and its list of marks hold, in terms of the text that it's on.
+// Says what a window's sets and its list of signs hold, in terms of the text that it's on.
 
 part of window
 
@@ -12,8 +12,8 @@ pub spec fn Window.is_ready(self, bytes: [u8], from: Int) -> Bool {
     and has_lines(@breaks, @paragraph_ends, bytes, @first_lines(), from, @size)
     and (every at in 0..@size { holds(@flags.spaces, at) or not holds(@paragraph_ends, at) })
     and bits.are_occupied(@paragraph_ends, @blocks_with_paragraph_ends)
-    and has_marks(@marks, bytes, @size)
-    and @next_mark <= marks_before(bytes, from)
+    and has_signs(@signs, bytes, @size)
+    and @next_sign <= signs_before(bytes, from)
 }
 
 pub spec fn Window.first_lines(self) -> Lines {
@@ -57,48 +57,48 @@ pub spec fn has_lines(
   }
 }
 
-pub spec fn marks_before(bytes: [u8], end: Int) -> Int {
+pub spec fn signs_before(bytes: [u8], end: Int) -> Int {
   claim 0 <= result <= max(end, 0)
 
   if end <= 0 {
     0
   } else {
-    marks_before(bytes, end - 1) + Int(is_mark(byte_in(bytes, end - 1)))
+    signs_before(bytes, end - 1) + Int(is_sign(byte_in(bytes, end - 1)))
   }
 }
 
-// Whether this is the offset of the mark that has `index` others before it.
-pub spec fn is_nth_mark(bytes: [u8], index: Int, at: Int) -> Bool {
-  is_mark(byte_in(bytes, at)) and marks_before(bytes, at) == index
+// Whether this is the offset of the sign that has `index` others before it.
+pub spec fn is_nth_sign(bytes: [u8], index: Int, at: Int) -> Bool {
+  is_sign(byte_in(bytes, at)) and signs_before(bytes, at) == index
 }
 
-pub spec fn has_marks(marks: [u16], bytes: [u8], size: Int) -> Bool {
-  count = marks_before(bytes, size)
-  count < marks.size
-    and marks[count] >= size
-    and every i in 0..count { is_nth_mark(bytes, i, marks[i]) }
+pub spec fn has_signs(signs: [u16], bytes: [u8], size: Int) -> Bool {
+  count = signs_before(bytes, size)
+  count < signs.size
+    and signs[count] >= size
+    and every i in 0..count { is_nth_sign(bytes, i, signs[i]) }
 }
 
-pub proof fn marks_add_up(bytes: [u8], start: Int, end: Int) {
+pub proof fn signs_add_up(bytes: [u8], start: Int, end: Int) {
   require 0 <= start <= end
-  claim marks_before(bytes, start) <= marks_before(bytes, end)
-  claim (marks_before(bytes, start) == marks_before(bytes, end))
-    == every at in start..end { not is_mark(byte_in(bytes, at)) }
+  claim signs_before(bytes, start) <= signs_before(bytes, end)
+  claim (signs_before(bytes, start) == signs_before(bytes, end))
+    == every at in start..end { not is_sign(byte_in(bytes, at)) }
   decreases end - start
 
-  if start < end { marks_add_up(bytes, start, end - 1) }
+  if start < end { signs_add_up(bytes, start, end - 1) }
 }
 
-// Whether the mark with this index comes before an offset, and if it's the first that doesn't, that
+// Whether the sign with this index comes before an offset, and if it's the first that doesn't, that
 // there's none between.
-pub proof fn mark_is_in_order(marks: [u16], bytes: [u8], size: Int, index: Int, from: Int) {
-  require has_marks(marks, bytes, size), 0 <= from <= size, 0 <= index <= marks_before(bytes, from)
-  claim index < marks.size and (marks[index] < from) == (index < marks_before(bytes, from))
-  claim if marks[index] >= from {
-    every at in from..min(Int(marks[index]), size) { not is_mark(byte_in(bytes, at)) }
+pub proof fn sign_is_in_order(signs: [u16], bytes: [u8], size: Int, index: Int, from: Int) {
+  require has_signs(signs, bytes, size), 0 <= from <= size, 0 <= index <= signs_before(bytes, from)
+  claim index < signs.size and (signs[index] < from) == (index < signs_before(bytes, from))
+  claim if signs[index] >= from {
+    every at in from..min(Int(signs[index]), size) { not is_sign(byte_in(bytes, at)) }
   }
 
-  claim if marks[index] < size { is_nth_mark(bytes, index, marks[index]) }
+  claim if signs[index] < size { is_nth_sign(bytes, index, signs[index]) }
 }
 
 // Whether the sets of the first `size` bytes are right, and the rest are empty.
@@ -113,14 +113,16 @@ spec fn Window.is_nearly_right_at(self, bytes: [u8], at: Int) -> Bool {
   (first, second, third) = (byte_in(bytes, at), byte_in(bytes, at + 1), byte_in(bytes, at + 2))
   is_space = is_other_space(first, second, third)
   is_printed(bytes, at)
-      == (holds(@flags.printed, at) and not is_space and not is_order_mark(first, second, third))
+      == (holds(@flags.printed, at)
+        and not is_space
+        and not is_byte_order_mark(first, second, third))
     and is_spacing(bytes, at) == (holds(@flags.spaces, at) or is_space)
     and is_break(bytes, at) == (holds(@breaks, at) or (first == '\r' and second != '\n'))
 }
 
-spec fn has_marks_and_ink(major: [u64], minor: [u64], bytes: [u8], size: Int) -> Bool {
+spec fn has_signs_and_ink(major: [u64], minor: [u64], bytes: [u8], size: Int) -> Bool {
   every at in 0..window_size {
-    (holds(major, at) and holds(minor, at)) == (at < size and is_mark(byte_in(bytes, at)))
+    (holds(major, at) and holds(minor, at)) == (at < size and is_sign(byte_in(bytes, at)))
       and (at < size and is_ink(bytes, at))
         == (at < size and is_printed(bytes, at)
           or holds(major, at) and not (at < size and is_spacing(bytes, at)))

@@ -3,7 +3,7 @@
 import manuscript { Markup }
 import ./helpers { numbers, refusal }
 
-test "an escaped mark is printed, and its backslash isn't" {
+test "an escaped character is printed, and its backslash isn't" {
   expect numbers(`2 \* 3`) == (3, 0, 5, 3)
   expect numbers(`\<i> \\ \[a](b)`) == (3, 0, 12, 10)
 }

@@ -50,8 +50,8 @@ test "only a first line that's exactly --- opens front matter" {
 }
 
 test "front matter with no closing line is reported at its first -" {
-  (mark, offset) = each(("", 0), ("\u{feff}", 3))
-  unclosed = unclosed_in("{mark}---\n{each("title: x\n", "", "a <i\n\nb")}")
+  (start, offset) = each(("", 0), ("\u{feff}", 3))
+  unclosed = unclosed_in("{start}---\n{each("title: x\n", "", "a <i\n\nb")}")
   before = Report { chapters: [], total: Counts {} }
   expect unclosed == Unclosed { markup: :front_matter, line: 1, offset, before }
   expect "{unclosed}" == "line 1: unclosed front matter"

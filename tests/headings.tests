@@ -22,7 +22,7 @@ test "a title has no byte-order mark, and is trimmed without it" {
   expect outline(count(heading)) == [("One", 1, (1, 0, 3, 3))]
 }
 
-test "a title may start with # marks" {
+test "a title may start with # signs" {
   expect outline(count("a\n#  ## #b c"))
     == [("(none)", 1, (1, 0, 1, 1)), ("## #b c", 2, (3, 0, 7, 5))]
   expect numbers("[^1]: a\n## # b\nc") == (3, 1, 4, 3)
@@ -46,13 +46,13 @@ test "a # that doesn't begin a heading is printed" {
   expect outline(count("a # b\n#1\n###\r\n\\# c\n#")) == [("(none)", 1, (8, 0, 18, 11))]
 }
 
-test "a line of nothing but # marks and white space isn't a heading" {
+test "a line of nothing but # signs and white space isn't a heading" {
   expect outline(count("# One\na b\n\n# # #\n\nc d")) == [("One", 1, (8, 0, 14, 10))]
   expect outline(count("# One\na b\n\n# \n\nc d")) == [("One", 1, (6, 0, 10, 8))]
   expect outline(count("# # x\na")) == [("# x", 1, (3, 0, 4, 3))]
 }
 
-test "a line of # marks doesn't end a footnote or front matter" {
+test "a line of # signs doesn't end a footnote or front matter" {
   expect numbers("a^[b\n# #\nc]") == (1, 4, 1, 1)
   expect numbers("---\n# #\n---\na") == (1, 0, 1, 1)
 }

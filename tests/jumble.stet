@@ -3,7 +3,7 @@
 
 import random
 
-// Single marks, and every kind of white space and of character that's read specially.
+// Single signs, and every kind of white space and of character that's read specially.
 const pieces: List<Text> = [
   " ",
   "  ",

@@ -40,11 +40,11 @@ fn found_in(text: Str) -> (Report, (Markup, Int)?) {
   (report, none)
 }
 
-test "a line of # marks and white space is counted as a line of letters would be" (_: u8) {
+test "a line of # signs and white space is counted as a line of letters would be" (_: u8) {
   for _ in 0..tries {
     (before, after) = any_surroundings()
-    marks = ["#", "#", "##", " ", " ", "\t", "    ", "\u{a0}", "\u{feff}"]
-    line = List.filled_by(1 + Sim.below(6), _ => sim.one_of(marks)).join("")
+    characters = ["#", "#", "##", " ", " ", "\t", "    ", "\u{a0}", "\u{feff}"]
+    line = List.filled_by(1 + Sim.below(6), _ => sim.one_of(characters)).join("")
     start = before + sim.one_of(["\n", "\r"])
     rest = sim.one_of(["", "\n{after}", "\r\n{after}"])
     trace(start + line + rest)
@@ -53,18 +53,18 @@ test "a line of # marks and white space is counted as a line of letters would be
 }
 
 // One between a CR and an LF would part them into two line endings.
-test "byte-order marks change nothing that's reported but an offset" (_: u8) {
+test "byte-order characters change nothing that's reported but an offset" (_: u8) {
   for _ in 0..tries {
     (before, after) = any_surroundings()
     text = (before + after).replace("\u{feff}", "")
-    var marked = ""
+    var sprinkled = ""
     for character in text.chars {
-      is_in_line_ending = character == '\n' and marked.ends_with("\r")
-      if not is_in_line_ending { marked.add("\u{feff}".repeat(Sim.below(3))) }
-      marked.push_char(character)
+      is_in_line_ending = character == '\n' and sprinkled.ends_with("\r")
+      if not is_in_line_ending { sprinkled.add("\u{feff}".repeat(Sim.below(3))) }
+      sprinkled.push_char(character)
     }
 
-    trace(marked)
-    expect found_in(marked) == found_in(text)
+    trace(sprinkled)
+    expect found_in(sprinkled) == found_in(text)
   }
 }

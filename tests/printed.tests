@@ -28,7 +28,7 @@ fn any_prose() -> Piece {
 }
 
 // What a line may start with if it's in a block quotation, to any depth.
-fn any_quote_marks() -> Text {
+fn any_quotation_signs() -> Text {
   List
     .filled_by(Sim.below(5), _ => pick([">", ">", "> ", " ", "\t", "\u{a0}", "\u{feff}"]))
     .join("")
@@ -59,10 +59,10 @@ fn any_attribute() -> Text {
   quote = pick(["\"", "'", ""])
   if quote == "" { return " a{equals}{pick(["b", "it's", "é' '"])}" }
 
-  marks = List.filled_by(Sim.below(6), _ => pick([
+  contents = List.filled_by(Sim.below(6), _ => pick([
     "b c", " ", "<", ">", "=", "'", "\"", "\nd", "<!-- -->",
   ]))
-  " a{equals}{quote}{marks.join("").replace(quote, "")}{quote}"
+  " a{equals}{quote}{contents.join("").replace(quote, "")}{quote}"
 }
 
 fn any_tag() -> Piece {
@@ -90,12 +90,12 @@ fn any_markup(depth: Int, is_in_footnote: Bool) -> Piece {
   match Sim.below(if depth == 0 { 5 } else { 9 }) {
     0 => Piece { source: pick(["<i>", "</i>", "<a b=\">\"\nc>", "<!-- a\n\n# <b -->", `\par_`]) }
     1 => {
-      mark = pick(["*", "_", "<", "[", "]", "^", "#", ">", "\\"])
-      Piece { source: "\\{mark}", page: mark }
+      escaped = pick(["*", "_", "<", "[", "]", "^", "#", ">", "\\"])
+      Piece { source: "\\{escaped}", page: escaped }
     }
     2 => {
       line_end = pick(["\n", "\r\n", " \n ", "\\\n"])
-      Piece { source: "a{line_end}{any_quote_marks()}b", page: "a b" }
+      Piece { source: "a{line_end}{any_quotation_signs()}b", page: "a b" }
     }
     3 => Piece { source: "x^2 < 3 > 1", page: "x^2 < 3 > 1" }
     4 => any_tag()
@@ -140,10 +140,10 @@ fn any_book(chapter_count: Int) -> (Text, Report) {
     title = "Part {number}"
     var chapter = Piece { source: "# {title}\n", page: "{title}\n" }
     for _ in 0..Sim.below(3) {
-      chapter.source += any_quote_marks()
+      chapter.source += any_quotation_signs()
       chapter.append(any_passage(2, false))
       line_end = pick(["\n", "\r\n"])
-      chapter.append(Piece { source: line_end + any_quote_marks() + line_end, page: "\n" })
+      chapter.append(Piece { source: line_end + any_quotation_signs() + line_end, page: "\n" })
     }
 
     if Sim.below(2) == 0 {
@@ -184,8 +184,8 @@ fn any_note(label: Str) -> Piece {
   for number in 0..1 + Sim.below(3) {
     if number > 0 {
       line_end = pick(["\n", "\r\n"])
-      blank_lines = List.filled_by(1 + Sim.below(2), _ => any_quote_marks() + line_end).join("")
-      indent = pick(["\t", "    ", "     "]) + pick([any_quote_marks(), any_comments()])
+      blank_lines = List.filled_by(1 + Sim.below(2), _ => any_quotation_signs() + line_end).join("")
+      indent = pick(["\t", "    ", "     "]) + pick([any_quotation_signs(), any_comments()])
       note.source += line_end + blank_lines + any_lines_of_comments() + indent
     }
 

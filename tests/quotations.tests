@@ -11,7 +11,7 @@ test "a > at the start of a line prints nothing" {
   expect numbers("<i\n>a") == (1, 0, 1, 1)
 }
 
-test "a line of nothing but > marks is blank" {
+test "a line of nothing but > signs is blank" {
   text = "> a^[b\n>\n> c]"
   expect refusal(text) == (Markup.footnote, 1, (1, 1, 1, 1))
   expect count(text) fails Unclosed { offset: 3, .. }
