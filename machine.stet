@@ -42,7 +42,7 @@ pub type Mode =
   | caret  // After a ^, which may open a footnote
   | hashes(Int)  // After this many # at the start of a line, which may begin a heading
   | spaced_hashes(Hashes)  // After those and a space, which begin one if a title follows
-  | quote  // After a block quotation's >, on a line that has had only those and white space
+  | quotation  // After a block quotation's >, on a line that has had only those and white space
   | backslash
   | command            // In the name of an escape sequence such as \newpage
   | target(Int, Lead)  // In a link's target, with this many of its own parentheses open
@@ -229,7 +229,7 @@ fn Machine.unclosed(self) -> Opening? {
       | :caret
       | :hashes(_)
       | :spaced_hashes(_)
-      | :quote
+      | :quotation
       | :backslash
       | :command
       | :square(_)
@@ -287,8 +287,8 @@ inline fn Machine.read_markup(edit self, symbol: u8, offset: Size) -> Bool {
     :hashes(level) if symbol == '#' => @mode = :hashes(level + 1)
     :hashes(level) if symbol == ' ' => @mode = :spaced_hashes(Hashes { level })
     :spaced_hashes(hashes) if symbol is '#' | ' ' => @mode = :spaced_hashes(hashes.after(symbol))
-    :quote if symbol is '>' | ' ' => {}
-    :quote if symbol == '\n' => {
+    :quotation if symbol is '>' | ' ' => {}
+    :quotation if symbol == '\n' => {
       @mode = :text
       @end_paragraph()
     }
@@ -359,7 +359,7 @@ fn Machine.read_margin(edit self, margin: Margin, symbol: u8, byte: u8) {
     (:text, '\n') => @margin = Margin.empty
     (:text, ' ' | '<') => @margin = in_margin(margin, byte)
     (:text, '>') if @is_line_blank => @margin = in_margin(margin, byte)
-    (:quote, ' ' | '\n' | '>') => {}
+    (:quotation, ' ' | '\n' | '>') => {}
     (:angle, '!') | (:tag(:bang | :bang_dash, _), '-') | (:comment(_), _) => {}
     else => @leave_margin()
   }
@@ -508,7 +508,7 @@ fn Machine.settle(edit self) {
       @print_words(1, 3)
       @space()
     }
-    :quote | :backslash | :command | :top => {}
+    :quotation | :backslash | :command | :top => {}
     :text | :target(_, _) | :tag(_, _) | :comment(_) | :front_matter(_) | :stopped(_) => return
   }
 
@@ -541,7 +541,7 @@ fn Machine.read_text(edit self, symbol: u8, offset: Size) {
     '<' => @open(:angle, offset)
     '^' if @footnote is none and @note is none => @open(:caret, offset)
     '#' if @is_line_blank => @open(:hashes(1), offset)
-    '>' if @is_line_blank => @mode = :quote
+    '>' if @is_line_blank => @mode = :quotation
     '\\' => @mode = :backslash
     '[' => @mode = :square(@is_line_blank)
     ']' if @flow.brackets > 0 => {

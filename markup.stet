@@ -121,20 +121,20 @@ pub simd fn follow(
 }
 
 // Returns the offset after the markup that starts here, or none if the machine has to read it.
-// `is_quote` says whether it's a > with only white space before it on its line.
+// `starts_quotation` says whether it's a > with only white space before it on its line.
 inline fn Run.read_sign(
   edit self,
   bytes: [u8],
   edit window: Window,
   edit layout: Layout,
   at: Offset,
-  is_quote: Bool,
+  starts_quotation: Bool,
 ) -> Int? {
   spec was = old self
   spec page = page_of(old window, bytes)
-  spec piece = piece_at(bytes, at, was.is_in_footnote, was.brackets, is_quote)
+  spec piece = piece_at(bytes, at, was.is_in_footnote, was.brackets, starts_quotation)
   proved require at + 2 < window.size, window.size + 2 <= bytes.size, at < @end, is_sign(bytes[at])
-  proved require if is_quote { bytes[at] == '>' }
+  proved require if starts_quotation { bytes[at] == '>' }
   proved require has_characters(window.flags.printed, window.flags.spaces, bytes, at, window.size)
   proved require windows.has_lines(
     window.breaks, window.paragraph_ends, bytes, page.first, at, window.size,
@@ -150,7 +150,7 @@ inline fn Run.read_sign(
 
   claim if result is some(after) { page.has_piece(piece, at, after) }
   claim if result is not none and was.is_in_note { piece is not :footnote_start }
-  claim if result is not none and was.has_something_open() { piece is not :blank_quote }
+  claim if result is not none and was.has_something_open() { piece is not :blank_quotation }
   claim if result is some(after) {
     @has_passed(was, piece, at) and @may_go_on(window.paragraph_ends, after, window.size)
   }
@@ -166,8 +166,8 @@ inline fn Run.read_sign(
   claim terminates
 
   (sign, follower) = (bytes[at], bytes[at + 1])
-  if is_quote {
-    @read_quote(bytes, edit window, edit layout, at)
+  if starts_quotation {
+    @read_quotation(bytes, edit window, edit layout, at)
   } else if sign == '^' and follower == '[' and not @is_in_footnote {
     if @is_in_note { return none }
     layout.switch(at)
@@ -250,7 +250,7 @@ inline fn Run.read_tag(
 }
 
 // Hides what follows a line's first >, up to its text. If it has none, that > ends the paragraph.
-inline fn Run.read_quote(
+inline fn Run.read_quotation(
   self,
   bytes: [u8],
   edit window: Window,
@@ -262,7 +262,7 @@ inline fn Run.read_quote(
 
   var after = at + 1
   while after + 1 < window.size and bytes[after] is '>' | ' ' {
-    invariant pieces.quote_end(bytes, after) == pieces.quote_end(bytes, at)
+    invariant pieces.quotation_signs_end(bytes, after) == pieces.quotation_signs_end(bytes, at)
 
     after += 1
   }

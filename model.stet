@@ -30,7 +30,7 @@ pub spec type Phase =
   | caret(Spot)
   | hashes(Spot, Int)
   | spaced_hashes(Spot, Row)
-  | quote
+  | quotation
   | backslash
   | command
   | target(Spot, Int, Lead)
@@ -126,7 +126,7 @@ pub spec fn State.in_margin(self, symbol: u8, byte: u8) -> State {
 pub spec fn State.passes_over(self, symbol: u8) -> Bool {
   match @phase {
     :text => symbol is ' ' | '\n' | '<' or (symbol == '>' and @lines.is_blank)
-    :quote => symbol is ' ' | '\n' | '>'
+    :quotation => symbol is ' ' | '\n' | '>'
     :angle(_) => symbol == '!'
     :tag(_, :bang | :bang_dash, _) => symbol == '-'
     :comment(_, _) => true
@@ -158,7 +158,7 @@ pub spec fn State.continues(self, symbol: u8) -> Bool {
     :backslash => symbol is not ' ' | '\n'
     :command => symbol.is_letter()
     :target(_, _, _) | :tag(_, _, _) | :comment(_, _) | :stopped(_, _) => true
-    :quote => symbol is ' ' | '\n' | '>'
+    :quotation => symbol is ' ' | '\n' | '>'
     :square(is_first) => symbol == '^' and @footnote is none and (is_first or @note is none)
     :square_caret(_, _) => fits_label(symbol) or (symbol == '[' and @note is none)
     :label(_, _, _) => fits_label(symbol) or symbol == ']'
@@ -193,7 +193,7 @@ pub spec fn State.in_markup(self, symbol: u8, here: Spot) -> State {
     :tag(opened, part, lead) => @spaced_if(part is :name(:whole) and names.is_end(symbol))
       .in_phase(in_tag(opened, part, symbol, @lead_past(lead, symbol)))
     :comment(opened, part) => @in_phase(in_comment(opened, part, symbol))
-    :quote => if symbol == '\n' { @in_phase(:text).past_paragraph() } else { self }
+    :quotation => if symbol == '\n' { @in_phase(:text).past_paragraph() } else { self }
     :square(is_first) => @in_phase(:square_caret(here, is_first))
     :square_caret(opened, _) if symbol == '[' => State {
       ..@bracketed(),
@@ -357,7 +357,7 @@ pub spec fn State.in_text(self, symbol: u8, here: Spot) -> State {
     '<' => @in_phase(:angle(here))
     '^' if @footnote is none and @note is none => @in_phase(:caret(here))
     '#' if @lines.is_blank => @in_phase(:hashes(here, 1))
-    '>' if @lines.is_blank => @in_phase(:quote)
+    '>' if @lines.is_blank => @in_phase(:quotation)
     '\\' => @in_phase(:backslash)
     '[' => @in_phase(:square(@lines.is_blank))
     ']' if @open_brackets() > 0 => @with_brackets(-1).in_phase(:bracket)
@@ -382,7 +382,7 @@ pub spec fn State.settled(self) -> State {
     :hashes(_, count) | :dashes(_, count) => @printed().with_characters(count - 1).in_phase(:text)
     :spaced_hashes(_, row) => @with_words(1 + row.words, row.level + row.signs).in_phase(:text)
     :spaced_dashes(_) => @printed().with_characters(2).spaced().in_phase(:text)
-    :quote | :backslash | :command | :top => @in_phase(:text)
+    :quotation | :backslash | :command | :top => @in_phase(:text)
     else => self
   }
 }

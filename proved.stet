@@ -27,7 +27,8 @@ import ./terms {
   gives_tag_up, has_front_matter, is_plain_text, has_settings, is_closed_comment, is_closed_tag,
   is_footnote, is_in_comment, is_in_label, is_in_note, is_in_spacing_name, is_in_text, is_label,
   is_line_blank, is_on_first_line, labels_in, next_symbol, is_spacing_tag, opens_tag, words_in,
-  is_for_title, is_line_at_stake, has_title, is_after_note, is_quote, next_ink, lacks_title,
+  is_for_title, is_line_at_stake, has_title, is_after_note, is_quotation_prefix, next_ink,
+  lacks_title,
 }
 
 // The counts that a caller gets, whether or not some markup is unclosed.
@@ -316,7 +317,7 @@ pub proof fn a_line_is_passed_over(
 ) {
   require text == before + line + "\n" + after, blank == before + " \n" + after
   require is_in_text(before, brackets), is_line_blank(before, before.size)
-  require is_quote(line)
+  require is_quotation_prefix(line)
     or (is_after_note(before) and is_closed_comment(text, before.size, before.size + line.size - 1))
 
   claim have_same_counts(report_of(text), report_of(blank))
@@ -338,7 +339,7 @@ pub proof fn a_line_starts_with_nothing(
 ) {
   require text == before + start + after, starred == before + "*" + after
   require is_in_text(before, brackets), is_line_blank(before, before.size)
-  require if is_quote(start) {
+  require if is_quotation_prefix(start) {
     next_ink(after, 0) is not '\n' | '>'
   } else {
     is_after_note(before)
@@ -467,7 +468,7 @@ pub proof fn the_conditions_can_be_met(before: Str) {
   claim is_spacing_tag("</Br>", 0) and not is_spacing_tag("<pre>", 0)
   claim gives_tag_up("<i\n\n", 0, 3) and gives_tag_up("<i<", 0, 2)
   claim gives_tag_up("<i\n# >", 0, 5) and gives_tag_up("# <i\n", 2, 4)
-  claim is_quote("> >") and is_after_note("[^1]:\n\n") and is_in_text("[^1]:\n\n", 0)
+  claim is_quotation_prefix("> >") and is_after_note("[^1]:\n\n") and is_in_text("[^1]:\n\n", 0)
   claim gives_comment_up("<!--<!--", 7)
   claim can_have_label("") and can_have_label("a") and is_label("[^1]", 0, 3)
   claim has_settings("---\n...", 3, 7) and closes_front_matter("---\n...", 7)

@@ -50,7 +50,7 @@ pub spec fn lacks_title(before: [u8]) -> Bool {
 pub spec fn is_after_note(before: [u8]) -> Bool { state_at(before, before.size).margin is not none }
 
 // Whether these bytes are a > and any more of those and spaces.
-pub spec fn is_quote(signs: [u8]) -> Bool {
+pub spec fn is_quotation_prefix(signs: [u8]) -> Bool {
   byte_in(signs, 0) == '>' and every byte in signs { byte is '>' | ' ' }
 }
 
@@ -59,7 +59,7 @@ pub spec fn is_quote(signs: [u8]) -> Bool {
 pub spec fn is_line_at_stake(before: [u8], after: [u8]) -> Bool {
   (state, next) = (state_at(before, before.size), next_ink(after, 0))
   (lacks_title(before) and next is '\n' | '#')
-    or (state.phase is :quote and next is '\n' | '>')
+    or (state.phase is :quotation and next is '\n' | '>')
     or (is_after_note(before) and next is '\n' | '<')
 }
 

@@ -4,7 +4,7 @@ part proofs/window
 
 import masks
 import ./bits { Bits, Block, Boundary, Offset, block_count, block_size, holds, window_size }
-import ./flags { Flags, flags_at, is_break, is_ink, is_sign, is_printed, is_spacing }
+import ./flags { Flags, flags_at, is_break, is_ink, is_sign, is_printed, is_white_space }
 import ./symbols { Lines, byte_in, is_byte_order_mark, is_other_space }
 
 // A block, and the two bytes after it that may belong to its last character.

@@ -108,12 +108,12 @@ pub fn wrapped_novel(size: Size = book_size) -> Text {
 // The wrapped novel, with one paragraph in each so many set as a block quotation. Where two of
 // those meet, the line between them has a > too.
 pub fn quoted_novel(one_in: Int, size: Size = book_size) -> Text {
-  var text = "", rng = random.new(3), was_quoted = false
+  var text = "", rng = random.new(3), was_quotation = false
   for paragraph in wrapped_novel(size).split_text("\r\n\r\n") {
-    is_quoted = rng.below(one_in) == 0 and not paragraph.starts_with("#")
-    text.add(if was_quoted and is_quoted { "\r\n>\r\n" } else { "\r\n\r\n" })
-    text.add(if is_quoted { "> " + paragraph.replace("\n", "\n> ") } else { paragraph })
-    was_quoted = is_quoted
+    is_quotation = rng.below(one_in) == 0 and not paragraph.starts_with("#")
+    text.add(if was_quotation and is_quotation { "\r\n>\r\n" } else { "\r\n\r\n" })
+    text.add(if is_quotation { "> " + paragraph.replace("\n", "\n> ") } else { paragraph })
+    was_quotation = is_quotation
   }
 
   text

@@ -29,7 +29,7 @@ pub spec fn bare(state: State) -> State {
     :dashes(_, count) => :dashes(nowhere, count)
     :spaced_dashes(_) => :spaced_dashes(nowhere)
     :front_matter(_, fence) => :front_matter(nowhere, fence)
-    :text | :bracket | :backslash | :command | :quote | :square(_) | :top => state.phase
+    :text | :bracket | :backslash | :command | :quotation | :square(_) | :top => state.phase
   }
 
   State {

@@ -35,7 +35,11 @@ pub proof fn comment_is_passed(text: [u8], opener: Int, close: Int) {
 // tag does, unless it's in a margin.
 proof fn markup_is_left(state: State) {
   require state.is_sound(), lines.fits_its_line(state), not state.lines.is_blank, can_open(state)
-  require state.phase is :text | :quote | :spaced_hashes(_, _) | :dashes(_, _) | :spaced_dashes(_)
+  require state.phase is :text
+    | :quotation
+    | :spaced_hashes(_, _)
+    | :dashes(_, _)
+    | :spaced_dashes(_)
 
   claim will_resume(state, 'a') or state.resumed() == released(state)
   claim state.in_margin('<', '<').titled('<').settled()

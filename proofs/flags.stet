@@ -13,7 +13,7 @@ pub spec fn is_printed(text: [u8], at: Int) -> Bool {
 }
 
 // This includes the CR of a CR LF, which has no symbol.
-pub spec fn is_spacing(text: [u8], at: Int) -> Bool {
+pub spec fn is_white_space(text: [u8], at: Int) -> Bool {
   symbol_in(text, at) is some(' ' | '\n') or byte_in(text, at) == '\r'
 }
 
@@ -64,11 +64,11 @@ pub spec fn Flags.are_nearly_right(self, text: [u8], at: Int) -> Bool {
   is_space = is_other_space(first, second, third)
   is_printed(text, at)
       == (holds(@printed, at) and not is_space and not is_byte_order_mark(first, second, third))
-    and is_spacing(text, at) == (holds(@spaces, at) or is_space)
+    and is_white_space(text, at) == (holds(@spaces, at) or is_space)
     and is_break(text, at) == (@is_line_feed(at) or (first == '\r' and second != '\n'))
     and is_sign(first) == (holds(@major, at) and holds(@minor, at))
     and is_ink(text, at)
-      == (is_printed(text, at) or (holds(@major, at) and not is_spacing(text, at)))
+      == (is_printed(text, at) or (holds(@major, at) and not is_white_space(text, at)))
 }
 
 pub spec fn needs_correcting(text: [u8], at: Int) -> Bool {

@@ -38,7 +38,7 @@ pub spec fn fits_last_symbol(state: State, last: u8) -> Bool {
     :tag(_, :equals, _) => last is '=' | ' ' | '\n'
     :tag(_, :bang, _) | :comment(_, :bang) => last == '!'
     :tag(_, :bang_dash, _) | :comment(_, :dash | :two_dashes | :bang_dash) => last == '-'
-    :quote => last is '>' | ' ' and not state.lines.is_blank
+    :quotation => last is '>' | ' ' and not state.lines.is_blank
     :square(_) => last == '['
     :label(_, _, _) => model.fits_label(last)
     :label_end(_, _, _) => last == ']'

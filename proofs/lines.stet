@@ -10,7 +10,7 @@ import ./places { reads_on, state_at }
 pub spec fn will_resume(state: State, next: u8) -> Bool {
   next != '\n' and not state.lines.is_blank and match state.phase {
     :spaced_hashes(_, _) => next != '#' and state.footnote is none
-    :quote => next != '>'
+    :quotation => next != '>'
     :text => state.margin is not none and next != '<'
     else => false
   }
@@ -23,7 +23,7 @@ pub spec fn fits_its_line(state: State) -> Bool {
       or (state.phase is :text and state.lines.is_blank))
     and match state.phase {
       :text => not state.lines.is_blank or state.spaced() == state
-      :quote | :dashes(_, _) | :spaced_dashes(_) =>
+      :quotation | :dashes(_, _) | :spaced_dashes(_) =>
         not state.lines.is_blank and state.spaced() == state
       :top | :front_matter(_, _) => state.spaced() == state
       :target(_, _, _) | :tag(_, _, _) | :comment(_, _) | :stopped(_, _) => true

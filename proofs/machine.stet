@@ -61,7 +61,7 @@ pub spec fn Machine.phase(self) -> Phase {
     :tag(part, lead) => :tag(@opened.spot(), part, lead)
     :comment(part) => :comment(@opened.spot(), part)
     :stopped(opening) => :stopped(opening.markup, opening.place.spot())
-    :quote => :quote
+    :quotation => :quotation
     :square(is_first) => :square(is_first)
     :square_caret(is_first) => :square_caret(@opened.spot(), is_first)
     :label(is_first, size) => :label(is_first, @opened.offset + 1, size)

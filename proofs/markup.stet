@@ -183,12 +183,14 @@ spec fn Run.has_passed(self, was: Run, piece: Piece, at: Int) -> Bool {
 // Whether an offset is hidden, if it's in the piece that starts at `start`.
 spec fn is_hidden(piece: Piece, start: Int, at: Int) -> Bool {
   piece is :target | :comment | :command
-    or (piece is :tag | :spacing_tag | :quote | :blank_quote and at > start)
+    or (piece is :tag | :spacing_tag | :quotation | :blank_quotation and at > start)
 }
 
-spec fn is_space(piece: Piece) -> Bool { piece is :footnote_start | :spacing_tag | :blank_quote }
+spec fn adds_space(piece: Piece) -> Bool {
+  piece is :footnote_start | :spacing_tag | :blank_quotation
+}
 
-spec fn is_printed(piece: Piece) -> Bool {
+spec fn adds_character(piece: Piece) -> Bool {
   piece is :right_bracket | :escaped_character | :printed_sign
 }
 
@@ -207,10 +209,10 @@ spec fn Layout.has_passed(self, was: Layout, piece: Piece, at: Int, after: Int) 
 spec fn have_passed(sets: Sets, was: Sets, piece: Piece, at: Int, after: Int) -> Bool {
   every k in 0..window_size {
     holds(sets.paragraph_ends, k)
-        == (holds(was.paragraph_ends, k) or (k == at and piece is :blank_quote))
+        == (holds(was.paragraph_ends, k) or (k == at and piece is :blank_quotation))
       and holds(sets.printed, k)
-        == (holds(was.printed, k) or (k == after - 1 and is_printed(piece)))
-      and holds(sets.spaces, k) == (holds(was.spaces, k) or (k == at and is_space(piece)))
+        == (holds(was.printed, k) or (k == after - 1 and adds_character(piece)))
+      and holds(sets.spaces, k) == (holds(was.spaces, k) or (k == at and adds_space(piece)))
   }
 }
 
@@ -220,14 +222,14 @@ spec data Progress { run: Run, sets: Sets, layout: Layout }
 proof fn piece_is_counted(setting: Setting, was: Progress, now: Progress, at: Int, after: Int) {
   spec bytes = setting.page.bytes
   spec piece =
-    piece_at(bytes, at, was.run.is_in_footnote, was.run.brackets, setting.page.is_quote(at))
+    piece_at(bytes, at, was.run.is_in_footnote, was.run.brackets, setting.page.starts_quotation(at))
 
   require setting.has_sets(was.sets, at), was.layout.is_open_from(at, was.run.is_in_footnote)
   require setting.is_counted(was.run, was.sets, was.layout, at)
   require setting.page.has_piece(piece, at, after), after <= setting.size
   require is_sign(bytes[at]), not (bytes[at] == '#' and setting.page.lines(at).is_blank)
   require not (was.run.is_in_note and piece is :footnote_start)
-  require if piece is :blank_quote { not was.run.has_something_open() }
+  require if piece is :blank_quotation { not was.run.has_something_open() }
   require now.run.has_passed(was.run, piece, at),
     now.layout.has_passed(was.layout, piece, at, after)
   require have_passed(now.sets, was.sets, piece, at, after)
@@ -236,11 +238,11 @@ proof fn piece_is_counted(setting: Setting, was: Progress, now: Progress, at: In
   claim setting.is_counted(now.run, now.sets, now.layout, after)
 
   one = if piece is :escaped_character { at + 1 } else { at }
-  kind: Kind = if is_printed(piece) {
+  kind: Kind = if adds_character(piece) {
     :printed
-  } else if piece is :blank_quote {
+  } else if piece is :blank_quotation {
     :paragraph_end
-  } else if is_space(piece) {
+  } else if adds_space(piece) {
     :space
   } else {
     :skipped

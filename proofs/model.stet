@@ -40,14 +40,14 @@ pub spec fn State.is_sound(self) -> Bool {
       :label_end(_, _, _) => @footnote is none
       :dashes(opened, count) => opened.is_by(line) and 1 <= count <= 3
       :spaced_dashes(opened) | :front_matter(opened, _) => opened.is_by(line)
-      :text | :quote | :bracket | :backslash | :command | :square(_) | :top => true
+      :text | :quotation | :bracket | :backslash | :command | :square(_) | :top => true
     })
     and (if @margin is not none {
       @note is not none
         and @brackets == 0
         and @gap is :paragraph
         and @phase is :text
-          | :quote
+          | :quotation
           | :angle(_)
           | :tag(_, :bang | :bang_dash, _)
           | :comment(_, _)

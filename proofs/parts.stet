@@ -25,7 +25,7 @@ spec fn renumbered_phase(phase: Phase, lines_before: Int) -> Phase {
       | :bracket
       | :backslash
       | :command
-      | :quote
+      | :quotation
       | :square(_)
       | :label(_, _, _)
       | :label_end(_, _, _) => phase

@@ -1,7 +1,7 @@
 // Says what the model makes of prose, and of each usual piece of markup when it's taken whole.
 // There are no sets of bits here, only the text.
 
-import ../flags { is_sign, is_printed, is_spacing }
+import ../flags { is_sign, is_printed, is_white_space }
 import ../model { Footnote, Phase, Spot, State }
 import ../symbols { Lines, byte_in, symbol_in }
 import ../terms { is_spacing_tag, open_quote, opens_tag }
@@ -17,7 +17,7 @@ pub spec fn Page.spot(self, at: Int) -> Spot {
   Spot { line: @lines(at).number, offset: @origin + at }
 }
 
-pub spec fn Page.is_quote(self, at: Int) -> Bool {
+pub spec fn Page.starts_quotation(self, at: Int) -> Bool {
   byte_in(@bytes, at) == '>' and @lines(at).is_blank
 }
 
@@ -59,7 +59,7 @@ proof fn byte_is_read(page: Page, state: State, at: Int) {
 pub spec fn Page.past_prose(self, state: State, at: Int) -> State {
   counted = if ends_paragraph(@bytes, @first, at) {
     state.past_paragraph()
-  } else if is_spacing(@bytes, at) {
+  } else if is_white_space(@bytes, at) {
     state.spaced()
   } else if is_printed(@bytes, at) {
     state.printed()
@@ -101,9 +101,9 @@ pub spec type Piece =
   | tag
   | spacing_tag
   | comment
-  | quote           // The > signs that a line starts with, if it has more
-  | blank_quote     // Or if it hasn't
-  | lone_backslash  // Before white space
+  | quotation        // The > signs that a line starts with, if it has more
+  | blank_quotation  // Or if it hasn't
+  | lone_backslash   // Before white space
   | escaped_character
   | command
   | printed_sign
@@ -113,10 +113,14 @@ pub spec fn piece_at(
   at: Int,
   is_in_footnote: Bool,
   brackets: Int,
-  is_quote: Bool,
+  starts_quotation: Bool,
 ) -> Piece {
-  if is_quote {
-    return if byte_in(bytes, quote_end(bytes, at)) is '\r' | '\n' { :blank_quote } else { :quote }
+  if starts_quotation {
+    return if byte_in(bytes, quotation_signs_end(bytes, at)) is '\r' | '\n' {
+      :blank_quotation
+    } else {
+      :quotation
+    }
   }
 
   follower = byte_in(bytes, at + 1)
@@ -131,7 +135,7 @@ pub spec fn piece_at(
       :tag
     }
     '<' if follower == '!' => :comment
-    '\\' if is_spacing(bytes, at + 1) => :lone_backslash
+    '\\' if is_white_space(bytes, at + 1) => :lone_backslash
     '\\' => if follower.is_letter() { :command } else { :escaped_character }
     else => :printed_sign
   }
@@ -148,9 +152,10 @@ pub spec fn Page.has_piece(self, piece: Piece, at: Int, after: Int) -> Bool {
     :target => closes_target(@bytes, at + 2, after - 1)
     :tag | :spacing_tag => closes_tag(@bytes, at + 2, after - 1)
     :comment => closes_comment(@bytes, at, after - 1)
-    :quote => are_quotation_signs(@bytes, at, after)
+    :quotation => are_quotation_signs(@bytes, at, after)
       and symbol_in(@bytes, after) is not none | some(' ' | '\n' | '>')
-    :blank_quote => are_quotation_signs(@bytes, at, after) and byte_in(@bytes, after) is '\r' | '\n'
+    :blank_quotation =>
+      are_quotation_signs(@bytes, at, after) and byte_in(@bytes, after) is '\r' | '\n'
     :command => at + 1 < after
       and are_letters(@bytes, at + 1, after)
       and not byte_in(@bytes, after).is_letter()
@@ -171,10 +176,14 @@ pub spec fn are_quotation_signs(bytes: [u8], start: Int, end: Int) -> Bool {
   every at in start..end { byte_in(bytes, at) is '>' | ' ' }
 }
 
-pub spec fn quote_end(bytes: [u8], at: Int) -> Int {
+pub spec fn quotation_signs_end(bytes: [u8], at: Int) -> Int {
   decreases bytes.size - at
 
-  if at < bytes.size and byte_in(bytes, at) is '>' | ' ' { quote_end(bytes, at + 1) } else { at }
+  if at < bytes.size and byte_in(bytes, at) is '>' | ' ' {
+    quotation_signs_end(bytes, at + 1)
+  } else {
+    at
+  }
 }
 
 pub spec fn has_neither(bytes: [u8], start: Int, end: Int, one: u8, other: u8) -> Bool {
@@ -224,8 +233,8 @@ pub spec fn Page.past_piece(self, state: State, piece: Piece, at: Int, after: In
     :right_bracket => state.with_brackets(-1).printed()
     :target => state.with_characters(-1).with_brackets(-1)
     :spacing_tag => state.spaced()
-    :blank_quote => state.past_paragraph()
-    :tag | :comment | :quote | :lone_backslash | :command => state
+    :blank_quotation => state.past_paragraph()
+    :tag | :comment | :quotation | :lone_backslash | :command => state
     :escaped_character | :printed_sign => state.printed()
   }
 
@@ -239,11 +248,11 @@ pub proof fn piece_is_read(page: Page, state: State, piece: Piece, at: Int, afte
     at,
     state.footnote is not none,
     state.open_brackets(),
-    page.is_quote(at),
+    page.starts_quotation(at),
   )
   require is_sign(page.bytes[at]), not (page.bytes[at] == '#' and state.lines.is_blank)
   require state.note is none or piece is not :footnote_start
-  require if piece is :blank_quote { state.footnote is none and state.note is none }
+  require if piece is :blank_quotation { state.footnote is none and state.note is none }
   claim page.leads(state, at, page.past_piece(state, piece, at, after), after)
 
   first = page.next(state, at)
@@ -266,9 +275,9 @@ pub proof fn piece_is_read(page: Page, state: State, piece: Piece, at: Int, afte
     prove page.next(page.moved(second, after - 1), after - 1) == last
   } else if piece is :tag | :spacing_tag {
     tag_is_read(page, state, at, after - 1)
-  } else if piece is :quote | :blank_quote {
-    quote_is_skipped(page, first, at + 1, after)
-    quote_is_settled(page, page.moved(first, after), after)
+  } else if piece is :quotation | :blank_quotation {
+    quotation_is_skipped(page, first, at + 1, after)
+    quotation_is_settled(page, page.moved(first, after), after)
   } else if piece is :comment {
     comment_is_read(page, state, at, after - 1)
   } else {
@@ -296,21 +305,24 @@ proof fn sign_is_settled(page: Page, state: State, at: Int) {
   }
 }
 
-proof fn quote_is_skipped(page: Page, state: State, start: Int, end: Int) {
-  require state.is_sound(), state.phase is :quote, state.margin is none
+proof fn quotation_is_skipped(page: Page, state: State, start: Int, end: Int) {
+  require state.is_sound(), state.phase is :quotation, state.margin is none
   require state.lines == page.lines(start), not state.lines.is_blank
   require 0 <= start <= end <= page.bytes.size, are_quotation_signs(page.bytes, start, end)
   claim page.leads(state, start, state, end) and page.lines(end) == state.lines
   decreases end - start
 
-  if start < end { quote_is_skipped(page, state, start, end - 1) }
+  if start < end { quotation_is_skipped(page, state, start, end - 1) }
 }
 
 // A blank line's paragraph can be ended before its line ending, which then adds nothing.
-proof fn quote_is_settled(page: Page, state: State, at: Int) {
+proof fn quotation_is_settled(page: Page, state: State, at: Int) {
   spec text = state.in_phase(:text)
 
-  require state.is_sound(), state.phase is :quote, state.margin is none, 0 <= at < page.bytes.size
+  require state.is_sound(),
+    state.phase is :quotation,
+    state.margin is none,
+    0 <= at < page.bytes.size
   require not state.is_in_heading, not state.lines.is_blank
 
   claim if symbol_in(page.bytes, at) is not none | some(' ' | '\n' | '>') {

@@ -173,7 +173,7 @@ spec fn has_right_places(text: [u8], state: State, at: Int) -> Bool {
       | :bracket
       | :backslash
       | :command
-      | :quote
+      | :quotation
       | :square(_)
       | :label(_, _, _)
       | :label_end(_, _, _) => true

@@ -32,10 +32,10 @@ pub spec fn has_characters(
   size: Int,
 ) -> Bool {
   (every at in from..size {
-    holds(printed, at) == is_printed(bytes, at) and holds(spaces, at) == is_spacing(bytes, at)
+    holds(printed, at) == is_printed(bytes, at) and holds(spaces, at) == is_white_space(bytes, at)
   })
     and every at in 0..size {
-      if is_spacing(bytes, at) { holds(spaces, at) }
+      if is_white_space(bytes, at) { holds(spaces, at) }
     }
     and every at in 0..size { not (holds(printed, at) and holds(spaces, at)) }
 }
@@ -104,7 +104,7 @@ pub proof fn sign_is_in_order(signs: [u16], bytes: [u8], size: Int, index: Int, 
 // Whether the sets of the first `size` bytes are right, and the rest are empty.
 spec fn Window.is_right_at(self, bytes: [u8], size: Int, at: Int) -> Bool {
   holds(@flags.printed, at) == (at < size and is_printed(bytes, at))
-    and holds(@flags.spaces, at) == (at < size and is_spacing(bytes, at))
+    and holds(@flags.spaces, at) == (at < size and is_white_space(bytes, at))
     and holds(@breaks, at) == (at < size and is_break(bytes, at))
 }
 
@@ -116,7 +116,7 @@ spec fn Window.is_nearly_right_at(self, bytes: [u8], at: Int) -> Bool {
       == (holds(@flags.printed, at)
         and not is_space
         and not is_byte_order_mark(first, second, third))
-    and is_spacing(bytes, at) == (holds(@flags.spaces, at) or is_space)
+    and is_white_space(bytes, at) == (holds(@flags.spaces, at) or is_space)
     and is_break(bytes, at) == (holds(@breaks, at) or (first == '\r' and second != '\n'))
 }
 
@@ -125,7 +125,7 @@ spec fn has_signs_and_ink(major: [u64], minor: [u64], bytes: [u8], size: Int) ->
     (holds(major, at) and holds(minor, at)) == (at < size and is_sign(byte_in(bytes, at)))
       and (at < size and is_ink(bytes, at))
         == (at < size and is_printed(bytes, at)
-          or holds(major, at) and not (at < size and is_spacing(bytes, at)))
+          or holds(major, at) and not (at < size and is_white_space(bytes, at)))
   }
 }
 
