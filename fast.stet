@@ -184,7 +184,7 @@ fn step_through(edit machine: Machine, text: [u8], start: Size, end: Size) {
 // Whether the machine is in the middle of a line of a comment, a tag, a target or front matter.
 inline fn is_in_hidden_text(machine: Machine) -> Bool {
   not machine.is_line_blank and match machine.mode {
-    :comment(:inside) | :target(_, :other) | :front_matter(:other) => true
+    :comment(:inside) | :target(_, :other) | :front_matter(:setting(:other)) => true
     :tag(part, :other) => part is :unquoted | :double_quoted | :single_quoted
     else => false
   }

@@ -1,6 +1,6 @@
 // The state machine that defines the markup. It reads one symbol at a time, and never looks ahead.
 
-part proofs/machine
+part machine/headings, proofs/machine
 
 import ./counts { Counts }
 import ./model { Entry, Outcome, Phase, Row, Spot, State, Stretch, Sums, max_size }
@@ -40,8 +40,7 @@ pub type Mode =
   | angle  // After a <, which may open a tag
   | bracket  // After a ] that ends a link's text if a ( comes next
   | caret  // After a ^, which may open a footnote
-  | hashes(Int)  // After this many # at the start of a line, which may begin a heading
-  | spaced_hashes(Hashes)  // After those and a space, which begin one if a title follows
+  | hashes(Hashes)  // After the # signs that start a line, which may begin a heading
   | quotation  // After a block quotation's >, on a line that has had only those and white space
   | backslash
   | command            // In the name of an escape sequence such as \newpage
@@ -62,20 +61,12 @@ pub type Mode =
   | spaced_dashes  // After --- and some white space
   | front_matter(Fence)
 
-// A line that has had only # signs and white space. `level` signs came before its first space, and
-// the rest are counted here until it's known whether they're in a title.
-pub data Hashes { level: Int, words: Int = 0, signs: Int = 0, is_in_word: Bool = false }
-
-// How much a line of front matter has had of a closing --- or ..., or `other` if it's a setting.
-// `hash` is after a # that may begin a chapter, and `spaced_hash` lacks only that chapter's title.
-pub type Fence = empty | dash | two_dashes | dot | two_dots | whole | hash | spaced_hash | other
+// How much a line of front matter has had of a closing --- or ..., until it's known to be a
+// setting.
+pub type Fence = empty | dash | two_dashes | dot | two_dots | whole | setting(Lead)
 
 // How many spaces a line has had, until it's known whether it starts with a tab or four spaces.
 pub type Margin = empty | one | two | three | indented | other
-
-// Whether a line of a tag or a target has had just the # that may begin a heading, or all of a
-// heading but its title.
-pub type Lead = hashes | spaced_hashes | other
 
 // A tag that has only had <! or <!- may yet turn out to be a comment. Its name is followed for as
 // long as it may be a spacing tag's. `equals` is after an = and any white space, outside quotes.
@@ -146,7 +137,9 @@ pub inline fn Machine.step(edit self, symbol: u8, byte: u8, offset: Size) {
   claim if was.note is some(note) {
     (@labels == was.labels and @section == was.section and @finished == was.finished)
       or (@labels == was.labels + [note]
-        and (was.margin is not none or was.mode is :spaced_hashes(_) | :label_end(true, _)))
+        and (was.margin is not none
+          or (was.mode is :hashes(hashes) and hashes.lead.is_spaced())
+          or was.mode is :label_end(true, _)))
   }
 
   // Nothing outside a footnote adds a footnote word to a section.
@@ -189,7 +182,7 @@ inline fn Machine.decide_line(edit self, symbol: u8, byte: u8) {
 
   if @margin is some(margin) {
     @read_margin(margin, symbol, byte)
-  } else if @mode is :spaced_hashes(hashes) and makes_title(symbol) {
+  } else if @mode is :hashes(hashes) and hashes.lead.begins_heading(symbol) {
     @begin_heading(hashes)
   }
 }
@@ -228,7 +221,6 @@ fn Machine.unclosed(self) -> Opening? {
       | :bracket
       | :caret
       | :hashes(_)
-      | :spaced_hashes(_)
       | :quotation
       | :backslash
       | :command
@@ -284,9 +276,7 @@ inline fn Machine.read_markup(edit self, symbol: u8, offset: Size) -> Bool {
       @print()  // A note has no marks, so that was a link's text.
       @open(:target(0, :other), offset)
     }
-    :hashes(level) if symbol == '#' => @mode = :hashes(level + 1)
-    :hashes(level) if symbol == ' ' => @mode = :spaced_hashes(Hashes { level })
-    :spaced_hashes(hashes) if symbol is '#' | ' ' => @mode = :spaced_hashes(hashes.after(symbol))
+    :hashes(hashes) => return @read_hashes(hashes, symbol)
     :quotation if symbol is '>' | ' ' => {}
     :quotation if symbol == '\n' => {
       @mode = :text
@@ -380,30 +370,6 @@ pub fn Machine.leave_margin(edit self) {
   if @margin.take() is not none | some(:indented) { @end_note() }
 }
 
-// A line of nothing but # signs and white space is a scene break, and not a heading.
-inline fn makes_title(symbol: u8) -> Bool { symbol is not '#' | ' ' | '\n' }
-
-fn Hashes.after(self, symbol: u8) -> Hashes {
-  if symbol == ' ' { return Hashes { ..self, is_in_word: false } }
-  Hashes { ..self, words: @words + Int(not @is_in_word), signs: @signs + 1, is_in_word: true }
-}
-
-// A heading is a paragraph of its own, and one with a single # begins a chapter.
-fn Machine.begin_heading(edit self, hashes: Hashes) {
-  @mode = :text
-  @end_note()
-  @end_paragraph()
-  if @mode is :stopped(_) { return }
-
-  @is_in_heading = true
-  if hashes.level == 1 {
-    @finished.push(replace(edit @section, Section { heading: @opened }))
-  }
-
-  if hashes.words > 0 { @print_words(hashes.words, hashes.signs) }
-  if not hashes.is_in_word { @space() }
-}
-
 // Whether the line that's being read will end its paragraph, if it has no more in it.
 fn Machine.is_on_last_line(self) -> Bool {
   @is_line_blank or (@is_in_heading and @footnote is none)
@@ -411,15 +377,7 @@ fn Machine.is_on_last_line(self) -> Bool {
 
 // Whether a symbol in a tag or a target shows that its paragraph is over.
 fn Machine.leaves_paragraph(self, lead: Lead, symbol: u8) -> Bool {
-  (symbol == '\n' and @is_on_last_line()) or (lead is :spaced_hashes and makes_title(symbol))
-}
-
-fn Machine.lead_after(self, lead: Lead, symbol: u8) -> Lead {
-  match symbol {
-    '#' => if @is_line_blank { :hashes } else { lead }
-    ' ' if lead is not :other => :spaced_hashes
-    else => :other
-  }
+  (symbol == '\n' and @is_on_last_line()) or lead.begins_heading(symbol)
 }
 
 fn Machine.mode_in_target(self, depth: Int, lead: Lead, symbol: u8) -> Mode {
@@ -474,11 +432,9 @@ fn Machine.mode_in_comment(self, part: CommentPart, symbol: u8) -> Mode {
 // Front matter is given up at a chapter's heading. Otherwise some that lacked its closing line
 // would silently hide every chapter up to the next scene break.
 fn Machine.mode_in_front_matter(self, fence: Fence, symbol: u8) -> Mode {
+  lead: Lead = if fence is :setting(so_far) { so_far } else { :other }
   match (fence, symbol) {
-    (_, '#') if @is_line_blank => :front_matter(:hash)
-    (:hash, ' ') | (:spaced_hash, '#' | ' ') => :front_matter(:spaced_hash)
-    (:spaced_hash, _) if makes_title(symbol) =>
-      :stopped(Opening { markup: :front_matter, place: @opened })
+    _ if lead.begins_chapter(symbol) => :stopped(Opening { markup: :front_matter, place: @opened })
     (:whole, '\n') => :text
     (_, '\n') => :front_matter(:empty)
     (:empty, '-') => :front_matter(:dash)
@@ -486,7 +442,7 @@ fn Machine.mode_in_front_matter(self, fence: Fence, symbol: u8) -> Mode {
     (:empty, '.') => :front_matter(:dot)
     (:dot, '.') => :front_matter(:two_dots)
     (:two_dashes, '-') | (:two_dots, '.') | (:whole, ' ') => :front_matter(:whole)
-    else => :front_matter(:other)
+    else => :front_matter(:setting(@lead_after(lead, symbol)))
   }
 }
 
@@ -502,8 +458,8 @@ fn Machine.settle(edit self) {
     :square_caret(_) => @print_label(0)
     :label(_, size) => @print_label(size)
     :label_end(_, end) => if @note is none { @labels.push(@label(:mark, end)) } else { @print() }
-    :hashes(count) | :dashes(count) => @print_words(1, count)
-    :spaced_hashes(hashes) => @print_words(1 + hashes.words, hashes.level + hashes.signs)
+    :hashes(hashes) => @settle_hashes(hashes)
+    :dashes(count) => @print_words(1, count)
     :spaced_dashes => {
       @print_words(1, 3)
       @space()
@@ -540,7 +496,7 @@ fn Machine.read_text(edit self, symbol: u8, offset: Size) {
     '*' | '_' => {}
     '<' => @open(:angle, offset)
     '^' if @footnote is none and @note is none => @open(:caret, offset)
-    '#' if @is_line_blank => @open(:hashes(1), offset)
+    '#' if @is_line_blank => @open(:hashes(Hashes {}), offset)
     '>' if @is_line_blank => @mode = :quotation
     '\\' => @mode = :backslash
     '[' => @mode = :square(@is_line_blank)

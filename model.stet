@@ -5,7 +5,7 @@
 
 part proofs/model
 
-import ./machine { CommentPart, Fence, Gap, Lead, Margin, Markup, Role, TagPart }
+import ./machine { CommentPart, Gap, Margin, Markup, Role, TagPart }
 import ./names { Name }
 import ./symbols { Lines, byte_in, symbol_in }
 
@@ -21,6 +21,22 @@ pub spec data Outcome { sections: List<Stretch>, labels: List<Entry>, unclosed: 
 
 // This stands for a Hashes.
 pub spec data Row { level: Int, words: Int = 0, signs: Int = 0, is_in_word: Bool = false }
+
+// Whether a line of a tag or a target has had just the # signs that may begin a heading, or all of
+// a heading but its title.
+pub spec type Lead = hashes | spaced_hashes | other
+
+// How much a line of front matter has had of a closing --- or ..., or of a chapter's heading.
+pub spec type Fence =
+  | empty
+  | dash
+  | two_dashes
+  | dot
+  | two_dots
+  | whole
+  | hash
+  | spaced_hash
+  | other
 
 // A Mode, with the place where its markup opened.
 pub spec type Phase =

@@ -1,7 +1,6 @@
 // Follows the model through a manuscript's first line, and through its front matter.
 
-import ../machine { Fence }
-import ../model { Outcome, Spot, State, Stretch, outcome_of }
+import ../model { Fence, Outcome, Spot, State, Stretch, outcome_of }
 import ../symbols { Lines, byte_in, symbol_in }
 import ../terms {
   begins_chapter, closes_front_matter, follows_fence, follows_only, follows_one_hash,

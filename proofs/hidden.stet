@@ -1,7 +1,7 @@
 // Follows the model through a tag or a comment, from what the text says of it.
 
-import ../machine { CommentPart, Lead }
-import ../model { Spot, State, outcome_of }
+import ../machine { CommentPart }
+import ../model { Lead, Spot, State, outcome_of }
 import ../symbols { Lines, byte_in, symbol_in }
 import ../terms {
   dashes_in_a_row, ends_comment, ends_tag, follows_hashes, follows_opener, follows_spaced_hashes,

@@ -42,14 +42,38 @@ pub spec fn Tally.outcome(self) -> Outcome {
   }
 }
 
+// A tag or a target ends at any heading, so the model doesn't keep its level.
+spec fn Lead.in_model(self) -> model.Lead {
+  match self {
+    :hash | :hashes => :hashes
+    :spaced_hash | :spaced_hashes => :spaced_hashes
+    :other => :other
+  }
+}
+
+// Front matter ends only at a chapter's heading, so the model doesn't follow a subheading.
+spec fn Fence.in_model(self) -> model.Fence {
+  match self {
+    :empty => :empty
+    :dash => :dash
+    :two_dashes => :two_dashes
+    :dot => :dot
+    :two_dots => :two_dots
+    :whole => :whole
+    :setting(:hash) => :hash
+    :setting(:spaced_hash) => :spaced_hash
+    :setting(:hashes | :spaced_hashes | :other) => :other
+  }
+}
+
 pub spec fn Machine.phase(self) -> Phase {
   match @mode {
     :text => :text
     :angle => :angle(@opened.spot())
     :bracket => :bracket
     :caret => :caret(@opened.spot())
-    :hashes(count) => :hashes(@opened.spot(), count)
-    :spaced_hashes(hashes) => :spaced_hashes(@opened.spot(), Row {
+    :hashes(hashes) if not hashes.lead.is_spaced() => :hashes(@opened.spot(), hashes.level)
+    :hashes(hashes) => :spaced_hashes(@opened.spot(), Row {
       level: hashes.level,
       words: hashes.words,
       signs: hashes.signs,
@@ -57,8 +81,8 @@ pub spec fn Machine.phase(self) -> Phase {
     })
     :backslash => :backslash
     :command => :command
-    :target(depth, lead) => :target(@opened.spot(), depth, lead)
-    :tag(part, lead) => :tag(@opened.spot(), part, lead)
+    :target(depth, lead) => :target(@opened.spot(), depth, lead.in_model())
+    :tag(part, lead) => :tag(@opened.spot(), part, lead.in_model())
     :comment(part) => :comment(@opened.spot(), part)
     :stopped(opening) => :stopped(opening.markup, opening.place.spot())
     :quotation => :quotation
@@ -69,7 +93,7 @@ pub spec fn Machine.phase(self) -> Phase {
     :top => :top
     :dashes(count) => :dashes(@opened.spot(), count)
     :spaced_dashes => :spaced_dashes(@opened.spot())
-    :front_matter(fence) => :front_matter(@opened.spot(), fence)
+    :front_matter(fence) => :front_matter(@opened.spot(), fence.in_model())
   }
 }
 
