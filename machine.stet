@@ -1,6 +1,6 @@
 // The state machine that defines the markup. It reads one symbol at a time, and never looks ahead.
 
-part machine/headings, proofs/machine
+part machine/headings, machine/notes, proofs/machine
 
 import ./counts { Counts }
 import ./model { Entry, Outcome, Phase, Row, Spot, State, Stretch, Sums, max_size }
@@ -16,12 +16,6 @@ pub data Opening { markup: Markup, place: Place }
 
 // A chapter, or the text before the first one, which has no heading.
 pub data Section { heading: Place? = none, counts: Counts = Counts {} }
-
-pub type Role = mark | note
-
-// A mark or a labelled note: where its label's bytes are, and the index of the section that it
-// stands in. A note's words are kept here and not in that section, since they may be another's.
-pub data Label { role: Role, start: Int, end: Int, section: Int, words: Int = 0 }
 
 // What a scan of a whole manuscript finds.
 pub data Tally { sections: List<Section>, labels: List<Label>, unclosed: Opening? }
@@ -48,12 +42,7 @@ pub type Mode =
   | tag(TagPart, Lead)
   | comment(CommentPart)
   | stopped(Opening)  // This markup can no longer be closed, so the rest isn't counted
-
-  // These are the stages of a [^label]. The Bool says whether it's the first thing on its line.
-  | square(Bool)
-  | square_caret(Bool)
-  | label(Bool, Int)  // It has this many characters to print, if it turns out not to be a label
-  | label_end(Bool, Size)  // After the ] at this offset
+  | label(part: LabelPart, starts_line: Bool)  // After a [, which may open a [^label]
 
   // These are the stages of front matter, which only the manuscript's first line can open.
   | top            // Before the first symbol
@@ -64,9 +53,6 @@ pub type Mode =
 // How much a line of front matter has had of a closing --- or ..., until it's known to be a
 // setting.
 pub type Fence = empty | dash | two_dashes | dot | two_dots | whole | setting(Lead)
-
-// How many spaces a line has had, until it's known whether it starts with a tab or four spaces.
-pub type Margin = empty | one | two | three | indented | other
 
 // A tag that has only had <! or <!- may yet turn out to be a comment. Its name is followed for as
 // long as it may be a spacing tag's. `equals` is after an = and any white space, outside quotes.
@@ -139,7 +125,7 @@ pub inline fn Machine.step(edit self, symbol: u8, byte: u8, offset: Size) {
       or (@labels == was.labels + [note]
         and (was.margin is not none
           or (was.mode is :hashes(hashes) and hashes.lead.is_spaced())
-          or was.mode is :label_end(true, _)))
+          or was.mode is :label(:closed(_), true)))
   }
 
   // Nothing outside a footnote adds a footnote word to a section.
@@ -224,10 +210,7 @@ fn Machine.unclosed(self) -> Opening? {
       | :quotation
       | :backslash
       | :command
-      | :square(_)
-      | :square_caret(_)
       | :label(_, _)
-      | :label_end(_, _)
       | :top
       | :dashes(_)
       | :spaced_dashes =>
@@ -259,23 +242,10 @@ inline fn Machine.read_markup(edit self, symbol: u8, offset: Size) -> Bool {
     }
     :bracket if symbol == '(' => {
       @add(characters: -1)  // The link's [ isn't printed after all.
-      @open(:target(0, :other), offset)
+      @begin_target(offset)
     }
     :caret if symbol == '[' => @begin_footnote()
-    :square(is_first) if symbol == '^' and @footnote is none and (is_first or @note is none) =>
-      @open(:square_caret(is_first), offset)
-    :square_caret(_) if symbol == '[' and @note is none => {
-      @open_bracket()
-      @begin_footnote()
-    }
-    :square_caret(is_first) if is_in_label(symbol) => @mode = in_label(is_first, 0, symbol)
-    :label(is_first, size) if is_in_label(symbol) => @mode = in_label(is_first, size, symbol)
-    :label(is_first, _) if symbol == ']' => @mode = :label_end(is_first, offset)
-    :label_end(true, end) if symbol == ':' => @begin_note(end)
-    :label_end(_, _) if symbol == '(' and @note is not none => {
-      @print()  // A note has no marks, so that was a link's text.
-      @open(:target(0, :other), offset)
-    }
+    :label(part, starts_line) => return @read_label(part, starts_line, symbol, offset)
     :hashes(hashes) => return @read_hashes(hashes, symbol)
     :quotation if symbol is '>' | ' ' => {}
     :quotation if symbol == '\n' => {
@@ -306,13 +276,7 @@ fn Machine.open(edit self, mode: Mode, offset: Size) {
   @opened = Place { line: @line, offset }
 }
 
-inline fn is_in_label(symbol: u8) -> Bool {
-  symbol is not ' ' | '\n' | '[' | ']' | '^' | '<' | '\\'
-}
-
-fn in_label(is_first: Bool, size: Int, symbol: u8) -> Mode {
-  :label(is_first, size + Int(symbol is not '*' | '_'))
-}
+fn Machine.begin_target(edit self, offset: Size) { @open(:target(0, :other), offset) }
 
 // A [ may begin a link whose text prints nothing, so it doesn't begin a word.
 fn Machine.open_bracket(edit self) {
@@ -324,50 +288,6 @@ fn Machine.begin_footnote(edit self) {
   @footnote = Footnote { opened: @opened, body: @flow }
   @flow = Flow {}
   @mode = :text
-}
-
-// The label that has just been read, whose ] is at `end`.
-fn Machine.label(self, role: Role, end: Size) -> Label {
-  Label { role, start: @opened.offset + 1, end, section: @finished.size }
-}
-
-fn Machine.begin_note(edit self, end: Size) {
-  @mode = :text
-  @end_note()
-  @end_paragraph()
-  @note = @label(:note, end)
-}
-
-fn Machine.end_note(edit self) {
-  if @note.take() is some(note) { @labels.push(note) }
-}
-
-// Passes over the blank lines and the comments after a note's paragraph, up to the symbol that
-// decides whether the note goes on. A line that begins in a comment keeps the margin as it was.
-fn Machine.read_margin(edit self, margin: Margin, symbol: u8, byte: u8) {
-  match (@mode, symbol) {
-    (:text, '\n') => @margin = Margin.empty
-    (:text, ' ' | '<') => @margin = in_margin(margin, byte)
-    (:text, '>') if @is_line_blank => @margin = in_margin(margin, byte)
-    (:quotation, ' ' | '\n' | '>') => {}
-    (:angle, '!') | (:tag(:bang | :bang_dash, _), '-') | (:comment(_), _) => {}
-    else => @leave_margin()
-  }
-}
-
-table in_margin(margin: Margin, byte: u8) -> Margin {
-  :empty    | '\t' => :indented
-  :empty    | ' '  => :one
-  :one      | ' '  => :two
-  :two      | ' '  => :three
-  :three    | ' '  => :indented
-  :indented | _    => :indented
-  _         | _    => :other
-}
-
-// The note goes on only if the line is indented.
-pub fn Machine.leave_margin(edit self) {
-  if @margin.take() is not none | some(:indented) { @end_note() }
 }
 
 // Whether the line that's being read will end its paragraph, if it has no more in it.
@@ -454,10 +374,7 @@ fn Machine.settle(edit self) {
 
   match @mode {
     :angle | :bracket | :caret => @print()
-    :square(_) => @open_bracket()
-    :square_caret(_) => @print_label(0)
-    :label(_, size) => @print_label(size)
-    :label_end(_, end) => if @note is none { @labels.push(@label(:mark, end)) } else { @print() }
+    :label(part, _) => @settle_label(part)
     :hashes(hashes) => @settle_hashes(hashes)
     :dashes(count) => @print_words(1, count)
     :spaced_dashes => {
@@ -477,13 +394,6 @@ fn Machine.print_words(edit self, words: Int, characters: Int) {
   @add(words: words - 1, spaces: words - 1, characters: characters - 1)
 }
 
-// Prints a [^ and this many more characters.
-fn Machine.print_label(edit self, size: Int) {
-  @open_bracket()
-  @print()
-  @add(characters: size)
-}
-
 fn Machine.read_text(edit self, symbol: u8, offset: Size) {
   proved require @is_sound(max_size), @mode is :text
   claim @state() == (old self).state().in_text(symbol, Spot { line: old @line, offset })
@@ -499,7 +409,7 @@ fn Machine.read_text(edit self, symbol: u8, offset: Size) {
     '#' if @is_line_blank => @open(:hashes(Hashes {}), offset)
     '>' if @is_line_blank => @mode = :quotation
     '\\' => @mode = :backslash
-    '[' => @mode = :square(@is_line_blank)
+    '[' => @mode = :label(:square, starts_line: @is_line_blank)
     ']' if @flow.brackets > 0 => {
       @flow.brackets -= 1
       @mode = :bracket
@@ -519,7 +429,7 @@ fn Machine.end_paragraph(edit self) {
   } else {
     @flow = Flow {}
     @is_in_heading = false
-    if @note is not none { @margin = Margin.empty }
+    @begin_margin()
   }
 }
 

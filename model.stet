@@ -53,10 +53,10 @@ pub spec type Phase =
   | tag(Spot, TagPart, Lead)
   | comment(Spot, CommentPart)
   | stopped(Markup, Spot)
-  | square(Bool)
-  | square_caret(Spot, Bool)
-  | label(Bool, Int, Int)      // With the label's start, and how many characters it has
-  | label_end(Bool, Int, Int)  // With its start and its end
+  | square(starts_line: Bool)
+  | square_caret(opened: Spot, starts_line: Bool)
+  | label(starts_line: Bool, start: Int, characters: Int)
+  | label_end(starts_line: Bool, start: Int, end: Int)
   | top
   | dashes(Spot, Int)
   | spaced_dashes(Spot)
@@ -175,11 +175,11 @@ pub spec fn State.continues(self, symbol: u8) -> Bool {
     :command => symbol.is_letter()
     :target(_, _, _) | :tag(_, _, _) | :comment(_, _) | :stopped(_, _) => true
     :quotation => symbol is ' ' | '\n' | '>'
-    :square(is_first) => symbol == '^' and @footnote is none and (is_first or @note is none)
+    :square(starts_line) => symbol == '^' and @footnote is none and (starts_line or @note is none)
     :square_caret(_, _) => fits_label(symbol) or (symbol == '[' and @note is none)
     :label(_, _, _) => fits_label(symbol) or symbol == ']'
-    :label_end(is_first, _, _) =>
-      (symbol == ':' and is_first) or (symbol == '(' and @note is not none)
+    :label_end(starts_line, _, _) =>
+      (symbol == ':' and starts_line) or (symbol == '(' and @note is not none)
     :top => symbol == '-'
     :dashes(_, count) => if count < 3 { symbol == '-' } else { count == 3 and symbol is ' ' | '\n' }
     :spaced_dashes(_) => symbol is ' ' | '\n'
@@ -210,18 +210,18 @@ pub spec fn State.in_markup(self, symbol: u8, here: Spot) -> State {
       .in_phase(in_tag(opened, part, symbol, @lead_past(lead, symbol)))
     :comment(opened, part) => @in_phase(in_comment(opened, part, symbol))
     :quotation => if symbol == '\n' { @in_phase(:text).past_paragraph() } else { self }
-    :square(is_first) => @in_phase(:square_caret(here, is_first))
+    :square(starts_line) => @in_phase(:square_caret(here, starts_line))
     :square_caret(opened, _) if symbol == '[' => State {
       ..@bracketed(),
       phase: :text,
       footnote: Footnote { opened },
     }
-    :square_caret(opened, is_first) =>
-      @in_phase(:label(is_first, opened.offset + 1, Int(symbol is not '*' | '_')))
-    :label(is_first, start, _) if symbol == ']' =>
-      @in_phase(:label_end(is_first, start, here.offset))
-    :label(is_first, start, size) =>
-      @in_phase(:label(is_first, start, size + Int(symbol is not '*' | '_')))
+    :square_caret(opened, starts_line) =>
+      @in_phase(:label(starts_line, opened.offset + 1, Int(symbol is not '*' | '_')))
+    :label(starts_line, start, _) if symbol == ']' =>
+      @in_phase(:label_end(starts_line, start, here.offset))
+    :label(starts_line, start, size) =>
+      @in_phase(:label(starts_line, start, size + Int(symbol is not '*' | '_')))
     :label_end(_, _, _) if symbol == '(' => @printed().in_phase(:target(here, 0, :other))
     :label_end(_, start, end) => State {
       ..@in_phase(:text).past_note().past_paragraph(),

@@ -23,9 +23,9 @@ pub spec fn bare(state: State) -> State {
     :tag(_, part, lead) => :tag(nowhere, part, lead)
     :comment(_, part) => :comment(nowhere, part)
     :stopped(markup, _) => :stopped(markup, nowhere)
-    :square_caret(_, is_first) => :square_caret(nowhere, is_first)
-    :label(is_first, _, size) => :label(is_first, 0, size)
-    :label_end(is_first, _, _) => :label_end(is_first, 0, 0)
+    :square_caret(_, starts_line) => :square_caret(nowhere, starts_line)
+    :label(starts_line, _, size) => :label(starts_line, 0, size)
+    :label_end(starts_line, _, _) => :label_end(starts_line, 0, 0)
     :dashes(_, count) => :dashes(nowhere, count)
     :spaced_dashes(_) => :spaced_dashes(nowhere)
     :front_matter(_, fence) => :front_matter(nowhere, fence)

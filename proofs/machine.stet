@@ -86,10 +86,10 @@ pub spec fn Machine.phase(self) -> Phase {
     :comment(part) => :comment(@opened.spot(), part)
     :stopped(opening) => :stopped(opening.markup, opening.place.spot())
     :quotation => :quotation
-    :square(is_first) => :square(is_first)
-    :square_caret(is_first) => :square_caret(@opened.spot(), is_first)
-    :label(is_first, size) => :label(is_first, @opened.offset + 1, size)
-    :label_end(is_first, end) => :label_end(is_first, @opened.offset + 1, end)
+    :label(:square, starts_line) => :square(starts_line)
+    :label(:caret, starts_line) => :square_caret(@opened.spot(), starts_line)
+    :label(:inside(characters), starts_line) => :label(starts_line, @opened.offset + 1, characters)
+    :label(:closed(end), starts_line) => :label_end(starts_line, @opened.offset + 1, end)
     :top => :top
     :dashes(count) => :dashes(@opened.spot(), count)
     :spaced_dashes => :spaced_dashes(@opened.spot())

@@ -88,8 +88,8 @@ proof fn label_is_followed(text: [u8], opener: Int, close: Int, end: Int) {
 
   require 0 <= opener, opener + 3 <= end <= close, is_label(text, opener, close), can_hold(first)
 
-  claim state.phase is :label(is_first, start, _)
-    and is_first == first.lines.is_blank
+  claim state.phase is :label(starts_line, start, _)
+    and starts_line == first.lines.is_blank
     and start == opener + 2
   claim state == State { ..first.resumed(), phase: state.phase, lines: first.lines.past('[') }
 
@@ -133,9 +133,9 @@ proof fn mark_is_settled(text: [u8], at: Int, mark: Entry, index: Int) {
   spec state = state_at(text, at)
 
   require 0 <= at <= text.size, state.note is none, state.margin is none, index == state.labels.size
-  require state.phase is :label_end(is_first, start, end)
+  require state.phase is :label_end(starts_line, start, end)
     and mark == state.entry(:mark, start, end)
-    and not (is_first and terms.next_symbol(text, at) is some(':'))
+    and not (starts_line and terms.next_symbol(text, at) is some(':'))
 
   claim index < labels_in(text).size
     and labels_in(text)[index] == Entry { ..mark, words: labels_in(text)[index].words }

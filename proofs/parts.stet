@@ -10,7 +10,8 @@ spec fn renumbered_phase(phase: Phase, lines_before: Int) -> Phase {
   match phase {
     :angle(opened) => :angle(renumbered(opened, lines_before))
     :caret(opened) => :caret(renumbered(opened, lines_before))
-    :square_caret(opened, is_first) => :square_caret(renumbered(opened, lines_before), is_first)
+    :square_caret(opened, starts_line) =>
+      :square_caret(renumbered(opened, lines_before), starts_line)
     :hashes(opened, count) => :hashes(renumbered(opened, lines_before), count)
     :spaced_hashes(opened, row) => :spaced_hashes(renumbered(opened, lines_before), row)
     :target(opened, depth, lead) => :target(renumbered(opened, lines_before), depth, lead)
