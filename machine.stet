@@ -1,6 +1,6 @@
 // The state machine that defines the markup. It reads one symbol at a time, and never looks ahead.
 
-part machine/headings, machine/notes, proofs/machine
+part machine/front_matter, machine/headings, machine/notes, machine/tags, proofs/machine
 
 import ./counts { Counts }
 import ./model { Entry, Outcome, Phase, Row, Spot, State, Stretch, Sums, max_size }
@@ -43,26 +43,11 @@ pub type Mode =
   | comment(CommentPart)
   | stopped(Opening)  // This markup can no longer be closed, so the rest isn't counted
   | label(part: LabelPart, starts_line: Bool)  // After a [, which may open a [^label]
-
-  // These are the stages of front matter, which only the manuscript's first line can open.
-  | top            // Before the first symbol
-  | dashes(Int)    // After this many -
-  | spaced_dashes  // After --- and some white space
+  | top(TopPart)  // On the first line, while it may open front matter
   | front_matter(Fence)
 
-// How much a line of front matter has had of a closing --- or ..., until it's known to be a
-// setting.
-pub type Fence = empty | dash | two_dashes | dot | two_dots | whole | setting(Lead)
-
-// A tag that has only had <! or <!- may yet turn out to be a comment. Its name is followed for as
-// long as it may be a spacing tag's. `equals` is after an = and any white space, outside quotes.
-pub type TagPart = bang | bang_dash | name(Name) | unquoted | equals | double_quoted | single_quoted
-
-// How much has just been read of a comment's closing -->, or of another comment's <!--.
-pub type CommentPart = inside | dash | two_dashes | angle | bang | bang_dash
-
 pub data Machine {
-  mode: Mode = :top,
+  mode: Mode = :top(:empty),
   line: Int = 1,
 
   // Whether the line has had only spaces so far.
@@ -211,10 +196,7 @@ fn Machine.unclosed(self) -> Opening? {
       | :backslash
       | :command
       | :label(_, _)
-      | :top
-      | :dashes(_)
-      | :spaced_dashes =>
-        @footnote.map(footnote => Opening { markup: :footnote, place: footnote.opened })
+      | :top(_) => @footnote.map(footnote => Opening { markup: :footnote, place: footnote.opened })
   }
 }
 
@@ -232,9 +214,7 @@ inline fn Machine.read_markup(edit self, symbol: u8, offset: Size) -> Bool {
   claim never panics
 
   match @mode {
-    :angle if symbol == '!' => @mode = :tag(:bang, :other)
-    :angle if symbol == '/' => @mode = :tag(:name(:empty), :other)
-    :angle if symbol.is_letter() or symbol == '?' => @mode = :tag(in_name(:empty, symbol), :other)
+    :angle => return @read_after_angle(symbol)
     :backslash | :command if symbol.is_letter() => @mode = :command
     :backslash if symbol is not ' ' | '\n' => {
       @print()
@@ -253,17 +233,10 @@ inline fn Machine.read_markup(edit self, symbol: u8, offset: Size) -> Bool {
       @end_paragraph()
     }
     :target(depth, lead) => @mode = @mode_in_target(depth, lead, symbol)
-    :tag(part, lead) => {
-      // The space needn't wait for the >, since nothing is counted after an unclosed tag.
-      if part is :name(:whole) and names.is_end(symbol) { @space() }
-      @mode = @mode_in_tag(part, lead, symbol)
-    }
-    :comment(part) => @mode = @mode_in_comment(part, symbol)
-    :top if symbol == '-' => @open(:dashes(1), offset)
-    :dashes(count) if symbol == '-' and count < 3 => @mode = :dashes(count + 1)
-    :dashes(3) | :spaced_dashes if symbol == ' ' => @mode = :spaced_dashes
-    :dashes(3) | :spaced_dashes if symbol == '\n' => @mode = :front_matter(:empty)
-    :front_matter(fence) => @mode = @mode_in_front_matter(fence, symbol)
+    :tag(part, lead) => return @read_tag(part, lead, symbol)
+    :comment(part) => return @read_comment(part, symbol)
+    :top(part) => return @read_top(part, symbol, offset)
+    :front_matter(fence) => return @read_front_matter(fence, symbol)
     :stopped(_) => {}
     else => return false
   }
@@ -310,62 +283,6 @@ fn Machine.mode_in_target(self, depth: Int, lead: Lead, symbol: u8) -> Mode {
   }
 }
 
-// A tag is given up at the next <, or at the end of its paragraph. Otherwise one that lacked its >
-// would silently hide everything up to the end of the next tag.
-fn Machine.mode_in_tag(self, part: TagPart, lead: Lead, symbol: u8) -> Mode {
-  unclosed = Mode.stopped(Opening { markup: :tag, place: @opened })
-  match (part, symbol) {
-    _ if @leaves_paragraph(lead, symbol) => unclosed
-    (:double_quoted, '"') | (:single_quoted, '\'') => :tag(:unquoted, :other)
-    (:double_quoted | :single_quoted, _) => :tag(part, @lead_after(lead, symbol))
-    (_, '"') => :tag(:double_quoted, :other)
-    (:equals, '\'') => :tag(:single_quoted, :other)
-    (_, '=') | (:equals, ' ' | '\n') => :tag(:equals, @lead_after(lead, symbol))
-    (_, '<') => unclosed
-    (_, '>') => :text
-    (:bang, '-') => :tag(:bang_dash, :other)
-    (:bang_dash, '-') => :comment(:inside)
-    (:name(name), _) => :tag(in_name(name, symbol), @lead_after(lead, symbol))
-    else => :tag(:unquoted, @lead_after(lead, symbol))
-  }
-}
-
-fn in_name(name: Name, symbol: u8) -> TagPart {
-  if name.after(symbol) is some(longer) { :name(longer) } else { :unquoted }
-}
-
-// A comment is given up at the next <!--. Otherwise one that lacked its --> would silently hide
-// everything up to the end of the next comment.
-fn Machine.mode_in_comment(self, part: CommentPart, symbol: u8) -> Mode {
-  match (part, symbol) {
-    (_, '<') => :comment(:angle)
-    (:angle, '!') => :comment(:bang)
-    (:bang, '-') => :comment(:bang_dash)
-    (:bang_dash, '-') => :stopped(Opening { markup: :comment, place: @opened })
-    (:dash | :two_dashes, '-') => :comment(:two_dashes)
-    (_, '-') => :comment(:dash)
-    (:two_dashes, '>') => :text
-    else => :comment(:inside)
-  }
-}
-
-// Front matter is given up at a chapter's heading. Otherwise some that lacked its closing line
-// would silently hide every chapter up to the next scene break.
-fn Machine.mode_in_front_matter(self, fence: Fence, symbol: u8) -> Mode {
-  lead: Lead = if fence is :setting(so_far) { so_far } else { :other }
-  match (fence, symbol) {
-    _ if lead.begins_chapter(symbol) => :stopped(Opening { markup: :front_matter, place: @opened })
-    (:whole, '\n') => :text
-    (_, '\n') => :front_matter(:empty)
-    (:empty, '-') => :front_matter(:dash)
-    (:dash, '-') => :front_matter(:two_dashes)
-    (:empty, '.') => :front_matter(:dot)
-    (:dot, '.') => :front_matter(:two_dots)
-    (:two_dashes, '-') | (:two_dots, '.') | (:whole, ' ') => :front_matter(:whole)
-    else => :front_matter(:setting(@lead_after(lead, symbol)))
-  }
-}
-
 // Deals with what was held back in case some markup began or carried on, now that it hasn't.
 fn Machine.settle(edit self) {
   proved require @is_sound(max_size)
@@ -376,12 +293,8 @@ fn Machine.settle(edit self) {
     :angle | :bracket | :caret => @print()
     :label(part, _) => @settle_label(part)
     :hashes(hashes) => @settle_hashes(hashes)
-    :dashes(count) => @print_words(1, count)
-    :spaced_dashes => {
-      @print_words(1, 3)
-      @space()
-    }
-    :quotation | :backslash | :command | :top => {}
+    :top(part) => @settle_top(part)
+    :quotation | :backslash | :command => {}
     :text | :target(_, _) | :tag(_, _) | :comment(_) | :front_matter(_) | :stopped(_) => return
   }
 

@@ -53,7 +53,7 @@ pub fn Cut.guess(self) -> Machine { Machine { mode: @mode(), flow: Flow { gap: @
 
 // Only the manuscript's real first line can open front matter.
 fn Cut.mode(self) -> Mode {
-  if @offset == 0 { :top } else { :text }
+  if @offset == 0 { :top(:empty) } else { :text }
 }
 
 // Ends a note at once if the next symbol would end it, so that a cut after a note can fit.

@@ -90,9 +90,9 @@ pub spec fn Machine.phase(self) -> Phase {
     :label(:caret, starts_line) => :square_caret(@opened.spot(), starts_line)
     :label(:inside(characters), starts_line) => :label(starts_line, @opened.offset + 1, characters)
     :label(:closed(end), starts_line) => :label_end(starts_line, @opened.offset + 1, end)
-    :top => :top
-    :dashes(count) => :dashes(@opened.spot(), count)
-    :spaced_dashes => :spaced_dashes(@opened.spot())
+    :top(:empty) => :top
+    :top(:dashes(count)) => :dashes(@opened.spot(), count)
+    :top(:spaced_dashes) => :spaced_dashes(@opened.spot())
     :front_matter(fence) => :front_matter(@opened.spot(), fence.in_model())
   }
 }
