@@ -1,6 +1,10 @@
 // The state machine that defines the markup. It reads one symbol at a time, and never looks ahead.
+//
+// This file has the step, and the counting. Each kind of markup has its own part in machine/, whose
+// `read_` function returns true if it took the symbol, and false if its markup is over.
 
-part machine/front_matter, machine/headings, machine/notes, machine/tags, proofs/machine
+part machine/escapes, machine/footnotes, machine/front_matter, machine/headings, machine/links
+part machine/notes, machine/quotations, machine/tags, proofs/machine
 
 import ./counts { Counts }
 import ./model { Entry, Outcome, Phase, Row, Spot, State, Stretch, Sums, max_size }
@@ -26,25 +30,23 @@ pub type Gap = nothing | space | paragraph
 // How a paragraph or a footnote stands. `brackets` is how many square brackets are open in it.
 pub data Flow { gap: Gap = :paragraph, brackets: Int = 0 }
 
-// An open footnote keeps the body's flow, which carries on after it as if it weren't there.
-pub data Footnote { opened: Place, body: Flow }
-
+// The markup that's being read. The part in machine/ for each kind says what its modes hold.
 pub type Mode =
   | text
-  | angle  // After a <, which may open a tag
-  | bracket  // After a ] that ends a link's text if a ( comes next
-  | caret  // After a ^, which may open a footnote
-  | hashes(Hashes)  // After the # signs that start a line, which may begin a heading
-  | quotation  // After a block quotation's >, on a line that has had only those and white space
-  | backslash
-  | command            // In the name of an escape sequence such as \newpage
-  | target(Int, Lead)  // In a link's target, with this many of its own parentheses open
-  | tag(TagPart, Lead)
-  | comment(CommentPart)
-  | stopped(Opening)  // This markup can no longer be closed, so the rest isn't counted
-  | label(part: LabelPart, starts_line: Bool)  // After a [, which may open a [^label]
   | top(TopPart)  // On the first line, while it may open front matter
   | front_matter(Fence)
+  | hashes(Hashes)  // After the # signs that start a line, which may begin a heading
+  | quotation  // After a block quotation's >, on a line that has had only those and white space
+  | caret  // After a ^, which may open a footnote
+  | label(part: LabelPart, starts_line: Bool)  // After a [, which may open a [^label]
+  | bracket  // After a ] that ends a link's text if a ( comes next
+  | target(depth: Int, lead: Lead)
+  | angle  // After a <, which may open a tag or a comment
+  | tag(TagPart, Lead)
+  | comment(CommentPart)
+  | backslash
+  | command           // In the name of an escape sequence such as \newpage
+  | stopped(Opening)  // This markup can no longer be closed, so the rest isn't counted
 
 pub data Machine {
   mode: Mode = :top(:empty),
@@ -139,6 +141,12 @@ pub inline fn Machine.step(edit self, symbol: u8, byte: u8, offset: Size) {
   proof unfold was.state().read(symbol, byte, offset)
 }
 
+pub spec fn Machine.words(self) -> Int { @section.counts.words() + (@note?.words else 0) }
+
+pub spec fn Machine.is_in_word(self) -> Bool {
+  @mode is :text and @flow.gap is :nothing and not @is_line_blank
+}
+
 // Deals with what has been waiting to see what kind of line this is.
 inline fn Machine.decide_line(edit self, symbol: u8, byte: u8) {
   spec was = old self
@@ -158,10 +166,82 @@ inline fn Machine.decide_line(edit self, symbol: u8, byte: u8) {
   }
 }
 
-pub spec fn Machine.words(self) -> Int { @section.counts.words() + (@note?.words else 0) }
+// Returns true if the symbol continues the markup that's being read, and false if it's text.
+inline fn Machine.read_markup(edit self, symbol: u8, offset: Size) -> Bool {
+  spec was = old self
+  proved require was.is_sound(max_size), offset < max_size
+  claim result == was.state().continues(symbol) and 1 <= @opened.line <= @line
+  claim if result {
+    @state() == was.state().in_markup(symbol, Spot { line: was.line, offset })
+  } else {
+    self == was
+  }
 
-pub spec fn Machine.is_in_word(self) -> Bool {
-  @mode is :text and @flow.gap is :nothing and not @is_line_blank
+  claim never panics
+
+  match @mode {
+    :text => false
+    :top(part) => @read_top(part, symbol, offset)
+    :front_matter(fence) => @read_front_matter(fence, symbol)
+    :hashes(hashes) => @read_hashes(hashes, symbol)
+    :quotation => @read_quotation(symbol)
+    :caret => @read_after_caret(symbol)
+    :label(part, starts_line) => @read_label(part, starts_line, symbol, offset)
+    :bracket => @read_after_bracket(symbol, offset)
+    :target(depth, lead) => @read_target(depth, lead, symbol)
+    :angle => @read_after_angle(symbol)
+    :tag(part, lead) => @read_tag(part, lead, symbol)
+    :comment(part) => @read_comment(part, symbol)
+    :backslash | :command => @read_escape(symbol)
+    :stopped(_) => true
+  }
+}
+
+// Deals with what was held back in case some markup began or carried on, now that it hasn't.
+fn Machine.settle(edit self) {
+  proved require @is_sound(max_size)
+  claim @state() == (old self).state().settled() and @opened == old @opened
+  claim never panics
+
+  match @mode {
+    :angle | :bracket | :caret => @print()
+    :label(part, _) => @settle_label(part)
+    :hashes(hashes) => @settle_hashes(hashes)
+    :top(part) => @settle_top(part)
+    :quotation | :backslash | :command => {}
+    :text | :target(_, _) | :tag(_, _) | :comment(_) | :front_matter(_) | :stopped(_) => return
+  }
+
+  @mode = :text
+}
+
+// Reads a symbol outside any markup, which may open some.
+fn Machine.read_text(edit self, symbol: u8, offset: Size) {
+  proved require @is_sound(max_size), @mode is :text
+  claim @state() == (old self).state().in_text(symbol, Spot { line: old @line, offset })
+  claim 1 <= @opened.line <= @line
+  claim never panics
+
+  match symbol {
+    '\n' if @is_on_last_line() => @end_paragraph()
+    '\n' | ' ' => @space()
+    '*' | '_' => {}
+    '<' => @open(:angle, offset)
+    '^' if @footnote is none and @note is none => @open(:caret, offset)
+    '#' if @is_line_blank => @open(:hashes(Hashes {}), offset)
+    '>' if @is_line_blank => @mode = :quotation
+    '\\' => @mode = :backslash
+    '[' => @mode = :label(:square, starts_line: @is_line_blank)
+    ']' if @flow.brackets > 0 => @close_bracket()
+    ']' if @footnote is some(footnote) => @end_footnote(footnote.body)
+    else => @print()
+  }
+}
+
+// Starts a mode whose place may have to be reported.
+fn Machine.open(edit self, mode: Mode, offset: Size) {
+  @mode = mode
+  @opened = Place { line: @line, offset }
 }
 
 // Ends the manuscript.
@@ -200,69 +280,6 @@ fn Machine.unclosed(self) -> Opening? {
   }
 }
 
-// Returns true if the symbol continues the markup that's being read, and false if it's text.
-inline fn Machine.read_markup(edit self, symbol: u8, offset: Size) -> Bool {
-  spec was = old self
-  proved require was.is_sound(max_size), offset < max_size
-  claim result == was.state().continues(symbol) and 1 <= @opened.line <= @line
-  claim if result {
-    @state() == was.state().in_markup(symbol, Spot { line: was.line, offset })
-  } else {
-    self == was
-  }
-
-  claim never panics
-
-  match @mode {
-    :angle => return @read_after_angle(symbol)
-    :backslash | :command if symbol.is_letter() => @mode = :command
-    :backslash if symbol is not ' ' | '\n' => {
-      @print()
-      @mode = :text
-    }
-    :bracket if symbol == '(' => {
-      @add(characters: -1)  // The link's [ isn't printed after all.
-      @begin_target(offset)
-    }
-    :caret if symbol == '[' => @begin_footnote()
-    :label(part, starts_line) => return @read_label(part, starts_line, symbol, offset)
-    :hashes(hashes) => return @read_hashes(hashes, symbol)
-    :quotation if symbol is '>' | ' ' => {}
-    :quotation if symbol == '\n' => {
-      @mode = :text
-      @end_paragraph()
-    }
-    :target(depth, lead) => @mode = @mode_in_target(depth, lead, symbol)
-    :tag(part, lead) => return @read_tag(part, lead, symbol)
-    :comment(part) => return @read_comment(part, symbol)
-    :top(part) => return @read_top(part, symbol, offset)
-    :front_matter(fence) => return @read_front_matter(fence, symbol)
-    :stopped(_) => {}
-    else => return false
-  }
-
-  true
-}
-
-fn Machine.open(edit self, mode: Mode, offset: Size) {
-  @mode = mode
-  @opened = Place { line: @line, offset }
-}
-
-fn Machine.begin_target(edit self, offset: Size) { @open(:target(0, :other), offset) }
-
-// A [ may begin a link whose text prints nothing, so it doesn't begin a word.
-fn Machine.open_bracket(edit self) {
-  @add(characters: 1)
-  @flow.brackets += 1
-}
-
-fn Machine.begin_footnote(edit self) {
-  @footnote = Footnote { opened: @opened, body: @flow }
-  @flow = Flow {}
-  @mode = :text
-}
-
 // Whether the line that's being read will end its paragraph, if it has no more in it.
 fn Machine.is_on_last_line(self) -> Bool {
   @is_line_blank or (@is_in_heading and @footnote is none)
@@ -271,68 +288,6 @@ fn Machine.is_on_last_line(self) -> Bool {
 // Whether a symbol in a tag or a target shows that its paragraph is over.
 fn Machine.leaves_paragraph(self, lead: Lead, symbol: u8) -> Bool {
   (symbol == '\n' and @is_on_last_line()) or lead.begins_heading(symbol)
-}
-
-fn Machine.mode_in_target(self, depth: Int, lead: Lead, symbol: u8) -> Mode {
-  match symbol {
-    _ if @leaves_paragraph(lead, symbol) =>
-      :stopped(Opening { markup: :link_target, place: @opened })
-    '(' => :target(depth + 1, :other)
-    ')' => if depth > 0 { :target(depth - 1, :other) } else { :text }
-    else => :target(depth, @lead_after(lead, symbol))
-  }
-}
-
-// Deals with what was held back in case some markup began or carried on, now that it hasn't.
-fn Machine.settle(edit self) {
-  proved require @is_sound(max_size)
-  claim @state() == (old self).state().settled() and @opened == old @opened
-  claim never panics
-
-  match @mode {
-    :angle | :bracket | :caret => @print()
-    :label(part, _) => @settle_label(part)
-    :hashes(hashes) => @settle_hashes(hashes)
-    :top(part) => @settle_top(part)
-    :quotation | :backslash | :command => {}
-    :text | :target(_, _) | :tag(_, _) | :comment(_) | :front_matter(_) | :stopped(_) => return
-  }
-
-  @mode = :text
-}
-
-// Prints one or more words of a line, which have this many characters in all.
-fn Machine.print_words(edit self, words: Int, characters: Int) {
-  @print()
-  @add(words: words - 1, spaces: words - 1, characters: characters - 1)
-}
-
-fn Machine.read_text(edit self, symbol: u8, offset: Size) {
-  proved require @is_sound(max_size), @mode is :text
-  claim @state() == (old self).state().in_text(symbol, Spot { line: old @line, offset })
-  claim 1 <= @opened.line <= @line
-  claim never panics
-
-  match symbol {
-    '\n' if @is_on_last_line() => @end_paragraph()
-    '\n' | ' ' => @space()
-    '*' | '_' => {}
-    '<' => @open(:angle, offset)
-    '^' if @footnote is none and @note is none => @open(:caret, offset)
-    '#' if @is_line_blank => @open(:hashes(Hashes {}), offset)
-    '>' if @is_line_blank => @mode = :quotation
-    '\\' => @mode = :backslash
-    '[' => @mode = :label(:square, starts_line: @is_line_blank)
-    ']' if @flow.brackets > 0 => {
-      @flow.brackets -= 1
-      @mode = :bracket
-    }
-    ']' if @footnote is some(footnote) => {
-      @flow = footnote.body
-      @footnote = none
-    }
-    else => @print()
-  }
 }
 
 // A footnote has to close in its paragraph, or one that lacked its ] would take in the whole book.
@@ -354,6 +309,12 @@ fn Machine.space(edit self) {
 fn Machine.print(edit self) {
   @add(words: Int(@flow.gap is not :nothing), spaces: Int(@flow.gap is :space), characters: 1)
   @flow.gap = :nothing
+}
+
+// Prints one or more words of a line, which have this many characters in all.
+fn Machine.print_words(edit self, words: Int, characters: Int) {
+  @print()
+  @add(words: words - 1, spaces: words - 1, characters: characters - 1)
 }
 
 // Adds to the count of the footnotes, a labelled note or the body, whichever is being read.

@@ -33,16 +33,11 @@ fn Machine.settle_top(edit self, part: TopPart) {
   }
 }
 
-inline fn Machine.read_front_matter(edit self, fence: Fence, symbol: u8) -> Bool {
-  @mode = @mode_in_front_matter(fence, symbol)
-  true
-}
-
 // Front matter is given up at a chapter's heading. Otherwise some that lacked its closing line
 // would silently hide every chapter up to the next scene break.
-fn Machine.mode_in_front_matter(self, fence: Fence, symbol: u8) -> Mode {
+inline fn Machine.read_front_matter(edit self, fence: Fence, symbol: u8) -> Bool {
   lead: Lead = if fence is :setting(so_far) { so_far } else { :other }
-  match (fence, symbol) {
+  @mode = match (fence, symbol) {
     _ if lead.begins_chapter(symbol) => :stopped(Opening { markup: :front_matter, place: @opened })
     (:whole, '\n') => :text
     (_, '\n') => :front_matter(:empty)
@@ -53,4 +48,6 @@ fn Machine.mode_in_front_matter(self, fence: Fence, symbol: u8) -> Mode {
     (:two_dashes, '-') | (:two_dots, '.') | (:whole, ' ') => :front_matter(:whole)
     else => :front_matter(:setting(@lead_after(lead, symbol)))
   }
+
+  true
 }

@@ -21,18 +21,14 @@ inline fn Machine.read_after_angle(edit self, symbol: u8) -> Bool {
   true
 }
 
+// A tag is given up at the next <, or at the end of its paragraph. Otherwise one that lacked its >
+// would silently hide everything up to the end of the next tag.
 inline fn Machine.read_tag(edit self, part: TagPart, lead: Lead, symbol: u8) -> Bool {
   // The space needn't wait for the >, since nothing is counted after an unclosed tag.
   if part is :name(:whole) and names.is_end(symbol) { @space() }
-  @mode = @mode_in_tag(part, lead, symbol)
-  true
-}
 
-// A tag is given up at the next <, or at the end of its paragraph. Otherwise one that lacked its >
-// would silently hide everything up to the end of the next tag.
-fn Machine.mode_in_tag(self, part: TagPart, lead: Lead, symbol: u8) -> Mode {
   unclosed = Mode.stopped(Opening { markup: :tag, place: @opened })
-  match (part, symbol) {
+  @mode = match (part, symbol) {
     _ if @leaves_paragraph(lead, symbol) => unclosed
     (:double_quoted, '"') | (:single_quoted, '\'') => :tag(:unquoted, :other)
     (:double_quoted | :single_quoted, _) => :tag(part, @lead_after(lead, symbol))
@@ -46,21 +42,18 @@ fn Machine.mode_in_tag(self, part: TagPart, lead: Lead, symbol: u8) -> Mode {
     (:name(name), _) => :tag(in_name(name, symbol), @lead_after(lead, symbol))
     else => :tag(:unquoted, @lead_after(lead, symbol))
   }
+
+  true
 }
 
 fn in_name(name: Name, symbol: u8) -> TagPart {
   if name.after(symbol) is some(longer) { :name(longer) } else { :unquoted }
 }
 
-inline fn Machine.read_comment(edit self, part: CommentPart, symbol: u8) -> Bool {
-  @mode = @mode_in_comment(part, symbol)
-  true
-}
-
 // A comment is given up at the next <!--. Otherwise one that lacked its --> would silently hide
 // everything up to the end of the next comment.
-fn Machine.mode_in_comment(self, part: CommentPart, symbol: u8) -> Mode {
-  match (part, symbol) {
+inline fn Machine.read_comment(edit self, part: CommentPart, symbol: u8) -> Bool {
+  @mode = match (part, symbol) {
     (_, '<') => :comment(:angle)
     (:angle, '!') => :comment(:bang)
     (:bang, '-') => :comment(:bang_dash)
@@ -70,4 +63,6 @@ fn Machine.mode_in_comment(self, part: CommentPart, symbol: u8) -> Mode {
     (:two_dashes, '>') => :text
     else => :comment(:inside)
   }
+
+  true
 }
