@@ -12,7 +12,7 @@ import ./model { Footnote, State, Sums, max_size }
 import ./names
 import ./proofs/pieces { Page, Piece, has_neither, is_one_line, piece_at }
 import ./proofs/totals { Kind, Sets, Totals }
-import ./symbols { byte_in, is_line_blank_at, symbol_at }
+import ./symbols { byte_in, symbol_at }
 import ./terms { follows_equals, open_quote }
 import ./window as windows { Window, ends_paragraph, has_characters, signs_before }
 
@@ -92,18 +92,7 @@ pub simd fn follow(
     if at >= run.end { break }
 
     spec was = Progress { run, sets: sets_of(window), layout }
-    proof symbols.blank_since(setting.page.first, bytes, start, at)
-
-    // The machine reads a heading, and a sign whose meaning may depend on the next window.
-    is_first = bytes[at] is '#' | '>' and is_line_blank_at(bytes, start, at, machine.is_line_blank)
-    is_for_machine = at + 2 >= window.size or (is_first and bytes[at] == '#')
-    after = if is_for_machine {
-      none
-    } else {
-      run.read_sign(bytes, edit window, edit layout, at, is_first)
-    }
-
-    from = after else {
+    from = run.read_sign(bytes, edit window, edit layout, at) else {
       run.end = at
       break
     }
@@ -121,20 +110,17 @@ pub simd fn follow(
 }
 
 // Returns the offset after the markup that starts here, or none if the machine has to read it.
-// `starts_quotation` says whether it's a > with only white space before it on its line.
 inline fn Run.read_sign(
   edit self,
   bytes: [u8],
   edit window: Window,
   edit layout: Layout,
   at: Offset,
-  starts_quotation: Bool,
 ) -> Int? {
   spec was = old self
   spec page = page_of(old window, bytes)
-  spec piece = piece_at(bytes, at, was.is_in_footnote, was.brackets, starts_quotation)
-  proved require at + 2 < window.size, window.size + 2 <= bytes.size, at < @end, is_sign(bytes[at])
-  proved require if starts_quotation { bytes[at] == '>' }
+  spec piece = piece_at(bytes, at, was.is_in_footnote, was.brackets, page.starts_quotation(at))
+  proved require window.size + 2 <= bytes.size, at < @end, is_sign(bytes[at])
   proved require has_characters(window.flags.printed, window.flags.spaces, bytes, at, window.size)
   proved require windows.has_lines(
     window.breaks, window.paragraph_ends, bytes, page.first, at, window.size,
@@ -149,6 +135,7 @@ inline fn Run.read_sign(
   }
 
   claim if result is some(after) { page.has_piece(piece, at, after) }
+  claim if result is not none and page.lines(at).is_blank { bytes[at] != '#' }
   claim if result is not none and was.is_in_note { piece is not :footnote_start }
   claim if result is not none and was.has_something_open() { piece is not :blank_quotation }
   claim if result is some(after) {
@@ -165,74 +152,77 @@ inline fn Run.read_sign(
   claim never panics
   claim terminates
 
-  (sign, follower) = (bytes[at], bytes[at + 1])
-  if starts_quotation {
-    @read_quotation(bytes, edit window, edit layout, at)
-  } else if sign == '^' and follower == '[' and not @is_in_footnote {
-    if @is_in_note { return none }
-    layout.switch(at)
-    bits.add(edit window.flags.spaces, at)  // This parts its first word from the last footnote's.
-    (@is_in_footnote, @footnote_offset, @body_brackets, @brackets) = (true, at, @brackets, 0)
-    @end = window.paragraph_end(at)
-    at + 2
-  } else if sign == ']' and @brackets == 0 and @is_in_footnote {
-    layout.switch(at)
-    @is_in_footnote = false
-    @set_brackets(@body_brackets, window)
-    at + 1
-  } else if sign == '[' {
-    if follower == '^' or is_unseen(bytes, at + 1) { return none }  // It may begin a label.
-    @brackets += 1
-    @printed_brackets += Int(not @is_in_footnote)
-    @end = window.paragraph_end(at)
-    at + 1
-  } else if sign == ']' and @brackets > 0 and follower == '(' {
-    after = try @hide(edit layout, at, target_end(bytes, at + 2, @end), @end)
-    @printed_brackets -= Int(not @is_in_footnote)
-    @set_brackets(@brackets - 1, window)
-    after
-  } else if sign == '<' and (follower.is_letter() or follower is '/' | '?') {
-    @read_tag(bytes, edit window, edit layout, at)
-  } else if sign == '<' and follower == '!' {
-    limit = window.paragraph_end(at)
-    @hide(edit layout, at, comment_end(bytes, at, limit), limit)
-  } else if is_unseen(bytes, at + 1) {
-    none
-  } else if sign == '\\' {
-    @read_escape(bytes, edit window, edit layout, at)
-  } else {
-    bits.add(edit window.flags.printed, at)
-    if sign == ']' and @brackets > 0 { @set_brackets(@brackets - 1, window) }
-    at + 1
+  if at + 2 >= window.size { return none }  // Its meaning may depend on the next window.
+
+  follower = bytes[at + 1]
+  match bytes[at] {
+    '#' if window.is_line_blank_at(bytes, at) => none  // It may begin a heading.
+    '>' if window.is_line_blank_at(bytes, at) =>
+      @read_quotation(bytes, edit window, edit layout, at)
+    '^' if follower == '[' and not @is_in_footnote => @open_footnote(edit window, edit layout, at)
+    ']' if @brackets == 0 and @is_in_footnote => @close_footnote(window, edit layout, at)
+    '[' => @open_bracket(bytes, window, at)
+    ']' if @brackets > 0 and follower == '(' => @read_target(bytes, window, edit layout, at)
+    ']' if @brackets > 0 => @close_bracket(bytes, edit window, at)
+    '<' if follower.is_letter() or follower is '/' | '?' =>
+      @read_tag(bytes, edit window, edit layout, at)
+    '<' if follower == '!' => @read_comment(bytes, window, edit layout, at)
+    '\\' => @read_escape(bytes, edit window, edit layout, at)
+    else => print_sign(bytes, edit window, at)
   }
 }
 
-inline fn Run.has_something_open(self) -> Bool { @is_in_footnote or @is_in_note or @brackets > 0 }
+// Each function from here to `print_sign` reads one kind of markup, and answers as `read_sign`
+// does.
 
-// Once nothing is open, the run can go on past the end of the paragraph.
-inline fn Run.set_brackets(edit self, brackets: Int, window: Window) {
-  @brackets = brackets
-  @end = if @is_in_footnote | @is_in_note | (brackets > 0) { @end } else { window.size }
+inline fn Run.open_footnote(
+  edit self,
+  edit window: Window,
+  edit layout: Layout,
+  at: Offset,
+) -> Int? {
+  if @is_in_note { return none }
+  layout.switch(at)
+  bits.add(edit window.flags.spaces, at)  // This parts its first word from the last footnote's.
+  (@is_in_footnote, @footnote_offset, @body_brackets, @brackets) = (true, at, @brackets, 0)
+  @end = window.paragraph_end(at)
+  at + 2
 }
 
-// Hides the text from `first` to `last`, and returns the offset after it, unless that's too far.
-inline fn Run.hide(self, edit layout: Layout, first: Offset, last: Int, limit: Boundary) -> Int? {
-  if last + 1 >= limit { return none }
-  layout.toggle(first, @is_in_footnote)
-  layout.toggle(last + 1, @is_in_footnote)
-  last + 1
+inline fn Run.close_footnote(edit self, window: Window, edit layout: Layout, at: Offset) -> Int? {
+  layout.switch(at)
+  @is_in_footnote = false
+  @set_brackets(@body_brackets, window)
+  at + 1
 }
 
-// Starts or stops counting text, toward the footnotes or the body.
-inline fn Layout.toggle(edit self, at: Offset, is_in_footnote: Bool) {
-  edit ranges = if is_in_footnote { @footnotes } else { @body }
-  ranges.toggle(at)
+inline fn Run.open_bracket(edit self, bytes: [u8], window: Window, at: Offset) -> Int? {
+  if bytes[at + 1] == '^' or is_unseen(bytes, at + 1) { return none }  // It may begin a label.
+  @brackets += 1
+  @printed_brackets += Int(not @is_in_footnote)
+  @end = window.paragraph_end(at)
+  at + 1
 }
 
-// Goes from the body to a footnote, or back.
-inline fn Layout.switch(edit self, at: Offset) {
-  @body.toggle(at)
-  @footnotes.toggle(at)
+// A ] that ends no link is printed.
+inline fn Run.close_bracket(edit self, bytes: [u8], edit window: Window, at: Offset) -> Int? {
+  after = try print_sign(bytes, edit window, at)
+  @set_brackets(@brackets - 1, window)
+  after
+}
+
+// Hides a link's ] and its target. Its [ isn't printed after all.
+inline fn Run.read_target(
+  edit self,
+  bytes: [u8],
+  window: Window,
+  edit layout: Layout,
+  at: Offset,
+) -> Int? {
+  after = try @hide(edit layout, at, target_end(bytes, at + 2, @end), @end)
+  @printed_brackets -= Int(not @is_in_footnote)
+  @set_brackets(@brackets - 1, window)
+  after
 }
 
 // All of a tag is hidden but its <. That isn't printed, and a spacing tag's counts as a space.
@@ -247,6 +237,18 @@ inline fn Run.read_tag(
   after = try @hide(edit layout, at + 1, tag_end(bytes, at + 2, @end), @end)
   bits.add_if(edit window.flags.spaces, at, is_spacing)
   after
+}
+
+// A comment that runs on past its paragraph is left to the machine.
+inline fn Run.read_comment(
+  self,
+  bytes: [u8],
+  window: Window,
+  edit layout: Layout,
+  at: Offset,
+) -> Int? {
+  limit = window.paragraph_end(at)
+  @hide(edit layout, at, comment_end(bytes, at, limit), limit)
 }
 
 // Hides what follows a line's first >, up to its text. If it has none, that > ends the paragraph.
@@ -286,6 +288,7 @@ inline fn Run.read_escape(
 ) -> Int? {
   proved require at + 2 < window.size
 
+  if is_unseen(bytes, at + 1) { return none }
   if bits.has(window.flags.spaces, at + 1) { return at + 1 }
   if not bytes[at + 1].is_letter() {
     bits.add(edit window.flags.printed, at + 1)
@@ -296,6 +299,41 @@ inline fn Run.read_escape(
   while last + 1 < window.size and bytes[last + 1].is_letter() { last += 1 }
 
   if is_unseen(bytes, last + 1) { none } else { @hide(edit layout, at, last, window.size) }
+}
+
+// A sign that's no markup is printed.
+inline fn print_sign(bytes: [u8], edit window: Window, at: Offset) -> Int? {
+  if is_unseen(bytes, at + 1) { return none }
+  bits.add(edit window.flags.printed, at)
+  at + 1
+}
+
+inline fn Run.has_something_open(self) -> Bool { @is_in_footnote or @is_in_note or @brackets > 0 }
+
+// Once nothing is open, the run can go on past the end of the paragraph.
+inline fn Run.set_brackets(edit self, brackets: Int, window: Window) {
+  @brackets = brackets
+  @end = if @is_in_footnote | @is_in_note | (brackets > 0) { @end } else { window.size }
+}
+
+// Hides the text from `first` to `last`, and returns the offset after it, unless that's too far.
+inline fn Run.hide(self, edit layout: Layout, first: Offset, last: Int, limit: Boundary) -> Int? {
+  if last + 1 >= limit { return none }
+  layout.toggle(first, @is_in_footnote)
+  layout.toggle(last + 1, @is_in_footnote)
+  last + 1
+}
+
+// Starts or stops counting text, toward the footnotes or the body.
+inline fn Layout.toggle(edit self, at: Offset, is_in_footnote: Bool) {
+  edit ranges = if is_in_footnote { @footnotes } else { @body }
+  ranges.toggle(at)
+}
+
+// Goes from the body to a footnote, or back.
+inline fn Layout.switch(edit self, at: Offset) {
+  @body.toggle(at)
+  @footnotes.toggle(at)
 }
 
 // Whether the machine looks past this byte for what follows a sign, as it does a byte-order mark.

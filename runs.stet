@@ -8,7 +8,6 @@ import ./machine { Flow, Footnote, Gap, Machine, Place, sums_of }
 import ./markup { Layout, Run, Setting, page_of, sets_of, setting_of }
 import ./model { Sums, max_size }
 import ./proofs/totals { Sets }
-import ./symbols { is_line_blank_at }
 import ./window { Window }
 
 // Counts the run that starts at an offset of the window, and returns where it ends. That's at the
@@ -60,8 +59,7 @@ pub simd fn count_run(
   }
 
   machine.line = window.line_at(end, proof_only(bytes))
-  proof symbols.blank_since(page.first, bytes, start, end)
-  machine.is_line_blank = is_line_blank_at(text[window.start..], start, end, machine.is_line_blank)
+  machine.is_line_blank = window.is_line_blank_at(text[window.start..], end)
   prove machine.state() == setting.state_at(run, sets_of(window), layout, end)
   end
 }

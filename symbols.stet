@@ -32,19 +32,3 @@ fn wide_symbol(first: u8, second: u8?, third: u8?) -> u8? {
     else => some(first)
   }
 }
-
-// Whether the line has had only spaces before `end`, given whether it had before `start`.
-pub fn is_line_blank_at(text: [u8], start: Size, end: Size, was_blank: Bool) -> Bool {
-  require end <= text.size
-  spec first = Lines { is_blank: was_blank }
-  claim result == first.after(text, start, end).is_blank
-  claim never panics
-
-  for at in reverse start..end {
-    invariant first.after(text, start, at).is_blank == first.after(text, start, end).is_blank
-
-    if symbol_at(text, at) is some(symbol) and symbol != ' ' { return symbol == '\n' }
-  }
-
-  was_blank
-}

@@ -5,7 +5,7 @@ part proofs/window
 import masks
 import ./bits { Bits, Block, Boundary, Offset, block_count, block_size, holds, window_size }
 import ./flags { Flags, flags_at, is_break, is_ink, is_sign, is_printed, is_white_space }
-import ./symbols { Lines, byte_in, is_byte_order_mark, is_other_space }
+import ./symbols { Lines, byte_in, is_byte_order_mark, is_other_space, symbol_at }
 
 // A block, and the two bytes after it that may belong to its last character.
 pub const bytes_needed = block_size + 2
@@ -156,6 +156,21 @@ pub inline fn Window.line_at(self, at: Boundary, bytes: ProofOnly<List<u8>>) -> 
 
   proof breaks_are_counted(@breaks, bytes, @first_lines(), at)
   @first_line + bits.count_before(@breaks, at)
+}
+
+// Whether the line has had only spaces before an offset.
+pub inline fn Window.is_line_blank_at(self, bytes: [u8], end: Boundary) -> Bool {
+  require end <= bytes.size
+  claim result == @lines_at(bytes, end).is_blank
+  claim never panics
+
+  for at in reverse 0..end {
+    invariant @lines_at(bytes, at).is_blank == @lines_at(bytes, end).is_blank
+
+    if symbol_at(bytes, at) is some(symbol) and symbol != ' ' { return symbol == '\n' }
+  }
+
+  @was_blank
 }
 
 // The offset of the next line ending that ends a paragraph, or else the window's size.

@@ -61,18 +61,6 @@ pub spec fn Lines.after(self, text: [u8], start: Int, end: Int) -> Lines {
   if end <= start { self } else { @after(text, start, end - 1).past(symbol_in(text, end - 1)) }
 }
 
-// Whether a line is blank can be found from any earlier offset at which that's known.
-pub proof fn blank_since(first: Lines, text: [u8], start: Int, end: Int) {
-  require 0 <= start <= end
-
-  spec since = Lines { is_blank: first.after(text, 0, start).is_blank }
-  claim first.after(text, 0, end).is_blank == since.after(text, start, end).is_blank
-
-  decreases end - start
-
-  if start < end { blank_since(first, text, start, end - 1) }
-}
-
 // A symbol doesn't depend on what comes before it.
 pub proof fn symbol_is_the_same(text: [u8], origin: Int, at: Int) {
   require 0 <= origin <= text.size, 0 <= at
