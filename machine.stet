@@ -130,7 +130,10 @@ pub inline fn Machine.step(edit self, symbol: u8, byte: u8, offset: Size) {
   @decide_line(symbol, byte)
   spec ready = @state()
   proof model.margin_is_sound(was.state(), symbol, byte)
-  if not @read_markup(symbol, offset) {
+  if @mode is :text {
+    // Most symbols come this way, which saves two jumps on the mode.
+    @read_text(symbol, offset)
+  } else if not @read_markup(symbol, offset) {
     proof model.settling_is_sound(ready)
     @settle()
     @read_text(symbol, offset)
@@ -161,8 +164,8 @@ inline fn Machine.decide_line(edit self, symbol: u8, byte: u8) {
 
   if @margin is some(margin) {
     @read_margin(margin, symbol, byte)
-  } else if @mode is :hashes(hashes) and hashes.lead.begins_heading(symbol) {
-    @begin_heading(hashes)
+  } else if @is_at_title(symbol) {
+    @begin_heading()
   }
 }
 

@@ -36,17 +36,18 @@ fn Machine.settle_top(edit self, part: TopPart) {
 // Front matter is given up at a chapter's heading. Otherwise some that lacked its closing line
 // would silently hide every chapter up to the next scene break.
 inline fn Machine.read_front_matter(edit self, fence: Fence, symbol: u8) -> Bool {
-  lead: Lead = if fence is :setting(so_far) { so_far } else { :other }
   @mode = match (fence, symbol) {
-    _ if lead.begins_chapter(symbol) => :stopped(Opening { markup: :front_matter, place: @opened })
+    (:setting(lead), _) if lead.begins_chapter(symbol) =>
+      :stopped(Opening { markup: :front_matter, place: @opened })
     (:whole, '\n') => :text
     (_, '\n') => :front_matter(:empty)
+    (:setting(lead), _) => :front_matter(:setting(@lead_after(lead, symbol)))
     (:empty, '-') => :front_matter(:dash)
     (:dash, '-') => :front_matter(:two_dashes)
     (:empty, '.') => :front_matter(:dot)
     (:dot, '.') => :front_matter(:two_dots)
     (:two_dashes, '-') | (:two_dots, '.') | (:whole, ' ') => :front_matter(:whole)
-    else => :front_matter(:setting(@lead_after(lead, symbol)))
+    else => :front_matter(:setting(@lead_after(:other, symbol)))
   }
 
   true

@@ -22,18 +22,18 @@ pub type Hashes {
   claim @lead is not :other and (@lead is :hash | :spaced_hash) == (@level == 1)
   claim @lead.is_spaced() or (@words == 0 and @signs == 0 and not @is_in_word)
 
-table next_lead(lead: Lead, symbol: u8) -> Lead {
-  :hash or :hashes | '#'        => :hashes
-  :hash            | ' '        => :spaced_hash
-  :hashes          | ' '        => :spaced_hashes
-  :spaced_hash     | '#' or ' ' => :spaced_hash
-  :spaced_hashes   | '#' or ' ' => :spaced_hashes
-  _                | _          => :other
+inline fn Lead.after(self, symbol: u8) -> Lead {
+  match symbol {
+    '#' => if self is :hash { :hashes } else { self }
+    ' ' if self is :hash => :spaced_hash
+    ' ' => if self is :hashes { :spaced_hashes } else { self }
+    else => :other
+  }
 }
 
 // The lead after one more symbol of hidden text, where any line may start with a #.
 fn Machine.lead_after(self, lead: Lead, symbol: u8) -> Lead {
-  if symbol == '#' and @is_line_blank { :hash } else { next_lead(lead, symbol) }
+  if symbol == '#' and @is_line_blank { :hash } else { lead.after(symbol) }
 }
 
 inline fn Lead.is_spaced(self) -> Bool { self is :spaced_hash | :spaced_hashes }
@@ -50,7 +50,7 @@ inline fn Lead.begins_chapter(self, symbol: u8) -> Bool {
 inline fn Machine.read_hashes(edit self, hashes: Hashes, symbol: u8) -> Bool {
   if symbol is not '#' | ' ' { return false }
 
-  lead = next_lead(hashes.lead, symbol)
+  lead = hashes.lead.after(symbol)
   @mode = :hashes(
     if symbol == ' ' {
       Hashes { ..hashes, lead, is_in_word: false }
@@ -70,8 +70,14 @@ fn Machine.settle_hashes(edit self, hashes: Hashes) {
   @print_words(1 + hashes.words, hashes.level + hashes.signs)
 }
 
+// Whether this symbol makes a heading of the line of text that's being read.
+inline fn Machine.is_at_title(self, symbol: u8) -> Bool {
+  @mode is :hashes(hashes) and hashes.lead.begins_heading(symbol)
+}
+
 // A heading is a paragraph of its own, and one with a single # begins a chapter.
-fn Machine.begin_heading(edit self, hashes: Hashes) {
+fn Machine.begin_heading(edit self) {
+  :hashes(hashes) = @mode else panic("a heading has no # signs")
   @mode = :text
   @end_note()
   @end_paragraph()
