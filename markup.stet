@@ -251,7 +251,7 @@ inline fn Run.read_comment(
   @hide(edit layout, at, comment_end(bytes, at, limit), limit)
 }
 
-// Hides what follows a line's first >, up to its text. If it has none, that > ends the paragraph.
+// Hides what follows a line's first >, up to its text. If it has none, the line is blank.
 inline fn Run.read_quotation(
   self,
   bytes: [u8],
@@ -270,13 +270,31 @@ inline fn Run.read_quotation(
   }
 
   if bytes[after] is '\r' | '\n' {
-    if @has_something_open() { return none }
-    window.end_paragraph_at(at)
-  } else if bytes[after] == '>' or bits.has(window.flags.spaces, after) or is_unseen(bytes, after) {
+    return @read_blank_quotation(edit window, edit layout, at, after)
+  }
+
+  if bytes[after] == '>' or bits.has(window.flags.spaces, after) or is_unseen(bytes, after) {
     return none
   }
 
   @hide(edit layout, at + 1, after - 1, window.size)
+}
+
+// The window took this line's signs for ink, so it has to be told that the line ends a paragraph.
+inline fn Run.read_blank_quotation(
+  self,
+  edit window: Window,
+  edit layout: Layout,
+  at: Offset,
+  signs_end: Offset,
+) -> Int? {
+  proved require bits.are_occupied(window.paragraph_ends, window.blocks_with_paragraph_ends)
+
+  if @has_something_open() { return none }
+  line_end = signs_end + Int(not bits.has(window.breaks, signs_end))  // A CR LF ends at its LF.
+  if @hide(edit layout, at + 1, line_end - 1, @end) is none { return none }
+  window.add_paragraph_end(line_end)
+  line_end + 1
 }
 
 inline fn Run.read_escape(

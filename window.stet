@@ -16,7 +16,8 @@ type BlockCount = Int where 0 <= it <= block_count
 pub data Window {
   flags: Flags = Flags {},
 
-  // The line endings, and those of them that end a blank line.
+  // The line endings, and those of them that end a blank line. A line of nothing but a quotation's
+  // > signs is blank too, and a run adds its line ending on coming to it.
   breaks: Bits = [0; block_count],
   paragraph_ends: Bits = [0; block_count],
   blocks_with_paragraph_ends: u64 = 0,
@@ -182,13 +183,12 @@ pub inline fn Window.paragraph_end(self, start: Offset) -> Boundary {
   min(bits.next(@paragraph_ends, @blocks_with_paragraph_ends, start), @size)
 }
 
-// Makes a sign that a run has passed count as the end of a paragraph.
-pub inline fn Window.end_paragraph_at(edit self, at: Offset) {
+// Takes the line that ends at this offset for a blank one.
+pub inline fn Window.add_paragraph_end(edit self, at: Offset) {
   proved require bits.are_occupied(@paragraph_ends, @blocks_with_paragraph_ends)
   claim holds(@paragraph_ends, at)
     and bits.are_occupied(@paragraph_ends, @blocks_with_paragraph_ends)
 
-  bits.add(edit @flags.spaces, at)
   bits.add(edit @paragraph_ends, at)
   @blocks_with_paragraph_ends |= u64(1) << (at / block_size)
 }

@@ -180,15 +180,14 @@ spec fn Run.has_passed(self, was: Run, piece: Piece, at: Int) -> Bool {
     }
 }
 
-// Whether an offset is hidden, if it's in the piece that starts at `start`.
-spec fn is_hidden(piece: Piece, start: Int, at: Int) -> Bool {
+// Whether an offset is hidden, if it's in the piece from `start` up to `after`.
+spec fn is_hidden(piece: Piece, start: Int, after: Int, at: Int) -> Bool {
   piece is :target | :comment | :command
-    or (piece is :tag | :spacing_tag | :quotation | :blank_quotation and at > start)
+    or (piece is :tag | :spacing_tag | :quotation and at > start)
+    or (piece is :blank_quotation and start < at < after - 1)
 }
 
-spec fn adds_space(piece: Piece) -> Bool {
-  piece is :footnote_start | :spacing_tag | :blank_quotation
-}
+spec fn adds_space(piece: Piece) -> Bool { piece is :footnote_start | :spacing_tag }
 
 spec fn adds_character(piece: Piece) -> Bool {
   piece is :right_bracket | :escaped_character | :printed_sign
@@ -198,7 +197,7 @@ spec fn Layout.has_passed(self, was: Layout, piece: Piece, at: Int, after: Int) 
   every k in 0..window_size {
     if k >= at and piece is :footnote_start | :footnote_end {
       @body.holds(k) != was.body.holds(k) and @footnotes.holds(k) != was.footnotes.holds(k)
-    } else if at <= k < after and is_hidden(piece, at, k) {
+    } else if at <= k < after and is_hidden(piece, at, after, k) {
       not @body.holds(k) and not @footnotes.holds(k)
     } else {
       @body.holds(k) == was.body.holds(k) and @footnotes.holds(k) == was.footnotes.holds(k)
@@ -209,7 +208,7 @@ spec fn Layout.has_passed(self, was: Layout, piece: Piece, at: Int, after: Int) 
 spec fn have_passed(sets: Sets, was: Sets, piece: Piece, at: Int, after: Int) -> Bool {
   every k in 0..window_size {
     holds(sets.paragraph_ends, k)
-        == (holds(was.paragraph_ends, k) or (k == at and piece is :blank_quotation))
+        == (holds(was.paragraph_ends, k) or (k == after - 1 and piece is :blank_quotation))
       and holds(sets.printed, k)
         == (holds(was.printed, k) or (k == after - 1 and adds_character(piece)))
       and holds(sets.spaces, k) == (holds(was.spaces, k) or (k == at and adds_space(piece)))
@@ -237,7 +236,7 @@ proof fn piece_is_counted(setting: Setting, was: Progress, now: Progress, at: In
   claim setting.has_sets(now.sets, after) and now.layout.is_open_from(after, now.run.is_in_footnote)
   claim setting.is_counted(now.run, now.sets, now.layout, after)
 
-  one = if piece is :escaped_character { at + 1 } else { at }
+  one = if piece is :escaped_character | :blank_quotation { after - 1 } else { at }
   kind: Kind = if adds_character(piece) {
     :printed
   } else if piece is :blank_quotation {

@@ -102,7 +102,7 @@ pub spec type Piece =
   | spacing_tag
   | comment
   | quotation        // The > signs that a line starts with, if it has more
-  | blank_quotation  // Or if it hasn't
+  | blank_quotation  // Or those and the line ending, if it hasn't
   | lone_backslash   // Before white space
   | escaped_character
   | command
@@ -154,8 +154,8 @@ pub spec fn Page.has_piece(self, piece: Piece, at: Int, after: Int) -> Bool {
     :comment => closes_comment(@bytes, at, after - 1)
     :quotation => are_quotation_signs(@bytes, at, after)
       and symbol_in(@bytes, after) is not none | some(' ' | '\n' | '>')
-    :blank_quotation =>
-      are_quotation_signs(@bytes, at, after) and byte_in(@bytes, after) is '\r' | '\n'
+    :blank_quotation => are_quotation_signs(@bytes, at, quotation_signs_end(@bytes, at))
+      and is_line_ending(@bytes, quotation_signs_end(@bytes, at), after)
     :command => at + 1 < after
       and are_letters(@bytes, at + 1, after)
       and not byte_in(@bytes, after).is_letter()
@@ -184,6 +184,10 @@ pub spec fn quotation_signs_end(bytes: [u8], at: Int) -> Int {
   } else {
     at
   }
+}
+
+pub spec fn is_line_ending(bytes: [u8], start: Int, end: Int) -> Bool {
+  byte_in(bytes, start) is '\r' | '\n' and end == start + 1 + Int(symbol_in(bytes, start) is none)
 }
 
 pub spec fn has_neither(bytes: [u8], start: Int, end: Int, one: u8, other: u8) -> Bool {
@@ -275,7 +279,11 @@ pub proof fn piece_is_read(page: Page, state: State, piece: Piece, at: Int, afte
     prove page.next(page.moved(second, after - 1), after - 1) == last
   } else if piece is :tag | :spacing_tag {
     tag_is_read(page, state, at, after - 1)
-  } else if piece is :quotation | :blank_quotation {
+  } else if piece is :blank_quotation {
+    end = quotation_signs_end(page.bytes, at)
+    quotation_is_skipped(page, first, at + 1, end)
+    blank_quotation_ends(page, page.moved(first, end), end, after)
+  } else if piece is :quotation {
     quotation_is_skipped(page, first, at + 1, after)
     quotation_is_settled(page, page.moved(first, after), after)
   } else if piece is :comment {
@@ -315,28 +323,20 @@ proof fn quotation_is_skipped(page: Page, state: State, start: Int, end: Int) {
   if start < end { quotation_is_skipped(page, state, start, end - 1) }
 }
 
-// A blank line's paragraph can be ended before its line ending, which then adds nothing.
 proof fn quotation_is_settled(page: Page, state: State, at: Int) {
-  spec text = state.in_phase(:text)
+  require state.is_sound(), state.phase is :quotation, state.margin is none
+  require 0 <= at < page.bytes.size, not state.lines.is_blank
+  require symbol_in(page.bytes, at) is not none | some(' ' | '\n' | '>')
+  claim page.leads(state, at, state.in_phase(:text), at)
+}
 
-  require state.is_sound(),
-    state.phase is :quotation,
-    state.margin is none,
-    0 <= at < page.bytes.size
-  require not state.is_in_heading, not state.lines.is_blank
+proof fn blank_quotation_ends(page: Page, state: State, at: Int, after: Int) {
+  require state.is_sound(), state.phase is :quotation, state.margin is none
+  require 0 <= at, state.lines == page.lines(at), is_line_ending(page.bytes, at, after)
+  claim page.leads(state, at, page.moved(state.in_phase(:text).past_paragraph(), after), after)
 
-  claim if symbol_in(page.bytes, at) is not none | some(' ' | '\n' | '>') {
-    page.leads(state, at, text, at)
-  }
-
-  claim if page.bytes[at] is '\r' | '\n' and state.footnote is none and state.note is none {
-    page.leads(state, at, text.past_paragraph(), at)
-  }
-
-  if page.bytes[at] is '\r' | '\n' and state.footnote is none and state.note is none {
-    end = at + Int(symbol_in(page.bytes, at) is none)
-    prove page.next(text.past_paragraph(), end) == page.next(state, end)
-  }
+  byte_is_read(page, state, at)
+  byte_is_read(page, state, after - 1)
 }
 
 proof fn target_is_skipped(page: Page, state: State, opened: Spot, start: Int, end: Int) {
