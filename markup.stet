@@ -331,7 +331,7 @@ inline fn Run.has_something_open(self) -> Bool { @is_in_footnote or @is_in_note 
 // Once nothing is open, the run can go on past the end of the paragraph.
 inline fn Run.set_brackets(edit self, brackets: Int, window: Window) {
   @brackets = brackets
-  @end = if @is_in_footnote | @is_in_note | (brackets > 0) { @end } else { window.size }
+  if not @has_something_open() { @end = window.size }
 }
 
 // Hides the text from `first` to `last`, and returns the offset after it, unless that's too far.
