@@ -320,14 +320,21 @@ fn Machine.print_words(edit self, words: Int, characters: Int) {
   @add(words: words - 1, spaces: words - 1, characters: characters - 1)
 }
 
-// Adds to the count of the footnotes, a labelled note or the body, whichever is being read.
-pub fn Machine.add(edit self, words: Int = 0, spaces: Int = 0, characters: Int = 0) {
-  edit counts = @section.counts
+// Adds to the count of whatever is being read. Only the body's characters are counted.
+fn Machine.add(edit self, words: Int = 0, spaces: Int = 0, characters: Int = 0) {
   if @footnote is not none {
-    counts.footnote_words += words
-  } else if edit @note is some(note) {
+    @section.counts.footnote_words += words
+  } else {
+    @add_to_main_text(words, spaces, characters)
+  }
+}
+
+// Adds to the count of the labelled note that's being read, or else of the body.
+pub inline fn Machine.add_to_main_text(edit self, words: Int, spaces: Int, characters: Int) {
+  if edit @note is some(note) {
     note.words += words
   } else {
+    edit counts = @section.counts
     counts.body_words += words
     counts.characters_with_spaces += characters + spaces
     counts.characters_without_spaces += characters

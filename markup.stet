@@ -16,8 +16,9 @@ import ./symbols { byte_in, symbol_at }
 import ./terms { follows_equals, open_quote }
 import ./window as windows { Window, ends_paragraph, has_characters, signs_before }
 
-// The text of a run that counts toward the body, and that counts toward the footnotes.
-pub data Layout { body: Ranges = Ranges {}, footnotes: Ranges = Ranges {} }
+// The ranges of a run that are counted. The main text is what's outside the ^[…] footnotes: the
+// body, or else the labelled note that the run is in.
+pub data Layout { main_text: Ranges = Ranges {}, footnotes: Ranges = Ranges {} }
 
 // How the markup stands in a run.
 pub data Run {
@@ -25,7 +26,7 @@ pub data Run {
   end: Boundary,
   is_in_footnote: Bool,
 
-  // A labelled note takes the body's place. Only the machine starts or ends one.
+  // Only the machine starts or ends a labelled note.
   is_in_note: Bool,
 
   // Where the latest footnote opened, if that was in this run.
@@ -35,7 +36,8 @@ pub data Run {
   brackets: Int,
   body_brackets: Int,
 
-  // The body's [ that are characters, less any from before the run that turned out to be links'.
+  // The main text's [ that are characters, less any from before the run that turned out to be
+  // links'.
   printed_brackets: Int = 0,
 }
 
@@ -76,7 +78,7 @@ pub simd fn follow(
     // All that comes before `from` is counted, and the run hasn't touched what comes after it.
     invariant setting.has_sets(sets_of(window), from)
 
-    // The rest of the window is in the body, or in the footnote that's open.
+    // The rest of the window is in the main text, or in the footnote that's open.
     invariant layout.is_open_from(from, run.is_in_footnote)
     invariant bits.are_occupied(window.paragraph_ends, window.blocks_with_paragraph_ends)
     invariant run.may_go_on(window.paragraph_ends, from, window.size)
@@ -342,15 +344,15 @@ inline fn Run.hide(self, edit layout: Layout, first: Offset, last: Int, limit: B
   last + 1
 }
 
-// Starts or stops counting text, toward the footnotes or the body.
+// Starts or stops counting text, toward the footnotes or the main text.
 inline fn Layout.toggle(edit self, at: Offset, is_in_footnote: Bool) {
-  edit ranges = if is_in_footnote { @footnotes } else { @body }
+  edit ranges = if is_in_footnote { @footnotes } else { @main_text }
   ranges.toggle(at)
 }
 
-// Goes from the body to a footnote, or back.
+// Goes from the main text to a footnote, or back.
 inline fn Layout.switch(edit self, at: Offset) {
-  @body.toggle(at)
+  @main_text.toggle(at)
   @footnotes.toggle(at)
 }
 

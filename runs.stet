@@ -37,7 +37,7 @@ pub simd fn count_run(
 
   spec setting = setting_of(window, bytes, start, machine)
   proof run_is_totaled(setting, run, sets_of(window), layout)
-  body_gap = count_body(edit machine, window, layout, run.printed_brackets)
+  main_gap = count_main_text(edit machine, window, layout, run.printed_brackets)
   has_footnotes = machine.footnote is not none or run.footnote_offset is not none
   footnote_gap = if has_footnotes { count_footnotes(edit machine, window, layout) } else { :space }
   if run.is_in_footnote {
@@ -49,13 +49,13 @@ pub simd fn count_run(
 
     machine.footnote = Footnote {
       opened,
-      body: Flow { gap: body_gap, brackets: run.body_brackets },
+      body: Flow { gap: main_gap, brackets: run.body_brackets },
     }
 
     machine.flow = Flow { gap: footnote_gap, brackets: run.brackets }
   } else {
     machine.footnote = none
-    machine.flow = Flow { gap: body_gap, brackets: run.brackets }
+    machine.flow = Flow { gap: main_gap, brackets: run.brackets }
   }
 
   machine.line = window.line_at(end, proof_only(bytes))
@@ -64,14 +64,16 @@ pub simd fn count_run(
   end
 }
 
-inline fn count_body(
+// Each of these two counts its ranges of the layout, and returns the gap that they end with.
+
+inline fn count_main_text(
   edit machine: Machine,
   window: Window,
   layout: Layout,
   printed_brackets: Int,
 ) -> Gap {
   spec sets = sets_of(window)
-  spec found = sets.totals(layout.body, (old machine).state().gap, window_size)
+  spec found = sets.totals(layout.main_text, (old machine).state().gap, window_size)
   spec added = Sums {
     words: found.words,
     spaces: found.spaces,
@@ -79,16 +81,16 @@ inline fn count_body(
   }
 
   proved require (machine.note?.words else 0) <= max_size
-  proved require sets.are_apart(layout.body),
+  proved require sets.are_apart(layout.main_text),
     has_room(machine.section.counts),
     -window_size <= printed_brackets <= window_size
   claim result == found.gap and machine.state() == (old machine).state().with_more(added)
   claim never panics
 
-  body = bits.of(k => layout.body.block(k))
-  printed = bits.of(k => window.flags.printed[k] & body[k])
-  spaces = bits.of(k => window.flags.spaces[k] & body[k])
-  paragraph_ends = bits.of(k => window.paragraph_ends[k] & body[k])
+  counted = bits.of(k => layout.main_text.block(k))
+  printed = bits.of(k => window.flags.printed[k] & counted[k])
+  spaces = bits.of(k => window.flags.spaces[k] & counted[k])
+  paragraph_ends = bits.of(k => window.paragraph_ends[k] & counted[k])
 
   gap = machine.footnote?.body.gap else machine.flow.gap
   var is_in_gap = gap is not :nothing, is_in_break = gap is :paragraph
@@ -98,20 +100,15 @@ inline fn count_body(
   paragraphs = bits.count(paragraph_starts)
   characters = bits.count(printed) + printed_brackets
 
-  proof totals.words_are_counted(sets, layout.body, gap, printed, spaces, word_starts, window_size)
+  proof totals.words_are_counted(
+    sets, layout.main_text, gap, printed, spaces, word_starts, window_size,
+  )
   proof totals.paragraphs_are_counted(
-    sets, layout.body, gap, printed, paragraph_ends, paragraph_starts, window_size,
+    sets, layout.main_text, gap, printed, paragraph_ends, paragraph_starts, window_size,
   )
 
-  if edit machine.note is some(note) {
-    note.words += words
-  } else {
-    // A space is printed before each word but a paragraph's first.
-    edit counts = machine.section.counts
-    counts.body_words += words
-    counts.characters_with_spaces += characters + words - paragraphs
-    counts.characters_without_spaces += characters
-  }
+  // A space is printed before each word but a paragraph's first.
+  machine.add_to_main_text(words, words - paragraphs, characters)
 
   if is_in_break { :paragraph } else if is_in_gap { :space } else { :nothing }
 }

@@ -32,13 +32,19 @@ pub spec fn setting_of(window: Window, bytes: [u8], start: Int, machine: Machine
 pub spec fn Setting.state_at(self, run: Run, sets: Sets, layout: Layout, at: Int) -> State {
   @state_from(
     run,
-    sets.totals(layout.body, @first.gap, at),
+    sets.totals(layout.main_text, @first.gap, at),
     sets.totals(layout.footnotes, @first_gap, at),
     at,
   )
 }
 
-pub spec fn Setting.state_from(self, run: Run, body: Totals, footnotes: Totals, at: Int) -> State {
+pub spec fn Setting.state_from(
+  self,
+  run: Run,
+  main_text: Totals,
+  footnotes: Totals,
+  at: Int,
+) -> State {
   opened = if run.footnote_offset is some(offset) {
     @page.spot(offset)
   } else {
@@ -47,16 +53,16 @@ pub spec fn Setting.state_from(self, run: Run, body: Totals, footnotes: Totals, 
 
   footnote = Footnote { opened, is_in_word: footnotes.gap is :nothing, brackets: run.brackets }
   added = Sums {
-    words: body.words,
+    words: main_text.words,
     footnote_words: footnotes.words,
-    spaces: body.spaces,
-    characters: body.characters + run.printed_brackets,
+    spaces: main_text.spaces,
+    characters: main_text.characters + run.printed_brackets,
   }
 
   State {
     ..@first.with_more(added),
     lines: @page.lines(at),
-    gap: body.gap,
+    gap: main_text.gap,
     brackets: if run.is_in_footnote { run.body_brackets } else { run.brackets },
     footnote: if run.is_in_footnote { footnote } else { none },
   }
@@ -75,15 +81,15 @@ pub spec fn Setting.is_counted(self, run: Run, sets: Sets, layout: Layout, at: I
     and -at <= run.printed_brackets <= at
 }
 
-// Whether the rest of the window counts toward the footnotes, or else toward the body.
+// Whether the rest of the window counts toward the footnotes, or else toward the main text.
 spec fn Layout.is_open_from(self, from: Int, is_in_footnote: Bool) -> Bool {
   every at in from..window_size {
-    @footnotes.holds(at) == is_in_footnote and @body.holds(at) != is_in_footnote
+    @footnotes.holds(at) == is_in_footnote and @main_text.holds(at) != is_in_footnote
   }
 }
 
 pub spec fn Layout.is_closed_from(self, from: Int) -> Bool {
-  every at in from..window_size { not @footnotes.holds(at) and not @body.holds(at) }
+  every at in from..window_size { not @footnotes.holds(at) and not @main_text.holds(at) }
 }
 
 spec fn Run.may_go_on(self, paragraph_ends: [u64], from: Int, size: Int) -> Bool {
@@ -110,7 +116,10 @@ proof fn run_starts(setting: Setting, run: Run, sets: Sets, layout: Layout) {
   spec start = setting.start
 
   require setting.has_sets(sets, start),
-    every at in 0..start { not layout.body.holds(at) and not layout.footnotes.holds(at) }
+    every at in 0..start {
+      not layout.main_text.holds(at) and not layout.footnotes.holds(at)
+    }
+
   require run.footnote_offset is none,
     run.printed_brackets == 0,
     run.brackets == setting.first.open_brackets()
@@ -123,7 +132,15 @@ proof fn run_starts(setting: Setting, run: Run, sets: Sets, layout: Layout) {
 
   claim setting.is_counted(run, sets, layout, start)
 
-  totals.skipping_adds_nothing(sets, layout.body, sets, layout.body, setting.first.gap, 0, start)
+  totals.skipping_adds_nothing(
+    sets,
+    layout.main_text,
+    sets,
+    layout.main_text,
+    setting.first.gap,
+    0,
+    start,
+  )
   totals.skipping_adds_nothing(
     sets,
     layout.footnotes,
@@ -196,11 +213,13 @@ spec fn adds_character(piece: Piece) -> Bool {
 spec fn Layout.has_passed(self, was: Layout, piece: Piece, at: Int, after: Int) -> Bool {
   every k in 0..window_size {
     if k >= at and piece is :footnote_start | :footnote_end {
-      @body.holds(k) != was.body.holds(k) and @footnotes.holds(k) != was.footnotes.holds(k)
+      @main_text.holds(k) != was.main_text.holds(k)
+        and @footnotes.holds(k) != was.footnotes.holds(k)
     } else if at <= k < after and is_hidden(piece, at, after, k) {
-      not @body.holds(k) and not @footnotes.holds(k)
+      not @main_text.holds(k) and not @footnotes.holds(k)
     } else {
-      @body.holds(k) == was.body.holds(k) and @footnotes.holds(k) == was.footnotes.holds(k)
+      @main_text.holds(k) == was.main_text.holds(k)
+        and @footnotes.holds(k) == was.footnotes.holds(k)
     }
   }
 }
@@ -247,11 +266,13 @@ proof fn piece_is_counted(setting: Setting, was: Progress, now: Progress, at: In
     :skipped
   }
 
-  prove now.sets.kind(now.layout.body, one) == if now.run.is_in_footnote { :skipped } else { kind }
+  prove now.sets.kind(now.layout.main_text, one)
+    == if now.run.is_in_footnote { :skipped } else { kind }
   prove now.sets.kind(now.layout.footnotes, one)
     == if now.run.is_in_footnote { kind } else { :skipped }
   totals.one_byte_is_added(
-    was.sets, was.layout.body, now.sets, now.layout.body, setting.first.gap, at, one, after,
+    was.sets, was.layout.main_text, now.sets, now.layout.main_text, setting.first.gap, at, one,
+    after,
   )
   totals.one_byte_is_added(
     was.sets, was.layout.footnotes, now.sets, now.layout.footnotes, setting.first_gap, at, one,
@@ -266,7 +287,7 @@ proof fn piece_is_counted(setting: Setting, was: Progress, now: Progress, at: In
 proof fn run_ends(setting: Setting, run: Run, sets: Sets, was: Layout, layout: Layout, end: Int) {
   require 0 <= end, setting.is_counted(run, sets, was, end)
   require every at in 0..end {
-    layout.body.holds(at) == was.body.holds(at)
+    layout.main_text.holds(at) == was.main_text.holds(at)
       and layout.footnotes.holds(at) == was.footnotes.holds(at)
   }
 

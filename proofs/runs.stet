@@ -8,15 +8,15 @@ spec fn has_room(counts: Counts) -> Bool {
 
 proof fn run_is_totaled(setting: Setting, run: Run, sets: Sets, layout: Layout) {
   require setting.has_sets(sets, run.end), layout.is_closed_from(run.end)
-  claim sets.are_apart(layout.body) and sets.are_apart(layout.footnotes)
-  claim sets.totals(layout.body, setting.first.gap, window_size)
-    == sets.totals(layout.body, setting.first.gap, run.end)
+  claim sets.are_apart(layout.main_text) and sets.are_apart(layout.footnotes)
+  claim sets.totals(layout.main_text, setting.first.gap, window_size)
+    == sets.totals(layout.main_text, setting.first.gap, run.end)
   claim sets.totals(layout.footnotes, setting.first_gap, window_size)
     == sets.totals(layout.footnotes, setting.first_gap, run.end)
   claim setting.page.lines(setting.start).number <= setting.page.lines(run.end).number
 
   totals.skipping_adds_nothing(
-    sets, layout.body, sets, layout.body, setting.first.gap, run.end, window_size,
+    sets, layout.main_text, sets, layout.main_text, setting.first.gap, run.end, window_size,
   )
   totals.skipping_adds_nothing(
     sets, layout.footnotes, sets, layout.footnotes, setting.first_gap, run.end, window_size,

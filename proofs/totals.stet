@@ -5,7 +5,7 @@ import ../machine { Gap }
 
 pub spec data Sets { printed: List<u64>, spaces: List<u64>, paragraph_ends: List<u64> }
 
-// How a byte is counted, toward the body or toward the footnotes.
+// How a byte is counted, toward the main text or toward the footnotes.
 pub spec type Kind = skipped | printed | space | paragraph_end
 
 pub spec fn Sets.kind(self, ranges: Ranges, at: Int) -> Kind {
