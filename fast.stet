@@ -114,7 +114,7 @@ fn cut_before(text: [u8], part: Int, count: Int) -> Cut {
   parts.cut_between(text, part * share, part * share + min(share, cut_reach))
 }
 
-// Has the machine read the text between two offsets.
+// Has the machine read the text between two offsets. It skips what it can, and then steps on a bit.
 fn read(edit machine: Machine, text: [u8], start: Size, end: Size) {
   spec first = (old machine).state()
   proved require start <= end <= text.size, machine.is_sound(start)
@@ -131,24 +131,10 @@ fn read(edit machine: Machine, text: [u8], start: Size, end: Size) {
 
     // How many bytes the machine is to read, after whatever is skipped.
     var steps = 1
-    if machine.mode is :text and not machine.is_in_heading and machine.margin is none {
-      if at >= window.end() and at + bytes_needed <= text.size {
-        window.move_to(text, at, end, machine.line, machine.is_line_blank)
-      }
-
-      if at < window.end() {
-        run_start = at
-        proof model.earlier_text_is_unseen(machine.state(), text, window.start, at - window.start)
-        at = window.start + count_run(edit machine, text, edit window, at - window.start)
-        proof model.earlier_text_is_unseen(machine.state(), text, window.start, at - window.start)
-        if at == window.end() { continue }
-        if 0 < at - run_start < short_run {
-          is_at_label = text[at] == '[' or machine.note is not none
-          steps = if is_at_label { short_run } else { stretch_after_short_run }
-        }
-      } else {
-        steps = end - at  // What's left is too short for a block.
-      }
+    if can_start_run(machine) {
+      run_start = at
+      at = skip_run(edit machine, edit window, text, at, end)
+      steps = steps_after_run(machine, window, text, run_start, at, end)
     } else if is_in_hidden_text(machine) {
       delimiter = at + next_delimiter(machine, text[at..end])
       proof hidden_text_is_skipped(machine, text, at, delimiter)
@@ -164,6 +150,58 @@ fn read(edit machine: Machine, text: [u8], start: Size, end: Size) {
   }
 
   proof if at < end { model.stopping_is_final(machine.state(), text, at, 0) }
+}
+
+inline fn can_start_run(machine: Machine) -> Bool {
+  machine.mode is :text and not machine.is_in_heading and machine.margin is none
+}
+
+// Counts the run that starts at an offset, and returns where it ends. It moves the window on if it
+// has to. If too little of the manuscript is left for that, there's no run.
+inline fn skip_run(
+  edit machine: Machine,
+  edit window: Window,
+  text: [u8],
+  start: Size,
+  end: Size,
+) -> Size {
+  spec first = (old machine).state()
+  proved require start < end <= text.size, machine.is_sound(start), can_start_run(machine)
+  proved require window.end() <= end, keeps_up(window, first, text, start)
+  claim start <= result <= end and window.end() <= end and machine.is_sound(result)
+  claim first.leads_to(machine.state(), text, start, result, 0)
+  claim keeps_up(window, machine.state(), text, result)
+  claim never panics
+  claim terminates
+
+  if start >= window.end() {
+    if start + bytes_needed > text.size { return start }
+    window.move_to(text, start, end, machine.line, machine.is_line_blank)
+  }
+
+  proof model.earlier_text_is_unseen(machine.state(), text, window.start, start - window.start)
+  run_end = count_run(edit machine, text, edit window, start - window.start)
+  proof model.earlier_text_is_unseen(machine.state(), text, window.start, run_end)
+  window.start + run_end
+}
+
+// How many bytes the machine reads before another run is tried. This only affects the speed.
+inline fn steps_after_run(
+  machine: Machine,
+  window: Window,
+  text: [u8],
+  run_start: Size,
+  run_end: Size,
+  end: Size,
+) -> Size {
+  proved require run_start <= run_end <= end <= text.size, window.end() <= end
+
+  if run_start >= window.end() { return end - run_start }  // What's left is too short for a block.
+  if run_end >= window.end() { return 0 }
+  if not (0 < run_end - run_start < short_run) { return 1 }
+
+  is_at_label = text[run_end] == '[' or machine.note is not none
+  if is_at_label { short_run } else { stretch_after_short_run }
 }
 
 fn step_through(edit machine: Machine, text: [u8], start: Size, end: Size) {
