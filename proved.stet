@@ -305,52 +305,90 @@ pub proof fn a_closed_tag_only_parts_words(
   totals_differ(reported(text), reported(replaced), Extra {})
 }
 
-// A line that has only a block quotation's > signs counts as a blank line. So does one that has
-// only a comment, after a blank line that has ended a note's paragraph.
-pub proof fn a_line_is_passed_over(
+// A line that has only a block quotation's > signs counts as a blank line.
+pub proof fn an_empty_quotation_line_is_blank(
   text: Str,
   blank: Str,
   before: Str,
-  line: Str,
+  signs: Str,
   after: Str,
   brackets: Size,
 ) {
-  require text == before + line + "\n" + after, blank == before + " \n" + after
+  require text == before + signs + "\n" + after, blank == before + " \n" + after
   require is_in_text(before, brackets), is_line_blank(before, before.size)
-  require is_quotation_prefix(line)
-    or (is_after_note(before) and is_closed_comment(text, before.size, before.size + line.size - 1))
+  require is_quotation_prefix(signs)
 
   claim have_same_counts(report_of(text), report_of(blank))
   claim (count(text) succeeds) == (count(blank) succeeds)
 
-  passed.line_is_like_a_blank_one(before, line, after, brackets)
+  passed.line_is_like_a_blank_one(before, signs, after, brackets)
   totals_differ(reported(text), reported(blank), Extra {})
 }
 
-// If the line has more, those count as a * does. That prints nothing and is no indent, and no
+// If the line has more, its > signs count as a * does. That prints nothing and is no indent, and no
 // heading or note starts after it.
-pub proof fn a_line_starts_with_nothing(
+pub proof fn quotation_signs_print_nothing(
   text: Str,
   starred: Str,
   before: Str,
-  start: Str,
+  signs: Str,
   after: Str,
   brackets: Size,
 ) {
-  require text == before + start + after, starred == before + "*" + after
+  require text == before + signs + after, starred == before + "*" + after
   require is_in_text(before, brackets), is_line_blank(before, before.size)
-  require if is_quotation_prefix(start) {
-    next_ink(after, 0) is not '\n' | '>'
-  } else {
-    is_after_note(before)
-      and is_closed_comment(text, before.size, before.size + start.size - 1)
-      and next_ink(after, 0) is not '\n' | '<'
-  }
+  require is_quotation_prefix(signs)
+  require next_ink(after, 0) is not '\n' | '>'
 
   claim have_same_counts(report_of(starred), report_of(text))
   claim (count(text) succeeds) == (count(starred) succeeds)
 
-  passed.start_is_like_a_marker(before, start, after, brackets)
+  passed.start_is_like_a_marker(before, signs, after, brackets)
+  totals_differ(reported(starred), reported(text), Extra {})
+}
+
+// After a blank line that has ended a note's paragraph, a line that has only a comment counts as
+// one more blank line.
+pub proof fn a_comment_line_after_a_note_is_blank(
+  text: Str,
+  blank: Str,
+  before: Str,
+  comment: Str,
+  after: Str,
+  brackets: Size,
+) {
+  require text == before + comment + "\n" + after, blank == before + " \n" + after
+  require is_in_text(before, brackets), is_line_blank(before, before.size)
+  require is_after_note(before)
+  require is_closed_comment(text, before.size, before.size + comment.size - 1)
+
+  claim have_same_counts(report_of(text), report_of(blank))
+  claim (count(text) succeeds) == (count(blank) succeeds)
+
+  passed.line_is_like_a_blank_one(before, comment, after, brackets)
+  totals_differ(reported(text), reported(blank), Extra {})
+}
+
+// If the line has more, its comment counts as a * does, so only the indent before it can carry the
+// note on. No heading or note starts after it.
+pub proof fn a_comment_after_a_note_is_no_indent(
+  text: Str,
+  starred: Str,
+  before: Str,
+  comment: Str,
+  after: Str,
+  brackets: Size,
+) {
+  require text == before + comment + after, starred == before + "*" + after
+  require is_in_text(before, brackets), is_line_blank(before, before.size)
+  require is_after_note(before)
+  require is_closed_comment(text, before.size, before.size + comment.size - 1)
+  require next_ink(after, 0) is not '\n' | '<'
+
+  claim have_same_counts(report_of(starred), report_of(text))
+  claim (count(text) succeeds) == (count(starred) succeeds)
+
+  passed.start_is_like_a_marker(before, comment, after, brackets)
   totals_differ(reported(starred), reported(text), Extra {})
 }
 
