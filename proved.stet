@@ -1,6 +1,7 @@
 // The rules that `count` keeps, for every manuscript. Nothing here is compiled.
 //
-// terms.stet defines the terms that they use.
+// In each rule, the `require` lines say which manuscripts it's about, and the `claim` lines say
+// what holds for them. The rest is its proof. terms.stet defines the terms that they use.
 
 part proofs/reports
 
@@ -24,12 +25,14 @@ import ./symbols { symbol_in }
 import ./terms {
   begins_chapter, can_have_label, chapter_at, chapter_for, characters_in, closes_front_matter,
   ends_blank_line, ends_comment, ends_in_prose, ends_in_word, ends_tag, gives_comment_up,
-  gives_tag_up, has_front_matter, is_plain_text, has_settings, is_closed_comment, is_closed_tag,
-  is_footnote, is_in_comment, is_in_label, is_in_note, is_in_spacing_name, is_in_text, is_label,
-  is_line_blank, is_on_first_line, labels_in, next_symbol, is_spacing_tag, opens_tag, words_in,
-  is_for_title, is_line_at_stake, has_title, is_after_note, is_quotation_prefix, next_ink,
-  lacks_title,
+  gives_tag_up, has_front_matter, has_settings, has_title, is_after_note, is_closed_comment,
+  is_closed_tag, is_footnote, is_for_title, is_in_comment, is_in_label, is_in_note,
+  is_in_spacing_name, is_in_text, is_label, is_line_at_stake, is_line_blank, is_on_first_line,
+  is_plain_text, is_quotation_prefix, is_spacing_tag, labels_in, lacks_title, next_ink, next_symbol,
+  opens_tag, words_in,
 }
+
+// --- Comparing reports ---
 
 // The counts that a caller gets, whether or not some markup is unclosed.
 pub fn report_of(text: Str) -> Report {
@@ -64,6 +67,8 @@ pub spec fn counts_in(report: Report, number: Int) -> Counts {
   index = number - Int(report.chapters.size == 0 or report.chapters[0].title is not none)
   if 0 <= index < report.chapters.size { report.chapters[index].counts } else { Counts {} }
 }
+
+// --- Words and emphasis ---
 
 // In a manuscript whose only markup is emphasis, each run of characters between white space is one
 // word, whatever markers are in it, and the markers aren't characters.
@@ -103,6 +108,8 @@ pub proof fn emphasis_does_not_split_a_word(
   no_word_is_lost(emphasized)
   no_word_is_lost(without)
 }
+
+// --- Footnotes ---
 
 // Whatever is written in a footnote, it changes nothing in the total but the footnote words.
 pub proof fn a_footnote_adds_nothing_to_the_body(
@@ -150,6 +157,28 @@ pub proof fn a_footnote_adds_its_words(
   footnotes.prose_footnote_has_its_words(before, inside, after)
   extra = footnotes.extra_in(text, before.size, end)
   totals_differ(reported(text), reported(emptied), extra)
+}
+
+// --- Marks and labelled notes ---
+
+// A [^label] in the body is found as a mark of the chapter that it stands in, next after the marks
+// and notes before it, unless it starts a note.
+pub proof fn a_mark_is_found(text: Str, opener: Size, close: Size) {
+  require opener < close < text.size
+
+  spec before = text.bytes[..opener]
+  spec index = labels_in(before).size
+
+  require can_have_label(before), not is_in_note(before), is_label(text, opener, close)
+  require not (is_line_blank(before, opener) and next_symbol(text, close + 1) is some(':'))
+
+  claim labels_in(text).get(index) is some(mark)
+    and mark.role is :mark
+    and mark.start == opener + 2
+    and mark.end == close
+    and mark.section == chapter_at(before)
+
+  notes.mark_is_listed(text, before, close)
 }
 
 // Whatever the labels are, and whether or not they have partners, the total has the words of each
@@ -226,25 +255,96 @@ pub proof fn a_note_adds_its_words_to_one_chapter(
   chapters_are_sections(emptied)
 }
 
-// A [^label] in the body is found as a mark of the chapter that it stands in, next after the marks
-// and notes before it, unless it starts a note.
-pub proof fn a_mark_is_found(text: Str, opener: Size, close: Size) {
-  require opener < close < text.size
+// After a blank line that has ended a note's paragraph, a line that has only a comment counts as
+// one more blank line.
+pub proof fn a_comment_line_after_a_note_is_blank(
+  text: Str,
+  blank: Str,
+  before: Str,
+  comment: Str,
+  after: Str,
+  brackets: Size,
+) {
+  require text == before + comment + "\n" + after, blank == before + " \n" + after
+  require is_in_text(before, brackets), is_line_blank(before, before.size)
+  require is_after_note(before)
+  require is_closed_comment(text, before.size, before.size + comment.size - 1)
 
-  spec before = text.bytes[..opener]
-  spec index = labels_in(before).size
+  claim have_same_counts(report_of(text), report_of(blank))
+  claim (count(text) succeeds) == (count(blank) succeeds)
 
-  require can_have_label(before), not is_in_note(before), is_label(text, opener, close)
-  require not (is_line_blank(before, opener) and next_symbol(text, close + 1) is some(':'))
-
-  claim labels_in(text).get(index) is some(mark)
-    and mark.role is :mark
-    and mark.start == opener + 2
-    and mark.end == close
-    and mark.section == chapter_at(before)
-
-  notes.mark_is_listed(text, before, close)
+  passed.line_is_like_a_blank_one(before, comment, after, brackets)
+  totals_differ(reported(text), reported(blank), Extra {})
 }
+
+// If the line has more, its comment counts as a * does, so only the indent before it can carry the
+// note on. No heading or note starts after it.
+pub proof fn a_comment_after_a_note_is_no_indent(
+  text: Str,
+  starred: Str,
+  before: Str,
+  comment: Str,
+  after: Str,
+  brackets: Size,
+) {
+  require text == before + comment + after, starred == before + "*" + after
+  require is_in_text(before, brackets), is_line_blank(before, before.size)
+  require is_after_note(before)
+  require is_closed_comment(text, before.size, before.size + comment.size - 1)
+  require next_ink(after, 0) is not '\n' | '<'
+
+  claim have_same_counts(report_of(starred), report_of(text))
+  claim (count(text) succeeds) == (count(starred) succeeds)
+
+  passed.start_is_like_a_marker(before, comment, after, brackets)
+  totals_differ(reported(starred), reported(text), Extra {})
+}
+
+// --- Block quotations ---
+
+// A line that has only a block quotation's > signs counts as a blank line.
+pub proof fn an_empty_quotation_line_is_blank(
+  text: Str,
+  blank: Str,
+  before: Str,
+  signs: Str,
+  after: Str,
+  brackets: Size,
+) {
+  require text == before + signs + "\n" + after, blank == before + " \n" + after
+  require is_in_text(before, brackets), is_line_blank(before, before.size)
+  require is_quotation_prefix(signs)
+
+  claim have_same_counts(report_of(text), report_of(blank))
+  claim (count(text) succeeds) == (count(blank) succeeds)
+
+  passed.line_is_like_a_blank_one(before, signs, after, brackets)
+  totals_differ(reported(text), reported(blank), Extra {})
+}
+
+// If the line has more, its > signs count as a * does. That prints nothing and is no indent, and no
+// heading or note starts after it.
+pub proof fn quotation_signs_print_nothing(
+  text: Str,
+  starred: Str,
+  before: Str,
+  signs: Str,
+  after: Str,
+  brackets: Size,
+) {
+  require text == before + signs + after, starred == before + "*" + after
+  require is_in_text(before, brackets), is_line_blank(before, before.size)
+  require is_quotation_prefix(signs)
+  require next_ink(after, 0) is not '\n' | '>'
+
+  claim have_same_counts(report_of(starred), report_of(text))
+  claim (count(text) succeeds) == (count(starred) succeeds)
+
+  passed.start_is_like_a_marker(before, signs, after, brackets)
+  totals_differ(reported(starred), reported(text), Extra {})
+}
+
+// --- Closed tags and comments ---
 
 // After some prose, a closed tag other than a spacing one, a closed comment or an empty footnote
 // changes no count, and isn't reported as unclosed. In what would be a label, it leaves no label,
@@ -305,92 +405,7 @@ pub proof fn a_closed_tag_only_parts_words(
   totals_differ(reported(text), reported(replaced), Extra {})
 }
 
-// A line that has only a block quotation's > signs counts as a blank line.
-pub proof fn an_empty_quotation_line_is_blank(
-  text: Str,
-  blank: Str,
-  before: Str,
-  signs: Str,
-  after: Str,
-  brackets: Size,
-) {
-  require text == before + signs + "\n" + after, blank == before + " \n" + after
-  require is_in_text(before, brackets), is_line_blank(before, before.size)
-  require is_quotation_prefix(signs)
-
-  claim have_same_counts(report_of(text), report_of(blank))
-  claim (count(text) succeeds) == (count(blank) succeeds)
-
-  passed.line_is_like_a_blank_one(before, signs, after, brackets)
-  totals_differ(reported(text), reported(blank), Extra {})
-}
-
-// If the line has more, its > signs count as a * does. That prints nothing and is no indent, and no
-// heading or note starts after it.
-pub proof fn quotation_signs_print_nothing(
-  text: Str,
-  starred: Str,
-  before: Str,
-  signs: Str,
-  after: Str,
-  brackets: Size,
-) {
-  require text == before + signs + after, starred == before + "*" + after
-  require is_in_text(before, brackets), is_line_blank(before, before.size)
-  require is_quotation_prefix(signs)
-  require next_ink(after, 0) is not '\n' | '>'
-
-  claim have_same_counts(report_of(starred), report_of(text))
-  claim (count(text) succeeds) == (count(starred) succeeds)
-
-  passed.start_is_like_a_marker(before, signs, after, brackets)
-  totals_differ(reported(starred), reported(text), Extra {})
-}
-
-// After a blank line that has ended a note's paragraph, a line that has only a comment counts as
-// one more blank line.
-pub proof fn a_comment_line_after_a_note_is_blank(
-  text: Str,
-  blank: Str,
-  before: Str,
-  comment: Str,
-  after: Str,
-  brackets: Size,
-) {
-  require text == before + comment + "\n" + after, blank == before + " \n" + after
-  require is_in_text(before, brackets), is_line_blank(before, before.size)
-  require is_after_note(before)
-  require is_closed_comment(text, before.size, before.size + comment.size - 1)
-
-  claim have_same_counts(report_of(text), report_of(blank))
-  claim (count(text) succeeds) == (count(blank) succeeds)
-
-  passed.line_is_like_a_blank_one(before, comment, after, brackets)
-  totals_differ(reported(text), reported(blank), Extra {})
-}
-
-// If the line has more, its comment counts as a * does, so only the indent before it can carry the
-// note on. No heading or note starts after it.
-pub proof fn a_comment_after_a_note_is_no_indent(
-  text: Str,
-  starred: Str,
-  before: Str,
-  comment: Str,
-  after: Str,
-  brackets: Size,
-) {
-  require text == before + comment + after, starred == before + "*" + after
-  require is_in_text(before, brackets), is_line_blank(before, before.size)
-  require is_after_note(before)
-  require is_closed_comment(text, before.size, before.size + comment.size - 1)
-  require next_ink(after, 0) is not '\n' | '<'
-
-  claim have_same_counts(report_of(starred), report_of(text))
-  claim (count(text) succeeds) == (count(starred) succeeds)
-
-  passed.start_is_like_a_marker(before, comment, after, brackets)
-  totals_differ(reported(starred), reported(text), Extra {})
-}
+// --- Unclosed tags and comments ---
 
 // A tag is reported if the manuscript ends, or the tag is given up, before it has a > to end it.
 pub proof fn an_unclosed_tag_is_noticed(text: Str, opener: Size, brackets: Size, end: Size) {
@@ -437,6 +452,8 @@ pub proof fn unclosed_has_the_counts_before_it(text: Str, unclosed: Unclosed, be
   prove unclosed.before == report_of(text)
 }
 
+// --- Front matter ---
+
 // Whatever is in closed front matter, the manuscript is counted as if it were one blank line.
 pub proof fn front_matter_counts_for_nothing(text: Str, without: Str, opener: Size, close: Size) {
   require has_settings(text, opener, close), closes_front_matter(text, close)
@@ -462,6 +479,8 @@ pub proof fn unclosed_front_matter_is_noticed(text: Str, opener: Size, end: Size
 
   front.front_matter_is_unclosed(text, opener, end)
 }
+
+// --- Chapters ---
 
 // No markup but a comment can hide a chapter. Any other line that starts with a # and a space, and
 // has more than # signs and white space, is listed as one, or else `count` fails.
@@ -493,6 +512,8 @@ pub proof fn each_chapter_has_a_title(text: Str) {
   headings.titles_are_found(text, text.size)
   places.reads_on(text, text.size)
 }
+
+// --- The rules' conditions ---
 
 // The rules above would be empty if no manuscript met their conditions. Any prose is text that
 // markup can open after, and here's an example of each of the others.
