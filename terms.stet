@@ -140,34 +140,26 @@ pub spec fn is_line_at_stake(before: [u8], after: [u8]) -> Bool {
 
 // --- Headings and chapters ---
 
-// Whether the line has had one or more # before `end`, with only spaces before them.
-pub spec fn follows_hashes(text: [u8], end: Int) -> Bool {
-  if end <= 0 { return false }
-  symbol = symbol_in(text, end - 1) else return follows_hashes(text, end - 1)
-  symbol == '#' and (is_line_blank(text, end - 1) or follows_hashes(text, end - 1))
+// How many # the line has had just before `end`, or 0 if anything but spaces came before them.
+pub spec fn hashes_before(text: [u8], end: Int) -> Int {
+  claim result >= 0
+
+  if end <= 0 { return 0 }
+  earlier = hashes_before(text, end - 1)
+  symbol = symbol_in(text, end - 1) else return earlier
+  if symbol != '#' { return 0 }
+  if is_line_blank(text, end - 1) { 1 } else if earlier > 0 { earlier + 1 } else { 0 }
 }
 
-// Whether the line has had those and a space before `end`, and then only more of either.
-pub spec fn follows_spaced_hashes(text: [u8], end: Int) -> Bool {
-  if end <= 0 { return false }
-  symbol = symbol_in(text, end - 1) else return follows_spaced_hashes(text, end - 1)
-  (symbol == ' ' and follows_hashes(text, end - 1))
-    or (symbol is ' ' | '#' and follows_spaced_hashes(text, end - 1))
-}
+// The level of the heading that a title at `end` would make, or 0 if it would make none. The line
+// has had that many # and a space, and then only more of either.
+pub spec fn heading_level_at(text: [u8], end: Int) -> Int {
+  claim result >= 0
 
-// Whether the line has had a single # just before `end`, with only spaces before that.
-pub spec fn follows_one_hash(text: [u8], end: Int) -> Bool {
-  if end <= 0 { return false }
-  symbol = symbol_in(text, end - 1) else return follows_one_hash(text, end - 1)
-  symbol == '#' and is_line_blank(text, end - 1)
-}
-
-// Whether the line has had a single # and a space before `end`, and then only more of either.
-pub spec fn follows_spaced_hash(text: [u8], end: Int) -> Bool {
-  if end <= 0 { return false }
-  symbol = symbol_in(text, end - 1) else return follows_spaced_hash(text, end - 1)
-  (symbol == ' ' and follows_one_hash(text, end - 1))
-    or (symbol is ' ' | '#' and follows_spaced_hash(text, end - 1))
+  if end <= 0 { return 0 }
+  symbol = symbol_in(text, end - 1) else return heading_level_at(text, end - 1)
+  if symbol == ' ' and hashes_before(text, end - 1) > 0 { return hashes_before(text, end - 1) }
+  if symbol is ' ' | '#' { heading_level_at(text, end - 1) } else { 0 }
 }
 
 // Whether a character starts here that a scene break can't hold.
@@ -185,7 +177,7 @@ pub spec fn has_title(text: [u8], at: Int) -> Bool {
 
 // Whether this is the character that makes its line a chapter's heading.
 pub spec fn begins_chapter(text: [u8], at: Int) -> Bool {
-  is_for_title(text, at) and follows_spaced_hash(text, at)
+  is_for_title(text, at) and heading_level_at(text, at) == 1
 }
 
 // Whether `count` would take a word after these bytes for the start of a heading's title, or for
@@ -203,7 +195,7 @@ pub spec fn is_in_heading(text: [u8], at: Int) -> Bool {
 // line, or makes its line a heading, or ends the heading that `opener` is in.
 pub spec fn leaves_paragraph(text: [u8], opener: Int, at: Int) -> Bool {
   ends_blank_line(text, at)
-    or (is_for_title(text, at) and follows_spaced_hashes(text, at))
+    or (is_for_title(text, at) and heading_level_at(text, at) > 0)
     or (symbol_in(text, at) is some('\n') and is_in_heading(text, opener))
 }
 

@@ -3,8 +3,8 @@
 import ../model { Fence, Outcome, Spot, State, Stretch, outcome_of }
 import ../symbols { Lines, byte_in, symbol_in }
 import ../terms {
-  begins_chapter, closes_front_matter, follows_fence, follows_only, follows_one_hash,
-  follows_spaced_hash, has_front_matter, has_settings, is_on_first_line, opens_front_matter,
+  begins_chapter, closes_front_matter, follows_fence, follows_only, hashes_before, heading_level_at,
+  has_front_matter, has_settings, is_on_first_line, opens_front_matter,
 }
 import ./places { reads_on, state_at }
 
@@ -100,8 +100,8 @@ spec fn fence_fits(fence: Fence, text: [u8], at: Int) -> Bool {
     and (fence is :dot) == follows_only(text, at, '.', 1)
     and (fence is :two_dots) == follows_only(text, at, '.', 2)
     and (fence is :whole) == (follows_fence(text, at, '-') or follows_fence(text, at, '.'))
-    and (fence is :hash) == follows_one_hash(text, at)
-    and (fence is :spaced_hash) == follows_spaced_hash(text, at)
+    and (fence is :hash) == (hashes_before(text, at) == 1)
+    and (fence is :spaced_hash) == (heading_level_at(text, at) == 1)
     and (if fence is :hash | :spaced_hash { not terms.is_line_blank(text, at) })
 }
 

@@ -4,7 +4,7 @@ import ../machine { CommentPart }
 import ../model { Lead, Spot, State, outcome_of }
 import ../symbols { Lines, byte_in, symbol_in }
 import ../terms {
-  dashes_in_a_row, ends_comment, ends_tag, follows_hashes, follows_opener, follows_spaced_hashes,
+  dashes_in_a_row, ends_comment, ends_tag, hashes_before, follows_opener, heading_level_at,
   gives_comment_up, gives_tag_up, is_closed, is_in_text, is_spacing_tag, last_symbol, opens_tag,
 }
 import ./pieces { opens_comment }
@@ -127,8 +127,8 @@ proof fn angle_opens(text: [u8], opener: Int) {
 
 proof fn hashes_are_not_spaced(text: [u8], end: Int) {
   require 0 <= end
-  claim not (follows_hashes(text, end) and follows_spaced_hashes(text, end))
-  claim if follows_hashes(text, end) or follows_spaced_hashes(text, end) {
+  claim not (hashes_before(text, end) > 0 and heading_level_at(text, end) > 0)
+  claim if hashes_before(text, end) > 0 or heading_level_at(text, end) > 0 {
     not terms.is_line_blank(text, end)
   }
 
@@ -136,8 +136,8 @@ proof fn hashes_are_not_spaced(text: [u8], end: Int) {
 }
 
 spec fn lead_at(text: [u8], at: Int) -> Lead {
-  if follows_hashes(text, at) { return :hashes }
-  if follows_spaced_hashes(text, at) { :spaced_hashes } else { :other }
+  if hashes_before(text, at) > 0 { return :hashes }
+  if heading_level_at(text, at) > 0 { :spaced_hashes } else { :other }
 }
 
 // The state at an offset of a tag that's still open.
