@@ -156,7 +156,12 @@ pub spec fn State.past_margin(self) -> State {
 
 // The state in which a symbol is read, if it may show that its line is a heading.
 pub spec fn State.titled(self, symbol: u8) -> State {
-  if @phase is :spaced_hashes(opened, row) and symbol is not '#' | ' ' | '\n' {
+  if symbol is '#' | ' ' | '\n' { self } else { @with_title() }
+}
+
+// The state once the line is known to have a title, which makes a heading of any # signs and space.
+pub spec fn State.with_title(self) -> State {
+  if @phase is :spaced_hashes(opened, row) {
     return @in_phase(:text).past_note().in_heading(opened, row)
   }
 
@@ -403,13 +408,14 @@ pub spec fn State.settled(self) -> State {
   }
 }
 
-// The state once the line has turned out to have some text in it, and that's about to be read.
+// The state once the line has turned out to have some text in it, and that's about to be read. That
+// text ends a margin, is a heading's title, and continues no markup.
 pub spec fn State.resumed(self) -> State {
   opaque
 
   claim result.margin is none and result.lines == @lines
 
-  @past_margin().titled('a').settled()
+  @past_margin().with_title().settled()
 }
 
 pub spec fn State.in_phase(self, phase: Phase) -> State { State { ..self, phase } }

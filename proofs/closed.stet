@@ -11,7 +11,7 @@ import ./alike { Edit, Extra, end_alike }
 import ./footnotes
 import ./front { is_at_top, released }
 import ./hidden { can_open, passing, waiting }
-import ./lines { will_resume }
+import ./lines { is_undecided, will_resume }
 import ./places { later_text_is_unseen, reads_on, state_at }
 import ./prose
 
@@ -41,7 +41,7 @@ proof fn markup_is_left(state: State) {
     | :dashes(_, _)
     | :spaced_dashes(_)
 
-  claim will_resume(state, 'a') or state.resumed() == released(state)
+  claim is_undecided(state) or state.resumed() == released(state)
   claim state.in_margin('<', '<').titled('<').settled()
     == if state.phase is :text { state } else { state.resumed() }
   claim state.resumed().phase is :text and state.resumed().lines == state.lines
@@ -104,7 +104,7 @@ proof fn stand_in_starts(state: State, first: u8, at: Int) {
     or (first == ' '
       and not state.lines.is_blank
       and state.phase is not :hashes(_, _)
-      and not will_resume(state, 'a'))
+      and not is_undecided(state))
   require state.is_sound()
   require if is_at_top(state) { state == State { phase: state.phase, lines: state.lines } }
 
@@ -124,7 +124,7 @@ proof fn stand_in_is_passed(
   spec state = state_at(before, before.size)
 
   require is_in_text(before, brackets), stands_in(stand_in, before, is_spacing)
-  require not is_in_label(before), not (stand_in == " " and will_resume(state, 'a'))
+  require not is_in_label(before), not (stand_in == " " and is_undecided(state))
 
   spec passed = state_at(text, before.size + stand_in.size)
   claim released(passed)
@@ -197,7 +197,7 @@ pub proof fn tag_is_like_its_stand_in(
     change,
   )
   prove alike.are_alike(state_at(text, close + 1), resumed, change)
-  if stand_in == " " and will_resume(state, 'a') {
+  if stand_in == " " and is_undecided(state) {
     later_text_is_unseen(replaced, before, before.size)
     lines.state_fits_its_line(before, before.size)
     lines.next_ink_is_the_same(before + stand_in, after, 0)

@@ -6,13 +6,22 @@ import ../symbols { byte_in, symbol_in }
 import ../terms { next_ink }
 import ./places { reads_on, state_at }
 
-// Whether a state is in such a line, and this symbol would show that it's none of those.
-pub spec fn will_resume(state: State, next: u8) -> Bool {
-  next != '\n' and not state.lines.is_blank and match state.phase {
-    :spaced_hashes(_, _) => next != '#' and state.footnote is none
-    :quotation => next != '>'
-    :text => state.margin is not none and next != '<'
+// Whether a state is in such a line.
+pub spec fn is_undecided(state: State) -> Bool {
+  not state.lines.is_blank and match state.phase {
+    :spaced_hashes(_, _) => state.footnote is none
+    :quotation => true
+    :text => state.margin is not none
     else => false
+  }
+}
+
+// Whether it is, and this symbol would show that the line is none of those.
+pub spec fn will_resume(state: State, next: u8) -> Bool {
+  is_undecided(state) and next != '\n' and match state.phase {
+    :spaced_hashes(_, _) => next != '#'
+    :quotation => next != '>'
+    else => next != '<'
   }
 }
 
