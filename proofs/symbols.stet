@@ -61,12 +61,6 @@ pub spec fn Lines.after(self, text: [u8], start: Int, end: Int) -> Lines {
   if end <= start { self } else { @after(text, start, end - 1).past(symbol_in(text, end - 1)) }
 }
 
-// A symbol doesn't depend on what comes before it.
-pub proof fn symbol_is_the_same(text: [u8], origin: Int, at: Int) {
-  require 0 <= origin <= text.size, 0 <= at
-  claim symbol_in(text[origin..], at) == symbol_in(text, origin + at)
-}
-
 pub proof fn lines_carry_on(first: Lines, text: [u8], origin: Int, start: Int, end: Int) {
   require 0 <= origin <= start <= end <= text.size
   claim first.after(text[origin..], 0, start - origin).after(text, start, end)
