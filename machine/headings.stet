@@ -19,7 +19,7 @@ pub type Hashes {
   signs: Int = 0,
   is_in_word: Bool = false,
 }
-  claim @lead is not :other and (@lead is :hash | :spaced_hash) == (@level == 1)
+  claim @lead is not :other and @level >= 1 and (@lead is :hash | :spaced_hash) == (@level == 1)
   claim @lead.is_spaced() or (@words == 0 and @signs == 0 and not @is_in_word)
 
 inline fn Lead.after(self, symbol: u8) -> Lead {

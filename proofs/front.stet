@@ -6,6 +6,7 @@ import ../terms {
   begins_chapter, closes_front_matter, follows_fence, follows_only, hashes_before, heading_level_at,
   has_front_matter, has_settings, is_on_first_line, opens_front_matter,
 }
+import ./hidden
 import ./places { reads_on, state_at }
 
 // Whether front matter may yet open.
@@ -122,6 +123,7 @@ proof fn settings_are_followed(text: [u8], opener: Int, end: Int) {
     reads_on(text, opener)
   } else {
     settings_are_followed(text, opener, end - 1)
+    hidden.hashes_are_not_spaced(text, end - 1)
     prove not closes_front_matter(text, end - 1) and not begins_chapter(text, end - 1)
   }
 

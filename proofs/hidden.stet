@@ -125,7 +125,7 @@ proof fn angle_opens(text: [u8], opener: Int) {
   reads_on(text, opener)
 }
 
-proof fn hashes_are_not_spaced(text: [u8], end: Int) {
+pub proof fn hashes_are_not_spaced(text: [u8], end: Int) {
   require 0 <= end
   claim not (hashes_before(text, end) > 0 and heading_level_at(text, end) > 0)
   claim if hashes_before(text, end) > 0 or heading_level_at(text, end) > 0 {
