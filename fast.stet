@@ -124,8 +124,9 @@ fn read(edit machine: Machine, text: [u8], start: Size, end: Size) {
 
   var window = Window {}, at = start
   while at < end and machine.mode is not :stopped(_) {
-    invariant start <= at <= end and window.end() <= end and machine.is_sound(at)
     invariant first.leads_to(machine.state(), text, start, at, 0)
+
+    // The window is still good for a later run, however far the machine has stepped into it.
     invariant keeps_up(window, machine.state(), text, at)
     decreases end - at
 

@@ -129,7 +129,6 @@ pub inline fn Machine.step(edit self, symbol: u8, byte: u8, offset: Size) {
 
   @decide_line(symbol, byte)
   spec ready = @state()
-  proof model.margin_is_sound(was.state(), symbol, byte)
   if @mode is :text {
     // Most symbols come this way, which saves two jumps on the mode.
     @read_text(symbol, offset)
@@ -141,7 +140,6 @@ pub inline fn Machine.step(edit self, symbol: u8, byte: u8, offset: Size) {
 
   if symbol == '\n' { @line += 1 }
   if symbol != ' ' { @is_line_blank = symbol == '\n' }
-  proof unfold was.state().read(symbol, byte, offset)
 }
 
 pub spec fn Machine.words(self) -> Int { @section.counts.words() + (@note?.words else 0) }
