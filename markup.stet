@@ -156,20 +156,34 @@ inline fn Run.read_sign(
 
   if at + 2 >= window.size { return none }  // Its meaning may depend on the next window.
 
-  follower = bytes[at + 1]
-  match bytes[at] {
-    '#' if window.is_line_blank_at(bytes, at) => none  // It may begin a heading.
-    '>' if window.is_line_blank_at(bytes, at) =>
+  // One match on all seven signs would become a jump through a table, which slows a book by 4%.
+  if bytes[at] is '[' | ']' | '^' { return @read_brackets(bytes, edit window, edit layout, at) }
+
+  match (bytes[at], bytes[at + 1]) {
+    ('<', 'a'..='z' | 'A'..='Z' | '/' | '?') => @read_tag(bytes, edit window, edit layout, at)
+    ('<', '!') => @read_comment(bytes, window, edit layout, at)
+    ('\\', _) => @read_escape(bytes, edit window, edit layout, at)
+    ('#', _) if window.is_line_blank_at(bytes, at) => none  // It may begin a heading.
+    ('>', _) if window.is_line_blank_at(bytes, at) =>
       @read_quotation(bytes, edit window, edit layout, at)
-    '^' if follower == '[' and not @is_in_footnote => @open_footnote(edit window, edit layout, at)
-    ']' if @brackets == 0 and @is_in_footnote => @close_footnote(window, edit layout, at)
-    '[' => @open_bracket(bytes, window, at)
-    ']' if @brackets > 0 and follower == '(' => @read_target(bytes, window, edit layout, at)
-    ']' if @brackets > 0 => @close_bracket(bytes, edit window, at)
-    '<' if follower.is_letter() or follower is '/' | '?' =>
-      @read_tag(bytes, edit window, edit layout, at)
-    '<' if follower == '!' => @read_comment(bytes, window, edit layout, at)
-    '\\' => @read_escape(bytes, edit window, edit layout, at)
+    else => print_sign(bytes, edit window, at)
+  }
+}
+
+// The same, for the signs that footnotes, links and labels are made of.
+inline fn Run.read_brackets(
+  edit self,
+  bytes: [u8],
+  edit window: Window,
+  edit layout: Layout,
+  at: Offset,
+) -> Int? {
+  match (bytes[at], bytes[at + 1]) {
+    ('^', '[') if not @is_in_footnote => @open_footnote(edit window, edit layout, at)
+    (']', _) if @brackets == 0 and @is_in_footnote => @close_footnote(window, edit layout, at)
+    ('[', _) => @open_bracket(bytes, window, at)
+    (']', '(') if @brackets > 0 => @read_target(bytes, window, edit layout, at)
+    (']', _) if @brackets > 0 => @close_bracket(bytes, edit window, at)
     else => print_sign(bytes, edit window, at)
   }
 }
