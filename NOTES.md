@@ -1,5 +1,5 @@
 # Notes
-SPEC.md gives the brief, and README.md the rules of the markup.
+SPEC.md gives the brief. README.md and its page docs/MARKUP.md give the rules of the markup.
 
 ## Rules that must always hold
 1. Skipping over prose never changes my counts: they're exactly those of reading one character at a

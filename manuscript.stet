@@ -3,7 +3,7 @@
 //     report = manuscript.count("# One\n\nCall me *Ish*mael.^[Not his name.]")
 //     expect report.total.body_words == 4 and report.total.footnote_words == 3
 //
-// README.md defines the markup.
+// README.md and docs/MARKUP.md define the markup.
 
 pub module
 

@@ -31,11 +31,14 @@ test "gathered notes with one too few or too many all go to the last chapter tha
 
 test "a labelled note takes in the indented paragraphs of the body after it" {
   expect numbers("\tOne.[^1]\n\n[^1]: Note.\n\n\tTwo is body.\n\n\tSo is three.") == (1, 7, 4, 4)
+  expect numbers("\tOne.[^1]\n\n[^1]: Note.\n\nTwo is body.\n\n\tSo is three.") == (7, 1, 28, 24)
 }
 
 test "a # line in quoted code starts a chapter, even in a note" {
   expect outline(count("a[^1]\n\n[^1]: Run:\n\n    # list\n    ls"))
     == [("(none)", 1, (1, 1, 1, 1)), ("list", 5, (2, 0, 6, 6))]
+  expect outline(count("a[^1]\n\n[^1]: Run:\n\n    \\# list\n    ls"))
+    == [("(none)", 1, (1, 4, 1, 1))]
 }
 
 test "a bracket with no partner moves words between a footnote and the body" {
@@ -54,6 +57,7 @@ test "a heading's id, a list's dashes and a style sheet are text" {
 
 test "speech in angle brackets has a tag" {
   expect numbers("<<Bonjour mon ami>> dit-il") == (2, 0, 9, 8)
+  expect numbers("«Bonjour mon ami» dit-il") == (4, 0, 24, 21)
 }
 
 test "U+2028 and U+2029 end no line" {
