@@ -3,7 +3,7 @@
 import manuscript { count }
 import ./helpers { footnote_words, numbers, outline }
 
-test "each limit in README.md is counted as it says, and so is what to write instead" {
+test "each of these limits is counted as README.md says, and so is what to write instead" {
   (written, counted, instead, printed) = each(
     ("[map][m]\n\n[m]: x", (3, 0, 14, 13), "[map](x)", (1, 0, 3, 3)),
     ("a[^1]", (1, 0, 1, 1), "a[^1]\n[^1]: b", (1, 1, 1, 1)),
